@@ -1,0 +1,23 @@
+# Notes
+
+## Open questions about the spec
+- **May a bedroom stay empty, or be shared by strangers?** We assume not. There's one guest for
+  each room, and a couple is one guest with one share. Leave a spare room off the board.
+- **Many sets of prices leave nobody envious. Which is wanted?** We take the one that does the most
+  for the guest with the worst deal, where a deal is a room's worth to its guest less its price.
+- **What if the only fair prices pay someone to take a room?** We show them, as a share below zero,
+  and say so. Nobody is paid if there are fair prices without that.
+- **What if the group keeps rooms that have no fair prices?** They get the prices with the least
+  envy, which are plainly marked as not fair.
+- **Should the board be saved?** The spec doesn't say so, and the program touches no file. The
+  printout repeats every value that was entered.
+
+## Rules that must always hold
+1. The shares add up to the rent exactly, to the cent.
+2. A split is called fair only if nobody prefers another room at its price, apart from one cent of
+   rounding.
+3. Every suggested circle of swaps raises the total stated value.
+4. Everyone has a room of their own, and moving names never changes what anyone said a room is
+   worth.
+5. Once everything is entered, we get either fair prices or a circle of swaps.
+6. The prices that we see are for the board as it is now, and a blank is never taken for a zero.
