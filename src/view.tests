@@ -1,0 +1,15 @@
+// A Session runs the view with no terminal.
+
+// Returns the text on the screen after these keys are typed.
+fn screen_after(keys: Str) -> Text {
+  var app = App {}, session = ui.Session.new((40, 10))
+  session.send_keys(keys)
+  frame = session.render((edit provider) => with ui.View = edit provider { show(edit app) })
+  frame.text()
+}
+
+test "the rent is entered" { expect screen_after("3000\r").contains("Rent 3,000.00") }
+
+test "a rent that isn't an amount is refused" {
+  expect screen_after("lots\r").contains("Type an amount")
+}
