@@ -1,0 +1,24 @@
+// Houses for the tests of several modules.
+import ./house { House }
+import ./money { Cents }
+
+const guest_names = ["Ann", "Bo", "Cy", "Di"]
+const room_names = ["Suite", "Loft", "Nook", "Den"]
+
+// Returns a house with a row of values for each guest. The first guest is in the first room, and
+// so on.
+pub fn house_of(rent: Cents, values: [List<Cents>]) -> House {
+  var built = House.new()
+  for _ in 1..values.size { built.add_room() }
+  built.set_rent(rent)
+  for guest, row in values {
+    if guest < guest_names.size {
+      built.rename_guest(guest, guest_names[guest]) catch _ { panic("the names differ") }
+      built.rename_room(guest, room_names[guest]) catch _ { panic("the names differ") }
+    }
+
+    for room, value in row { built.set_value(guest, room, value) }
+  }
+
+  built
+}

@@ -1,0 +1,49 @@
+import ./helpers { house_of }
+
+fn three_rooms() -> House { house_of(900, [[1, 2, 3], [4, 5, 6], [7, 8, 9]]) }
+
+fn House.room_names_by_guest(self) -> List<Text> {
+  List.filled_by(@size(), guest => copy @room_name_of(guest))
+}
+
+test "a guest who moves trades rooms with whoever was there" {
+  var home = three_rooms()
+  home.move_guest(0, 2)
+  expect home.room_names_by_guest() == ["Nook", "Loft", "Suite"]
+  home.move_guest(1, 1)
+  expect home.room_names_by_guest() == ["Nook", "Loft", "Suite"]
+}
+
+test "a new room comes with a new guest, and their values are blank" {
+  var home = three_rooms()
+  home.add_room()
+  expect home.room_name_of(3) == "Room 4" and home.guests[3].name == "Guest 4"
+  expect home.guests[0].values == [1, 2, 3, none] and home.blank_count() == 7
+}
+
+test "a new name is never one that's in use" {
+  var home = three_rooms()
+  home.rename_guest(0, "guest 4")
+  home.add_room()
+  expect home.guests[3].name == "Guest 5"
+}
+
+test "a guest leaves with their room, and the others keep their rooms and values" {
+  var home = three_rooms()
+  home.move_guest(0, 1)
+  home.remove_guest(0)
+  expect home.rooms == ["Suite", "Nook"] and home.room_names_by_guest() == ["Suite", "Nook"]
+  expect home.guests == [Guest { name: "Bo", values: [4, 6] }, Guest { name: "Cy", values: [7, 9] }]
+}
+
+test "a name has to be printable, and tell its owner from the others" {
+  var home = three_rooms()
+  expect home.rename_guest(0, "  ") fails :blank
+  expect home.rename_guest(0, "A\x1b[2J") fails :unprintable
+  expect home.rename_guest(0, " BO") fails :taken
+  expect home.rename_room(0, "loft") fails :taken
+  expect home.guests[0].name == "Ann" and home.rooms[0] == "Suite"
+
+  home.rename_guest(0, " ANN ")
+  expect home.guests[0].name == "ANN"
+}
