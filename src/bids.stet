@@ -1,0 +1,47 @@
+// A house with no blanks and no names, which is what prices and swaps are worked out from.
+import ./house { House }
+import ./money { Cents }
+import ./placement { Placement }
+
+pub type Bids {
+  pub readonly rent: Cents,
+  pub readonly values: List<List<Cents>>,  // by guest, and then by room
+  pub readonly placement: Placement,
+}
+  claim @values.size >= 1, @values.size == @placement.size()
+  claim every row in @values { row.size == @values.size }
+
+pub spec fn is_filled_in(home: House) -> Bool {
+  home.rent is not none and every guest in home.guests {
+    every value in guest.values { value is not none }
+  }
+}
+
+// Whether these bids say just what the house does.
+pub spec fn Bids.are_from(self, home: House) -> Bool {
+  home.rent == some(@rent) and home.placement == @placement and every guest in 0..@size() {
+    every room in 0..@size() {
+      home.guests[guest].values[room] == some(@values[guest][room])
+    }
+  }
+}
+
+// Returns none while anything is blank.
+pub fn Bids.of(home: House) -> Bids? {
+  claim (result is not none) == is_filled_in(home)
+  claim if result is some(bids) { bids.are_from(home) }
+
+  rent = try home.rent
+  if home.guests.any(guest => guest.values.any(value => value is none)) { return none }
+  values = home.guests.map(guest => guest.values.map(value => value else panic("none is blank")))
+  Bids { rent, values, placement: home.placement }
+}
+
+pub fn Bids.size(self) -> Size { @values.size }
+
+// What the room that `holder` is in would be worth to `guest`.
+pub fn Bids.worth(self, guest: Size, holder: Size) -> Cents {
+  require guest < @size(), holder < @size()
+
+  @values[guest][@placement.room_of[holder]]
+}

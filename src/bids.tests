@@ -1,0 +1,18 @@
+import ./helpers { house_of }
+
+test "there are no bids until the rent and every value are entered" {
+  var home = House.new()
+  home.set_value(0, 0, 0)
+  expect Bids.of(home) is none
+  home.set_rent(0)
+  expect Bids.of(home) is not none
+  home.add_room()
+  expect Bids.of(home) is none
+}
+
+test "a room's worth follows whoever holds it" {
+  var home = house_of(900, [[1, 2], [3, 4]])
+  home.move_guest(0, 1)
+  bids = Bids.of(home) else panic("it's filled in")
+  expect bids.worth(0, 0) == 2 and bids.worth(0, 1) == 1 and bids.worth(1, 0) == 4
+}
