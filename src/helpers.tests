@@ -1,4 +1,5 @@
 // Houses for the tests of several modules.
+import ./bids { Bids }
 import ./house { House }
 import ./money { Cents }
 
@@ -21,4 +22,8 @@ pub fn house_of(rent: Cents, values: [List<Cents>]) -> House {
   }
 
   built
+}
+
+pub fn bids_of(rent: Cents, values: [List<Cents>]) -> Bids {
+  Bids.of(house_of(rent, values)) else panic("nothing is blank")
 }

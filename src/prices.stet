@@ -1,0 +1,187 @@
+// Works out what each guest pays for the room that they're in.
+//
+// A guest's *deal* is what a room is worth to them less its price, and their *envy* is how much
+// better another room's deal would be than their own. Lists of shares are by guest, in cents.
+import ./bids { Bids }
+
+// Whether, at these shares, no other room's deal beats a guest's own by more than `limit`.
+pub spec fn is_envy_within(offers: Bids, shares: [Int], limit: Int) -> Bool {
+  shares.size == offers.size() and every guest in 0..shares.size {
+    every other in 0..shares.size {
+      offers.values[guest][offers.placement.room_of[other]] - shares[other]
+        <= offers.values[guest][offers.placement.room_of[guest]] - shares[guest] + limit
+    }
+  }
+}
+
+// Returns shares that add up to the rent and leave at most `tolerance` of envy, plus a cent for
+// rounding. Returns none if no prices do that for this placement.
+//
+// Of those shares, it picks the ones that make the worst deal as good as it can be, as long as
+// nobody is paid to stay. If somebody has to be, then the largest payment is as small as it can be.
+pub fn shares_within(offers: Bids, tolerance: Size) -> List<Int>? {
+  claim if result is some(shares) {
+    shares.sum() == offers.rent and is_envy_within(offers, shares, tolerance + 1)
+  }
+
+  lowest = try lowest_shares(offers, tolerance)
+  highest = try highest_shares(offers, tolerance)
+  share_out(offers, floor_for_rent(offers, lowest, tolerance), highest, tolerance)
+}
+
+// How much more `guest` would pay for their own room than for the room of `holder`.
+fn premium(offers: Bids, guest: Size, holder: Size) -> Int {
+  offers.worth(guest, guest) - offers.worth(guest, holder)
+}
+
+// Starts every share at zero, and raises the price of each room that's envied until none is. This
+// is Bellman and Ford's method, so if it hasn't settled after a round for each guest, it never
+// will.
+fn lowest_shares(offers: Bids, tolerance: Size) -> List<Int>? {
+  claim if result is some(shares) { is_envy_within(offers, shares, tolerance) }
+
+  var shares = List.filled(offers.size(), 0)
+  for _ in 0..offers.size() {
+    raised = List.filled_by(shares.size, holder => raised_share(offers, shares, holder, tolerance))
+    if raised == shares { return shares }
+    shares = raised
+  }
+
+  none
+}
+
+// Raises the share of `holder` just enough that nobody envies them.
+fn raised_share(offers: Bids, shares: [Int], holder: Size, tolerance: Size) -> Int {
+  require shares.size == offers.size(), holder < shares.size
+  claim every guest in 0..shares.size {
+    result >= shares[guest] - premium(offers, guest, holder) - tolerance
+  }
+
+  var raised = shares[holder]
+  for guest, share in shares {
+    raised = max(raised, share - premium(offers, guest, holder) - tolerance)
+  }
+
+  raised
+}
+
+// Starts every share at all that the room is worth to its guest, and lowers the share of each guest
+// who's envious until none is.
+fn highest_shares(offers: Bids, tolerance: Size) -> List<Int>? {
+  claim if result is some(shares) { is_envy_within(offers, shares, tolerance) }
+
+  var shares = List.filled_by(offers.size(), guest => Int(offers.worth(guest, guest)))
+  for _ in 0..offers.size() {
+    lowered = List.filled_by(shares.size, guest => lowered_share(offers, shares, guest, tolerance))
+    if lowered == shares { return shares }
+    shares = lowered
+  }
+
+  none
+}
+
+// Lowers the share of `guest` just enough that they envy nobody.
+fn lowered_share(offers: Bids, shares: [Int], guest: Size, tolerance: Size) -> Int {
+  require shares.size == offers.size(), guest < shares.size
+  claim every holder in 0..shares.size {
+    result <= shares[holder] + premium(offers, guest, holder) + tolerance
+  }
+
+  var lowered = shares[guest]
+  for holder, share in shares {
+    lowered = min(lowered, share + premium(offers, guest, holder) + tolerance)
+  }
+
+  lowered
+}
+
+// Returns the least that each guest may pay. That's `lowest`, unless those come to more than the
+// rent. Then they all drop by the same amount, which takes the cheapest below zero.
+fn floor_for_rent(offers: Bids, lowest: [Int], tolerance: Size) -> List<Int> {
+  proved require is_envy_within(offers, lowest, tolerance)
+  claim result.sum() <= offers.rent and is_envy_within(offers, result, tolerance)
+
+  drop = max(lowest.sum() - offers.rent, 0).ceil_div(lowest.size)
+  lowest.map(share => share - drop)
+}
+
+// `discounted` for proofs, whose arithmetic can't overflow.
+spec fn exactly_discounted(floor: [Int], highest: [Int], discount: Int) -> [Int] {
+  range_list(0, floor.size).map(at => max((highest.get(at) else 0) - discount, floor[at]))
+}
+
+// Takes the same discount off each of the highest shares, but stops each at its floor.
+fn discounted(floor: [Int], highest: [Int], discount: Int) -> List<Int> {
+  require floor.size == highest.size
+  claim result == exactly_discounted(floor, highest, discount)
+
+  List.filled_by(floor.size, guest => max(highest[guest] - discount, floor[guest]))
+}
+
+// Finds the discount at which the shares come to the rent. Neither a discount nor a floor adds any
+// envy, and the odd cents add one at most.
+fn share_out(offers: Bids, floor: [Int], highest: [Int], tolerance: Size) -> List<Int> {
+  proved require is_envy_within(offers, floor, tolerance), floor.sum() <= offers.rent
+  proved require is_envy_within(offers, highest, tolerance)
+  claim result.sum() == offers.rent and is_envy_within(offers, result, tolerance + 1)
+
+  discount = discount_for_rent(floor, highest, offers.rent)
+  add_odd_cents(
+    discounted(floor, highest, discount),
+    discounted(floor, highest, discount - 1),
+    offers.rent,
+  )
+}
+
+// Returns a discount that brings the shares down to the rent, where a cent less wouldn't pass it.
+fn discount_for_rent(floor: [Int], highest: [Int], rent: Size) -> Int {
+  proved require 1 <= floor.size == highest.size, floor.sum() <= rent
+  claim exactly_discounted(floor, highest, result).sum() <= rent
+  claim exactly_discounted(floor, highest, result - 1).sum() >= rent
+
+  // At the one extreme each guest pays the whole rent or more, and at the other just their floor.
+  cheapest = highest.min() else panic("there's a guest")
+  dearest = highest.max() else panic("there's a guest")
+  lowest_floor = floor.min() else panic("there's a guest")
+  var too_little = cheapest - rent, enough = max(dearest - lowest_floor, too_little + 1)
+  prove exactly_discounted(floor, highest, too_little).sum() >= rent
+  prove exactly_discounted(floor, highest, enough) == floor
+  while enough - too_little > 1 {
+    invariant too_little < enough
+    invariant exactly_discounted(floor, highest, enough).sum() <= rent
+    invariant exactly_discounted(floor, highest, too_little).sum() >= rent
+
+    middle = too_little + (enough - too_little) / 2
+    if discounted(floor, highest, middle).sum() <= rent {
+      enough = middle
+    } else {
+      too_little = middle
+    }
+  }
+
+  enough
+}
+
+// Rounds shares up, from the first guest on, until they come to the rent.
+fn add_odd_cents(rounded_down: [Int], rounded_up: [Int], rent: Size) -> List<Int> {
+  proved require rounded_down.size == rounded_up.size,
+    rounded_down.sum() <= rent <= rounded_up.sum()
+  proved require every guest in 0..rounded_up.size {
+    0 <= rounded_up[guest] - rounded_down[guest] <= 1
+  }
+
+  claim result.size == rounded_up.size and result.sum() == rent
+  claim every guest in 0..result.size { rounded_down[guest] <= result[guest] <= rounded_up[guest] }
+
+  var shares = List<Int>(), unpaid = rent - rounded_down.sum()
+  for guest, share in rounded_down {
+    invariant shares.size == guest and shares.sum() + rounded_down[guest..].sum() + unpaid == rent
+    invariant 0 <= unpaid <= rounded_up[guest..].sum() - rounded_down[guest..].sum()
+
+    odd_cent = min(rounded_up[guest] - share, unpaid)
+    shares.push(share + odd_cent)
+    unpaid -= odd_cent
+  }
+
+  shares
+}
