@@ -27,3 +27,17 @@ pub fn house_of(rent: Cents, values: [List<Cents>]) -> House {
 pub fn bids_of(rent: Cents, values: [List<Cents>]) -> Bids {
   Bids.of(house_of(rent, values)) else panic("nothing is blank")
 }
+
+// Lists every order of the numbers below `size`.
+pub fn every_order(size: Size) -> List<List<Size>> {
+  var orders: List<List<Size>> = [[]]
+  for next in 0..size {
+    orders = orders.flat_map(order => List.filled_by(next + 1, at => {
+      var longer = copy order
+      longer.insert(at, next)
+      longer
+    }))
+  }
+
+  orders
+}
