@@ -45,3 +45,35 @@ pub fn Placement.swap(edit self, a: Size, b: Size) {
 
   @room_of.swap(a, b)
 }
+
+// Whether this is `before`, except that each guest in `circle` has taken the next one's room, and
+// the last has taken the first one's.
+pub spec fn Placement.is_rotation_of(self, before: Placement, circle: [Size]) -> Bool {
+  @size() == before.size()
+    and (every guest in circle { guest < @size() })
+    and (every guest in 0..@size() {
+      circle.has(guest) or @room_of[guest] == before.room_of[guest]
+    })
+    and every at in 0..circle.size {
+      @room_of[circle[at]] == before.room_of[circle[if at + 1 < circle.size { at + 1 } else { 0 }]]
+    }
+}
+
+pub fn Placement.rotated(self, circle: [Size]) -> Placement {
+  require every guest in circle { guest < @size() }
+  require every at in 0..circle.size {
+    every earlier in 0..at { circle[earlier] != circle[at] }
+  }
+
+  claim result.is_rotation_of(self, circle)
+
+  var after = copy self
+  for at in 1..circle.size {
+    // The first guest's room is handed along, and ends up with the last.
+    invariant after.is_rotation_of(self, circle[..min(at, circle.size)])
+
+    after.swap(circle[at - 1], circle[at])
+  }
+
+  after
+}
