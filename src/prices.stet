@@ -3,6 +3,7 @@
 // A guest's *deal* is what a room is worth to them less its price, and their *envy* is how much
 // better another room's deal would be than their own. Lists of shares are by guest, in cents.
 import ./bids { Bids }
+import ./money { max_cents }
 
 // Whether, at these shares, no other room's deal beats a guest's own by more than `limit`.
 pub spec fn is_envy_within(offers: Bids, shares: [Int], limit: Int) -> Bool {
@@ -27,6 +28,21 @@ pub fn shares_within(offers: Bids, tolerance: Size) -> List<Int>? {
   lowest = try lowest_shares(offers, tolerance)
   highest = try highest_shares(offers, tolerance)
   share_out(offers, floor_for_rent(offers, lowest, tolerance), highest, tolerance)
+}
+
+// For a placement that has no envy-free prices, returns the shares that come closest, by making the
+// greatest envy as small as it can be.
+pub fn least_envied_shares(offers: Bids) -> List<Int> {
+  claim result.size == offers.size() and result.sum() == offers.rent
+
+  // At equal prices, nobody's envy is more than the largest amount.
+  var too_strict: Size = 0, tolerance: Size = max_cents
+  while tolerance - too_strict > 1 {
+    middle = (too_strict + tolerance) / 2
+    if lowest_shares(offers, middle) is none { too_strict = middle } else { tolerance = middle }
+  }
+
+  shares_within(offers, tolerance) else panic("some prices are within this tolerance")
 }
 
 // How much more `guest` would pay for their own room than for the room of `holder`.

@@ -41,6 +41,10 @@ test "guests who'd both gain by a swap have no fair prices" {
   expect shares_within(offers, 200) == [500, 500]
 }
 
+test "envy that can't be avoided is spread as thinly as it can be" {
+  expect least_envied_shares(bids_of(1000, [[400, 600], [900, 100]])) == [650, 350]
+}
+
 // Amounts are small so that there are many ties, and every split can be tried.
 type Small = Int where 0 <= it <= 6
 

@@ -1,0 +1,67 @@
+import random
+import ./helpers { bids_of, every_order, house_of }
+import ./house { House }
+import ./money { Cents, max_cents }
+
+fn split_of(home: House) -> Split { Split.of(Bids.of(home) else panic("nothing is blank")) }
+
+fn total_in(values: [List<Cents>], rooms: [Size]) -> Int {
+  var total = 0
+  for guest, room in rooms { total += values[guest][room] }
+  total
+}
+
+// Takes each suggestion until the split is fair, and checks every split on the way against the
+// words of the spec.
+fn settle(rent: Cents, values: [List<Cents>]) {
+  var home = house_of(rent, values), moved = Set<Size>()
+  loop {
+    answer = split_of(home)
+    expect answer.shares.sum() == rent
+    circle = answer.circle else break
+
+    before = total_in(values, home.placement.room_of)
+    for guest in circle.guests {
+      expect not moved.has(guest)
+      _ = moved.add(guest)
+      home.move_guest(guest, circle.after.room_of[guest])
+    }
+
+    expect circle.gain > 0 and total_in(values, home.placement.room_of) == before + circle.gain
+  }
+
+  rooms = home.placement.room_of
+  shares = split_of(home).shares
+  for guest, own in rooms {
+    for room, value in values[guest] {
+      price = shares[home.placement.guest_in(room)]
+      expect value - price <= values[guest][own] - shares[guest] + 1
+    }
+  }
+
+  totals = every_order(values.size).map(order => total_in(values, order))
+  expect totals.max() == total_in(values, rooms)
+}
+
+test "a good placement is fair, and a poor one gets a circle and shares all the same" {
+  good = Split.of(bids_of(1000, [[800, 200], [400, 600]]))
+  expect good.is_fair() and good.shares == [600, 400] and good.envy(0, 1) == -400
+
+  poor = Split.of(bids_of(1000, [[200, 800], [600, 400]]))
+  expect not poor.is_fair() and poor.circle?.gain == 800
+  expect poor.shares == [400, 600] and poor.envy(0, 1) == 400 and poor.envy(1, 0) == 400
+}
+
+test "suggestions lead to a fair split in the best rooms, and nobody moves twice" {
+  size = each(1..=6)
+  limit = each(1, 3, 1000_00, max_cents)
+  var rng = random.new(2)
+  for _ in 0..25 {
+    values = List.filled_by(size, _ => List.filled_by(size, _ => Cents(rng.below(limit + 1))))
+    settle(Cents(rng.below(limit + 1)), values)
+  }
+}
+
+test "any amounts can be settled" (rent: Cents, rows: [[Cents; 4]; 4]) {
+  settle(rent, rows.map(row => row.map(value => value)))
+}
