@@ -1,6 +1,9 @@
 // The answer for one placement: what each guest pays, and whether that's fair.
+part split_lemmas
+
 import ./bids { Bids }
-import ./circles { Circle }
+import ./circles { Circle, stated_value, total_value }
+import ./placement { Placement }
 import ./prices { is_envy_within }
 
 // Shares are whole cents, so a fair split can leave a guest this much envy.
@@ -46,4 +49,24 @@ pub fn Split.deal(self, guest: Size, holder: Size) -> Int {
 // How much better off `guest` would be in the room of `holder`, at its price.
 pub fn Split.envy(self, guest: Size, holder: Size) -> Int {
   @deal(guest, holder) - @deal(guest, guest)
+}
+
+// The group loses nothing but rounding by settling on a fair split: no other placement has a total
+// that's higher by more than a cent for each guest.
+pub proof fn fair_rooms_are_the_best(answer: Split, other: Placement) {
+  require answer.circle is none, other.size() == answer.offers.size()
+  claim total_value(answer.offers, other)
+    <= total_value(answer.offers, answer.offers.placement) + other.size()
+
+  envy_bounds_gain(answer.offers, answer.shares, 1, other)
+}
+
+// Nobody is asked to move for nothing: when a circle is suggested, no prices at all would have left
+// everyone free of envy where they are.
+pub proof fn a_circle_rules_out_fair_prices(answer: Split, shares: [Int]) {
+  claim if answer.circle is not none { not is_envy_within(answer.offers, shares, 0) }
+
+  if answer.circle is some(circle) and is_envy_within(answer.offers, shares, 0) {
+    envy_bounds_gain(answer.offers, shares, 0, circle.after)
+  }
 }

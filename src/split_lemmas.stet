@@ -1,0 +1,53 @@
+// The lemmas behind split's proofs about other placements.
+part of split
+
+// Any placement pays the same prices in all, so what it adds in value is the sum of its guests'
+// envy for their new rooms.
+proof fn envy_bounds_gain(offers: Bids, shares: [Int], limit: Int, other: Placement) {
+  require is_envy_within(offers, shares, limit), other.size() == offers.size()
+  claim total_value(offers, other) <= total_value(offers, offers.placement) + limit * other.size()
+
+  spec own = offers.placement.room_of
+  pigeonhole_in_range(own, room => room, 0, own.size)
+  prove every room in other.room_of { own.has(room) }
+  sum_over_same_rooms(other.room_of, own, own, shares)
+  gain_of_first_guests(offers, shares, limit, other, own.size)
+}
+
+spec fn price_of(room: Size, room_of: [Size], shares: [Int]) -> Int {
+  holder = room_of.find(room) else return 0
+  shares.get(holder) else 0
+}
+
+proof fn gain_of_first_guests(
+  offers: Bids,
+  shares: [Int],
+  limit: Int,
+  other: Placement,
+  count: Int,
+) {
+  require is_envy_within(offers, shares, limit), 0 <= count <= other.size() == offers.size()
+  require every room in other.room_of { offers.placement.room_of.has(room) }
+  claim range_list(0, count).sum(guest => stated_value(offers, other, guest))
+      - other.room_of[..count].sum(room => price_of(room, offers.placement.room_of, shares))
+    <= range_list(0, count).sum(guest => stated_value(offers, offers.placement, guest))
+      - offers.placement.room_of[..count].sum(
+        room => price_of(room, offers.placement.room_of, shares)
+      )
+      + limit * count
+
+  if count > 0 {
+    gain_of_first_guests(offers, shares, limit, other, count - 1)
+  }
+}
+
+proof fn sum_over_same_rooms(a: [Size], b: [Size], room_of: [Size], shares: [Int]) {
+  require a.size == b.size, a.all_distinct(room => room), every room in a { b.has(room) }
+  claim a.sum(room => price_of(room, room_of, shares))
+    == b.sum(room => price_of(room, room_of, shares))
+
+  if a.last() is some(last) and b.find(last) is some(at) {
+    sum_without(b, at, room => price_of(room, room_of, shares))
+    sum_over_same_rooms(a[..a.size - 1], b.without(at), room_of, shares)
+  }
+}
