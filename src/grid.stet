@@ -1,0 +1,159 @@
+// Draws the table: a row of values for each guest, and below each room, who's in it and its price.
+import unicode
+import extra/tui { Frame, Style }
+import ./board { Board }
+import ./cursor { Cursor }
+import ./house { House }
+import ./money { Cents }
+
+// The rows that aren't a guest's: the title, the room names, two rules, the names and the shares.
+pub const extra_rows = 6
+
+const title = "Vacation House Room Split"
+const widest_name = 20
+
+const plain = Style {}
+const bold = Style { bold: true }
+const muted = Style { dim: true }
+const occupied = Style { color: :cyan, bold: true }
+
+// The guests or the rooms that fit on the screen.
+data Page { first: Size, end: Size }
+
+// Widths are in columns. A room's has space for the brackets around an amount.
+data Layout { label_width: Int, room_width: Int, guests: Page, rooms: Page }
+
+// What one cell shows.
+data Entry { text: Text, style: Style }
+
+pub fn draw(edit frame: Frame, current: Board, at: Cursor) {
+  home = current.home
+  layout = lay_out(current, at, frame.columns, frame.rows)
+  draw_title(edit frame, layout, home.size())
+
+  heading = Entry { text: rent_label(home), style: bold }
+  draw_row(edit frame, layout, 1, heading, selected_column(at, 0), room => {
+    Entry { text: " {home.rooms[room]} ", style: bold }
+  })
+
+  draw_rule(edit frame, layout, 2)
+
+  var y = 3
+  for guest in layout.guests.first..layout.guests.end {
+    name = Entry { text: home.guests[guest].name, style: plain }
+    draw_row(edit frame, layout, y, name, selected_column(at, guest + 1), room => {
+      value_entry(current, guest, room)
+    })
+
+    y += 1
+  }
+
+  draw_rule(edit frame, layout, y)
+  draw_row(edit frame, layout, y + 1, Entry { text: "Sleeps here", style: muted }, none, room => {
+    Entry { text: " {home.guests[home.placement.guest_in(room)].name} ", style: occupied }
+  })
+
+  draw_row(edit frame, layout, y + 2, Entry { text: "Share", style: muted }, none, room => {
+    share_entry(current, room)
+  })
+}
+
+fn rent_label(home: House) -> Text { "Rent {amount_or_blank(home.rent)}" }
+
+fn amount_or_blank(amount: Cents?) -> Text {
+  if amount is some(cents) { money.format(cents) } else { "?" }
+}
+
+fn value_entry(current: Board, guest: Size, room: Size) -> Entry {
+  amount = amount_or_blank(current.home.guests[guest].values[room])
+  if current.home.placement.room_of[guest] == room {
+    Entry { text: "[{amount}]", style: occupied }
+  } else {
+    Entry { text: " {amount} ", style: plain }
+  }
+}
+
+fn share_entry(current: Board, room: Size) -> Entry {
+  answer = current.answer else return Entry { text: "? ", style: muted }
+  share = answer.shares[current.home.placement.guest_in(room)]
+  color: tui.Color = if answer.is_fair() { :green } else { :yellow }
+  Entry { text: " {money.format(share)} ", style: Style { color, bold: true } }
+}
+
+// Amounts are never cut short, and names get whatever room is left.
+fn lay_out(current: Board, at: Cursor, columns: Size, rows: Size) -> Layout {
+  home = current.home
+  var amount_width = "0,000.00".size, guest_width = 0, name_width = 0
+  for guest in home.guests {
+    guest_width = max(guest_width, tui.display_width(guest.name))
+    for value in guest.values {
+      amount_width = max(amount_width, amount_or_blank(value).size)
+    }
+  }
+
+  for name in home.rooms { name_width = max(name_width, tui.display_width(name)) }
+  if current.answer is some(answer) {
+    for share in answer.shares { amount_width = max(amount_width, money.format(share).size) }
+  }
+
+  label_width = max(max(rent_label(home).size, "Sleeps here".size), min(guest_width, widest_name))
+  wanted = min(max(name_width, guest_width), widest_name) + 2
+  room_width = max(amount_width + 2, min(wanted, (columns - label_width) / home.size()))
+  Layout {
+    label_width,
+    room_width,
+    guests: page_with(at.guest() else 0, rows - extra_rows, home.size()),
+    rooms: page_with(at.room() else 0, (columns - label_width) / room_width, home.size()),
+  }
+}
+
+// The page that shows `item`. However small the screen is, it has that one.
+fn page_with(item: Size, space: Int, count: Size) -> Page {
+  size = space.clamp(1, count)
+  first = min(item / size * size, count - size)
+  Page { first, end: first + size }
+}
+
+fn selected_column(at: Cursor, row: Int) -> Size? {
+  if at.row == row { at.column } else { none }
+}
+
+fn draw_title(edit frame: Frame, layout: Layout, size: Size) {
+  frame.put(0, 0, title, Style { color: :magenta, bold: true })
+
+  var parts = List<Text>()
+  for (noun, page) in [("guests", layout.guests), ("rooms", layout.rooms)] {
+    if page.end - page.first < size { parts.push("{noun} {page.first + 1}-{page.end} of {size}") }
+  }
+
+  caption = if parts.is_empty() {
+    "what each room is worth to each guest"
+  } else {
+    parts.join(", ")
+  }
+
+  frame.put(title.size + 2, 0, caption, muted)
+}
+
+fn draw_rule(edit frame: Frame, layout: Layout, y: Int) {
+  width = layout.label_width + (layout.rooms.end - layout.rooms.first) * layout.room_width
+  frame.put(0, y, "─".repeat(width), muted)
+}
+
+fn draw_row(
+  edit frame: Frame,
+  layout: Layout,
+  y: Int,
+  label: Entry,
+  selected: Size?,
+  entry_for: fn(Size) -> Entry,
+) {
+  label_style = Style { ..label.style, reverse: selected == 0 }
+  frame.put(0, y, unicode.fit(label.text, layout.label_width), label_style)
+  for room in layout.rooms.first..layout.rooms.end {
+    entry = entry_for(room)
+    x = layout.label_width + (room - layout.rooms.first) * layout.room_width
+    text = unicode.pad_start(unicode.truncate(entry.text, layout.room_width), layout.room_width)
+    frame.put(x, y, text, Style { ..entry.style, reverse: selected == room + 1 })
+  }
+}

@@ -1,0 +1,48 @@
+import extra/term_ui as ui
+import ./helpers { house_of }
+
+fn drawn(home: House, at: Cursor, size: (Int, Int)) -> Frame {
+  var frame = Frame.new(size)
+  draw(edit frame, Board.of(home), at)
+  frame
+}
+
+fn lines_of(frame: Frame) -> List<Text> { frame.text().lines().map(line => copy line.trim_end()) }
+
+test "each room shows who's in it and their share" {
+  var home = house_of(1000_00, [[200_00, 800_00], [600_00, 400_00]])
+  home.move_guest(0, 1)
+  frame = drawn(home, Cursor { row: 2, column: 1 }, (80, 8))
+  expect lines_of(frame)[1..] == [
+    "Rent 1,000.00    Suite      Loft",
+    "─────────────────────────────────",
+    "Ann             200.00   [800.00]",
+    "Bo             [600.00]   400.00",
+    "─────────────────────────────────",
+    "Sleeps here         Bo       Ann",
+    "Share           400.00    600.00",
+  ]
+  expect ui.highlighted_text(frame).trim() == "[600.00]"
+}
+
+test "there are no shares while a value is blank" {
+  var home = house_of(1000_00, [[200_00]])
+  home.add_room()
+  lines = lines_of(drawn(home, Cursor {}, (80, 8)))
+  expect lines[3].words().list() == ["Ann", "[200.00]", "?"]
+  expect lines[7].words().list() == ["Share", "?", "?"]
+}
+
+test "a large house shows the page that the cursor is on" {
+  values = List.filled_by(20, guest => List.filled_by(20, room => Cents(guest * 100 + room)))
+  frame = drawn(house_of(0, values), Cursor { row: 20, column: 8 }, (80, 12))
+  expect frame.text().contains("guests 15-20 of 20, rooms 7-12 of 20")
+  expect ui.highlighted_text(frame).trim() == "19.07"
+}
+
+test "long names are cut short, and large amounts aren't" {
+  var home = house_of(money.max_cents, [[money.max_cents, 0], [0, 0]])
+  home.rename_guest(0, "東京".repeat(30))
+  text = drawn(home, Cursor {}, (60, 8)).text()
+  expect text.contains("[9,999,999,999.99]") and text.contains("…")
+}
