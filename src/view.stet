@@ -1,19 +1,87 @@
 // What the screen shows, and what each key does.
 import extra/term_ui as ui
+import extra/tui { Style }
 import ./app { App }
+import ./cursor
+import ./grid
 import ./money
+
+// The rows below the table that say what to do next.
+const footer_rows = 2
 
 // This runs again after every key, so change the state only inside a handler, such as
 // `if ui.is_pressed(…)`.
-pub fn show(edit app: App) {
-  if app.rent is some(rent) {
-    ui.label("Rent {money.format(rent)}")
-  } else {
-    ui.label("What's the rent for the whole house?")
-    if ui.text_input("rent", edit app.typed) { app.enter_rent() }
-    ui.label(app.problem)
-  }
+pub fn show(edit state: App) {
+  ui.canvas((edit frame) => grid.draw(edit frame, state.current, state.at))
+  ui.column(height: :fixed(footer_rows), () => match state.mode {
+    :browsing => browse(edit state)
+    :typing => prompt(edit state)
+  })
+}
 
+fn browse(edit state: App) {
+  ui.label(hint(state))
+  if ui.is_pressed(:up) { state.move_cursor(-1, 0) }
+  if ui.is_pressed(:down) { state.move_cursor(1, 0) }
+  if ui.is_pressed(:left) { state.move_cursor(0, -1) }
+  if ui.is_pressed(:right) { state.move_cursor(0, 1) }
+  if ui.is_pressed(:enter) { state.start_typing("") }
   if ui.is_pressed(:char('q'), help: "quit") { ui.quit() }
+
+  // As in a spreadsheet, typing on a cell starts to replace it. The keys above come first.
+  ui.on_event(event => {
+    :key(:char(char), :plain) = event else return false
+    if not can_start(state.at.cell(), char) { return false }
+    state.start_typing("{char}")
+    true
+  })
+
   ui.key_help()
 }
+
+fn can_start(cell: cursor.Cell, char: Char) -> Bool {
+  match cell {
+    :rent | :value(_, _) => char is '0'..='9' | '.'
+    :room_name(_) | :guest_name(_) => char != ' '
+  }
+}
+
+fn hint(state: App) -> Text {
+  home = state.current.home
+  match state.at.cell() {
+    :rent => "Type the rent for the whole stay, or use the arrows to move around."
+    :room_name(_) => "Press Enter to name this room."
+    :guest_name(_) => "Press Enter to name this person or couple."
+    :value(guest, room) => "Type what {home.rooms[room]} is worth to {home.guests[guest].name}."
+  }
+}
+
+fn prompt(edit state: App) {
+  (question, old_answer) = question_and_answer(state)
+  ui.row(gap: 1, () => {
+    ui.label(question, style: Style { bold: true }, width: :at_most(50))
+    if ui.text_input("entry", edit state.typed, placeholder: old_answer) { state.finish_typing() }
+  })
+
+  if ui.is_pressed(:escape) { state.back_to_board() }
+  if state.problem is some(problem) {
+    ui.label(problem, style: ui.theme().error)
+  } else {
+    ui.label("Enter accepts, and Esc cancels.", style: ui.theme().muted)
+  }
+}
+
+fn question_and_answer(state: App) -> (Text, Text) {
+  home = state.current.home
+  match state.at.cell() {
+    :rent => ("Rent for the whole stay:", as_typed(home.rent))
+    :room_name(room) => ("Name of the room:", home.rooms[room])
+    :guest_name(guest) => ("Name of the person or couple:", home.guests[guest].name)
+    :value(guest, room) => (
+      "Worth of {home.rooms[room]} to {home.guests[guest].name}:",
+      as_typed(home.guests[guest].values[room]),
+    )
+  }
+}
+
+fn as_typed(amount: money.Cents?) -> Text { amount.map(cents => money.format(cents)) else "" }

@@ -1,15 +1,61 @@
 // A Session runs the view with no terminal.
 
-// Returns the text on the screen after these keys are typed.
+const down = "\x1b[B"
+const right = "\x1b[C"
+const escape = "\x1b"
+
+// Fills in the first board. Ann starts in the Suite, but Bo wants it more.
+const three_friends =
+  "900\rSuite\rLoft\rNook\r" + "Ann\r400\r400\r100\rBo\r600\r200\r100\rCy\r400\r300\r200\r"
+
+// The program, as the group sees it.
+type Sitting { state: App, session: ui.Session }
+
+fn Sitting.after(keys: Str) -> Sitting {
+  var sitting = Sitting { state: App.new(), session: ui.Session.new((80, 24)) }
+  _ = sitting.press(keys)
+  sitting
+}
+
+// Returns the text on the screen after these keys.
+fn Sitting.press(edit self, keys: Str) -> Text {
+  @session.send_keys(keys, uses_alt: false)
+  edit state = @state
+  @session.render((edit provider) => with ui.View = edit provider { show(edit state) }).text()
+}
+
 fn screen_after(keys: Str) -> Text {
-  var app = App {}, session = ui.Session.new((40, 10))
-  session.send_keys(keys)
-  frame = session.render((edit provider) => with ui.View = edit provider { show(edit app) })
-  frame.text()
+  var sitting = Sitting.after(keys)
+  sitting.press("")
 }
 
-test "the rent is entered" { expect screen_after("3000\r").contains("Rent 3,000.00") }
-
-test "a rent that isn't an amount is refused" {
-  expect screen_after("lots\r").contains("Type an amount")
+// Whether a line of the screen says this, however its words are spaced.
+fn shows(screen: Str, words: Str) -> Bool {
+  screen.lines().any(line => line.words().list().join(" ").contains(words))
 }
+
+test "the whole board can be typed in reading order" {
+  screen = screen_after(three_friends)
+  expect shows(screen, "Rent 900.00 Suite Loft Nook")
+  expect shows(screen, "Bo 600.00 [200.00] 100.00")
+  expect shows(screen, "Sleeps here Ann Bo Cy")
+}
+
+test "an entry that's refused stays there to be corrected" {
+  var sitting = Sitting.after("")
+  expect shows(sitting.press("12,50\r"), "Type an amount such as")
+  expect shows(sitting.press("0\r"), "Rent 12,500.00")
+  expect shows(sitting.press("Room 2\r"), "That name is already on the board.")
+}
+
+test "Esc, or Enter alone, leaves a cell as it was" {
+  expect shows(screen_after(three_friends + each("5" + escape, "\r\r")), "300.00 [200.00]")
+}
+
+test "a key that's a command is just a letter once a name is begun" {
+  sitting = Sitting.after(down + "\rquinn + sue\r" + right)
+  expect sitting.state.current.home.guests[0].name == "quinn + sue"
+  expect not sitting.session.has_quit()
+}
+
+test "a stray letter doesn't start an amount" { expect Sitting.after("z").state.mode == :browsing }
