@@ -11,11 +11,11 @@ pub type Mode = browsing | typing
 // Boards are frozen because the whole state is copied for every key.
 pub type App {
   pub readonly current: Frozen<Board>,
+  earlier: List<Frozen<Board>> = [],  // for undo, with the latest last
   pub readonly at: Cursor = Cursor {},
   pub readonly mode: Mode = :browsing,
-  // What's being typed into the cell under the cursor, and why it was last refused.
-  pub typed: Text = "",
-  pub readonly problem: Text? = none,
+  pub typed: Text = "",               // for the cell under the cursor
+  pub readonly notice: Text? = none,  // what the last key did, or why it was refused
 }
 
 pub fn App.new() -> App {
@@ -30,13 +30,15 @@ pub fn App.move_cursor(edit self, down: Int, right: Int) {
 
 pub fn App.start_typing(edit self, first: Str) { (@mode, @typed) = (:typing, first) }
 
-pub fn App.back_to_board(edit self) { (@mode, @problem) = (:browsing, none) }
+pub fn App.back_to_board(edit self) { @mode = :browsing }
+
+pub fn App.clear_notice(edit self) { @notice = none }
 
 // Stores what was typed and goes on to the next cell. If nothing was, the cell keeps what it had.
 pub fn App.finish_typing(edit self) {
   if not @typed.is_empty() {
     home = @house_with_typed() catch e {
-      @problem = match e {
+      @notice = match e {
         money.AmountError(reason) => reason.message()
         house.NameError(reason) => reason.message
       }
@@ -63,4 +65,46 @@ fn App.house_with_typed(self) -> House {
   home
 }
 
-fn App.change_to(edit self, take home: House) { @current = Frozen.of(Board.of(home)) }
+// Moves the guest whose row the cursor is on into the room whose column it's on.
+pub fn App.move_guest(edit self) {
+  :value(guest, room) = @at.cell() else return
+  var home = copy @current.home
+  home.move_guest(guest, room)
+  @change_to(home)
+}
+
+pub fn App.add_room(edit self) {
+  var home = copy @current.home
+  home.add_room()
+  @change_to(home)
+}
+
+// The guest whose row the cursor is on, or who's in the room whose name it's on.
+pub fn App.selected_guest(self) -> Size? {
+  @at.guest() else @at.room().map(room => @current.home.placement.guest_in(room))
+}
+
+// Removes the selected guest, or else the last, along with their room.
+pub fn App.remove_guest(edit self) {
+  var home = copy @current.home
+  if home.size() == 1 { return }
+
+  guest = @selected_guest() else (home.size() - 1)
+  notice = "Removed {home.guests[guest].name} and {home.room_name_of(guest)}. Press u to undo."
+  home.remove_guest(guest)
+  @change_to(home)
+  @notice = notice
+}
+
+pub fn App.can_undo(self) -> Bool { not @earlier.is_empty() }
+
+pub fn App.undo(edit self) {
+  @current = @earlier.pop() else return
+  @move_cursor(0, 0)
+}
+
+fn App.change_to(edit self, take home: House) {
+  if home == @current.home { return }
+  @earlier.push(replace(edit @current, Frozen.of(Board.of(home))))
+  @move_cursor(0, 0)  // The house may have shrunk.
+}

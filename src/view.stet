@@ -12,6 +12,11 @@ const footer_rows = 2
 // This runs again after every key, so change the state only inside a handler, such as
 // `if ui.is_pressed(…)`.
 pub fn show(edit state: App) {
+  ui.intercept_keys(_ => {
+    state.clear_notice()
+    false
+  })
+
   ui.canvas((edit frame) => grid.draw(edit frame, state.current, state.at))
   ui.column(height: :fixed(footer_rows), () => match state.mode {
     :browsing => browse(edit state)
@@ -20,12 +25,16 @@ pub fn show(edit state: App) {
 }
 
 fn browse(edit state: App) {
-  ui.label(hint(state))
+  ui.label(state.notice else hint(state))
   if ui.is_pressed(:up) { state.move_cursor(-1, 0) }
   if ui.is_pressed(:down) { state.move_cursor(1, 0) }
   if ui.is_pressed(:left) { state.move_cursor(0, -1) }
   if ui.is_pressed(:right) { state.move_cursor(0, 1) }
   if ui.is_pressed(:enter) { state.start_typing("") }
+  if ui.is_pressed(:char(' '), help: "move in") { state.move_guest() }
+  if ui.is_pressed(:char('+'), help: "add room") { state.add_room() }
+  if ui.is_pressed(:char('-'), help: "remove") { state.remove_guest() }
+  if ui.is_pressed(:char('u'), help: if state.can_undo() { "undo" } else { "" }) { state.undo() }
   if ui.is_pressed(:char('q'), help: "quit") { ui.quit() }
 
   // As in a spreadsheet, typing on a cell starts to replace it. The keys above come first.
@@ -42,7 +51,7 @@ fn browse(edit state: App) {
 fn can_start(cell: cursor.Cell, char: Char) -> Bool {
   match cell {
     :rent | :value(_, _) => char is '0'..='9' | '.'
-    :room_name(_) | :guest_name(_) => char != ' '
+    :room_name(_) | :guest_name(_) => true
   }
 }
 
@@ -52,7 +61,14 @@ fn hint(state: App) -> Text {
     :rent => "Type the rent for the whole stay, or use the arrows to move around."
     :room_name(_) => "Press Enter to name this room."
     :guest_name(_) => "Press Enter to name this person or couple."
-    :value(guest, room) => "Type what {home.rooms[room]} is worth to {home.guests[guest].name}."
+    :value(guest, room) => {
+      ask = "Type what {home.rooms[room]} is worth to {home.guests[guest].name}"
+      if home.placement.room_of[guest] == room {
+        "{ask}."
+      } else {
+        "{ask}, or press Space to move in."
+      }
+    }
   }
 }
 
@@ -64,7 +80,7 @@ fn prompt(edit state: App) {
   })
 
   if ui.is_pressed(:escape) { state.back_to_board() }
-  if state.problem is some(problem) {
+  if state.notice is some(problem) {
     ui.label(problem, style: ui.theme().error)
   } else {
     ui.label("Enter accepts, and Esc cancels.", style: ui.theme().muted)

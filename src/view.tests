@@ -1,5 +1,7 @@
 // A Session runs the view with no terminal.
 
+const up = "\x1b[A"
+const left = "\x1b[D"
 const down = "\x1b[B"
 const right = "\x1b[C"
 const escape = "\x1b"
@@ -59,3 +61,58 @@ test "a key that's a command is just a letter once a name is begun" {
 }
 
 test "a stray letter doesn't start an amount" { expect Sitting.after("z").state.mode == :browsing }
+
+test "Space moves a guest into the room under the cursor, and u takes that back" {
+  var sitting = Sitting.after(three_friends)
+  expect shows(sitting.press(left + left + " "), "Sleeps here Cy Bo Ann")
+
+  // The second Space changes nothing, so there's nothing of it to undo.
+  expect shows(sitting.press(" u"), "Sleeps here Ann Bo Cy")
+  expect shows(sitting.press("u"), "300.00 [?]")
+}
+
+test "+ adds a room, and there are no shares until its values are in" {
+  screen = screen_after(three_friends + "+")
+  expect shows(screen, "Sleeps here Ann Bo Cy Guest 4") and shows(screen, "Share ? ? ? ?")
+}
+
+test "- removes the selected guest with their room, and says so until the next key" {
+  var sitting = Sitting.after(three_friends)
+  screen = sitting.press(up + "-")
+  expect shows(screen, "Removed Bo and Loft.") and shows(screen, "Sleeps here Ann Cy")
+  expect not shows(sitting.press(up), "Removed")
+  expect shows(sitting.press("u"), "Sleeps here Ann Bo Cy")
+}
+
+test "the last room can't be removed" {
+  expect Sitting.after(three_friends + "-----").state.current.home.rooms == ["Suite"]
+}
+
+table Keypress | keys: Str {
+  go_up        | "\x1b[A"
+  go_down      | "\x1b[B"
+  go_right     | "\x1b[C"
+  go_left      | "\x1b[D"
+  enter        | "\r"
+  cancel       | "\x1b"
+  digit        | "7"
+  amount       | "250\r"
+  letter       | "é"
+  move_in      | " "
+  add          | "+"
+  remove       | "-"
+  undo         | "u"
+}
+
+test "any keys work on a screen of any size, and all can be undone" (
+  presses: List<Keypress>,
+  columns: u8,
+  rows: u8,
+) {
+  var sitting = Sitting.after(three_friends)
+  sitting.session.resize((Int(columns), Int(rows)))
+  for press in presses { _ = sitting.press(press.keys) }
+
+  while sitting.state.can_undo() { sitting.state.undo() }
+  expect sitting.state.current.home == App.new().current.home
+}
