@@ -73,6 +73,10 @@ pub fn App.move_guest(edit self) {
   @change_to(home)
 }
 
+pub fn App.take_suggestion(edit self) {
+  if @current.house_after_swaps() is some(home) { @change_to(home) }
+}
+
 pub fn App.add_room(edit self) {
   var home = copy @current.home
   home.add_room()

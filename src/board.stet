@@ -1,5 +1,6 @@
 // A house together with its split, which is worked out once and not for every frame.
 import ./bids { Bids, is_filled_in }
+import ./circles { Circle }
 import ./house { House }
 import ./split { Split }
 
@@ -13,4 +14,27 @@ pub fn Board.of(take home: House) -> Board {
 
   answer = Bids.of(home).map(offers => Split.of(offers))
   Board { home, answer }
+}
+
+pub fn Board.suggestion(self) -> Circle? { @answer?.circle }
+
+// The sum of what each guest has entered for the room that they're in.
+pub spec fn entered_total(home: House) -> Int {
+  range_list(0, home.size())
+    .sum(guest => home.guests[guest].values[home.placement.room_of[guest]] else 0)
+}
+
+// Returns the house as it would be after the suggested swaps, if there are any.
+pub fn Board.house_after_swaps(self) -> House? {
+  claim (result is none) == (@suggestion() is none)
+  claim if result is some(after) {
+    after.rent == @home.rent and after.rooms == @home.rooms and after.guests == @home.guests
+  }
+
+  claim if result is some(after) { entered_total(after) > entered_total(@home) }
+
+  circle = try @suggestion()
+  var after = copy @home
+  after.set_placement(circle.after)
+  after
 }

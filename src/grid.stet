@@ -15,6 +15,7 @@ const widest_name = 20
 const plain = Style {}
 const bold = Style { bold: true }
 const muted = Style { dim: true }
+const suggested = Style { color: :yellow, bold: true }
 const occupied = Style { color: :cyan, bold: true }
 
 // The guests or the rooms that fit on the screen.
@@ -68,6 +69,10 @@ fn value_entry(current: Board, guest: Size, room: Size) -> Entry {
   amount = amount_or_blank(current.home.guests[guest].values[room])
   if current.home.placement.room_of[guest] == room {
     Entry { text: "[{amount}]", style: occupied }
+  } else if current.answer is some(answer)
+      and answer.circle is some(circle)
+      and circle.after.room_of[guest] == room {
+    Entry { text: "→{amount} ", style: suggested }
   } else {
     Entry { text: " {amount} ", style: plain }
   }

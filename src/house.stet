@@ -67,6 +67,13 @@ pub fn House.move_guest(edit self, guest: Size, room: Size) {
   @placement.swap(guest, @placement.guest_in(room))
 }
 
+pub fn House.set_placement(edit self, take after: Placement) {
+  require after.size() == @size()
+  claim identical(self, House { ..old self, placement: after })
+
+  @placement = after
+}
+
 // Adds a room, and a guest to sleep in it. Nobody has given a value for either yet.
 pub fn House.add_room(edit self) {
   guest_name = unused_name("Guest", @guest_names())

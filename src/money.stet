@@ -36,3 +36,8 @@ pub fn parse(typed: Str) -> Cents {
 }
 
 pub fn format(cents: Int) -> Text { decimal.text(cents, 2).with_commas() }
+
+// For a gain or a loss.
+pub fn format_signed(cents: Int) -> Text {
+  if cents > 0 { "+{format(cents)}" } else { format(cents) }
+}

@@ -51,6 +51,15 @@ pub fn Split.envy(self, guest: Size, holder: Size) -> Int {
   @deal(guest, holder) - @deal(guest, guest)
 }
 
+pub fn Split.greatest_envy(self) -> Int {
+  var greatest = 0
+  for guest in 0..@shares.size {
+    for holder in 0..@shares.size { greatest = max(greatest, @envy(guest, holder)) }
+  }
+
+  greatest
+}
+
 // The group loses nothing but rounding by settling on a fair split: no other placement has a total
 // that's higher by more than a cent for each guest.
 pub proof fn fair_rooms_are_the_best(answer: Split, other: Placement) {

@@ -5,9 +5,13 @@ import ./app { App }
 import ./cursor
 import ./grid
 import ./money
+import ./panels
 
 // The rows below the table that say what to do next.
 const footer_rows = 2
+
+// What the panels keep when there are too many guests to show at once.
+const panel_rows = 8
 
 // This runs again after every key, so change the state only inside a handler, such as
 // `if ui.is_pressed(…)`.
@@ -17,7 +21,16 @@ pub fn show(edit state: App) {
     false
   })
 
-  ui.canvas((edit frame) => grid.draw(edit frame, state.current, state.at))
+  ui.with_size((_, rows) => {
+    // The panels give way on a short screen, so that a few guests can still be seen.
+    guest_rows = min(state.current.home.size(), max(rows - grid.extra_rows - panel_rows, 3))
+    ui.canvas(height: :fixed(guest_rows + grid.extra_rows), (edit frame) => {
+      grid.draw(edit frame, state.current, state.at)
+    })
+
+    ui.row(height: :fill, () => panels.verdict_panel(state.current))
+  })
+
   ui.column(height: :fixed(footer_rows), () => match state.mode {
     :browsing => browse(edit state)
     :typing => prompt(edit state)
@@ -32,6 +45,8 @@ fn browse(edit state: App) {
   if ui.is_pressed(:right) { state.move_cursor(0, 1) }
   if ui.is_pressed(:enter) { state.start_typing("") }
   if ui.is_pressed(:char(' '), help: "move in") { state.move_guest() }
+  swap_help = if state.current.suggestion() is none { "" } else { "swap" }
+  if ui.is_pressed(:char('s'), help: swap_help) { state.take_suggestion() }
   if ui.is_pressed(:char('+'), help: "add room") { state.add_room() }
   if ui.is_pressed(:char('-'), help: "remove") { state.remove_guest() }
   if ui.is_pressed(:char('u'), help: if state.can_undo() { "undo" } else { "" }) { state.undo() }

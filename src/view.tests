@@ -39,7 +39,7 @@ fn shows(screen: Str, words: Str) -> Bool {
 test "the whole board can be typed in reading order" {
   screen = screen_after(three_friends)
   expect shows(screen, "Rent 900.00 Suite Loft Nook")
-  expect shows(screen, "Bo 600.00 [200.00] 100.00")
+  expect shows(screen, "Bo →600.00 [200.00] 100.00")
   expect shows(screen, "Sleeps here Ann Bo Cy")
 }
 
@@ -100,6 +100,7 @@ table Keypress | keys: Str {
   letter       | "é"
   move_in      | " "
   add          | "+"
+  swap         | "s"
   remove       | "-"
   undo         | "u"
 }
@@ -115,4 +116,19 @@ test "any keys work on a screen of any size, and all can be undone" (
 
   while sitting.state.can_undo() { sitting.state.undo() }
   expect sitting.state.current.home == App.new().current.home
+}
+
+test "a circle is shown on the table, and s makes the swaps" {
+  var sitting = Sitting.after("")
+  before = sitting.press(three_friends)
+  expect shows(before, "Not fair") and shows(before, "Bo → Suite (+400.00)")
+  expect shows(before, "Ann [400.00] →400.00 100.00")
+
+  after = sitting.press("s")
+  expect shows(after, "Fair") and not after.contains("→")
+  expect shows(after, "Sleeps here Bo Ann Cy") and shows(after, "Share 500.00 300.00 100.00")
+}
+
+test "the verdict follows each new value" {
+  expect shows(screen_after(three_friends + "s" + left + "900\r"), "Cy → Loft")
 }

@@ -1,0 +1,74 @@
+// Puts a board's verdict into words, for both the screen and the printout.
+import ./board { Board }
+import ./circles { Circle }
+import ./house { House }
+import ./money
+import ./split { Split }
+
+pub table Standing | title: Str {
+  unfinished       | "Not ready"
+  unfair           | "Not fair"
+  fair             | "Fair"
+}
+
+pub fn standing(current: Board) -> Standing {
+  claim (result == :fair) == (current.answer is some(answer) and answer.circle is none)
+
+  answer = current.answer else return :unfinished
+  if answer.is_fair() { :fair } else { :unfair }
+}
+
+// Says why the board stands as it does, in lines that have yet to be wrapped.
+pub fn reasons(current: Board) -> List<Text> {
+  answer = current.answer else return [missing(current.home)]
+  var lines = if answer.circle is some(circle) {
+    suggestion(current.home, answer, circle)
+  } else {
+    [fairness(answer)]
+  }
+
+  lines.append(warnings(current.home, answer))
+  lines
+}
+
+fn missing(home: House) -> Text {
+  var parts = List<Text>()
+  if home.rent is none { parts.push("the rent") }
+  if home.blank_count() > 0 { parts.push(home.blank_count().with_noun("value", "values")) }
+  "Still to enter: {parts.join(" and ")}."
+}
+
+fn fairness(answer: Split) -> Text {
+  caveat = if answer.greatest_envy() > 0 { ", apart from a cent of rounding" } else { "" }
+  "Nobody would rather have another room at its price{caveat}."
+}
+
+fn suggestion(home: House, answer: Split, circle: Circle) -> List<Text> {
+  var lines: List<Text> = [
+    "No prices leave everyone content here. These swaps add {money.format(circle.gain)} of value:",
+  ]
+  for guest in circle.guests {
+    room = circle.after.room_of[guest]
+    change = answer.offers.values[guest][room] - answer.offers.worth(guest, guest)
+    lines.push("  {home.guests[guest].name} → {home.rooms[room]} ({money.format_signed(change)})")
+  }
+
+  lines
+}
+
+// A split can be free of envy and still come as a surprise.
+fn warnings(home: House, answer: Split) -> List<Text> {
+  var paid = List<Text>(), overcharged = List<Text>()
+  for guest, share in answer.shares {
+    if share < 0 { paid.push(home.guests[guest].name) }
+    if answer.deal(guest, guest) < 0 { overcharged.push(home.guests[guest].name) }
+  }
+
+  var lines = List<Text>()
+  if not paid.is_empty() { lines.push("Paid by the others to stay: {paid.join(", ")}.") }
+  if not overcharged.is_empty() {
+    lines.push("Paying more than their room is worth to them: {overcharged.join(", ")}.")
+  }
+
+  lines
+}
