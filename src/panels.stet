@@ -1,7 +1,11 @@
 // The panels below the table.
+import unicode
 import extra/term_ui as ui
 import extra/tui { Style }
 import ./board { Board }
+import ./house { House }
+import ./money
+import ./split { Split }
 import ./verdict { Standing }
 
 table color_of(standing: Standing) -> tui.Color {
@@ -30,4 +34,45 @@ pub fn verdict_panel(current: Board) {
       ui.text(next_step(standing), style: ui.theme().muted)
     },
   )
+}
+
+// Shows every room as one guest sees it, with the best deal first.
+pub fn deals_panel(home: House, answer: Split, guest: Size) {
+  ui.panel(
+    "Deals for {home.guests[guest].name}",
+    width: :fill,
+    height: :fill,
+    padding: (1, 0),
+    () => {
+      holders = answer.holders_by_deal(guest)
+      var figures: List<List<Text>> = [["worth", "price", "ahead"]]
+      for holder in holders {
+        figures.push([
+          money.format(answer.offers.worth(guest, holder)),
+          money.format(answer.shares[holder]),
+          money.format_signed(answer.deal(guest, holder)),
+        ])
+      }
+
+      aligned = unicode.format_table(figures, [:right, :right, :right])
+      lines = aligned.lines()
+      deal_row("", lines[0], ui.theme().muted)
+      for rank, holder in holders {
+        name = home.room_name_of(holder)
+        if holder == guest {
+          deal_row("[{name}]", lines[rank + 1], Style { color: :cyan, bold: true })
+        } else {
+          is_envied = answer.envy(guest, holder) > split.rounding_cents
+          deal_row(name, lines[rank + 1], Style { color: if is_envied { :red } else { :usual } })
+        }
+      }
+    },
+  )
+}
+
+fn deal_row(room: Str, figures: Str, style: Style) {
+  ui.row(gap: 1, style: style, () => {
+    ui.label(room, width: :fill)
+    ui.label(figures)
+  })
 }

@@ -51,6 +51,13 @@ pub fn Split.envy(self, guest: Size, holder: Size) -> Int {
   @deal(guest, holder) - @deal(guest, guest)
 }
 
+// Lists who holds each room, from the best deal for `guest` to the worst. Their own room wins a
+// tie.
+pub fn Split.holders_by_deal(self, guest: Size) -> List<Size> {
+  holders = List.filled_by(@shares.size, holder => Size(holder))
+  holders.sorted_by(holder => (-@deal(guest, holder), holder != guest))
+}
+
 pub fn Split.greatest_envy(self) -> Int {
   var greatest = 0
   for guest in 0..@shares.size {

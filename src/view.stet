@@ -28,7 +28,12 @@ pub fn show(edit state: App) {
       grid.draw(edit frame, state.current, state.at)
     })
 
-    ui.row(height: :fill, () => panels.verdict_panel(state.current))
+    ui.row(height: :fill, () => {
+      panels.verdict_panel(state.current)
+      if state.current.answer is some(answer) and state.selected_guest() is some(guest) {
+        panels.deals_panel(state.current.home, answer, guest)
+      }
+    })
   })
 
   ui.column(height: :fixed(footer_rows), () => match state.mode {

@@ -132,3 +132,16 @@ test "a circle is shown on the table, and s makes the swaps" {
 test "the verdict follows each new value" {
   expect shows(screen_after(three_friends + "s" + left + "900\r"), "Cy → Loft")
 }
+
+test "the selected guest's deals are listed, with the best first" {
+  screen = screen_after(three_friends + "s")
+  expect shows(screen, "Deals for Cy")
+  expect shows(screen, "[Nook] 200.00 100.00 +100.00") and shows(screen, "Loft 300.00 300.00 0.00")
+  expect shows(screen, "Suite 400.00 500.00 -100.00")
+  (above, _) = screen.cut_text("[Nook]")
+  expect not above.contains("-100.00")
+}
+
+test "a room's name selects whoever is in it" {
+  expect shows(screen_after(three_friends + "s" + up.repeat(3) + left), "Deals for Ann")
+}
