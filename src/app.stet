@@ -1,6 +1,7 @@
 // The state of the interface, and what the group can do to it. It knows nothing about the screen.
 import ./board { Board }
 import ./cursor { Cursor }
+import ./example
 import ./house { House }
 import ./money
 
@@ -99,6 +100,8 @@ pub fn App.remove_guest(edit self) {
   @change_to(home)
   @notice = notice
 }
+
+pub fn App.load_example(edit self) { @change_to(example.six_friends()) }
 
 pub fn App.can_undo(self) -> Bool { not @earlier.is_empty() }
 

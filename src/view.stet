@@ -55,6 +55,9 @@ fn browse(edit state: App) {
   if ui.is_pressed(:char('+'), help: "add room") { state.add_room() }
   if ui.is_pressed(:char('-'), help: "remove") { state.remove_guest() }
   if ui.is_pressed(:char('u'), help: if state.can_undo() { "undo" } else { "" }) { state.undo() }
+
+  // The example is offered only while it can't replace anything that the group has entered.
+  if not state.can_undo() and ui.is_pressed(:char('x'), help: "example") { state.load_example() }
   if ui.is_pressed(:char('q'), help: "quit") { ui.quit() }
 
   // As in a spreadsheet, typing on a cell starts to replace it. The keys above come first.

@@ -145,3 +145,15 @@ test "the selected guest's deals are listed, with the best first" {
 test "a room's name selects whoever is in it" {
   expect shows(screen_after(three_friends + "s" + up.repeat(3) + left), "Deals for Ann")
 }
+
+test "the example takes a circle of three and then a swap to become fair" {
+  var sitting = Sitting.after("")
+  expect shows(sitting.press("x"), "Theo → Attic (-90.00)")
+  expect shows(sitting.press("s"), "Marek → Closet (-30.00)")
+  expect shows(sitting.press("s"), "Sleeps here Ana & Ben Priya Theo June Marek")
+  expect shows(sitting.press(""), "Fair")
+}
+
+test "the example never replaces the group's own entries" {
+  expect shows(screen_after(three_friends + "x"), "Sleeps here Ann Bo Cy")
+}
