@@ -34,7 +34,7 @@ pub fn draw(edit frame: Frame, current: Board, at: Cursor) {
 
   heading = Entry { text: rent_label(home), style: bold }
   draw_row(edit frame, layout, 1, heading, selected_column(at, 0), room => {
-    Entry { text: " {home.rooms[room]} ", style: bold }
+    name_entry(home.rooms[room], layout, bold)
   })
 
   draw_rule(edit frame, layout, 2)
@@ -51,7 +51,7 @@ pub fn draw(edit frame: Frame, current: Board, at: Cursor) {
 
   draw_rule(edit frame, layout, y)
   draw_row(edit frame, layout, y + 1, Entry { text: "Sleeps here", style: muted }, none, room => {
-    Entry { text: " {home.guests[home.placement.guest_in(room)].name} ", style: occupied }
+    name_entry(home.guests[home.placement.guest_in(room)].name, layout, occupied)
   })
 
   draw_row(edit frame, layout, y + 2, Entry { text: "Share", style: muted }, none, room => {
@@ -63,6 +63,10 @@ fn rent_label(home: House) -> Text { "Rent {amount_or_blank(home.rent)}" }
 
 fn amount_or_blank(amount: Cents?) -> Text {
   if amount is some(cents) { money.format(cents) } else { "?" }
+}
+
+fn name_entry(name: Str, layout: Layout, style: Style) -> Entry {
+  Entry { text: "{unicode.truncate(name, layout.room_width - 1)} ", style }
 }
 
 fn value_entry(current: Board, guest: Size, room: Size) -> Entry {
@@ -158,7 +162,7 @@ fn draw_row(
   for room in layout.rooms.first..layout.rooms.end {
     entry = entry_for(room)
     x = layout.label_width + (room - layout.rooms.first) * layout.room_width
-    text = unicode.pad_start(unicode.truncate(entry.text, layout.room_width), layout.room_width)
+    text = unicode.pad_start(entry.text, layout.room_width)
     frame.put(x, y, text, Style { ..entry.style, reverse: selected == room + 1 })
   }
 }

@@ -25,7 +25,7 @@ pub fn verdict_panel(current: Board) {
   border = Style { color: color_of(standing), bold: true }
   ui.panel(
     standing.title,
-    width: :fill,
+    width: :weighted(9),
     height: :fill,
     padding: (1, 0),
     border_style: border,
@@ -40,7 +40,7 @@ pub fn verdict_panel(current: Board) {
 pub fn deals_panel(home: House, answer: Split, guest: Size) {
   ui.panel(
     "Deals for {home.guests[guest].name}",
-    width: :fill,
+    width: :weighted(11),
     height: :fill,
     padding: (1, 0),
     () => {

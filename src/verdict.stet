@@ -21,14 +21,8 @@ pub fn standing(current: Board) -> Standing {
 // Says why the board stands as it does, in lines that have yet to be wrapped.
 pub fn reasons(current: Board) -> List<Text> {
   answer = current.answer else return [missing(current.home)]
-  var lines = if answer.circle is some(circle) {
-    suggestion(current.home, answer, circle)
-  } else {
-    [fairness(answer)]
-  }
-
-  lines.append(warnings(current.home, answer))
-  lines
+  if answer.circle is some(circle) { return suggestion(current.home, answer, circle) }
+  [fairness(answer)] + warnings(current.home, answer)
 }
 
 fn missing(home: House) -> Text {
@@ -44,15 +38,14 @@ fn fairness(answer: Split) -> Text {
 }
 
 fn suggestion(home: House, answer: Split, circle: Circle) -> List<Text> {
-  var lines: List<Text> = [
-    "No prices leave everyone content here. These swaps add {money.format(circle.gain)} of value:",
-  ]
+  var lines: List<Text> = ["Swaps that add {money.format(circle.gain)} of value:"]
   for guest in circle.guests {
     room = circle.after.room_of[guest]
     change = answer.offers.values[guest][room] - answer.offers.worth(guest, guest)
     lines.push("  {home.guests[guest].name} → {home.rooms[room]} ({money.format_signed(change)})")
   }
 
+  lines.push("Without swaps, someone is envious at any prices.")
   lines
 }
 

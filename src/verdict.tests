@@ -31,9 +31,10 @@ test "a circle is spelled out, with what each move adds" {
     == (
       :unfair,
       [
-        "No prices leave everyone content here. These swaps add 1.00 of value:",
+        "Swaps that add 1.00 of value:",
         "  Ann → Loft (-4.00)",
         "  Bo → Suite (+5.00)",
+        "Without swaps, someone is envious at any prices.",
       ],
     )
 }

@@ -157,3 +157,7 @@ test "the example takes a circle of three and then a swap to become fair" {
 test "the example never replaces the group's own entries" {
   expect shows(screen_after(three_friends + "x"), "Sleeps here Ann Bo Cy")
 }
+
+test "the example's names fit on an ordinary terminal" {
+  expect not screen_after(each("x", "xss", "xss++") + down + down).contains("…")
+}
