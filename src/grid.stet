@@ -4,7 +4,7 @@ import extra/tui { Frame, Style }
 import ./board { Board }
 import ./cursor { Cursor }
 import ./house { House }
-import ./money { Cents }
+import ./money
 
 // The rows that aren't a guest's: the title, the room names, two rules, the names and the shares.
 pub const extra_rows = 6
@@ -59,18 +59,14 @@ pub fn draw(edit frame: Frame, current: Board, at: Cursor) {
   })
 }
 
-fn rent_label(home: House) -> Text { "Rent {amount_or_blank(home.rent)}" }
-
-fn amount_or_blank(amount: Cents?) -> Text {
-  if amount is some(cents) { money.format(cents) } else { "?" }
-}
+fn rent_label(home: House) -> Text { "Rent {money.format_or_blank(home.rent)}" }
 
 fn name_entry(name: Str, layout: Layout, style: Style) -> Entry {
   Entry { text: "{unicode.truncate(name, layout.room_width - 1)} ", style }
 }
 
 fn value_entry(current: Board, guest: Size, room: Size) -> Entry {
-  amount = amount_or_blank(current.home.guests[guest].values[room])
+  amount = money.format_or_blank(current.home.guests[guest].values[room])
   if current.home.placement.room_of[guest] == room {
     Entry { text: "[{amount}]", style: occupied }
   } else if current.answer is some(answer)
@@ -96,7 +92,7 @@ fn lay_out(current: Board, at: Cursor, columns: Size, rows: Size) -> Layout {
   for guest in home.guests {
     guest_width = max(guest_width, tui.display_width(guest.name))
     for value in guest.values {
-      amount_width = max(amount_width, amount_or_blank(value).size)
+      amount_width = max(amount_width, money.format_or_blank(value).size)
     }
   }
 

@@ -1,5 +1,6 @@
 import extra/term_ui as ui
 import ./helpers { house_of }
+import ./money { Cents }
 
 fn drawn(home: House, at: Cursor, size: (Int, Int)) -> Frame {
   var frame = Frame.new(size)

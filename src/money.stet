@@ -41,3 +41,5 @@ pub fn format(cents: Int) -> Text { decimal.text(cents, 2).with_commas() }
 pub fn format_signed(cents: Int) -> Text {
   if cents > 0 { "+{format(cents)}" } else { format(cents) }
 }
+
+pub fn format_or_blank(amount: Cents?) -> Text { amount.map(cents => format(cents)) else "?" }

@@ -1,0 +1,84 @@
+import ./helpers { house_of }
+import ./money { Cents }
+
+fn report_on(rent: Cents, values: [List<Cents>]) -> Text { write(Board.of(house_of(rent, values))) }
+
+test "a fair split lists the rooms, and explains itself to each guest" {
+  var home = house_of(1000_00, [[200_00, 900_00], [600_00, 400_00]])
+  home.move_guest(0, 1)
+  expect write(Board.of(home)) == """
+    Vacation House Room Split
+
+    Room   Guest     Share
+    Suite  Bo       350.00
+    Loft   Ann      650.00
+    Rent          1,000.00
+
+    Fair. Nobody would rather have another room at its price.
+
+    For Ann
+      You have Loft and pay 650.00. It's worth 900.00 to you.
+      You come out 250.00 ahead.
+      Your next best choice, Suite, would leave you 400.00 worse off.
+        Room          Worth to you   Price  Ahead by
+        Loft (yours)        900.00  650.00   +250.00
+        Suite               200.00  350.00   -150.00
+
+    For Bo
+      You have Suite and pay 350.00. It's worth 600.00 to you.
+      You come out 250.00 ahead.
+      Your next best choice, Loft, would leave you 500.00 worse off.
+        Room           Worth to you   Price  Ahead by
+        Suite (yours)        600.00  350.00   +250.00
+        Loft                 400.00  650.00   -250.00
+
+    """
+}
+
+test "a split that isn't fair says so, with the circle and who is envious" {
+  text = report_on(1000, [[200, 800], [600, 400]])
+  expect text.contains("Not fair. Swaps that add 8.00 of value:\n  Ann → Loft (+6.00)\n")
+  expect text.contains("You'd rather have Loft, which would leave you 4.00 better off.")
+  expect text.contains("You come out 2.00 behind.") and not text.contains("Fair")
+}
+
+test "a tie and an odd cent are each owned up to" {
+  expect report_on(1000, [[500, 500], [500, 500]])
+    .contains("You break even.\n  Loft would suit you just as well")
+  expect report_on(1001, [[600, 600], [600, 600]])
+    .contains("Loft would suit you better by one cent")
+}
+
+test "a share below zero is explained as a payment" {
+  expect report_on(100, [[1000, 0], [500, 0]]).contains("You have Loft and are paid 2.00.")
+}
+
+test "a guest who's alone has nothing to compare" {
+  expect report_on(900, [[1000]]).contains("You come out 1.00 ahead.\n    Room")
+}
+
+test "an unfinished board prints what was entered, and no shares" {
+  var home = house_of(900, [[500]])
+  home.add_room()
+  expect write(Board.of(home)) == """
+    Vacation House Room Split
+
+    Not ready. Still to enter: 3 values.
+
+    Rent 9.00   Suite  Room 2
+    Ann        [5.00]       ?
+    Guest 2         ?     [?]
+
+    """
+}
+
+test "the shares add up to the rent as they're printed" (rent: Cents, rows: [[Cents; 3]; 3]) {
+  text = report_on(rent, rows.map(row => row.map(value => value)))
+  var total = 0
+  for line in text.lines()[3..6] {
+    share = line.words().last() else panic("the line is empty")
+    total += share.replace(",", "").replace(".", "").to_int() else panic("that isn't an amount")
+  }
+
+  expect total == rent
+}
