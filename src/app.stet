@@ -4,10 +4,11 @@ import ./cursor { Cursor }
 import ./example
 import ./house { House }
 import ./money
+import ./report
 
 const starting_rooms = 3
 
-pub type Mode = browsing | typing
+pub type Mode = browsing | typing | previewing(printout: Frozen<List<Text>>)
 
 // Boards are frozen because the whole state is copied for every key.
 pub type App {
@@ -30,6 +31,11 @@ pub fn App.move_cursor(edit self, down: Int, right: Int) {
 }
 
 pub fn App.start_typing(edit self, first: Str) { (@mode, @typed) = (:typing, first) }
+
+pub fn App.preview(edit self) {
+  printout = report.write(@current)
+  @mode = :previewing(Frozen.of(printout.lines().map(line => copy line)))
+}
 
 pub fn App.back_to_board(edit self) { @mode = :browsing }
 
@@ -103,7 +109,8 @@ pub fn App.remove_guest(edit self) {
 
 pub fn App.load_example(edit self) { @change_to(example.six_friends()) }
 
-pub fn App.can_undo(self) -> Bool { not @earlier.is_empty() }
+// Whether nothing has been entered, or all of it has been undone.
+pub fn App.is_untouched(self) -> Bool { @earlier.is_empty() }
 
 pub fn App.undo(edit self) {
   @current = @earlier.pop() else return

@@ -1,12 +1,13 @@
 // roomsplit
 //
-// Shows the board on the terminal until the group is done.
+// Shows the board on the terminal until the group is done, and then prints their rooms and shares.
 import cli
 import io
 import screen_io { ScreenIo }
 import terminal
 import extra/term_ui as ui
 import ./app { App }
+import ./report
 import ./view
 
 // Places friends in a rental's bedrooms, and splits the rent so that nobody is envious.
@@ -18,12 +19,17 @@ const time_to_stop = 5s
 // The mouse is left to the terminal, for selecting text. Esc and a quick key after it are two keys.
 const screen_options = ui.Options { uses_mouse: false, uses_alt: false }
 
-// Takes over the terminal, runs the view until it ends, and then puts the terminal back.
+fn run_view(edit app: App) -> ui.Ending {
+  ui.run(edit app, screen_options, (edit draft, edit provider) => with ui.View = edit provider {
+    view.show(edit draft)
+  })
+}
+
+// Takes over the terminal, runs the view until it ends, and then puts the terminal back. The board
+// goes to the terminal even if the printout is going to a file.
 fn run_on_screen(edit app: App) -> ui.Ending {
-  (ending, received) = terminal.full_screen(time_to_stop, screen => with ScreenIo = screen.io() {
-    ui.run(edit app, screen_options, (edit draft, edit provider) => with ui.View = edit provider {
-      view.show(edit draft)
-    })
+  (ending, received) = terminal.take_over_output(() => {
+    terminal.full_screen(time_to_stop, screen => with ScreenIo = screen.io() { run_view(edit app) })
   })
 
   // If a signal stopped the program, it exits by that signal once main has returned.
@@ -38,8 +44,12 @@ fn main() -> u8 {
     return io.report(1, "roomsplit: can't use the terminal: {e}")
   }
 
-  match ending {
-    :quit => 0
-    :interrupted => 130  // as a shell reports Ctrl-C
+  if ending is :interrupted { return 130 }  // as a shell reports Ctrl-C
+  if app.is_untouched() { return 0 }
+
+  io.write_stdout(report.write(app.current)) catch e {
+    return io.report(1, "roomsplit: can't print the shares: {e}")
   }
+
+  0
 }

@@ -10,19 +10,27 @@ with Env = FakeEnv.new(),
   Stdout, Console = FakeStdout.new(),
   Terminal = FakeTerminal.new()
 
-test "q quits, and the terminal is put back" {
-  // If the q were lost, the program would rightly keep running.
-  run_as_written()
-  Stdin.after(1s, "900\r")
-  Stdin.after(2s, "q")
+test "the shares are printed once the terminal is put back" {
+  run_as_written()  // If a key were lost, the program would rightly keep running.
+  Stdin.after(1s, "xss")
+  Stdin.after(2s, "q\r")
   expect main() == 0 and Terminal.mode is :normal
-  expect Stdout.out.contains("900.00")
+
+  (_, after_screen) = Stdout.out.cut_bytes("\x1b[?1049l")
+  printed = after_screen else panic("the screen wasn't closed")
+  expect printed.contains("Sea view  Ana & Ben  1,118.00\n") and printed.contains("For June\n")
 }
 
-test "Ctrl-C isn't a success" {
+test "an untouched board closes at once, and prints nothing" {
   run_as_written()
-  Stdin.after(1s, "\x03")
-  expect main() == 130
+  Stdin.after(1s, "q")
+  expect main() == 0 and not Stdout.out.contains("Vacation House Room Split\n")
+}
+
+test "Ctrl-C isn't a success, and prints nothing" {
+  run_as_written()
+  Stdin.after(1s, "xss\x03")
+  expect main() == 130 and not Stdout.out.contains("For June")
 }
 
 test "the terminal is put back after SIGTERM" {

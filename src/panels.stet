@@ -17,7 +17,7 @@ table color_of(standing: Standing) -> tui.Color {
 table next_step(standing: Standing) -> Str {
   :unfinished => "Each person or couple enters what every room would be worth to them for the whole stay."
   :unfair     => "Press s to make these swaps."
-  :fair       => "Press q when everyone is ready."
+  :fair       => "Press q to print the shares."
 }
 
 pub fn verdict_panel(current: Board) {

@@ -7,9 +7,6 @@ import ./grid
 import ./money
 import ./panels
 
-// The rows below the table that say what to do next.
-const footer_rows = 2
-
 // What the panels keep when there are too many guests to show at once.
 const panel_rows = 8
 
@@ -21,6 +18,23 @@ pub fn show(edit state: App) {
     false
   })
 
+  match state.mode {
+    :browsing => {
+      table_and_panels(state)
+      browse(edit state)
+    }
+    :typing => {
+      table_and_panels(state)
+      prompt(edit state)
+    }
+    :previewing(printout) => {
+      printout_panel(printout)
+      confirm_leaving(edit state)
+    }
+  }
+}
+
+fn table_and_panels(state: App) {
   ui.with_size((_, rows) => {
     // The panels give way on a short screen, so that a few guests can still be seen.
     guest_rows = min(state.current.home.size(), max(rows - grid.extra_rows - panel_rows, 3))
@@ -34,11 +48,6 @@ pub fn show(edit state: App) {
         panels.deals_panel(state.current.home, answer, guest)
       }
     })
-  })
-
-  ui.column(height: :fixed(footer_rows), () => match state.mode {
-    :browsing => browse(edit state)
-    :typing => prompt(edit state)
   })
 }
 
@@ -54,11 +63,15 @@ fn browse(edit state: App) {
   if ui.is_pressed(:char('s'), help: swap_help) { state.take_suggestion() }
   if ui.is_pressed(:char('+'), help: "add room") { state.add_room() }
   if ui.is_pressed(:char('-'), help: "remove") { state.remove_guest() }
-  if ui.is_pressed(:char('u'), help: if state.can_undo() { "undo" } else { "" }) { state.undo() }
+  if ui.is_pressed(:char('u'), help: if state.is_untouched() { "" } else { "undo" }) {
+    state.undo()
+  }
 
   // The example is offered only while it can't replace anything that the group has entered.
-  if not state.can_undo() and ui.is_pressed(:char('x'), help: "example") { state.load_example() }
-  if ui.is_pressed(:char('q'), help: "quit") { ui.quit() }
+  if state.is_untouched() and ui.is_pressed(:char('x'), help: "example") { state.load_example() }
+  if ui.is_pressed(:char('q'), help: "finish") {
+    if state.is_untouched() { ui.quit() } else { state.preview() }
+  }
 
   // As in a spreadsheet, typing on a cell starts to replace it. The keys above come first.
   ui.on_event(event => {
@@ -124,3 +137,16 @@ fn question_and_answer(state: App) -> (Text, Text) {
 }
 
 fn as_typed(amount: money.Cents?) -> Text { amount.map(cents => money.format(cents)) else "" }
+
+fn printout_panel(printout: [Text]) {
+  ui.panel("Printout", height: :fill, padding: (1, 0), () => {
+    ui.scroll_list("printout", printout.size, at => ui.text(printout[at]))
+  })
+}
+
+// The board isn't saved, so the group sees what they'll be left with before it closes.
+fn confirm_leaving(edit state: App) {
+  if ui.is_pressed(:enter, help: "print and leave") { ui.quit() }
+  if ui.is_pressed(:escape, help: "back to the board") { state.back_to_board() }
+  ui.key_help()
+}

@@ -103,6 +103,7 @@ table Keypress | keys: Str {
   swap         | "s"
   remove       | "-"
   undo         | "u"
+  preview      | "q\x1b[B\x1b"
 }
 
 test "any keys work on a screen of any size, and all can be undone" (
@@ -114,7 +115,7 @@ test "any keys work on a screen of any size, and all can be undone" (
   sitting.session.resize((Int(columns), Int(rows)))
   for press in presses { _ = sitting.press(press.keys) }
 
-  while sitting.state.can_undo() { sitting.state.undo() }
+  while not sitting.state.is_untouched() { sitting.state.undo() }
   expect sitting.state.current.home == App.new().current.home
 }
 
@@ -160,4 +161,13 @@ test "the example never replaces the group's own entries" {
 
 test "the example's names fit on an ordinary terminal" {
   expect not screen_after(each("x", "xss", "xss++") + down + down).contains("…")
+}
+
+test "q shows the printout, from which Esc goes back and Enter leaves" {
+  var sitting = Sitting.after(three_friends + "s")
+  expect shows(sitting.press("q"), "Suite Bo 500.00")
+  expect shows(sitting.press("\x1b[F"), "For Cy")
+  expect shows(sitting.press(escape), "Sleeps here") and not sitting.session.has_quit()
+  _ = sitting.press("q\r")
+  expect sitting.session.has_quit()
 }
