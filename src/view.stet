@@ -62,7 +62,12 @@ fn browse(edit state: App) {
   swap_help = if state.current.suggestion() is none { "" } else { "swap" }
   if ui.is_pressed(:char('s'), help: swap_help) { state.take_suggestion() }
   if ui.is_pressed(:char('+'), help: "add room") { state.add_room() }
-  if ui.is_pressed(:char('-'), help: "remove") { state.remove_guest() }
+
+  // On a value it's a minus sign, so that typing -100 is refused and doesn't remove anybody.
+  if state.at.cell() is not :value(_, _) and ui.is_pressed(:char('-'), help: "remove") {
+    state.remove_guest()
+  }
+
   if ui.is_pressed(:char('u'), help: if state.is_untouched() { "" } else { "undo" }) {
     state.undo()
   }
@@ -86,7 +91,7 @@ fn browse(edit state: App) {
 
 fn can_start(cell: cursor.Cell, char: Char) -> Bool {
   match cell {
-    :rent | :value(_, _) => char is '0'..='9' | '.'
+    :rent | :value(_, _) => char is '0'..='9' | '.' | '-'
     :room_name(_) | :guest_name(_) => true
   }
 }
@@ -94,9 +99,10 @@ fn can_start(cell: cursor.Cell, char: Char) -> Bool {
 fn hint(state: App) -> Text {
   home = state.current.home
   match state.at.cell() {
-    :rent => "Type the rent for the whole stay, or use the arrows to move around."
-    :room_name(_) => "Press Enter to name this room."
-    :guest_name(_) => "Press Enter to name this person or couple."
+    :rent => "Type the rent for the whole stay. + and - add and remove rooms, and arrows move."
+    :room_name(_) => "Press Enter to name this room, or - to remove it and whoever is in it."
+    :guest_name(_) =>
+      "Press Enter to name this person or couple, or - to remove them and their room."
     :value(guest, room) => {
       ask = "Type what {home.rooms[room]} is worth to {home.guests[guest].name}"
       if home.placement.room_of[guest] == room {

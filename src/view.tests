@@ -45,7 +45,7 @@ test "the whole board can be typed in reading order" {
 
 test "an entry that's refused stays there to be corrected" {
   var sitting = Sitting.after("")
-  expect shows(sitting.press("12,50\r"), "Type an amount such as")
+  expect shows(sitting.press("12,50\r"), "Type an amount of")
   expect shows(sitting.press("0\r"), "Rent 12,500.00")
   expect shows(sitting.press("Room 2\r"), "That name is already on the board.")
 }
@@ -78,14 +78,20 @@ test "+ adds a room, and there are no shares until its values are in" {
 
 test "- removes the selected guest with their room, and says so until the next key" {
   var sitting = Sitting.after(three_friends)
-  screen = sitting.press(up + "-")
+  screen = sitting.press(up + left.repeat(3) + "-")
   expect shows(screen, "Removed Bo and Loft.") and shows(screen, "Sleeps here Ann Cy")
   expect not shows(sitting.press(up), "Removed")
   expect shows(sitting.press("u"), "Sleeps here Ann Bo Cy")
 }
 
+test "a value below zero is refused, and its minus sign removes nobody" {
+  screen = screen_after(three_friends + "-100\r")
+  expect shows(screen, "zero or more") and shows(screen, "Cy 400.00 300.00 [200.00]")
+}
+
 test "the last room can't be removed" {
-  expect Sitting.after(three_friends + "-----").state.current.home.rooms == ["Suite"]
+  expect Sitting.after(three_friends + left.repeat(3) + "-----").state.current.home.rooms
+    == ["Suite"]
 }
 
 table Keypress | keys: Str {
