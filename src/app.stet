@@ -58,6 +58,19 @@ pub fn App.finish_typing(edit self) {
 
   @back_to_board()
   @at = @at.next(@current.home.size())
+
+  // Without this, the first letter of a name such as "upstairs" would be taken for a command.
+  if @is_on_new_name() { @start_typing("") }
+}
+
+// Whether the cursor is on the name of a room or a guest that has no values yet.
+fn App.is_on_new_name(self) -> Bool {
+  guests = @current.home.guests
+  match @at.cell() {
+    :room_name(room) => guests.all(guest => guest.values[room] is none)
+    :guest_name(guest) => guests[guest].values.all(value => value is none)
+    :rent | :value(_, _) => false
+  }
 }
 
 fn App.house_with_typed(self) -> House {

@@ -125,7 +125,7 @@ fn prompt(edit state: App) {
   if state.notice is some(problem) {
     ui.label(problem, style: ui.theme().error)
   } else {
-    ui.label("Enter accepts, and Esc cancels.", style: ui.theme().muted)
+    ui.label("Enter accepts and goes on, and Esc goes back to the board.", style: ui.theme().muted)
   }
 }
 

@@ -60,6 +60,15 @@ test "a key that's a command is just a letter once a name is begun" {
   expect not sitting.session.has_quit()
 }
 
+test "new names are asked for in turn, so they can start with any letter" {
+  screen = screen_after("900\rsuite\rupstairs\r\rquinn\r1\r")
+  expect shows(screen, "Rent 900.00 suite upstairs Room 3") and shows(screen, "quinn [1.00]")
+}
+
+test "correcting one entry doesn't ask for the name after it" {
+  expect Sitting.after(three_friends + up + "5\r").state.mode == :browsing
+}
+
 test "a stray letter doesn't start an amount" { expect Sitting.after("z").state.mode == :browsing }
 
 test "Space moves a guest into the room under the cursor, and u takes that back" {
