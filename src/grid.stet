@@ -88,28 +88,36 @@ fn share_entry(current: Board, room: Size) -> Entry {
 // Amounts are never cut short, and names get whatever room is left.
 fn lay_out(current: Board, at: Cursor, columns: Size, rows: Size) -> Layout {
   home = current.home
-  var amount_width = "0,000.00".size, guest_width = 0, name_width = 0
-  for guest in home.guests {
-    guest_width = max(guest_width, tui.display_width(guest.name))
-    for value in guest.values {
-      amount_width = max(amount_width, money.format_or_blank(value).size)
-    }
-  }
-
-  for name in home.rooms { name_width = max(name_width, tui.display_width(name)) }
-  if current.answer is some(answer) {
-    for share in answer.shares { amount_width = max(amount_width, money.format(share).size) }
-  }
-
+  guest_width = widest(home.guests.map(guest => tui.display_width(guest.name)))
+  name_width = widest(home.rooms.map(name => tui.display_width(name)))
   label_width = max(max(rent_label(home).size, "Sleeps here".size), min(guest_width, widest_name))
   wanted = min(max(name_width, guest_width), widest_name) + 2
-  room_width = max(amount_width + 2, min(wanted, (columns - label_width) / home.size()))
+  room_width = max(amount_width(current) + 2, min(wanted, (columns - label_width) / home.size()))
   Layout {
     label_width,
     room_width,
     guests: page_with(at.guest() else 0, rows - extra_rows, home.size()),
     rooms: page_with(at.room() else 0, (columns - label_width) / room_width, home.size()),
   }
+}
+
+fn widest(widths: [Size]) -> Size { widths.max() else panic("a house has a room and a guest") }
+
+// There's always space for thousands, so that the columns hold still while the table is filled in.
+fn amount_width(current: Board) -> Size {
+  var largest = 1000_00
+  for guest in current.home.guests {
+    for value in guest.values {
+      if value is some(cents) { largest = max(largest, cents) }
+    }
+  }
+
+  var width = money.format(largest).size
+  if current.answer is some(answer) {
+    for share in answer.shares { width = max(width, money.format(share).size) }
+  }
+
+  width
 }
 
 // The page that shows `item`. However small the screen is, it has that one.
