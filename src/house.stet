@@ -10,7 +10,8 @@ pub data Guest { name: Text, values: List<Cents?> }
 pub type House {
   pub readonly rent: Cents? = none,
   pub readonly rooms: List<Text>,
-  pub readonly guests: List<Guest>,
+  // shared with the earlier houses that are kept for undo
+  pub readonly guests: List<Frozen<Guest>>,
   pub readonly placement: Placement,
 }
   claim @guests.size >= 1, @guests.size == @rooms.size == @placement.size()
@@ -26,7 +27,11 @@ pub table NameError | message: Str {
 pub fn House.new() -> House {
   var placement = Placement.new()
   placement.add()
-  House { rooms: ["Room 1"], guests: [Guest { name: "Guest 1", values: [none] }], placement }
+  House {
+    rooms: ["Room 1"],
+    guests: [Frozen.of(Guest { name: "Guest 1", values: [none] })],
+    placement,
+  }
 }
 
 pub fn House.size(self) -> Size { @guests.size }
@@ -43,13 +48,14 @@ pub fn House.set_rent(edit self, rent: Cents) { @rent = rent }
 pub fn House.set_value(edit self, guest: Size, room: Size, value: Cents) {
   require guest < @size(), room < @size()
 
-  @guests[guest].values[room] = value
+  @guests[guest].edit_value(entered => entered.values[room] = value)
 }
 
 pub fn House.rename_guest(edit self, guest: Size, typed: Str) {
   require guest < @size()
 
-  @guests[guest].name = checked_name(typed, @guest_names(), guest)
+  name = checked_name(typed, @guest_names(), guest)
+  @guests[guest].edit_value(entered => entered.name = name)
 }
 
 pub fn House.rename_room(edit self, room: Size, typed: Str) {
@@ -78,8 +84,8 @@ pub fn House.set_placement(edit self, take after: Placement) {
 pub fn House.add_room(edit self) {
   guest_name = unused_name("Guest", @guest_names())
   @rooms.push(unused_name("Room", @rooms))
-  for edit guest in @guests { guest.values.push(none) }
-  @guests.push(Guest { name: guest_name, values: List.filled(@rooms.size, none) })
+  for edit guest in @guests { guest.edit_value(entered => entered.values.push(none)) }
+  @guests.push(Frozen.of(Guest { name: guest_name, values: List.filled(@rooms.size, none) }))
   @placement.add()
 }
 
@@ -90,7 +96,7 @@ pub fn House.remove_guest(edit self, leaving: Size) {
   room = @placement.room_of[leaving]
   _ = @rooms.remove(room)
   _ = @guests.remove(leaving)
-  for edit guest in @guests { _ = guest.values.remove(room) }
+  for edit guest in @guests { _ = guest.edit_value(entered => entered.values.remove(room)) }
   @placement.remove(leaving)
 }
 

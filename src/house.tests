@@ -33,7 +33,8 @@ test "a guest leaves with their room, and the others keep their rooms and values
   home.move_guest(0, 1)
   home.remove_guest(0)
   expect home.rooms == ["Suite", "Nook"] and home.room_names_by_guest() == ["Suite", "Nook"]
-  expect home.guests == [Guest { name: "Bo", values: [4, 6] }, Guest { name: "Cy", values: [7, 9] }]
+  expect home.guests.map(guest => guest.value)
+    == [Guest { name: "Bo", values: [4, 6] }, Guest { name: "Cy", values: [7, 9] }]
 }
 
 test "a name has to be printable, and tell its owner from the others" {
