@@ -79,11 +79,7 @@ fn total(offers: Bids, rooms: Placement) -> Int {
   claim result == total_value(offers, rooms)
 
   var sum = 0
-  for guest, room in rooms.room_of {
-    invariant sum == range_list(0, guest).sum(done => stated_value(offers, rooms, done))
-
-    sum += offers.values[guest][room]
-  }
+  for guest, room in rooms.room_of { sum += offers.values[guest][room] }
 
   sum
 }

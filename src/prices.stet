@@ -160,10 +160,7 @@ fn discount_for_rent(floor: [Int], highest: [Int], rent: Size) -> Int {
   dearest = highest.max() else panic("there's a guest")
   lowest_floor = floor.min() else panic("there's a guest")
   var too_little = cheapest - rent, enough = max(dearest - lowest_floor, too_little + 1)
-  prove exactly_discounted(floor, highest, too_little).sum() >= rent
-  prove exactly_discounted(floor, highest, enough) == floor
   while enough - too_little > 1 {
-    invariant too_little < enough
     invariant exactly_discounted(floor, highest, enough).sum() <= rent
     invariant exactly_discounted(floor, highest, too_little).sum() >= rent
 

@@ -9,7 +9,6 @@ proof fn envy_bounds_gain(offers: Bids, shares: [Int], limit: Int, other: Placem
 
   spec own = offers.placement.room_of
   pigeonhole_in_range(own, room => room, 0, own.size)
-  prove every room in other.room_of { own.has(room) }
   sum_over_same_rooms(other.room_of, own, own, shares)
   gain_of_first_guests(offers, shares, limit, other, own.size)
 }
@@ -47,7 +46,6 @@ proof fn sum_over_same_rooms(a: [Size], b: [Size], room_of: [Size], shares: [Int
     == b.sum(room => price_of(room, room_of, shares))
 
   if a.last() is some(last) and b.find(last) is some(at) {
-    sum_without(b, at, room => price_of(room, room_of, shares))
     sum_over_same_rooms(a[..a.size - 1], b.without(at), room_of, shares)
   }
 }
