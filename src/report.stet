@@ -76,7 +76,7 @@ fn comparison(home: House, answer: Split, guest: Size, rival: Size) -> Text {
   if envy < 0 {
     "Your next best choice, {room}, would leave you {money.format(-envy)} worse off."
   } else if envy == 0 {
-    "{room} would suit you just as well at its price, but no room would suit you better."
+    "{room} would suit you just as well at its price, but no better."
   } else if answer.is_fair() {
     "{room} would suit you better by one cent, which comes from rounding the shares."
   } else {

@@ -10,6 +10,9 @@ import ./panels
 // What the panels keep when there are too many guests to show at once.
 const panel_rows = 8
 
+// On a screen that's narrower than this, the verdict gets the whole width.
+const two_panel_columns = 72
+
 // This runs again after every key, so change the state only inside a handler, such as
 // `if ui.is_pressed(…)`.
 pub fn show(edit state: App) {
@@ -35,7 +38,7 @@ pub fn show(edit state: App) {
 }
 
 fn table_and_panels(state: App) {
-  ui.with_size((_, rows) => {
+  ui.with_size((columns, rows) => {
     // The panels give way on a short screen, so that a few guests can still be seen.
     guest_rows = min(state.current.home.size(), max(rows - grid.extra_rows - panel_rows, 3))
     ui.canvas(height: :fixed(guest_rows + grid.extra_rows), (edit frame) => {
@@ -44,7 +47,9 @@ fn table_and_panels(state: App) {
 
     ui.row(height: :fill, () => {
       panels.verdict_panel(state.current)
-      if state.current.answer is some(answer) and state.selected_guest() is some(guest) {
+      if columns >= two_panel_columns
+          and state.current.answer is some(answer)
+          and state.selected_guest() is some(guest) {
         panels.deals_panel(state.current.home, answer, guest)
       }
     })

@@ -186,3 +186,10 @@ test "q shows the printout, from which Esc goes back and Enter leaves" {
   _ = sitting.press("q\r")
   expect sitting.session.has_quit()
 }
+
+test "a narrow screen keeps the verdict whole, and leaves out the deals" {
+  var sitting = Sitting.after("x" + down)
+  sitting.session.resize((50, 24))
+  screen = sitting.press("")
+  expect shows(screen, "Ana & Ben → Sea view (+450.00)") and not shows(screen, "Deals for")
+}
