@@ -52,21 +52,26 @@ fn worst_deal(values: [List<Cents>], shares: [Int]) -> Int {
   min(values[0][0] - shares[0], min(values[1][1] - shares[1], values[2][2] - shares[2]))
 }
 
-// Lists every way for three guests to split the rent with no envy at all.
-fn envy_free_splits(rent: Cents, values: [List<Cents>]) -> List<[Int; 3]> {
-  var found = List<[Int; 3]>()
-  for first in -12..=rent + 12 {
-    for second in -12..=rent + 12 {
-      shares = [first, second, rent - first - second]
-      is_content = [0, 1, 2].all(guest => [0, 1, 2].all(room => {
-        values[guest][guest] - shares[guest] >= values[guest][room] - shares[room]
-      }))
-
-      if is_content { found.push(shares) }
+fn greatest_envy(values: [List<Cents>], shares: [Int]) -> Int {
+  var greatest = 0
+  for guest in 0..3 {
+    own_deal = values[guest][guest] - shares[guest]
+    for room in 0..3 {
+      greatest = max(greatest, values[guest][room] - shares[room] - own_deal)
     }
   }
 
-  found
+  greatest
+}
+
+// Lists the ways for three guests to split the rent, as far out as small values could take them.
+fn every_split(rent: Cents) -> List<[Int; 3]> {
+  var splits = List<[Int; 3]>()
+  for first in -12..=rent + 12 {
+    for second in -12..=rent + 12 { splits.push([first, second, rent - first - second]) }
+  }
+
+  splits
 }
 
 test "no envy-free split is kinder than the one that's chosen" (
@@ -74,7 +79,7 @@ test "no envy-free split is kinder than the one that's chosen" (
   rows: [[Small; 3]; 3],
 ) {
   values: List<List<Cents>> = rows.map(row => row.map(value => Cents(value)))
-  rivals = envy_free_splits(rent, values)
+  rivals = every_split(rent).filter(shares => greatest_envy(values, shares) == 0)
   chosen = fair_shares(rent, values) else {
     expect rivals.is_empty()
     return
@@ -88,4 +93,16 @@ test "no envy-free split is kinder than the one that's chosen" (
       expect worst_deal(values, chosen) >= worst_deal(values, rival)
     }
   }
+}
+
+test "no split has less envy than the least envied, but for rounding" (
+  rent: Small,
+  rows: [[Small; 3]; 3],
+) {
+  values: List<List<Cents>> = rows.map(row => row.map(value => Cents(value)))
+  offers = bids_of(rent, values)
+  if shares_within(offers, 0) is not none { return }
+
+  chosen = greatest_envy(values, least_envied_shares(offers))
+  for shares in every_split(rent) { expect chosen <= greatest_envy(values, shares) + 1 }
 }
