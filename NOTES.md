@@ -21,3 +21,21 @@
    worth.
 5. Once everything is entered, we get either fair prices or a circle of swaps.
 6. The prices that we see are for the board as it is now, and a blank is never taken for a zero.
+
+## Other rules
+- An amount is from 0 to 9,999,999,999.99, in any currency. It's never rounded: a third decimal is
+  refused, and so is a comma that doesn't mark thousands.
+- A guest's values needn't add up to the rent. If they're low, a fair share can be more than the
+  room is worth to its guest, and the verdict says who that happens to.
+- Odd cents go to the guests who are first in the table.
+- If someone has to be paid to stay, the largest payment is as small as it can be.
+- A circle is suggested even if it gains a single cent. Of the circles that lead to a best
+  placement, the one that gains most comes first.
+- A name can't be blank or hold control characters. No two guests, or two rooms, have names that
+  differ only in case.
+- The board starts with three rooms, and always has at least one.
+- After an entry, the name of a room or guest that has no values yet is asked for at once.
+- Leaving an unfinished board prints what was entered, and no shares. An untouched one prints
+  nothing.
+- The exit code is 0 after `q`, 130 after Ctrl-C, 1 if there's no terminal or the printout can't be
+  written, and 2 for a wrong argument.
