@@ -2,7 +2,7 @@
 // where.
 import unicode
 import ./money { Cents }
-import ./placement { Placement }
+import ./placement { Placement, position_before }
 
 // A person or a couple. `values` says what each room is worth to them, and none is a blank.
 pub data Guest { name: Text, values: List<Cents?> }
@@ -43,16 +43,47 @@ pub fn House.blank_count(self) -> Int {
   @guests.sum(guest => guest.values.count(value => value is none))
 }
 
-pub fn House.set_rent(edit self, rent: Cents) { @rent = rent }
+pub fn House.set_rent(edit self, rent: Cents) {
+  claim identical(self, House { ..old self, rent })
+
+  @rent = rent
+}
+
+// Whether this is `before`, apart from the name and the values of one guest.
+pub spec fn House.differs_only_in(self, before: House, guest: Size) -> Bool {
+  @rent == before.rent
+    and @rooms == before.rooms
+    and @placement == before.placement
+    and every other in 0..@size() { other == guest or @guests[other] == before.guests[other] }
+}
+
+// Whether this is `before`, with one value entered.
+pub spec fn House.is_with_value(
+  self,
+  before: House,
+  guest: Size,
+  room: Size,
+  value: Cents,
+) -> Bool {
+  @differs_only_in(before, guest)
+    and guest < @size()
+    and room < @size()
+    and @guests[guest].name == before.guests[guest].name
+    and @guests[guest].values == before.guests[guest].values.with_item_at(room, some(value))
+}
 
 pub fn House.set_value(edit self, guest: Size, room: Size, value: Cents) {
   require guest < @size(), room < @size()
+  claim @is_with_value(old self, guest, room, value)
 
   @guests[guest].edit_value(entered => entered.values[room] = value)
 }
 
 pub fn House.rename_guest(edit self, guest: Size, typed: Str) {
   require guest < @size()
+  claim @differs_only_in(old self, guest) and @guests[guest].values == (old @guests)[guest].values
+  claim if succeeds { @guests[guest].name == unicode.trim(typed) }
+  claim if fails { identical(self, old self) }
 
   name = checked_name(typed, @guest_names(), guest)
   @guests[guest].edit_value(entered => entered.name = name)
@@ -60,6 +91,10 @@ pub fn House.rename_guest(edit self, guest: Size, typed: Str) {
 
 pub fn House.rename_room(edit self, room: Size, typed: Str) {
   require room < @size()
+  claim @rent == old @rent and @guests == old @guests and @placement == old @placement
+  claim every other in 0..@size() { other == room or @rooms[other] == (old @rooms)[other] }
+  claim if succeeds { @rooms[room] == unicode.trim(typed) }
+  claim if fails { identical(self, old self) }
 
   @rooms[room] = checked_name(typed, @rooms, room)
 }
@@ -68,6 +103,11 @@ pub fn House.rename_room(edit self, room: Size, typed: Str) {
 pub fn House.move_guest(edit self, guest: Size, room: Size) {
   require guest < @size(), room < @size()
   claim @placement.room_of[guest] == room
+  claim every other, had in old @placement.room_of {
+    other == guest
+      or @placement.room_of[other] == if had == room { old @placement.room_of[guest] } else { had }
+  }
+
   claim identical(self, House { ..old self, placement: @placement })
 
   @placement.swap(guest, @placement.guest_in(room))
@@ -80,8 +120,24 @@ pub fn House.set_placement(edit self, take after: Placement) {
   @placement = after
 }
 
+// Whether this is `before`, with one more guest in one more room, and blanks for all of their
+// values.
+pub spec fn House.is_with_new_room(self, before: House) -> Bool {
+  last = before.size()
+  @rent == before.rent
+    and @size() == last + 1
+    and @rooms[..last] == before.rooms
+    and @placement.room_of == before.placement.room_of + [last]
+    and (every value in @guests[last].values { value is none })
+    and every guest, was in before.guests {
+      @guests[guest].name == was.name and @guests[guest].values == was.values + [none]
+    }
+}
+
 // Adds a room, and a guest to sleep in it. Nobody has given a value for either yet.
 pub fn House.add_room(edit self) {
+  claim @is_with_new_room(old self)
+
   guest_name = unused_name("Guest", @guest_names())
   @rooms.push(unused_name("Room", @rooms))
   for edit guest in @guests { guest.edit_value(entered => entered.values.push(none)) }
@@ -89,9 +145,27 @@ pub fn House.add_room(edit self) {
   @placement.add()
 }
 
+// Whether this is `before` without one guest and their room. Everyone else has the same name and
+// the same room, and the same value for each room that's left.
+pub spec fn House.is_without(self, before: House, leaving: Size) -> Bool {
+  gone = before.placement.room_of.get(leaving) else return false
+  @rent == before.rent and @rooms == before.rooms.without(gone) and every guest in 0..@size() {
+    was = position_before(guest, leaving)
+    @guests[guest].name == before.guests[was].name
+      and @guests[guest].values == before.guests[was].values.without(gone)
+      and position_before(@placement.room_of[guest], gone) == before.placement.room_of[was]
+  }
+}
+
 // Removes a guest, and the room that they're in.
 pub fn House.remove_guest(edit self, leaving: Size) {
   require leaving < @size(), @size() > 1
+  claim @is_without(old self, leaving)
+
+  // Nobody else finds themselves in a room with another name.
+  claim every guest in 0..@size() {
+    @room_name_of(guest) == (old self).room_name_of(position_before(guest, leaving))
+  }
 
   room = @placement.room_of[leaving]
   _ = @rooms.remove(room)

@@ -27,10 +27,18 @@ pub fn Placement.add(edit self) {
   @room_of.push(@size())
 }
 
+// Where the guest or the room that's at position `at` was, before the one at `gone` was removed.
+pub spec fn position_before(at: Int, gone: Int) -> Int {
+  if at < gone { at } else { at + 1 }
+}
+
 // Removes a guest and their room. The later guests and rooms each move up one position.
 pub fn Placement.remove(edit self, guest: Size) {
   require guest < @size()
   claim @size() == old @size() - 1
+  claim every at, room in @room_of {
+    position_before(room, (old @room_of)[guest]) == (old @room_of)[position_before(at, guest)]
+  }
 
   gone = @room_of[guest]
   @room_of = List.filled_by(@size() - 1, at => {
