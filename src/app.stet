@@ -19,6 +19,23 @@ pub type App {
   pub typed: Text = "",               // for the cell under the cursor
   pub readonly notice: Text? = none,  // what the last key did, or why it was refused
 }
+  // The cursor is on the table.
+  claim @at.row <= @current.home.size(), @at.column <= @current.home.size()
+
+// Whether the board and what can be undone are just as they were in `before`.
+pub spec fn App.has_board_of(self, before: App) -> Bool {
+  identical(@current, before.current) and identical(@earlier, before.earlier)
+}
+
+// Whether one undo leads back to the board of `before`. If the house is the same, there's nothing
+// new to undo.
+pub spec fn App.is_one_step_from(self, before: App) -> Bool {
+  if @current.home == before.current.home {
+    @has_board_of(before)
+  } else {
+    identical(@earlier, before.earlier + [before.current])
+  }
+}
 
 pub fn App.new() -> App {
   var home = House.new()
@@ -27,6 +44,8 @@ pub fn App.new() -> App {
 }
 
 pub fn App.move_cursor(edit self, down: Int, right: Int) {
+  claim @has_board_of(old self)
+
   @at = @at.moved(down, right, @current.home.size())
 }
 
@@ -43,6 +62,13 @@ pub fn App.clear_notice(edit self) { @notice = none }
 
 // Stores what was typed and goes on to the next cell. If nothing was, the cell keeps what it had.
 pub fn App.finish_typing(edit self) {
+  claim @is_one_step_from(old self)
+  claim if not (old @typed).is_empty() and (old self).house_with_typed() returns home {
+    @current.home == home
+  } else {
+    @has_board_of(old self)
+  }
+
   if not @typed.is_empty() {
     home = @house_with_typed() catch e {
       @notice = match e {
@@ -74,6 +100,16 @@ fn App.is_on_new_name(self) -> Bool {
 }
 
 fn App.house_with_typed(self) -> House {
+  // An amount goes into the cell under the cursor, and nowhere else.
+  claim if @at.cell() is :rent | :value(_, _) { succeeds == (money.parse(@typed) returns _) }
+  claim if succeeds and @at.cell() is :rent {
+    result.is_with_rent(@current.home, money.parse(@typed))
+  }
+
+  claim if succeeds and @at.cell() is :value(guest, room) {
+    result.is_with_value(@current.home, guest, room, money.parse(@typed))
+  }
+
   var home = copy @current.home
   match @at.cell() {
     :rent => home.set_rent(money.parse(@typed))
@@ -87,6 +123,9 @@ fn App.house_with_typed(self) -> House {
 
 // Moves the guest whose row the cursor is on into the room whose column it's on.
 pub fn App.move_guest(edit self) {
+  claim @is_one_step_from(old self), @current.home.has_entries_of(old @current.home)
+  claim if old @at.cell() is :value(guest, room) { @current.home.placement.room_of[guest] == room }
+
   :value(guest, room) = @at.cell() else return
   var home = copy @current.home
   home.move_guest(guest, room)
@@ -94,10 +133,16 @@ pub fn App.move_guest(edit self) {
 }
 
 pub fn App.take_suggestion(edit self) {
+  claim @is_one_step_from(old self), @current.home.has_entries_of(old @current.home)
+  claim @current.home.placement
+    == ((old @current).suggestion()?.after else old @current.home.placement)
+
   if @current.house_after_swaps() is some(home) { @change_to(home) }
 }
 
 pub fn App.add_room(edit self) {
+  claim @is_one_step_from(old self), @current.home.is_with_new_room(old @current.home)
+
   var home = copy @current.home
   home.add_room()
   @change_to(home)
@@ -105,11 +150,26 @@ pub fn App.add_room(edit self) {
 
 // The guest whose row the cursor is on, or who's in the room whose name it's on.
 pub fn App.selected_guest(self) -> Size? {
+  claim never panics
+  claim match @at.cell() {
+    :rent => result is none
+    :room_name(room) => result is some(guest) and @current.home.placement.room_of[guest] == room
+    :guest_name(guest) | :value(guest, _) => result == guest
+  }
+
   @at.guest() else @at.room().map(room => @current.home.placement.guest_in(room))
 }
 
 // Removes the selected guest, or else the last, along with their room.
 pub fn App.remove_guest(edit self) {
+  spec before = old @current.home
+  claim @is_one_step_from(old self)
+  claim if before.size() == 1 {
+    @has_board_of(old self)
+  } else {
+    @current.home.is_without(before, (old self).selected_guest() else (before.size() - 1))
+  }
+
   var home = copy @current.home
   if home.size() == 1 { return }
 
@@ -120,18 +180,31 @@ pub fn App.remove_guest(edit self) {
   @notice = notice
 }
 
-pub fn App.load_example(edit self) { @change_to(example.six_friends()) }
+pub fn App.load_example(edit self) {
+  claim @is_one_step_from(old self)
+
+  @change_to(example.six_friends())
+}
 
 // Whether nothing has been entered, or all of it has been undone.
 pub fn App.is_untouched(self) -> Bool { @earlier.is_empty() }
 
 pub fn App.undo(edit self) {
-  @current = @earlier.pop() else return
-  @move_cursor(0, 0)
+  claim if (old @earlier).is_empty() {
+    @has_board_of(old self)
+  } else {
+    identical(@earlier + [@current], old @earlier)
+  }
+
+  previous = @earlier.pop() else return
+  @at = @at.moved(0, 0, previous.home.size())  // The house may have been smaller.
+  @current = previous
 }
 
 fn App.change_to(edit self, take home: House) {
+  claim @current.home == old home, @is_one_step_from(old self)
+
   if home == @current.home { return }
+  @at = @at.moved(0, 0, home.size())  // The house may have shrunk.
   @earlier.push(replace(edit @current, Frozen.of(Board.of(home))))
-  @move_cursor(0, 0)  // The house may have shrunk.
 }

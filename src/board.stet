@@ -27,10 +27,7 @@ pub spec fn entered_total(home: House) -> Int {
 // Returns the house as it would be after the suggested swaps, if there are any.
 pub fn Board.house_after_swaps(self) -> House? {
   claim (result is none) == (@suggestion() is none)
-  claim if result is some(after) {
-    after.rent == @home.rent and after.rooms == @home.rooms and after.guests == @home.guests
-  }
-
+  claim if result is some(after) { after.has_entries_of(@home) }
   claim if result is some(after) { entered_total(after) > entered_total(@home) }
 
   circle = try @suggestion()

@@ -43,8 +43,12 @@ pub fn House.blank_count(self) -> Int {
   @guests.sum(guest => guest.values.count(value => value is none))
 }
 
+pub spec fn House.is_with_rent(self, before: House, rent: Cents) -> Bool {
+  identical(self, House { ..before, rent })
+}
+
 pub fn House.set_rent(edit self, rent: Cents) {
-  claim identical(self, House { ..old self, rent })
+  claim @is_with_rent(old self, rent)
 
   @rent = rent
 }
@@ -97,6 +101,11 @@ pub fn House.rename_room(edit self, room: Size, typed: Str) {
   claim if fails { identical(self, old self) }
 
   @rooms[room] = checked_name(typed, @rooms, room)
+}
+
+// Whether the rent, the names and the values are those of `before`, wherever the guests sleep.
+pub spec fn House.has_entries_of(self, before: House) -> Bool {
+  @rent == before.rent and @rooms == before.rooms and @guests == before.guests
 }
 
 // Moves a guest into a room. Whoever was there gets the room that the guest has left.

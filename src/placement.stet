@@ -16,7 +16,9 @@ pub fn Placement.size(self) -> Size { @room_of.size }
 pub fn Placement.guest_in(self, room: Size) -> Size {
   require room < @size()
   claim result < @size() and @room_of[result] == room
+  claim never panics
 
+  proof pigeonhole_in_range(@room_of, each => each, 0, @size())
   @room_of.find(room) else panic("there are as many guests as rooms, so no room is empty")
 }
 

@@ -128,7 +128,22 @@ test "any keys work on a screen of any size, and all can be undone" (
 ) {
   var sitting = Sitting.after(three_friends)
   sitting.session.resize((Int(columns), Int(rows)))
-  for press in presses { _ = sitting.press(press.keys) }
+  for press in presses {
+    before = sitting.state.current.home
+    _ = sitting.press(press.keys)
+    after = sitting.state.current.home
+    if press is :move_in | :swap {
+      expect after.rent == before.rent and after.rooms == before.rooms
+      expect after.guests == before.guests
+    }
+
+    // One undo takes back this key, and no more.
+    if after != before and press is not :undo {
+      var undone = copy sitting.state
+      undone.undo()
+      expect undone.current.home == before
+    }
+  }
 
   while not sitting.state.is_untouched() { sitting.state.undo() }
   expect sitting.state.current.home == App.new().current.home
