@@ -1,4 +1,7 @@
 // A Session runs the view with no terminal.
+import random
+import ./money { Cents }
+import ./sheet { Sheet, written }
 
 const up = "\x1b[A"
 const left = "\x1b[D"
@@ -207,4 +210,178 @@ test "a narrow screen keeps the verdict whole, and leaves out the deals" {
   sitting.session.resize((50, 24))
   screen = sitting.press("")
   expect shows(screen, "Ana & Ben → Sea view (+450.00)") and not shows(screen, "Deals for")
+}
+
+// Few names, so that they often clash.
+const names = ["Ann", "ANN", "Bo", "room 4", "guest 4", " "]
+
+type Action =
+  | go_to(row: u8, column: u8)
+  | enter(amount: Cents, name: u8)  // whichever the cell takes
+  | enter_badly
+  | cancel
+  | fill_in
+  | move_in
+  | swap
+  | add
+  | remove
+  | undo
+  | preview
+
+// The program beside its model. Each action is given to the one as keys, and to the other directly.
+type Pair {
+  sitting: Sitting,
+  now: Sheet,
+  earlier: List<Sheet> = [],
+  row: Size = 0,
+  column: Size = 0,
+}
+
+fn Pair.new() -> Pair {
+  Pair { sitting: Sitting.after(""), now: Sheet.with_rooms(3) }
+}
+
+fn Pair.change_to(edit self, take next: Sheet) {
+  if next != @now { @earlier.push(replace(edit @now, next)) }
+}
+
+fn Pair.go_to(edit self, row: Size, column: Size) {
+  _ = @sitting.press(
+    up.repeat(max(@row - row, 0))
+      + down.repeat(max(row - @row, 0))
+      + left.repeat(max(@column - column, 0))
+      + right.repeat(max(column - @column, 0))
+  )
+
+  (@row, @column) = (row, column)
+}
+
+fn Pair.enter(edit self, amount: Cents, name: Str) {
+  var next = copy @now
+  is_name = (@row == 0) != (@column == 0)
+  is_accepted = match (@row, @column) {
+    (0, 0) => {
+      next.rent = amount
+      true
+    }
+    (0, column) => sheet.rename(edit next.rooms, column - 1, name)
+    (row, 0) => sheet.rename(edit next.guests, row - 1, name)
+    (row, column) => {
+      next.values[(next.guests[row - 1].id, next.rooms[column - 1].id)] = amount
+      true
+    }
+  }
+
+  _ = @sitting.press("\r{if is_name { copy name } else { written(amount) }}\r{escape}")
+  @change_to(next)
+  if is_accepted and @column < @now.rooms.size {
+    @column += 1
+  } else if is_accepted and @row < @now.guests.size {
+    (@row, @column) = (@row + 1, 0)
+  }
+}
+
+// Most of the program's work begins only once nothing is blank.
+fn Pair.fill_in(edit self, edit rng: random.Rng) {
+  before = copy @now
+  limit = rng.choice([3, 2000_00]) else panic("there are two")
+  if before.rent is none {
+    @go_to(0, 0)
+    @enter(rng.below(limit), "")
+  }
+
+  for row, guest in before.guests {
+    for column, room in before.rooms {
+      if before.value(guest, room) is not none { continue }
+      @go_to(row + 1, column + 1)
+      @enter(rng.below(limit), "")
+    }
+  }
+}
+
+// The model doesn't choose a circle. It takes the one that was suggested, which has to be a gain.
+fn Pair.swap(edit self) {
+  suggestion = @sitting.state.current.suggestion()
+  _ = @sitting.press("s")
+  circle = suggestion else return
+
+  var next = copy @now
+  for at, guest in circle.guests {
+    giver = circle.guests[(at + 1) % circle.guests.size]
+    next.room_ids[@now.guests[guest].id] = @now.room_of(@now.guests[giver]).id
+  }
+
+  expect circle.gain > 0 and next.total() == @now.total() + circle.gain
+  @change_to(next)
+}
+
+fn Pair.remove(edit self) {
+  _ = @sitting.press("-" + escape)
+  if @now.guests.size == 1 or (@row > 0 and @column > 0) { return }
+
+  var next = copy @now
+  next.remove(match (@row, @column) {
+    (0, 0) => @now.guests[@now.guests.size - 1]
+    (0, column) => @now.guest_in(@now.rooms[column - 1])
+    (row, _) => @now.guests[row - 1]
+  })
+
+  @change_to(next)
+}
+
+fn Pair.act(edit self, action: Action, edit rng: random.Rng) {
+  var next = copy @now
+  match action {
+    :go_to(row, column) => @go_to(row % (next.guests.size + 1), column % (next.rooms.size + 1))
+    :enter(amount, name) => @enter(amount, names[name % names.size])
+    :enter_badly => _ = @sitting.press("\r \r" + escape)
+    :cancel => _ = @sitting.press("\r77" + escape)
+    :fill_in => @fill_in(edit rng)
+    :move_in => {
+      _ = @sitting.press(" ")
+      if @row > 0 and @column > 0 { next.move_in(@now.guests[@row - 1], @now.rooms[@column - 1]) }
+      @change_to(next)
+    }
+    :swap => @swap()
+    :add => {
+      _ = @sitting.press("+")
+      next.add_room()
+      @change_to(next)
+    }
+    :remove => @remove()
+    :undo => {
+      _ = @sitting.press("u")
+      if @earlier.pop() is some(previous) { @now = previous }
+    }
+    :preview => if not @earlier.is_empty() { _ = @sitting.press("q+su-" + escape) }
+  }
+
+  (@row, @column) = (min(@row, @now.guests.size), min(@column, @now.rooms.size))
+}
+
+fn Pair.expect_agreement(edit self) {
+  state = @sitting.state
+  @now.expect_same_as(state.current.home)
+  expect (state.at.row, state.at.column) == (@row, @column) and state.mode == :browsing
+  expect state.is_untouched() == @earlier.is_empty() and not @sitting.session.has_quit()
+}
+
+type Actions = List<Action> where it.size <= 24
+
+test "every board agrees with a plain model, and undo goes back through each of them" (
+  actions: Actions,
+  starts_filled_in: Bool,
+  seed: u64,
+) {
+  var pair = Pair.new(), rng = random.new(seed)
+  if starts_filled_in { pair.fill_in(edit rng) }
+  for action in actions {
+    pair.act(action, edit rng)
+    pair.expect_agreement()
+  }
+
+  while not pair.earlier.is_empty() {
+    pair.act(:undo, edit rng)
+    pair.expect_agreement()
+  }
 }
