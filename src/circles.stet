@@ -46,7 +46,7 @@ fn best_rooms(offers: Bids) -> List<Size> {
   size = offers.size()
   matching.cheapest(List.filled_by(size, guest => List.filled_by(size, room => {
     Int(room != offers.placement.room_of[guest]) - offers.values[guest][room] * (size + 1)
-  })))
+  }))).column_of
 }
 
 // Sorts the guests into circles, in which each is bound for the next one's room.

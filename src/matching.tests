@@ -8,7 +8,7 @@ fn total_cost(costs: [List<Int>], columns: [Size]) -> Int {
 }
 
 test "a row gives up its cheapest column when another needs it more" {
-  expect cheapest([[1, 2, 9], [1, 9, 9], [9, 1, 2]]) == [1, 0, 2]
+  expect cheapest([[1, 2, 9], [1, 9, 9], [9, 1, 2]]).column_of == [1, 0, 2]
 }
 
 test "no other matching is cheaper" {
@@ -18,7 +18,7 @@ test "no other matching is cheaper" {
   var rng = random.new(1)
   for _ in 0..40 {
     costs = List.filled_by(size, _ => List.filled_by(size, _ => rng.below(spread) - spread / 2))
-    columns = cheapest(costs)
+    columns = cheapest(costs).column_of
     expect orders.has(columns)
     expect orders.map(order => total_cost(costs, order)).min() == total_cost(costs, columns)
   }
