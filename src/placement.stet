@@ -87,3 +87,21 @@ pub fn Placement.rotated(self, circle: [Size]) -> Placement {
 
   after
 }
+
+// Every placement uses each room once, so a sum over the guests' rooms is the same for all of them.
+pub proof fn same_sum_over_rooms(a: Placement, b: Placement, amount: fn(Size) -> Int) {
+  require a.size() == b.size()
+  claim a.room_of.sum(amount) == b.room_of.sum(amount)
+
+  pigeonhole_in_range(b.room_of, room => room, 0, b.size())
+  same_sum_in_any_order(a.room_of, b.room_of, amount)
+}
+
+proof fn same_sum_in_any_order(a: [Size], b: [Size], amount: fn(Size) -> Int) {
+  require a.size == b.size, a.all_distinct(room => room), every room in a { b.has(room) }
+  claim a.sum(amount) == b.sum(amount)
+
+  if a.last() is some(last) and b.find(last) is some(at) {
+    same_sum_in_any_order(a[..a.size - 1], b.without(at), amount)
+  }
+}

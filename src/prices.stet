@@ -15,6 +15,14 @@ pub spec fn is_envy_within(offers: Bids, shares: [Int], limit: Int) -> Bool {
   }
 }
 
+// Any list of shares at all, however large they are, for a claim to range over.
+pub spec data Rival { shares: List<Int> }
+
+// Whether some prices leave no more envy than `limit`. They needn't add up to the rent.
+pub spec fn has_prices_within(offers: Bids, limit: Int) -> Bool {
+  any rival: Rival { is_envy_within(offers, rival.shares, limit) }
+}
+
 // Returns shares that add up to the rent and leave at most `tolerance` of envy, plus a cent for
 // rounding. Returns none if no prices do that for this placement.
 //

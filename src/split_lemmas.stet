@@ -9,7 +9,7 @@ proof fn envy_bounds_gain(offers: Bids, shares: [Int], limit: Int, other: Placem
 
   spec own = offers.placement.room_of
   pigeonhole_in_range(own, room => room, 0, own.size)
-  sum_over_same_rooms(other.room_of, own, own, shares)
+  placement.same_sum_over_rooms(other, offers.placement, room => price_of(room, own, shares))
   gain_of_first_guests(offers, shares, limit, other, own.size)
 }
 
@@ -37,15 +37,5 @@ proof fn gain_of_first_guests(
 
   if count > 0 {
     gain_of_first_guests(offers, shares, limit, other, count - 1)
-  }
-}
-
-proof fn sum_over_same_rooms(a: [Size], b: [Size], room_of: [Size], shares: [Int]) {
-  require a.size == b.size, a.all_distinct(room => room), every room in a { b.has(room) }
-  claim a.sum(room => price_of(room, room_of, shares))
-    == b.sum(room => price_of(room, room_of, shares))
-
-  if a.last() is some(last) and b.find(last) is some(at) {
-    sum_over_same_rooms(a[..a.size - 1], b.without(at), room_of, shares)
   }
 }
