@@ -2,6 +2,8 @@
 //
 // A guest's *deal* is what a room is worth to them less its price, and their *envy* is how much
 // better another room's deal would be than their own. Lists of shares are by guest, in cents.
+part prices_lemmas
+
 import ./bids { Bids }
 import ./money { max_cents }
 
@@ -33,6 +35,8 @@ pub fn shares_within(offers: Bids, tolerance: Size) -> List<Int>? {
     shares.sum() == offers.rent and is_envy_within(offers, shares, tolerance + 1)
   }
 
+  claim (result is not none) == has_prices_within(offers, tolerance)
+
   lowest = try lowest_shares(offers, tolerance)
   highest = try highest_shares(offers, tolerance)
   share_out(offers, floor_for_rent(offers, lowest, tolerance), highest, tolerance)
@@ -63,11 +67,21 @@ fn premium(offers: Bids, guest: Size, holder: Size) -> Int {
 // will.
 fn lowest_shares(offers: Bids, tolerance: Size) -> List<Int>? {
   claim if result is some(shares) { is_envy_within(offers, shares, tolerance) }
+  claim (result is not none) == has_prices_within(offers, tolerance)
 
   var shares = List.filled(offers.size(), 0)
-  for _ in 0..offers.size() {
+  spec gaps = Gaps { offers, tolerance, is_negated: false }
+  proof one_starts_settled(shares, gaps)
+  for round in 0..offers.size() {
+    invariant shares.size == offers.size(), has_settled(shares, gaps, round + 1)
+
     raised = List.filled_by(shares.size, holder => raised_share(offers, shares, holder, tolerance))
-    if raised == shares { return shares }
+    if raised == shares {
+      proof these_are_prices(offers, tolerance, shares)
+      return shares
+    }
+
+    proof each_round_settles_one(shares, raised, gaps, round + 1)
     shares = raised
   }
 
@@ -81,6 +95,11 @@ fn raised_share(offers: Bids, shares: [Int], holder: Size, tolerance: Size) -> I
     result >= shares[guest] - premium(offers, guest, holder) - tolerance
   }
 
+  claim result == shares[holder]
+    or result > shares[holder] and any guest in 0..shares.size {
+      result == shares[guest] - leeway(offers, tolerance, guest, holder)
+    }
+
   var raised = shares[holder]
   for guest, share in shares {
     raised = max(raised, share - premium(offers, guest, holder) - tolerance)
@@ -93,11 +112,17 @@ fn raised_share(offers: Bids, shares: [Int], holder: Size, tolerance: Size) -> I
 // who's envious until none is.
 fn highest_shares(offers: Bids, tolerance: Size) -> List<Int>? {
   claim if result is some(shares) { is_envy_within(offers, shares, tolerance) }
+  claim if result is none { not has_prices_within(offers, tolerance) }
 
   var shares = List.filled_by(offers.size(), guest => Int(offers.worth(guest, guest)))
-  for _ in 0..offers.size() {
+  spec gaps = Gaps { offers, tolerance, is_negated: true }
+  proof one_starts_settled(negated(shares), gaps)
+  for round in 0..offers.size() {
+    invariant shares.size == offers.size(), has_settled(negated(shares), gaps, round + 1)
+
     lowered = List.filled_by(shares.size, guest => lowered_share(offers, shares, guest, tolerance))
     if lowered == shares { return shares }
+    proof each_round_settles_one(negated(shares), negated(lowered), gaps, round + 1)
     shares = lowered
   }
 
@@ -110,6 +135,11 @@ fn lowered_share(offers: Bids, shares: [Int], guest: Size, tolerance: Size) -> I
   claim every holder in 0..shares.size {
     result <= shares[holder] + premium(offers, guest, holder) + tolerance
   }
+
+  claim result == shares[guest]
+    or result < shares[guest] and any holder in 0..shares.size {
+      result == shares[holder] + leeway(offers, tolerance, guest, holder)
+    }
 
   var lowered = shares[guest]
   for holder, share in shares {

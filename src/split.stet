@@ -24,6 +24,8 @@ pub type Split {
 
 pub fn Split.of(offers: Bids) -> Split {
   claim identical(result.offers, offers)
+  claim (result.circle is none) == prices.has_prices_within(offers, 0)
+  claim terminates
 
   if prices.shares_within(offers, 0) is some(shares) {
     return Split { offers, shares, circle: none }
@@ -35,6 +37,7 @@ pub fn Split.of(offers: Bids) -> Split {
 
 pub fn Split.is_fair(self) -> Bool {
   claim if result { is_envy_within(@offers, @shares, 1) }
+  claim result == (@circle is none)
 
   @circle is none
 }
@@ -65,6 +68,13 @@ pub fn Split.greatest_envy(self) -> Int {
   }
 
   greatest
+}
+
+// The two searches never both come up empty.
+pub proof fn there_are_prices_or_a_circle(offers: Bids) {
+  claim if prices.shares_within(offers, 0) returns none and circles.best(offers) returns circle {
+    circle is not none
+  }
 }
 
 // The group loses nothing but rounding by settling on a fair split: no other placement has a total
