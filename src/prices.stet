@@ -2,7 +2,7 @@
 //
 // A guest's *deal* is what a room is worth to them less its price, and their *envy* is how much
 // better another room's deal would be than their own. Lists of shares are by guest, in cents.
-part prices_lemmas
+part prices_lemmas, kindness_lemmas
 
 import ./bids { Bids }
 import ./money { max_cents }
@@ -25,6 +25,47 @@ pub spec fn has_prices_within(offers: Bids, limit: Int) -> Bool {
   any rival: Rival { is_envy_within(offers, rival.shares, limit) }
 }
 
+// Whether anyone who's paid to stay at these shares is paid no more than someone is at `others`.
+pub spec fn pays_no_more_than(shares: [Int], others: [Int]) -> Bool {
+  every share in shares {
+    share >= 0 or any other in others { other <= share }
+  }
+}
+
+// Whether each guest's deal at these shares is as good as the worst deal at `others`.
+pub spec fn has_no_worse_deal_than(offers: Bids, shares: [Int], others: [Int]) -> Bool {
+  shares.size == others.size == offers.size() and every guest, share in shares {
+    any worst in 0..others.size {
+      own_worth(offers, worst) - others[worst] <= own_worth(offers, guest) - share
+    }
+  }
+}
+
+pub spec fn own_worth(offers: Bids, guest: Int) -> Int {
+  room = offers.placement.room_of.get(guest) else return 0
+  offers.values[guest][room]
+}
+
+// Whether no other split of the rent that's within `limit` makes the largest payment smaller, or
+// makes the worst deal better without a larger payment.
+pub spec fn is_kindest(offers: Bids, shares: [Int], limit: Int) -> Bool {
+  every rival: Rival {
+    if is_envy_within(offers, rival.shares, limit) and rival.shares.sum() == offers.rent {
+      pays_no_more_than(shares, rival.shares)
+        and if pays_no_more_than(rival.shares, shares) {
+          has_no_worse_deal_than(offers, shares, rival.shares)
+        }
+    }
+  }
+}
+
+// Whether no prices leave less envy than these shares do, apart from a cent of rounding.
+pub spec fn is_least_envied(offers: Bids, shares: [Int]) -> Bool {
+  every limit: Size {
+    if has_prices_within(offers, limit) { is_envy_within(offers, shares, limit + 1) }
+  }
+}
+
 // Returns shares that add up to the rent and leave at most `tolerance` of envy, plus a cent for
 // rounding. Returns none if no prices do that for this placement.
 //
@@ -36,20 +77,29 @@ pub fn shares_within(offers: Bids, tolerance: Size) -> List<Int>? {
   }
 
   claim (result is not none) == has_prices_within(offers, tolerance)
+  claim if result is some(shares) { is_kindest(offers, shares, tolerance) }
 
   lowest = try lowest_shares(offers, tolerance)
   highest = try highest_shares(offers, tolerance)
-  share_out(offers, floor_for_rent(offers, lowest, tolerance), highest, tolerance)
+  floor = floor_for_rent(offers, lowest, tolerance)
+  shares = share_out(offers, floor, highest, tolerance)
+  proof an_even_discount_is_kindest(offers, tolerance, floor, highest, shares)
+  shares
 }
 
 // For a placement that has no envy-free prices, returns the shares that come closest, by making the
 // greatest envy as small as it can be.
 pub fn least_envied_shares(offers: Bids) -> List<Int> {
+  proved require not has_prices_within(offers, 0)
   claim result.size == offers.size() and result.sum() == offers.rent
+  claim is_least_envied(offers, result)
 
   // At equal prices, nobody's envy is more than the largest amount.
   var too_strict: Size = 0, tolerance: Size = max_cents
+  proof these_are_prices(offers, max_cents, range_list(0, offers.size()).map(_ => 0))
   while tolerance - too_strict > 1 {
+    invariant has_prices_within(offers, tolerance) and not has_prices_within(offers, too_strict)
+
     middle = (too_strict + tolerance) / 2
     if lowest_shares(offers, middle) is none { too_strict = middle } else { tolerance = middle }
   }
@@ -68,12 +118,14 @@ fn premium(offers: Bids, guest: Size, holder: Size) -> Int {
 fn lowest_shares(offers: Bids, tolerance: Size) -> List<Int>? {
   claim if result is some(shares) { is_envy_within(offers, shares, tolerance) }
   claim (result is not none) == has_prices_within(offers, tolerance)
+  claim if result is some(shares) { is_not_needlessly_high(offers, shares, tolerance) }
 
   var shares = List.filled(offers.size(), 0)
   spec gaps = Gaps { offers, tolerance, is_negated: false }
   proof one_starts_settled(shares, gaps)
   for round in 0..offers.size() {
     invariant shares.size == offers.size(), has_settled(shares, gaps, round + 1)
+    invariant is_not_needlessly_high(offers, shares, tolerance)
 
     raised = List.filled_by(shares.size, holder => raised_share(offers, shares, holder, tolerance))
     if raised == shares {
@@ -113,12 +165,14 @@ fn raised_share(offers: Bids, shares: [Int], holder: Size, tolerance: Size) -> I
 fn highest_shares(offers: Bids, tolerance: Size) -> List<Int>? {
   claim if result is some(shares) { is_envy_within(offers, shares, tolerance) }
   claim if result is none { not has_prices_within(offers, tolerance) }
+  claim if result is some(shares) { is_not_needlessly_low(offers, shares, tolerance) }
 
   var shares = List.filled_by(offers.size(), guest => Int(offers.worth(guest, guest)))
   spec gaps = Gaps { offers, tolerance, is_negated: true }
   proof one_starts_settled(negated(shares), gaps)
   for round in 0..offers.size() {
     invariant shares.size == offers.size(), has_settled(negated(shares), gaps, round + 1)
+    invariant is_not_needlessly_low(offers, shares, tolerance)
 
     lowered = List.filled_by(shares.size, guest => lowered_share(offers, shares, guest, tolerance))
     if lowered == shares { return shares }
@@ -153,10 +207,16 @@ fn lowered_share(offers: Bids, shares: [Int], guest: Size, tolerance: Size) -> I
 // rent. Then they all drop by the same amount, which takes the cheapest below zero.
 fn floor_for_rent(offers: Bids, lowest: [Int], tolerance: Size) -> List<Int> {
   proved require is_envy_within(offers, lowest, tolerance)
+  proved require is_not_needlessly_high(offers, lowest, tolerance)
   claim result.sum() <= offers.rent and is_envy_within(offers, result, tolerance)
+  claim any drop: Int { is_floor(offers, result, drop, tolerance) }
 
   drop = max(lowest.sum() - offers.rent, 0).ceil_div(lowest.size)
-  lowest.map(share => share - drop)
+  floor = lowest.map(share => share - drop)
+  prove floor.sum() == lowest.sum() - drop * lowest.size
+  prove drop >= 0 and (drop == 0 or lowest.sum() - (drop - 1) * lowest.size > offers.rent)
+  proof dropping_gives_the_floor(offers, tolerance, lowest, drop, floor)
+  floor
 }
 
 // `discounted` for proofs, whose arithmetic can't overflow.
@@ -178,13 +238,17 @@ fn share_out(offers: Bids, floor: [Int], highest: [Int], tolerance: Size) -> Lis
   proved require is_envy_within(offers, floor, tolerance), floor.sum() <= offers.rent
   proved require is_envy_within(offers, highest, tolerance)
   claim result.sum() == offers.rent and is_envy_within(offers, result, tolerance + 1)
+  claim any discount: Int { is_discounted_by(result, floor, highest, discount) }
 
   discount = discount_for_rent(floor, highest, offers.rent)
-  add_odd_cents(
+  shares = add_odd_cents(
     discounted(floor, highest, discount),
     discounted(floor, highest, discount - 1),
     offers.rent,
   )
+
+  prove is_discounted_by(shares, floor, highest, discount)
+  shares
 }
 
 // Returns a discount that brings the shares down to the rent, where a cent less wouldn't pass it.
@@ -223,11 +287,15 @@ fn add_odd_cents(rounded_down: [Int], rounded_up: [Int], rent: Size) -> List<Int
 
   claim result.size == rounded_up.size and result.sum() == rent
   claim every guest in 0..result.size { rounded_down[guest] <= result[guest] <= rounded_up[guest] }
+  claim every guest in 0..result.size {
+    if result[guest] > rounded_down[guest] { result[..guest] == rounded_up[..guest] }
+  }
 
   var shares = List<Int>(), unpaid = rent - rounded_down.sum()
   for guest, share in rounded_down {
     invariant shares.size == guest and shares.sum() + rounded_down[guest..].sum() + unpaid == rent
     invariant 0 <= unpaid <= rounded_up[guest..].sum() - rounded_down[guest..].sum()
+    invariant unpaid == 0 or shares == rounded_up[..guest]
 
     odd_cent = min(rounded_up[guest] - share, unpaid)
     shares.push(share + odd_cent)

@@ -25,6 +25,12 @@ pub type Split {
 pub fn Split.of(offers: Bids) -> Split {
   claim identical(result.offers, offers)
   claim (result.circle is none) == prices.has_prices_within(offers, 0)
+  claim if result.circle is none {
+    prices.is_kindest(offers, result.shares, 0)
+  } else {
+    prices.is_least_envied(offers, result.shares)
+  }
+
   claim terminates
 
   if prices.shares_within(offers, 0) is some(shares) {
