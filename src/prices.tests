@@ -1,4 +1,5 @@
-import ./helpers { bids_of }
+import random
+import ./helpers { bids_of, every_order, house_of }
 import ./money { Cents }
 
 fn fair_shares(rent: Cents, values: [List<Cents>]) -> List<Int>? {
@@ -45,64 +46,111 @@ test "envy that can't be avoided is spread as thinly as it can be" {
   expect least_envied_shares(bids_of(1000, [[400, 600], [900, 100]])) == [650, 350]
 }
 
+test "rounding can pay someone a cent, if the exact share is half a cent below zero" {
+  expect fair_shares(100, [[101, 0], [101, 0]]) == [101, -1]
+}
+
 // Amounts are small so that there are many ties, and every split can be tried.
 type Small = Int where 0 <= it <= 6
 
-fn worst_deal(values: [List<Cents>], shares: [Int]) -> Int {
-  min(values[0][0] - shares[0], min(values[1][1] - shares[1], values[2][2] - shares[2]))
+// A row of values for each guest, whose own room is the one at their position.
+fn by_holder(offers: Bids) -> List<List<Cents>> {
+  offers.values.map(row => offers.placement.room_of.map(room => row[room]))
 }
+
+fn worst_deal(values: [List<Cents>], shares: [Int]) -> Int {
+  least(List.filled_by(values.size, guest => values[guest][guest] - shares[guest]))
+}
+
+fn least(amounts: [Int]) -> Int { amounts.min() else panic("there's a guest") }
+
+fn largest_payment(shares: [Int]) -> Int { max(-least(shares), 0) }
 
 fn greatest_envy(values: [List<Cents>], shares: [Int]) -> Int {
   var greatest = 0
-  for guest in 0..3 {
-    own_deal = values[guest][guest] - shares[guest]
-    for room in 0..3 {
-      greatest = max(greatest, values[guest][room] - shares[room] - own_deal)
-    }
+  for guest, row in values {
+    own_deal = row[guest] - shares[guest]
+    for room, value in row { greatest = max(greatest, value - shares[room] - own_deal) }
   }
 
   greatest
 }
 
-// Lists the ways for three guests to split the rent, as far out as small values could take them.
-fn every_split(rent: Cents) -> List<[Int; 3]> {
-  var splits = List<[Int; 3]>()
-  for first in -12..=rent + 12 {
-    for second in -12..=rent + 12 { splits.push([first, second, rent - first - second]) }
+// Lists the ways to split the rent in which all but the last share are within `reach` of it.
+fn every_split(rent: Cents, size: Size, reach: Int) -> List<List<Int>> {
+  var splits: List<List<Int>> = [[]]
+  for _ in 1..size {
+    splits =
+      splits.flat_map(start => List.filled_by(rent + 2 * reach + 1, at => start + [at - reach]))
   }
 
-  splits
+  splits.map(start => start + [rent - start.sum()])
+}
+
+fn expect_kindest(offers: Bids, reach: Int) {
+  values = by_holder(offers)
+  rivals = every_split(offers.rent, values.size, reach)
+    .filter(shares => greatest_envy(values, shares) == 0)
+  chosen = shares_within(offers, 0) else {
+    expect rivals.is_empty()
+    return
+  }
+
+  for rival in rivals {
+    expect largest_payment(chosen) <= largest_payment(rival)
+    if largest_payment(rival) == largest_payment(chosen) {
+      expect worst_deal(values, chosen) >= worst_deal(values, rival)
+    }
+  }
+}
+
+fn expect_least_envied(offers: Bids, reach: Int) {
+  if shares_within(offers, 0) is not none { return }
+
+  values = by_holder(offers)
+  chosen = greatest_envy(values, least_envied_shares(offers))
+  for shares in every_split(offers.rent, values.size, reach) {
+    expect chosen <= greatest_envy(values, shares) + 1
+  }
 }
 
 test "no envy-free split is kinder than the one that's chosen" (
   rent: Small,
   rows: [[Small; 3]; 3],
 ) {
-  values: List<List<Cents>> = rows.map(row => row.map(value => Cents(value)))
-  rivals = every_split(rent).filter(shares => greatest_envy(values, shares) == 0)
-  chosen = fair_shares(rent, values) else {
-    expect rivals.is_empty()
-    return
-  }
-
-  least_share = chosen.min() else panic("there are three")
-  for rival in rivals {
-    least_rival_share = rival.min() else panic("there are three")
-    expect least_share >= min(least_rival_share, 0)
-    if least_rival_share >= 0 {
-      expect worst_deal(values, chosen) >= worst_deal(values, rival)
-    }
-  }
+  expect_kindest(bids_of(rent, rows.map(row => row.map(value => Cents(value)))), 12)
 }
 
 test "no split has less envy than the least envied, but for rounding" (
   rent: Small,
   rows: [[Small; 3]; 3],
 ) {
-  values: List<List<Cents>> = rows.map(row => row.map(value => Cents(value)))
-  offers = bids_of(rent, values)
-  if shares_within(offers, 0) is not none { return }
+  expect_least_envied(bids_of(rent, rows.map(row => row.map(value => Cents(value)))), 12)
+}
 
-  chosen = greatest_envy(values, least_envied_shares(offers))
-  for shares in every_split(rent) { expect chosen <= greatest_envy(values, shares) + 1 }
+fn placed(rent: Cents, values: [List<Cents>], rooms: [Size]) -> Bids {
+  var home = house_of(rent, values)
+  for guest, room in rooms { home.move_guest(guest, room) }
+  Bids.of(home) else panic("nothing is blank")
+}
+
+test "the same holds for other numbers of guests, who have moved and may have to be paid" {
+  (size, most) = each((2, 30), (3, 12), (4, 6), (5, 3))
+  orders = every_order(size)
+  var rng = random.new(3), paid_count = 0
+  for _ in 0..20 {
+    // Guests who mostly agree about the rooms, and a low rent, are what lead to payments.
+    common = List.filled_by(size, _ => rng.below(most))
+    values = List.filled_by(size, _ => common.map(value => Cents(min(value + rng.below(3), most))))
+    rent = Cents(rng.below(most))
+    best = orders.max_by(
+      order => List.filled_by(size, guest => Int(values[guest][order[guest]])).sum()
+    ) else panic("there's an order")
+    offers = placed(rent, values, best)
+    paid_count += Int(largest_payment(shares_within(offers, 0) else panic("it's the best")) > 0)
+    expect_kindest(offers, most)
+    expect_least_envied(placed(rent, values, orders[rng.below(orders.size)]), most)
+  }
+
+  expect paid_count > 0
 }
