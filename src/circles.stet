@@ -111,6 +111,8 @@ fn circles_toward(now: Placement, target_rooms: [Size]) -> List<List<Size>> {
 }
 
 fn circle_of(offers: Bids, guests: [Size]) -> Circle {
+  proved require guests.all_distinct(guest => guest),
+    every guest in guests { guest < offers.size() }
   claim result.guests == guests, result.after.is_rotation_of(offers.placement, result.guests)
   claim result.gain == total_value(offers, result.after) - total_value(offers, offers.placement)
 
@@ -120,7 +122,7 @@ fn circle_of(offers: Bids, guests: [Size]) -> Circle {
 
 fn total(offers: Bids, rooms: Placement) -> Int {
   require rooms.size() == offers.size()
-  claim result == total_value(offers, rooms)
+  claim result == total_value(offers, rooms), result >= 0
 
   var sum = 0
   for guest, room in rooms.room_of { sum += offers.values[guest][room] }

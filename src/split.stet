@@ -33,6 +33,23 @@ pub fn Split.of(offers: Bids) -> Split {
 
   claim terminates
 
+  // It never gives up. The functions that are let off add up amounts, which could overflow in a
+  // house of thousands of rooms.
+  claim never panics except [
+    prelude.Slice.sum,
+    prices.raised_share,
+    prices.lowered_share,
+    prices.floor_for_rent,
+    prices.discount_for_rent,
+    prices.discounted,
+    prices.add_odd_cents,
+    circles.best_rooms,
+    circles.total,
+    matching.Search.net_cost,
+    matching.Search.routes_to_free_column,
+    matching.Search.shift_offsets,
+  ]
+
   if prices.shares_within(offers, 0) is some(shares) {
     return Split { offers, shares, circle: none }
   }

@@ -65,3 +65,15 @@ test "suggestions lead to a fair split in the best rooms, and nobody moves twice
 test "any amounts can be settled" (rent: Cents, rows: [[Cents; 4]; 4]) {
   settle(rent, rows.map(row => row.map(value => value)))
 }
+
+test "the sums hold in a large house where every value is the least or the most" {
+  size = 60
+  step = each(0, 1, size - 1)  // Each guest wants only the room that's this far along.
+  values = List.filled_by(size, guest => List.filled_by(size, room => {
+    Cents(if room == (guest + step) % size { max_cents } else { 0 })
+  }))
+
+  answer = Split.of(bids_of(max_cents, values))
+  expect answer.shares.sum() == max_cents
+  expect (answer.circle?.gain else 0) == if step == 0 { 0 } else { size * max_cents }
+}
