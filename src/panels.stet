@@ -3,8 +3,8 @@ import unicode
 import extra/term_ui as ui
 import extra/tui { Style }
 import ./board { Board }
+import ./deals
 import ./house { House }
-import ./money
 import ./split { Split }
 import ./verdict { Standing }
 
@@ -44,25 +44,20 @@ pub fn deals_panel(home: House, answer: Split, guest: Size) {
     height: :fill,
     padding: (1, 0),
     () => {
-      holders = answer.holders_by_deal(guest)
+      own = deals.own(answer, guest)
+      ranked = deals.ranked(answer, guest)
       var figures: List<List<Text>> = [["worth", "price", "ahead"]]
-      for holder in holders {
-        figures.push([
-          money.format(answer.offers.worth(guest, holder)),
-          money.format(answer.shares[holder]),
-          money.format_signed(answer.deal(guest, holder)),
-        ])
-      }
+      for deal in ranked { figures.push(deal.figures()) }
 
       aligned = unicode.format_table(figures, [:right, :right, :right])
       lines = aligned.lines()
       deal_row("", lines[0], ui.theme().muted)
-      for rank, holder in holders {
-        name = home.room_name_of(holder)
-        if holder == guest {
+      for rank, deal in ranked {
+        name = home.rooms[deal.room]
+        if deal.room == own.room {
           deal_row("[{name}]", lines[rank + 1], Style { color: :cyan, bold: true })
         } else {
-          is_envied = answer.envy(guest, holder) > split.rounding_cents
+          is_envied = deal.ahead - own.ahead > split.rounding_cents
           deal_row(name, lines[rank + 1], Style { color: if is_envied { :red } else { :usual } })
         }
       }

@@ -2,6 +2,7 @@
 // every value that was entered, since the board isn't saved.
 import unicode
 import ./board { Board }
+import ./deals { Deal, Outlook }
 import ./house { House }
 import ./money
 import ./split { Split }
@@ -33,21 +34,15 @@ fn share_table(home: House, answer: Split) -> Text {
 }
 
 fn explanation(home: House, answer: Split, guest: Size) -> Text {
-  holders = answer.holders_by_deal(guest)
-  var text = "For {home.guests[guest].name}\n  {own_deal(home, answer, guest)}\n"
-  if holders.first_where(holder => holder != guest) is some(rival) {
-    text.add("  {comparison(home, answer, guest, rival)}\n")
-  }
+  own = deals.own(answer, guest)
+  var text = "For {home.guests[guest].name}\n  {own_deal(home, own)}\n"
+  if comparison(home, deals.outlook(answer, guest)) is some(line) { text.add("  {line}\n") }
 
   var rows: List<List<Text>> = [["Room", "Worth to you", "Price", "Ahead by"]]
-  for holder in holders {
-    name = home.room_name_of(holder)
-    rows.push([
-      if holder == guest { "{name} (yours)" } else { name },
-      money.format(answer.offers.worth(guest, holder)),
-      money.format(answer.shares[holder]),
-      money.format_signed(answer.deal(guest, holder)),
-    ])
+  for deal in deals.ranked(answer, guest) {
+    name = home.rooms[deal.room]
+    label = if deal.room == own.room { "{name} (yours)" } else { name }
+    rows.push([label] + deal.figures())
   }
 
   aligned = unicode.format_table(rows, [:left, :right, :right, :right])
@@ -55,32 +50,33 @@ fn explanation(home: House, answer: Split, guest: Size) -> Text {
   text
 }
 
-fn own_deal(home: House, answer: Split, guest: Size) -> Text {
-  share = answer.shares[guest]
-  payment = if share < 0 { "are paid {money.format(-share)}" } else { "pay {money.format(share)}" }
-  worth = money.format(answer.offers.worth(guest, guest))
-  deal = answer.deal(guest, guest)
-  outcome = match deal.sign() {
-    1 => "You come out {money.format(deal)} ahead."
-    0 => "You break even."
-    else => "You come out {money.format(-deal)} behind."
+fn own_deal(home: House, own: Deal) -> Text {
+  payment = if own.price < 0 {
+    "are paid {money.format(-own.price)}"
+  } else {
+    "pay {money.format(own.price)}"
   }
 
-  "You have {home.room_name_of(guest)} and {payment}. It's worth {worth} to you.\n  {outcome}"
+  worth = money.format(own.worth)
+  outcome = match own.ahead.sign() {
+    1 => "You come out {money.format(own.ahead)} ahead."
+    0 => "You break even."
+    else => "You come out {money.format(-own.ahead)} behind."
+  }
+
+  "You have {home.rooms[own.room]} and {payment}. It's worth {worth} to you.\n  {outcome}"
 }
 
-// Compares a guest's own deal with the best of the others, which is the room of `rival`.
-fn comparison(home: House, answer: Split, guest: Size, rival: Size) -> Text {
-  room = home.room_name_of(rival)
-  envy = answer.envy(guest, rival)
-  if envy < 0 {
-    "Your next best choice, {room}, would leave you {money.format(-envy)} worse off."
-  } else if envy == 0 {
-    "{room} would suit you just as well at its price, but no better."
-  } else if answer.is_fair() {
-    "{room} would suit you better by one cent, which comes from rounding the shares."
-  } else {
-    "You'd rather have {room}, which would leave you {money.format(envy)} better off."
+fn comparison(home: House, outlook: Outlook) -> Text? {
+  match outlook {
+    :alone => none
+    :next_best(room, loss) =>
+      "Your next best choice, {home.rooms[room]}, would leave you {money.format(loss)} worse off."
+    :tied(room) => "{home.rooms[room]} would suit you just as well at its price, but no better."
+    :a_cent_better(room) =>
+      "{home.rooms[room]} would suit you better by one cent, which comes from rounding the shares."
+    :envied(room, gain) =>
+      "You'd rather have {home.rooms[room]}, which would leave you {money.format(gain)} better off."
   }
 }
 

@@ -65,6 +65,11 @@ pub fn Split.is_fair(self) -> Bool {
   @circle is none
 }
 
+// The share of whoever is in this room.
+pub spec fn Split.price_of(self, room: Size) -> Int {
+  price_of(room, @offers.placement.room_of, @shares)
+}
+
 // What the room of `holder` is worth to `guest`, less its price.
 pub fn Split.deal(self, guest: Size, holder: Size) -> Int {
   require guest < @shares.size, holder < @shares.size
@@ -75,13 +80,6 @@ pub fn Split.deal(self, guest: Size, holder: Size) -> Int {
 // How much better off `guest` would be in the room of `holder`, at its price.
 pub fn Split.envy(self, guest: Size, holder: Size) -> Int {
   @deal(guest, holder) - @deal(guest, guest)
-}
-
-// Lists who holds each room, from the best deal for `guest` to the worst. Their own room wins a
-// tie.
-pub fn Split.holders_by_deal(self, guest: Size) -> List<Size> {
-  holders = List.filled_by(@shares.size, holder => Size(holder))
-  holders.sorted_by(holder => (-@deal(guest, holder), holder != guest))
 }
 
 pub fn Split.greatest_envy(self) -> Int {

@@ -1,0 +1,112 @@
+// What a split means for one guest. The screen and the printout only put this into words.
+import ./money { Cents }
+import ./split { Split }
+
+// One room as a guest sees it. They'd be `ahead` by its worth to them less its price.
+pub data Deal { room: Size, worth: Cents, price: Int, ahead: Int }
+
+// How a guest's own deal compares with the best of the other rooms.
+pub type Outlook =
+  | alone
+  | next_best(room: Size, loss: Int)
+  | tied(room: Size)
+  | a_cent_better(room: Size)
+  | envied(room: Size, gain: Int)
+
+pub spec fn Deal.is_true_for(self, answer: Split, guest: Size) -> Bool {
+  guest < answer.offers.size()
+    and @room < answer.offers.size()
+    and @worth == answer.offers.values[guest][@room]
+    and @price == answer.price_of(@room)
+    and @ahead == @worth - @price
+}
+
+// How much better off a guest would be in `room` than in their own, each at its price.
+pub spec fn gain_in(answer: Split, guest: Size, room: Size) -> Int {
+  row = answer.offers.values.get(guest) else return 0
+  (row.get(room) else 0)
+    - answer.price_of(room)
+    - (row[answer.offers.placement.room_of[guest]] - answer.shares[guest])
+}
+
+// Whether `room` isn't the guest's, would gain them just `gain`, and no other would gain them more.
+pub spec fn is_best_other(answer: Split, guest: Size, room: Size, gain: Int) -> Bool {
+  own = answer.offers.placement.room_of.get(guest) else return false
+  room < answer.offers.size()
+    and room != own
+    and gain_in(answer, guest, room) == gain
+    and every other in 0..answer.offers.size() {
+      other == own or gain_in(answer, guest, other) <= gain
+    }
+}
+
+pub spec fn Outlook.is_true_for(self, answer: Split, guest: Size) -> Bool {
+  match self {
+    :alone => answer.offers.size() == 1
+    :next_best(room, loss) => loss > 0 and is_best_other(answer, guest, room, -loss)
+    :tied(room) => is_best_other(answer, guest, room, 0)
+    :a_cent_better(room) => answer.circle is none and is_best_other(answer, guest, room, 1)
+    :envied(room, gain) =>
+      answer.circle is not none and gain > 0 and is_best_other(answer, guest, room, gain)
+  }
+}
+
+pub fn own(answer: Split, guest: Size) -> Deal {
+  require guest < answer.offers.size()
+  claim result.is_true_for(answer, guest)
+  claim result.room == answer.offers.placement.room_of[guest], result.price == answer.shares[guest]
+
+  deal_held_by(answer, guest, guest)
+}
+
+// Lists every room once, from the best deal for `guest` to the worst. Their own room wins a tie.
+pub fn ranked(answer: Split, guest: Size) -> List<Deal> {
+  require guest < answer.offers.size()
+  claim every deal in result { deal.is_true_for(answer, guest) }
+  claim result.size == answer.offers.size(), result.all_distinct(deal => deal.room)
+  claim every rank, deal in result {
+    every above in 0..rank { result[above].ahead >= deal.ahead }
+  }
+
+  own_room = answer.offers.placement.room_of[guest]
+  deals = List.filled_by(answer.shares.size, holder => deal_held_by(answer, guest, holder))
+  deals.sorted_by(deal => (-deal.ahead, deal.room != own_room))
+}
+
+pub fn outlook(answer: Split, guest: Size) -> Outlook {
+  require guest < answer.offers.size()
+  claim result.is_true_for(answer, guest)
+
+  kept = own(answer, guest)
+  deals = ranked(answer, guest)
+  proof pigeonhole_in_range(deals, deal => deal.room, 0, deals.size)
+  rival = deals.first_where(deal => deal.room != kept.room) else return :alone
+  gain = rival.ahead - kept.ahead
+  prove is_best_other(answer, guest, rival.room, gain)
+  if gain < 0 {
+    :next_best(rival.room, -gain)
+  } else if gain == 0 {
+    :tied(rival.room)
+  } else if answer.is_fair() {
+    :a_cent_better(rival.room)
+  } else {
+    :envied(rival.room, gain)
+  }
+}
+
+// The columns that the screen and the printout both show.
+pub fn Deal.figures(self) -> List<Text> {
+  [money.format(@worth), money.format(@price), money.format_signed(@ahead)]
+}
+
+fn deal_held_by(answer: Split, guest: Size, holder: Size) -> Deal {
+  require guest < answer.offers.size(), holder < answer.offers.size()
+  claim result.is_true_for(answer, guest), result.room == answer.offers.placement.room_of[holder]
+
+  Deal {
+    room: answer.offers.placement.room_of[holder],
+    worth: answer.offers.worth(guest, holder),
+    price: answer.shares[holder],
+    ahead: answer.deal(guest, holder),
+  }
+}
