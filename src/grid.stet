@@ -51,7 +51,7 @@ pub fn draw(edit frame: Frame, current: Board, at: Cursor) {
 
   draw_rule(edit frame, layout, y)
   draw_row(edit frame, layout, y + 1, Entry { text: "Sleeps here", style: muted }, none, room => {
-    name_entry(home.guests[home.placement.guest_in(room)].name, layout, occupied)
+    sleeper_entry(home, layout, room)
   })
 
   draw_row(edit frame, layout, y + 2, Entry { text: "Share", style: muted }, none, room => {
@@ -65,7 +65,24 @@ fn name_entry(name: Str, layout: Layout, style: Style) -> Entry {
   Entry { text: "{unicode.truncate(name, layout.room_width - 1)} ", style }
 }
 
+fn sleeper_entry(home: House, layout: Layout, room: Size) -> Entry {
+  claim every guest, own in home.placement.room_of {
+    if own == room {
+      result == name_entry(home.guests[guest].name, layout, occupied)
+    }
+  }
+
+  name_entry(home.guests[home.placement.guest_in(room)].name, layout, occupied)
+}
+
 fn value_entry(current: Board, guest: Size, room: Size) -> Entry {
+  spec entered = current.home.guests[guest].values[room]
+  spec is_own = current.home.placement.room_of[guest] == room
+  claim result.text.contains(money.format_or_blank(entered))
+  claim result.text.starts_with("[") == is_own
+  claim result.text.starts_with("→")
+    == (not is_own and current.suggestion() is some(circle) and circle.after.room_of[guest] == room)
+
   amount = money.format_or_blank(current.home.guests[guest].values[room])
   if current.home.placement.room_of[guest] == room {
     Entry { text: "[{amount}]", style: occupied }
@@ -79,6 +96,13 @@ fn value_entry(current: Board, guest: Size, room: Size) -> Entry {
 }
 
 fn share_entry(current: Board, room: Size) -> Entry {
+  claim if current.answer is some(answer) {
+    result.text == " {money.format(answer.price_of(room))} "
+      and (result.style.color == :green) == (answer.circle is none)
+  } else {
+    result.text == "? "
+  }
+
   answer = current.answer else return Entry { text: "? ", style: muted }
   share = answer.shares[current.home.placement.guest_in(room)]
   color: tui.Color = if answer.is_fair() { :green } else { :yellow }
@@ -122,6 +146,8 @@ fn amount_width(current: Board) -> Size {
 
 // The page that shows `item`. However small the screen is, it has that one.
 fn page_with(item: Size, space: Int, count: Size) -> Page {
+  claim if item < count { result.first <= item < result.end <= count }
+
   size = space.clamp(1, count)
   first = min(item / size * size, count - size)
   Page { first, end: first + size }

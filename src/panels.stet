@@ -38,6 +38,8 @@ pub fn verdict_panel(current: Board) {
 
 // Shows every room as one guest sees it, with the best deal first.
 pub fn deals_panel(home: House, answer: Split, guest: Size) {
+  proved require answer.offers.are_from(home)
+
   ui.panel(
     "Deals for {home.guests[guest].name}",
     width: :weighted(11),

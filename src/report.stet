@@ -8,7 +8,17 @@ import ./money
 import ./split { Split }
 import ./verdict
 
-pub fn write(current: Board) -> Text {
+pub fn write(current: Board) -> Text { sections_of(current).join("\n") }
+
+fn sections_of(current: Board) -> List<Text> {
+  claim if current.answer is some(answer) {
+    result.size == 3 + current.home.size()
+      and result[1] == share_table(current.home, answer)
+      and every guest in 0..current.home.size() {
+        result[3 + guest] == explanation(current.home, answer, guest)
+      }
+  }
+
   home = current.home
   standing = "{verdict.standing(current).title}. {verdict.reasons(current).join("\n")}\n"
   var sections: List<Text> = ["Vacation House Room Split\n"]
@@ -19,10 +29,25 @@ pub fn write(current: Board) -> Text {
     sections.append([standing, entries_so_far(home)])
   }
 
-  sections.join("\n")
+  sections
 }
 
 fn share_table(home: House, answer: Split) -> Text {
+  proved require answer.offers.are_from(home)
+
+  unicode.format_table(share_rows(home, answer), [:left, :left, :right])
+}
+
+fn share_rows(home: House, answer: Split) -> List<List<Text>> {
+  proved require answer.offers.are_from(home)
+  claim result.size == home.size() + 2
+  claim every guest, room in home.placement.room_of {
+    result[room + 1]
+      == [home.rooms[room], home.guests[guest].name, money.format(answer.shares[guest])]
+  }
+
+  claim home.rent is some(rent) and result[home.size() + 1] == ["Rent", "", money.format(rent)]
+
   var rows: List<List<Text>> = [["Room", "Guest", "Share"]]
   for room, name in home.rooms {
     guest = home.placement.guest_in(room)
@@ -30,14 +55,40 @@ fn share_table(home: House, answer: Split) -> Text {
   }
 
   rows.push(["Rent", "", money.format(answer.offers.rent)])
-  unicode.format_table(rows, [:left, :left, :right])
+  rows
 }
 
 fn explanation(home: House, answer: Split, guest: Size) -> Text {
+  proved require answer.offers.are_from(home), guest < home.size()
+  claim result.starts_with(
+    "For {home.guests[guest].name}\n  {own_deal(home, deals.own(answer, guest))}\n"
+  )
+  claim if comparison(home, deals.outlook(answer, guest)) is some(line) { result.contains(line) }
+
   own = deals.own(answer, guest)
   var text = "For {home.guests[guest].name}\n  {own_deal(home, own)}\n"
   if comparison(home, deals.outlook(answer, guest)) is some(line) { text.add("  {line}\n") }
 
+  aligned = unicode.format_table(deal_rows(home, answer, guest), [:left, :right, :right, :right])
+  for line in aligned.lines() { text.add("    {line}\n") }
+  text
+}
+
+fn deal_rows(home: House, answer: Split, guest: Size) -> List<List<Text>> {
+  proved require answer.offers.are_from(home), guest < home.size()
+  claim result.size == home.size() + 1
+  claim every rank, deal in deals.ranked(answer, guest) {
+    name = home.rooms[deal.room]
+    home.guests[guest].values[deal.room] is some(worth)
+      and result[rank + 1] == [
+        if home.placement.room_of[guest] == deal.room { "{name} (yours)" } else { name },
+        money.format(worth),
+        money.format(answer.price_of(deal.room)),
+        money.format_signed(worth - answer.price_of(deal.room)),
+      ]
+  }
+
+  own = deals.own(answer, guest)
   var rows: List<List<Text>> = [["Room", "Worth to you", "Price", "Ahead by"]]
   for deal in deals.ranked(answer, guest) {
     name = home.rooms[deal.room]
@@ -45,9 +96,7 @@ fn explanation(home: House, answer: Split, guest: Size) -> Text {
     rows.push([label] + deal.figures())
   }
 
-  aligned = unicode.format_table(rows, [:left, :right, :right, :right])
-  for line in aligned.lines() { text.add("    {line}\n") }
-  text
+  rows
 }
 
 fn own_deal(home: House, own: Deal) -> Text {

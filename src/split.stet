@@ -83,6 +83,8 @@ pub fn Split.envy(self, guest: Size, holder: Size) -> Int {
 }
 
 pub fn Split.greatest_envy(self) -> Int {
+  claim (result > 0) == not is_envy_within(@offers, @shares, 0)
+
   var greatest = 0
   for guest in 0..@shares.size {
     for holder in 0..@shares.size { greatest = max(greatest, @envy(guest, holder)) }

@@ -13,6 +13,7 @@ pub table Standing | title: Str {
 
 pub fn standing(current: Board) -> Standing {
   claim (result == :fair) == (current.answer is some(answer) and answer.circle is none)
+  claim (result == :unfinished) == (current.answer is none)
 
   answer = current.answer else return :unfinished
   if answer.is_fair() { :fair } else { :unfair }
@@ -38,6 +39,17 @@ fn fairness(answer: Split) -> Text {
 }
 
 fn suggestion(home: House, answer: Split, circle: Circle) -> List<Text> {
+  proved require answer.offers.are_from(home), circle.improves(answer.offers)
+  claim result.size == circle.guests.size + 2
+  claim result[0] == "Swaps that add {money.format(circle.gain)} of value:"
+  claim every at, guest in circle.guests {
+    (from, to) = (home.placement.room_of[guest], circle.after.room_of[guest])
+    home.guests[guest].values[from] is some(before)
+      and home.guests[guest].values[to] is some(after)
+      and result[at + 1]
+        == "  {home.guests[guest].name} → {home.rooms[to]} ({money.format_signed(after - before)})"
+  }
+
   var lines: List<Text> = ["Swaps that add {money.format(circle.gain)} of value:"]
   for guest in circle.guests {
     room = circle.after.room_of[guest]
