@@ -1,6 +1,10 @@
+import random
 import extra/term_ui as ui
 import ./helpers { house_of }
 import ./money { Cents }
+import ./readback
+import ./report
+import ./sheet
 
 fn drawn(home: House, at: Cursor, size: (Int, Int)) -> Frame {
   var frame = Frame.new(size)
@@ -46,4 +50,22 @@ test "long names are cut short, and large amounts aren't" {
   home.rename_guest(0, "東京".repeat(30))
   text = drawn(home, Cursor {}, (60, 8)).text()
   expect text.contains("[9,999,999,999.99]") and text.contains("…")
+}
+
+test "every page has each value, name and share under its own room" (seed: u64) {
+  var rng = random.new(seed)
+  size = 1 + rng.below(12)
+  most = rng.choice([9, 2000_00, money.max_cents]) else panic("there are three")
+  (home, now) = sheet.random_house(size, most, edit rng)
+  (guest, room) = (rng.below(size), rng.below(size))
+  frame = drawn(
+    home,
+    Cursor { row: guest + 1, column: room + 1 },
+    (70 + rng.below(40), 7 + rng.below(12)),
+  )
+
+  readback.read_printout(now, report.write(Board.of(home))).expect_table(now, frame.text())
+  value = now.value(now.guests[guest], now.rooms[room]) else panic("nothing is blank")
+  expect ui.highlighted_text(frame).replace("→", "").trim_chars(ascii_set("[] "))
+    == sheet.written(value)
 }

@@ -1,5 +1,8 @@
+import random
 import ./helpers { house_of }
 import ./money { Cents }
+import ./readback
+import ./sheet
 
 fn report_on(rent: Cents, values: [List<Cents>]) -> Text { write(Board.of(house_of(rent, values))) }
 
@@ -81,4 +84,16 @@ test "the shares add up to the rent as they're printed" (rent: Cents, rows: [[Ce
   }
 
   expect total == rent
+}
+
+test "every line is true of the house, before and after each circle of swaps" (seed: u64) {
+  var rng = random.new(seed)
+  most = rng.choice([2, 9, 2000_00, money.max_cents]) else panic("there are four")
+  var (home, now) = sheet.random_house(1 + rng.below(7), most, edit rng)
+  loop {
+    current = Board.of(home)
+    printed = readback.read_printout(now, write(current))
+    home = current.house_after_swaps() else break
+    for guest_id, room in printed.moves { now.room_ids[guest_id] = room.id }
+  }
 }

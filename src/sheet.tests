@@ -1,5 +1,6 @@
 // A plain model of the board, written from README.md and NOTES.md. Guests and rooms have ids that
 // never change, so it shares none of the program's arithmetic on positions.
+import random
 import ./house { House }
 import ./money { Cents }
 
@@ -81,6 +82,28 @@ pub fn Sheet.expect_same_as(self, home: House) {
     expect home.guests[at].name == guest.name and home.room_name_of(at) == @room_of(guest).name
     expect home.guests[at].values == @rooms.map(room => @value(guest, room))
   }
+}
+
+// A house with no blanks, whose guests have been shuffled among the rooms, and its sheet.
+pub fn random_house(size: Size, most: Cents, edit rng: random.Rng) -> (House, Sheet) {
+  var home = House.new(), sheet = Sheet.with_rooms(size)
+  for _ in 1..size { home.add_room() }
+  rent = Cents(rng.below(most + 1))
+  home.set_rent(rent)
+  sheet.rent = rent
+  for row, guest in copy sheet.guests {
+    for column, room in copy sheet.rooms {
+      value = Cents(rng.below(most + 1))
+      home.set_value(row, column, value)
+      sheet.values[(guest.id, room.id)] = value
+    }
+
+    column = rng.below(size)
+    home.move_guest(row, column)
+    sheet.move_in(guest, copy sheet.rooms[column])
+  }
+
+  (home, sheet)
 }
 
 // Writes an amount as the program should, without its formatter.

@@ -1,7 +1,9 @@
 // A Session runs the view with no terminal.
 import random
 import ./money { Cents }
-import ./sheet { Sheet, written }
+import ./readback
+import ./report
+import ./sheet { Named, Sheet, written }
 
 const up = "\x1b[A"
 const left = "\x1b[D"
@@ -238,7 +240,19 @@ type Pair {
 }
 
 fn Pair.new() -> Pair {
-  Pair { sitting: Sitting.after(""), now: Sheet.with_rooms(3) }
+  var sitting = Sitting.after("")
+  sitting.session.resize((240, 40))  // so that the panels neither wrap nor run out of lines
+  Pair { sitting, now: Sheet.with_rooms(3) }
+}
+
+fn Pair.selected(self) -> Named? {
+  if @row > 0 {
+    @now.guests[@row - 1]
+  } else if @column > 0 {
+    @now.guest_in(@now.rooms[@column - 1])
+  } else {
+    none
+  }
 }
 
 fn Pair.change_to(edit self, take next: Sheet) {
@@ -320,12 +334,7 @@ fn Pair.remove(edit self) {
   if @now.guests.size == 1 or (@row > 0 and @column > 0) { return }
 
   var next = copy @now
-  next.remove(match (@row, @column) {
-    (0, 0) => @now.guests[@now.guests.size - 1]
-    (0, column) => @now.guest_in(@now.rooms[column - 1])
-    (row, _) => @now.guests[row - 1]
-  })
-
+  next.remove(@selected() else @now.guests[@now.guests.size - 1])
   @change_to(next)
 }
 
@@ -364,6 +373,11 @@ fn Pair.expect_agreement(edit self) {
   @now.expect_same_as(state.current.home)
   expect (state.at.row, state.at.column) == (@row, @column) and state.mode == :browsing
   expect state.is_untouched() == @earlier.is_empty() and not @sitting.session.has_quit()
+
+  printed = readback.read_printout(@now, report.write(state.current))
+  screen = @sitting.press("")
+  printed.expect_table(@now, screen)
+  printed.expect_panels(@now, @selected(), screen)
 }
 
 type Actions = List<Action> where it.size <= 24

@@ -1,0 +1,212 @@
+// Reads the printout and the screen as a guest would, and checks all that they say against a Sheet.
+// The only things taken from the program's word are its prices and its choice of circle.
+import ./sheet { Named, Sheet, written }
+
+pub data Printed {
+  title: Text,
+  prices: Map<Int, Int> = Map(),   // by the id of a room
+  moves: Map<Int, Named> = Map(),  // the suggested room, by the id of a guest
+  reasons: List<Text> = [],
+}
+
+// The lines of a text, with one space between words.
+pub fn tidy_lines(text: Str) -> List<Text> {
+  text.lines().map(line => line.words().list().join(" "))
+}
+
+fn signed(cents: Int) -> Text {
+  if cents > 0 { "+{written(cents)}" } else { written(cents) }
+}
+
+fn entered(now: Sheet, guest: Named, room: Named) -> Text {
+  now.value(guest, room).map(cents => written(cents)) else "?"
+}
+
+fn worth(now: Sheet, guest: Named, room: Named) -> Int {
+  now.value(guest, room) else panic("it's blank")
+}
+
+fn Printed.price(self, room: Named) -> Int { @prices.get(room.id) else panic("it has no price") }
+
+fn Printed.ahead(self, now: Sheet, guest: Named, room: Named) -> Int {
+  worth(now, guest, room) - @price(room)
+}
+
+fn Printed.figures(self, now: Sheet, guest: Named, room: Named) -> Text {
+  "{entered(now, guest, room)} {written(@price(room))} {signed(@ahead(now, guest, room))}"
+}
+
+fn heading(now: Sheet, rooms: [Named]) -> Text {
+  "Rent {now.rent.map(cents => written(cents)) else "?"} {rooms.map(room => room.name).join(" ")}"
+}
+
+fn Printed.value_row(self, now: Sheet, guest: Named, rooms: [Named]) -> Text {
+  cells = rooms.map(room => {
+    amount = entered(now, guest, room)
+    if now.room_of(guest) == room {
+      "[{amount}]"
+    } else if @moves.get(guest.id) == room {
+      "→{amount}"
+    } else {
+      amount
+    }
+  })
+
+  "{guest.name} {cells.join(" ")}"
+}
+
+pub fn read_printout(now: Sheet, text: Str) -> Printed {
+  sections = text.split_text("\n\n").map(section => tidy_lines(section))
+  if not now.is_filled_in() {
+    unfinished = Printed { title: "Not ready" }
+    rows = now.guests.map(guest => unfinished.value_row(now, guest, now.rooms))
+    expect sections.size == 3 and sections[1][0].starts_with("Not ready. ")
+    expect sections[2] == [heading(now, now.rooms)] + rows
+    return unfinished
+  }
+
+  expect sections.size == 3 + now.guests.size
+  (title, first_reason) = sections[2][0].cut_text(". ")
+  var printed = Printed { title, reasons: [copy (first_reason else "")] + sections[2][1..] }
+  printed.read_prices(now, sections[1])
+  if title == "Fair" { printed.expect_fair(now) } else { printed.read_circle(now) }
+  for at, guest in now.guests { printed.expect_explanation(now, guest, sections[3 + at]) }
+  printed
+}
+
+fn Printed.read_prices(edit self, now: Sheet, lines: [Text]) {
+  for at, room in now.rooms {
+    share = lines[at + 1].words().last() else panic("the line is empty")
+    price = share.replace(",", "").replace(".", "").to_int() else panic("that isn't an amount")
+    expect lines[at + 1] == "{room.name} {now.guest_in(room).name} {written(price)}"
+    @prices[room.id] = price
+  }
+
+  total = @prices.values().sum()
+  expect now.rent == total and lines[now.rooms.size + 1..] == ["Rent {written(total)}"]
+}
+
+fn Printed.expect_fair(self, now: Sheet) {
+  var envy = 0, paid = List<Text>(), overcharged = List<Text>()
+  for guest in now.guests {
+    own = now.room_of(guest)
+    for room in now.rooms {
+      envy = max(envy, @ahead(now, guest, room) - @ahead(now, guest, own))
+    }
+
+    if @price(own) < 0 { paid.push(guest.name) }
+    if @price(own) > worth(now, guest, own) { overcharged.push(guest.name) }
+  }
+
+  expect envy <= 1
+  caveat = if envy == 1 { ", apart from a cent of rounding" } else { "" }
+  var expected: List<Text> = ["Nobody would rather have another room at its price{caveat}."]
+  if paid.size > 0 {
+    expected.push("Paid by the others to stay: {paid.join(", ")}.")
+  }
+
+  if overcharged.size > 0 {
+    expected.push("Paying more than their room is worth to them: {overcharged.join(", ")}.")
+  }
+
+  expect @reasons == expected
+}
+
+fn Printed.read_circle(edit self, now: Sheet) {
+  var gain = 0, movers = List<Named>()
+  for line in @reasons[1..@reasons.size - 1] {
+    guest =
+      now.guests.first_where(each => line.starts_with("{each.name} → ")) else panic("who moves?")
+    room = now.rooms.first_where(each => line.contains(" → {each.name} (")) else panic("where to?")
+    change = worth(now, guest, room) - worth(now, guest, now.room_of(guest))
+    expect line == "{guest.name} → {room.name} ({signed(change)})"
+    gain += change
+    movers.push(guest)
+    @moves[guest.id] = room
+  }
+
+  expect @title == "Not fair" and gain > 0 and @moves.size == movers.size
+  expect @reasons[0] == "Swaps that add {written(gain)} of value:"
+  for at, guest in movers {
+    expect @moves.get(guest.id) == now.room_of(movers[(at + 1) % movers.size])
+  }
+}
+
+// The best deal comes first. Of two that tie, it's the guest's own, or else the earlier guest's.
+fn Printed.ranked(self, now: Sheet, guest: Named) -> List<Named> {
+  own = now.room_of(guest)
+  rooms = [copy own] + now.guests.filter(other => other != guest).map(other => now.room_of(other))
+  rooms.sorted_by(room => -@ahead(now, guest, room))
+}
+
+fn Printed.expect_explanation(self, now: Sheet, guest: Named, lines: [Text]) {
+  own = now.room_of(guest)
+  (price, ahead) = (@price(own), @ahead(now, guest, own))
+  verb = if price >= 0 { "pay" } else { "are paid" }
+  side = if ahead > 0 { "ahead" } else { "behind" }
+  var expected: List<Text> = [
+    "For {guest.name}",
+    "You have {own.name} and {verb} {written(price.abs())}. It's worth {entered(now, guest, own)} to you.",
+    if ahead == 0 { "You break even." } else { "You come out {written(ahead.abs())} {side}." },
+  ]
+
+  rooms = @ranked(now, guest)
+  if rooms.first_where(room => room != own) is some(rival) {
+    gain = @ahead(now, guest, rival) - ahead
+    expected.push(match (gain.sign(), @title == "Fair") {
+      (-1, _) => "Your next best choice, {rival.name}, would leave you {written(-gain)} worse off."
+      (0, _) => "{rival.name} would suit you just as well at its price, but no better."
+      (_, true) =>
+        "{rival.name} would suit you better by one cent, which comes from rounding the shares."
+      (_, false) =>
+        "You'd rather have {rival.name}, which would leave you {written(gain)} better off."
+    })
+  }
+
+  expected.push("Room Worth to you Price Ahead by")
+  for room in rooms {
+    expected.push(
+      "{room.name}{if room == own { " (yours)" } else { "" }} {@figures(now, guest, room)}"
+    )
+  }
+
+  expect lines == expected
+}
+
+// The guests or the rooms that the title says are on the screen.
+fn page_of(list: [Named], noun: Str, title: Str) -> List<Named> {
+  (_, some(rest)) = title.cut_text("{noun} ") else return copy list
+  (range, some(_)) = rest.cut_text(" of {list.size}") else panic("the title has the wrong count")
+  (first, some(last)) = range.cut('-') else panic("the title has no range")
+  copy list[(first.to_int() else panic("no number")) - 1..(last.to_int() else panic("no number"))]
+}
+
+// Expects the table at the top of the screen to agree with the sheet and the printout.
+pub fn Printed.expect_table(self, now: Sheet, screen: Str) {
+  // A cell that fills its column touches the one before it.
+  lines = tidy_lines(screen.replace("]→", "] →")).filter(line => not line.starts_with("─"))
+  (guests, rooms) = (page_of(now.guests, "guests", lines[0]), page_of(now.rooms, "rooms", lines[0]))
+  shares = rooms.map(room => @prices.get(room.id).map(price => written(price)) else "?")
+  expected = [heading(now, rooms)] + guests.map(guest => @value_row(now, guest, rooms)) + [
+    "Sleeps here {rooms.map(room => now.guest_in(room).name).join(" ")}",
+    "Share {shares.join(" ")}",
+  ]
+
+  expect lines[1..=expected.size] == expected
+}
+
+// The same for the panels, on a screen that has room for all that they say.
+pub fn Printed.expect_panels(self, now: Sheet, selected: Named?, screen: Str) {
+  rows =
+    screen.lines().filter(line => line.starts_with("│")).map(line => line.split_text("│").list())
+  expect screen.contains(" {@title} ")
+  for at, reason in @reasons { expect tidy_lines(rows[at][1]) == [reason] }
+
+  guest = selected else return
+  expect screen.contains(" Deals for {guest.name} ") == now.is_filled_in()
+  if not now.is_filled_in() { return }
+  for rank, room in @ranked(now, guest) {
+    label = if room == now.room_of(guest) { "[{room.name}]" } else { room.name }
+    expect tidy_lines(rows[rank + 1][3]) == ["{label} {@figures(now, guest, room)}"]
+  }
+}
