@@ -188,11 +188,14 @@ fn House.guest_names(self) -> List<Text> { @guests.map(guest => guest.name) }
 // Returns the name that was typed, if it can stand at position `at` of `names`.
 fn checked_name(typed: Str, names: [Text], at: Size) -> Text {
   name = unicode.trim(typed)
-  if name.is_empty() { fail NameError.blank }
+  if name.chars.all(char => is_invisible(char)) { fail NameError.blank }
   if name.chars.any(char => char.is_unsafe_to_print()) { fail NameError.unprintable }
   if find_name(names, name) is some(holder) and holder != at { fail NameError.taken }
   name
 }
+
+// Trimming leaves characters such as a zero-width space, which can come with pasted text.
+fn is_invisible(char: Char) -> Bool { char.is_space() or unicode.is_default_ignorable(char) }
 
 fn unused_name(kind: Str, names: [Text]) -> Text {
   var number = names.size + 1

@@ -48,3 +48,16 @@ test "a name has to be printable, and tell its owner from the others" {
   home.rename_guest(0, " ANN ")
   expect home.guests[0].name == "ANN"
 }
+
+test "a name that shows nothing is blank" {
+  var home = three_rooms()
+  typed = each("", "\u{a0}", "\u{3000}", "\u{200b}", "\u{feff} \u{200d}", "\u{200b}\u{a0}\u{200b}")
+  expect home.rename_guest(0, typed) fails :blank
+  expect home.rename_room(0, typed) fails :blank
+}
+
+test "names that differ only in case clash in any alphabet" {
+  var home = three_rooms()
+  home.rename_guest(0, "Éva")
+  expect home.rename_guest(1, each("éVA", "E\u{301}va")) fails :taken
+}

@@ -40,7 +40,32 @@ test "the terminal is put back after SIGTERM" {
   expect Terminal.mode is :normal and Signals.exit_signal == :term
 }
 
+test "an unfinished board prints what was entered, and no shares" {
+  run_as_written()
+  Stdin.after(1s, "900\r")
+  Stdin.after(2s, "\x1bq\r")
+  expect main() == 0
+
+  (_, after_screen) = Stdout.out.cut_bytes("\x1b[?1049l")
+  printed = after_screen else panic("the screen wasn't closed")
+  expect printed.contains("Not ready.")
+  expect printed.contains("Rent 900.00") and not printed.contains("Share")
+}
+
+test "a wrong argument exits with 2, before the terminal is touched" {
+  Env.arguments = ["--rent"]
+  expect main() == 2 and Stdout.out.is_empty()
+}
+
 test "it says so if there's no terminal" {
   Terminal.attached = false
   expect main() == 1 and Log.lines.any(line => line.contains("can't use the terminal"))
+}
+
+test "a printout that can't be written isn't a success" {
+  run_as_written()
+  Stdin.after(1s, "xss")
+  Stdin.after(2s, "q\r")
+  Stdout.lost = true
+  expect main() == 1 and Log.lines.any(line => line.contains("can't print the shares"))
 }
