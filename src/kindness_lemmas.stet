@@ -29,8 +29,10 @@ spec fn is_not_needlessly_low(offers: Bids, shares: [Int], tolerance: Int) -> Bo
 // `floor`.
 spec fn is_floor(offers: Bids, floor: [Int], drop: Int, tolerance: Int) -> Bool {
   drop >= 0 and (every share in floor { share >= -drop }) and every rival: Rival {
-    if is_envy_within(offers, rival.shares, tolerance) and rival.shares.sum() == offers.rent {
-      (drop == 0 or any share in rival.shares { share <= -drop })
+    if is_envy_within(offers, rival.shares, tolerance) {
+      (drop == 0
+          or rival.shares.sum() > offers.rent
+          or any share in rival.shares { share <= -drop })
         and if every share in rival.shares { share >= -drop } { is_at_most(floor, rival.shares) }
     }
   }
@@ -58,8 +60,10 @@ proof fn dropping_gives_the_floor(
   claim is_floor(offers, floor, drop, tolerance)
 
   prove every rival: Rival {
-    if is_envy_within(offers, rival.shares, tolerance) and rival.shares.sum() == offers.rent {
-      (drop == 0 or any share in rival.shares { share <= -drop })
+    if is_envy_within(offers, rival.shares, tolerance) {
+      (drop == 0
+          or rival.shares.sum() > offers.rent
+          or any share in rival.shares { share <= -drop })
         and if every share in rival.shares { share >= -drop } { is_at_most(floor, rival.shares) }
     }
   } by {
@@ -103,14 +107,14 @@ proof fn an_even_discount_is_kindest(
 
   prove is_at_most(floor, shares)
   prove every rival: Rival {
-    if is_envy_within(offers, rival.shares, tolerance) and rival.shares.sum() == offers.rent {
+    if is_envy_within(offers, rival.shares, tolerance) and rival.shares.sum() <= offers.rent {
       pays_no_more_than(shares, rival.shares)
     }
   }
 
   prove every rival: Rival {
     if is_envy_within(offers, rival.shares, tolerance)
-        and rival.shares.sum() == offers.rent
+        and rival.shares.sum() >= offers.rent
         and pays_no_more_than(rival.shares, shares) {
       has_no_worse_deal_than(offers, shares, rival.shares)
     }
@@ -149,7 +153,7 @@ proof fn someone_does_no_better(
     is_discounted_by(shares, floor, highest, discount)
   require is_envy_within(offers, others, tolerance),
     is_at_most(floor, others),
-    others.sum() == shares.sum()
+    others.sum() >= shares.sum()
   require 0 <= guest < shares.size
   claim any worst in 0..shares.size {
     own_worth(offers, worst) - others[worst] <= own_worth(offers, guest) - shares[guest]

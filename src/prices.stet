@@ -47,12 +47,13 @@ pub spec fn own_worth(offers: Bids, guest: Int) -> Int {
 }
 
 // Whether no other split of the rent that's within `limit` makes the largest payment smaller, or
-// makes the worst deal better without a larger payment.
+// makes the worst deal better without a larger payment. Ties can leave no such split in whole
+// cents, so the first also holds against one that's under the rent, and the second one that's over.
 pub spec fn is_kindest(offers: Bids, shares: [Int], limit: Int) -> Bool {
   every rival: Rival {
-    if is_envy_within(offers, rival.shares, limit) and rival.shares.sum() == offers.rent {
-      pays_no_more_than(shares, rival.shares)
-        and if pays_no_more_than(rival.shares, shares) {
+    if is_envy_within(offers, rival.shares, limit) {
+      (rival.shares.sum() > offers.rent or pays_no_more_than(shares, rival.shares))
+        and if rival.shares.sum() >= offers.rent and pays_no_more_than(rival.shares, shares) {
           has_no_worse_deal_than(offers, shares, rival.shares)
         }
     }

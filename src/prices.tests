@@ -77,7 +77,7 @@ fn greatest_envy(values: [List<Cents>], shares: [Int]) -> Int {
 }
 
 // Lists the ways to split the rent in which all but the last share are within `reach` of it.
-fn every_split(rent: Cents, size: Size, reach: Int) -> List<List<Int>> {
+fn every_split(rent: Int, size: Size, reach: Int) -> List<List<Int>> {
   var splits: List<List<Int>> = [[]]
   for _ in 1..size {
     splits =
@@ -89,7 +89,10 @@ fn every_split(rent: Cents, size: Size, reach: Int) -> List<List<Int>> {
 
 fn expect_kindest(offers: Bids, reach: Int) {
   values = by_holder(offers)
-  rivals = every_split(offers.rent, values.size, reach)
+
+  // Ties can leave no envy-free split of the rent in whole cents, so some are a cent over or under.
+  rivals = [offers.rent - 1, offers.rent, offers.rent + 1]
+    .flat_map(total => every_split(total, values.size, reach))
     .filter(shares => greatest_envy(values, shares) == 0)
   chosen = shares_within(offers, 0) else {
     expect rivals.is_empty()
@@ -97,8 +100,8 @@ fn expect_kindest(offers: Bids, reach: Int) {
   }
 
   for rival in rivals {
-    expect largest_payment(chosen) <= largest_payment(rival)
-    if largest_payment(rival) == largest_payment(chosen) {
+    if rival.sum() <= offers.rent { expect largest_payment(chosen) <= largest_payment(rival) }
+    if rival.sum() >= offers.rent and largest_payment(rival) <= largest_payment(chosen) {
       expect worst_deal(values, chosen) >= worst_deal(values, rival)
     }
   }

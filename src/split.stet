@@ -60,7 +60,6 @@ pub fn Split.of(offers: Bids) -> Split {
 
 pub fn Split.is_fair(self) -> Bool {
   claim if result { is_envy_within(@offers, @shares, 1) }
-  claim result == (@circle is none)
 
   @circle is none
 }
