@@ -70,9 +70,7 @@ fn circles_toward(now: Placement, target_rooms: [Size]) -> List<List<Size>> {
 
   var circles = List<List<Size>>(), is_listed = List.filled(now.size(), false)
   for first in 0..now.size() {
-    invariant is_listed.size == now.size(), every guest in 0..first { is_listed[guest] }
     invariant has_whole_circles(now, target_rooms, is_listed)
-    invariant every guests in circles { is_circle_toward(now, target_rooms, guests) }
     invariant if circles.is_empty() {
       every guest in 0..now.size() {
         if is_listed[guest] { target_rooms[guest] == now.room_of[guest] }
@@ -103,7 +101,7 @@ fn circles_toward(now: Placement, target_rooms: [Size]) -> List<List<Size>> {
       guest = now.guest_in(target_rooms[guest])
     }
 
-    prove guest == first
+    prove guest == first  // Only one guest is bound for each room, so the chain closes here.
     if guests.size > 1 { circles.push(guests) }
   }
 

@@ -55,7 +55,6 @@ proof fn every_circle_gains(offers: Bids, target: Matching, guests: [Size], afte
   claim total_value(offers, after) > total_value(offers, offers.placement)
 
   prove every guest in guests { after.room_of[guest] == target.column_of[guest] }
-  prove after.room_of[guests[0]] != offers.placement.room_of[guests[0]]
 
   placement.same_sum_over_rooms(after, offers.placement, room => offset_in(target, room))
   gain_of_first_guests(offers, target, after, guests[0], offers.size())

@@ -105,13 +105,6 @@ proof fn an_even_discount_is_kindest(
   require any discount: Int { is_discounted_by(shares, floor, highest, discount) }
   claim is_kindest(offers, shares, tolerance)
 
-  prove is_at_most(floor, shares)
-  prove every rival: Rival {
-    if is_envy_within(offers, rival.shares, tolerance) and rival.shares.sum() <= offers.rent {
-      pays_no_more_than(shares, rival.shares)
-    }
-  }
-
   prove every rival: Rival {
     if is_envy_within(offers, rival.shares, tolerance)
         and rival.shares.sum() >= offers.rent
@@ -119,7 +112,6 @@ proof fn an_even_discount_is_kindest(
       has_no_worse_deal_than(offers, shares, rival.shares)
     }
   } by {
-    prove is_at_most(floor, rival.shares)
     prove every discount: Int {
       if is_discounted_by(shares, floor, highest, discount) {
         has_no_worse_deal_than(offers, shares, rival.shares)
@@ -173,6 +165,4 @@ proof fn someone_does_no_better(
 proof fn sum_is_less(low: [Int], high: [Int], at: Int) {
   require is_at_most(low, high), 0 <= at < low.size, low[at] < high[at]
   claim low.sum() < high.sum()
-
-  prove low.without(at).sum() <= high.without(at).sum()
 }

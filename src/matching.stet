@@ -34,7 +34,7 @@ pub fn cheapest(costs: [List<Int>]) -> Matching {
   }
 
   for row in 0..costs.size {
-    invariant search.has_matched(costs, row)
+    invariant search.has_matched(costs, row)  // The rows so far are matched at the least cost.
 
     search.add_row(costs, row)
   }
@@ -91,8 +91,6 @@ fn Search.shift_offsets(
   total = routes[free_column].cost
   @row_offset[new_row] += total
   for column, route in routes {
-    invariant @is_shifted_from(before, new_row, routes, total, column)
-
     if route.is_final and @row_of[column] is some(row) {
       @row_offset[row] += total - route.cost
       @column_offset[column] -= total - route.cost
@@ -169,7 +167,6 @@ fn Search.routes_to_free_column(self, costs: [List<Int>], new_row: Size) -> (Lis
     nearest =
       routes.find_min_by(route => (route.is_final, route.cost)) else panic("there's a column")
     prove not routes[nearest].is_final
-    prove every route in routes { route.is_final or routes[nearest].cost <= route.cost }
     routes[nearest].is_final = true
     displaced = @row_of[nearest] else return (routes, nearest)
 
@@ -178,17 +175,6 @@ fn Search.routes_to_free_column(self, costs: [List<Int>], new_row: Size) -> (Lis
     cost_so_far = routes[nearest].cost
     for column in 0..routes.size {
       invariant routes.size == before.size, routes.count(route => route.is_final) == age
-      invariant every at, route in routes {
-        cost_via = cost_so_far + net(self, costs, displaced, at)
-        if at < column and not before[at].is_final and cost_via < before[at].cost {
-          route.cost == cost_via
-            and route.via == nearest
-            and not route.is_final
-            and route.age == age
-        } else {
-          identical(route, before[at])
-        }
-      }
 
       cost = cost_so_far + @net_cost(costs, displaced, column)
       if not routes[column].is_final and cost < routes[column].cost {

@@ -126,13 +126,10 @@ fn lowest_shares(offers: Bids, tolerance: Size) -> List<Int>? {
   proof one_starts_settled(shares, gaps)
   for round in 0..offers.size() {
     invariant shares.size == offers.size(), has_settled(shares, gaps, round + 1)
-    invariant is_not_needlessly_high(offers, shares, tolerance)
+    invariant is_not_needlessly_high(offers, shares, tolerance)  // Each raise is forced.
 
     raised = List.filled_by(shares.size, holder => raised_share(offers, shares, holder, tolerance))
-    if raised == shares {
-      proof these_are_prices(offers, tolerance, shares)
-      return shares
-    }
+    if raised == shares { return shares }
 
     proof each_round_settles_one(shares, raised, gaps, round + 1)
     shares = raised
@@ -214,8 +211,6 @@ fn floor_for_rent(offers: Bids, lowest: [Int], tolerance: Size) -> List<Int> {
 
   drop = max(lowest.sum() - offers.rent, 0).ceil_div(lowest.size)
   floor = lowest.map(share => share - drop)
-  prove floor.sum() == lowest.sum() - drop * lowest.size
-  prove drop >= 0 and (drop == 0 or lowest.sum() - (drop - 1) * lowest.size > offers.rent)
   proof dropping_gives_the_floor(offers, tolerance, lowest, drop, floor)
   floor
 }

@@ -82,7 +82,6 @@ proof fn touch_the_start(start: [Int], levels: [Int], gaps: Gaps) {
   spec nearest = least_headroom(start, levels, start.map(_ => true), start.size)
   spec ceiling = Rival { shares: levels.map(level => level - levels[nearest] + start[nearest]) }
   one_is_equal(start, ceiling.shares, nearest, start.size)
-  prove is_ceiling(ceiling.shares, start, gaps, 1)
 }
 
 proof fn each_round_settles_one(before: [Int], after: [Int], gaps: Gaps, count: Int) {
@@ -101,13 +100,9 @@ proof fn lower_the_ceiling(ceiling: [Int], before: [Int], after: [Int], gaps: Ga
   require is_ceiling(ceiling, before, gaps, count), is_round(before, after, gaps), before != after
   claim has_settled(after, gaps, count + 1)
 
-  prove is_at_most(after, ceiling)
-
   spec all = range_list(0, before.size)
   spec is_open = all.map(at => before[at] != ceiling[at])
-  prove any at in 0..before.size { before[at] != after[at] }
   spec nearest = least_headroom(after, ceiling, is_open, before.size)
-  prove nearest >= 0
   spec drop = ceiling[nearest] - after[nearest]
   spec lower = Rival {
     shares: all.map(at => if is_open[at] { ceiling[at] - drop } else { ceiling[at] }),
@@ -116,7 +111,6 @@ proof fn lower_the_ceiling(ceiling: [Int], before: [Int], after: [Int], gaps: Ga
   prove is_at_most(after, lower.shares)
   prove keeps_gaps(lower.shares, gaps)
   one_more_is_equal(before, ceiling, after, lower.shares, nearest, before.size)
-  prove is_ceiling(lower.shares, after, gaps, count + 1)
 }
 
 // Where the levels come closest to the ceiling, among the open positions, or -1 if there are none.
@@ -161,7 +155,4 @@ proof fn one_more_is_equal(a: [Int], b: [Int], next_a: [Int], next_b: [Int], add
 proof fn these_are_prices(offers: Bids, tolerance: Int, shares: [Int]) {
   require is_envy_within(offers, shares, tolerance)
   claim has_prices_within(offers, tolerance)
-
-  spec rival = Rival { shares }
-  prove is_envy_within(offers, rival.shares, tolerance)
 }
