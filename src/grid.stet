@@ -78,7 +78,8 @@ fn sleeper_entry(home: House, layout: Layout, room: Size) -> Entry {
 fn value_entry(current: Board, guest: Size, room: Size) -> Entry {
   spec entered = current.home.guests[guest].values[room]
   spec is_own = current.home.placement.room_of[guest] == room
-  claim result.text.contains(money.format_or_blank(entered))
+  spec shown = money.format_or_blank(entered)
+  claim result.text == "[{shown}]" or result.text == "→{shown} " or result.text == " {shown} "
   claim result.text.starts_with("[") == is_own
   claim result.text.starts_with("→")
     == (not is_own and current.suggestion() is some(circle) and circle.after.room_of[guest] == room)
