@@ -7,6 +7,10 @@
   for the guest with the worst deal, where a deal is a room's worth to its guest less its price.
 - **What if the only fair prices pay someone to take a room?** We show them, as a share below zero,
   and say so. Nobody is paid if there are fair prices without that.
+- **Should the cent of rounding be used to spare a payment or a swap?** We assume not. Fair prices
+  are ones with no envy at all, which are then rounded. So if two guests both value a room at 1.01
+  more than the other and the rent is 1.00, they get 1.01 and -0.01, though 1.00 and 0.00 would
+  leave the same cent of envy.
 - **What if the group keeps rooms that have no fair prices?** They get the prices with the least
   envy, which are plainly marked as not fair.
 - **Should the board be saved?** The spec doesn't say so, and the program touches no file. The
@@ -21,6 +25,10 @@
    worth.
 5. Once everything is entered, we get either fair prices or a circle of swaps.
 6. The prices that we see are for the board as it is now, and a blank is never taken for a zero.
+7. An entry, a new room or a removal leaves everyone else's values and rooms as they were, and one
+   undo takes back just that change.
+8. The screen and the printout put each share with its own room and guest, and all that they tell a
+   guest is true.
 
 ## Other rules
 - An amount is from 0 to 9,999,999,999.99, in any currency. It's never rounded: a third decimal is
@@ -31,8 +39,9 @@
 - If someone has to be paid to stay, the largest payment is as small as it can be.
 - A circle is suggested even if it gains a single cent. Of the circles that lead to a best
   placement, the one that gains most comes first.
-- A name can't be blank or hold control characters. No two guests, or two rooms, have names that
-  differ only in case.
+- A name can't be blank, be all invisible characters or hold control characters. No two guests, or
+  two rooms, have names that differ only in case.
+- A key that changes nothing isn't a step to undo.
 - The board starts with three rooms, and always has at least one.
 - After an entry, the name of a room or guest that has no values yet is asked for at once.
 - Leaving an unfinished board prints what was entered, and no shares. An untouched one prints
