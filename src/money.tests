@@ -12,6 +12,10 @@ test "anything that would need a guess is refused" {
   expect parse(typed) fails :not_an_amount
 }
 
+test "a comma after a leading zero doesn't mark thousands" {
+  expect parse(each("0,500", "00,750", "0,001.50")) fails :not_an_amount
+}
+
 test "the largest amount is read, and a cent more is refused" {
   expect parse("9,999,999,999.99") == max_cents
   expect parse(each("10000000000", "99999999999999999999999")) fails :too_large
