@@ -43,6 +43,7 @@ fn plain_reading(typed: Str) -> Int? {
       if decimals is some(count) { decimals = count + 1 } else { group += 1 }
     } else if char == ','
         and decimals is none
+        and not typed.trim().starts_with("0")
         and (group == 3 or not has_comma and 1 <= group <= 2) {
       (group, has_comma) = (0, true)
     } else if char == '.' and decimals is none {
@@ -60,6 +61,12 @@ fn plain_reading(typed: Str) -> Int? {
 fn expect_read_plainly(typed: Str, more: Int) {
   reading: Int? = Int(parse(typed)) catch :not_an_amount { none }
   expect (typed, reading) == (typed, plain_reading(typed))
+
+  // Whatever the rule says, a comma is taken only where the amount that's read would show one.
+  if typed.contains(",") and reading is some(cents) {
+    expect written(cents).starts_with(typed.trim())
+  }
+
   if more == 0 { return }
   for next in ["0", "7", ",", ".", " "] { expect_read_plainly(typed + next, more - 1) }
 }
