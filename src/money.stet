@@ -28,8 +28,10 @@ pub fn parse(typed: Str) -> Cents {
     fail AmountError.not_an_amount
   }
 
-  // A comma has to mark thousands, since someone who types "12,50" doesn't mean 1,250.
-  if whole != digits and whole != digits.with_commas() { fail AmountError.not_an_amount }
+  // A comma has to mark thousands, since "12,50" doesn't mean 1,250 and "0,500" doesn't mean 500.
+  if whole != digits and (whole != digits.with_commas() or whole.starts_with("0")) {
+    fail AmountError.not_an_amount
+  }
 
   cents = (digits + fraction.pad_end(2, '0')).to_int() else fail AmountError.too_large
   Cents.of(cents) else fail AmountError.too_large
