@@ -61,3 +61,8 @@ test "names that differ only in case clash in any alphabet" {
   home.rename_guest(0, "Éva")
   expect home.rename_guest(1, each("éVA", "E\u{301}va")) fails :taken
 }
+
+test "an invisible character doesn't make a name a new one" {
+  var home = three_rooms()
+  expect home.rename_guest(2, "Ann\u{200b}") fails :taken
+}
