@@ -66,3 +66,36 @@ test "an invisible character doesn't make a name a new one" {
   var home = three_rooms()
   expect home.rename_guest(2, "Ann\u{200b}") fails :taken
 }
+
+table Unseen       | text: Str {
+  nothing          | ""
+  zero_width_space | "\u{200b}"
+  joiner           | "\u{200d}"
+  soft_hyphen      | "\u{ad}"
+  byte_order_mark  | "\u{feff}"
+}
+
+table Gap        | text: Str {
+  space          | " "
+  two_spaces     | "  "
+  no_break_space | "\u{a0}"
+  thin_space     | "\u{2009}"
+}
+
+// One of the many ways to type a name that reads as "Al Bo".
+data Spelling { unseen: [Unseen; 4], gap: Gap }
+
+fn Spelling.typed(self) -> Text {
+  [first, inner, middle, last] = @unseen
+  "{first.text}A{inner.text}l{middle.text}{@gap.text}Bo {last.text}"
+}
+
+test "names clash if they read the same, and not if a letter differs" (a: Spelling, b: Spelling) {
+  var home = three_rooms()
+  home.rename_guest(0, a.typed())
+  home.rename_room(0, a.typed())
+  expect home.rename_guest(1, b.typed()) fails :taken
+  expect home.rename_room(1, b.typed()) fails :taken
+  expect home.rename_guest(1, b.typed().replace("B", "J")) succeeds
+  expect home.rename_room(1, b.typed().replace("B", "J")) succeeds
+}
