@@ -40,7 +40,7 @@
 - A circle is suggested even if it gains a single cent. Of the circles that lead to a best
   placement, the one that gains most comes first.
 - A name can't be blank, be all invisible characters or hold control characters. No two guests, or
-  two rooms, have names that differ only in case.
+  two rooms, have names that differ only in case, spacing or invisible characters.
 - A key that changes nothing isn't a step to undo.
 - The board starts with three rooms, and always has at least one.
 - After an entry, the name of a room or guest that has no values yet is asked for at once.

@@ -204,6 +204,12 @@ fn unused_name(kind: Str, names: [Text]) -> Text {
 }
 
 fn find_name(names: [Text], name: Str) -> Size? {
-  key = unicode.name_key(name)
-  names.find_where(other => unicode.name_key(other) == key)
+  key = key_of(name)
+  names.find_where(other => key_of(other) == key)
+}
+
+// Names that differ only in case, spacing or invisible characters have the same key.
+fn key_of(name: Str) -> Text {
+  visible = unicode.split_where(name, char => unicode.is_default_ignorable(char)).join("")
+  unicode.name_key(unicode.words(visible).join(" "))
 }
