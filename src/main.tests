@@ -1,11 +1,12 @@
 // These tests run the real main on a fake terminal. Time is simulated, so waiting takes no time.
 import sockets { FakeSignals }
 import system { FakeEnv, FakeLog, FakeStdin, FakeStdout }
-import unix { FakeTerminal }
+import unix { FakeStderr, FakeTerminal }
 
 with Env = FakeEnv.new(),
   Log = FakeLog.new(),
   Signals = FakeSignals.new(),
+  Stderr = FakeStderr.new(),
   Stdin = FakeStdin { input: [], stays_open: true },
   Stdout, Console = FakeStdout.new(),
   Terminal = FakeTerminal.new()
@@ -68,4 +69,11 @@ test "a printout that can't be written isn't a success" {
   Stdin.after(2s, "q\r")
   Stdout.lost = true
   expect main() == 1 and Log.lines.any(line => line.contains("can't print the shares"))
+}
+
+test "a printout that can't be written isn't lost" {
+  run_as_written()
+  Stdin.after(1s, "xssq\r")
+  Stdout.lost = true
+  expect main() == 1 and Stderr.bytes.contains("Sea view  Ana & Ben  1,118.00\n")
 }
