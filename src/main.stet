@@ -38,6 +38,11 @@ fn run_on_screen(edit app: App) -> ui.Ending {
 }
 
 fn main() -> u8 {
+  // The board isn't saved, so whatever can't be printed goes to standard error.
+  claim after io.write_stdout(lost) failed {
+    any io.print_error(shown) returned _ { shown.bytes == lost }
+  }
+
   _ = cli.read<Options>("roomsplit") catch e { return cli.report(e) }
   var app = App.new()
   ending = run_on_screen(edit app) catch e {
