@@ -46,5 +46,6 @@
 - After an entry, the name of a room or guest that has no values yet is asked for at once.
 - Leaving an unfinished board prints what was entered, and no shares. An untouched one prints
   nothing.
+- A printout that can't be written goes to standard error, so that it isn't lost.
 - The exit code is 0 after `q`, 130 after Ctrl-C, 1 if there's no terminal or the printout can't be
   written, and 2 for a wrong argument.

@@ -52,7 +52,9 @@ fn main() -> u8 {
   if ending is :interrupted { return 130 }  // as a shell reports Ctrl-C
   if app.is_untouched() { return 0 }
 
-  io.write_stdout(report.write(app.current)) catch e {
+  printout = report.write(app.current)
+  io.write_stdout(printout) catch e {
+    io.print_error(printout)
     return io.report(1, "roomsplit: can't print the shares: {e}")
   }
 
