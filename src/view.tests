@@ -65,6 +65,14 @@ test "a key that's a command is just a letter once a name is begun" {
   expect not sitting.session.has_quit()
 }
 
+test "typing over a name doesn't swap, undo or leave" {
+  name = each("sam", "uma", "quinn")
+  sitting = Sitting.after(three_friends + left.repeat(3) + "{name}\r")
+  var expected = copy Sitting.after(three_friends).state.current.home
+  expected.rename_guest(2, name)
+  expect not sitting.session.has_quit() and sitting.state.current.home == expected
+}
+
 test "new names are asked for in turn, so they can start with any letter" {
   screen = screen_after("900\rsuite\rupstairs\r\rquinn\r1\r")
   expect shows(screen, "Rent 900.00 suite upstairs Room 3") and shows(screen, "quinn [1.00]")
@@ -101,6 +109,11 @@ test "- removes the selected guest with their room, and says so until the next k
 test "a value below zero is refused, and its minus sign removes nobody" {
   screen = screen_after(three_friends + "-100\r")
   expect shows(screen, "zero or more") and shows(screen, "Cy 400.00 300.00 [200.00]")
+}
+
+test "a rent below zero is refused, and its minus sign removes nobody" {
+  screen = screen_after(three_friends + up.repeat(3) + left.repeat(3) + "-100\r")
+  expect shows(screen, "zero or more") and shows(screen, "Rent 900.00 Suite Loft Nook")
 }
 
 test "the last room can't be removed" {
