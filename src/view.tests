@@ -73,6 +73,22 @@ test "typing over a name doesn't swap, undo or leave" {
   expect not sitting.session.has_quit() and sitting.state.current.home == expected
 }
 
+test "on any cell, whatever an entry could begin with begins one, and does nothing else" {
+  (row, column) = (each(0..=3), each(0..=3))
+  var sitting = Sitting.after(each("", "x") + down.repeat(row) + right.repeat(column))
+  before = sitting.state.current.home
+  letters = "abcdefghijklmnopqrstuvwxyzé"
+  is_name = (row == 0) != (column == 0)
+  firsts = "0123456789" + if is_name { letters + letters.upper_ascii() } else { ".-" }
+  for first in firsts.chars {
+    entry = "{first}squx +-"
+    _ = sitting.press(entry)
+    expect sitting.state.mode == :typing and sitting.state.typed == entry
+    expect sitting.state.current.home == before and not sitting.session.has_quit()
+    _ = sitting.press(escape)
+  }
+}
+
 test "new names are asked for in turn, so they can start with any letter" {
   screen = screen_after("900\rsuite\rupstairs\r\rquinn\r1\r")
   expect shows(screen, "Rent 900.00 suite upstairs Room 3") and shows(screen, "quinn [1.00]")
