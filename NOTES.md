@@ -13,6 +13,9 @@
   leave the same cent of envy.
 - **What if the group keeps rooms that have no fair prices?** They get the prices with the least
   envy, which are plainly marked as not fair.
+- **On a name, is `s`, `u` or `q` a letter or a command?** We assume a letter, so that typing "uma"
+  or "quinn" can't undo an entry or end the sitting. That costs an arrow key before those commands.
+  The alternative is to move them to keys that aren't letters.
 - **Should the board be saved?** The spec doesn't say so, and the program touches no file. The
   printout repeats every value that was entered.
 
@@ -42,6 +45,8 @@
 - A name can't be blank, be all invisible characters or hold control characters. No two guests, or
   two rooms, have names that differ only in case, spacing or invisible characters.
 - A key that changes nothing isn't a step to undo.
+- A name that starts with `+` or `-` needs Enter first, and so does anything that's pasted.
+- After a removal the cursor goes to the rent, where `u` undoes it.
 - The board starts with three rooms, and always has at least one.
 - After an entry, the name of a room or guest that has no values yet is asked for at once.
 - Leaving an unfinished board prints what was entered, and no shares. An untouched one prints

@@ -85,7 +85,7 @@ pub fn App.finish_typing(edit self) {
   @back_to_board()
   @at = @at.next(@current.home.size())
 
-  // Without this, the first letter of a name such as "upstairs" would be taken for a command.
+  // A new name is asked for at once, so that Enter alone keeps it and goes on.
   if @is_on_new_name() { @start_typing("") }
 }
 
@@ -160,24 +160,25 @@ pub fn App.selected_guest(self) -> Size? {
   @at.guest() else @at.room().map(room => @current.home.placement.guest_in(room))
 }
 
-// Removes the selected guest, or else the last, along with their room.
+// Removes the selected guest, along with their room.
 pub fn App.remove_guest(edit self) {
   spec before = old @current.home
   claim @is_one_step_from(old self)
-  claim if before.size() == 1 {
-    @has_board_of(old self)
+  claim if before.size() > 1 and (old self).selected_guest() is some(guest) {
+    @current.home.is_without(before, guest)
   } else {
-    @current.home.is_without(before, (old self).selected_guest() else (before.size() - 1))
+    @has_board_of(old self)
   }
 
   var home = copy @current.home
   if home.size() == 1 { return }
 
-  guest = @selected_guest() else (home.size() - 1)
+  guest = @selected_guest() else return
   notice = "Removed {home.guests[guest].name} and {home.room_name_of(guest)}. Press u to undo."
   home.remove_guest(guest)
   @change_to(home)
   @notice = notice
+  @at = Cursor {}  // On the next name, u would be a letter.
 }
 
 pub fn App.load_example(edit self) {

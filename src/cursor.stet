@@ -21,6 +21,8 @@ pub fn Cursor.cell(self) -> Cell {
   }
 }
 
+pub fn Cursor.is_on_name(self) -> Bool { @cell() is :room_name(_) | :guest_name(_) }
+
 // Moves down and right by so many cells, and stops at the edges of a house with `size` rooms.
 pub fn Cursor.moved(self, down: Int, right: Int, size: Size) -> Cursor {
   Cursor { row: (@row + down).clamp(0, size), column: (@column + right).clamp(0, size) }

@@ -3,6 +3,7 @@ import unicode
 import extra/term_ui as ui
 import extra/tui { Style }
 import ./board { Board }
+import ./cursor { Cursor }
 import ./deals
 import ./house { House }
 import ./split { Split }
@@ -14,13 +15,15 @@ table color_of(standing: Standing) -> tui.Color {
   :fair       => :green
 }
 
-table next_step(standing: Standing) -> Str {
-  :unfinished => "Each person or couple enters what every room would be worth to them for the whole stay."
-  :unfair     => "Press s to make these swaps."
-  :fair       => "Press q to print the shares."
+table next_step(standing: Standing, is_on_name: Bool) -> Str {
+  :unfinished | _     => "Each person or couple enters what every room would be worth to them for the whole stay."
+  :unfair     | false => "Press s to make these swaps."
+  :unfair     | true  => "On an amount, s makes the swaps."
+  :fair       | false => "Press q to print the shares."
+  :fair       | true  => "On an amount, q prints the shares."
 }
 
-pub fn verdict_panel(current: Board) {
+pub fn verdict_panel(current: Board, at: Cursor) {
   standing = verdict.standing(current)
   border = Style { color: color_of(standing), bold: true }
   ui.panel(
@@ -31,7 +34,7 @@ pub fn verdict_panel(current: Board) {
     border_style: border,
     () => {
       for line in verdict.reasons(current) { ui.text(line) }
-      ui.text(next_step(standing), style: ui.theme().muted)
+      ui.text(next_step(standing, at.is_on_name()), style: ui.theme().muted)
     },
   )
 }

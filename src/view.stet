@@ -2,7 +2,7 @@
 import extra/term_ui as ui
 import extra/tui { Style }
 import ./app { App }
-import ./cursor
+import ./cursor { Cursor }
 import ./grid
 import ./money
 import ./panels
@@ -46,7 +46,7 @@ fn table_and_panels(state: App) {
     })
 
     ui.row(height: :fill, () => {
-      panels.verdict_panel(state.current)
+      panels.verdict_panel(state.current, state.at)
       if columns >= two_panel_columns
           and state.current.answer is some(answer)
           and state.selected_guest() is some(guest) {
@@ -63,30 +63,23 @@ fn browse(edit state: App) {
   if ui.is_pressed(:left) { state.move_cursor(0, -1) }
   if ui.is_pressed(:right) { state.move_cursor(0, 1) }
   if ui.is_pressed(:enter) { state.start_typing("") }
-  if ui.is_pressed(:char(' '), help: "move in") { state.move_guest() }
+  if is_command(state, ' ', "move in") { state.move_guest() }
   swap_help = if state.current.suggestion() is none { "" } else { "swap" }
-  if ui.is_pressed(:char('s'), help: swap_help) { state.take_suggestion() }
-  if ui.is_pressed(:char('+'), help: "add room") { state.add_room() }
-
-  // On a value it's a minus sign, so that typing -100 is refused and doesn't remove anybody.
-  if state.at.cell() is not :value(_, _) and ui.is_pressed(:char('-'), help: "remove") {
-    state.remove_guest()
-  }
-
-  if ui.is_pressed(:char('u'), help: if state.is_untouched() { "" } else { "undo" }) {
-    state.undo()
-  }
+  if is_command(state, 's', swap_help) { state.take_suggestion() }
+  if is_command(state, '+', "add room") { state.add_room() }
+  if is_command(state, '-', "remove") { state.remove_guest() }
+  if is_command(state, 'u', if state.is_untouched() { "" } else { "undo" }) { state.undo() }
 
   // The example is offered only while it can't replace anything that the group has entered.
-  if state.is_untouched() and ui.is_pressed(:char('x'), help: "example") { state.load_example() }
-  if ui.is_pressed(:char('q'), help: "finish") {
+  if state.is_untouched() and is_command(state, 'x', "example") { state.load_example() }
+  if is_command(state, 'q', "finish") {
     if state.is_untouched() { ui.quit() } else { state.preview() }
   }
 
-  // As in a spreadsheet, typing on a cell starts to replace it. The keys above come first.
+  // As in a spreadsheet, typing on a cell starts to replace it.
   ui.on_event(event => {
     :key(:char(char), :plain) = event else return false
-    if not can_start(state.at.cell(), char) { return false }
+    if not can_start(state.at, char) { return false }
     state.start_typing("{char}")
     true
   })
@@ -94,20 +87,21 @@ fn browse(edit state: App) {
   ui.key_help()
 }
 
-fn can_start(cell: cursor.Cell, char: Char) -> Bool {
-  match cell {
-    :rent | :value(_, _) => char is '0'..='9' | '.' | '-'
-    :room_name(_) | :guest_name(_) => true
-  }
+// A key is a command only where it can't be the start of an entry.
+fn is_command(state: App, char: Char, help: Str) -> Bool {
+  not can_start(state.at, char) and ui.is_pressed(:char(char), help: help)
+}
+
+// A minus sign starts an amount, so that -100 is refused and isn't read as 100.
+fn can_start(at: Cursor, char: Char) -> Bool {
+  if at.is_on_name() { char is not ' ' | '+' | '-' } else { char is '0'..='9' | '.' | '-' }
 }
 
 fn hint(state: App) -> Text {
   home = state.current.home
   match state.at.cell() {
-    :rent => "Type the rent for the whole stay. + and - add and remove rooms, and arrows move."
-    :room_name(_) => "Press Enter to name this room, or - to remove it and whoever is in it."
-    :guest_name(_) =>
-      "Press Enter to name this person or couple, or - to remove them and their room."
+    :rent => "Type the rent for the whole stay. Arrows move, and - on a name removes it."
+    :room_name(_) | :guest_name(_) => "Type a name, or move to an amount to swap, undo or finish."
     :value(guest, room) => {
       ask = "Type what {home.rooms[room]} is worth to {home.guests[guest].name}"
       if home.placement.room_of[guest] == room {

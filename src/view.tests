@@ -133,8 +133,9 @@ test "a rent below zero is refused, and its minus sign removes nobody" {
 }
 
 test "the last room can't be removed" {
-  expect Sitting.after(three_friends + left.repeat(3) + "-----").state.current.home.rooms
-    == ["Suite"]
+  expect Sitting.after(
+    three_friends + left.repeat(3) + "-{down}{down}".repeat(5)
+  ).state.current.home.rooms == ["Suite"]
 }
 
 table Keypress | keys: Str {
@@ -299,6 +300,12 @@ fn Pair.go_to(edit self, row: Size, column: Size) {
   (@row, @column) = (row, column)
 }
 
+// On a name, a letter isn't a command.
+fn Pair.command(edit self, keys: Str) {
+  if (@row == 0) != (@column == 0) { @go_to(max(@row, 1), max(@column, 1)) }
+  _ = @sitting.press(keys)
+}
+
 fn Pair.enter(edit self, amount: Cents, name: Str) {
   var next = copy @now
   is_name = (@row == 0) != (@column == 0)
@@ -345,7 +352,7 @@ fn Pair.fill_in(edit self, edit rng: random.Rng) {
 // The model doesn't choose a circle. It takes the one that was suggested, which has to be a gain.
 fn Pair.swap(edit self) {
   suggestion = @sitting.state.current.suggestion()
-  _ = @sitting.press("s")
+  @command("s")
   circle = suggestion else return
 
   var next = copy @now
@@ -360,11 +367,12 @@ fn Pair.swap(edit self) {
 
 fn Pair.remove(edit self) {
   _ = @sitting.press("-" + escape)
-  if @now.guests.size == 1 or (@row > 0 and @column > 0) { return }
+  if @now.guests.size == 1 or (@row == 0) == (@column == 0) { return }
 
   var next = copy @now
-  next.remove(@selected() else @now.guests[@now.guests.size - 1])
+  next.remove(@selected() else panic("the cursor is on a name"))
   @change_to(next)
+  (@row, @column) = (0, 0)
 }
 
 fn Pair.act(edit self, action: Action, edit rng: random.Rng) {
@@ -388,10 +396,10 @@ fn Pair.act(edit self, action: Action, edit rng: random.Rng) {
     }
     :remove => @remove()
     :undo => {
-      _ = @sitting.press("u")
+      @command("u")
       if @earlier.pop() is some(previous) { @now = previous }
     }
-    :preview => if not @earlier.is_empty() { _ = @sitting.press("q+su-" + escape) }
+    :preview => if not @earlier.is_empty() { @command("q+su-" + escape) }
   }
 
   (@row, @column) = (min(@row, @now.guests.size), min(@column, @now.rooms.size))

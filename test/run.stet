@@ -32,7 +32,7 @@ fn main() {
   wait_for(terminal, edit screen, "rent")
   terminal.add("900\r".bytes)
   wait_for(terminal, edit screen, "Rent 900.00")
-  terminal.add("\x1bq\r".bytes)
+  terminal.add("\x1b\x1b[Dq\r".bytes)  // Esc and Left go back to the rent.
 
   // Read to the end, since it can't end while the terminal's buffer is full.
   while tasks.limit_waits(10s, () => terminal.next()) is not none {}
