@@ -244,6 +244,34 @@ test "a narrow screen keeps the verdict whole, and leaves out the deals" {
   expect shows(screen, "Ana & Ben → Sea view (+450.00)") and not shows(screen, "Deals for")
 }
 
+const two_in_millions =
+  "{down}-30000000\rSuite\rLoft\rAlexandra & Christopher\r25000000\r0\rBo\r12345678\r5\r{left}"
+
+fn screen_of_size(size: (Int, Int), keys: Str) -> Text {
+  var sitting = Sitting.after(keys)
+  sitting.session.resize(size)
+  sitting.press("")
+}
+
+test "a narrow screen cuts a name, and not an amount" {
+  expect shows(screen_of_size((34, 24), two_in_millions), "[25,000,000.00]")
+}
+
+test "a long question leaves room for the amount that's being typed" {
+  expect shows(screen_of_size((40, 24), two_in_millions + up + "777"), "777")
+}
+
+test "the deals aren't cut in the middle of an amount" {
+  expect shows(
+    screen_of_size((96, 24), two_in_millions),
+    "Suite 12,345,678.00 27,499,997.50 -15,154,319.50",
+  )
+}
+
+test "the rent doesn't run into the first room's name" {
+  expect shows(screen_after("+++900\r2nd floor front\r"), "Rent 900.00 2nd")
+}
+
 // Few names, so that they often clash.
 const names = ["Ann", "ANN", "Bo", "room 4", "guest 4", " "]
 
