@@ -1,5 +1,6 @@
 // A Session runs the view with no terminal.
 import random
+import unicode
 import ./money { Cents }
 import ./readback
 import ./report
@@ -270,6 +271,54 @@ test "the deals aren't cut in the middle of an amount" {
 
 test "the rent doesn't run into the first room's name" {
   expect shows(screen_after("+++900\r2nd floor front\r"), "Rent 900.00 2nd")
+}
+
+// A name of up to 20 columns. It has no digits, so that any on the screen belong to an amount.
+fn random_name(at: Size, edit rng: random.Rng) -> Text {
+  endings = ["", "arek", "na & Ben", "ownstairs twin room", "artholomew-Alexander", "東京の部屋"]
+  "{"ABCDEF"[at..=at]}{(rng.choice(endings) else panic("there are six")).first_bytes(19)}"
+}
+
+// Types in a house of up to six rooms, and leaves the cursor on one of its values.
+fn Sitting.at_random(edit rng: random.Rng) -> Sitting {
+  size = 1 + rng.below(6)
+  limit = rng.choice([10, 2000_00, 50_000_000_00, money.max_cents]) else panic("there are four")
+  var keys = "{down}-{down}-{"+".repeat(size - 1)}{written(rng.below(limit))}\r"
+  for room in 0..size { keys.add("{random_name(room, edit rng)}\r") }
+  for guest in 0..size {
+    keys.add("{random_name(guest, edit rng)}\r")
+    for _ in 0..size { keys.add("{written(rng.below(limit))}\r") }
+  }
+
+  moves = up.repeat(rng.below(size)) + left.repeat(rng.below(size))
+  Sitting.after(keys + "s".repeat(rng.below(3)) + moves)
+}
+
+fn expect_whole_amounts(screen: Str) {
+  for line in screen.lines()[1..] {  // The title has page numbers.
+    for word in unicode.split_where(line, char => char is ' ' | '[' | ']' | '(' | ')' | '→') {
+      if not word.bytes.any(byte => byte.is_digit()) { continue }
+      cents = word.replace(",", "").replace(".", "").to_int()
+      expect cents.map(amount => written(amount)) == word.trim_prefix("+")
+    }
+  }
+}
+
+test "at any width, every amount on the screen is whole" (seed: u64) {
+  var rng = random.new(seed)
+  var sitting = Sitting.at_random(edit rng)
+  columns = 1 + rng.below(120)
+  sitting.session.resize((columns, 60))
+  screen = sitting.press("")
+  expect_whole_amounts(screen)
+
+  // The largest amounts need 41 columns.
+  if columns >= 41 or shows(screen, "Sleeps here") {
+    expect shows(screen, "Share")
+    expect shows(sitting.press("1,234,567,890.12"), "1,234,567,890.12")
+  }
+
+  if columns >= 110 { expect shows(screen, "Deals for") }
 }
 
 // Few names, so that they often clash.
