@@ -110,14 +110,22 @@ fn share_entry(current: Board, room: Size) -> Entry {
   Entry { text: " {money.format(share)} ", style: Style { color, bold: true } }
 }
 
+// The fewest columns that show the rent and one room's amounts whole.
+pub fn least_columns(current: Board) -> Int {
+  least_label_width(current.home) + least_room_width(current)
+}
+
+fn least_label_width(home: House) -> Int { max(rent_label(home).size, "Sleeps here".size) + 1 }
+
 // Amounts are never cut short, and names get whatever room is left.
 fn lay_out(current: Board, at: Cursor, columns: Size, rows: Size) -> Layout {
   home = current.home
   guest_width = widest(home.guests.map(guest => tui.display_width(guest.name)))
   name_width = widest(home.rooms.map(name => tui.display_width(name)))
-  label_width = max(max(rent_label(home).size, "Sleeps here".size), min(guest_width, widest_name))
+  least = least_room_width(current)
+  label_width = max(least_label_width(home), min(min(guest_width, widest_name), columns - least))
   wanted = min(max(name_width, guest_width), widest_name) + 2
-  room_width = max(amount_width(current) + 2, min(wanted, (columns - label_width) / home.size()))
+  room_width = max(least, min(wanted, (columns - label_width) / home.size()))
   Layout {
     label_width,
     room_width,
@@ -129,7 +137,7 @@ fn lay_out(current: Board, at: Cursor, columns: Size, rows: Size) -> Layout {
 fn widest(widths: [Size]) -> Size { widths.max() else panic("a house has a room and a guest") }
 
 // There's always space for thousands, so that the columns hold still while the table is filled in.
-fn amount_width(current: Board) -> Size {
+fn least_room_width(current: Board) -> Int {
   var largest = 1000_00
   for guest in current.home.guests {
     for value in guest.values {
@@ -142,7 +150,7 @@ fn amount_width(current: Board) -> Size {
     for share in answer.shares { width = max(width, money.format(share).size) }
   }
 
-  width
+  width + "[]".size
 }
 
 // The page that shows `item`. However small the screen is, it has that one.

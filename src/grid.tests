@@ -19,13 +19,13 @@ test "each room shows who's in it and their share" {
   home.move_guest(0, 1)
   frame = drawn(home, Cursor { row: 2, column: 1 }, (80, 8))
   expect lines_of(frame)[1..] == [
-    "Rent 1,000.00    Suite      Loft",
-    "─────────────────────────────────",
-    "Ann             200.00   [800.00]",
-    "Bo             [600.00]   400.00",
-    "─────────────────────────────────",
-    "Sleeps here         Bo       Ann",
-    "Share           400.00    600.00",
+    "Rent 1,000.00     Suite      Loft",
+    "──────────────────────────────────",
+    "Ann              200.00   [800.00]",
+    "Bo              [600.00]   400.00",
+    "──────────────────────────────────",
+    "Sleeps here          Bo       Ann",
+    "Share            400.00    600.00",
   ]
   expect ui.highlighted_text(frame).trim() == "[600.00]"
 }

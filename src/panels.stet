@@ -2,12 +2,19 @@
 import unicode
 import extra/term_ui as ui
 import extra/tui { Style }
+import ./app { App }
 import ./board { Board }
 import ./cursor { Cursor }
 import ./deals
 import ./house { House }
 import ./split { Split }
 import ./verdict { Standing }
+
+// A panel's border and padding.
+const edge_columns = 4
+
+const least_verdict_columns = 32
+const least_name_columns = 12
 
 table color_of(standing: Standing) -> tui.Color {
   :unfinished => :usual
@@ -23,12 +30,26 @@ table next_step(standing: Standing, is_on_name: Bool) -> Str {
   :fair       | true  => "On an amount, q prints the shares."
 }
 
-pub fn verdict_panel(current: Board, at: Cursor) {
+// Shows the verdict, and beside it the selected guest's deals if there's room for their figures.
+pub fn show(state: App, columns: Size) {
+  ui.row(height: :fill, () => {
+    verdict_panel(state.current, state.at)
+    answer = state.current.answer else return
+    guest = state.selected_guest() else return
+    needed = edge_columns + least_name_columns + figure_lines(answer, guest)[0].size
+    width = max(needed, columns * 55 / 100)
+    if columns - width >= least_verdict_columns {
+      deals_panel(state.current.home, answer, guest, width)
+    }
+  })
+}
+
+fn verdict_panel(current: Board, at: Cursor) {
   standing = verdict.standing(current)
   border = Style { color: color_of(standing), bold: true }
   ui.panel(
     standing.title,
-    width: :weighted(9),
+    width: :fill,
     height: :fill,
     padding: (1, 0),
     border_style: border,
@@ -40,24 +61,19 @@ pub fn verdict_panel(current: Board, at: Cursor) {
 }
 
 // Shows every room as one guest sees it, with the best deal first.
-pub fn deals_panel(home: House, answer: Split, guest: Size) {
+fn deals_panel(home: House, answer: Split, guest: Size, columns: Size) {
   proved require answer.offers.are_from(home)
 
   ui.panel(
     "Deals for {home.guests[guest].name}",
-    width: :weighted(11),
+    width: :fixed(columns),
     height: :fill,
     padding: (1, 0),
     () => {
       own = deals.own(answer, guest)
-      ranked = deals.ranked(answer, guest)
-      var figures: List<List<Text>> = [["worth", "price", "ahead"]]
-      for deal in ranked { figures.push(deal.figures()) }
-
-      aligned = unicode.format_table(figures, [:right, :right, :right])
-      lines = aligned.lines()
+      lines = figure_lines(answer, guest)
       deal_row("", lines[0], ui.theme().muted)
-      for rank, deal in ranked {
+      for rank, deal in deals.ranked(answer, guest) {
         name = home.rooms[deal.room]
         if deal.room == own.room {
           deal_row("[{name}]", lines[rank + 1], Style { color: :cyan, bold: true })
@@ -68,6 +84,13 @@ pub fn deals_panel(home: House, answer: Split, guest: Size) {
       }
     },
   )
+}
+
+// A heading and then each deal's figures, all of one width.
+fn figure_lines(answer: Split, guest: Size) -> List<Text> {
+  var figures: List<List<Text>> = [["worth", "price", "ahead"]]
+  for deal in deals.ranked(answer, guest) { figures.push(deal.figures()) }
+  unicode.format_table(figures, [:right, :right, :right]).lines().map(line => copy line)
 }
 
 fn deal_row(room: Str, figures: Str, style: Style) {

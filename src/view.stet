@@ -10,8 +10,8 @@ import ./panels
 // What the panels keep when there are too many guests to show at once.
 const panel_rows = 8
 
-// On a screen that's narrower than this, the verdict gets the whole width.
-const two_panel_columns = 72
+// What a question leaves for the answer: a gap, the largest amount and the cursor.
+const answer_columns = money.format(money.max_cents).size + 2
 
 // This runs again after every key, so change the state only inside a handler, such as
 // `if ui.is_pressed(…)`.
@@ -39,20 +39,18 @@ pub fn show(edit state: App) {
 
 fn table_and_panels(state: App) {
   ui.with_size((columns, rows) => {
+    if columns < grid.least_columns(state.current) {
+      ui.text("Widen the window to see the board.")
+      return
+    }
+
     // The panels give way on a short screen, so that a few guests can still be seen.
     guest_rows = min(state.current.home.size(), max(rows - grid.extra_rows - panel_rows, 3))
     ui.canvas(height: :fixed(guest_rows + grid.extra_rows), (edit frame) => {
       grid.draw(edit frame, state.current, state.at)
     })
 
-    ui.row(height: :fill, () => {
-      panels.verdict_panel(state.current, state.at)
-      if columns >= two_panel_columns
-          and state.current.answer is some(answer)
-          and state.selected_guest() is some(guest) {
-        panels.deals_panel(state.current.home, answer, guest)
-      }
-    })
+    panels.show(state, columns)
   })
 }
 
@@ -115,10 +113,14 @@ fn hint(state: App) -> Text {
 
 fn prompt(edit state: App) {
   (question, old_answer) = question_and_answer(state)
-  ui.row(gap: 1, () => {
-    ui.label(question, style: Style { bold: true }, width: :at_most(50))
+  ui.with_size(height: :fixed(1), (columns, _) => ui.row(gap: 1, () => {
+    ui.label(
+      question,
+      style: Style { bold: true },
+      width: :at_most(max(columns - answer_columns, 0)),
+    )
     if ui.text_input("entry", edit state.typed, placeholder: old_answer) { state.finish_typing() }
-  })
+  }))
 
   if ui.is_pressed(:escape) { state.back_to_board() }
   if state.notice is some(problem) {
