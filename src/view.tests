@@ -321,6 +321,20 @@ test "at any width, every amount on the screen is whole" (seed: u64) {
   if columns >= 110 { expect shows(screen, "Deals for") }
 }
 
+test "a circle of six can be read on an ordinary terminal" {
+  var keys = "+++3000\rFront room\rBack room\rMaster bedroom\rDownstairs twin\rBunks\rCloset\r"
+  for guest, name in ["Ana & Ben", "Christopher", "Priya & Sam", "Marek", "Alexandra", "June"] {
+    keys.add("{name}\r")
+    for room in 0..6 {
+      keys.add(if room == (guest + 1) % 6 { "900\r" } else { "400\r" })
+    }
+  }
+
+  screen = screen_after(keys)
+  expect shows(screen, "Christopher → Master bedroom (+500.00)")
+  expect shows(screen, "Without swaps, someone is envious at any prices.")
+}
+
 // Few names, so that they often clash.
 const names = ["Ann", "ANN", "Bo", "room 4", "guest 4", " "]
 
