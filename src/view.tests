@@ -279,23 +279,37 @@ fn random_name(at: Size, edit rng: random.Rng) -> Text {
   "{"ABCDEF"[at..=at]}{(rng.choice(endings) else panic("there are six")).first_bytes(19)}"
 }
 
-// Types in a house of up to six rooms, and leaves the cursor on one of its values.
+// Enters a house of up to six rooms, and leaves the cursor on one of its values. Full houses and
+// long circles take the most space, so it favors those.
 fn Sitting.at_random(edit rng: random.Rng) -> Sitting {
-  size = 1 + rng.below(6)
+  size = min(1 + rng.below(10), 6)
+  step = rng.below(2 * size)  // If it's below the size, each guest wants the room this far along.
   limit = rng.choice([10, 2000_00, 50_000_000_00, money.max_cents]) else panic("there are four")
-  var keys = "{down}-{down}-{"+".repeat(size - 1)}{written(rng.below(limit))}\r"
-  for room in 0..size { keys.add("{random_name(room, edit rng)}\r") }
+  var entries: List<Text> = [written(rng.below(limit))]
+  for room in 0..size { entries.push(random_name(room, edit rng)) }
   for guest in 0..size {
-    keys.add("{random_name(guest, edit rng)}\r")
-    for _ in 0..size { keys.add("{written(rng.below(limit))}\r") }
+    entries.push(random_name(guest, edit rng))
+    for room in 0..size {
+      is_wanted = (room - guest).floor_mod(size) == step
+      entries.push(written(if is_wanted { limit } else { rng.below(limit) }))
+    }
   }
 
-  moves = up.repeat(rng.below(size)) + left.repeat(rng.below(size))
-  Sitting.after(keys + "s".repeat(rng.below(3)) + moves)
+  // The entries skip the keyboard, which would draw a frame for each character.
+  var sitting = Sitting.after("{down}-{down}-" + "+".repeat(size - 1))
+  for entry in entries {
+    sitting.state.start_typing(entry)
+    sitting.state.finish_typing()
+  }
+
+  sitting.state.move_cursor(-rng.below(size), -rng.below(size))
+  for _ in 0..rng.below(3) { sitting.state.take_suggestion() }
+  sitting
 }
 
 fn expect_whole_amounts(screen: Str) {
-  for line in screen.lines()[1..] {  // The title has page numbers.
+  for row, line in screen.lines() {
+    if row == 0 { continue }  // The title has page numbers.
     for word in unicode.split_where(line, char => char is ' ' | '[' | ']' | '(' | ')' | '→') {
       if not word.bytes.any(byte => byte.is_digit()) { continue }
       cents = word.replace(",", "").replace(".", "").to_int()
@@ -319,6 +333,10 @@ test "at any width, every amount on the screen is whole" (seed: u64) {
   }
 
   if columns >= 110 { expect shows(screen, "Deals for") }
+
+  // A panel that runs out of rows doesn't cut one either.
+  sitting.session.resize((columns, rng.below(25)))
+  expect_whole_amounts(sitting.press(escape))
 }
 
 test "a circle of six can be read on an ordinary terminal" {
@@ -333,6 +351,19 @@ test "a circle of six can be read on an ordinary terminal" {
   screen = screen_after(keys)
   expect shows(screen, "Christopher → Master bedroom (+500.00)")
   expect shows(screen, "Without swaps, someone is envious at any prices.")
+}
+
+test "for up to six guests, an ordinary terminal has all of the printout's verdict" (seed: u64) {
+  var rng = random.new(seed)
+  var sitting = Sitting.at_random(edit rng)
+  sitting.session.resize((80 + rng.below(2) * rng.below(40), 24 + rng.below(2) * rng.below(8)))
+  screen = sitting.press("")
+  shown = screen.lines().filter_map(line => line.split_text("│").get(1)).join("")
+
+  section = report.write(sitting.state.current).split_text("\n\n").map(text => copy text)[2]
+  (title, some(reasons)) = section.cut_text(". ") else panic("the verdict has no title")
+  expect screen.contains(" {title} ")
+  expect shown.words().list().join("").starts_with(reasons.words().list().join(""))
 }
 
 // Few names, so that they often clash.
