@@ -47,8 +47,8 @@
 - A key that changes nothing isn't a step to undo.
 - A name that starts with `+` or `-` needs Enter first, and so does anything that's pasted.
 - After a removal the cursor goes to the rent, where `u` undoes it.
-- The screen cuts names short, and never amounts. The deals are left out if their figures don't fit,
-  and a window that's too narrow for one room asks to be widened.
+- The screen cuts names short, and never amounts. The deals are left out unless their figures fit
+  beside the whole verdict. A window that's too small for one guest and one room asks to be larger.
 - The board starts with three rooms, and always has at least one.
 - After an entry, the name of a room or guest that has no values yet is asked for at once.
 - Leaving an unfinished board prints what was entered, and no shares. An untouched one prints

@@ -4,7 +4,6 @@ import extra/term_ui as ui
 import extra/tui { Style }
 import ./app { App }
 import ./board { Board }
-import ./cursor { Cursor }
 import ./deals
 import ./house { House }
 import ./split { Split }
@@ -12,6 +11,7 @@ import ./verdict { Standing }
 
 // A panel's border and padding.
 const edge_columns = 4
+const edge_rows = 2
 
 const least_verdict_columns = 32
 const least_name_columns = 12
@@ -30,43 +30,63 @@ table next_step(standing: Standing, is_on_name: Bool) -> Str {
   :fair       | true  => "On an amount, q prints the shares."
 }
 
-// Shows the verdict, and beside it the selected guest's deals if there's room for their figures.
-pub fn show(state: App, columns: Size) {
+// Shows the verdict, and beside it the selected guest's deals if there's room for both.
+pub fn show(state: App, columns: Size, rows: Size) {
   ui.row(height: :fill, () => {
-    verdict_panel(state.current, state.at)
-    answer = state.current.answer else return
-    guest = state.selected_guest() else return
-    needed = edge_columns + least_name_columns + figure_lines(answer, guest)[0].size
-    width = max(needed, columns * 55 / 100)
-    if columns - width >= least_verdict_columns {
-      deals_panel(state.current.home, answer, guest, width)
+    if state.current.answer is some(answer)
+        and state.selected_guest() is some(guest)
+        and Size.of(columns - deals_columns(answer, guest, columns)) is some(left)
+        and verdict_fits(state.current, left, rows) {
+      verdict_panel(state, left, rows)
+      deals_panel(state.current.home, answer, guest)
+    } else {
+      verdict_panel(state, columns, rows)
     }
   })
 }
 
-fn verdict_panel(current: Board, at: Cursor) {
-  standing = verdict.standing(current)
-  border = Style { color: color_of(standing), bold: true }
+fn deals_columns(answer: Split, guest: Size, screen_columns: Size) -> Int {
+  needed = edge_columns + least_name_columns + figure_lines(answer, guest)[0].size
+  max(needed, screen_columns * 55 / 100)
+}
+
+fn verdict_fits(current: Board, columns: Size, rows: Size) -> Bool {
+  columns >= least_verdict_columns
+    and wrapped(verdict.reasons(current), columns).size <= rows - edge_rows
+}
+
+fn verdict_panel(state: App, columns: Size, rows: Size) {
+  standing = verdict.standing(state.current)
+  reasons = wrapped(verdict.reasons(state.current), columns)
+  step = wrapped([next_step(standing, state.at.is_on_name())], columns)
   ui.panel(
     standing.title,
-    width: :fill,
+    width: :fixed(columns),
     height: :fill,
     padding: (1, 0),
-    border_style: border,
+    border_style: Style { color: color_of(standing), bold: true },
     () => {
-      for line in verdict.reasons(current) { ui.text(line) }
-      ui.text(next_step(standing, at.is_on_name()), style: ui.theme().muted)
+      for line in reasons { ui.label(line) }
+      if reasons.size + step.size <= rows - edge_rows {
+        for line in step { ui.label(line, style: ui.theme().muted) }
+      }
     },
   )
 }
 
+// Breaks lines to fit in a panel that's `columns` wide.
+fn wrapped(lines: [Text], columns: Size) -> List<Text> {
+  rows = tui.wrap([tui.Run { text: lines.join("\n") }], columns - edge_columns)
+  rows.map(row => copy row.map(run => run.text).join("").trim_end())
+}
+
 // Shows every room as one guest sees it, with the best deal first.
-fn deals_panel(home: House, answer: Split, guest: Size, columns: Size) {
+fn deals_panel(home: House, answer: Split, guest: Size) {
   proved require answer.offers.are_from(home)
 
   ui.panel(
     "Deals for {home.guests[guest].name}",
-    width: :fixed(columns),
+    width: :fill,
     height: :fill,
     padding: (1, 0),
     () => {

@@ -39,18 +39,19 @@ pub fn show(edit state: App) {
 
 fn table_and_panels(state: App) {
   ui.with_size((columns, rows) => {
-    if columns < grid.least_columns(state.current) {
-      ui.text("Widen the window to see the board.")
+    spare_rows = rows - grid.extra_rows
+    if spare_rows < 1 or columns < grid.least_columns(state.current) {
+      ui.text("Enlarge the window to see the board.")
       return
     }
 
     // The panels give way on a short screen, so that a few guests can still be seen.
-    guest_rows = min(state.current.home.size(), max(rows - grid.extra_rows - panel_rows, 3))
+    guest_rows = min(state.current.home.size(), max(spare_rows - panel_rows, min(spare_rows, 3)))
     ui.canvas(height: :fixed(guest_rows + grid.extra_rows), (edit frame) => {
       grid.draw(edit frame, state.current, state.at)
     })
 
-    panels.show(state, columns)
+    if spare_rows > guest_rows { panels.show(state, columns, spare_rows - guest_rows) }
   })
 }
 

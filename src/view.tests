@@ -297,6 +297,7 @@ fn Sitting.at_random(edit rng: random.Rng) -> Sitting {
 
   // The entries skip the keyboard, which would draw a frame for each character.
   var sitting = Sitting.after("{down}-{down}-" + "+".repeat(size - 1))
+  sitting.state.clear_notice()
   for entry in entries {
     sitting.state.start_typing(entry)
     sitting.state.finish_typing()
@@ -318,7 +319,7 @@ fn expect_whole_amounts(screen: Str) {
   }
 }
 
-test "at any width, every amount on the screen is whole" (seed: u64) {
+test "at any size, every amount on the screen is whole" (seed: u64) {
   var rng = random.new(seed)
   var sitting = Sitting.at_random(edit rng)
   columns = 1 + rng.below(120)
