@@ -1,4 +1,5 @@
 // The state of the interface, and what the group can do to it. It knows nothing about the screen.
+import unicode
 import ./board { Board }
 import ./cursor { Cursor }
 import ./example
@@ -49,16 +50,30 @@ pub fn App.move_cursor(edit self, down: Int, right: Int) {
   @at = @at.moved(down, right, @current.home.size())
 }
 
-pub fn App.start_typing(edit self, first: Str) { (@mode, @typed) = (:typing, first) }
+pub fn App.start_typing(edit self, first: Str) {
+  claim @has_board_of(old self)
+
+  (@mode, @typed) = (:typing, first)
+}
 
 pub fn App.preview(edit self) {
+  claim @has_board_of(old self)
+
   printout = report.write(@current)
   @mode = :previewing(Frozen.of(printout.lines().map(line => copy line)))
 }
 
-pub fn App.back_to_board(edit self) { @mode = :browsing }
+pub fn App.back_to_board(edit self) {
+  claim @has_board_of(old self)
 
-pub fn App.clear_notice(edit self) { @notice = none }
+  @mode = :browsing
+}
+
+pub fn App.clear_notice(edit self) {
+  claim @has_board_of(old self)
+
+  @notice = none
+}
 
 // Stores what was typed and goes on to the next cell. If nothing was, the cell keeps what it had.
 pub fn App.finish_typing(edit self) {
@@ -100,7 +115,7 @@ fn App.is_on_new_name(self) -> Bool {
 }
 
 fn App.house_with_typed(self) -> House {
-  // An amount goes into the cell under the cursor, and nowhere else.
+  // An entry goes into the cell under the cursor, and nowhere else.
   claim if @at.cell() is :rent | :value(_, _) { succeeds == (money.parse(@typed) returns _) }
   claim if succeeds and @at.cell() is :rent {
     result.is_with_rent(@current.home, money.parse(@typed))
@@ -108,6 +123,14 @@ fn App.house_with_typed(self) -> House {
 
   claim if succeeds and @at.cell() is :value(guest, room) {
     result.is_with_value(@current.home, guest, room, money.parse(@typed))
+  }
+
+  claim if succeeds and @at.cell() is :room_name(room) {
+    result.is_with_room_name(@current.home, room, unicode.trim(@typed))
+  }
+
+  claim if succeeds and @at.cell() is :guest_name(guest) {
+    result.is_with_guest_name(@current.home, guest, unicode.trim(@typed))
   }
 
   var home = copy @current.home

@@ -83,21 +83,34 @@ pub fn House.set_value(edit self, guest: Size, room: Size, value: Cents) {
   @guests[guest].edit_value(entered => entered.values[room] = value)
 }
 
+pub spec fn House.is_with_guest_name(self, before: House, guest: Size, name: Str) -> Bool {
+  @differs_only_in(before, guest)
+    and guest < @size()
+    and @guests[guest].name == name
+    and @guests[guest].values == before.guests[guest].values
+}
+
 pub fn House.rename_guest(edit self, guest: Size, typed: Str) {
   require guest < @size()
-  claim @differs_only_in(old self, guest) and @guests[guest].values == (old @guests)[guest].values
-  claim if succeeds { @guests[guest].name == unicode.trim(typed) }
+  claim if succeeds { @is_with_guest_name(old self, guest, unicode.trim(typed)) }
   claim if fails { identical(self, old self) }
 
   name = checked_name(typed, @guest_names(), guest)
   @guests[guest].edit_value(entered => entered.name = name)
 }
 
+pub spec fn House.is_with_room_name(self, before: House, room: Size, name: Str) -> Bool {
+  @rent == before.rent
+    and @guests == before.guests
+    and @placement == before.placement
+    and room < @size()
+    and @rooms[room] == name
+    and every other in 0..@size() { other == room or @rooms[other] == before.rooms[other] }
+}
+
 pub fn House.rename_room(edit self, room: Size, typed: Str) {
   require room < @size()
-  claim @rent == old @rent and @guests == old @guests and @placement == old @placement
-  claim every other in 0..@size() { other == room or @rooms[other] == (old @rooms)[other] }
-  claim if succeeds { @rooms[room] == unicode.trim(typed) }
+  claim if succeeds { @is_with_room_name(old self, room, unicode.trim(typed)) }
   claim if fails { identical(self, old self) }
 
   @rooms[room] = checked_name(typed, @rooms, room)
