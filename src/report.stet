@@ -14,13 +14,14 @@ fn sections_of(current: Board) -> List<Text> {
   claim if current.answer is some(answer) {
     result.size == 3 + current.home.size()
       and result[1] == share_table(current.home, answer)
+      and result[2] == verdict_section(current)
       and every guest in 0..current.home.size() {
         result[3 + guest] == explanation(current.home, answer, guest)
       }
   }
 
   home = current.home
-  standing = "{verdict.standing(current).title}. {verdict.reasons(current).join("\n")}\n"
+  standing = verdict_section(current)
   var sections: List<Text> = ["Vacation House Room Split\n"]
   if current.answer is some(answer) {
     sections.append([share_table(home, answer), standing])
@@ -30,6 +31,12 @@ fn sections_of(current: Board) -> List<Text> {
   }
 
   sections
+}
+
+fn verdict_section(current: Board) -> Text {
+  claim result.starts_with("Fair") == (current.answer is some(answer) and answer.circle is none)
+
+  "{verdict.standing(current).title}. {verdict.reasons(current).join("\n")}\n"
 }
 
 fn share_table(home: House, answer: Split) -> Text {
@@ -64,6 +71,7 @@ fn explanation(home: House, answer: Split, guest: Size) -> Text {
     "For {home.guests[guest].name}\n  {own_deal(home, deals.own(answer, guest))}\n"
   )
   claim if comparison(home, deals.outlook(answer, guest)) is some(line) { result.contains(line) }
+  claim before deal_rows(_, _, listed) { listed == guest }
 
   own = deals.own(answer, guest)
   var text = "For {home.guests[guest].name}\n  {own_deal(home, own)}\n"
