@@ -6,16 +6,24 @@
 - **Many sets of prices leave nobody envious. Which is wanted?** We take the one that does the most
   for the guest with the worst deal, where a deal is a room's worth to its guest less its price.
 - **What if the only fair prices pay someone to take a room?** We show them, as a share below zero,
-  and say so. Nobody is paid if there are fair prices without that.
+  and say so. Nobody is paid if some prices leave no envy at all without that.
 - **Should the cent of rounding be used to spare a payment or a swap?** We assume not. Fair prices
   are ones with no envy at all, which are then rounded. So if two guests both value a room at 1.01
   more than the other and the rent is 1.00, they get 1.01 and -0.01, though 1.00 and 0.00 would
-  leave the same cent of envy.
+  leave the same cent of envy. With six guests, such a payment can be more than a cent.
+- **Should an odd cent go where it causes no envy?** We assume that it needn't. So a rent of
+  1,000.00 can leave the first guest a cent of envy, where the third could have paid that cent and
+  envied nobody.
 - **What if the group keeps rooms that have no fair prices?** They get the prices with the least
   envy, which are plainly marked as not fair.
 - **On a name, is `s`, `u` or `q` a letter or a command?** We assume a letter, so that typing "uma"
   or "quinn" can't undo an entry or end the sitting. That costs an arrow key before those commands.
   The alternative is to move them to keys that aren't letters.
+- **Should the table keep similar names apart?** We assume that seeing every room matters more. With
+  six rooms in 80 columns, "Upstairs front" and "Upstairs back" are both "Upstairs …". The hint
+  below a value and the printout have the whole name. The alternative is fewer rooms on a page.
+- **Is there a largest house?** We assume not. A change to an unfair board takes about 0.1 s with 60
+  rooms, and 10 to 20 s with 300.
 - **Should the board be saved?** The spec doesn't say so, and the program touches no file. The
   printout repeats every value that was entered.
 
