@@ -1,64 +1,84 @@
 # Notes
 
 ## Open questions about the spec
-- **May a bedroom stay empty, or be shared by strangers?** We assume not. There's one guest for
-  each room, and a couple is one guest with one share. Leave a spare room off the board.
-- **Many sets of prices leave nobody envious. Which is wanted?** We take the one that does the most
-  for the guest with the worst deal, where a deal is a room's worth to its guest less its price.
-- **What if the only fair prices pay someone to take a room?** We show them, as a share below zero,
-  and say so. Nobody is paid if some prices leave no envy at all without that.
-- **Should the cent of rounding be used to spare a payment or a swap?** We assume not. Fair prices
-  are ones with no envy at all, which are then rounded. So if two guests both value a room at 1.01
-  more than the other and the rent is 1.00, they get 1.01 and -0.01, though 1.00 and 0.00 would
-  leave the same cent of envy. With six guests, such a payment can be more than a cent.
-- **Should an odd cent go where it causes no envy?** We assume that it needn't. So a rent of
-  1,000.00 can leave the first guest a cent of envy, where the third could have paid that cent and
-  envied nobody.
-- **What if the group keeps rooms that have no fair prices?** They get the prices with the least
-  envy, which are plainly marked as not fair.
-- **On a name, is `s`, `u` or `q` a letter or a command?** We assume a letter, so that typing "uma"
-  or "quinn" can't undo an entry or end the sitting. That costs an arrow key before those commands.
-  The alternative is to move them to keys that aren't letters.
-- **Should the table keep similar names apart?** We assume that seeing every room matters more. With
-  six rooms in 80 columns, "Upstairs front" and "Upstairs back" are both "Upstairs …". The hint
-  below a value and the printout have the whole name. The alternative is fewer rooms on a page.
-- **Is there a largest house?** We assume not. A change to an unfair board takes about 0.1 s with 60
-  rooms, and 10 to 20 s with 300.
-- **Should the board be saved?** The spec doesn't say so, and the program touches no file. The
-  printout repeats every value that was entered.
+- **May a suggestion take two guests out of one room?** We assume not. A circle or a chain passes
+  through each room once, as circles always have, so two swaps between two twins come one at a time.
+- **Must a very large house get the suggestion that gains most?** We assume not. Shared rooms let
+  moves be strung together in more ways than could ever be tried. All are tried if at most 12 guests
+  have to move, or if no two of them leave the same room. Otherwise we suggest the best that a
+  search of fixed length finds, which still gains and still leads to a best placement.
+- **May an odd cent lift a partly filled room above the lowest share?** We assume so, since odd
+  cents go as they did. If all of its guests pay one, the others see the room at what's paid in it,
+  which is a cent more than the lowest share.
 
 ## Rules that must always hold
-1. The shares add up to the rent exactly, to the cent.
-2. A split is called fair only if nobody prefers another room at its price, apart from one cent of
-   rounding.
-3. Every suggested circle of swaps raises the total stated value.
-4. Everyone has a room of their own, and moving names never changes what anyone said a room is
-   worth.
-5. Once everything is entered, we get either fair prices or a circle of swaps.
+1. Roommates pay the same, to a cent, and the shares add up to the rent exactly.
+2. A split is called fair only if nobody prefers another room at its price, even an empty one, apart
+   from one cent of rounding.
+3. Every suggestion raises the total stated value.
+4. Everyone has a place, and no room ever holds more guests than it has places. Moving names never
+   changes what anyone said a room is worth.
+5. Once everything is entered, we get either fair prices or a suggestion.
 6. The prices that we see are for the board as it is now, and a blank is never taken for a zero.
-7. An entry, a new room or a removal leaves everyone else's values and rooms as they were, and one
-   undo takes back just that change.
+7. An entry, an addition or a removal leaves everyone else's values as they were, and their rooms
+   too unless it takes their place away. One undo takes back just that change.
 8. The screen and the printout put each share with its own room and guest, and all that they tell a
    guest is true.
 
 ## Other rules
+**Places**
+- A room has 1 to 20 places, and a guest, even a couple, takes one and pays one share.
+- When a room shrinks, its guests who are first in the table stay. Guests who lose their place, by
+  that or by their room's removal, go in table order, each to the first room with a free place. A
+  notice says who moved.
+- A change that would leave someone without a place is refused, with the reason.
+- The board starts with three rooms and three guests, and always has at least one of each.
+- There's no largest house. A change to an unfair board takes about 0.1 s with 60 guests, and 10 to
+  20 s with 300.
+
+**Prices**
 - An amount is from 0 to 9,999,999,999.99, in any currency. It's never rounded: a third decimal is
   refused, and so is a comma that doesn't mark thousands.
 - A guest's values needn't add up to the rent. If they're low, a fair share can be more than the
   room is worth to its guest, and the verdict says who that happens to.
-- Odd cents go to the guests who are first in the table.
-- If someone has to be paid to stay, the largest payment is as small as it can be.
-- A circle is suggested even if it gains a single cent. Of the circles that lead to a best
-  placement, the one that gains most comes first.
+- Each room has one price, which each of its guests pays. Only taken places are paid for. A room
+  with a free place is priced at the lowest share that anyone pays.
+- Of the prices that leave no envy, we take those with the smallest payment to stay, and then the
+  best worst deal. A payment is shown as a share below zero, and the verdict says so.
+- Fair prices leave no envy at all, and are then rounded. The cent of rounding isn't used to spare a
+  payment or a swap. So if two guests both value a room at 1.01 more than the other and the rent is
+  1.00, they get 1.01 and -0.01.
+- Odd cents go to the guests who are first in the table, even where that leaves a cent of envy that
+  another choice wouldn't.
+- Rooms that have no fair prices get those with the least envy, plainly marked as not fair.
+
+**Suggestions**
+- A suggestion is a circle of swaps, or a move or a chain of moves that ends in a free place. It
+  names nobody who stays in their room.
+- One is made even if it gains a single cent. Of those that lead to a best placement, the one that
+  gains most comes first.
+- A chain is listed from the guest who takes the free place, so it can be followed line by line.
+
+**Names and keys**
 - A name can't be blank, be all invisible characters or hold control characters. No two guests, or
   two rooms, have names that differ only in case, spacing or invisible characters.
-- A key that changes nothing isn't a step to undo.
+- On a name, `s`, `u`, `x` and `q` are letters and not commands.
 - A name that starts with `+` or `-` needs Enter first, and so does anything that's pasted.
+- A key that changes nothing isn't a step to undo.
 - After a removal the cursor goes to the rent, where `u` undoes it.
-- The screen cuts names short, and never amounts. The deals are left out unless their figures fit
-  beside the whole verdict. A window that's too small for one guest and one room asks to be larger.
-- The board starts with three rooms, and always has at least one.
 - After an entry, the name of a room or guest that has no values yet is asked for at once.
+- Enter never leads into the row of places. Within that row, it goes on to the next room.
+
+**The screen and the printout**
+- The screen cuts names short, and never amounts. It shows as many rooms as it can, even if two
+  names then look alike. The deals are left out unless their figures fit beside the whole verdict.
+  A window that's too small for one guest and one room asks to be larger.
+- Roommates get a line each below their room, and share lines if the verdict needs the space.
+- A room's name or places show the deals of its first guest.
+- A guest's deals have their own room at their own share, and any other at the lowest share that's
+  paid in it.
+- The board isn't saved, and the program touches no file. The printout repeats every value that was
+  entered, and the places of each room that has several.
 - Leaving an unfinished board prints what was entered, and no shares. An untouched one prints
   nothing.
 - A printout that can't be written goes to standard error, so that it isn't lost.
