@@ -56,9 +56,11 @@ fn best_rooms(offers: Bids) -> Matching {
   claim is_best_for(result, offers)
 
   size = offers.size()
-  matching.cheapest(List.filled_by(size, guest => List.filled_by(size, room => {
+  costs = List.filled_by(size, guest => List.filled_by(size, room => {
     Int(room != offers.placement.room_of[guest]) - offers.values[guest][room] * (size + 1)
-  })))
+  }))
+
+  matching.cheapest(costs, size)
 }
 
 // Sorts the guests into circles, in which each is bound for the next one's room.

@@ -8,29 +8,34 @@ part matching_lemmas
 pub data Matching { column_of: List<Size>, column_offset: List<Int> }
 
 // Whether each row has a column of its own, which is its cheapest once the offsets are taken off.
-// Every matching takes off the same offsets in all, so this one has the least total cost.
-pub spec fn Matching.is_cheapest_for(self, costs: [List<Int>]) -> Bool {
-  is_square(costs)
-    and @column_of.size == @column_offset.size == costs.size
+// Only columns that are taken have offsets, and those are below zero. So no other matching's
+// offsets come to less, and this one has the least total cost.
+pub spec fn Matching.is_cheapest_for(self, costs: [List<Int>], columns: Int) -> Bool {
+  has_columns(costs, columns)
+    and @column_of.size == costs.size
+    and @column_offset.size == columns
     and @column_of.all_distinct(column => column)
-    and (every own in @column_of { own < costs.size })
+    and (every own in @column_of { own < columns })
+    and (every column, offset in @column_offset {
+      offset == 0 or offset < 0 and @column_of.has(column)
+    })
     and every row, own in @column_of {
-      every column in 0..costs.size {
+      every column in 0..columns {
         costs[row][own] - @column_offset[own] <= costs[row][column] - @column_offset[column]
       }
     }
 }
 
-// Gives each row of a square table a column of its own, for the least total cost.
-pub fn cheapest(costs: [List<Int>]) -> Matching {
-  require every row in costs { row.size == costs.size }
-  claim result.is_cheapest_for(costs)
+// Gives each row of a table a column of its own, for the least total cost.
+pub fn cheapest(costs: [List<Int>], columns: Size) -> Matching {
+  require costs.size <= columns, every row in costs { row.size == columns }
+  claim result.is_cheapest_for(costs, columns)
   claim terminates
 
   var search = Search {
-    row_of: List.filled(costs.size, none),
+    row_of: List.filled(columns, none),
     row_offset: List.filled(costs.size, 0),
-    column_offset: List.filled(costs.size, 0),
+    column_offset: List.filled(columns, 0),
   }
 
   for row in 0..costs.size {
@@ -110,7 +115,7 @@ fn Search.push_along(
 ) {
   proved require @has_matched(costs, new_row), new_row < costs.size
   proved require @is_never_negative(costs, new_row + 1), @are_free_to_follow(costs, new_row, routes)
-  proved require free_column < costs.size,
+  proved require free_column < @row_of.size,
     routes[free_column].is_final,
     @row_of[free_column] is none
   claim @has_matched(costs, new_row + 1)
@@ -119,15 +124,15 @@ fn Search.push_along(
   spec before = self
   var vacant = free_column
   while routes[vacant].via is some(previous) {
-    invariant vacant < costs.size and routes[vacant].is_final
+    invariant vacant < routes.size and routes[vacant].is_final
     invariant @row_offset == before.row_offset and @column_offset == before.column_offset
-    invariant @row_of.size == costs.size
+    invariant @row_of.size == routes.size
     invariant is_one_to_one(@row_of.with_item_at(vacant, none), new_row)
     invariant every column, held in @row_of {
       if column != vacant and held is some(row) { net(before, costs, row, column) == 0 }
     }
 
-    invariant every column in 0..costs.size {
+    invariant every column in 0..routes.size {
       if routes[column].age < routes[vacant].age { @row_of[column] == before.row_of[column] }
     }
 
@@ -147,7 +152,7 @@ fn Search.routes_to_free_column(self, costs: [List<Int>], new_row: Size) -> (Lis
   claim terminates
 
   var routes =
-    List.filled_by(costs.size, column => Route { cost: @net_cost(costs, new_row, column) })
+    List.filled_by(@row_of.size, column => Route { cost: @net_cost(costs, new_row, column) })
   loop {
     invariant @are_real(costs, new_row, routes), @have_no_shortcut(costs, new_row, routes)
     invariant every column, route in routes {
@@ -163,7 +168,7 @@ fn Search.routes_to_free_column(self, costs: [List<Int>], new_row: Size) -> (Lis
 
     decreases routes.size - routes.count(route => route.is_final)
 
-    prove any column in 0..costs.size { @row_of[column] is none }
+    prove any column in 0..@row_of.size { @row_of[column] is none }
     nearest =
       routes.find_min_by(route => (route.is_final, route.cost)) else panic("there's a column")
     prove not routes[nearest].is_final

@@ -1,8 +1,9 @@
 // What's true at each stage of the Hungarian method.
 part of matching
 
-pub spec fn is_square(costs: [List<Int>]) -> Bool {
-  every row in costs { row.size == costs.size }
+// Whether the table is this wide, which is enough for each row to have a column.
+pub spec fn has_columns(costs: [List<Int>], columns: Int) -> Bool {
+  costs.size <= columns and every row in costs { row.size == columns }
 }
 
 // `Search.net_cost` for proofs, which has a value everywhere.
@@ -24,14 +25,18 @@ spec fn is_one_to_one(row_of: [Size?], count: Int) -> Bool {
 
 spec fn Search.is_never_negative(self, costs: [List<Int>], count: Int) -> Bool {
   every row in 0..count {
-    every column in 0..costs.size { net(self, costs, row, column) >= 0 }
+    every column in 0..@row_of.size { net(self, costs, row, column) >= 0 }
   }
 }
 
 // Whether the first `count` rows are matched as cheaply as they can be.
 spec fn Search.has_matched(self, costs: [List<Int>], count: Int) -> Bool {
-  is_square(costs)
-    and @row_of.size == @row_offset.size == @column_offset.size == costs.size
+  has_columns(costs, @row_of.size)
+    and @row_offset.size == costs.size
+    and @column_offset.size == @row_of.size
+    and (every column, offset in @column_offset {
+      offset == 0 or offset < 0 and @row_of[column] is not none
+    })
     and is_one_to_one(@row_of, count)
     and @is_never_negative(costs, count)
     and every column, held in @row_of {
