@@ -21,7 +21,7 @@ pub type App {
   pub readonly notice: Text? = none,  // what the last key did, or why it was refused
 }
   // The cursor is on the table.
-  claim @at.row <= @current.home.size(), @at.column <= @current.home.size()
+  claim @at.row <= @current.home.guest_count(), @at.column <= @current.home.room_count()
 
 // Whether the board and what can be undone are just as they were in `before`.
 pub spec fn App.has_board_of(self, before: App) -> Bool {
@@ -47,7 +47,7 @@ pub fn App.new() -> App {
 pub fn App.move_cursor(edit self, down: Int, right: Int) {
   claim @has_board_of(old self)
 
-  @at = @at.moved(down, right, @current.home.size())
+  @at = @at.moved(down, right, @current.home)
 }
 
 pub fn App.start_typing(edit self, first: Str) {
@@ -98,7 +98,7 @@ pub fn App.finish_typing(edit self) {
   }
 
   @back_to_board()
-  @at = @at.next(@current.home.size())
+  @at = @at.next(@current.home)
 
   // A new name is asked for at once, so that Enter alone keeps it and goes on.
   if @is_on_new_name() { @start_typing("") }
@@ -187,14 +187,14 @@ pub fn App.selected_guest(self) -> Size? {
 pub fn App.remove_guest(edit self) {
   spec before = old @current.home
   claim @is_one_step_from(old self)
-  claim if before.size() > 1 and (old self).selected_guest() is some(guest) {
+  claim if before.guest_count() > 1 and (old self).selected_guest() is some(guest) {
     @current.home.is_without(before, guest)
   } else {
     @has_board_of(old self)
   }
 
   var home = copy @current.home
-  if home.size() == 1 { return }
+  if home.guest_count() == 1 { return }
 
   guest = @selected_guest() else return
   notice = "Removed {home.guests[guest].name} and {home.room_name_of(guest)}. Press u to undo."
@@ -221,7 +221,7 @@ pub fn App.undo(edit self) {
   }
 
   previous = @earlier.pop() else return
-  @at = @at.moved(0, 0, previous.home.size())  // The house may have been smaller.
+  @at = @at.moved(0, 0, previous.home)  // The house may have been smaller.
   @current = previous
 }
 
@@ -229,6 +229,6 @@ fn App.change_to(edit self, take home: House) {
   claim @current.home == old home, @is_one_step_from(old self)
 
   if home == @current.home { return }
-  @at = @at.moved(0, 0, home.size())  // The house may have shrunk.
+  @at = @at.moved(0, 0, home)  // The house may have shrunk.
   @earlier.push(replace(edit @current, Frozen.of(Board.of(home))))
 }

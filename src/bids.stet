@@ -8,7 +8,7 @@ pub type Bids {
   pub readonly values: List<List<Cents>>,  // by guest, and then by room
   pub readonly placement: Placement,
 }
-  claim @values.size >= 1, @values.size == @placement.size()
+  claim @values.size >= 1, @values.size == @placement.guest_count()
   claim every row in @values { row.size == @values.size }
 
 pub spec fn is_filled_in(home: House) -> Bool {
@@ -19,8 +19,8 @@ pub spec fn is_filled_in(home: House) -> Bool {
 
 // Whether these bids say just what the house does.
 pub spec fn Bids.are_from(self, home: House) -> Bool {
-  home.rent == some(@rent) and home.placement == @placement and every guest in 0..@size() {
-    every room in 0..@size() {
+  home.rent == some(@rent) and home.placement == @placement and every guest in 0..@guest_count() {
+    every room in 0..@room_count() {
       home.guests[guest].values[room] == some(@values[guest][room])
     }
   }
@@ -37,11 +37,12 @@ pub fn Bids.of(home: House) -> Bids? {
   Bids { rent, values, placement: home.placement }
 }
 
-pub fn Bids.size(self) -> Size { @values.size }
+pub fn Bids.guest_count(self) -> Size { @values.size }
+pub fn Bids.room_count(self) -> Size { @values[0].size }
 
 // What the room that `holder` is in would be worth to `guest`.
 pub fn Bids.worth(self, guest: Size, holder: Size) -> Cents {
-  require guest < @size(), holder < @size()
+  require guest < @guest_count(), holder < @guest_count()
 
   @values[guest][@placement.room_of[holder]]
 }

@@ -20,7 +20,7 @@ pub fn Board.suggestion(self) -> Circle? { @answer?.circle }
 
 // The sum of what each guest has entered for the room that they're in.
 pub spec fn entered_total(home: House) -> Int {
-  range_list(0, home.size())
+  range_list(0, home.guest_count())
     .sum(guest => home.guests[guest].values[home.placement.room_of[guest]] else 0)
 }
 

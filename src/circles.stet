@@ -12,7 +12,7 @@ pub data Circle { guests: List<Size>, after: Placement, gain: Int }
 
 // The sum of what each guest says their own room is worth.
 pub spec fn total_value(offers: Bids, rooms: Placement) -> Int {
-  range_list(0, offers.size()).sum(guest => stated_value(offers, rooms, guest))
+  range_list(0, offers.guest_count()).sum(guest => stated_value(offers, rooms, guest))
 }
 
 pub spec fn stated_value(offers: Bids, rooms: Placement, guest: Int) -> Int {
@@ -55,7 +55,7 @@ pub fn best(offers: Bids) -> Circle? {
 fn best_rooms(offers: Bids) -> Matching {
   claim is_best_for(result, offers)
 
-  size = offers.size()
+  size = offers.guest_count()
   costs = List.filled_by(size, guest => List.filled_by(size, room => {
     Int(room != offers.placement.room_of[guest]) - offers.values[guest][room] * (size + 1)
   }))
@@ -65,16 +65,16 @@ fn best_rooms(offers: Bids) -> Matching {
 
 // Sorts the guests into circles, in which each is bound for the next one's room.
 fn circles_toward(now: Placement, target_rooms: [Size]) -> List<List<Size>> {
-  proved require is_placement(target_rooms, now.size())
+  proved require is_placement(target_rooms, now.guest_count())
   claim every guests in result { is_circle_toward(now, target_rooms, guests) }
   claim if result.is_empty() { target_rooms == now.room_of }
   claim terminates
 
-  var circles = List<List<Size>>(), is_listed = List.filled(now.size(), false)
-  for first in 0..now.size() {
+  var circles = List<List<Size>>(), is_listed = List.filled(now.guest_count(), false)
+  for first in 0..now.guest_count() {
     invariant has_whole_circles(now, target_rooms, is_listed)
     invariant if circles.is_empty() {
-      every guest in 0..now.size() {
+      every guest in 0..now.guest_count() {
         if is_listed[guest] { target_rooms[guest] == now.room_of[guest] }
       }
     }
@@ -83,15 +83,15 @@ fn circles_toward(now: Placement, target_rooms: [Size]) -> List<List<Size>> {
     var guests = List<Size>(), guest = first
     while not is_listed[guest] {
       invariant is_chain(now, target_rooms, guests),
-        guest < now.size(),
-        is_listed.size == now.size()
+        guest < now.guest_count(),
+        is_listed.size == now.guest_count()
       invariant if guests.last() is some(last) {
         guests[0] == first and target_rooms[last] == now.room_of[guest]
       } else {
         guest == first
       }
 
-      invariant every each in 0..now.size() {
+      invariant every each in 0..now.guest_count() {
         is_listed[each] == (was_listed[each] or guests.has(each))
       }
 
@@ -112,7 +112,7 @@ fn circles_toward(now: Placement, target_rooms: [Size]) -> List<List<Size>> {
 
 fn circle_of(offers: Bids, guests: [Size]) -> Circle {
   proved require guests.all_distinct(guest => guest),
-    every guest in guests { guest < offers.size() }
+    every guest in guests { guest < offers.guest_count() }
   claim result.guests == guests, result.after.is_rotation_of(offers.placement, result.guests)
   claim result.gain == total_value(offers, result.after) - total_value(offers, offers.placement)
 
@@ -121,7 +121,7 @@ fn circle_of(offers: Bids, guests: [Size]) -> Circle {
 }
 
 fn total(offers: Bids, rooms: Placement) -> Int {
-  require rooms.size() == offers.size()
+  require rooms.guest_count() == offers.guest_count()
   claim result == total_value(offers, rooms), result >= 0
 
   var sum = 0

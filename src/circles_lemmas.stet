@@ -10,15 +10,15 @@ spec fn is_placement(rooms: [Size], size: Int) -> Bool {
 spec fn cost_in(target: Matching, offers: Bids, guest: Int, room: Int) -> Int {
   row = offers.values.get(guest) else return 0
   Int(offers.placement.room_of[guest] != room)
-    - (row.get(room) else 0) * (offers.size() + 1)
+    - (row.get(room) else 0) * (offers.guest_count() + 1)
     - offset_in(target, room)
 }
 
 spec fn offset_in(target: Matching, room: Int) -> Int { target.column_offset.get(room) else 0 }
 
 spec fn is_best_for(target: Matching, offers: Bids) -> Bool {
-  is_placement(target.column_of, offers.size()) and every guest, own in target.column_of {
-    every room in 0..offers.size() {
+  is_placement(target.column_of, offers.guest_count()) and every guest, own in target.column_of {
+    every room in 0..offers.guest_count() {
       cost_in(target, offers, guest, own) <= cost_in(target, offers, guest, room)
     }
   }
@@ -26,9 +26,9 @@ spec fn is_best_for(target: Matching, offers: Bids) -> Bool {
 
 // Whether these are different guests, and each but the last is bound for the next one's room.
 spec fn is_chain(now: Placement, target_rooms: [Size], guests: [Size]) -> Bool {
-  target_rooms.size == now.size()
+  target_rooms.size == now.guest_count()
     and guests.all_distinct(guest => guest)
-    and (every guest in guests { guest < now.size() })
+    and (every guest in guests { guest < now.guest_count() })
     and every at in 1..guests.size { target_rooms[guests[at - 1]] == now.room_of[guests[at]] }
 }
 
@@ -40,7 +40,7 @@ spec fn is_circle_toward(now: Placement, target_rooms: [Size], guests: [Size]) -
 
 // Whether everyone who's bound for a listed guest's room is listed too.
 spec fn has_whole_circles(now: Placement, target_rooms: [Size], is_listed: [Bool]) -> Bool {
-  target_rooms.size == is_listed.size == now.size() and every guest, target in target_rooms {
+  target_rooms.size == is_listed.size == now.guest_count() and every guest, target in target_rooms {
     every holder, room in now.room_of {
       if target == room and is_listed[holder] { is_listed[guest] }
     }
@@ -57,7 +57,7 @@ proof fn every_circle_gains(offers: Bids, target: Matching, guests: [Size], afte
   prove every guest in guests { after.room_of[guest] == target.column_of[guest] }
 
   placement.same_sum_over_rooms(after, offers.placement, room => offset_in(target, room))
-  gain_of_first_guests(offers, target, after, guests[0], offers.size())
+  gain_of_first_guests(offers, target, after, guests[0], offers.guest_count())
 }
 
 proof fn gain_of_first_guests(
@@ -67,16 +67,17 @@ proof fn gain_of_first_guests(
   mover: Size,
   count: Int,
 ) {
-  require is_best_for(target, offers), 0 <= count <= after.size() == offers.size()
-  require mover < after.size(), after.room_of[mover] != offers.placement.room_of[mover]
+  require is_best_for(target, offers), 0 <= count <= after.guest_count() == offers.guest_count()
+  require mover < after.guest_count(), after.room_of[mover] != offers.placement.room_of[mover]
   require every guest, room in after.room_of {
     room == target.column_of[guest] or room == offers.placement.room_of[guest]
   }
 
-  claim range_list(0, count).sum(guest => stated_value(offers, after, guest)) * (offers.size() + 1)
+  claim range_list(0, count).sum(guest => stated_value(offers, after, guest))
+        * (offers.guest_count() + 1)
       + after.room_of[..count].sum(room => offset_in(target, room))
     >= range_list(0, count).sum(guest => stated_value(offers, offers.placement, guest))
-        * (offers.size() + 1)
+        * (offers.guest_count() + 1)
       + offers.placement.room_of[..count].sum(room => offset_in(target, room))
       + Int(mover < count)
 
@@ -95,7 +96,7 @@ proof fn offsets_give_prices(offers: Bids, target: Matching) {
   require is_best_for(target, offers), target.column_of == offers.placement.room_of
   claim has_prices_within(offers, 0)
 
-  spec parts = offers.size() + 1
+  spec parts = offers.guest_count() + 1
   spec rooms = offers.placement.room_of
   spec used = rooms.map(room => (-offset_in(target, room)).floor_mod(parts))
   spec cut = unused_number(used)

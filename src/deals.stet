@@ -14,8 +14,8 @@ pub type Outlook =
   | envied(room: Size, gain: Int)
 
 pub spec fn Deal.is_true_for(self, answer: Split, guest: Size) -> Bool {
-  guest < answer.offers.size()
-    and @room < answer.offers.size()
+  guest < answer.offers.guest_count()
+    and @room < answer.offers.room_count()
     and @worth == answer.offers.values[guest][@room]
     and @price == answer.price_of(@room)
     and @ahead == @worth - @price
@@ -32,17 +32,17 @@ pub spec fn gain_in(answer: Split, guest: Size, room: Size) -> Int {
 // Whether `room` isn't the guest's, would gain them just `gain`, and no other would gain them more.
 pub spec fn is_best_other(answer: Split, guest: Size, room: Size, gain: Int) -> Bool {
   own = answer.offers.placement.room_of.get(guest) else return false
-  room < answer.offers.size()
+  room < answer.offers.room_count()
     and room != own
     and gain_in(answer, guest, room) == gain
-    and every other in 0..answer.offers.size() {
+    and every other in 0..answer.offers.room_count() {
       other == own or gain_in(answer, guest, other) <= gain
     }
 }
 
 pub spec fn Outlook.is_true_for(self, answer: Split, guest: Size) -> Bool {
   match self {
-    :alone => answer.offers.size() == 1
+    :alone => answer.offers.room_count() == 1
     :next_best(room, loss) => loss > 0 and is_best_other(answer, guest, room, -loss)
     :tied(room) => is_best_other(answer, guest, room, 0)
     :a_cent_better(room) => answer.circle is none and is_best_other(answer, guest, room, 1)
@@ -52,7 +52,7 @@ pub spec fn Outlook.is_true_for(self, answer: Split, guest: Size) -> Bool {
 }
 
 pub fn own(answer: Split, guest: Size) -> Deal {
-  require guest < answer.offers.size()
+  require guest < answer.offers.guest_count()
   claim result.is_true_for(answer, guest)
   claim result.room == answer.offers.placement.room_of[guest], result.price == answer.shares[guest]
 
@@ -61,9 +61,9 @@ pub fn own(answer: Split, guest: Size) -> Deal {
 
 // Lists every room once, from the best deal for `guest` to the worst. Their own room wins a tie.
 pub fn ranked(answer: Split, guest: Size) -> List<Deal> {
-  require guest < answer.offers.size()
+  require guest < answer.offers.guest_count()
   claim every deal in result { deal.is_true_for(answer, guest) }
-  claim result.size == answer.offers.size(), result.all_distinct(deal => deal.room)
+  claim result.size == answer.offers.room_count(), result.all_distinct(deal => deal.room)
   claim every rank, deal in result {
     every above in 0..rank { result[above].ahead >= deal.ahead }
   }
@@ -74,7 +74,7 @@ pub fn ranked(answer: Split, guest: Size) -> List<Deal> {
 }
 
 pub fn outlook(answer: Split, guest: Size) -> Outlook {
-  require guest < answer.offers.size()
+  require guest < answer.offers.guest_count()
   claim result.is_true_for(answer, guest)
 
   kept = own(answer, guest)
@@ -100,7 +100,7 @@ pub fn Deal.figures(self) -> List<Text> {
 }
 
 fn deal_held_by(answer: Split, guest: Size, holder: Size) -> Deal {
-  require guest < answer.offers.size(), holder < answer.offers.size()
+  require guest < answer.offers.guest_count(), holder < answer.offers.guest_count()
   claim result.is_true_for(answer, guest), result.room == answer.offers.placement.room_of[holder]
 
   Deal {

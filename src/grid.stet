@@ -30,7 +30,7 @@ data Entry { text: Text, style: Style }
 pub fn draw(edit frame: Frame, current: Board, at: Cursor) {
   home = current.home
   layout = lay_out(current, at, frame.columns, frame.rows)
-  draw_title(edit frame, layout, home.size())
+  draw_title(edit frame, layout, home)
 
   heading = Entry { text: rent_label(home), style: bold }
   draw_row(edit frame, layout, 1, heading, selected_column(at, 0), room => {
@@ -125,12 +125,12 @@ fn lay_out(current: Board, at: Cursor, columns: Size, rows: Size) -> Layout {
   least = least_room_width(current)
   label_width = max(least_label_width(home), min(min(guest_width, widest_name), columns - least))
   wanted = min(max(name_width, guest_width), widest_name) + 2
-  room_width = max(least, min(wanted, (columns - label_width) / home.size()))
+  room_width = max(least, min(wanted, (columns - label_width) / home.room_count()))
   Layout {
     label_width,
     room_width,
-    guests: page_with(at.guest() else 0, rows - extra_rows, home.size()),
-    rooms: page_with(at.room() else 0, (columns - label_width) / room_width, home.size()),
+    guests: page_with(at.guest() else 0, rows - extra_rows, home.guest_count()),
+    rooms: page_with(at.room() else 0, (columns - label_width) / room_width, home.room_count()),
   }
 }
 
@@ -166,11 +166,14 @@ fn selected_column(at: Cursor, row: Int) -> Size? {
   if at.row == row { at.column } else { none }
 }
 
-fn draw_title(edit frame: Frame, layout: Layout, size: Size) {
+fn draw_title(edit frame: Frame, layout: Layout, home: House) {
   frame.put(0, 0, title, Style { color: :magenta, bold: true })
 
   var parts = List<Text>()
-  for (noun, page) in [("guests", layout.guests), ("rooms", layout.rooms)] {
+  for (noun, page, size) in [
+    ("guests", layout.guests, home.guest_count()),
+    ("rooms", layout.rooms, home.room_count()),
+  ] {
     if page.end - page.first < size { parts.push("{noun} {page.first + 1}-{page.end} of {size}") }
   }
 

@@ -14,7 +14,7 @@ pub type House {
   pub readonly guests: List<Frozen<Guest>>,
   pub readonly placement: Placement,
 }
-  claim @guests.size >= 1, @guests.size == @rooms.size == @placement.size()
+  claim @guests.size >= 1, @guests.size == @rooms.size == @placement.guest_count()
   claim every guest in @guests { guest.values.size == @rooms.size }
 
 pub table NameError | message: Str {
@@ -34,7 +34,8 @@ pub fn House.new() -> House {
   }
 }
 
-pub fn House.size(self) -> Size { @guests.size }
+pub fn House.guest_count(self) -> Size { @guests.size }
+pub fn House.room_count(self) -> Size { @rooms.size }
 
 pub fn House.room_name_of(self, guest: Size) -> Str { @rooms[@placement.room_of[guest]] }
 
@@ -58,7 +59,9 @@ pub spec fn House.differs_only_in(self, before: House, guest: Size) -> Bool {
   @rent == before.rent
     and @rooms == before.rooms
     and @placement == before.placement
-    and every other in 0..@size() { other == guest or @guests[other] == before.guests[other] }
+    and every other in 0..@guest_count() {
+      other == guest or @guests[other] == before.guests[other]
+    }
 }
 
 // Whether this is `before`, with one value entered.
@@ -70,14 +73,14 @@ pub spec fn House.is_with_value(
   value: Cents,
 ) -> Bool {
   @differs_only_in(before, guest)
-    and guest < @size()
-    and room < @size()
+    and guest < @guest_count()
+    and room < @room_count()
     and @guests[guest].name == before.guests[guest].name
     and @guests[guest].values == before.guests[guest].values.with_item_at(room, some(value))
 }
 
 pub fn House.set_value(edit self, guest: Size, room: Size, value: Cents) {
-  require guest < @size(), room < @size()
+  require guest < @guest_count(), room < @room_count()
   claim @is_with_value(old self, guest, room, value)
 
   @guests[guest].edit_value(entered => entered.values[room] = value)
@@ -85,13 +88,13 @@ pub fn House.set_value(edit self, guest: Size, room: Size, value: Cents) {
 
 pub spec fn House.is_with_guest_name(self, before: House, guest: Size, name: Str) -> Bool {
   @differs_only_in(before, guest)
-    and guest < @size()
+    and guest < @guest_count()
     and @guests[guest].name == name
     and @guests[guest].values == before.guests[guest].values
 }
 
 pub fn House.rename_guest(edit self, guest: Size, typed: Str) {
-  require guest < @size()
+  require guest < @guest_count()
   claim if succeeds { @is_with_guest_name(old self, guest, unicode.trim(typed)) }
   claim if fails { identical(self, old self) }
 
@@ -103,13 +106,13 @@ pub spec fn House.is_with_room_name(self, before: House, room: Size, name: Str) 
   @rent == before.rent
     and @guests == before.guests
     and @placement == before.placement
-    and room < @size()
+    and room < @room_count()
     and @rooms[room] == name
-    and every other in 0..@size() { other == room or @rooms[other] == before.rooms[other] }
+    and every other in 0..@room_count() { other == room or @rooms[other] == before.rooms[other] }
 }
 
 pub fn House.rename_room(edit self, room: Size, typed: Str) {
-  require room < @size()
+  require room < @room_count()
   claim if succeeds { @is_with_room_name(old self, room, unicode.trim(typed)) }
   claim if fails { identical(self, old self) }
 
@@ -123,7 +126,7 @@ pub spec fn House.has_entries_of(self, before: House) -> Bool {
 
 // Moves a guest into a room. Whoever was there gets the room that the guest has left.
 pub fn House.move_guest(edit self, guest: Size, room: Size) {
-  require guest < @size(), room < @size()
+  require guest < @guest_count(), room < @room_count()
   claim @placement.room_of[guest] == room
   claim every other, had in old @placement.room_of {
     other == guest
@@ -136,7 +139,7 @@ pub fn House.move_guest(edit self, guest: Size, room: Size) {
 }
 
 pub fn House.set_placement(edit self, take after: Placement) {
-  require after.size() == @size()
+  require after.guest_count() == @guest_count()
   claim identical(self, House { ..old self, placement: after })
 
   @placement = after
@@ -145,9 +148,9 @@ pub fn House.set_placement(edit self, take after: Placement) {
 // Whether this is `before`, with one more guest in one more room, and blanks for all of their
 // values.
 pub spec fn House.is_with_new_room(self, before: House) -> Bool {
-  last = before.size()
+  last = before.guest_count()
   @rent == before.rent
-    and @size() == last + 1
+    and @guest_count() == last + 1
     and @rooms[..last] == before.rooms
     and @placement.room_of == before.placement.room_of + [last]
     and (every value in @guests[last].values { value is none })
@@ -171,21 +174,23 @@ pub fn House.add_room(edit self) {
 // the same room, and the same value for each room that's left.
 pub spec fn House.is_without(self, before: House, leaving: Size) -> Bool {
   gone = before.placement.room_of.get(leaving) else return false
-  @rent == before.rent and @rooms == before.rooms.without(gone) and every guest in 0..@size() {
-    was = position_before(guest, leaving)
-    @guests[guest].name == before.guests[was].name
-      and @guests[guest].values == before.guests[was].values.without(gone)
-      and position_before(@placement.room_of[guest], gone) == before.placement.room_of[was]
-  }
+  @rent == before.rent
+    and @rooms == before.rooms.without(gone)
+    and every guest in 0..@guest_count() {
+      was = position_before(guest, leaving)
+      @guests[guest].name == before.guests[was].name
+        and @guests[guest].values == before.guests[was].values.without(gone)
+        and position_before(@placement.room_of[guest], gone) == before.placement.room_of[was]
+    }
 }
 
 // Removes a guest, and the room that they're in.
 pub fn House.remove_guest(edit self, leaving: Size) {
-  require leaving < @size(), @size() > 1
+  require leaving < @guest_count(), @guest_count() > 1
   claim @is_without(old self, leaving)
 
   // Nobody else finds themselves in a room with another name.
-  claim every guest in 0..@size() {
+  claim every guest in 0..@guest_count() {
     @room_name_of(guest) == (old self).room_name_of(position_before(guest, leaving))
   }
 

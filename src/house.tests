@@ -3,7 +3,7 @@ import ./helpers { house_of }
 fn three_rooms() -> House { house_of(900, [[1, 2, 3], [4, 5, 6], [7, 8, 9]]) }
 
 fn House.room_names_by_guest(self) -> List<Text> {
-  List.filled_by(@size(), guest => copy @room_name_of(guest))
+  List.filled_by(@guest_count(), guest => copy @room_name_of(guest))
 }
 
 test "a guest who moves trades rooms with whoever was there" {

@@ -99,7 +99,7 @@ proof fn an_even_discount_is_kindest(
   shares: [Int],
 ) {
   require is_not_needlessly_low(offers, highest, tolerance),
-    shares.size == offers.size(),
+    shares.size == offers.guest_count(),
     shares.sum() == offers.rent
   require any drop: Int { is_floor(offers, floor, drop, tolerance) }
   require any discount: Int { is_discounted_by(shares, floor, highest, discount) }

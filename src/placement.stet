@@ -6,27 +6,27 @@ pub type Placement { pub readonly room_of: List<Size> }
   claim @room_of.all_distinct(room => room)
 
 pub fn Placement.new() -> Placement {
-  claim result.size() == 0
+  claim result.guest_count() == 0
 
   Placement { room_of: [] }
 }
 
-pub fn Placement.size(self) -> Size { @room_of.size }
+pub fn Placement.guest_count(self) -> Size { @room_of.size }
 
 pub fn Placement.guest_in(self, room: Size) -> Size {
-  require room < @size()
-  claim result < @size() and @room_of[result] == room
+  require room < @guest_count()
+  claim result < @guest_count() and @room_of[result] == room
   claim never panics
 
-  proof pigeonhole_in_range(@room_of, each => each, 0, @size())
+  proof pigeonhole_in_range(@room_of, each => each, 0, @guest_count())
   @room_of.find(room) else panic("there are as many guests as rooms, so no room is empty")
 }
 
 // Adds a guest, in a new room.
 pub fn Placement.add(edit self) {
-  claim @room_of == old @room_of + [old @size()]
+  claim @room_of == old @room_of + [old @guest_count()]
 
-  @room_of.push(@size())
+  @room_of.push(@guest_count())
 }
 
 // Where the guest or the room that's at position `at` was, before the one at `gone` was removed.
@@ -36,21 +36,21 @@ pub spec fn position_before(at: Int, gone: Int) -> Int {
 
 // Removes a guest and their room. The later guests and rooms each move up one position.
 pub fn Placement.remove(edit self, guest: Size) {
-  require guest < @size()
-  claim @size() == old @size() - 1
+  require guest < @guest_count()
+  claim @guest_count() == old @guest_count() - 1
   claim every at, room in @room_of {
     position_before(room, (old @room_of)[guest]) == (old @room_of)[position_before(at, guest)]
   }
 
   gone = @room_of[guest]
-  @room_of = List.filled_by(@size() - 1, at => {
+  @room_of = List.filled_by(@guest_count() - 1, at => {
     room = @room_of[if at < guest { at } else { at + 1 }]
     Size(if room < gone { room } else { room - 1 })
   })
 }
 
 pub fn Placement.swap(edit self, a: Size, b: Size) {
-  require a < @size(), b < @size()
+  require a < @guest_count(), b < @guest_count()
   claim @room_of == (old @room_of).swapped(a, b)
 
   @room_of.swap(a, b)
@@ -59,9 +59,9 @@ pub fn Placement.swap(edit self, a: Size, b: Size) {
 // Whether this is `before`, except that each guest in `circle` has taken the next one's room, and
 // the last has taken the first one's.
 pub spec fn Placement.is_rotation_of(self, before: Placement, circle: [Size]) -> Bool {
-  @size() == before.size()
-    and (every guest in circle { guest < @size() })
-    and (every guest in 0..@size() {
+  @guest_count() == before.guest_count()
+    and (every guest in circle { guest < @guest_count() })
+    and (every guest in 0..@guest_count() {
       circle.has(guest) or @room_of[guest] == before.room_of[guest]
     })
     and every at in 0..circle.size {
@@ -70,7 +70,7 @@ pub spec fn Placement.is_rotation_of(self, before: Placement, circle: [Size]) ->
 }
 
 pub fn Placement.rotated(self, circle: [Size]) -> Placement {
-  require every guest in circle { guest < @size() }
+  require every guest in circle { guest < @guest_count() }
   require every at in 0..circle.size {
     every earlier in 0..at { circle[earlier] != circle[at] }
   }
@@ -90,10 +90,10 @@ pub fn Placement.rotated(self, circle: [Size]) -> Placement {
 
 // Every placement uses each room once, so a sum over the guests' rooms is the same for all of them.
 pub proof fn same_sum_over_rooms(a: Placement, b: Placement, amount: fn(Size) -> Int) {
-  require a.size() == b.size()
+  require a.guest_count() == b.guest_count()
   claim a.room_of.sum(amount) == b.room_of.sum(amount)
 
-  pigeonhole_in_range(b.room_of, room => room, 0, b.size())
+  pigeonhole_in_range(b.room_of, room => room, 0, b.guest_count())
   same_sum_in_any_order(a.room_of, b.room_of, amount)
 }
 

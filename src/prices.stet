@@ -9,7 +9,7 @@ import ./money { max_cents }
 
 // Whether, at these shares, no other room's deal beats a guest's own by more than `limit`.
 pub spec fn is_envy_within(offers: Bids, shares: [Int], limit: Int) -> Bool {
-  shares.size == offers.size() and every guest in 0..shares.size {
+  shares.size == offers.guest_count() and every guest in 0..shares.size {
     every other in 0..shares.size {
       offers.values[guest][offers.placement.room_of[other]] - shares[other]
         <= offers.values[guest][offers.placement.room_of[guest]] - shares[guest] + limit
@@ -34,7 +34,7 @@ pub spec fn pays_no_more_than(shares: [Int], others: [Int]) -> Bool {
 
 // Whether each guest's deal at these shares is as good as the worst deal at `others`.
 pub spec fn has_no_worse_deal_than(offers: Bids, shares: [Int], others: [Int]) -> Bool {
-  shares.size == others.size == offers.size() and every guest, share in shares {
+  shares.size == others.size == offers.guest_count() and every guest, share in shares {
     any worst in 0..others.size {
       own_worth(offers, worst) - others[worst] <= own_worth(offers, guest) - share
     }
@@ -92,12 +92,12 @@ pub fn shares_within(offers: Bids, tolerance: Size) -> List<Int>? {
 // greatest envy as small as it can be.
 pub fn least_envied_shares(offers: Bids) -> List<Int> {
   proved require not has_prices_within(offers, 0)
-  claim result.size == offers.size() and result.sum() == offers.rent
+  claim result.size == offers.guest_count() and result.sum() == offers.rent
   claim is_least_envied(offers, result)
 
   // At equal prices, nobody's envy is more than the largest amount.
   var too_strict: Size = 0, tolerance: Size = max_cents
-  proof these_are_prices(offers, max_cents, range_list(0, offers.size()).map(_ => 0))
+  proof these_are_prices(offers, max_cents, range_list(0, offers.guest_count()).map(_ => 0))
   while tolerance - too_strict > 1 {
     invariant has_prices_within(offers, tolerance) and not has_prices_within(offers, too_strict)
 
@@ -121,11 +121,11 @@ fn lowest_shares(offers: Bids, tolerance: Size) -> List<Int>? {
   claim (result is not none) == has_prices_within(offers, tolerance)
   claim if result is some(shares) { is_not_needlessly_high(offers, shares, tolerance) }
 
-  var shares = List.filled(offers.size(), 0)
+  var shares = List.filled(offers.guest_count(), 0)
   spec gaps = Gaps { offers, tolerance, is_negated: false }
   proof one_starts_settled(shares, gaps)
-  for round in 0..offers.size() {
-    invariant shares.size == offers.size(), has_settled(shares, gaps, round + 1)
+  for round in 0..offers.guest_count() {
+    invariant shares.size == offers.guest_count(), has_settled(shares, gaps, round + 1)
     invariant is_not_needlessly_high(offers, shares, tolerance)  // Each raise is forced.
 
     raised = List.filled_by(shares.size, holder => raised_share(offers, shares, holder, tolerance))
@@ -140,7 +140,7 @@ fn lowest_shares(offers: Bids, tolerance: Size) -> List<Int>? {
 
 // Raises the share of `holder` just enough that nobody envies them.
 fn raised_share(offers: Bids, shares: [Int], holder: Size, tolerance: Size) -> Int {
-  require shares.size == offers.size(), holder < shares.size
+  require shares.size == offers.guest_count(), holder < shares.size
   claim every guest in 0..shares.size {
     result >= shares[guest] - premium(offers, guest, holder) - tolerance
   }
@@ -165,11 +165,11 @@ fn highest_shares(offers: Bids, tolerance: Size) -> List<Int>? {
   claim if result is none { not has_prices_within(offers, tolerance) }
   claim if result is some(shares) { is_not_needlessly_low(offers, shares, tolerance) }
 
-  var shares = List.filled_by(offers.size(), guest => Int(offers.worth(guest, guest)))
+  var shares = List.filled_by(offers.guest_count(), guest => Int(offers.worth(guest, guest)))
   spec gaps = Gaps { offers, tolerance, is_negated: true }
   proof one_starts_settled(negated(shares), gaps)
-  for round in 0..offers.size() {
-    invariant shares.size == offers.size(), has_settled(negated(shares), gaps, round + 1)
+  for round in 0..offers.guest_count() {
+    invariant shares.size == offers.guest_count(), has_settled(negated(shares), gaps, round + 1)
     invariant is_not_needlessly_low(offers, shares, tolerance)
 
     lowered = List.filled_by(shares.size, guest => lowered_share(offers, shares, guest, tolerance))
@@ -183,7 +183,7 @@ fn highest_shares(offers: Bids, tolerance: Size) -> List<Int>? {
 
 // Lowers the share of `guest` just enough that they envy nobody.
 fn lowered_share(offers: Bids, shares: [Int], guest: Size, tolerance: Size) -> Int {
-  require shares.size == offers.size(), guest < shares.size
+  require shares.size == offers.guest_count(), guest < shares.size
   claim every holder in 0..shares.size {
     result <= shares[holder] + premium(offers, guest, holder) + tolerance
   }

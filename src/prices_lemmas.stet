@@ -16,7 +16,7 @@ spec fn Gaps.between(self, from: Int, to: Int) -> Int {
 
 // How much more than `holder` a guest can pay before their envy is over the tolerance.
 spec fn leeway(offers: Bids, tolerance: Int, guest: Int, holder: Int) -> Int {
-  if not (0 <= guest < offers.size() and 0 <= holder < offers.size()) { return 0 }
+  if not (0 <= guest < offers.guest_count() and 0 <= holder < offers.guest_count()) { return 0 }
   row = offers.values[guest]
   row[offers.placement.room_of[guest]] - row[offers.placement.room_of[holder]] + tolerance
 }
@@ -64,7 +64,7 @@ spec fn has_settled(levels: [Int], gaps: Gaps, count: Int) -> Bool {
 }
 
 proof fn one_starts_settled(start: [Int], gaps: Gaps) {
-  require start.size == gaps.offers.size()
+  require start.size == gaps.offers.guest_count()
   claim has_settled(start, gaps, 1)
 
   prove every rival: Rival {

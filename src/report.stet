@@ -12,10 +12,10 @@ pub fn write(current: Board) -> Text { sections_of(current).join("\n") }
 
 fn sections_of(current: Board) -> List<Text> {
   claim if current.answer is some(answer) {
-    result.size == 3 + current.home.size()
+    result.size == 3 + current.home.guest_count()
       and result[1] == share_table(current.home, answer)
       and result[2] == verdict_section(current)
-      and every guest in 0..current.home.size() {
+      and every guest in 0..current.home.guest_count() {
         result[3 + guest] == explanation(current.home, answer, guest)
       }
   }
@@ -25,7 +25,7 @@ fn sections_of(current: Board) -> List<Text> {
   var sections: List<Text> = ["Vacation House Room Split\n"]
   if current.answer is some(answer) {
     sections.append([share_table(home, answer), standing])
-    for guest in 0..home.size() { sections.push(explanation(home, answer, guest)) }
+    for guest in 0..home.guest_count() { sections.push(explanation(home, answer, guest)) }
   } else {
     sections.append([standing, entries_so_far(home)])
   }
@@ -47,13 +47,14 @@ fn share_table(home: House, answer: Split) -> Text {
 
 fn share_rows(home: House, answer: Split) -> List<List<Text>> {
   proved require answer.offers.are_from(home)
-  claim result.size == home.size() + 2
+  claim result.size == home.guest_count() + 2
   claim every guest, room in home.placement.room_of {
     result[room + 1]
       == [home.rooms[room], home.guests[guest].name, money.format(answer.shares[guest])]
   }
 
-  claim home.rent is some(rent) and result[home.size() + 1] == ["Rent", "", money.format(rent)]
+  claim home.rent is some(rent)
+    and result[home.guest_count() + 1] == ["Rent", "", money.format(rent)]
 
   var rows: List<List<Text>> = [["Room", "Guest", "Share"]]
   for room, name in home.rooms {
@@ -66,7 +67,7 @@ fn share_rows(home: House, answer: Split) -> List<List<Text>> {
 }
 
 fn explanation(home: House, answer: Split, guest: Size) -> Text {
-  proved require answer.offers.are_from(home), guest < home.size()
+  proved require answer.offers.are_from(home), guest < home.guest_count()
   claim result.starts_with(
     "For {home.guests[guest].name}\n  {own_deal(home, deals.own(answer, guest))}\n"
   )
@@ -83,8 +84,8 @@ fn explanation(home: House, answer: Split, guest: Size) -> Text {
 }
 
 fn deal_rows(home: House, answer: Split, guest: Size) -> List<List<Text>> {
-  proved require answer.offers.are_from(home), guest < home.size()
-  claim result.size == home.size() + 1
+  proved require answer.offers.are_from(home), guest < home.guest_count()
+  claim result.size == home.room_count() + 1
   claim every rank, deal in deals.ranked(answer, guest) {
     name = home.rooms[deal.room]
     home.guests[guest].values[deal.room] is some(worth)
@@ -149,5 +150,8 @@ fn entries_so_far(home: House) -> Text {
     rows.push(row)
   }
 
-  unicode.format_table(rows, [unicode.Align.left] + List.filled(home.size(), unicode.Align.right))
+  unicode.format_table(
+    rows,
+    [unicode.Align.left] + List.filled(home.room_count(), unicode.Align.right),
+  )
 }

@@ -16,7 +16,7 @@ pub type Split {
   pub readonly circle: Circle?,
 }
   // The shares add up to the rent exactly.
-  claim @shares.size == @offers.size(), @shares.sum() == @offers.rent
+  claim @shares.size == @offers.guest_count(), @shares.sum() == @offers.rent
   // Every suggested circle raises the total stated value.
   claim if @circle is some(suggested) { suggested.improves(@offers) }
   // Otherwise, nobody prefers another room at its price by more than a cent.
@@ -102,9 +102,9 @@ pub proof fn there_are_prices_or_a_circle(offers: Bids) {
 // The group loses nothing but rounding by settling on a fair split: no other placement has a total
 // that's higher by more than a cent for each guest.
 pub proof fn fair_rooms_are_the_best(answer: Split, other: Placement) {
-  require answer.circle is none, other.size() == answer.offers.size()
+  require answer.circle is none, other.guest_count() == answer.offers.guest_count()
   claim total_value(answer.offers, other)
-    <= total_value(answer.offers, answer.offers.placement) + other.size()
+    <= total_value(answer.offers, answer.offers.placement) + other.guest_count()
 
   envy_bounds_gain(answer.offers, answer.shares, 1, other)
 }

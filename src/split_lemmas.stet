@@ -4,8 +4,9 @@ part of split
 // Any placement pays the same prices in all, so what it adds in value is the sum of its guests'
 // envy for their new rooms.
 proof fn envy_bounds_gain(offers: Bids, shares: [Int], limit: Int, other: Placement) {
-  require is_envy_within(offers, shares, limit), other.size() == offers.size()
-  claim total_value(offers, other) <= total_value(offers, offers.placement) + limit * other.size()
+  require is_envy_within(offers, shares, limit), other.guest_count() == offers.guest_count()
+  claim total_value(offers, other)
+    <= total_value(offers, offers.placement) + limit * other.guest_count()
 
   spec own = offers.placement.room_of
   pigeonhole_in_range(own, room => room, 0, own.size)
@@ -25,7 +26,8 @@ proof fn gain_of_first_guests(
   other: Placement,
   count: Int,
 ) {
-  require is_envy_within(offers, shares, limit), 0 <= count <= other.size() == offers.size()
+  require is_envy_within(offers, shares, limit),
+    0 <= count <= other.guest_count() == offers.guest_count()
   require every room in other.room_of { offers.placement.room_of.has(room) }
   claim range_list(0, count).sum(guest => stated_value(offers, other, guest))
       - other.room_of[..count].sum(room => price_of(room, offers.placement.room_of, shares))

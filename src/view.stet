@@ -46,7 +46,8 @@ fn table_and_panels(state: App) {
     }
 
     // The panels give way on a short screen, so that a few guests can still be seen.
-    guest_rows = min(state.current.home.size(), max(spare_rows - panel_rows, min(spare_rows, 3)))
+    guest_rows =
+      min(state.current.home.guest_count(), max(spare_rows - panel_rows, min(spare_rows, 3)))
     ui.canvas(height: :fixed(guest_rows + grid.extra_rows), (edit frame) => {
       grid.draw(edit frame, state.current, state.at)
     })
