@@ -40,7 +40,7 @@ pub spec fn App.is_one_step_from(self, before: App) -> Bool {
 
 pub fn App.new() -> App {
   var home = House.new()
-  for _ in 1..starting_rooms { home.add_room() }
+  for _ in 1..starting_rooms { home.add_room_and_guest() }
   App { current: Frozen.of(Board.of(home)) }
 }
 
@@ -163,11 +163,11 @@ pub fn App.take_suggestion(edit self) {
   if @current.house_after_swaps() is some(home) { @change_to(home) }
 }
 
-pub fn App.add_room(edit self) {
-  claim @is_one_step_from(old self), @current.home.is_with_new_room(old @current.home)
+pub fn App.add_room_and_guest(edit self) {
+  claim @is_one_step_from(old self), @current.home.is_with_new_room_and_guest(old @current.home)
 
   var home = copy @current.home
-  home.add_room()
+  home.add_room_and_guest()
   @change_to(home)
 }
 

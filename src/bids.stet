@@ -9,7 +9,7 @@ pub type Bids {
   pub readonly placement: Placement,
 }
   claim @values.size >= 1, @values.size == @placement.guest_count()
-  claim every row in @values { row.size == @values.size }
+  claim every row in @values { row.size == @placement.room_count() }
 
 pub spec fn is_filled_in(home: House) -> Bool {
   home.rent is not none and every guest in home.guests {
@@ -38,7 +38,7 @@ pub fn Bids.of(home: House) -> Bids? {
 }
 
 pub fn Bids.guest_count(self) -> Size { @values.size }
-pub fn Bids.room_count(self) -> Size { @values[0].size }
+pub fn Bids.room_count(self) -> Size { @placement.room_count() }
 
 // What the room that `holder` is in would be worth to `guest`.
 pub fn Bids.worth(self, guest: Size, holder: Size) -> Cents {

@@ -6,7 +6,7 @@ test "there are no bids until the rent and every value are entered" {
   expect Bids.of(home) is none
   home.set_rent(0)
   expect Bids.of(home) is not none
-  home.add_room()
+  home.add_room_and_guest()
   expect Bids.of(home) is none
 }
 

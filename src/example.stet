@@ -16,7 +16,7 @@ const guests: [(Str, [Cents; 5]); 5] = [
 
 pub fn six_friends() -> House {
   var home = House.new()
-  for _ in 1..rooms.size { home.add_room() }
+  for _ in 1..rooms.size { home.add_room_and_guest() }
   home.set_rent(rent)
   for room, name in rooms {
     home.rename_room(room, name) catch _ { panic("the names are valid") }

@@ -32,7 +32,7 @@ test "each room shows who's in it and their share" {
 
 test "there are no shares while a value is blank" {
   var home = house_of(1000_00, [[200_00]])
-  home.add_room()
+  home.add_room_and_guest()
   lines = lines_of(drawn(home, Cursor {}, (80, 8)))
   expect lines[3].words().list() == ["Ann", "[200.00]", "?"]
   expect lines[7].words().list() == ["Share", "?", "?"]

@@ -10,7 +10,7 @@ const room_names = ["Suite", "Loft", "Nook", "Den"]
 // so on.
 pub fn house_of(rent: Cents, values: [List<Cents>]) -> House {
   var built = House.new()
-  for _ in 1..values.size { built.add_room() }
+  for _ in 1..values.size { built.add_room_and_guest() }
   built.set_rent(rent)
   for guest, row in values {
     if guest < guest_names.size {

@@ -2,9 +2,9 @@
 // where.
 import unicode
 import ./money { Cents }
-import ./placement { Placement, position_before }
+import ./placement { Placement, Places, headcount, position_before }
 
-// A person or a couple. `values` says what each room is worth to them, and none is a blank.
+// A person or a couple. `values` says what a place in each room is worth to them. None is a blank.
 pub data Guest { name: Text, values: List<Cents?> }
 
 pub type House {
@@ -14,7 +14,8 @@ pub type House {
   pub readonly guests: List<Frozen<Guest>>,
   pub readonly placement: Placement,
 }
-  claim @guests.size >= 1, @guests.size == @rooms.size == @placement.guest_count()
+  claim @guests.size >= 1, @guests.size == @placement.guest_count()
+  claim @rooms.size >= 1, @rooms.size == @placement.room_count()
   claim every guest in @guests { guest.values.size == @rooms.size }
 
 pub table NameError | message: Str {
@@ -26,7 +27,7 @@ pub table NameError | message: Str {
 // The smallest house, with one room and one guest.
 pub fn House.new() -> House {
   var placement = Placement.new()
-  placement.add()
+  placement.add_room_and_guest()
   House {
     rooms: ["Room 1"],
     guests: [Frozen.of(Guest { name: "Guest 1", values: [none] })],
@@ -119,55 +120,149 @@ pub fn House.rename_room(edit self, room: Size, typed: Str) {
   @rooms[room] = checked_name(typed, @rooms, room)
 }
 
-// Whether the rent, the names and the values are those of `before`, wherever the guests sleep.
-pub spec fn House.has_entries_of(self, before: House) -> Bool {
-  @rent == before.rent and @rooms == before.rooms and @guests == before.guests
+pub spec fn House.is_with_places(self, before: House, room: Size, places: Places) -> Bool {
+  @rent == before.rent
+    and @rooms == before.rooms
+    and @guests == before.guests
+    and @placement.is_with_places(before.placement, room, places)
 }
 
-// Moves a guest into a room. Whoever was there gets the room that the guest has left.
+pub fn House.set_places(edit self, room: Size, places: Places) {
+  require room < @room_count()
+  spec had = old @placement.places
+  claim fails == (had.sum() - had[room] + places < @guest_count())
+  claim if fails { identical(self, old self) } else { @is_with_places(old self, room, places) }
+
+  @placement.set_places(room, places)
+}
+
+// Whether the rent, names, values and places are those of `before`, wherever the guests sleep.
+pub spec fn House.has_entries_of(self, before: House) -> Bool {
+  @rent == before.rent
+    and @rooms == before.rooms
+    and @guests == before.guests
+    and @placement.places == before.placement.places
+}
+
+// Whether a guest could trade with any of several others for a place in this room, and has to.
+pub fn House.needs_partner(self, guest: Size, room: Size) -> Bool {
+  require guest < @guest_count(), room < @room_count()
+  claim result
+    == (@placement.room_of[guest] != room
+      and 1 < headcount(@placement.room_of, room) == @placement.places[room])
+
+  @placement.room_of[guest] != room
+    and @placement.places[room] > 1
+    and not @placement.has_free_place(room)
+}
+
+// Moves a guest into a free place in a room. If there's none, they trade with its only guest.
 pub fn House.move_guest(edit self, guest: Size, room: Size) {
   require guest < @guest_count(), room < @room_count()
-  claim @placement.room_of[guest] == room
-  claim every other, had in old @placement.room_of {
+  require not @needs_partner(guest, room)
+  spec before = old @placement
+  claim @has_entries_of(old self), @placement.room_of[guest] == room
+  claim every other, had in before.room_of {
+    is_traded = had == room and not before.has_free_place(room)
     other == guest
-      or @placement.room_of[other] == if had == room { old @placement.room_of[guest] } else { had }
+      or @placement.room_of[other] == if is_traded { before.room_of[guest] } else { had }
   }
 
-  claim identical(self, House { ..old self, placement: @placement })
+  if @placement.has_free_place(room) {
+    @placement.take_free_place(guest, room)
+  } else {
+    @trade(guest, @placement.room_of.find(room) else panic("a full room has a guest"))
+  }
+}
 
-  @placement.swap(guest, @placement.guest_in(room))
+pub fn House.trade(edit self, guest: Size, partner: Size) {
+  require guest < @guest_count(), partner < @guest_count()
+  claim @has_entries_of(old self)
+  claim @placement.room_of == (old @placement.room_of).swapped(guest, partner)
+
+  @placement.swap(guest, partner)
 }
 
 pub fn House.set_placement(edit self, take after: Placement) {
-  require after.guest_count() == @guest_count()
+  require after.guest_count() == @guest_count(), after.places == @placement.places
   claim identical(self, House { ..old self, placement: after })
 
   @placement = after
 }
 
-// Whether this is `before`, with one more guest in one more room, and blanks for all of their
-// values.
-pub spec fn House.is_with_new_room(self, before: House) -> Bool {
-  last = before.guest_count()
+// Whether the guests of `before` are still first, with a blank for one more room.
+pub spec fn House.has_new_column(self, before: House) -> Bool {
   @rent == before.rent
-    and @guest_count() == last + 1
-    and @rooms[..last] == before.rooms
-    and @placement.room_of == before.placement.room_of + [last]
-    and (every value in @guests[last].values { value is none })
+    and @placement.places == before.placement.places + [1]
+    and @rooms[..before.room_count()] == before.rooms
+    and @guest_count() >= before.guest_count()
     and every guest, was in before.guests {
       @guests[guest].name == was.name and @guests[guest].values == was.values + [none]
     }
 }
 
-// Adds a room, and a guest to sleep in it. Nobody has given a value for either yet.
+// Whether there's one more guest than in `before`, whose values are all blank.
+pub spec fn House.has_new_row(self, before: House) -> Bool {
+  @guest_count() == before.guest_count() + 1
+    and every value in @guests[before.guest_count()].values { value is none }
+}
+
+pub spec fn House.is_with_new_room(self, before: House) -> Bool {
+  @has_new_column(before) and @placement.room_of == before.placement.room_of
+}
+
+// Adds an empty room.
 pub fn House.add_room(edit self) {
   claim @is_with_new_room(old self)
 
-  guest_name = unused_name("Guest", @guest_names())
-  @rooms.push(unused_name("Room", @rooms))
-  for edit guest in @guests { guest.edit_value(entered => entered.values.push(none)) }
-  @guests.push(Frozen.of(Guest { name: guest_name, values: List.filled(@rooms.size, none) }))
-  @placement.add()
+  add_column(edit @rooms, edit @guests)
+  @placement.add_room()
+}
+
+pub spec fn House.is_with_new_guest(self, before: House) -> Bool {
+  last = before.guest_count()
+  @has_new_row(before)
+    and @rent == before.rent
+    and @rooms == before.rooms
+    and @guests[..last] == before.guests
+    and @placement.places == before.placement.places
+    and @placement.room_of[..last] == before.placement.room_of
+    and before.placement.is_full_before(@placement.room_of[last])
+}
+
+// Adds a guest, in the first room with a free place.
+pub fn House.add_guest(edit self) {
+  claim fails == (old @placement).is_full_before(@room_count())
+  claim if fails { identical(self, old self) } else { @is_with_new_guest(old self) }
+
+  guest = @new_guest(@room_count())
+  @placement.add_guest()
+  @guests.push(guest)
+}
+
+pub spec fn House.is_with_new_room_and_guest(self, before: House) -> Bool {
+  @has_new_column(before)
+    and @has_new_row(before)
+    and @placement.room_of == before.placement.room_of + [before.room_count()]
+}
+
+// Adds a room, and a guest to sleep in it.
+pub fn House.add_room_and_guest(edit self) {
+  claim @is_with_new_room_and_guest(old self)
+
+  guest = @new_guest(@room_count() + 1)
+  add_column(edit @rooms, edit @guests)
+  @guests.push(guest)
+  @placement.add_room_and_guest()
+}
+
+fn add_column(edit rooms: List<Text>, edit guests: List<Frozen<Guest>>) {
+  rooms.push(unused_name("Room", rooms))
+  for edit guest in guests { guest.edit_value(entered => entered.values.push(none)) }
+}
+
+fn House.new_guest(self, blanks: Size) -> Frozen<Guest> {
+  Frozen.of(Guest { name: unused_name("Guest", @guest_names()), values: List.filled(blanks, none) })
 }
 
 // Whether this is `before` without one guest and their room. Everyone else has the same name and

@@ -14,9 +14,50 @@ test "a guest who moves trades rooms with whoever was there" {
   expect home.room_names_by_guest() == ["Nook", "Loft", "Suite"]
 }
 
+test "a guest takes a free place if there is one, and nobody else moves" {
+  var home = three_rooms()
+  home.set_places(2, 2)
+  home.move_guest(0, 2)
+  expect home.room_names_by_guest() == ["Nook", "Loft", "Nook"]
+  expect home.needs_partner(1, 2) and not home.needs_partner(0, 2) and not home.needs_partner(0, 1)
+  home.move_guest(2, 2)
+  expect home.room_names_by_guest() == ["Nook", "Loft", "Nook"]
+}
+
+test "a room can be added empty, and a guest goes to the first free place" {
+  var home = three_rooms()
+  expect home.add_guest() fails placement.TooFewPlaces {}
+  home.add_room()
+  expect home.guest_count() == 3 and home.guests[0].values == [1, 2, 3, none]
+  home.set_places(1, 2)
+  home.add_guest()
+  home.add_guest()
+  expect home.room_names_by_guest() == ["Suite", "Loft", "Nook", "Loft", "Room 4"]
+}
+
+test "when a room shrinks, its first guests stay, and the others take the first free places" {
+  var home = three_rooms()
+  home.set_places(1, 3)
+  home.move_guest(2, 1)
+  home.move_guest(0, 1)
+  home.set_places(1, 1)
+  expect home.room_names_by_guest() == ["Loft", "Suite", "Nook"]
+}
+
+test "a room can't shrink unless all who'd lose their place can have another" {
+  var home = three_rooms()
+  home.set_places(0, 3)
+  home.add_guest()
+  home.add_guest()
+  home.add_room()
+  before = copy home
+  expect home.set_places(0, 1) fails placement.TooFewPlaces {}
+  expect home == before
+}
+
 test "a new room comes with a new guest, and their values are blank" {
   var home = three_rooms()
-  home.add_room()
+  home.add_room_and_guest()
   expect home.room_name_of(3) == "Room 4" and home.guests[3].name == "Guest 4"
   expect home.guests[0].values == [1, 2, 3, none] and home.blank_count() == 7
 }
@@ -24,7 +65,7 @@ test "a new room comes with a new guest, and their values are blank" {
 test "a new name is never one that's in use" {
   var home = three_rooms()
   home.rename_guest(0, "guest 4")
-  home.add_room()
+  home.add_room_and_guest()
   expect home.guests[3].name == "Guest 5"
 }
 

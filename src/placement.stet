@@ -1,17 +1,56 @@
-// Who sleeps where. Guests and rooms are known by their positions, and there are as many of each.
+// Who sleeps where, and how many each room can hold. Guests and rooms are known by their positions.
 
-pub type Placement { pub readonly room_of: List<Size> }
-  // Every guest is in a room of the house, and no two are in the same one.
-  claim every room in @room_of { room < @room_of.size }
-  claim @room_of.all_distinct(room => room)
+pub const max_places = 20
+
+pub type Places = Int where 1 <= it <= max_places
+
+// A change is refused because someone would be left without a place.
+pub data TooFewPlaces {}
+
+pub type Placement {
+  pub readonly places: List<Places>,  // by room
+  pub readonly room_of: List<Size>,   // by guest
+}
+  // Every guest is in a room of the house, and no room holds more guests than it has places.
+  claim every room in @room_of { room < @places.size }
+  claim every room, most in @places { headcount(@room_of, room) <= most }
+
+pub spec fn headcount(room_of: [Size], room: Int) -> Int { room_of.count(own => own == room) }
 
 pub fn Placement.new() -> Placement {
-  claim result.guest_count() == 0
+  claim result.guest_count() == 0, result.room_count() == 0
 
-  Placement { room_of: [] }
+  Placement { places: [], room_of: [] }
 }
 
 pub fn Placement.guest_count(self) -> Size { @room_of.size }
+pub fn Placement.room_count(self) -> Size { @places.size }
+
+pub fn Placement.is_empty(self, room: Size) -> Bool { not @room_of.has(room) }
+
+pub fn Placement.has_free_place(self, room: Size) -> Bool {
+  require room < @room_count()
+  claim result == (headcount(@room_of, room) < @places[room])
+
+  @room_of.count(own => own == room) < @places[room]
+}
+
+// Lists a room's guests in the order of the table.
+pub fn Placement.guests_in(self, room: Size) -> List<Size> {
+  claim result.size == headcount(@room_of, room)
+  claim every guest in result { guest < @guest_count() and @room_of[guest] == room }
+  claim every guest, own in @room_of { own != room or result.has(guest) }
+  claim every at, guest in result {
+    every earlier in 0..at { result[earlier] < guest }
+  }
+
+  var guests = List<Size>()
+  for guest, own in @room_of {
+    if own == room { guests.push(guest) }
+  }
+
+  guests
+}
 
 pub fn Placement.guest_in(self, room: Size) -> Size {
   require room < @guest_count()
@@ -22,11 +61,111 @@ pub fn Placement.guest_in(self, room: Size) -> Size {
   @room_of.find(room) else panic("there are as many guests as rooms, so no room is empty")
 }
 
-// Adds a guest, in a new room.
-pub fn Placement.add(edit self) {
-  claim @room_of == old @room_of + [old @guest_count()]
+// Adds an empty room with one place.
+pub fn Placement.add_room(edit self) {
+  claim @places == old @places + [1], @room_of == old @room_of
 
-  @room_of.push(@guest_count())
+  @places.push(1)
+}
+
+// Whether every room before this one is full.
+pub spec fn Placement.is_full_before(self, room: Int) -> Bool {
+  every earlier, most in @places { earlier >= room or headcount(@room_of, earlier) == most }
+}
+
+// Adds a guest, in the first room with a free place.
+pub fn Placement.add_guest(edit self) {
+  spec last = old @guest_count()
+  claim fails == (old self).is_full_before(@room_count())
+  claim if fails {
+    identical(self, old self)
+  } else {
+    @places == old @places
+      and @guest_count() == last + 1
+      and @room_of[..last] == old @room_of
+      and (old self).is_full_before(@room_of[last])
+  }
+
+  room = first_free_room(@places, @room_of, none) else fail TooFewPlaces {}
+  @room_of.push(room)
+}
+
+// Adds a guest, in a new room with one place.
+pub fn Placement.add_room_and_guest(edit self) {
+  claim @places == old @places + [1], @room_of == old @room_of + [old @room_count()]
+
+  @room_of.push(@room_count())
+  @places.push(1)
+}
+
+fn first_free_room(places: [Places], room_of: [Size], skipped: Size?) -> Size? {
+  claim if result is some(room) {
+    room < places.size and skipped != room and headcount(room_of, room) < places[room]
+  }
+
+  claim every room in 0..(result else places.size) {
+    skipped == room or headcount(room_of, room) >= places[room]
+  }
+
+  for room, most in places {
+    if skipped != room and room_of.count(own => own == room) < most { return room }
+  }
+
+  none
+}
+
+// Whether a guest is in `room`, and isn't among the first `kept` who are.
+pub spec fn Placement.displaces(self, guest: Int, room: Int, kept: Int) -> Bool {
+  0 <= guest < @guest_count()
+    and @room_of[guest] == room
+    and headcount(@room_of[..guest], room) >= kept
+}
+
+// Returns each guest's room once all but the first `kept` have left `room`. They go in the order of
+// the table, each to the first other room with a free place.
+fn Placement.rehoused(self, room: Size, kept: Size) -> List<Size> {
+  require room < @room_count()
+  claim fails == (@places.sum() - @places[room] + kept < @guest_count())
+  claim if succeeds {
+    result.size == @guest_count()
+      and (every own in result { own < @room_count() })
+      and (every other, most in @places {
+        headcount(result, other) <= if other == room { kept } else { most }
+      })
+      and every guest, own in @room_of { (result[guest] != own) == @displaces(guest, room, kept) }
+  }
+
+  var room_of = copy @room_of, seen = 0
+  for guest, own in @room_of {
+    if own != room { continue }
+    if seen >= kept {
+      room_of[guest] = first_free_room(@places, room_of, room) else fail TooFewPlaces {}
+    }
+
+    seen += 1
+  }
+
+  room_of
+}
+
+// Whether this is `before` with so many places in one room, and only those who lost theirs have
+// moved.
+pub spec fn Placement.is_with_places(self, before: Placement, room: Size, places: Places) -> Bool {
+  room < before.room_count()
+    and @places == before.places.with_item_at(room, places)
+    and @guest_count() == before.guest_count()
+    and every guest, own in before.room_of {
+      (@room_of[guest] != own) == before.displaces(guest, room, places)
+    }
+}
+
+pub fn Placement.set_places(edit self, room: Size, places: Places) {
+  require room < @room_count()
+  claim fails == ((old @places).sum() - (old @places)[room] + places < old @guest_count())
+  claim if fails { identical(self, old self) } else { @is_with_places(old self, room, places) }
+
+  @room_of = @rehoused(room, places)
+  @places[room] = places
 }
 
 // Where the guest or the room that's at position `at` was, before the one at `gone` was removed.
@@ -47,11 +186,20 @@ pub fn Placement.remove(edit self, guest: Size) {
     room = @room_of[if at < guest { at } else { at + 1 }]
     Size(if room < gone { room } else { room - 1 })
   })
+
+  _ = @places.remove(gone)
+}
+
+pub fn Placement.take_free_place(edit self, guest: Size, room: Size) {
+  require guest < @guest_count(), room < @room_count(), @has_free_place(room)
+  claim @places == old @places, @room_of == (old @room_of).with_item_at(guest, room)
+
+  @room_of[guest] = room
 }
 
 pub fn Placement.swap(edit self, a: Size, b: Size) {
   require a < @guest_count(), b < @guest_count()
-  claim @room_of == (old @room_of).swapped(a, b)
+  claim @places == old @places, @room_of == (old @room_of).swapped(a, b)
 
   @room_of.swap(a, b)
 }

@@ -62,7 +62,7 @@ test "a guest who's alone has nothing to compare" {
 
 test "an unfinished board prints what was entered, and no shares" {
   var home = house_of(900, [[500]])
-  home.add_room()
+  home.add_room_and_guest()
   expect write(Board.of(home)) == """
     Vacation House Room Split
 

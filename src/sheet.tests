@@ -87,7 +87,7 @@ pub fn Sheet.expect_same_as(self, home: House) {
 // A house with no blanks, whose guests have been shuffled among the rooms, and its sheet.
 pub fn random_house(size: Size, most: Cents, edit rng: random.Rng) -> (House, Sheet) {
   var home = House.new(), sheet = Sheet.with_rooms(size)
-  for _ in 1..size { home.add_room() }
+  for _ in 1..size { home.add_room_and_guest() }
   rent = Cents(rng.below(most + 1))
   home.set_rent(rent)
   sheet.rent = rent

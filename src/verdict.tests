@@ -13,7 +13,7 @@ test "an unfinished board says what's missing" {
   expect standing(Board.of(home)) == :unfinished
   expect reasons(Board.of(home)) == ["Still to enter: the rent and 1 value."]
   home.set_rent(0)
-  home.add_room()
+  home.add_room_and_guest()
   expect reasons(Board.of(home)) == ["Still to enter: 4 values."]
 }
 

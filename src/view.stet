@@ -66,7 +66,7 @@ fn browse(edit state: App) {
   if is_command(state, ' ', "move in") { state.move_guest() }
   swap_help = if state.current.suggestion() is none { "" } else { "swap" }
   if is_command(state, 's', swap_help) { state.take_suggestion() }
-  if is_command(state, '+', "add room") { state.add_room() }
+  if is_command(state, '+', "add room") { state.add_room_and_guest() }
   if is_command(state, '-', "remove") { state.remove_guest() }
   if is_command(state, 'u', if state.is_untouched() { "" } else { "undo" }) { state.undo() }
 
