@@ -1,7 +1,9 @@
 // Houses for the tests of several modules.
+import random
 import ./bids { Bids }
 import ./house { House }
 import ./money { Cents }
+import ./placement { Places }
 
 const guest_names = ["Ann", "Bo", "Cy", "Di"]
 const room_names = ["Suite", "Loft", "Nook", "Den"]
@@ -9,24 +11,70 @@ const room_names = ["Suite", "Loft", "Nook", "Den"]
 // Returns a house with a row of values for each guest. The first guest is in the first room, and
 // so on.
 pub fn house_of(rent: Cents, values: [List<Cents>]) -> House {
-  var built = House.new()
-  for _ in 1..values.size { built.add_room_and_guest() }
-  built.set_rent(rent)
-  for guest, row in values {
-    if guest < guest_names.size {
-      built.rename_guest(guest, guest_names[guest]) catch _ { panic("the names differ") }
-      built.rename_room(guest, room_names[guest]) catch _ { panic("the names differ") }
-    }
+  shared_house(
+    rent,
+    values,
+    values.map(_ => Places(1)),
+    List.filled_by(values.size, guest => guest),
+  )
+}
 
+// The same, with so many places in each room, and each guest in the room that `room_of` gives.
+pub fn shared_house(
+  rent: Cents,
+  values: [List<Cents>],
+  places: [Places],
+  room_of: [Size],
+) -> House {
+  var built = blank_house(places, room_of) catch _ { panic("the guests don't fit") }
+  built.set_rent(rent)
+  for room, name in room_names.first_items(places.size) {
+    built.rename_room(room, name) catch _ { panic("the names differ") }
+  }
+
+  for guest, name in guest_names.first_items(values.size) {
+    built.rename_guest(guest, name) catch _ { panic("the names differ") }
+  }
+
+  for guest, row in values {
     for room, value in row { built.set_value(guest, room, value) }
   }
 
   built
 }
 
-pub fn bids_of(rent: Cents, values: [List<Cents>]) -> Bids {
-  Bids.of(house_of(rent, values)) else panic("nothing is blank")
+pub fn blank_house(places: [Places], room_of: [Size]) -> House {
+  var built = House.new()
+  for _ in 1..places.size { built.add_room() }
+  for room, count in places { built.set_places(room, count) }
+  for guest, room in room_of {
+    if guest > 0 { built.add_guest() }
+    built.move_guest(guest, room)
+  }
+
+  expect built.placement.room_of == room_of
+  built
 }
+
+// Returns each room's places, and a room for each guest. A third of the time, every guest has a
+// room of their own and there's no place to spare.
+pub fn random_rooms(guests: Size, edit rng: random.Rng) -> (List<Places>, List<Size>) {
+  is_plain = rng.below(3) == 0
+  (most, spare) = if is_plain { (1, 0) } else { (1 + rng.below(3), rng.below(3)) }
+  var places = List<Places>(), beds = List<Size>()
+  while beds.size < guests + spare {
+    count = Places(1 + rng.below(most))
+    beds.grow_by(count, places.size)
+    places.push(count)
+  }
+
+  rng.shuffle(edit beds)
+  (places, copy beds[..guests])
+}
+
+pub fn bids_in(home: House) -> Bids { Bids.of(home) else panic("nothing is blank") }
+
+pub fn bids_of(rent: Cents, values: [List<Cents>]) -> Bids { bids_in(house_of(rent, values)) }
 
 // Lists every order of the numbers below `size`.
 pub fn every_order(size: Size) -> List<List<Size>> {
@@ -40,4 +88,25 @@ pub fn every_order(size: Size) -> List<List<Size>> {
   }
 
   orders
+}
+
+// Lists every way to put so many guests in rooms with these places.
+pub fn every_placement(guests: Size, places: [Places]) -> List<List<Size>> {
+  rooms = List.filled_by(places.size, room => room)
+  var all: List<List<Size>> = [[]]
+  for _ in 0..guests {
+    all = all.flat_map(start => {
+      rooms
+        .filter(room => start.count(own => own == room) < places[room])
+        .map(room => start + [room])
+    })
+  }
+
+  all
+}
+
+pub fn total_in(values: [List<Cents>], rooms: [Size]) -> Int {
+  var total = 0
+  for guest, room in rooms { total += values[guest][room] }
+  total
 }

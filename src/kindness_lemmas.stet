@@ -4,7 +4,7 @@ part of prices
 // Whether all prices within the tolerance that pay nobody are at least these.
 spec fn is_not_needlessly_high(offers: Bids, shares: [Int], tolerance: Int) -> Bool {
   (every share in shares { share >= 0 }) and every rival: Rival {
-    if is_envy_within(offers, rival.shares, tolerance)
+    if are_prices_within(offers, rival.shares, tolerance)
         and every share in rival.shares { share >= 0 } {
       is_at_most(shares, rival.shares)
     }
@@ -18,7 +18,7 @@ spec fn overcharges_nobody(offers: Bids, shares: [Int]) -> Bool {
 // Whether all prices within the tolerance that overcharge nobody are at most these.
 spec fn is_not_needlessly_low(offers: Bids, shares: [Int], tolerance: Int) -> Bool {
   overcharges_nobody(offers, shares) and every rival: Rival {
-    if is_envy_within(offers, rival.shares, tolerance)
+    if are_prices_within(offers, rival.shares, tolerance)
         and overcharges_nobody(offers, rival.shares) {
       is_at_most(rival.shares, shares)
     }
@@ -29,7 +29,7 @@ spec fn is_not_needlessly_low(offers: Bids, shares: [Int], tolerance: Int) -> Bo
 // `floor`.
 spec fn is_floor(offers: Bids, floor: [Int], drop: Int, tolerance: Int) -> Bool {
   drop >= 0 and (every share in floor { share >= -drop }) and every rival: Rival {
-    if is_envy_within(offers, rival.shares, tolerance) {
+    if are_prices_within(offers, rival.shares, tolerance) {
       (drop == 0
           or rival.shares.sum() > offers.rent
           or any share in rival.shares { share <= -drop })
@@ -60,7 +60,7 @@ proof fn dropping_gives_the_floor(
   claim is_floor(offers, floor, drop, tolerance)
 
   prove every rival: Rival {
-    if is_envy_within(offers, rival.shares, tolerance) {
+    if are_prices_within(offers, rival.shares, tolerance) {
       (drop == 0
           or rival.shares.sum() > offers.rent
           or any share in rival.shares { share <= -drop })
@@ -80,13 +80,13 @@ proof fn dropping_gives_the_floor(
 // Adding the same amount to every share changes nobody's envy.
 proof fn stays_above(offers: Bids, tolerance: Int, lowest: [Int], shares: [Int], drop: Int) {
   require is_not_needlessly_high(offers, lowest, tolerance),
-    is_envy_within(offers, shares, tolerance)
+    are_prices_within(offers, shares, tolerance)
   require every share in shares { share >= -drop }
   claim lowest.size == shares.size, every guest, share in shares { share >= lowest[guest] - drop }
   claim shares.sum() >= lowest.sum() - drop * lowest.size
 
   spec raised = Rival { shares: shares.map(share => share + drop) }
-  prove is_envy_within(offers, raised.shares, tolerance)
+  prove are_prices_within(offers, raised.shares, tolerance)
   prove is_at_most(lowest, raised.shares)
   prove lowest.sum() <= raised.shares.sum()
 }
@@ -106,7 +106,7 @@ proof fn an_even_discount_is_kindest(
   claim is_kindest(offers, shares, tolerance)
 
   prove every rival: Rival {
-    if is_envy_within(offers, rival.shares, tolerance)
+    if are_prices_within(offers, rival.shares, tolerance)
         and rival.shares.sum() >= offers.rent
         and pays_no_more_than(rival.shares, shares) {
       has_no_worse_deal_than(offers, shares, rival.shares)
@@ -143,7 +143,7 @@ proof fn someone_does_no_better(
 ) {
   require is_not_needlessly_low(offers, highest, tolerance),
     is_discounted_by(shares, floor, highest, discount)
-  require is_envy_within(offers, others, tolerance),
+  require are_prices_within(offers, others, tolerance),
     is_at_most(floor, others),
     others.sum() >= shares.sum()
   require 0 <= guest < shares.size
@@ -154,7 +154,7 @@ proof fn someone_does_no_better(
   spec better = own_worth(offers, guest) - shares[guest] + 1
   if every other, share in others { own_worth(offers, other) - share >= better } {
     spec raised = Rival { shares: others.map(share => share + better) }
-    prove is_envy_within(offers, raised.shares, tolerance)
+    prove are_prices_within(offers, raised.shares, tolerance)
     prove is_at_most(raised.shares, highest)
     prove others[guest] < shares[guest] and better >= discount
     prove is_at_most(others, shares)

@@ -5,16 +5,41 @@
 part prices_lemmas, kindness_lemmas
 
 import ./bids { Bids }
-import ./money { max_cents }
+import ./money { Cents, max_cents }
+import ./placement { headcount }
 
-// Whether, at these shares, no other room's deal beats a guest's own by more than `limit`.
+// Whether no other room's deal beats a guest's own by more than `limit`. That's at any share that's
+// paid in the room, or if it's empty, at any share at all.
 pub spec fn is_envy_within(offers: Bids, shares: [Int], limit: Int) -> Bool {
+  room_of = offers.placement.room_of
   shares.size == offers.guest_count() and every guest in 0..shares.size {
     every other in 0..shares.size {
-      offers.values[guest][offers.placement.room_of[other]] - shares[other]
-        <= offers.values[guest][offers.placement.room_of[guest]] - shares[guest] + limit
+      every room in 0..offers.room_count() {
+        if room != room_of[guest] and (room == room_of[other] or not room_of.has(room)) {
+          offers.values[guest][room] - shares[other]
+            <= offers.values[guest][room_of[guest]] - shares[guest] + limit
+        }
+      }
     }
   }
+}
+
+// Whether roommates pay the same, and a room with a free place costs the lowest share, each to
+// within `rounding`.
+pub spec fn is_priced_by_room(offers: Bids, shares: [Int], rounding: Int) -> Bool {
+  rooms = offers.placement
+  shares.size == offers.guest_count() and every guest, own in rooms.room_of {
+    every other in 0..shares.size {
+      if own == rooms.room_of[other] or headcount(rooms.room_of, own) < rooms.places[own] {
+        shares[guest] <= shares[other] + rounding
+      }
+    }
+  }
+}
+
+// Whether these shares are the rooms' exact prices, and leave no more envy than `limit`.
+pub spec fn are_prices_within(offers: Bids, shares: [Int], limit: Int) -> Bool {
+  is_priced_by_room(offers, shares, 0) and is_envy_within(offers, shares, limit)
 }
 
 // Any list of shares at all, however large they are, for a claim to range over.
@@ -22,7 +47,7 @@ pub spec data Rival { shares: List<Int> }
 
 // Whether some prices leave no more envy than `limit`. They needn't add up to the rent.
 pub spec fn has_prices_within(offers: Bids, limit: Int) -> Bool {
-  any rival: Rival { is_envy_within(offers, rival.shares, limit) }
+  any rival: Rival { are_prices_within(offers, rival.shares, limit) }
 }
 
 // Whether anyone who's paid to stay at these shares is paid no more than someone is at `others`.
@@ -51,7 +76,7 @@ pub spec fn own_worth(offers: Bids, guest: Int) -> Int {
 // cents, so the first also holds against one that's under the rent, and the second one that's over.
 pub spec fn is_kindest(offers: Bids, shares: [Int], limit: Int) -> Bool {
   every rival: Rival {
-    if is_envy_within(offers, rival.shares, limit) {
+    if are_prices_within(offers, rival.shares, limit) {
       (rival.shares.sum() > offers.rent or pays_no_more_than(shares, rival.shares))
         and if rival.shares.sum() >= offers.rent and pays_no_more_than(rival.shares, shares) {
           has_no_worse_deal_than(offers, shares, rival.shares)
@@ -74,7 +99,9 @@ pub spec fn is_least_envied(offers: Bids, shares: [Int]) -> Bool {
 // nobody is paid to stay. If somebody has to be, then the largest payment is as small as it can be.
 pub fn shares_within(offers: Bids, tolerance: Size) -> List<Int>? {
   claim if result is some(shares) {
-    shares.sum() == offers.rent and is_envy_within(offers, shares, tolerance + 1)
+    shares.sum() == offers.rent
+      and is_priced_by_room(offers, shares, 1)
+      and is_envy_within(offers, shares, tolerance + 1)
   }
 
   claim (result is not none) == has_prices_within(offers, tolerance)
@@ -108,19 +135,45 @@ pub fn least_envied_shares(offers: Bids) -> List<Int> {
   shares_within(offers, tolerance) else panic("some prices are within this tolerance")
 }
 
-// How much more `guest` would pay for their own room than for the room of `holder`.
-fn premium(offers: Bids, guest: Size, holder: Size) -> Int {
-  offers.worth(guest, guest) - offers.worth(guest, holder)
+// For each guest, how much more than each other guest they can be asked to pay.
+fn leeway_table(offers: Bids, tolerance: Size) -> List<List<Int>> {
+  claim is_leeway_table(result, offers, tolerance)
+
+  rooms = offers.placement
+  is_empty = List.filled_by(offers.room_count(), room => rooms.is_empty(room))
+  List.filled_by(offers.guest_count(), guest => leeway_row(offers, tolerance, guest, is_empty))
 }
 
-// Starts every share at zero, and raises the price of each room that's envied until none is. This
+fn leeway_row(offers: Bids, tolerance: Size, guest: Size, is_empty: [Bool]) -> List<Int> {
+  proved require guest < offers.guest_count(), marks_empty_rooms(is_empty, offers)
+  claim result.size == offers.guest_count()
+  claim every holder, most in result { most == leeway(offers, tolerance, guest, holder) }
+
+  // An empty room costs the lowest share, so it mustn't be envied at anyone's.
+  var best_empty: Cents = 0
+  for room, value in offers.values[guest] {
+    invariant best_empty == best_empty_worth(offers, guest, room)
+
+    if is_empty[room] { best_empty = max(best_empty, value) }
+  }
+
+  own = offers.placement.room_of[guest]
+  has_free_place = offers.placement.has_free_place(own)
+  List.filled_by(offers.guest_count(), holder => {
+    most = offers.worth(guest, guest) - max(offers.worth(guest, holder), best_empty) + tolerance
+    if has_free_place or offers.placement.room_of[holder] == own { min(most, 0) } else { most }
+  })
+}
+
+// Starts every share at zero, and raises them until nobody pays more than their leeway allows. This
 // is Bellman and Ford's method, so if it hasn't settled after a round for each guest, it never
 // will.
 fn lowest_shares(offers: Bids, tolerance: Size) -> List<Int>? {
-  claim if result is some(shares) { is_envy_within(offers, shares, tolerance) }
+  claim if result is some(shares) { are_prices_within(offers, shares, tolerance) }
   claim (result is not none) == has_prices_within(offers, tolerance)
   claim if result is some(shares) { is_not_needlessly_high(offers, shares, tolerance) }
 
+  leeways = leeway_table(offers, tolerance)
   var shares = List.filled(offers.guest_count(), 0)
   spec gaps = Gaps { offers, tolerance, is_negated: false }
   proof one_starts_settled(shares, gaps)
@@ -128,7 +181,7 @@ fn lowest_shares(offers: Bids, tolerance: Size) -> List<Int>? {
     invariant shares.size == offers.guest_count(), has_settled(shares, gaps, round + 1)
     invariant is_not_needlessly_high(offers, shares, tolerance)  // Each raise is forced.
 
-    raised = List.filled_by(shares.size, holder => raised_share(offers, shares, holder, tolerance))
+    raised = List.filled_by(shares.size, holder => raised_share(leeways, shares, holder))
     if raised == shares { return shares }
 
     proof each_round_settles_one(shares, raised, gaps, round + 1)
@@ -138,33 +191,30 @@ fn lowest_shares(offers: Bids, tolerance: Size) -> List<Int>? {
   none
 }
 
-// Raises the share of `holder` just enough that nobody envies them.
-fn raised_share(offers: Bids, shares: [Int], holder: Size, tolerance: Size) -> Int {
-  require shares.size == offers.guest_count(), holder < shares.size
-  claim every guest in 0..shares.size {
-    result >= shares[guest] - premium(offers, guest, holder) - tolerance
-  }
+// Raises the share of `holder` just enough for everyone's leeway.
+fn raised_share(leeways: [List<Int>], shares: [Int], holder: Size) -> Int {
+  proved require leeways.size == shares.size, every row in leeways { row.size == shares.size }
+  proved require holder < shares.size
+  claim every guest in 0..shares.size { result >= shares[guest] - leeways[guest][holder] }
 
   claim result == shares[holder]
-    or result > shares[holder] and any guest in 0..shares.size {
-      result == shares[guest] - leeway(offers, tolerance, guest, holder)
-    }
+    or result > shares[holder]
+      and any guest in 0..shares.size { result == shares[guest] - leeways[guest][holder] }
 
   var raised = shares[holder]
-  for guest, share in shares {
-    raised = max(raised, share - premium(offers, guest, holder) - tolerance)
-  }
+  for guest, share in shares { raised = max(raised, share - leeways[guest][holder]) }
 
   raised
 }
 
 // Starts every share at all that the room is worth to its guest, and lowers the share of each guest
-// who's envious until none is.
+// who's over their leeway until none is.
 fn highest_shares(offers: Bids, tolerance: Size) -> List<Int>? {
-  claim if result is some(shares) { is_envy_within(offers, shares, tolerance) }
+  claim if result is some(shares) { are_prices_within(offers, shares, tolerance) }
   claim if result is none { not has_prices_within(offers, tolerance) }
   claim if result is some(shares) { is_not_needlessly_low(offers, shares, tolerance) }
 
+  leeways = leeway_table(offers, tolerance)
   var shares = List.filled_by(offers.guest_count(), guest => Int(offers.worth(guest, guest)))
   spec gaps = Gaps { offers, tolerance, is_negated: true }
   proof one_starts_settled(negated(shares), gaps)
@@ -172,7 +222,7 @@ fn highest_shares(offers: Bids, tolerance: Size) -> List<Int>? {
     invariant shares.size == offers.guest_count(), has_settled(negated(shares), gaps, round + 1)
     invariant is_not_needlessly_low(offers, shares, tolerance)
 
-    lowered = List.filled_by(shares.size, guest => lowered_share(offers, shares, guest, tolerance))
+    lowered = List.filled_by(shares.size, guest => lowered_share(leeways, shares, guest))
     if lowered == shares { return shares }
     proof each_round_settles_one(negated(shares), negated(lowered), gaps, round + 1)
     shares = lowered
@@ -181,22 +231,18 @@ fn highest_shares(offers: Bids, tolerance: Size) -> List<Int>? {
   none
 }
 
-// Lowers the share of `guest` just enough that they envy nobody.
-fn lowered_share(offers: Bids, shares: [Int], guest: Size, tolerance: Size) -> Int {
-  require shares.size == offers.guest_count(), guest < shares.size
-  claim every holder in 0..shares.size {
-    result <= shares[holder] + premium(offers, guest, holder) + tolerance
-  }
+// Lowers the share of `guest` just enough for their own leeway.
+fn lowered_share(leeways: [List<Int>], shares: [Int], guest: Size) -> Int {
+  proved require leeways.size == shares.size, every row in leeways { row.size == shares.size }
+  proved require guest < shares.size
+  claim every holder in 0..shares.size { result <= shares[holder] + leeways[guest][holder] }
 
   claim result == shares[guest]
-    or result < shares[guest] and any holder in 0..shares.size {
-      result == shares[holder] + leeway(offers, tolerance, guest, holder)
-    }
+    or result < shares[guest]
+      and any holder in 0..shares.size { result == shares[holder] + leeways[guest][holder] }
 
   var lowered = shares[guest]
-  for holder, share in shares {
-    lowered = min(lowered, share + premium(offers, guest, holder) + tolerance)
-  }
+  for holder, share in shares { lowered = min(lowered, share + leeways[guest][holder]) }
 
   lowered
 }
@@ -204,9 +250,9 @@ fn lowered_share(offers: Bids, shares: [Int], guest: Size, tolerance: Size) -> I
 // Returns the least that each guest may pay. That's `lowest`, unless those come to more than the
 // rent. Then they all drop by the same amount, which takes the cheapest below zero.
 fn floor_for_rent(offers: Bids, lowest: [Int], tolerance: Size) -> List<Int> {
-  proved require is_envy_within(offers, lowest, tolerance)
+  proved require are_prices_within(offers, lowest, tolerance)
   proved require is_not_needlessly_high(offers, lowest, tolerance)
-  claim result.sum() <= offers.rent and is_envy_within(offers, result, tolerance)
+  claim result.sum() <= offers.rent and are_prices_within(offers, result, tolerance)
   claim any drop: Int { is_floor(offers, result, drop, tolerance) }
 
   drop = max(lowest.sum() - offers.rent, 0).ceil_div(lowest.size)
@@ -231,9 +277,10 @@ fn discounted(floor: [Int], highest: [Int], discount: Int) -> List<Int> {
 // Finds the discount at which the shares come to the rent. Neither a discount nor a floor adds any
 // envy, and the odd cents add one at most.
 fn share_out(offers: Bids, floor: [Int], highest: [Int], tolerance: Size) -> List<Int> {
-  proved require is_envy_within(offers, floor, tolerance), floor.sum() <= offers.rent
-  proved require is_envy_within(offers, highest, tolerance)
-  claim result.sum() == offers.rent and is_envy_within(offers, result, tolerance + 1)
+  proved require are_prices_within(offers, floor, tolerance), floor.sum() <= offers.rent
+  proved require are_prices_within(offers, highest, tolerance)
+  claim result.sum() == offers.rent
+  claim is_priced_by_room(offers, result, 1), is_envy_within(offers, result, tolerance + 1)
   claim any discount: Int { is_discounted_by(result, floor, highest, discount) }
 
   discount = discount_for_rent(floor, highest, offers.rent)

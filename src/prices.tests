@@ -1,5 +1,7 @@
 import random
-import ./helpers { bids_of, every_order, house_of }
+import ./helpers {
+  bids_in, bids_of, every_order, every_placement, house_of, shared_house, total_in,
+}
 import ./money { Cents }
 
 fn fair_shares(rent: Cents, values: [List<Cents>]) -> List<Int>? {
@@ -50,6 +52,23 @@ test "rounding can pay someone a cent, if the exact share is half a cent below z
   expect fair_shares(100, [[101, 0], [101, 0]]) == [101, -1]
 }
 
+test "roommates each pay their room's price, and odd cents still go to the first guests" {
+  values: List<List<Cents>> = [[700_00, 300_00], [500_00, 350_00], [460_00, 400_00]]
+  (rent, shares) = each((1250_00, [650_00, 300_00, 300_00]), (1250_02, [650_01, 300_01, 300_00]))
+  expect shares_within(bids_in(shared_house(rent, values, [1, 2], [0, 1, 1])), 0) == shares[..]
+}
+
+test "a room with a free place costs the lowest share" {
+  values: List<List<Cents>> = [[500, 300], [200, 700]]
+  expect shares_within(bids_in(shared_house(900, values, [1, 2], [0, 1])), 0) == [450, 450]
+  expect fair_shares(900, values) == [350, 550]
+}
+
+test "no prices put off a guest who's alone and prefers an empty room" {
+  offers = bids_in(shared_house(900, [[100, 300]], [1, 1], [0]))
+  expect shares_within(offers, 199) is none and shares_within(offers, 200) == [900]
+}
+
 // Amounts are small so that there are many ties, and every split can be tried.
 type Small = Int where 0 <= it <= 6
 
@@ -66,11 +85,22 @@ fn least(amounts: [Int]) -> Int { amounts.min() else panic("there's a guest") }
 
 fn largest_payment(shares: [Int]) -> Int { max(-least(shares), 0) }
 
-fn greatest_envy(values: [List<Cents>], shares: [Int]) -> Int {
+// Returns none unless roommates pay the same, and a room with a free place costs the least, each to
+// within `rounding`.
+fn greatest_envy(offers: Bids, shares: [Int], rounding: Int = 0) -> Int? {
+  room_of = offers.placement.room_of
   var greatest = 0
-  for guest, row in values {
-    own_deal = row[guest] - shares[guest]
-    for room, value in row { greatest = max(greatest, value - shares[room] - own_deal) }
+  for room, places in offers.placement.places {
+    var paid = List<Int>()
+    for guest, own in room_of {
+      if own == room { paid.push(shares[guest]) }
+    }
+
+    price = least(if paid.size < places { shares } else { paid })
+    if paid.any(share => share > price + rounding) { return none }
+    for guest, row in offers.values {
+      greatest = max(greatest, row[room] - price - (row[room_of[guest]] - shares[guest]))
+    }
   }
 
   greatest
@@ -93,12 +123,13 @@ fn expect_kindest(offers: Bids, reach: Int) {
   // Ties can leave no envy-free split of the rent in whole cents, so some are a cent over or under.
   rivals = [offers.rent - 1, offers.rent, offers.rent + 1]
     .flat_map(total => every_split(total, values.size, reach))
-    .filter(shares => greatest_envy(values, shares) == 0)
+    .filter(shares => greatest_envy(offers, shares) == 0)
   chosen = shares_within(offers, 0) else {
     expect rivals.is_empty()
     return
   }
 
+  expect greatest_envy(offers, chosen, rounding: 1) is some(0 | 1)
   for rival in rivals {
     if rival.sum() <= offers.rent { expect largest_payment(chosen) <= largest_payment(rival) }
     if rival.sum() >= offers.rent and largest_payment(rival) <= largest_payment(chosen) {
@@ -110,10 +141,10 @@ fn expect_kindest(offers: Bids, reach: Int) {
 fn expect_least_envied(offers: Bids, reach: Int) {
   if shares_within(offers, 0) is not none { return }
 
-  values = by_holder(offers)
-  chosen = greatest_envy(values, least_envied_shares(offers))
-  for shares in every_split(offers.rent, values.size, reach) {
-    expect chosen <= greatest_envy(values, shares) + 1
+  chosen =
+    greatest_envy(offers, least_envied_shares(offers), rounding: 1) else panic("they aren't prices")
+  for shares in every_split(offers.rent, offers.guest_count(), reach) {
+    if greatest_envy(offers, shares) is some(envy) { expect chosen <= envy + 1 }
   }
 }
 
@@ -156,4 +187,19 @@ test "the same holds for other numbers of guests, who have moved and may have to
   }
 
   expect paid_count > 0
+}
+
+test "the same holds with shared rooms and spare places" (seed: u64) {
+  var rng = random.new(seed)
+  size = 1 + rng.below(4)
+  most = [30, 30, 12, 6][size - 1]
+  (places, room_of) = helpers.random_rooms(size, edit rng)
+  values = List.filled_by(size, _ => places.map(_ => Cents(rng.below(most))))
+  rent = Cents(rng.below(most))
+  best =
+    every_placement(size, places).max_by(rooms => total_in(values, rooms)) else panic("they fit")
+  offers = bids_in(shared_house(rent, values, places, best))
+  expect shares_within(offers, 0) is not none
+  expect_kindest(offers, most)
+  expect_least_envied(bids_in(shared_house(rent, values, places, room_of)), most)
 }

@@ -14,11 +14,49 @@ spec fn Gaps.between(self, from: Int, to: Int) -> Int {
   }
 }
 
-// How much more than `holder` a guest can pay before their envy is over the tolerance.
+// How much more than `holder` a guest can pay, at prices that are within the tolerance.
 spec fn leeway(offers: Bids, tolerance: Int, guest: Int, holder: Int) -> Int {
   if not (0 <= guest < offers.guest_count() and 0 <= holder < offers.guest_count()) { return 0 }
-  row = offers.values[guest]
-  row[offers.placement.room_of[guest]] - row[offers.placement.room_of[holder]] + tolerance
+  (row, rooms) = (offers.values[guest], offers.placement)
+  (own, other) = (rooms.room_of[guest], rooms.room_of[holder])
+  most =
+    row[own] - max(row[other], best_empty_worth(offers, guest, offers.room_count())) + tolerance
+  if own == other or headcount(rooms.room_of, own) < rooms.places[own] {
+    min(most, 0)
+  } else {
+    most
+  }
+}
+
+// The most that any empty room before `end` is worth to a guest, or 0 if there's none.
+spec fn best_empty_worth(offers: Bids, guest: Int, end: Int) -> Int {
+  require 0 <= guest < offers.guest_count(), 0 <= end <= offers.room_count()
+
+  spec room_of = offers.placement.room_of
+  claim every room in 0..end { room_of.has(room) or offers.values[guest][room] <= result }
+  claim result == 0 or any room in 0..end {
+    not room_of.has(room) and offers.values[guest][room] == result
+  }
+
+  if end == 0 { return 0 }
+  earlier = best_empty_worth(offers, guest, end - 1)
+  if offers.placement.room_of.has(end - 1) {
+    earlier
+  } else {
+    max(earlier, offers.values[guest][end - 1])
+  }
+}
+
+spec fn marks_empty_rooms(is_empty: [Bool], offers: Bids) -> Bool {
+  is_empty.size == offers.room_count()
+    and every room, mark in is_empty { mark == not offers.placement.room_of.has(room) }
+}
+
+spec fn is_leeway_table(leeways: [List<Int>], offers: Bids, tolerance: Int) -> Bool {
+  leeways.size == offers.guest_count() and every guest, row in leeways {
+    row.size == leeways.size
+      and every holder, most in row { most == leeway(offers, tolerance, guest, holder) }
+  }
 }
 
 spec fn negated(shares: [Int]) -> [Int] { shares.map(share => -share) }
@@ -68,7 +106,7 @@ proof fn one_starts_settled(start: [Int], gaps: Gaps) {
   claim has_settled(start, gaps, 1)
 
   prove every rival: Rival {
-    if is_envy_within(gaps.offers, rival.shares, gaps.tolerance) { has_settled(start, gaps, 1) }
+    if are_prices_within(gaps.offers, rival.shares, gaps.tolerance) { has_settled(start, gaps, 1) }
   } by {
     touch_the_start(start, if gaps.is_negated { negated(rival.shares) } else { rival.shares }, gaps)
   }
@@ -153,6 +191,6 @@ proof fn one_more_is_equal(a: [Int], b: [Int], next_a: [Int], next_b: [Int], add
 }
 
 proof fn these_are_prices(offers: Bids, tolerance: Int, shares: [Int]) {
-  require is_envy_within(offers, shares, tolerance)
+  require are_prices_within(offers, shares, tolerance)
   claim has_prices_within(offers, tolerance)
 }

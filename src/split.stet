@@ -4,7 +4,7 @@ part split_lemmas
 import ./bids { Bids }
 import ./circles { Circle, stated_value, total_value }
 import ./placement { Placement }
-import ./prices { is_envy_within }
+import ./prices { are_prices_within, is_envy_within, is_priced_by_room }
 
 // Shares are whole cents, so a fair split can leave a guest this much envy.
 pub const rounding_cents = 1
@@ -17,6 +17,8 @@ pub type Split {
 }
   // The shares add up to the rent exactly.
   claim @shares.size == @offers.guest_count(), @shares.sum() == @offers.rent
+  // Roommates pay the same, and a room with a free place costs the lowest share, each to a cent.
+  claim is_priced_by_room(@offers, @shares, 1)
   // Every suggested circle raises the total stated value.
   claim if @circle is some(suggested) { suggested.improves(@offers) }
   // Otherwise, nobody prefers another room at its price by more than a cent.

@@ -1,15 +1,9 @@
 import random
-import ./helpers { bids_of, every_order, house_of }
+import ./helpers { bids_of, every_order, house_of, total_in }
 import ./house { House }
 import ./money { Cents, max_cents }
 
 fn split_of(home: House) -> Split { Split.of(Bids.of(home) else panic("nothing is blank")) }
-
-fn total_in(values: [List<Cents>], rooms: [Size]) -> Int {
-  var total = 0
-  for guest, room in rooms { total += values[guest][room] }
-  total
-}
 
 // Takes each suggestion until the split is fair, and checks every split on the way against the
 // words of the spec.
