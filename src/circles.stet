@@ -1,13 +1,17 @@
-// Looks for a circle of swaps that would suit the group better.
+// Looks for a circle of swaps, or a chain of moves, that would suit the group better.
 part circles_lemmas
 
 import ./bids { Bids }
-import ./matching { Matching }
 import ./placement { Placement }
 import ./prices { Rival, has_prices_within, is_envy_within }
+import ./target { Target }
 
-// Each of `guests` takes the next one's room, and the last takes the first one's. That leads to the
-// placement `after`, and adds `gain` cents to the total stated value.
+// Shared rooms make chains branch, so that a large house has too many to try. This is enough for
+// all that start with one guest, if at most 11 others have to move.
+const chains_per_guest = 2048
+
+// Each of `guests` takes the next one's place, and the last takes the first one's or, in a *chain*,
+// a free one. That leads to the placement `after`, and adds `gain` cents to the total stated value.
 pub data Circle { guests: List<Size>, after: Placement, gain: Int }
 
 // The sum of what each guest says their own room is worth.
@@ -22,101 +26,68 @@ pub spec fn stated_value(offers: Bids, rooms: Placement, guest: Int) -> Int {
 }
 
 pub spec fn Circle.improves(self, offers: Bids) -> Bool {
-  @after.is_rotation_of(offers.placement, @guests)
+  last = @guests.last() else return false
+  end = @after.room_of.get(last) else return false
+  @after.is_moved_along(offers.placement, @guests, end)
+    and (every guest in @guests { @after.room_of[guest] != offers.placement.room_of[guest] })
     and @gain == total_value(offers, @after) - total_value(offers, offers.placement)
     and @gain > 0
 }
 
 // Returns none if no placement has a higher total.
 //
-// The moves that lead to a best placement fall into separate circles, and this is the one that
+// The moves that lead to a best placement make up circles and chains, and this is the one that
 // gains most. So a group that takes each suggestion gets there without needless moves.
 pub fn best(offers: Bids) -> Circle? {
   claim if result is some(circle) { circle.improves(offers) }
   claim if result is none { has_prices_within(offers, 0) }
   claim terminates
 
-  target = best_rooms(offers)
+  goal = Target.of(offers)
   var found: Circle? = none
-  for at, guests in circles_toward(offers.placement, target.column_of) {
-    invariant at == 0 or found is not none
-
-    circle = circle_of(offers, guests)
-    proof every_circle_gains(offers, target, guests, circle.after)
-    if circle.gain > (found?.gain else 0) { found = circle }
+  for first, room in offers.placement.room_of {
+    if goal.room_of[first] != room and best_from(offers, goal, first) is some(circle) {
+      keep_better(edit found, circle)
+    }
   }
 
-  prove if found is none { has_prices_within(offers, 0) } by { offsets_give_prices(offers, target) }
   found
 }
 
-// Returns each guest's room in a placement with the highest total. Among those, it's one that moves
-// the fewest guests, since a cent of value counts for more than all of the moves together.
-fn best_rooms(offers: Bids) -> Matching {
-  claim is_best_for(result, offers)
+// Follows a guest to their new room, then each guest who has to leave that room, and so on.
+fn best_from(offers: Bids, goal: Target, first: Size) -> Circle? {
+  proved require goal.is_best_for(offers), first < offers.guest_count()
+  proved require goal.room_of[first] != offers.placement.room_of[first]
+  claim if result is some(circle) { circle.improves(offers) }
 
-  size = offers.guest_count()
-  costs = List.filled_by(size, guest => List.filled_by(size, room => {
-    Int(room != offers.placement.room_of[guest]) - offers.values[guest][room] * (size + 1)
-  }))
-
-  matching.cheapest(costs, size)
-}
-
-// Sorts the guests into circles, in which each is bound for the next one's room.
-fn circles_toward(now: Placement, target_rooms: [Size]) -> List<List<Size>> {
-  proved require is_placement(target_rooms, now.guest_count())
-  claim every guests in result { is_circle_toward(now, target_rooms, guests) }
-  claim if result.is_empty() { target_rooms == now.room_of }
-  claim terminates
-
-  var circles = List<List<Size>>(), is_listed = List.filled(now.guest_count(), false)
-  for first in 0..now.guest_count() {
-    invariant has_whole_circles(now, target_rooms, is_listed)
-    invariant if circles.is_empty() {
-      every guest in 0..now.guest_count() {
-        if is_listed[guest] { target_rooms[guest] == now.room_of[guest] }
-      }
+  now = offers.placement
+  var open: List<List<Size>> = [[first]], found: Circle? = none
+  for _ in 0..max(chains_per_guest, now.guest_count()) {
+    chain = open.pop() else break
+    end = goal.room_of[chain[chain.size - 1]]
+    if chain.find_where(guest => now.room_of[guest] == end) is some(at) {
+      keep_better(edit found, circle_of(offers, chain[at..], end))
+      continue
     }
 
-    spec was_listed = is_listed
-    var guests = List<Size>(), guest = first
-    while not is_listed[guest] {
-      invariant is_chain(now, target_rooms, guests),
-        guest < now.guest_count(),
-        is_listed.size == now.guest_count()
-      invariant if guests.last() is some(last) {
-        guests[0] == first and target_rooms[last] == now.room_of[guest]
-      } else {
-        guest == first
-      }
-
-      invariant every each in 0..now.guest_count() {
-        is_listed[each] == (was_listed[each] or guests.has(each))
-      }
-
-      invariant every each in guests { not was_listed[each] }
-      decreases is_listed.count(listed => not listed)
-
-      is_listed[guest] = true
-      guests.push(guest)
-      guest = now.guest_in(target_rooms[guest])
+    if now.has_free_place(end) { keep_better(edit found, circle_of(offers, chain, end)) }
+    for next in now.guests_in(end) {
+      if goal.room_of[next] != end { open.push(chain + [next]) }
     }
-
-    prove guest == first  // Only one guest is bound for each room, so the chain closes here.
-    if guests.size > 1 { circles.push(guests) }
   }
 
-  circles
+  found
 }
 
-fn circle_of(offers: Bids, guests: [Size]) -> Circle {
-  proved require guests.all_distinct(guest => guest),
-    every guest in guests { guest < offers.guest_count() }
-  claim result.guests == guests, result.after.is_rotation_of(offers.placement, result.guests)
+fn keep_better(edit found: Circle?, take circle: Circle) {
+  if circle.gain > (found?.gain else 0) { found = circle }
+}
+
+fn circle_of(offers: Bids, guests: [Size], end: Size) -> Circle {
+  claim result.guests == guests, result.after.is_moved_along(offers.placement, guests, end)
   claim result.gain == total_value(offers, result.after) - total_value(offers, offers.placement)
 
-  after = offers.placement.rotated(guests)
+  after = offers.placement.moved_along(guests, end)
   Circle { guests, after, gain: total(offers, after) - total(offers, offers.placement) }
 }
 

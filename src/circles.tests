@@ -1,6 +1,7 @@
 import random
-import ./helpers { bids_of, every_order }
+import ./helpers { bids_in, bids_of, every_order, every_placement, shared_house, total_in }
 import ./money { Cents }
+import ./placement { Places }
 
 test "there's no circle when everyone is well placed, or a swap would gain nothing" {
   expect best(bids_of(0, [[5]])) is none
@@ -61,4 +62,78 @@ test "the circle is the one that gains most on the shortest way to a best placem
       and circle.guests.all(guest => circle.after.room_of[guest] == rooms[guest])
       and gains_toward(values, rooms).max() == circle.gain
   })
+}
+
+fn best_in(values: [List<Cents>], places: [Places], room_of: [Size]) -> Circle? {
+  best(bids_in(shared_house(0, values, places, room_of)))
+}
+
+test "a chain ends in a free place, and is found where a trade would lose" {
+  circle =
+    best_in([[600, 300, 580], [700, 450, 200]], [1, 1, 1], [0, 1]) else panic("there's a chain")
+  expect circle.guests == [1, 0] and circle.after.room_of == [2, 0] and circle.gain == 230
+}
+
+test "two moves that have nothing to do with each other come one at a time" {
+  expect best_in([[5, 0, 6], [0, 5, 9]], [1, 1, 2], [0, 1])?.guests == [1]
+}
+
+test "of the swaps between two twins, the one that gains most comes first" {
+  expect best_in([[5, 9], [5, 6], [6, 5], [9, 5]], [2, 2], [0, 0, 1, 1])?.guests == [0, 3]
+  expect best_in([[5, 9], [5, 6], [9, 5], [6, 5]], [2, 2], [0, 0, 1, 1])?.guests == [0, 2]
+}
+
+// What these guests add by going to their rooms in `goal`, if that's a circle or a chain.
+fn gain_along(offers: Bids, goal: [Size], guests: [Size]) -> Int? {
+  now = offers.placement.room_of
+  (from, to) = (guests.map(guest => now[guest]), guests.map(guest => goal[guest]))
+  end = try to.last()
+  is_free = not from.has(end) and now.count(room => room == end) < offers.placement.places[end]
+  if guests.any(guest => goal[guest] == now[guest])
+      or Set.of(from).size < from.size
+      or from[1..] != to[..to.size - 1]
+      or not (end == from[0] or is_free) {
+    return none
+  }
+
+  guests.sum(guest => offers.values[guest][goal[guest]] - offers.values[guest][now[guest]])
+}
+
+test "with shared rooms and spare places, no circle or chain on that way gains more" (seed: u64) {
+  var rng = random.new(seed)
+  (size, limit) = (1 + rng.below(6), rng.choice([2, 5, 1000]) else panic("there are three"))
+  (places, room_of) = helpers.random_rooms(size, edit rng)
+  values = List.filled_by(size, _ => places.map(_ => Cents(rng.below(limit))))
+  offers = bids_in(shared_house(0, values, places, room_of))
+  scored = every_placement(size, places).map(rooms => {
+    staying = List.filled_by(size, guest => Int(rooms[guest] == room_of[guest])).sum()
+    ((total_in(values, rooms), staying), rooms)
+  })
+
+  top = scored.map(((score, _)) => score).max() else panic("they fit")
+  circle = best(offers) else {
+    expect top.1 == size
+    return
+  }
+
+  lists = every_order(size).flat_map(order => List.filled_by(size, at => copy order[at..]))
+  expect scored.any(((score, rooms)) => {
+    score == top
+      and circle.guests.all(guest => circle.after.room_of[guest] == rooms[guest])
+      and gain_along(offers, rooms, circle.guests) == circle.gain
+      and lists.filter_map(guests => gain_along(offers, rooms, guests)).max() == circle.gain
+  })
+}
+
+test "a house with too many chains to try still gets everyone to the room that they want" {
+  wanted = List.filled_by(64, guest => guest % 8)
+  values = wanted.map(own => List.filled_by(8, room => Cents(Int(room == own))))
+  places = List.filled(8, Places(each(8, 9)))
+  var home = shared_house(0, values, places, List.filled_by(64, guest => guest / 8))
+  while best(bids_in(home)) is some(circle) {
+    expect circle.gain == circle.guests.size
+    home.set_placement(circle.after)
+  }
+
+  expect home.placement.room_of == wanted
 }

@@ -204,35 +204,40 @@ pub fn Placement.swap(edit self, a: Size, b: Size) {
   @room_of.swap(a, b)
 }
 
-// Whether this is `before`, except that each guest in `circle` has taken the next one's room, and
-// the last has taken the first one's.
-pub spec fn Placement.is_rotation_of(self, before: Placement, circle: [Size]) -> Bool {
-  @guest_count() == before.guest_count()
-    and (every guest in circle { guest < @guest_count() })
+// Whether this is `before`, except that each guest in `chain` has taken the next one's place, and
+// the last has gone to `end`.
+pub spec fn Placement.is_moved_along(self, before: Placement, chain: [Size], end: Size) -> Bool {
+  @places == before.places
+    and @guest_count() == before.guest_count()
+    and (every guest in chain { guest < @guest_count() })
     and (every guest in 0..@guest_count() {
-      circle.has(guest) or @room_of[guest] == before.room_of[guest]
+      chain.has(guest) or @room_of[guest] == before.room_of[guest]
     })
-    and every at in 0..circle.size {
-      @room_of[circle[at]] == before.room_of[circle[if at + 1 < circle.size { at + 1 } else { 0 }]]
+    and every at in 0..chain.size {
+      @room_of[chain[at]] == if at + 1 < chain.size { before.room_of[chain[at + 1]] } else { end }
     }
 }
 
-pub fn Placement.rotated(self, circle: [Size]) -> Placement {
-  require every guest in circle { guest < @guest_count() }
-  require every at in 0..circle.size {
-    every earlier in 0..at { circle[earlier] != circle[at] }
+// `end` is the first guest's room, which makes a circle, or else one with a free place.
+pub fn Placement.moved_along(self, chain: [Size], end: Size) -> Placement {
+  proved require chain.size >= 1, every guest in chain { guest < @guest_count() }
+  proved require every at in 0..chain.size {
+    every earlier in 0..at { chain[earlier] != chain[at] }
   }
 
-  claim result.is_rotation_of(self, circle)
+  proved require end < @room_count(), end == @room_of[chain[0]] or @has_free_place(end)
+  claim result.is_moved_along(self, chain, end)
 
+  start = @room_of[chain[0]]
   var after = copy self
-  for at in 1..circle.size {
-    // The first guest's room is handed along, and ends up with the last.
-    invariant after.is_rotation_of(self, circle[..min(at, circle.size)])
+  for at in 1..chain.size {
+    // The first guest's place is handed along, and ends up with the last.
+    invariant after.is_moved_along(self, chain[..at], start)
 
-    after.swap(circle[at - 1], circle[at])
+    after.swap(chain[at - 1], chain[at])
   }
 
+  if end != start { after.take_free_place(chain[chain.size - 1], end) }
   after
 }
 

@@ -45,7 +45,7 @@ pub fn Split.of(offers: Bids) -> Split {
     prices.discount_for_rent,
     prices.discounted,
     prices.add_odd_cents,
-    circles.best_rooms,
+    target.Target.of,
     circles.total,
     matching.Search.net_cost,
     matching.Search.routes_to_free_column,
