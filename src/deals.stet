@@ -17,15 +17,20 @@ pub spec fn Deal.is_true_for(self, answer: Split, guest: Size) -> Bool {
   guest < answer.offers.guest_count()
     and @room < answer.offers.room_count()
     and @worth == answer.offers.values[guest][@room]
-    and @price == answer.price_of(@room)
+    and @price
+      == if @room == answer.offers.placement.room_of[guest] {
+        answer.shares[guest]
+      } else {
+        answer.room_prices[@room]
+      }
     and @ahead == @worth - @price
 }
 
-// How much better off a guest would be in `room` than in their own, each at its price.
+// How much better off a guest would be in another room than in their own, each at its price.
 pub spec fn gain_in(answer: Split, guest: Size, room: Size) -> Int {
   row = answer.offers.values.get(guest) else return 0
   (row.get(room) else 0)
-    - answer.price_of(room)
+    - (answer.room_prices.get(room) else 0)
     - (row[answer.offers.placement.room_of[guest]] - answer.shares[guest])
 }
 
@@ -56,10 +61,11 @@ pub fn own(answer: Split, guest: Size) -> Deal {
   claim result.is_true_for(answer, guest)
   claim result.room == answer.offers.placement.room_of[guest], result.price == answer.shares[guest]
 
-  deal_held_by(answer, guest, guest)
+  deal_in(answer, guest, answer.offers.placement.room_of[guest])
 }
 
-// Lists every room once, from the best deal for `guest` to the worst. Their own room wins a tie.
+// Lists every room once, from the best deal for `guest` to the worst. Their own room wins a tie,
+// then the earlier guest's, and an empty room comes last.
 pub fn ranked(answer: Split, guest: Size) -> List<Deal> {
   require guest < answer.offers.guest_count()
   claim every deal in result { deal.is_true_for(answer, guest) }
@@ -68,9 +74,11 @@ pub fn ranked(answer: Split, guest: Size) -> List<Deal> {
     every above in 0..rank { result[above].ahead >= deal.ahead }
   }
 
-  own_room = answer.offers.placement.room_of[guest]
-  deals = List.filled_by(answer.shares.size, holder => deal_held_by(answer, guest, holder))
-  deals.sorted_by(deal => (-deal.ahead, deal.room != own_room))
+  room_of = answer.offers.placement.room_of
+  deals = List.filled_by(answer.offers.room_count(), room => deal_in(answer, guest, room))
+  deals.sorted_by(
+    deal => (-deal.ahead, deal.room != room_of[guest], room_of.find(deal.room) else room_of.size)
+  )
 }
 
 pub fn outlook(answer: Split, guest: Size) -> Outlook {
@@ -99,14 +107,14 @@ pub fn Deal.figures(self) -> List<Text> {
   [money.format(@worth), money.format(@price), money.format_signed(@ahead)]
 }
 
-fn deal_held_by(answer: Split, guest: Size, holder: Size) -> Deal {
-  require guest < answer.offers.guest_count(), holder < answer.offers.guest_count()
-  claim result.is_true_for(answer, guest), result.room == answer.offers.placement.room_of[holder]
+fn deal_in(answer: Split, guest: Size, room: Size) -> Deal {
+  require guest < answer.offers.guest_count(), room < answer.offers.room_count()
+  claim result.is_true_for(answer, guest), result.room == room
 
   Deal {
-    room: answer.offers.placement.room_of[holder],
-    worth: answer.offers.worth(guest, holder),
-    price: answer.shares[holder],
-    ahead: answer.deal(guest, holder),
+    room,
+    worth: answer.offers.values[guest][room],
+    price: answer.price_for(guest, room),
+    ahead: answer.deal(guest, room),
   }
 }

@@ -98,7 +98,7 @@ fn value_entry(current: Board, guest: Size, room: Size) -> Entry {
 
 fn share_entry(current: Board, room: Size) -> Entry {
   claim if current.answer is some(answer) {
-    result.text == " {money.format(answer.price_of(room))} "
+    result.text == " {money.format(answer.room_prices[room])} "
       and (result.style.color == :green) == (answer.circle is none)
   } else {
     result.text == "? "

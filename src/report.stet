@@ -92,8 +92,8 @@ fn deal_rows(home: House, answer: Split, guest: Size) -> List<List<Text>> {
       and result[rank + 1] == [
         if home.placement.room_of[guest] == deal.room { "{name} (yours)" } else { name },
         money.format(worth),
-        money.format(answer.price_of(deal.room)),
-        money.format_signed(worth - answer.price_of(deal.room)),
+        money.format(answer.price_for(guest, deal.room)),
+        money.format_signed(worth - answer.price_for(guest, deal.room)),
       ]
   }
 

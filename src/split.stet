@@ -13,16 +13,31 @@ pub const rounding_cents = 1
 pub type Split {
   pub readonly offers: Bids,
   pub readonly shares: List<Int>,  // by guest
+  pub readonly room_prices: List<Int>,
   pub readonly circle: Circle?,
 }
   // The shares add up to the rent exactly.
   claim @shares.size == @offers.guest_count(), @shares.sum() == @offers.rent
   // Roommates pay the same, and a room with a free place costs the lowest share, each to a cent.
   claim is_priced_by_room(@offers, @shares, 1)
+  claim @room_prices.size == @offers.room_count()
+  claim every room, price in @room_prices {
+    is_price_of(room, price, @offers.placement.room_of, @shares)
+  }
   // Every suggested circle raises the total stated value.
   claim if @circle is some(suggested) { suggested.improves(@offers) }
   // Otherwise, nobody prefers another room at its price by more than a cent.
   claim if @circle is none { is_envy_within(@offers, @shares, 1) }
+
+// Whether this is the lowest share that's paid in a room or, if it's empty, by anyone.
+pub spec fn is_price_of(room: Int, price: Int, room_of: [Size], shares: [Int]) -> Bool {
+  is_empty = every own in room_of { own != room }
+  room_of.size == shares.size
+    and (any guest, own in room_of { (is_empty or own == room) and shares[guest] == price })
+    and every guest, own in room_of {
+      if is_empty or own == room { price <= shares[guest] }
+    }
+}
 
 pub fn Split.of(offers: Bids) -> Split {
   claim identical(result.offers, offers)
@@ -53,11 +68,23 @@ pub fn Split.of(offers: Bids) -> Split {
   ]
 
   if prices.shares_within(offers, 0) is some(shares) {
-    return Split { offers, shares, circle: none }
+    return Split { offers, shares, room_prices: prices_by_room(offers, shares), circle: none }
   }
 
   circle = circles.best(offers) else panic("a placement with the highest total has fair prices")
-  Split { offers, shares: prices.least_envied_shares(offers), circle }
+  shares = prices.least_envied_shares(offers)
+  Split { offers, shares, room_prices: prices_by_room(offers, shares), circle }
+}
+
+fn prices_by_room(offers: Bids, shares: [Int]) -> List<Int> {
+  proved require shares.size == offers.guest_count()
+  claim result.size == offers.room_count()
+  claim every room, price in result { is_price_of(room, price, offers.placement.room_of, shares) }
+
+  lowest = shares.min() else panic("there's a guest")
+  List.filled_by(offers.room_count(), room => {
+    offers.placement.guests_in(room).map(guest => shares[guest]).min() else lowest
+  })
 }
 
 pub fn Split.is_fair(self) -> Bool {
@@ -66,21 +93,23 @@ pub fn Split.is_fair(self) -> Bool {
   @circle is none
 }
 
-// The share of whoever is in this room.
-pub spec fn Split.price_of(self, room: Size) -> Int {
-  price_of(room, @offers.placement.room_of, @shares)
+// A guest sees their own room at their own share, which may have an odd cent.
+pub fn Split.price_for(self, guest: Size, room: Size) -> Int {
+  require guest < @shares.size, room < @room_prices.size
+
+  if @offers.placement.room_of[guest] == room { @shares[guest] } else { @room_prices[room] }
 }
 
-// What the room of `holder` is worth to `guest`, less its price.
-pub fn Split.deal(self, guest: Size, holder: Size) -> Int {
-  require guest < @shares.size, holder < @shares.size
+// What a room is worth to a guest, less its price.
+pub fn Split.deal(self, guest: Size, room: Size) -> Int {
+  require guest < @shares.size, room < @room_prices.size
 
-  @offers.worth(guest, holder) - @shares[holder]
+  @offers.values[guest][room] - @price_for(guest, room)
 }
 
-// How much better off `guest` would be in the room of `holder`, at its price.
-pub fn Split.envy(self, guest: Size, holder: Size) -> Int {
-  @deal(guest, holder) - @deal(guest, guest)
+// How much better off a guest would be in a room, at its price.
+pub fn Split.envy(self, guest: Size, room: Size) -> Int {
+  @deal(guest, room) - @deal(guest, @offers.placement.room_of[guest])
 }
 
 pub fn Split.greatest_envy(self) -> Int {
@@ -88,7 +117,7 @@ pub fn Split.greatest_envy(self) -> Int {
 
   var greatest = 0
   for guest in 0..@shares.size {
-    for holder in 0..@shares.size { greatest = max(greatest, @envy(guest, holder)) }
+    for room in 0..@room_prices.size { greatest = max(greatest, @envy(guest, room)) }
   }
 
   greatest

@@ -1,5 +1,5 @@
 import random
-import ./helpers { bids_of, every_order, house_of, total_in }
+import ./helpers { bids_of, every_placement, house_of, shared_house, total_in }
 import ./house { House }
 import ./money { Cents, max_cents }
 
@@ -7,8 +7,10 @@ fn split_of(home: House) -> Split { Split.of(Bids.of(home) else panic("nothing i
 
 // Takes each suggestion until the split is fair, and checks every split on the way against the
 // words of the spec.
-fn settle(rent: Cents, values: [List<Cents>]) {
-  var home = house_of(rent, values), moved = Set<Size>()
+fn settle(take home: House) {
+  offers = helpers.bids_in(home)
+  (rent, values) = (offers.rent, offers.values)
+  var moved = Set<Size>()
   loop {
     answer = split_of(home)
     expect answer.shares.sum() == rent
@@ -18,9 +20,9 @@ fn settle(rent: Cents, values: [List<Cents>]) {
     for guest in circle.guests {
       expect not moved.has(guest)
       _ = moved.add(guest)
-      home.move_guest(guest, circle.after.room_of[guest])
     }
 
+    home.set_placement(circle.after)
     expect circle.gain > 0 and total_in(values, home.placement.room_of) == before + circle.gain
   }
 
@@ -28,12 +30,18 @@ fn settle(rent: Cents, values: [List<Cents>]) {
   shares = split_of(home).shares
   for guest, own in rooms {
     for room, value in values[guest] {
-      price = shares[home.placement.guest_in(room)]
+      paid = if home.placement.has_free_place(room) {
+        copy shares
+      } else {
+        home.placement.guests_in(room).map(holder => shares[holder])
+      }
+
+      price = paid.min() else panic("someone pays")
       expect value - price <= values[guest][own] - shares[guest] + 1
     }
   }
 
-  totals = every_order(values.size).map(order => total_in(values, order))
+  totals = every_placement(values.size, home.placement.places).map(other => total_in(values, other))
   expect totals.max() == total_in(values, rooms)
 }
 
@@ -52,12 +60,27 @@ test "suggestions lead to a fair split in the best rooms, and nobody moves twice
   var rng = random.new(2)
   for _ in 0..25 {
     values = List.filled_by(size, _ => List.filled_by(size, _ => Cents(rng.below(limit + 1))))
-    settle(Cents(rng.below(limit + 1)), values)
+    settle(house_of(Cents(rng.below(limit + 1)), values))
   }
 }
 
 test "any amounts can be settled" (rent: Cents, rows: [[Cents; 4]; 4]) {
-  settle(rent, rows.map(row => row.map(value => value)))
+  settle(house_of(rent, rows.map(row => row.map(value => value))))
+}
+
+test "shared rooms and spare places can be settled" (seed: u64) {
+  var rng = random.new(seed)
+  limit = rng.choice([1, 3, 1000_00, max_cents]) else panic("there are four")
+  (places, room_of) = helpers.random_rooms(1 + rng.below(6), edit rng)
+  values = room_of.map(_ => places.map(_ => Cents(rng.below(limit + 1))))
+  settle(shared_house(Cents(rng.below(limit + 1)), values, places, room_of))
+}
+
+test "a room's price is the lowest share in it, and an empty room's is the lowest of all" {
+  values: List<List<Cents>> = [[700, 300, 0], [500, 350, 0], [460, 400, 0]]
+  answer = split_of(shared_house(1252, values, [1, 2, 1], [0, 1, 1]))
+  expect answer.shares == [651, 301, 300] and answer.room_prices == [651, 300, 300]
+  expect answer.price_for(0, 1) == 300 and answer.price_for(1, 1) == 301
 }
 
 test "the sums hold in a large house where every value is the least or the most" {

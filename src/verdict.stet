@@ -42,7 +42,7 @@ fn suggestion(home: House, answer: Split, circle: Circle) -> List<Text> {
   proved require answer.offers.are_from(home), circle.improves(answer.offers)
   claim result.size == circle.guests.size + 2
   claim result[0] == "Swaps that add {money.format(circle.gain)} of value:"
-  claim every at, guest in circle.guests {
+  claim every at, guest in in_reading_order(home, circle) {
     (from, to) = (home.placement.room_of[guest], circle.after.room_of[guest])
     home.guests[guest].values[from] is some(before)
       and home.guests[guest].values[to] is some(after)
@@ -51,7 +51,7 @@ fn suggestion(home: House, answer: Split, circle: Circle) -> List<Text> {
   }
 
   var lines: List<Text> = ["Swaps that add {money.format(circle.gain)} of value:"]
-  for guest in circle.guests {
+  for guest in in_reading_order(home, circle) {
     room = circle.after.room_of[guest]
     change = answer.offers.values[guest][room] - answer.offers.worth(guest, guest)
     lines.push("  {home.guests[guest].name} → {home.rooms[room]} ({money.format_signed(change)})")
@@ -61,12 +61,21 @@ fn suggestion(home: House, answer: Split, circle: Circle) -> List<Text> {
   lines
 }
 
+// A chain is read from its free place, so that each line leaves a place for the next.
+fn in_reading_order(home: House, circle: Circle) -> List<Size> {
+  claim result == circle.guests or result == circle.guests.reversed()
+
+  (first, last) = (circle.guests[0], circle.guests[circle.guests.size - 1])
+  is_chain = circle.after.room_of[last] != home.placement.room_of[first]
+  if is_chain { circle.guests.reversed() } else { circle.guests }
+}
+
 // A split can be free of envy and still come as a surprise.
 fn warnings(home: House, answer: Split) -> List<Text> {
   var paid = List<Text>(), overcharged = List<Text>()
   for guest, share in answer.shares {
     if share < 0 { paid.push(home.guests[guest].name) }
-    if answer.deal(guest, guest) < 0 { overcharged.push(home.guests[guest].name) }
+    if share > answer.offers.worth(guest, guest) { overcharged.push(home.guests[guest].name) }
   }
 
   var lines = List<Text>()

@@ -1,4 +1,4 @@
-import ./helpers { house_of }
+import ./helpers { house_of, shared_house }
 import ./money { Cents }
 
 fn verdict_on(rent: Cents, values: [List<Cents>]) -> (Standing, List<Text>) {
@@ -37,6 +37,12 @@ test "a circle is spelled out, with what each move adds" {
         "Without swaps, someone is envious at any prices.",
       ],
     )
+}
+
+test "a chain is spelled out from its free place" {
+  home = shared_house(1000, [[600, 300, 580], [700, 450, 200]], [1, 1, 1], [0, 1])
+  expect reasons(Board.of(home))[..3]
+    == ["Swaps that add 2.30 of value:", "  Ann → Nook (-0.20)", "  Bo → Suite (+2.50)"]
 }
 
 test "the group is told when someone is paid, or pays more than they offered" {
