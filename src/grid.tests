@@ -56,7 +56,9 @@ test "every page has each value, name and share under its own room" (seed: u64) 
   var rng = random.new(seed)
   size = 1 + rng.below(12)
   most = rng.choice([9, 2000_00, money.max_cents]) else panic("there are three")
-  (home, now) = sheet.random_house(size, most, edit rng)
+  var room_of: List<Size> = List.filled_by(size, guest => guest)
+  rng.shuffle(edit room_of)
+  (home, now) = sheet.random_house(List.filled(size, 1), room_of, most, edit rng)
   (guest, room) = (rng.below(size), rng.below(size))
   frame = drawn(
     home,

@@ -40,6 +40,11 @@ pub fn House.room_count(self) -> Size { @rooms.size }
 
 pub fn House.room_name_of(self, guest: Size) -> Str { @rooms[@placement.room_of[guest]] }
 
+// A room's name, which is marked if nobody is in it.
+pub fn House.room_label(self, room: Size) -> Text {
+  if @placement.is_empty(room) { "{@rooms[room]} (empty)" } else { @rooms[room] }
+}
+
 // How many values are still to be entered.
 pub fn House.blank_count(self) -> Int {
   @guests.sum(guest => guest.values.count(value => value is none))

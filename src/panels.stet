@@ -94,7 +94,7 @@ fn deals_panel(home: House, answer: Split, guest: Size) {
       lines = figure_lines(answer, guest)
       deal_row("", lines[0], ui.theme().muted)
       for rank, deal in deals.ranked(answer, guest) {
-        name = home.rooms[deal.room]
+        name = home.room_label(deal.room)
         if deal.room == own.room {
           deal_row("[{name}]", lines[rank + 1], Style { color: :cyan, bold: true })
         } else {

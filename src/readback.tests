@@ -1,10 +1,10 @@
 // Reads the printout and the screen as a guest would, and checks all that they say against a Sheet.
-// The only things taken from the program's word are its prices and its choice of circle.
+// The only things taken from the program's word are its shares and its choice of circle.
 import ./sheet { Named, Sheet, written }
 
 pub data Printed {
   title: Text,
-  prices: Map<Int, Int> = Map(),   // by the id of a room
+  shares: Map<Int, Int> = Map(),   // by the id of a guest
   moves: Map<Int, Named> = Map(),  // the suggested room, by the id of a guest
   reasons: List<Text> = [],
 }
@@ -26,14 +26,28 @@ fn worth(now: Sheet, guest: Named, room: Named) -> Int {
   now.value(guest, room) else panic("it's blank")
 }
 
-fn Printed.price(self, room: Named) -> Int { @prices.get(room.id) else panic("it has no price") }
+fn Printed.share(self, guest: Named) -> Int {
+  @shares.get(guest.id) else panic("they have no share")
+}
+
+// What a guest should be told that a room costs.
+fn Printed.price(self, now: Sheet, guest: Named, room: Named) -> Int {
+  if now.room_of(guest) == room { return @share(guest) }
+  lowest = @shares.values().min() else panic("nobody pays")
+  now.guests_in(room).map(payer => @share(payer)).min() else lowest
+}
 
 fn Printed.ahead(self, now: Sheet, guest: Named, room: Named) -> Int {
-  worth(now, guest, room) - @price(room)
+  worth(now, guest, room) - @price(now, guest, room)
 }
 
 fn Printed.figures(self, now: Sheet, guest: Named, room: Named) -> Text {
-  "{entered(now, guest, room)} {written(@price(room))} {signed(@ahead(now, guest, room))}"
+  price = @price(now, guest, room)
+  "{entered(now, guest, room)} {written(price)} {signed(@ahead(now, guest, room))}"
+}
+
+fn marked(now: Sheet, room: Named) -> Text {
+  if now.guests_in(room).is_empty() { "{room.name} (empty)" } else { room.name }
 }
 
 fn heading(now: Sheet, rooms: [Named]) -> Text {
@@ -56,7 +70,14 @@ fn Printed.value_row(self, now: Sheet, guest: Named, rooms: [Named]) -> Text {
 }
 
 pub fn read_printout(now: Sheet, text: Str) -> Printed {
-  sections = text.split_text("\n\n").map(section => tidy_lines(section))
+  var sections = text.split_text("\n\n").map(section => tidy_lines(section))
+  several = now.rooms
+    .filter(room => now.places_in(room) > 1)
+    .map(room => "{room.name} has {now.places_in(room)} places")
+  if not several.is_empty() {
+    expect sections.remove(1) == ["Rooms for several: {several.join(", ")}."]
+  }
+
   if not now.is_filled_in() {
     unfinished = Printed { title: "Not ready" }
     rows = now.guests.map(guest => unfinished.value_row(now, guest, now.rooms))
@@ -68,22 +89,31 @@ pub fn read_printout(now: Sheet, text: Str) -> Printed {
   expect sections.size == 3 + now.guests.size
   (title, first_reason) = sections[2][0].cut_text(". ")
   var printed = Printed { title, reasons: [copy (first_reason else "")] + sections[2][1..] }
-  printed.read_prices(now, sections[1])
+  printed.read_shares(now, sections[1])
   if title == "Fair" { printed.expect_fair(now) } else { printed.read_circle(now) }
   for at, guest in now.guests { printed.expect_explanation(now, guest, sections[3 + at]) }
   printed
 }
 
-fn Printed.read_prices(edit self, now: Sheet, lines: [Text]) {
-  for at, room in now.rooms {
-    share = lines[at + 1].words().last() else panic("the line is empty")
-    price = share.replace(",", "").replace(".", "").to_int() else panic("that isn't an amount")
-    expect lines[at + 1] == "{room.name} {now.guest_in(room).name} {written(price)}"
-    @prices[room.id] = price
+fn Printed.read_shares(edit self, now: Sheet, lines: [Text]) {
+  var expected: List<Text> = ["Room Guest Share"]
+  for room in now.rooms {
+    if now.guests_in(room).is_empty() { expected.push("{room.name} (empty)") }
+    for guest in now.guests_in(room) {
+      word = lines[expected.size].words().last() else panic("the line is empty")
+      share = word.replace(",", "").replace(".", "").to_int() else panic("that isn't an amount")
+      expected.push("{room.name} {guest.name} {written(share)}")
+      @shares[guest.id] = share
+    }
   }
 
-  total = @prices.values().sum()
-  expect now.rent == total and lines[now.rooms.size + 1..] == ["Rent {written(total)}"]
+  total = @shares.values().sum()
+  expect now.rent == total and lines == expected + ["Rent {written(total)}"]
+  for guest in now.guests {
+    own = now.room_of(guest)
+    peers = if now.has_free_place(own) { now.guests } else { now.guests_in(own) }
+    expect peers.all(peer => @share(guest) <= @share(peer) + 1)
+  }
 }
 
 fn Printed.expect_fair(self, now: Sheet) {
@@ -94,8 +124,8 @@ fn Printed.expect_fair(self, now: Sheet) {
       envy = max(envy, @ahead(now, guest, room) - @ahead(now, guest, own))
     }
 
-    if @price(own) < 0 { paid.push(guest.name) }
-    if @price(own) > worth(now, guest, own) { overcharged.push(guest.name) }
+    if @share(guest) < 0 { paid.push(guest.name) }
+    if @share(guest) > worth(now, guest, own) { overcharged.push(guest.name) }
   }
 
   expect envy <= 1
@@ -127,21 +157,27 @@ fn Printed.read_circle(edit self, now: Sheet) {
 
   expect @title == "Not fair" and gain > 0 and @moves.size == movers.size
   expect @reasons[0] == "Swaps that add {written(gain)} of value:"
-  for at, guest in movers {
-    expect @moves.get(guest.id) == now.room_of(movers[(at + 1) % movers.size])
-  }
+
+  // A circle is listed forward. A chain starts at its free place, and is listed backward.
+  (from, to) = (movers.map(guest => now.room_of(guest)), @moves.values())
+  expect every at in 0..movers.size { from[at] != to[at] }
+  expect to == from[1..] + from[..1]
+    or now.has_free_place(to[0]) and to[1..] == from[..from.size - 1]
 }
 
 // The best deal comes first. Of two that tie, it's the guest's own, or else the earlier guest's.
 fn Printed.ranked(self, now: Sheet, guest: Named) -> List<Named> {
-  own = now.room_of(guest)
-  rooms = [copy own] + now.guests.filter(other => other != guest).map(other => now.room_of(other))
+  var rooms: List<Named> = [now.room_of(guest)]
+  for room in now.guests.map(other => now.room_of(other)) + now.rooms {
+    _ = rooms.push_unique(room)
+  }
+
   rooms.sorted_by(room => -@ahead(now, guest, room))
 }
 
 fn Printed.expect_explanation(self, now: Sheet, guest: Named, lines: [Text]) {
   own = now.room_of(guest)
-  (price, ahead) = (@price(own), @ahead(now, guest, own))
+  (price, ahead) = (@share(guest), @ahead(now, guest, own))
   verb = if price >= 0 { "pay" } else { "are paid" }
   side = if ahead > 0 { "ahead" } else { "behind" }
   var expected: List<Text> = [
@@ -149,6 +185,11 @@ fn Printed.expect_explanation(self, now: Sheet, guest: Named, lines: [Text]) {
     "You have {own.name} and {verb} {written(price.abs())}. It's worth {entered(now, guest, own)} to you.",
     if ahead == 0 { "You break even." } else { "You come out {written(ahead.abs())} {side}." },
   ]
+
+  roommates = now.guests_in(own).filter(other => other != guest).map(other => other.name)
+  if not roommates.is_empty() {
+    expected.push("You share the room with {roommates.join(", ")}.")
+  }
 
   rooms = @ranked(now, guest)
   if rooms.first_where(room => room != own) is some(rival) {
@@ -165,9 +206,12 @@ fn Printed.expect_explanation(self, now: Sheet, guest: Named, lines: [Text]) {
 
   expected.push("Room Worth to you Price Ahead by")
   for room in rooms {
-    expected.push(
-      "{room.name}{if room == own { " (yours)" } else { "" }} {@figures(now, guest, room)}"
-    )
+    label = if room == own { "{room.name} (yours)" } else { marked(now, room) }
+    expected.push("{label} {@figures(now, guest, room)}")
+  }
+
+  if rooms.any(room => now.guests_in(room).is_empty()) {
+    expected.push("An empty room isn't paid for, and is priced at the lowest share anyone pays.")
   }
 
   expect lines == expected
@@ -186,9 +230,10 @@ pub fn Printed.expect_table(self, now: Sheet, screen: Str) {
   // A cell that fills its column touches the one before it.
   lines = tidy_lines(screen.replace("]→", "] →")).filter(line => not line.starts_with("─"))
   (guests, rooms) = (page_of(now.guests, "guests", lines[0]), page_of(now.rooms, "rooms", lines[0]))
-  shares = rooms.map(room => @prices.get(room.id).map(price => written(price)) else "?")
+  shares =
+    rooms.map(room => @shares.get(now.guests_in(room)[0].id).map(price => written(price)) else "?")
   expected = [heading(now, rooms)] + guests.map(guest => @value_row(now, guest, rooms)) + [
-    "Sleeps here {rooms.map(room => now.guest_in(room).name).join(" ")}",
+    "Sleeps here {rooms.map(room => now.guests_in(room)[0].name).join(" ")}",
     "Share {shares.join(" ")}",
   ]
 
@@ -206,7 +251,7 @@ pub fn Printed.expect_panels(self, now: Sheet, selected: Named?, screen: Str) {
   expect screen.contains(" Deals for {guest.name} ") == now.is_filled_in()
   if not now.is_filled_in() { return }
   for rank, room in @ranked(now, guest) {
-    label = if room == now.room_of(guest) { "[{room.name}]" } else { room.name }
+    label = if room == now.room_of(guest) { "[{room.name}]" } else { marked(now, room) }
     expect tidy_lines(rows[rank + 1][3]) == ["{label} {@figures(now, guest, room)}"]
   }
 }

@@ -5,8 +5,14 @@ import ./board { Board }
 import ./deals { Deal, Outlook }
 import ./house { House }
 import ./money
+import ./placement { Placement }
 import ./split { Split }
 import ./verdict
+
+const title = "Vacation House Room Split"
+
+// A line of the table of shares. An empty room's has no guest.
+data Line { room: Size, guest: Size? }
 
 pub fn write(current: Board) -> Text { sections_of(current).join("\n") }
 
@@ -22,7 +28,7 @@ fn sections_of(current: Board) -> List<Text> {
 
   home = current.home
   standing = verdict_section(current)
-  var sections: List<Text> = ["Vacation House Room Split\n"]
+  var sections: List<Text> = [heading(home)]
   if current.answer is some(answer) {
     sections.append([share_table(home, answer), standing])
     for guest in 0..home.guest_count() { sections.push(explanation(home, answer, guest)) }
@@ -31,6 +37,19 @@ fn sections_of(current: Board) -> List<Text> {
   }
 
   sections
+}
+
+fn heading(home: House) -> Text {
+  var several = List<Text>()
+  for room, places in home.placement.places {
+    if places > 1 { several.push("{home.rooms[room]} has {places} places") }
+  }
+
+  if several.is_empty() {
+    "{title}\n"
+  } else {
+    "{title}\n\nRooms for several: {several.join(", ")}.\n"
+  }
 }
 
 fn verdict_section(current: Board) -> Text {
@@ -47,23 +66,67 @@ fn share_table(home: House, answer: Split) -> Text {
 
 fn share_rows(home: House, answer: Split) -> List<List<Text>> {
   proved require answer.offers.are_from(home)
-  claim result.size == home.guest_count() + 2
-  claim every guest, room in home.placement.room_of {
-    result[room + 1]
-      == [home.rooms[room], home.guests[guest].name, money.format(answer.shares[guest])]
+  spec lines = table_lines(home.placement)
+  claim result.size == lines.size + 2
+  claim every at, line in lines {
+    if line.guest is some(guest) {
+      result[at + 1]
+        == [home.rooms[line.room], home.guests[guest].name, money.format(answer.shares[guest])]
+    } else {
+      result[at + 1] == [home.rooms[line.room], "(empty)", ""]
+    }
   }
 
-  claim home.rent is some(rent)
-    and result[home.guest_count() + 1] == ["Rent", "", money.format(rent)]
+  claim home.rent is some(rent) and result[lines.size + 1] == ["Rent", "", money.format(rent)]
 
   var rows: List<List<Text>> = [["Room", "Guest", "Share"]]
-  for room, name in home.rooms {
-    guest = home.placement.guest_in(room)
-    rows.push([name, home.guests[guest].name, money.format(answer.shares[guest])])
+  for line in table_lines(home.placement) {
+    name = home.rooms[line.room]
+    if line.guest is some(guest) {
+      rows.push([name, home.guests[guest].name, money.format(answer.shares[guest])])
+    } else {
+      rows.push([name, "(empty)", ""])
+    }
   }
 
   rows.push(["Rent", "", money.format(answer.offers.rent)])
   rows
+}
+
+fn table_lines(rooms: Placement) -> List<Line> {
+  // Each guest and each empty room has just one line, in the order of the rooms.
+  claim every line in result {
+    line.room < rooms.room_count()
+      and if line.guest is some(guest) {
+        rooms.room_of.get(guest) == line.room
+      } else {
+        not rooms.room_of.has(line.room)
+      }
+  }
+
+  claim every guest in 0..rooms.guest_count() {
+    any line in result { line.guest == guest }
+  }
+
+  claim every room in 0..rooms.room_count() {
+    any line in result { line.room == room }
+  }
+
+  claim every at, line in result {
+    every above in 0..at { result[above].room <= line.room and result[above] != line }
+  }
+
+  var lines = List<Line>()
+  for room in 0..rooms.room_count() {
+    guests = rooms.guests_in(room)
+    if guests.is_empty() {
+      lines.push(Line { room, guest: none })
+    } else {
+      lines.append(guests.map(guest => Line { room, guest }))
+    }
+  }
+
+  lines
 }
 
 fn explanation(home: House, answer: Split, guest: Size) -> Text {
@@ -76,18 +139,33 @@ fn explanation(home: House, answer: Split, guest: Size) -> Text {
 
   own = deals.own(answer, guest)
   var text = "For {home.guests[guest].name}\n  {own_deal(home, own)}\n"
+  others = roommates(home.placement, guest).map(other => home.guests[other].name)
+  if not others.is_empty() { text.add("  You share the room with {others.join(", ")}.\n") }
   if comparison(home, deals.outlook(answer, guest)) is some(line) { text.add("  {line}\n") }
 
   aligned = unicode.format_table(deal_rows(home, answer, guest), [:left, :right, :right, :right])
   for line in aligned.lines() { text.add("    {line}\n") }
+  if any room in 0..home.room_count() { home.placement.is_empty(room) } {
+    text.add("  An empty room isn't paid for, and is priced at the lowest share anyone pays.\n")
+  }
+
   text
+}
+
+fn roommates(rooms: Placement, guest: Size) -> List<Size> {
+  require guest < rooms.guest_count()
+  claim every other, room in rooms.room_of {
+    result.has(other) == (other != guest and room == rooms.room_of[guest])
+  }
+
+  rooms.guests_in(rooms.room_of[guest]).filter(other => other != guest)
 }
 
 fn deal_rows(home: House, answer: Split, guest: Size) -> List<List<Text>> {
   proved require answer.offers.are_from(home), guest < home.guest_count()
   claim result.size == home.room_count() + 1
   claim every rank, deal in deals.ranked(answer, guest) {
-    name = home.rooms[deal.room]
+    name = home.room_label(deal.room)
     home.guests[guest].values[deal.room] is some(worth)
       and result[rank + 1] == [
         if home.placement.room_of[guest] == deal.room { "{name} (yours)" } else { name },
@@ -100,7 +178,7 @@ fn deal_rows(home: House, answer: Split, guest: Size) -> List<List<Text>> {
   own = deals.own(answer, guest)
   var rows: List<List<Text>> = [["Room", "Worth to you", "Price", "Ahead by"]]
   for deal in deals.ranked(answer, guest) {
-    name = home.rooms[deal.room]
+    name = home.room_label(deal.room)
     label = if deal.room == own.room { "{name} (yours)" } else { name }
     rows.push([label] + deal.figures())
   }

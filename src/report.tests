@@ -1,5 +1,5 @@
 import random
-import ./helpers { house_of }
+import ./helpers { house_of, shared_house }
 import ./money { Cents }
 import ./readback
 import ./sheet
@@ -36,6 +36,36 @@ test "a fair split lists the rooms, and explains itself to each guest" {
         Loft                 400.00  650.00   -250.00
 
     """
+}
+
+test "roommates get a line each, and an empty room gets one with no share" {
+  values: List<List<Cents>> = [[350, 0, 500], [300, 0, 700], [400, 0, 460]]
+  expect write(Board.of(shared_house(1251, values, [2, 1, 1], [0, 2, 0]))).starts_with("""
+    Vacation House Room Split
+
+    Rooms for several: Suite has 2 places.
+
+    Room   Guest    Share
+    Suite  Ann       3.01
+    Suite  Cy        3.00
+    Loft   (empty)
+    Nook   Bo        6.50
+    Rent            12.51
+
+    Fair. Nobody would rather have another room at its price.
+
+    For Ann
+      You have Suite and pay 3.01. It's worth 3.50 to you.
+      You come out 0.49 ahead.
+      You share the room with Cy.
+      Your next best choice, Nook, would leave you 1.99 worse off.
+        Room           Worth to you  Price  Ahead by
+        Suite (yours)          3.50   3.01     +0.49
+        Nook                   5.00   6.50     -1.50
+        Loft (empty)           0.00   3.00     -3.00
+      An empty room isn't paid for, and is priced at the lowest share anyone pays.
+
+    """)
 }
 
 test "a split that isn't fair says so, with the circle and who is envious" {
@@ -89,7 +119,8 @@ test "the shares add up to the rent as they're printed" (rent: Cents, rows: [[Ce
 test "every line is true of the house, before and after each circle of swaps" (seed: u64) {
   var rng = random.new(seed)
   most = rng.choice([2, 9, 2000_00, money.max_cents]) else panic("there are four")
-  var (home, now) = sheet.random_house(1 + rng.below(7), most, edit rng)
+  (places, room_of) = helpers.random_rooms(1 + rng.below(7), edit rng)
+  var (home, now) = sheet.random_house(places, room_of, most, edit rng)
   loop {
     current = Board.of(home)
     printed = readback.read_printout(now, write(current))

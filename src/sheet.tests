@@ -1,8 +1,10 @@
 // A plain model of the board, written from README.md and NOTES.md. Guests and rooms have ids that
 // never change, so it shares none of the program's arithmetic on positions.
 import random
+import ./helpers
 import ./house { House }
 import ./money { Cents }
+import ./placement { Places }
 
 pub data Named { id: Int, name: Text }
 
@@ -12,12 +14,13 @@ pub data Sheet {
   rooms: List<Named> = [],
   values: Map<(Int, Int), Cents> = Map(),  // by the ids of a guest and a room
   room_ids: Map<Int, Int> = Map(),         // by the id of the guest who's in it
+  places: Map<Int, Int> = Map(),           // by the id of a room
   next_id: Int = 0,
 }
 
 pub fn Sheet.with_rooms(count: Size) -> Sheet {
   var sheet = Sheet {}
-  for _ in 0..count { sheet.add_room() }
+  for _ in 0..count { sheet.add_room_and_guest() }
   sheet
 }
 
@@ -27,9 +30,15 @@ pub fn Sheet.room_of(self, guest: Named) -> Named {
   @rooms.first_where(room => @room_ids.get(guest.id) == room.id) else panic("they have no room")
 }
 
-pub fn Sheet.guest_in(self, room: Named) -> Named {
-  @guests.first_where(guest => @room_of(guest) == room) else panic("it's empty")
+pub fn Sheet.guests_in(self, room: Named) -> List<Named> {
+  @guests.filter(guest => @room_ids.get(guest.id) == room.id)
 }
+
+pub fn Sheet.places_in(self, room: Named) -> Int {
+  @places.get(room.id) else panic("it isn't a room")
+}
+
+pub fn Sheet.has_free_place(self, room: Named) -> Bool { @guests_in(room).size < @places_in(room) }
 
 pub fn Sheet.is_filled_in(self) -> Bool {
   @rent is not none and @guests.all(guest => @rooms.all(room => @value(guest, room) is not none))
@@ -40,10 +49,20 @@ pub fn Sheet.total(self) -> Int {
 }
 
 pub fn Sheet.add_room(edit self) {
+  @rooms.push(Named { id: @next_id, name: new_name("Room", @rooms) })
+  @places[@next_id] = 1
+  @next_id += 1
+}
+
+pub fn Sheet.add_guest_in(edit self, room: Named) {
   @guests.push(Named { id: @next_id, name: new_name("Guest", @guests) })
-  @rooms.push(Named { id: @next_id + 1, name: new_name("Room", @rooms) })
-  @room_ids[@next_id] = @next_id + 1
-  @next_id += 2
+  @room_ids[@next_id] = room.id
+  @next_id += 1
+}
+
+pub fn Sheet.add_room_and_guest(edit self) {
+  @add_room()
+  @add_guest_in(@rooms[@rooms.size - 1])
 }
 
 pub fn Sheet.remove(edit self, guest: Named) {
@@ -53,7 +72,7 @@ pub fn Sheet.remove(edit self, guest: Named) {
 }
 
 pub fn Sheet.move_in(edit self, guest: Named, room: Named) {
-  (displaced, vacated) = (@guest_in(room), @room_of(guest))
+  (displaced, vacated) = (@guests_in(room)[0], @room_of(guest))
   @room_ids[displaced.id] = vacated.id
   @room_ids[guest.id] = room.id
 }
@@ -78,16 +97,28 @@ fn new_name(kind: Str, list: [Named]) -> Text {
 
 pub fn Sheet.expect_same_as(self, home: House) {
   expect home.rent == @rent and home.rooms == @rooms.map(room => room.name)
+  expect home.guests.size == @guests.size
+    and home.placement.places == @rooms.map(room => @places_in(room))
   for at, guest in @guests {
     expect home.guests[at].name == guest.name and home.room_name_of(at) == @room_of(guest).name
     expect home.guests[at].values == @rooms.map(room => @value(guest, room))
   }
 }
 
-// A house with no blanks, whose guests have been shuffled among the rooms, and its sheet.
-pub fn random_house(size: Size, most: Cents, edit rng: random.Rng) -> (House, Sheet) {
-  var home = House.new(), sheet = Sheet.with_rooms(size)
-  for _ in 1..size { home.add_room_and_guest() }
+// A house with no blanks, whose guests are in these rooms, and its sheet.
+pub fn random_house(
+  places: [Places],
+  room_of: [Size],
+  most: Cents,
+  edit rng: random.Rng,
+) -> (House, Sheet) {
+  var home = helpers.blank_house(places, room_of), sheet = Sheet {}
+  for room, count in places {
+    sheet.add_room()
+    sheet.places[sheet.rooms[room].id] = count
+  }
+
+  for room in room_of { sheet.add_guest_in(sheet.rooms[room]) }
   rent = Cents(rng.below(most + 1))
   home.set_rent(rent)
   sheet.rent = rent
@@ -97,10 +128,6 @@ pub fn random_house(size: Size, most: Cents, edit rng: random.Rng) -> (House, Sh
       home.set_value(row, column, value)
       sheet.values[(guest.id, room.id)] = value
     }
-
-    column = rng.below(size)
-    home.move_guest(row, column)
-    sheet.move_in(guest, copy sheet.rooms[column])
   }
 
   (home, sheet)

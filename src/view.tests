@@ -402,7 +402,7 @@ fn Pair.selected(self) -> Named? {
   if @row > 0 {
     @now.guests[@row - 1]
   } else if @column > 0 {
-    @now.guest_in(@now.rooms[@column - 1])
+    copy @now.guests_in(@now.rooms[@column - 1]).first()
   } else {
     none
   }
@@ -514,7 +514,7 @@ fn Pair.act(edit self, action: Action, edit rng: random.Rng) {
     :swap => @swap()
     :add => {
       _ = @sitting.press("+")
-      next.add_room()
+      next.add_room_and_guest()
       @change_to(next)
     }
     :remove => @remove()
