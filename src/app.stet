@@ -171,16 +171,16 @@ pub fn App.add_room_and_guest(edit self) {
   @change_to(home)
 }
 
-// The guest whose row the cursor is on, or who's in the room whose name it's on.
+// The guest whose row the cursor is on, or else the first in the room whose column it's on.
 pub fn App.selected_guest(self) -> Size? {
   claim never panics
   claim match @at.cell() {
     :rent => result is none
-    :room_name(room) => result is some(guest) and @current.home.placement.room_of[guest] == room
+    :room_name(room) => result == @current.home.placement.room_of.find(room)
     :guest_name(guest) | :value(guest, _) => result == guest
   }
 
-  @at.guest() else @at.room().map(room => @current.home.placement.guest_in(room))
+  @at.guest() else @current.home.placement.room_of.find(try @at.room())
 }
 
 // Removes the selected guest, along with their room.

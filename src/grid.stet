@@ -1,4 +1,5 @@
-// Draws the table: a row of values for each guest, and below each room, who's in it and its price.
+// Draws the table: a row of values for each guest, and below each room, its places, who's in it and
+// its price.
 import unicode
 import extra/tui { Frame, Style }
 import ./board { Board }
@@ -6,7 +7,8 @@ import ./cursor { Cursor }
 import ./house { House }
 import ./money
 
-// The rows that aren't a guest's: the title, the room names, two rules, the names and the shares.
+// The rows that are always drawn, apart from the guests': the title, the room names, a rule, the
+// places, one row of names and the shares.
 pub const extra_rows = 6
 
 const title = "Vacation House Room Split"
@@ -27,9 +29,19 @@ data Layout { label_width: Int, room_width: Int, guests: Page, rooms: Page }
 // What one cell shows.
 data Entry { text: Text, style: Style }
 
-pub fn draw(edit frame: Frame, current: Board, at: Cursor) {
+// The rows that it takes for each guest to have a line below their room.
+pub fn sleeper_rows(home: House) -> Size {
+  widest(
+    List.filled_by(home.room_count(), room => home.placement.room_of.count(own => own == room))
+  )
+}
+
+// Any rows that the frame has to spare go to roommates, and then to a rule above them.
+pub fn draw(edit frame: Frame, current: Board, at: Cursor, guest_rows: Int) {
   home = current.home
-  layout = lay_out(current, at, frame.columns, frame.rows)
+  spare_rows = frame.rows - extra_rows - guest_rows
+  name_rows = min(sleeper_rows(home), 1 + spare_rows)
+  layout = lay_out(current, at, frame.columns, guest_rows, name_rows)
   draw_title(edit frame, layout, home)
 
   heading = Entry { text: rent_label(home), style: bold }
@@ -49,12 +61,25 @@ pub fn draw(edit frame: Frame, current: Board, at: Cursor) {
     y += 1
   }
 
-  draw_rule(edit frame, layout, y)
-  draw_row(edit frame, layout, y + 1, Entry { text: "Sleeps here", style: muted }, none, room => {
-    sleeper_entry(home, layout, room)
+  places = Entry { text: "Places", style: muted }
+  draw_row(edit frame, layout, y, places, selected_column(at, home.guest_count() + 1), room => {
+    Entry { text: "{home.placement.places[room]} ", style: plain }
   })
 
-  draw_row(edit frame, layout, y + 2, Entry { text: "Share", style: muted }, none, room => {
+  y += 1
+  if spare_rows >= name_rows {
+    draw_rule(edit frame, layout, y)
+    y += 1
+  }
+
+  for line in 0..name_rows {
+    label = Entry { text: if line == 0 { "Sleeps here" } else { "" }, style: muted }
+    draw_row(edit frame, layout, y + line, label, none, room => {
+      sleeper_entry(home, layout, room, line, name_rows)
+    })
+  }
+
+  draw_row(edit frame, layout, y + name_rows, Entry { text: "Share", style: muted }, none, room => {
     share_entry(current, room)
   })
 }
@@ -65,14 +90,29 @@ fn name_entry(name: Str, layout: Layout, style: Style) -> Entry {
   Entry { text: "{unicode.truncate(name, layout.room_width - 1)} ", style }
 }
 
-fn sleeper_entry(home: House, layout: Layout, room: Size) -> Entry {
-  claim every guest, own in home.placement.room_of {
-    if own == room {
-      result == name_entry(home.guests[guest].name, layout, occupied)
-    }
+// One of the `lines` that list a room's guests. If those are too few, each has several names.
+fn sleeper_entry(home: House, layout: Layout, room: Size, line: Size, lines: Size) -> Entry {
+  require line < lines
+  spec sleepers = home.placement.guests_in(room)
+  claim if sleepers.size <= lines {
+    result
+      == if sleepers.get(line) is some(guest) {
+        name_entry(home.guests[guest].name, layout, occupied)
+      } else {
+        name_entry(if line == 0 { "(empty)" } else { "" }, layout, muted)
+      }
   }
 
-  name_entry(home.guests[home.placement.guest_in(room)].name, layout, occupied)
+  guests = home.placement.guests_in(room)
+  if guests.size > lines {
+    some_guests =
+      guests[(line * guests.size).ceil_div(lines)..((line + 1) * guests.size).ceil_div(lines)]
+    name_entry(some_guests.map(guest => home.guests[guest].name).join(", "), layout, occupied)
+  } else if guests.get(line) is some(guest) {
+    name_entry(home.guests[guest].name, layout, occupied)
+  } else {
+    name_entry(if line == 0 { "(empty)" } else { "" }, layout, muted)
+  }
 }
 
 fn value_entry(current: Board, guest: Size, room: Size) -> Entry {
@@ -96,18 +136,33 @@ fn value_entry(current: Board, guest: Size, room: Size) -> Entry {
   }
 }
 
+// A plus after a share says that some of the room's guests pay an odd cent more.
 fn share_entry(current: Board, room: Size) -> Entry {
+  spec room_of = current.home.placement.room_of
   claim if current.answer is some(answer) {
-    result.text == " {money.format(answer.room_prices[room])} "
-      and (result.style.color == :green) == (answer.circle is none)
+    has_odd_cent = any guest, own in room_of {
+      own == room and answer.shares[guest] != answer.room_prices[room]
+    }
+
+    shown = money.format(answer.room_prices[room])
+    (result.style.color == :green) == (answer.circle is none)
+      and if not room_of.has(room) {
+        result.text == "- "
+      } else if has_odd_cent {
+        result.text == " {shown}+"
+      } else {
+        result.text == " {shown} "
+      }
   } else {
     result.text == "? "
   }
 
   answer = current.answer else return Entry { text: "? ", style: muted }
-  share = answer.shares[current.home.placement.guest_in(room)]
+  (price, guests) = (answer.room_prices[room], current.home.placement.guests_in(room))
+  mark = if guests.any(guest => answer.shares[guest] > price) { "+" } else { " " }
+  text = if guests.is_empty() { "- " } else { " {money.format(price)}{mark}" }
   color: tui.Color = if answer.is_fair() { :green } else { :yellow }
-  Entry { text: " {money.format(share)} ", style: Style { color, bold: true } }
+  Entry { text, style: Style { color, bold: true } }
 }
 
 // The fewest columns that show the rent and one room's amounts whole.
@@ -118,18 +173,20 @@ pub fn least_columns(current: Board) -> Int {
 fn least_label_width(home: House) -> Int { max(rent_label(home).size, "Sleeps here".size) + 1 }
 
 // Amounts are never cut short, and names get whatever room is left.
-fn lay_out(current: Board, at: Cursor, columns: Size, rows: Size) -> Layout {
+fn lay_out(current: Board, at: Cursor, columns: Size, guest_rows: Int, name_rows: Int) -> Layout {
   home = current.home
   guest_width = widest(home.guests.map(guest => tui.display_width(guest.name)))
   name_width = widest(home.rooms.map(name => tui.display_width(name)))
   least = least_room_width(current)
   label_width = max(least_label_width(home), min(min(guest_width, widest_name), columns - least))
-  wanted = min(max(name_width, guest_width), widest_name) + 2
+  names_per_line = sleeper_rows(home).ceil_div(name_rows)
+  wanted =
+    max(min(name_width, widest_name) + 2, (min(guest_width, widest_name) + 2) * names_per_line)
   room_width = max(least, min(wanted, (columns - label_width) / home.room_count()))
   Layout {
     label_width,
     room_width,
-    guests: page_with(at.guest() else 0, rows - extra_rows, home.guest_count()),
+    guests: page_with(at.guest() else 0, guest_rows, home.guest_count()),
     rooms: page_with(at.room() else 0, (columns - label_width) / room_width, home.room_count()),
   }
 }

@@ -1,14 +1,15 @@
 import random
 import extra/term_ui as ui
-import ./helpers { house_of }
+import ./helpers { house_of, shared_house }
 import ./money { Cents }
 import ./readback
 import ./report
 import ./sheet
 
-fn drawn(home: House, at: Cursor, size: (Int, Int)) -> Frame {
+// The guests get all of the rows that they can use, but for `kept_rows`.
+fn drawn(home: House, at: Cursor, size: (Int, Int), kept_rows: Int = 0) -> Frame {
   var frame = Frame.new(size)
-  draw(edit frame, Board.of(home), at)
+  draw(edit frame, Board.of(home), at, min(home.guest_count(), size.1 - extra_rows - kept_rows))
   frame
 }
 
@@ -17,17 +18,39 @@ fn lines_of(frame: Frame) -> List<Text> { frame.text().lines().map(line => copy 
 test "each room shows who's in it and their share" {
   var home = house_of(1000_00, [[200_00, 800_00], [600_00, 400_00]])
   home.move_guest(0, 1)
-  frame = drawn(home, Cursor { row: 2, column: 1 }, (80, 8))
+  frame = drawn(home, Cursor { row: 2, column: 1 }, (80, 9))
   expect lines_of(frame)[1..] == [
     "Rent 1,000.00     Suite      Loft",
     "──────────────────────────────────",
     "Ann              200.00   [800.00]",
     "Bo              [600.00]   400.00",
+    "Places                1         1",
     "──────────────────────────────────",
     "Sleeps here          Bo       Ann",
     "Share            400.00    600.00",
   ]
   expect ui.highlighted_text(frame).trim() == "[600.00]"
+}
+
+test "roommates have a line each, or share one if rows are short, and an empty room has no share" {
+  values: List<List<Cents>> = [[700, 300, 0], [500, 350, 0], [460, 400, 0]]
+  home = shared_house(1252, values, [1, 2, 3], [0, 1, 1])
+  expect lines_of(drawn(home, Cursor {}, (80, 10)))[6..] == [
+    "Places              1         2         3",
+    "Sleeps here       Ann        Bo   (empty)",
+    "                             Cy",
+    "Share            6.51      3.00+        -",
+  ]
+  expect lines_of(drawn(home, Cursor {}, (80, 9)))[7] == "Sleeps here       Ann    Bo, Cy   (empty)"
+}
+
+test "however few lines a room's guests get, each of them is listed once" {
+  count = each(1..=20)
+  lines = each(1..=count)
+  home = helpers.blank_house([20], List.filled(count, 0))
+  shown = lines_of(drawn(home, Cursor {}, (240, extra_rows + count + lines - 1)))
+  names = shown[count + 4..shown.size - 1].map(line => copy line.trim_prefix("Sleeps here").trim())
+  expect names.join(", ") == home.guests.map(guest => guest.name).join(", ")
 }
 
 test "there are no shares while a value is blank" {
@@ -56,14 +79,14 @@ test "every page has each value, name and share under its own room" (seed: u64) 
   var rng = random.new(seed)
   size = 1 + rng.below(12)
   most = rng.choice([9, 2000_00, money.max_cents]) else panic("there are three")
-  var room_of: List<Size> = List.filled_by(size, guest => guest)
-  rng.shuffle(edit room_of)
-  (home, now) = sheet.random_house(List.filled(size, 1), room_of, most, edit rng)
-  (guest, room) = (rng.below(size), rng.below(size))
+  (places, room_of) = helpers.random_rooms(size, edit rng)
+  (home, now) = sheet.random_house(places, room_of, most, edit rng)
+  (guest, room) = (rng.below(size), rng.below(places.size))
   frame = drawn(
     home,
     Cursor { row: guest + 1, column: room + 1 },
-    (70 + rng.below(40), 7 + rng.below(12)),
+    (70 + rng.below(40), 6 + now.most_roommates() + rng.below(12)),
+    kept_rows: now.most_roommates() - 1,
   )
 
   readback.read_printout(now, report.write(Board.of(home))).expect_table(now, frame.text())

@@ -51,8 +51,12 @@ fn deals_columns(answer: Split, guest: Size, screen_columns: Size) -> Int {
 }
 
 fn verdict_fits(current: Board, columns: Size, rows: Size) -> Bool {
-  columns >= least_verdict_columns
-    and wrapped(verdict.reasons(current), columns).size <= rows - edge_rows
+  columns >= least_verdict_columns and verdict_rows(current, columns) <= rows
+}
+
+// How tall a panel has to be for the whole verdict.
+pub fn verdict_rows(current: Board, columns: Size) -> Int {
+  wrapped(verdict.reasons(current), columns).size + edge_rows
 }
 
 fn verdict_panel(state: App, columns: Size, rows: Size) {

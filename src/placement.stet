@@ -52,15 +52,6 @@ pub fn Placement.guests_in(self, room: Size) -> List<Size> {
   guests
 }
 
-pub fn Placement.guest_in(self, room: Size) -> Size {
-  require room < @guest_count()
-  claim result < @guest_count() and @room_of[result] == room
-  claim never panics
-
-  proof pigeonhole_in_range(@room_of, each => each, 0, @guest_count())
-  @room_of.find(room) else panic("there are as many guests as rooms, so no room is empty")
-}
-
 // Adds an empty room with one place.
 pub fn Placement.add_room(edit self) {
   claim @places == old @places + [1], @room_of == old @room_of

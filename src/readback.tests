@@ -230,14 +230,30 @@ pub fn Printed.expect_table(self, now: Sheet, screen: Str) {
   // A cell that fills its column touches the one before it.
   lines = tidy_lines(screen.replace("]→", "] →")).filter(line => not line.starts_with("─"))
   (guests, rooms) = (page_of(now.guests, "guests", lines[0]), page_of(now.rooms, "rooms", lines[0]))
-  shares =
-    rooms.map(room => @shares.get(now.guests_in(room)[0].id).map(price => written(price)) else "?")
-  expected = [heading(now, rooms)] + guests.map(guest => @value_row(now, guest, rooms)) + [
-    "Sleeps here {rooms.map(room => now.guests_in(room)[0].name).join(" ")}",
-    "Share {shares.join(" ")}",
-  ]
+  var expected = [heading(now, rooms)] + guests.map(guest => @value_row(now, guest, rooms))
+  expected.push("Places {rooms.map(room => "{now.places_in(room)}").join(" ")}")
+  for line in 0..now.most_roommates() {
+    var words: List<Text> = if line == 0 { ["Sleeps here"] } else { [] }
+    for room in rooms {
+      if now.guests_in(room).get(line) is some(guest) {
+        words.push(guest.name)
+      } else if line == 0 {
+        words.push("(empty)")
+      }
+    }
 
+    expected.push(words.join(" "))
+  }
+
+  expected.push("Share {rooms.map(room => @share_cell(now, room)).join(" ")}")
   expect lines[1..=expected.size] == expected
+}
+
+fn Printed.share_cell(self, now: Sheet, room: Named) -> Text {
+  if not now.is_filled_in() { return "?" }
+  paid = now.guests_in(room).map(guest => @share(guest))
+  lowest = paid.min() else return "-"
+  written(lowest) + if paid.max() == lowest { "" } else { "+" }
 }
 
 // The same for the panels, on a screen that has room for all that they say.

@@ -40,6 +40,10 @@ pub fn Sheet.places_in(self, room: Named) -> Int {
 
 pub fn Sheet.has_free_place(self, room: Named) -> Bool { @guests_in(room).size < @places_in(room) }
 
+pub fn Sheet.most_roommates(self) -> Int {
+  @rooms.map(room => @guests_in(room).size).max() else panic("there's no room")
+}
+
 pub fn Sheet.is_filled_in(self) -> Bool {
   @rent is not none and @guests.all(guest => @rooms.all(room => @value(guest, room) is not none))
 }

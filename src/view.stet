@@ -48,11 +48,18 @@ fn table_and_panels(state: App) {
     // The panels give way on a short screen, so that a few guests can still be seen.
     guest_rows =
       min(state.current.home.guest_count(), max(spare_rows - panel_rows, min(spare_rows, 3)))
-    ui.canvas(height: :fixed(guest_rows + grid.extra_rows), (edit frame) => {
-      grid.draw(edit frame, state.current, state.at)
+
+    // Roommates' names give way to the verdict, and the rule above them to the deals as well.
+    lower_rows = spare_rows - guest_rows
+    verdict_rows = panels.verdict_rows(state.current, columns)
+    roommate_rows = (lower_rows - verdict_rows).clamp(0, grid.sleeper_rows(state.current.home) - 1)
+    rule_rows = Int(lower_rows - roommate_rows > max(verdict_rows, panel_rows))
+    table_rows = grid.extra_rows + guest_rows + roommate_rows + rule_rows
+    ui.canvas(height: :fixed(table_rows), (edit frame) => {
+      grid.draw(edit frame, state.current, state.at, guest_rows)
     })
 
-    if spare_rows > guest_rows { panels.show(state, columns, spare_rows - guest_rows) }
+    if rows > table_rows { panels.show(state, columns, rows - table_rows) }
   })
 }
 

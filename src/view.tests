@@ -310,7 +310,7 @@ fn Sitting.at_random(edit rng: random.Rng) -> Sitting {
 
 fn expect_whole_amounts(screen: Str) {
   for row, line in screen.lines() {
-    if row == 0 { continue }  // The title has page numbers.
+    if row == 0 or line.starts_with("Places") { continue }  // Those have counts, and no amounts.
     for word in unicode.split_where(line, char => char is ' ' | '[' | ']' | '(' | ')' | '→') {
       if not word.bytes.any(byte => byte.is_digit()) { continue }
       cents = word.replace(",", "").replace(".", "").to_int()
