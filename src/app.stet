@@ -5,11 +5,16 @@ import ./cursor { Cursor }
 import ./example
 import ./house { House }
 import ./money
+import ./placement
 import ./report
 
 const starting_rooms = 3
 
-pub type Mode = browsing | typing | previewing(printout: Frozen<List<Text>>)
+pub type Mode =
+  | browsing
+  | typing
+  | trading(guest: Size, room: Size)  // which is full, and has several guests to choose from
+  | previewing(printout: Frozen<List<Text>>)
 
 // Boards are frozen because the whole state is copied for every key.
 pub type App {
@@ -18,6 +23,7 @@ pub type App {
   pub readonly at: Cursor = Cursor {},
   pub readonly mode: Mode = :browsing,
   pub typed: Text = "",               // for the cell under the cursor
+  pub choice: Size = 0,               // while trading, a position among the room's guests
   pub readonly notice: Text? = none,  // what the last key did, or why it was refused
 }
   // The cursor is on the table.
@@ -53,7 +59,7 @@ pub fn App.move_cursor(edit self, down: Int, right: Int) {
 pub fn App.start_typing(edit self, first: Str) {
   claim @has_board_of(old self)
 
-  (@mode, @typed) = (:typing, first)
+  if @at.cell() is not :places_label { (@mode, @typed) = (:typing, first) }
 }
 
 pub fn App.preview(edit self) {
@@ -89,11 +95,13 @@ pub fn App.finish_typing(edit self) {
       @notice = match e {
         money.AmountError(reason) => reason.message()
         house.NameError(reason) => reason.message
+        placement.PlaceError(reason) => reason.message
       }
 
       return
     }
 
+    if @at.is_on_places { @notice = who_moved(@current.home, home) }
     @change_to(home)
   }
 
@@ -104,13 +112,24 @@ pub fn App.finish_typing(edit self) {
   if @is_on_new_name() { @start_typing("") }
 }
 
+// For a change that keeps every guest, and renames no room.
+fn who_moved(before: House, after: House) -> Text? {
+  var moves = List<Text>()
+  for guest, entered in after.guests {
+    room = after.room_name_of(guest)
+    if room != before.room_name_of(guest) { moves.push("{entered.name} to {room}") }
+  }
+
+  if moves.is_empty() { none } else { "Moved {moves.join(", ")}." }
+}
+
 // Whether the cursor is on the name of a room or a guest that has no values yet.
 fn App.is_on_new_name(self) -> Bool {
   guests = @current.home.guests
   match @at.cell() {
     :room_name(room) => guests.all(guest => guest.values[room] is none)
     :guest_name(guest) => guests[guest].values.all(value => value is none)
-    :rent | :value(_, _) => false
+    :rent | :value(_, _) | :places_label | :places(_) => false
   }
 }
 
@@ -133,26 +152,58 @@ fn App.house_with_typed(self) -> House {
     result.is_with_guest_name(@current.home, guest, unicode.trim(@typed))
   }
 
+  claim if succeeds and @at.cell() is :places(room) {
+    result.is_with_places(@current.home, room, placement.parse_places(@typed))
+  }
+
+  claim if @at.cell() is :places_label { succeeds and result == @current.home }
+
   var home = copy @current.home
   match @at.cell() {
     :rent => home.set_rent(money.parse(@typed))
     :room_name(room) => home.rename_room(room, @typed)
     :guest_name(guest) => home.rename_guest(guest, @typed)
     :value(guest, room) => home.set_value(guest, room, money.parse(@typed))
+    :places(room) => home.set_places(room, placement.parse_places(@typed))
+    :places_label => {}
   }
 
   home
 }
 
-// Moves the guest whose row the cursor is on into the room whose column it's on.
+// Moves the guest whose row the cursor is on into the room whose column it's on, or first asks
+// with whom they should trade.
 pub fn App.move_guest(edit self) {
   claim @is_one_step_from(old self), @current.home.has_entries_of(old @current.home)
-  claim if old @at.cell() is :value(guest, room) { @current.home.placement.room_of[guest] == room }
+  claim if old @at.cell() is :value(guest, room) {
+    if (old @current.home).needs_partner(guest, room) {
+      @mode == :trading(guest, room) and @has_board_of(old self)
+    } else {
+      @current.home.placement.room_of[guest] == room
+    }
+  }
 
   :value(guest, room) = @at.cell() else return
+  if @current.home.needs_partner(guest, room) {
+    (@mode, @choice) = (:trading(guest, room), 0)
+    return
+  }
+
   var home = copy @current.home
   home.move_guest(guest, room)
   @change_to(home)
+}
+
+pub fn App.trade(edit self, guest: Size, partner: Size) {
+  require guest < @current.home.guest_count(), partner < @current.home.guest_count()
+  claim @is_one_step_from(old self), @current.home.has_entries_of(old @current.home)
+  claim @current.home.placement.room_of
+    == (old @current.home.placement.room_of).swapped(guest, partner)
+
+  var home = copy @current.home
+  home.trade(guest, partner)
+  @change_to(home)
+  @back_to_board()
 }
 
 pub fn App.take_suggestion(edit self) {
@@ -175,8 +226,8 @@ pub fn App.add_room_and_guest(edit self) {
 pub fn App.selected_guest(self) -> Size? {
   claim never panics
   claim match @at.cell() {
-    :rent => result is none
-    :room_name(room) => result == @current.home.placement.room_of.find(room)
+    :rent | :places_label => result is none
+    :room_name(room) | :places(room) => result == @current.home.placement.room_of.find(room)
     :guest_name(guest) | :value(guest, _) => result == guest
   }
 

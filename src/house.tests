@@ -26,7 +26,7 @@ test "a guest takes a free place if there is one, and nobody else moves" {
 
 test "a room can be added empty, and a guest goes to the first free place" {
   var home = three_rooms()
-  expect home.add_guest() fails placement.TooFewPlaces {}
+  expect home.add_guest() fails :too_few
   home.add_room()
   expect home.guest_count() == 3 and home.guests[0].values == [1, 2, 3, none]
   home.set_places(1, 2)
@@ -51,7 +51,7 @@ test "a room can't shrink unless all who'd lose their place can have another" {
   home.add_guest()
   home.add_room()
   before = copy home
-  expect home.set_places(0, 1) fails placement.TooFewPlaces {}
+  expect home.set_places(0, 1) fails :too_few
   expect home == before
 }
 

@@ -1,11 +1,16 @@
 // Who sleeps where, and how many each room can hold. Guests and rooms are known by their positions.
 
-pub const max_places = 20
+pub type Places = Int where 1 <= it <= 20
 
-pub type Places = Int where 1 <= it <= max_places
+pub table PlaceError | message: Str {
+  not_a_count        | "Type a whole number of places, from 1 to 20."
+  too_few            | "That would leave someone without a place. Add a room or more places first."
+}
 
-// A change is refused because someone would be left without a place.
-pub data TooFewPlaces {}
+pub fn parse_places(typed: Str) -> Places {
+  count = typed.trim().parse_digits(10) else fail PlaceError.not_a_count
+  Places.of(count) else fail PlaceError.not_a_count
+}
 
 pub type Placement {
   pub readonly places: List<Places>,  // by room
@@ -77,7 +82,7 @@ pub fn Placement.add_guest(edit self) {
       and (old self).is_full_before(@room_of[last])
   }
 
-  room = first_free_room(@places, @room_of, none) else fail TooFewPlaces {}
+  room = first_free_room(@places, @room_of, none) else fail PlaceError.too_few
   @room_of.push(room)
 }
 
@@ -130,7 +135,7 @@ fn Placement.rehoused(self, room: Size, kept: Size) -> List<Size> {
   for guest, own in @room_of {
     if own != room { continue }
     if seen >= kept {
-      room_of[guest] = first_free_room(@places, room_of, room) else fail TooFewPlaces {}
+      room_of[guest] = first_free_room(@places, room_of, room) else fail PlaceError.too_few
     }
 
     seen += 1

@@ -69,15 +69,33 @@ pub fn Sheet.add_room_and_guest(edit self) {
   @add_guest_in(@rooms[@rooms.size - 1])
 }
 
+// Each guest goes to the first room with a free place. Returns false if there's none for someone.
+fn Sheet.rehouse(edit self, homeless: [Named]) -> Bool {
+  for guest in homeless {
+    room = @rooms.first_where(each => @has_free_place(each)) else return false
+    @room_ids[guest.id] = room.id
+  }
+
+  true
+}
+
+// Returns false if it's refused.
+pub fn Sheet.set_places(edit self, room: Named, places: Int) -> Bool {
+  if not 1 <= places <= 20 { return false }
+  @places[room.id] = places
+  sleepers = @guests_in(room)
+  @rehouse(sleepers[min(places, sleepers.size)..])
+}
+
 pub fn Sheet.remove(edit self, guest: Named) {
   room = @room_of(guest)
   @guests.retain(other => other != guest)
   @rooms.retain(other => other != room)
 }
 
-pub fn Sheet.move_in(edit self, guest: Named, room: Named) {
-  (displaced, vacated) = (@guests_in(room)[0], @room_of(guest))
-  @room_ids[displaced.id] = vacated.id
+// In a full room, the guest trades with the one who's at position `choice` there.
+pub fn Sheet.move_in(edit self, guest: Named, room: Named, choice: Size) {
+  if not @has_free_place(room) { @room_ids[@guests_in(room)[choice].id] = @room_of(guest).id }
   @room_ids[guest.id] = room.id
 }
 

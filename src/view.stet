@@ -13,6 +13,9 @@ const panel_rows = 8
 // What a question leaves for the answer: a gap, the largest amount and the cursor.
 const answer_columns = money.format(money.max_cents).size + 2
 
+// A longer list of guests to trade with scrolls.
+const partner_rows = 6
+
 // This runs again after every key, so change the state only inside a handler, such as
 // `if ui.is_pressed(…)`.
 pub fn show(edit state: App) {
@@ -25,10 +28,15 @@ pub fn show(edit state: App) {
     :browsing => {
       table_and_panels(state)
       browse(edit state)
+      footer(state)
     }
     :typing => {
       table_and_panels(state)
       prompt(edit state)
+    }
+    :trading(guest, room) => {
+      table_and_panels(state)
+      choose_partner(edit state, guest, room)
     }
     :previewing(printout) => {
       printout_panel(printout)
@@ -64,7 +72,6 @@ fn table_and_panels(state: App) {
 }
 
 fn browse(edit state: App) {
-  ui.label(state.notice else hint(state))
   if ui.is_pressed(:up) { state.move_cursor(-1, 0) }
   if ui.is_pressed(:down) { state.move_cursor(1, 0) }
   if ui.is_pressed(:left) { state.move_cursor(0, -1) }
@@ -90,8 +97,18 @@ fn browse(edit state: App) {
     state.start_typing("{char}")
     true
   })
+}
 
-  ui.key_help()
+// A notice is never cut short. A long one takes the row of the keys before any of the verdict's.
+fn footer(state: App) {
+  ui.with_size(height: :fit, (columns, _) => {
+    if state.notice is some(notice) and tui.display_width(notice) > columns {
+      ui.text(notice)
+    } else {
+      ui.label(state.notice else hint(state))
+      ui.key_help()
+    }
+  })
 }
 
 // A key is a command only where it can't be the start of an entry.
@@ -117,6 +134,8 @@ fn hint(state: App) -> Text {
         "{ask}, or press Space to move in."
       }
     }
+    :places_label => "Move right to say how many guests each room can hold."
+    :places(room) => "Type how many places {home.rooms[room]} has. A couple takes one."
   }
 }
 
@@ -149,10 +168,29 @@ fn question_and_answer(state: App) -> (Text, Text) {
       "Worth of {home.rooms[room]} to {home.guests[guest].name}:",
       as_typed(home.guests[guest].values[room]),
     )
+    :places(room) => ("Places in {home.rooms[room]}:", "{home.placement.places[room]}")
+    :places_label => panic("the label takes no entry")
   }
 }
 
 fn as_typed(amount: money.Cents?) -> Text { amount.map(cents => money.format(cents)) else "" }
+
+fn choose_partner(edit state: App, guest: Size, room: Size) {
+  home = state.current.home
+  partners = home.placement.guests_in(room)
+  ui.text(
+    "{home.rooms[room]} is full. With whom does {home.guests[guest].name} trade?",
+    style: Style { bold: true },
+  )
+  height: ui.Length = :fixed(min(partners.size, partner_rows))
+  state.choice = ui.list("partners", partners.size, state.choice, height: height, at => {
+    ui.label(home.guests[partners[at]].name)
+  })
+
+  if ui.is_pressed(:enter, help: "trade") { state.trade(guest, partners[state.choice]) }
+  if ui.is_pressed(:escape, help: "cancel") { state.back_to_board() }
+  ui.key_help()
+}
 
 fn printout_panel(printout: [Text]) {
   ui.panel("Printout", height: :fill, padding: (1, 0), () => {

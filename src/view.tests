@@ -139,6 +139,31 @@ test "the last room can't be removed" {
   ).state.current.home.rooms == ["Suite"]
 }
 
+test "the arrows reach a room's places, which take only a whole number from 1 to 20" {
+  var sitting = Sitting.after(three_friends + down)
+  screen = sitting.press(
+    "\r{each("0", "21", "1.5", "2.0", "-1", "+2", "two", " ", "99999999999999999999")}\r"
+  )
+  expect shows(screen, "from 1 to 20") and shows(screen, "Places 1 1 1")
+  expect shows(sitting.press("{escape}20\r"), "Places 1 1 20")
+  expect shows(sitting.press("u"), "Places 1 1 1")
+}
+
+test "a notice names all who had to move, even on a narrow screen" {
+  var sitting = Sitting.after(three_friends + "{down}3\r{up}{up} {up} " + down.repeat(3))
+  sitting.session.resize((24, 24))
+  expect sitting.press("1\r").words().list().join(" ").contains("Moved Bo to Suite, Cy to Loft.")
+}
+
+test "Space on a full room of several asks with whom to trade, unless it's the guest's own" {
+  var sitting = Sitting.after(three_friends + "{down}2\r{up}{up}  ")
+  expect sitting.state.mode == :browsing
+  expect shows(sitting.press(up + " "), "Nook is full. With whom does Ann trade?")
+  expect shows(sitting.press(down + escape), "Sleeps here Ann (empty) Bo")
+  expect shows(sitting.press(" \r"), "Sleeps here Bo (empty) Ann")
+  expect shows(sitting.press("u {down}\r"), "Sleeps here Cy (empty) Ann")
+}
+
 table Keypress | keys: Str {
   go_up        | "\x1b[A"
   go_down      | "\x1b[B"
@@ -369,14 +394,16 @@ test "for up to six guests, an ordinary terminal has all of the printout's verdi
 
 // Few names, so that they often clash.
 const names = ["Ann", "ANN", "Bo", "room 4", "guest 4", " "]
+const place_counts = [2, 1, 3, 1, 0, 20, 21]
 
 type Action =
   | go_to(row: u8, column: u8)
   | enter(amount: Cents, name: u8)  // whichever the cell takes
+  | set_places(column: u8, amount: Cents)
   | enter_badly
   | cancel
   | fill_in
-  | move_in
+  | move_in(choice: u8, is_canceled: Bool)
   | swap
   | add
   | remove
@@ -398,8 +425,11 @@ fn Pair.new() -> Pair {
   Pair { sitting, now: Sheet.with_rooms(3) }
 }
 
+fn Pair.is_on_places(self) -> Bool { @row > @now.guests.size }
+fn Pair.is_on_name(self) -> Bool { (@row == 0) != (@column == 0) and not @is_on_places() }
+
 fn Pair.selected(self) -> Named? {
-  if @row > 0 {
+  if @row > 0 and not @is_on_places() {
     @now.guests[@row - 1]
   } else if @column > 0 {
     copy @now.guests_in(@now.rooms[@column - 1]).first()
@@ -409,7 +439,15 @@ fn Pair.selected(self) -> Named? {
 }
 
 fn Pair.change_to(edit self, take next: Sheet) {
-  if next != @now { @earlier.push(replace(edit @now, next)) }
+  if next == @now { return }
+  @earlier.push(@now)
+  @show(next)
+}
+
+fn Pair.show(edit self, take next: Sheet) {
+  @row = if @is_on_places() { next.guests.size + 1 } else { min(@row, next.guests.size) }
+  @column = min(@column, next.rooms.size)
+  @now = next
 }
 
 fn Pair.go_to(edit self, row: Size, column: Size) {
@@ -425,14 +463,23 @@ fn Pair.go_to(edit self, row: Size, column: Size) {
 
 // On a name, a letter isn't a command.
 fn Pair.command(edit self, keys: Str) {
-  if (@row == 0) != (@column == 0) { @go_to(max(@row, 1), max(@column, 1)) }
+  if @is_on_name() { @go_to(max(@row, 1), max(@column, 1)) }
   _ = @sitting.press(keys)
 }
 
 fn Pair.enter(edit self, amount: Cents, name: Str) {
   var next = copy @now
-  is_name = (@row == 0) != (@column == 0)
+  places = place_counts[amount % place_counts.size]
+  typed = if @is_on_name() {
+    copy name
+  } else if @is_on_places() {
+    "{places}"
+  } else {
+    written(amount)
+  }
+
   is_accepted = match (@row, @column) {
+    (_, column) if @is_on_places() => column > 0 and next.set_places(@now.rooms[column - 1], places)
     (0, 0) => {
       next.rent = amount
       true
@@ -445,8 +492,8 @@ fn Pair.enter(edit self, amount: Cents, name: Str) {
     }
   }
 
-  _ = @sitting.press("\r{if is_name { copy name } else { written(amount) }}\r{escape}")
-  @change_to(next)
+  _ = @sitting.press("\r{typed}\r{escape}")
+  if is_accepted { @change_to(next) }
   if is_accepted and @column < @now.rooms.size {
     @column += 1
   } else if is_accepted and @row < @now.guests.size {
@@ -472,17 +519,34 @@ fn Pair.fill_in(edit self, edit rng: random.Rng) {
   }
 }
 
+fn Pair.move_in(edit self, choice: Size, is_canceled: Bool) {
+  screen = @sitting.press(" ")
+  if @row == 0 or @column == 0 or @is_on_places() { return }
+
+  (guest, room) = (@now.guests[@row - 1], @now.rooms[@column - 1])
+  others = @now.guests_in(room)
+  is_asked = others.size > 1 and not others.has(guest) and not @now.has_free_place(room)
+  expect shows(screen, "{room.name} is full. With whom does {guest.name} trade?") == is_asked
+  at = if is_asked { choice % others.size } else { 0 }
+  if is_asked {
+    _ = @sitting.press(down.repeat(at) + "su+-q" + if is_canceled { escape } else { "\r" })
+    if is_canceled { return }
+  }
+
+  var next = copy @now
+  next.move_in(guest, room, at)
+  @change_to(next)
+}
+
 // The model doesn't choose a circle. It takes the one that was suggested, which has to be a gain.
 fn Pair.swap(edit self) {
   suggestion = @sitting.state.current.suggestion()
+  shown = readback.read_printout(@now, report.write(@sitting.state.current))
   @command("s")
   circle = suggestion else return
 
   var next = copy @now
-  for at, guest in circle.guests {
-    giver = circle.guests[(at + 1) % circle.guests.size]
-    next.room_ids[@now.guests[guest].id] = @now.room_of(@now.guests[giver]).id
-  }
+  for guest_id, room in shown.moves { next.room_ids[guest_id] = room.id }
 
   expect circle.gain > 0 and next.total() == @now.total() + circle.gain
   @change_to(next)
@@ -490,7 +554,7 @@ fn Pair.swap(edit self) {
 
 fn Pair.remove(edit self) {
   _ = @sitting.press("-" + escape)
-  if @now.guests.size == 1 or (@row == 0) == (@column == 0) { return }
+  if @now.guests.size == 1 or not @is_on_name() { return }
 
   var next = copy @now
   next.remove(@selected() else panic("the cursor is on a name"))
@@ -501,16 +565,16 @@ fn Pair.remove(edit self) {
 fn Pair.act(edit self, action: Action, edit rng: random.Rng) {
   var next = copy @now
   match action {
-    :go_to(row, column) => @go_to(row % (next.guests.size + 1), column % (next.rooms.size + 1))
+    :go_to(row, column) => @go_to(row % (next.guests.size + 2), column % (next.rooms.size + 1))
     :enter(amount, name) => @enter(amount, names[name % names.size])
+    :set_places(column, amount) => {
+      @go_to(next.guests.size + 1, 1 + column % next.rooms.size)
+      @enter(amount, "")
+    }
     :enter_badly => _ = @sitting.press("\r \r" + escape)
     :cancel => _ = @sitting.press("\r77" + escape)
     :fill_in => @fill_in(edit rng)
-    :move_in => {
-      _ = @sitting.press(" ")
-      if @row > 0 and @column > 0 { next.move_in(@now.guests[@row - 1], @now.rooms[@column - 1]) }
-      @change_to(next)
-    }
+    :move_in(choice, is_canceled) => @move_in(choice, is_canceled)
     :swap => @swap()
     :add => {
       _ = @sitting.press("+")
@@ -520,12 +584,10 @@ fn Pair.act(edit self, action: Action, edit rng: random.Rng) {
     :remove => @remove()
     :undo => {
       @command("u")
-      if @earlier.pop() is some(previous) { @now = previous }
+      if @earlier.pop() is some(previous) { @show(previous) }
     }
     :preview => if not @earlier.is_empty() { @command("q+su-" + escape) }
   }
-
-  (@row, @column) = (min(@row, @now.guests.size), min(@column, @now.rooms.size))
 }
 
 fn Pair.expect_agreement(edit self) {
