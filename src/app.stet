@@ -214,11 +214,25 @@ pub fn App.take_suggestion(edit self) {
   if @current.house_after_swaps() is some(home) { @change_to(home) }
 }
 
-pub fn App.add_room_and_guest(edit self) {
-  claim @is_one_step_from(old self), @current.home.is_with_new_room_and_guest(old @current.home)
+// Adds a room on a room's name, a guest on a guest's name, and both elsewhere.
+pub fn App.add(edit self) {
+  spec before = old @current.home
+  claim @is_one_step_from(old self)
+  claim match old @at.cell() {
+    :room_name(_) => @current.home.is_with_new_room(before)
+    :guest_name(_) if before.placement.is_full_before(before.room_count()) =>
+      @has_board_of(old self) and @notice is not none
+    :guest_name(_) => @current.home.is_with_new_guest(before)
+    else => @current.home.is_with_new_room_and_guest(before)
+  }
 
   var home = copy @current.home
-  home.add_room_and_guest()
+  match @at.cell() {
+    :room_name(_) => home.add_room()
+    :guest_name(_) => home.add_guest() catch e { @notice = e.message }
+    else => home.add_room_and_guest()
+  }
+
   @change_to(home)
 }
 
@@ -234,24 +248,41 @@ pub fn App.selected_guest(self) -> Size? {
   @at.guest() else @current.home.placement.room_of.find(try @at.room())
 }
 
-// Removes the selected guest, along with their room.
-pub fn App.remove_guest(edit self) {
+// Removes the guest or the room whose name the cursor is on.
+pub fn App.remove(edit self) {
   spec before = old @current.home
+  spec places = before.placement.places
   claim @is_one_step_from(old self)
-  claim if before.guest_count() > 1 and (old self).selected_guest() is some(guest) {
-    @current.home.is_without(before, guest)
-  } else {
-    @has_board_of(old self)
+  claim match old @at.cell() {
+    :guest_name(guest) if before.guest_count() > 1 => @current.home.is_without_guest(before, guest)
+    :room_name(room) if places.sum() - places[room] >= before.guest_count() =>
+      @current.home.is_without_room(before, room)
+    else => @has_board_of(old self)
   }
 
   var home = copy @current.home
-  if home.guest_count() == 1 { return }
+  match @at.cell() {
+    :guest_name(_) if home.guest_count() == 1 => {
+      @notice = "The last guest can't be removed."
+      return
+    }
+    :guest_name(guest) => {
+      @notice = "Removed {home.guests[guest].name}. Press u to undo."
+      home.remove_guest(guest)
+    }
+    :room_name(room) => {
+      home.remove_room(room) catch e {
+        @notice = e.message
+        return
+      }
 
-  guest = @selected_guest() else return
-  notice = "Removed {home.guests[guest].name} and {home.room_name_of(guest)}. Press u to undo."
-  home.remove_guest(guest)
+      moved = who_moved(@current.home, home).map(sentence => " {sentence}") else ""
+      @notice = "Removed {@current.home.rooms[room]}.{moved} Press u to undo."
+    }
+    else => return
+  }
+
   @change_to(home)
-  @notice = notice
   @at = Cursor {}  // On the next name, u would be a letter.
 }
 

@@ -2,7 +2,7 @@
 // where.
 import unicode
 import ./money { Cents }
-import ./placement { Placement, Places, headcount, position_before }
+import ./placement { Placement, Places, headcount }
 
 // A person or a couple. `values` says what a place in each room is worth to them. None is a blank.
 pub data Guest { name: Text, values: List<Cents?> }
@@ -270,35 +270,49 @@ fn House.new_guest(self, blanks: Size) -> Frozen<Guest> {
   Frozen.of(Guest { name: unused_name("Guest", @guest_names()), values: List.filled(blanks, none) })
 }
 
-// Whether this is `before` without one guest and their room. Everyone else has the same name and
-// the same room, and the same value for each room that's left.
-pub spec fn House.is_without(self, before: House, leaving: Size) -> Bool {
-  gone = before.placement.room_of.get(leaving) else return false
-  @rent == before.rent
+// Whether this is `before` without one guest. Everyone else has the same name, room and values.
+pub spec fn House.is_without_guest(self, before: House, leaving: Size) -> Bool {
+  leaving < before.guest_count()
+    and @rent == before.rent
+    and @rooms == before.rooms
+    and @guests == before.guests.without(leaving)
+    and @placement.places == before.placement.places
+    and @placement.room_of == before.placement.room_of.without(leaving)
+}
+
+pub fn House.remove_guest(edit self, leaving: Size) {
+  require leaving < @guest_count(), @guest_count() > 1
+  claim @is_without_guest(old self, leaving)
+
+  _ = @guests.remove(leaving)
+  @placement.remove_guest(leaving)
+}
+
+// Whether this is `before` without one room. Everyone has the same name, and the same value for
+// each room that's left.
+pub spec fn House.is_without_room(self, before: House, gone: Size) -> Bool {
+  @placement.is_without_room(before.placement, gone)
+    and @rent == before.rent
     and @rooms == before.rooms.without(gone)
-    and every guest in 0..@guest_count() {
-      was = position_before(guest, leaving)
-      @guests[guest].name == before.guests[was].name
-        and @guests[guest].values == before.guests[was].values.without(gone)
-        and position_before(@placement.room_of[guest], gone) == before.placement.room_of[was]
+    and every guest, was in before.guests {
+      @guests[guest].name == was.name and @guests[guest].values == was.values.without(gone)
     }
 }
 
-// Removes a guest, and the room that they're in.
-pub fn House.remove_guest(edit self, leaving: Size) {
-  require leaving < @guest_count(), @guest_count() > 1
-  claim @is_without(old self, leaving)
+pub fn House.remove_room(edit self, gone: Size) {
+  require gone < @room_count()
+  spec before = old self
+  claim fails == (before.placement.places.sum() - before.placement.places[gone] < @guest_count())
+  claim if fails { identical(self, before) } else { @is_without_room(before, gone) }
 
   // Nobody else finds themselves in a room with another name.
-  claim every guest in 0..@guest_count() {
-    @room_name_of(guest) == (old self).room_name_of(position_before(guest, leaving))
+  claim every guest, had in before.placement.room_of {
+    had == gone or @room_name_of(guest) == before.room_name_of(guest)
   }
 
-  room = @placement.room_of[leaving]
-  _ = @rooms.remove(room)
-  _ = @guests.remove(leaving)
-  for edit guest in @guests { _ = guest.edit_value(entered => entered.values.remove(room)) }
-  @placement.remove(leaving)
+  @placement.remove_room(gone)
+  _ = @rooms.remove(gone)
+  for edit guest in @guests { _ = guest.edit_value(entered => entered.values.remove(gone)) }
 }
 
 fn House.guest_names(self) -> List<Text> { @guests.map(guest => guest.name) }

@@ -69,13 +69,25 @@ test "a new name is never one that's in use" {
   expect home.guests[3].name == "Guest 5"
 }
 
-test "a guest leaves with their room, and the others keep their rooms and values" {
+test "a guest leaves and then their room goes, and the others keep their rooms and values" {
   var home = three_rooms()
   home.move_guest(0, 1)
   home.remove_guest(0)
+  expect home.room_count() == 3 and home.placement.is_empty(1)
+  home.remove_room(1)
   expect home.rooms == ["Suite", "Nook"] and home.room_names_by_guest() == ["Suite", "Nook"]
   expect home.guests.map(guest => guest.value)
     == [Guest { name: "Bo", values: [4, 6] }, Guest { name: "Cy", values: [7, 9] }]
+}
+
+test "a room's guests go to the first free places, and it stays if there are too few" {
+  var home = three_rooms()
+  expect home.remove_room(0) fails :too_few
+  home.set_places(1, 2)
+  home.move_guest(0, 1)
+  home.set_places(2, 2)
+  home.remove_room(1)
+  expect home.room_names_by_guest() == ["Suite", "Nook", "Nook"] and home.placement.places == [1, 2]
 }
 
 test "a name has to be printable, and tell its owner from the others" {

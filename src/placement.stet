@@ -169,20 +169,30 @@ pub spec fn position_before(at: Int, gone: Int) -> Int {
   if at < gone { at } else { at + 1 }
 }
 
-// Removes a guest and their room. The later guests and rooms each move up one position.
-pub fn Placement.remove(edit self, guest: Size) {
+pub fn Placement.remove_guest(edit self, guest: Size) {
   require guest < @guest_count()
-  claim @guest_count() == old @guest_count() - 1
-  claim every at, room in @room_of {
-    position_before(room, (old @room_of)[guest]) == (old @room_of)[position_before(at, guest)]
-  }
+  claim @places == old @places, @room_of == (old @room_of).without(guest)
 
-  gone = @room_of[guest]
-  @room_of = List.filled_by(@guest_count() - 1, at => {
-    room = @room_of[if at < guest { at } else { at + 1 }]
-    Size(if room < gone { room } else { room - 1 })
-  })
+  _ = @room_of.remove(guest)
+}
 
+// Whether this is `before` without one room, and only that room's guests have moved.
+pub spec fn Placement.is_without_room(self, before: Placement, gone: Size) -> Bool {
+  gone < before.room_count()
+    and @places == before.places.without(gone)
+    and @guest_count() == before.guest_count()
+    and every guest, had in before.room_of {
+      had == gone or position_before(@room_of[guest], gone) == had
+    }
+}
+
+// The later rooms each move up one position.
+pub fn Placement.remove_room(edit self, gone: Size) {
+  require gone < @room_count()
+  claim fails == ((old @places).sum() - (old @places)[gone] < old @guest_count())
+  claim if fails { identical(self, old self) } else { @is_without_room(old self, gone) }
+
+  @room_of = @rehoused(gone, 0).map(room => Size(if room < gone { room } else { room - 1 }))
   _ = @places.remove(gone)
 }
 

@@ -87,10 +87,11 @@ pub fn Sheet.set_places(edit self, room: Named, places: Int) -> Bool {
   @rehouse(sleepers[min(places, sleepers.size)..])
 }
 
-pub fn Sheet.remove(edit self, guest: Named) {
-  room = @room_of(guest)
-  @guests.retain(other => other != guest)
-  @rooms.retain(other => other != room)
+// Returns false if it's refused.
+pub fn Sheet.remove(edit self, item: Named) -> Bool {
+  @guests.retain(other => other != item)
+  @rooms.retain(other => other != item)
+  not @guests.is_empty() and @rehouse(@guests_in(item))
 }
 
 // In a full room, the guest trades with the one who's at position `choice` there.

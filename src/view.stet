@@ -2,7 +2,7 @@
 import extra/term_ui as ui
 import extra/tui { Style }
 import ./app { App }
-import ./cursor { Cursor }
+import ./cursor { Cell, Cursor }
 import ./grid
 import ./money
 import ./panels
@@ -80,8 +80,8 @@ fn browse(edit state: App) {
   if is_command(state, ' ', "move in") { state.move_guest() }
   swap_help = if state.current.suggestion() is none { "" } else { "swap" }
   if is_command(state, 's', swap_help) { state.take_suggestion() }
-  if is_command(state, '+', "add room") { state.add_room_and_guest() }
-  if is_command(state, '-', "remove") { state.remove_guest() }
+  if is_command(state, '+', add_help(state.at.cell())) { state.add() }
+  if state.at.is_on_name() and is_command(state, '-', "remove") { state.remove() }
   if is_command(state, 'u', if state.is_untouched() { "" } else { "undo" }) { state.undo() }
 
   // The example is offered only while it can't replace anything that the group has entered.
@@ -109,6 +109,12 @@ fn footer(state: App) {
       ui.key_help()
     }
   })
+}
+
+table add_help(cell: Cell) -> Str {
+  :room_name(_)  => "add room"
+  :guest_name(_) => "add guest"
+  else           => "add room and guest"
 }
 
 // A key is a command only where it can't be the start of an entry.

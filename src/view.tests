@@ -115,10 +115,10 @@ test "+ adds a room, and there are no shares until its values are in" {
   expect shows(screen, "Sleeps here Ann Bo Cy Guest 4") and shows(screen, "Share ? ? ? ?")
 }
 
-test "- removes the selected guest with their room, and says so until the next key" {
+test "- removes just the selected guest, and says so until the next key" {
   var sitting = Sitting.after(three_friends)
   screen = sitting.press(up + left.repeat(3) + "-")
-  expect shows(screen, "Removed Bo and Loft.") and shows(screen, "Sleeps here Ann Cy")
+  expect shows(screen, "Removed Bo.") and shows(screen, "Sleeps here Ann (empty) Cy")
   expect not shows(sitting.press(up), "Removed")
   expect shows(sitting.press("u"), "Sleeps here Ann Bo Cy")
 }
@@ -133,10 +133,16 @@ test "a rent below zero is refused, and its minus sign removes nobody" {
   expect shows(screen, "zero or more") and shows(screen, "Rent 900.00 Suite Loft Nook")
 }
 
-test "the last room can't be removed" {
-  expect Sitting.after(
-    three_friends + left.repeat(3) + "-{down}{down}".repeat(5)
-  ).state.current.home.rooms == ["Suite"]
+test "the last guest and the last room can't be removed" {
+  var sitting = Sitting.after(three_friends + left.repeat(3) + "-{down}{down}-")
+  expect shows(sitting.press("{down}--"), "The last guest can't be removed.")
+  expect shows(sitting.press(up + "{right}{right}-".repeat(5)), "without a place")
+  expect sitting.state.current.home.rooms == ["Suite"]
+}
+
+test "- on a room's name says who had to move" {
+  screen = screen_after(three_friends + "{down}2\r" + up.repeat(4) + "{left}-")
+  expect shows(screen, "Removed Loft. Moved Bo to Nook. Press u to undo.")
 }
 
 test "the arrows reach a room's places, which take only a whole number from 1 to 20" {
@@ -270,8 +276,7 @@ test "a narrow screen keeps the verdict whole, and leaves out the deals" {
   expect shows(screen, "Ana & Ben → Sea view (+450.00)") and not shows(screen, "Deals for")
 }
 
-const two_in_millions =
-  "{down}-30000000\rSuite\rLoft\rAlexandra & Christopher\r25000000\r0\rBo\r12345678\r5\r{left}"
+const two_in_millions = "{down}-{right}-30000000\rSuite\rLoft\rAlexandra & Christopher\r25000000\r0\rBo\r12345678\r5\r{left}"
 
 fn screen_of_size(size: (Int, Int), keys: Str) -> Text {
   var sitting = Sitting.after(keys)
@@ -321,7 +326,7 @@ fn Sitting.at_random(edit rng: random.Rng) -> Sitting {
   }
 
   // The entries skip the keyboard, which would draw a frame for each character.
-  var sitting = Sitting.after("{down}-{down}-" + "+".repeat(size - 1))
+  var sitting = Sitting.after("{down}-{right}-".repeat(2) + "+".repeat(size - 1))
   sitting.state.clear_notice()
   for entry in entries {
     sitting.state.start_typing(entry)
@@ -405,8 +410,8 @@ type Action =
   | fill_in
   | move_in(choice: u8, is_canceled: Bool)
   | swap
-  | add
-  | remove
+  | add(name: u8?)  // on that name, or else where the cursor is
+  | remove(name: u8?)
   | undo
   | preview
 
@@ -552,23 +557,42 @@ fn Pair.swap(edit self) {
   @change_to(next)
 }
 
+fn Pair.add(edit self) {
+  _ = @sitting.press("+")
+  var next = copy @now
+  if not @is_on_name() {
+    next.add_room_and_guest()
+  } else if @row == 0 {
+    next.add_room()
+  } else if @now.rooms.first_where(room => @now.has_free_place(room)) is some(room) {
+    next.add_guest_in(room)
+  }
+
+  @change_to(next)
+}
+
 fn Pair.remove(edit self) {
   _ = @sitting.press("-" + escape)
-  if @now.guests.size == 1 or not @is_on_name() { return }
+  if not @is_on_name() { return }
 
   var next = copy @now
-  next.remove(@selected() else panic("the cursor is on a name"))
-  @change_to(next)
-  (@row, @column) = (0, 0)
+  if next.remove(if @row == 0 { @now.rooms[@column - 1] } else { @now.guests[@row - 1] }) {
+    @change_to(next)
+    (@row, @column) = (0, 0)
+  }
+}
+
+fn Pair.go_to_name(edit self, choice: Size) {
+  at = choice % (@now.guests.size + @now.rooms.size)
+  if at < @now.guests.size { @go_to(at + 1, 0) } else { @go_to(0, at - @now.guests.size + 1) }
 }
 
 fn Pair.act(edit self, action: Action, edit rng: random.Rng) {
-  var next = copy @now
   match action {
-    :go_to(row, column) => @go_to(row % (next.guests.size + 2), column % (next.rooms.size + 1))
+    :go_to(row, column) => @go_to(row % (@now.guests.size + 2), column % (@now.rooms.size + 1))
     :enter(amount, name) => @enter(amount, names[name % names.size])
     :set_places(column, amount) => {
-      @go_to(next.guests.size + 1, 1 + column % next.rooms.size)
+      @go_to(@now.guests.size + 1, 1 + column % @now.rooms.size)
       @enter(amount, "")
     }
     :enter_badly => _ = @sitting.press("\r \r" + escape)
@@ -576,12 +600,14 @@ fn Pair.act(edit self, action: Action, edit rng: random.Rng) {
     :fill_in => @fill_in(edit rng)
     :move_in(choice, is_canceled) => @move_in(choice, is_canceled)
     :swap => @swap()
-    :add => {
-      _ = @sitting.press("+")
-      next.add_room_and_guest()
-      @change_to(next)
+    :add(name) => {
+      if name is some(choice) { @go_to_name(choice) }
+      @add()
     }
-    :remove => @remove()
+    :remove(name) => {
+      if name is some(choice) { @go_to_name(choice) }
+      @remove()
+    }
     :undo => {
       @command("u")
       if @earlier.pop() is some(previous) { @show(previous) }
@@ -606,11 +632,17 @@ type Actions = List<Action> where it.size <= 24
 
 test "every board agrees with a plain model, and undo goes back through each of them" (
   actions: Actions,
+  starts_with_twin: Bool,
   starts_filled_in: Bool,
   seed: u64,
 ) {
   var pair = Pair.new(), rng = random.new(seed)
+  if starts_with_twin {
+    for action in [Action.set_places(2, 0), :add(0)] { pair.act(action, edit rng) }
+  }
+
   if starts_filled_in { pair.fill_in(edit rng) }
+  if starts_with_twin { pair.go_to(1, 3) }  // where Space has to ask
   for action in actions {
     pair.act(action, edit rng)
     pair.expect_agreement()
