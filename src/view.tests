@@ -1,46 +1,14 @@
-// A Session runs the view with no terminal.
 import random
 import unicode
 import ./money { Cents }
 import ./readback
 import ./report
 import ./sheet { Named, Sheet, written }
-
-const up = "\x1b[A"
-const left = "\x1b[D"
-const down = "\x1b[B"
-const right = "\x1b[C"
-const escape = "\x1b"
+import ./sitting { Sitting, down, escape, left, right, screen_after, shows, up }
 
 // Fills in the first board. Ann starts in the Suite, but Bo wants it more.
 const three_friends =
   "900\rSuite\rLoft\rNook\r" + "Ann\r400\r400\r100\rBo\r600\r200\r100\rCy\r400\r300\r200\r"
-
-// The program, as the group sees it.
-type Sitting { state: App, session: ui.Session }
-
-fn Sitting.after(keys: Str) -> Sitting {
-  var sitting = Sitting { state: App.new(), session: ui.Session.new((80, 24)) }
-  _ = sitting.press(keys)
-  sitting
-}
-
-// Returns the text on the screen after these keys.
-fn Sitting.press(edit self, keys: Str) -> Text {
-  @session.send_keys(keys, uses_alt: false)
-  edit state = @state
-  @session.render((edit provider) => with ui.View = edit provider { show(edit state) }).text()
-}
-
-fn screen_after(keys: Str) -> Text {
-  var sitting = Sitting.after(keys)
-  sitting.press("")
-}
-
-// Whether a line of the screen says this, however its words are spaced.
-fn shows(screen: Str, words: Str) -> Bool {
-  screen.lines().any(line => line.words().list().join(" ").contains(words))
-}
 
 test "the whole board can be typed in reading order" {
   screen = screen_after(three_friends)

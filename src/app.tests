@@ -1,0 +1,144 @@
+// The owner's cases of shared rooms and spare beds, typed in as the group would type them.
+import ./helpers { every_placement, shared_house }
+import ./money { Cents }
+import ./sitting { Sitting, down, escape, left, right, shows, up }
+
+// The keys that lead to a cell from any other.
+fn to(row: Size, column: Size) -> Text {
+  up.repeat(7) + left.repeat(5) + down.repeat(row) + right.repeat(column)
+}
+
+fn printout(group: Sitting) -> Text { report.write(group.state.current) }
+
+fn expect_lines(text: Str, lines: [Str]) {
+  for line in lines { expect (line, shows(text, line)) == (line, true) }
+}
+
+fn explanation(group: Sitting, name: Str) -> Text {
+  text = printout(group)
+  text.split_text("\n\n").first_where(section => section.starts_with("For {name}\n"))
+    else panic("it's missing")
+}
+
+fn twin_house() -> Sitting {
+  Sitting.after(
+    "{to(4, 2)}2\r{to(0, 3)}-1,250\rMaster\rTwin\rAnn\r700\r300\rBob\r500\r350\rCy\r460\r400\r"
+  )
+}
+
+fn spare_loft(ann: Str, bob: Str) -> Sitting {
+  Sitting.after("{to(3, 0)}-1,000\rMaster\rGarden\rLoft\rAnn\r{ann}\rBob\r{bob}\r")
+}
+
+test "a twin" {
+  var group = twin_house()
+  expect_lines(printout(group), ["Fair.", "Master Ann 650.00", "Twin Bob 300.00", "Twin Cy 300.00"])
+  expect shows(explanation(group, "Bob"), "You share the room with Cy.")
+
+  _ = group.press("{to(0, 0)}1,250.02\r")
+  expect_lines(printout(group), ["Fair.", "Master Ann 650.01", "Twin Bob 300.01", "Twin Cy 300.00"])
+  expect shows(explanation(group, "Ann"), "Twin 300.00 300.00")
+  expect shows(explanation(group, "Bob"), "Twin (yours) 350.00 300.01")
+}
+
+test "trading into a full room" {
+  var group = twin_house()
+  before = printout(group)
+  screen = group.press("{to(1, 2)} ")
+  expect screen.words().list().join(" ").contains("With whom does Ann trade? Bob Cy")
+  _ = group.press(escape)
+  expect printout(group) == before
+
+  _ = group.press(" {down}\r")
+  expect_lines(printout(group), [
+    "Master Cy 570.00",
+    "Twin Ann 340.00",
+    "Twin Bob 340.00",
+    "Not fair. Swaps that add 340.00",
+    "Ann → Master (+400.00)",
+    "Cy → Twin (-60.00)",
+  ])
+  expect not printout(group).contains("Bob →")
+}
+
+test "too few places" {
+  var group = twin_house()
+  before = printout(group)
+  for typed in ["0", "21", "1.5"] {
+    expect shows(group.press("{escape}{to(4, 2)}{typed}\r"), "from 1 to 20")
+  }
+
+  for keys in ["{to(4, 2)}1\r", "{to(0, 1)}-", "{to(1, 0)}+"] {
+    expect shows(group.press(escape + keys), "without a place")
+  }
+
+  expect printout(group) == before and group.state.earlier.size == twin_house().state.earlier.size
+  expect_lines(group.press("{to(0, 1)}+"), [
+    "Sleeps here Ann Bob (empty)",
+    "Share ? ? ?",
+    "3 values",
+  ])
+  with_room = printout(group)
+  expect shows(with_room, "Twin has 2 places")
+  expect_lines(group.press("{to(4, 2)}1\r"), ["Sleeps here Ann Bob Cy", "Moved Cy to Room 3."])
+  expect shows(group.press("u"), "Places 1 2 1") and printout(group) == with_room
+}
+
+test "a spare room" {
+  var group = spare_loft("900\r400\r700", "500\r450\r300")
+  expect_lines(printout(group), ["Fair.", "Master Ann 600.00", "Garden Bob 400.00"])
+  expect printout(group).contains("\nLoft    (empty)\n")
+  expect_lines(explanation(group, "Ann"), [
+    "Loft (empty) 700.00 400.00",
+    "Loft would suit you just as well",
+    "the lowest share",
+  ])
+  expect shows(group.press("{to(0, 3)}-"), "Share 725.00 275.00")
+  expect shows(group.press("u{to(2, 3)} "), "Sleeps here Ann (empty) Bob")
+  expect printout(group).contains("add 150.00 of value:\n  Bob → Garden (+150.00)\nWithout")
+}
+
+test "a chain" {
+  var group = spare_loft("600\r300\r580", "700\r450\r200")
+  expect_lines(printout(group), ["Not fair.", "Master Ann 567.50", "Garden Bob 432.50"])
+  expect printout(group)
+    .contains("add 230.00 of value:\n  Ann → Loft (-20.00)\n  Bob → Master (+250.00)\n")
+  _ = group.press("s")
+  expect_lines(printout(group), ["Fair.", "Master Bob 560.00", "Garden (empty)", "Loft Ann 440.00"])
+}
+
+test "a room partly filled" {
+  var group = Sitting.after(
+    "{to(4, 2)}2\r{to(3, 0)}-{to(0, 3)}-900\rMaster\rBunks\rAnn\r500\r300\rBob\r200\r700\r"
+  )
+  expect_lines(printout(group), ["Fair.", "Master Ann 450.00", "Bunks Bob 450.00"])
+  expect shows(group.press("{to(3, 2)}1\r"), "Share 350.00 550.00")
+}
+
+test "someone drops out" {
+  var group = Sitting.after("")
+  expect shows(group.press("xss"), "Share 1,118.00 668.00 548.00 388.00 278.00")
+  expect_lines(group.press("{to(4, 0)}-"), [
+    "Fair",
+    "Sleeps here Ana & Ben Priya Theo June (empty)",
+    "Share 1,187.50 737.50 617.50 457.50 -",
+  ])
+}
+
+test "six friends in four bedrooms end in the same split from any placement" {
+  values: List<List<Cents>> = [
+    [1100_00, 800_00, 500_00, 350_00],
+    [900_00, 850_00, 550_00, 400_00],
+    [800_00, 700_00, 600_00, 400_00],
+    [850_00, 650_00, 620_00, 450_00],
+    [700_00, 600_00, 520_00, 480_00],
+    [750_00, 640_00, 500_00, 460_00],
+  ]
+
+  for start in every_placement(6, [1, 1, 2, 4]) {
+    var current = Board.of(shared_house(3650_00, values, [1, 1, 2, 4], start))
+    while current.house_after_swaps() is some(home) { current = Board.of(home) }
+    expect current.home.placement.room_of == [0, 1, 2, 2, 3, 3]
+    expect current.answer?.shares == [1030_00, 780_00, 530_00, 530_00, 390_00, 390_00]
+  }
+}
