@@ -311,8 +311,9 @@ fn expect_whole_amounts(screen: Str) {
     if row == 0 or line.starts_with("Places") { continue }  // Those have counts, and no amounts.
     for word in unicode.split_where(line, char => char is ' ' | '[' | ']' | '(' | ')' | '→') {
       if not word.bytes.any(byte => byte.is_digit()) { continue }
-      cents = word.replace(",", "").replace(".", "").to_int()
-      expect cents.map(amount => written(amount)) == word.trim_prefix("+")
+      amount = if line.starts_with("Share") { word.trim_suffix("+") } else { word.trim_prefix("+") }
+      expect amount.replace(",", "").replace(".", "").to_int().map(cents => written(cents))
+        == amount
     }
   }
 }
@@ -356,10 +357,49 @@ test "for up to six guests, an ordinary terminal has all of the printout's verdi
   var rng = random.new(seed)
   var sitting = Sitting.at_random(edit rng)
   sitting.session.resize((80 + rng.below(2) * rng.below(40), 24 + rng.below(2) * rng.below(8)))
-  screen = sitting.press("")
+  sitting.expect_whole_verdict()
+
+  // They crowd into a few of the rooms, and then take each suggestion.
+  sitting.share_rooms(edit rng)
+  sitting.expect_whole_verdict()
+  while sitting.state.current.suggestion() is not none {
+    sitting.state.take_suggestion()
+    sitting.expect_whole_verdict()
+  }
+}
+
+test "shared rooms keep every amount whole, as does the question of whom to trade with" (
+  seed: u64,
+) {
+  var rng = random.new(seed)
+  var sitting = Sitting.at_random(edit rng)
+  sitting.share_rooms(edit rng)
+  sitting.session.resize((1 + rng.below(120), rng.below(30)))
+  expect_whole_amounts(sitting.press(""))
+  expect_whole_amounts(sitting.press(up + " "))
+}
+
+fn Sitting.share_rooms(edit self, edit rng: random.Rng) {
+  size = @state.current.home.guest_count()
+  for _ in 0..1 + rng.below(2) {
+    column = 1 + rng.below(size)
+    @state.move_cursor(size + 1, column - @state.at.column)
+    @state.start_typing("{2 + rng.below(5)}")
+    @state.finish_typing()
+    for _ in 0..rng.below(8) {
+      @state.move_cursor(1 + rng.below(size) - @state.at.row, column - @state.at.column)
+      @state.move_guest()
+      @state.back_to_board()
+    }
+  }
+}
+
+fn Sitting.expect_whole_verdict(edit self) {
+  screen = @press("")
   shown = screen.lines().filter_map(line => line.split_text("│").get(1)).join("")
 
-  section = report.write(sitting.state.current).split_text("\n\n").map(text => copy text)[2]
+  sections = report.write(@state.current).split_text("\n\n").map(text => copy text)
+  section = sections[sections.size - @state.current.home.guest_count() - 1]
   (title, some(reasons)) = section.cut_text(". ") else panic("the verdict has no title")
   expect screen.contains(" {title} ")
   expect shown.words().list().join("").starts_with(reasons.words().list().join(""))

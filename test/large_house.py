@@ -1,25 +1,17 @@
 #!/usr/bin/env python3
-"""Types a large house with the largest amounts into the built program, takes every suggestion, and
-checks the printout, which goes to a pipe, against the values that were typed."""
+"""Types large houses with the largest amounts into the built program, takes every suggestion, and
+checks each printout, which goes to a pipe, against the values that were typed."""
 import fcntl, os, pty, random, re, struct, subprocess, sys, termios, threading
 
 SIZE = int(sys.argv[1]) if len(sys.argv) > 1 else 30
 MAX_CENTS = 9_999_999_999_99
+UP, DOWN, RIGHT, LEFT = "\x1b[A", "\x1b[B", "\x1b[C", "\x1b[D"
 
 rng = random.Random(1)
-values = [[rng.randint(0, MAX_CENTS) for _ in range(SIZE)] for _ in range(SIZE)]
 
 
 def typed(cents):
     return f"{cents // 100}.{cents % 100:02}\r"
-
-
-keys = "+" * (SIZE - 3) + typed(MAX_CENTS) + "\r" * SIZE
-keys += "".join("\r" + "".join(map(typed, row)) for row in values)
-keys += "s" * (SIZE // 2) + "q\r"  # Nobody moves twice, so there are no more circles than that.
-
-keyboard, terminal = pty.openpty()
-fcntl.ioctl(terminal, termios.TIOCSWINSZ, struct.pack("HHHH", 24, 80, 0, 0))
 
 
 def take_terminal():
@@ -27,44 +19,65 @@ def take_terminal():
     fcntl.ioctl(0, termios.TIOCSCTTY, 0)
 
 
-program = subprocess.Popen(
-    [os.environ["PROGRAM"]], stdin=terminal, stdout=subprocess.PIPE, preexec_fn=take_terminal
-)
-is_drawn = threading.Event()
+def printout_after(keys):
+    keyboard, terminal = pty.openpty()
+    fcntl.ioctl(terminal, termios.TIOCSWINSZ, struct.pack("HHHH", 24, 80, 0, 0))
+    program = subprocess.Popen(
+        [os.environ["PROGRAM"]], stdin=terminal, stdout=subprocess.PIPE, preexec_fn=take_terminal
+    )
+    is_drawn = threading.Event()
+
+    def watch_screen():
+        screen = b""
+        while b"Sleeps here" not in screen:
+            screen += os.read(keyboard, 65536)
+        is_drawn.set()
+        while os.read(keyboard, 65536):  # The program would wait if nobody read its screen.
+            pass
+
+    def type_keys():
+        is_drawn.wait()
+        unsent = keys.encode()
+        while unsent:
+            unsent = unsent[os.write(keyboard, unsent):]
+
+    for job in (watch_screen, type_keys):
+        threading.Thread(target=job, daemon=True).start()
+    try:
+        printout = program.communicate(timeout=120)[0].decode()
+    finally:
+        program.kill()
+
+    assert program.returncode == 0
+    return printout
 
 
-def watch_screen():
-    screen = b""
-    while b"Sleeps here" not in screen:
-        screen += os.read(keyboard, 65536)
-    is_drawn.set()
-    while os.read(keyboard, 65536):  # The program would wait if nobody read its screen.
-        pass
+def check_house(places):
+    """Has SIZE guests settle in rooms with these places."""
+    values = [[rng.randint(0, MAX_CENTS) for _ in places] for _ in range(SIZE)]
+    keys = RIGHT + "+" * (len(places) - 3) + DOWN * 4 + "".join(f"{count}\r" for count in places)
+    keys += UP * 3 + LEFT * len(places) + "+" * (SIZE - 3) + UP
+    keys += typed(MAX_CENTS) + "\r" * len(places)
+    keys += "".join("\r" + "".join(map(typed, row)) for row in values)
+    keys += "s" * SIZE + "q\r"  # Nobody moves twice, so there are no more suggestions than that.
+    printout = printout_after(keys)
+    assert "\x1b" not in printout and "\nFair. " in printout
+
+    rows = re.findall(r"^Room (\d+) +Guest (\d+) +(\S+)$", printout, re.MULTILINE)
+    room_of = {int(guest) - 1: int(room) - 1 for room, guest, _ in rows}
+    share = {int(guest) - 1: int(re.sub("[,.]", "", paid)) for _, guest, paid in rows}
+    assert len(rows) == SIZE and sorted(room_of) == list(range(SIZE))
+    assert sum(share.values()) == MAX_CENTS
+    for room, count in enumerate(places):
+        paid = [share[guest] for guest, own in room_of.items() if own == room]
+        price = min(paid if len(paid) == count else share.values())
+        assert len(paid) <= count and all(each <= price + 1 for each in paid)
+        for guest, own in room_of.items():
+            assert values[guest][room] - price <= values[guest][own] - share[guest] + 1
+    for guest, own in room_of.items():
+        assert f"\nFor Guest {guest + 1}\n  You have Room {own + 1} " in printout
 
 
-def type_keys():
-    is_drawn.wait()
-    unsent = keys.encode()
-    while unsent:
-        unsent = unsent[os.write(keyboard, unsent):]
-
-
-for job in (watch_screen, type_keys):
-    threading.Thread(target=job, daemon=True).start()
-try:
-    printout = program.communicate(timeout=120)[0].decode()
-finally:
-    program.kill()
-
-assert program.returncode == 0
-assert "\x1b" not in printout and "\nFair. " in printout
-
-rows = re.findall(r"^Room (\d+) +Guest (\d+) +(\S+)$", printout, re.MULTILINE)
-room_of = {int(guest) - 1: int(room) - 1 for room, guest, _ in rows}
-price = {int(room) - 1: int(re.sub("[,.]", "", share)) for room, _, share in rows}
-assert sorted(room_of) == sorted(price) == list(range(SIZE))
-assert sum(price.values()) == MAX_CENTS
-for guest, own in room_of.items():
-    deals = [values[guest][room] - price[room] for room in range(SIZE)]
-    assert max(deals) <= deals[own] + 1
-    assert f"\nFor Guest {guest + 1}\n  You have Room {own + 1} " in printout
+check_house([1] * SIZE)
+check_house([2] * (SIZE // 2 + 1))
+check_house([20] * SIZE)
