@@ -27,7 +27,8 @@ pub type App {
   pub readonly notice: Text? = none,  // what the last key did, or why it was refused
 }
   // The cursor is on the table.
-  claim @at.row <= @current.home.guest_count(), @at.column <= @current.home.room_count()
+  claim @at.is_on_places or @at.row <= @current.home.guest_count()
+  claim @at.column <= @current.home.room_count()
 
 // Whether the board and what can be undone are just as they were in `before`.
 pub spec fn App.has_board_of(self, before: App) -> Bool {
@@ -152,6 +153,13 @@ fn App.house_with_typed(self) -> House {
     result.is_with_guest_name(@current.home, guest, unicode.trim(@typed))
   }
 
+  spec places = @current.home.placement.places
+  claim if @at.cell() is :places(room) {
+    succeeds
+      == (placement.parse_places(@typed) returns count
+        and places.sum() - places[room] + count >= @current.home.guest_count())
+  }
+
   claim if succeeds and @at.cell() is :places(room) {
     result.is_with_places(@current.home, room, placement.parse_places(@typed))
   }
@@ -179,7 +187,7 @@ pub fn App.move_guest(edit self) {
     if (old @current.home).needs_partner(guest, room) {
       @mode == :trading(guest, room) and @has_board_of(old self)
     } else {
-      @current.home.placement.room_of[guest] == room
+      @current.home.is_with_guest_in(old @current.home, guest, room)
     }
   }
 

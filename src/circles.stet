@@ -2,8 +2,8 @@
 part circles_lemmas
 
 import ./bids { Bids }
-import ./placement { Placement }
-import ./prices { Rival, has_prices_within, is_envy_within }
+import ./placement { Placement, headcount }
+import ./prices { Rival, are_prices_within, has_prices_within }
 import ./target { Target }
 
 // Shared rooms make chains branch, so that a large house has too many to try. This is enough for
@@ -46,9 +46,20 @@ pub fn best(offers: Bids) -> Circle? {
   goal = Target.of(offers)
   var found: Circle? = none
   for first, room in offers.placement.room_of {
+    invariant if found is some(circle) {
+      circle.improves(offers)
+    } else {
+      every earlier in 0..first { not is_sure_start(offers, goal, earlier) }
+    }
+
     if goal.room_of[first] != room and best_from(offers, goal, first) is some(circle) {
       keep_better(edit found, circle)
     }
+  }
+
+  prove if found is none { has_prices_within(offers, 0) } by {
+    there_is_a_sure_start(offers, goal)
+    offsets_give_prices(offers, goal)
   }
 
   found
@@ -59,35 +70,68 @@ fn best_from(offers: Bids, goal: Target, first: Size) -> Circle? {
   proved require goal.is_best_for(offers), first < offers.guest_count()
   proved require goal.room_of[first] != offers.placement.room_of[first]
   claim if result is some(circle) { circle.improves(offers) }
+  claim if is_sure_start(offers, goal, first) { result is not none }
 
   now = offers.placement
   var open: List<List<Size>> = [[first]], found: Circle? = none
-  for _ in 0..max(chains_per_guest, now.guest_count()) {
+  for step in 0..max(chains_per_guest, now.guest_count()) {
+    invariant every chain in open { is_chain(now, goal.room_of, chain) and chain[0] == first }
+    invariant if found is some(circle) { circle.improves(offers) }
+
+    // The first chain grows at each step until it gains, so there are enough steps for that one.
+    invariant if is_sure_start(offers, goal, first) and found is none {
+      open.size > 0 and open[open.size - 1].size > step
+    }
+
     chain = open.pop() else break
     end = goal.room_of[chain[chain.size - 1]]
     if chain.find_where(guest => now.room_of[guest] == end) is some(at) {
-      keep_better(edit found, circle_of(offers, chain[at..], end))
+      keep_better(edit found, circle_of(offers, goal, chain[at..]))
       continue
     }
 
-    if now.has_free_place(end) { keep_better(edit found, circle_of(offers, chain, end)) }
-    for next in now.guests_in(end) {
-      if goal.room_of[next] != end { open.push(chain + [next]) }
-    }
+    if now.has_free_place(end) { keep_better(edit found, circle_of(offers, goal, chain)) }
+    proof someone_leaves_or_a_place_is_free(offers, goal, first, chain[chain.size - 1])
+    open.append(longer_chains(now, goal.room_of, chain))
+  }
+
+  prove every chain in open { chain.size <= now.guest_count() } by {
+    pigeonhole_in_range(chain, guest => guest, 0, now.guest_count())
   }
 
   found
+}
+
+// Each way to go on with a guest who has to leave the room that the chain leads to.
+fn longer_chains(now: Placement, target_rooms: [Size], chain: [Size]) -> List<List<Size>> {
+  proved require is_chain(now, target_rooms, chain)
+  spec next_room = target_rooms[chain[chain.size - 1]]
+  proved require every guest in chain { now.room_of[guest] != next_room }
+  claim every longer in result {
+    is_chain(now, target_rooms, longer) and longer[0] == chain[0] and longer.size == chain.size + 1
+  }
+
+  claim if is_left(now.room_of, target_rooms, next_room) { result.size > 0 }
+
+  end = target_rooms[chain[chain.size - 1]]
+  now.guests_in(end).filter(guest => target_rooms[guest] != end).map(guest => chain + [guest])
 }
 
 fn keep_better(edit found: Circle?, take circle: Circle) {
   if circle.gain > (found?.gain else 0) { found = circle }
 }
 
-fn circle_of(offers: Bids, guests: [Size], end: Size) -> Circle {
-  claim result.guests == guests, result.after.is_moved_along(offers.placement, guests, end)
-  claim result.gain == total_value(offers, result.after) - total_value(offers, offers.placement)
+fn circle_of(offers: Bids, goal: Target, guests: [Size]) -> Circle {
+  proved require goal.is_best_for(offers), is_chain(offers.placement, goal.room_of, guests)
+  spec start = offers.placement.room_of[guests[0]]
+  spec end = goal.room_of[guests[guests.size - 1]]
+  proved require end == start or offers.placement.has_free_place(end)
+  claim if result.gain > 0 { result.improves(offers) }
+  claim if end == start or goal.offset(start) == 0 { result.gain > 0 }
 
-  after = offers.placement.moved_along(guests, end)
+  after = offers.placement.moved_along(guests, goal.room_of[guests[guests.size - 1]])
+  prove every guest in guests { after.room_of[guest] == goal.room_of[guest] }
+  proof moves_gain(offers, goal, after, guests[0])
   Circle { guests, after, gain: total(offers, after) - total(offers, offers.placement) }
 }
 

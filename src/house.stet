@@ -161,17 +161,24 @@ pub fn House.needs_partner(self, guest: Size, room: Size) -> Bool {
     and not @placement.has_free_place(room)
 }
 
+// Whether a guest is now in a room, and nobody else has moved unless they were there and it was
+// full.
+pub spec fn House.is_with_guest_in(self, before: House, guest: Size, room: Size) -> Bool {
+  was = before.placement
+  @guest_count() == before.guest_count()
+    and @placement.room_of.get(guest) == room
+    and every other, had in was.room_of {
+      is_traded = had == room and not was.has_free_place(room)
+      other == guest
+        or @placement.room_of[other] == if is_traded { was.room_of[guest] } else { had }
+    }
+}
+
 // Moves a guest into a free place in a room. If there's none, they trade with its only guest.
 pub fn House.move_guest(edit self, guest: Size, room: Size) {
   require guest < @guest_count(), room < @room_count()
   require not @needs_partner(guest, room)
-  spec before = old @placement
-  claim @has_entries_of(old self), @placement.room_of[guest] == room
-  claim every other, had in before.room_of {
-    is_traded = had == room and not before.has_free_place(room)
-    other == guest
-      or @placement.room_of[other] == if is_traded { before.room_of[guest] } else { had }
-  }
+  claim @has_entries_of(old self), @is_with_guest_in(old self, guest, room)
 
   if @placement.has_free_place(room) {
     @placement.take_free_place(guest, room)

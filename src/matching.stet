@@ -47,6 +47,10 @@ pub fn cheapest(costs: [List<Int>], columns: Size) -> Matching {
   proof every_row_has_a_column(search.row_of, costs.size)
   column_of: List<Size> =
     List.filled_by(costs.size, row => search.row_of.find(row) else panic("every row was added"))
+  prove every column, held in search.row_of {
+    if held is some(row) { column_of[row] == column }
+  }
+
   Matching { column_of, column_offset: search.column_offset }
 }
 

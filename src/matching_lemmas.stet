@@ -103,19 +103,14 @@ spec fn Search.is_shifted_from(
   done: Int,
 ) -> Bool {
   @row_of == before.row_of
-    and routes.size
-      == @row_of.size
-      == @row_offset.size
-      == @column_offset.size
-      == before.row_offset.size
-      == before.column_offset.size
-    and 0 <= new_row < routes.size
+    and routes.size == @row_of.size == @column_offset.size == before.column_offset.size
+    and 0 <= new_row < @row_offset.size == before.row_offset.size
     and @row_offset[new_row] == before.row_offset[new_row] + total
     and every column, route in routes {
       shift = if column < done and route.is_final { total - route.cost } else { 0 }
       @column_offset[column] == before.column_offset[column] - shift
         and if @row_of[column] is some(row) {
-          row < routes.size and @row_offset[row] == before.row_offset[row] + shift
+          row < @row_offset.size and @row_offset[row] == before.row_offset[row] + shift
         }
     }
 }

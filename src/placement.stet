@@ -1,4 +1,5 @@
 // Who sleeps where, and how many each room can hold. Guests and rooms are known by their positions.
+part placement_lemmas
 
 pub type Places = Int where 1 <= it <= 20
 
@@ -133,7 +134,16 @@ fn Placement.rehoused(self, room: Size, kept: Size) -> List<Size> {
 
   var room_of = copy @room_of, seen = 0
   for guest, own in @room_of {
+    invariant room_of.size == @guest_count(), seen == headcount(@room_of[..guest], room)
+    invariant every each in room_of { each < @room_count() }
+    invariant headcount(room_of, room) == headcount(@room_of, room) - max(seen - kept, 0)
+    invariant every other, most in @places { headcount(room_of, other) <= most }
+    invariant every each, had in @room_of {
+      (room_of[each] != had) == (each < guest and @displaces(each, room, kept))
+    }
+
     if own != room { continue }
+    proof other_rooms_hold_the_rest(@places, room_of, room)
     if seen >= kept {
       room_of[guest] = first_free_room(@places, room_of, room) else fail PlaceError.too_few
     }
@@ -141,6 +151,7 @@ fn Placement.rehoused(self, room: Size, kept: Size) -> List<Size> {
     seen += 1
   }
 
+  proof other_rooms_hold_the_rest(@places, room_of, room)
   room_of
 }
 
@@ -233,34 +244,23 @@ pub fn Placement.moved_along(self, chain: [Size], end: Size) -> Placement {
 
   proved require end < @room_count(), end == @room_of[chain[0]] or @has_free_place(end)
   claim result.is_moved_along(self, chain, end)
+  claim every room in 0..@room_count() {
+    headcount(result.room_of, room)
+      == headcount(@room_of, room) - Int(room == @room_of[chain[0]]) + Int(room == end)
+  }
 
   start = @room_of[chain[0]]
   var after = copy self
   for at in 1..chain.size {
     // The first guest's place is handed along, and ends up with the last.
     invariant after.is_moved_along(self, chain[..at], start)
+    invariant every room in 0..@room_count() {
+      headcount(after.room_of, room) == headcount(@room_of, room)
+    }
 
     after.swap(chain[at - 1], chain[at])
   }
 
   if end != start { after.take_free_place(chain[chain.size - 1], end) }
   after
-}
-
-// Every placement uses each room once, so a sum over the guests' rooms is the same for all of them.
-pub proof fn same_sum_over_rooms(a: Placement, b: Placement, amount: fn(Size) -> Int) {
-  require a.guest_count() == b.guest_count()
-  claim a.room_of.sum(amount) == b.room_of.sum(amount)
-
-  pigeonhole_in_range(b.room_of, room => room, 0, b.guest_count())
-  same_sum_in_any_order(a.room_of, b.room_of, amount)
-}
-
-proof fn same_sum_in_any_order(a: [Size], b: [Size], amount: fn(Size) -> Int) {
-  require a.size == b.size, a.all_distinct(room => room), every room in a { b.has(room) }
-  claim a.sum(amount) == b.sum(amount)
-
-  if a.last() is some(last) and b.find(last) is some(at) {
-    same_sum_in_any_order(a[..a.size - 1], b.without(at), amount)
-  }
 }

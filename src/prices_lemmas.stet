@@ -59,6 +59,21 @@ spec fn is_leeway_table(leeways: [List<Int>], offers: Bids, tolerance: Int) -> B
   }
 }
 
+spec fn keeps_leeway(offers: Bids, shares: [Int], tolerance: Int) -> Bool {
+  shares.size == offers.guest_count() and every guest in 0..shares.size {
+    every holder in 0..shares.size {
+      shares[guest] - shares[holder] <= leeway(offers, tolerance, guest, holder)
+    }
+  }
+}
+
+proof fn prices_are_what_keeps_leeway(offers: Bids, shares: [Int], tolerance: Int) {
+  about are_prices_within(offers, shares, tolerance)
+  claim if tolerance >= 0 {
+    are_prices_within(offers, shares, tolerance) == keeps_leeway(offers, shares, tolerance)
+  }
+}
+
 spec fn negated(shares: [Int]) -> [Int] { shares.map(share => -share) }
 
 spec fn keeps_gaps(levels: [Int], gaps: Gaps) -> Bool {
@@ -102,7 +117,7 @@ spec fn has_settled(levels: [Int], gaps: Gaps, count: Int) -> Bool {
 }
 
 proof fn one_starts_settled(start: [Int], gaps: Gaps) {
-  require start.size == gaps.offers.guest_count()
+  require start.size == gaps.offers.guest_count(), gaps.tolerance >= 0
   claim has_settled(start, gaps, 1)
 
   prove every rival: Rival {

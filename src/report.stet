@@ -93,31 +93,38 @@ fn share_rows(home: House, answer: Split) -> List<List<Text>> {
   rows
 }
 
+spec fn Line.is_true_for(self, rooms: Placement) -> Bool {
+  guest = @guest else return @room < rooms.room_count() and not rooms.room_of.has(@room)
+  rooms.room_of.get(guest) == @room
+}
+
+spec fn is_in_order(lines: [Line]) -> Bool {
+  every at, line in lines {
+    every above in 0..at { lines[above].room <= line.room and lines[above] != line }
+  }
+}
+
 fn table_lines(rooms: Placement) -> List<Line> {
   // Each guest and each empty room has just one line, in the order of the rooms.
-  claim every line in result {
-    line.room < rooms.room_count()
-      and if line.guest is some(guest) {
-        rooms.room_of.get(guest) == line.room
-      } else {
-        not rooms.room_of.has(line.room)
-      }
-  }
-
-  claim every guest in 0..rooms.guest_count() {
-    any line in result { line.guest == guest }
-  }
-
+  claim is_in_order(result), every line in result { line.is_true_for(rooms) }
+  claim every guest, room in rooms.room_of { result.has(Line { room, guest }) }
   claim every room in 0..rooms.room_count() {
     any line in result { line.room == room }
   }
 
-  claim every at, line in result {
-    every above in 0..at { result[above].room <= line.room and result[above] != line }
-  }
-
   var lines = List<Line>()
   for room in 0..rooms.room_count() {
+    invariant every line in lines { line.room < room and line.is_true_for(rooms) }
+    invariant every guest, own in rooms.room_of {
+      own >= room or lines.has(Line { room: own, guest })
+    }
+
+    invariant every earlier in 0..room {
+      any line in lines { line.room == earlier }
+    }
+
+    invariant is_in_order(lines)
+
     guests = rooms.guests_in(room)
     if guests.is_empty() {
       lines.push(Line { room, guest: none })

@@ -3,7 +3,7 @@ part split_lemmas
 
 import ./bids { Bids }
 import ./circles { Circle, stated_value, total_value }
-import ./placement { Placement }
+import ./placement { Placement, headcount }
 import ./prices { are_prices_within, is_envy_within, is_priced_by_room }
 
 // Shares are whole cents, so a fair split can leave a guest this much envy.
@@ -60,7 +60,7 @@ pub fn Split.of(offers: Bids) -> Split {
     prices.discount_for_rent,
     prices.discounted,
     prices.add_odd_cents,
-    target.Target.of,
+    target.cost_table,
     circles.total,
     matching.Search.net_cost,
     matching.Search.routes_to_free_column,
@@ -130,22 +130,28 @@ pub proof fn there_are_prices_or_a_circle(offers: Bids) {
   }
 }
 
-// The group loses nothing but rounding by settling on a fair split: no other placement has a total
-// that's higher by more than a cent for each guest.
-pub proof fn fair_rooms_are_the_best(answer: Split, other: Placement) {
-  require answer.circle is none, other.guest_count() == answer.offers.guest_count()
-  claim total_value(answer.offers, other)
-    <= total_value(answer.offers, answer.offers.placement) + other.guest_count()
+// The group loses nothing by settling on a fair split: no other placement has a higher total.
+pub proof fn fair_rooms_are_the_best(offers: Bids, other: Placement) {
+  require other.guest_count() == offers.guest_count(), other.places == offers.placement.places
+  claim if Split.of(offers) returns answer and answer.circle is none {
+    total_value(offers, other) <= total_value(offers, offers.placement)
+  }
 
-  envy_bounds_gain(answer.offers, answer.shares, 1, other)
+  prove every rival: prices.Rival {
+    if are_prices_within(offers, rival.shares, 0) {
+      total_value(offers, other) <= total_value(offers, offers.placement)
+    }
+  } by {
+    fair_prices_rule_out_a_gain(offers, rival.shares, other)
+  }
 }
 
 // Nobody is asked to move for nothing: when a circle is suggested, no prices at all would have left
 // everyone free of envy where they are.
 pub proof fn a_circle_rules_out_fair_prices(answer: Split, shares: [Int]) {
-  claim if answer.circle is not none { not is_envy_within(answer.offers, shares, 0) }
+  claim if answer.circle is not none { not are_prices_within(answer.offers, shares, 0) }
 
-  if answer.circle is some(circle) and is_envy_within(answer.offers, shares, 0) {
-    envy_bounds_gain(answer.offers, shares, 0, circle.after)
+  if answer.circle is some(circle) and are_prices_within(answer.offers, shares, 0) {
+    fair_prices_rule_out_a_gain(answer.offers, shares, circle.after)
   }
 }

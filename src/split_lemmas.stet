@@ -1,43 +1,44 @@
 // The lemmas behind split's proofs about other placements.
 part of split
 
-// Any placement pays the same prices in all, so what it adds in value is the sum of its guests'
-// envy for their new rooms.
-proof fn envy_bounds_gain(offers: Bids, shares: [Int], limit: Int, other: Placement) {
-  require is_envy_within(offers, shares, limit), other.guest_count() == offers.guest_count()
-  claim total_value(offers, other)
-    <= total_value(offers, offers.placement) + limit * other.guest_count()
+// Another placement can only put more guests in rooms that cost the lowest share, so it pays no
+// more in all. Nobody's deal is better there, so it has no more value either.
+proof fn fair_prices_rule_out_a_gain(offers: Bids, shares: [Int], other: Placement) {
+  require are_prices_within(offers, shares, 0)
+  require other.guest_count() == offers.guest_count(), other.places == offers.placement.places
+  claim total_value(offers, other) <= total_value(offers, offers.placement)
 
   spec own = offers.placement.room_of
-  pigeonhole_in_range(own, room => room, 0, own.size)
-  placement.same_sum_over_rooms(other, offers.placement, room => price_of(room, own, shares))
-  gain_of_first_guests(offers, shares, limit, other, own.size)
-}
-
-spec fn price_of(room: Size, room_of: [Size], shares: [Int]) -> Int {
-  holder = room_of.find(room) else return 0
-  shares.get(holder) else 0
-}
-
-proof fn gain_of_first_guests(
-  offers: Bids,
-  shares: [Int],
-  limit: Int,
-  other: Placement,
-  count: Int,
-) {
-  require is_envy_within(offers, shares, limit),
-    0 <= count <= other.guest_count() == offers.guest_count()
-  require every room in other.room_of { offers.placement.room_of.has(room) }
-  claim range_list(0, count).sum(guest => stated_value(offers, other, guest))
-      - other.room_of[..count].sum(room => price_of(room, offers.placement.room_of, shares))
-    <= range_list(0, count).sum(guest => stated_value(offers, offers.placement, guest))
-      - offers.placement.room_of[..count].sum(
-        room => price_of(room, offers.placement.room_of, shares)
-      )
-      + limit * count
-
-  if count > 0 {
-    gain_of_first_guests(offers, shares, limit, other, count - 1)
+  prove every room, most in other.places {
+    if headcount(own, room) < most { surcharge(room, own, shares) == 0 }
   }
+
+  placement.more_guests_pay_more(other.room_of, own, room => surcharge(room, own, shares))
+  gain_of_first_guests(offers, shares, other, own.size)
+}
+
+spec fn lowest_share(shares: [Int]) -> Int {
+  claim shares.is_empty() or shares.has(result), every share in shares { result <= share }
+
+  last = shares.last() else return 0
+  if shares.size == 1 { last } else { min(lowest_share(shares[..shares.size - 1]), last) }
+}
+
+// How much more than the lowest share a room costs.
+spec fn surcharge(room: Size, room_of: [Size], shares: [Int]) -> Int {
+  holder = room_of.find(room) else return 0
+  (shares.get(holder) else 0) - lowest_share(shares)
+}
+
+proof fn gain_of_first_guests(offers: Bids, shares: [Int], other: Placement, count: Int) {
+  require are_prices_within(offers, shares, 0), other.places == offers.placement.places
+  require 0 <= count <= other.guest_count() == offers.guest_count()
+
+  spec own = offers.placement.room_of
+  claim range_list(0, count).sum(guest => stated_value(offers, other, guest))
+      - other.room_of[..count].sum(room => surcharge(room, own, shares))
+    <= range_list(0, count).sum(guest => stated_value(offers, offers.placement, guest))
+      - own[..count].sum(room => surcharge(room, own, shares))
+
+  if count > 0 { gain_of_first_guests(offers, shares, other, count - 1) }
 }

@@ -1,4 +1,6 @@
 // Finds the placement that the suggestions lead to.
+part target_lemmas
+
 import ./bids { Bids }
 import ./matching
 import ./placement { Places, headcount }
@@ -35,13 +37,28 @@ pub spec fn Target.is_best_for(self, offers: Bids) -> Bool {
 pub fn Target.of(offers: Bids) -> Target {
   claim result.is_best_for(offers)
 
-  size = offers.guest_count()
   beds = rooms_of_places(offers.placement.places)
-  costs = List.filled_by(size, guest => beds.map(room => {
-    Int(room != offers.placement.room_of[guest]) - offers.values[guest][room] * (size + 1)
-  }))
+  proof placement.limits_add_up(
+    offers.placement.room_of,
+    offers.placement.places.map(most => Int(most)),
+  )
+  matched = matching.cheapest(cost_table(offers, beds), beds.size)
 
-  matched = matching.cheapest(costs, beds.size)
+  // A room's places all have one offset, or its guests would prefer one of them to another.
+  prove every bed, room in beds {
+    every other in 0..beds.size {
+      if beds[other] == room { matched.column_offset[other] <= matched.column_offset[bed] }
+    }
+  }
+
+  prove every room, most in offers.placement.places {
+    guests = headcount(matched.column_of.map(bed => beds[bed]), room)
+    guests == most
+      or guests < most and any bed, own in beds { own == room and matched.column_offset[bed] == 0 }
+  } by {
+    taken_places_are_guests(beds, matched.column_of, room)
+  }
+
   Target {
     room_of: matched.column_of.map(bed => beds[bed]),
     room_offset: List.filled_by(offers.room_count(), room => {
@@ -50,12 +67,40 @@ pub fn Target.of(offers: Bids) -> Target {
   }
 }
 
+fn cost_table(offers: Bids, beds: [Size]) -> List<List<Int>> {
+  size = offers.guest_count()
+  List.filled_by(size, guest => beds.map(room => {
+    Int(room != offers.placement.room_of[guest]) - offers.values[guest][room] * (size + 1)
+  }))
+}
+
 // Lists each room once for each of its places.
 fn rooms_of_places(places: [Places]) -> List<Size> {
   claim result.size == places.sum(), every room in result { room < places.size }
   claim every room, count in places { headcount(result, room) == count }
+  claim every room in 0..places.size { result.has(room) }
 
   var beds = List<Size>()
-  for room, count in places { beds.grow_by(count, room) }
+  for room, count in places {
+    invariant beds.size == places[..room].sum(), every own in beds { own < room }
+    invariant every other, most in places {
+      headcount(beds, other) == if other < room { most } else { 0 }
+    }
+
+    spec before = beds
+    for added in 0..count {
+      invariant beds.size == before.size + added, every own in beds { own <= room }
+      invariant every other in 0..places.size {
+        headcount(beds, other) == headcount(before, other) + if other == room { added } else { 0 }
+      }
+
+      beds.push(room)
+    }
+  }
+
+  prove every room in 0..places.size { beds.has(room) } by {
+    prove headcount(beds, room) == places[room]
+  }
+
   beds
 }
