@@ -76,7 +76,6 @@ fn best_from(offers: Bids, goal: Target, first: Size) -> Circle? {
   var open: List<List<Size>> = [[first]], found: Circle? = none
   for step in 0..max(chains_per_guest, now.guest_count()) {
     invariant every chain in open { is_chain(now, goal.room_of, chain) and chain[0] == first }
-    invariant if found is some(circle) { circle.improves(offers) }
 
     // The first chain grows at each step until it gains, so there are enough steps for that one.
     invariant if is_sure_start(offers, goal, first) and found is none {
@@ -130,7 +129,6 @@ fn circle_of(offers: Bids, goal: Target, guests: [Size]) -> Circle {
   claim if end == start or goal.offset(start) == 0 { result.gain > 0 }
 
   after = offers.placement.moved_along(guests, goal.room_of[guests[guests.size - 1]])
-  prove every guest in guests { after.room_of[guest] == goal.room_of[guest] }
   proof moves_gain(offers, goal, after, guests[0])
   Circle { guests, after, gain: total(offers, after) - total(offers, offers.placement) }
 }

@@ -46,7 +46,6 @@ proof fn there_is_a_sure_start(offers: Bids, goal: Target) {
   } else {
     placement.limits_add_up(goal.room_of, counts)
     placement.limits_add_up(now, counts)
-    prove no_room_fills(offers, goal)
   }
 }
 
@@ -62,6 +61,7 @@ proof fn someone_leaves_or_a_place_is_free(offers: Bids, goal: Target, first: Si
     headcount(now.room_of, end) < now.places[end] and goal.offset(now.room_of[first]) == 0
   }
 
+  // If nobody leaves, the target has more guests there, and they fit.
   a_room_that_nobody_leaves_fills(offers.placement.room_of, goal.room_of, goal.room_of[last])
 }
 

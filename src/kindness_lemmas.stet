@@ -155,6 +155,8 @@ proof fn someone_does_no_better(
   if every other, share in others { own_worth(offers, other) - share >= better } {
     spec raised = Rival { shares: others.map(share => share + better) }
     prove are_prices_within(offers, raised.shares, tolerance)
+
+    // So nobody pays more at those prices, and this guest pays less.
     prove is_at_most(raised.shares, highest)
     prove others[guest] < shares[guest] and better >= discount
     prove is_at_most(others, shares)

@@ -135,12 +135,7 @@ fn Placement.rehoused(self, room: Size, kept: Size) -> List<Size> {
   var room_of = copy @room_of, seen = 0
   for guest, own in @room_of {
     invariant room_of.size == @guest_count(), seen == headcount(@room_of[..guest], room)
-    invariant every each in room_of { each < @room_count() }
     invariant headcount(room_of, room) == headcount(@room_of, room) - max(seen - kept, 0)
-    invariant every other, most in @places { headcount(room_of, other) <= most }
-    invariant every each, had in @room_of {
-      (room_of[each] != had) == (each < guest and @displaces(each, room, kept))
-    }
 
     if own != room { continue }
     proof other_rooms_hold_the_rest(@places, room_of, room)

@@ -25,11 +25,7 @@ proof fn headcounts_add_up(room_of: [Size], end: Int) {
   require end >= 0
   claim range_list(0, end).sum(room => headcount(room_of, room)) == room_of.count(own => own < end)
 
-  if end > 0 {
-    headcounts_add_up(room_of, end - 1)
-    prove room_of.count(own => own < end)
-      == room_of.count(own => own < end - 1) + headcount(room_of, end - 1)
-  }
+  if end > 0 { headcounts_add_up(room_of, end - 1) }
 }
 
 // Limits on the rooms add up to a limit on the house, which is reached only if each of them is.

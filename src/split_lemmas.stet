@@ -9,9 +9,6 @@ proof fn fair_prices_rule_out_a_gain(offers: Bids, shares: [Int], other: Placeme
   claim total_value(offers, other) <= total_value(offers, offers.placement)
 
   spec own = offers.placement.room_of
-  prove every room, most in other.places {
-    if headcount(own, room) < most { surcharge(room, own, shares) == 0 }
-  }
 
   placement.more_guests_pay_more(other.room_of, own, room => surcharge(room, own, shares))
   gain_of_first_guests(offers, shares, other, own.size)

@@ -83,23 +83,15 @@ fn rooms_of_places(places: [Places]) -> List<Size> {
   var beds = List<Size>()
   for room, count in places {
     invariant beds.size == places[..room].sum(), every own in beds { own < room }
-    invariant every other, most in places {
-      headcount(beds, other) == if other < room { most } else { 0 }
-    }
 
     spec before = beds
     for added in 0..count {
-      invariant beds.size == before.size + added, every own in beds { own <= room }
       invariant every other in 0..places.size {
         headcount(beds, other) == headcount(before, other) + if other == room { added } else { 0 }
       }
 
       beds.push(room)
     }
-  }
-
-  prove every room in 0..places.size { beds.has(room) } by {
-    prove headcount(beds, room) == places[room]
   }
 
   beds

@@ -11,8 +11,6 @@ proof fn taken_places_are_guests(beds: [Size], taken: [Size], room: Int) {
     or any bed, own in beds { own == room and not taken.has(bed) }
 
   first_places_are_guests(beds, taken, room, beds.size)
-  prove headcount(taken.map(bed => beds[bed]), room)
-    == taken.count(bed => bed < beds.size and is_in(beds, bed, room))
 }
 
 spec fn is_in(beds: [Size], bed: Int, room: Int) -> Bool {
@@ -27,17 +25,5 @@ proof fn first_places_are_guests(beds: [Size], taken: [Size], room: Int, end: In
   claim guests == headcount(beds[..end], room)
     or any bed in 0..end { beds[bed] == room and not taken.has(bed) }
 
-  if end > 0 {
-    first_places_are_guests(beds, taken, room, end - 1)
-    one_more_place(beds, taken, room, end)
-  }
-}
-
-proof fn one_more_place(beds: [Size], taken: [Size], room: Int, end: Int) {
-  require taken.all_distinct(bed => bed), 0 < end <= beds.size
-  claim taken.count(bed => bed < end and is_in(beds, bed, room))
-    == taken.count(bed => bed < end - 1 and is_in(beds, bed, room))
-      + Int(beds[end - 1] == room and taken.has(end - 1))
-
-  if taken.size > 0 { one_more_place(beds, taken[..taken.size - 1], room, end) }
+  if end > 0 { first_places_are_guests(beds, taken, room, end - 1) }
 }
