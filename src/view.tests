@@ -138,6 +138,16 @@ test "Space on a full room of several asks with whom to trade, unless it's the g
   expect shows(sitting.press("u {down}\r"), "Sleeps here Cy (empty) Ann")
 }
 
+test "any of a full room's 20 guests can be chosen" {
+  var sitting = Sitting.after("{down.repeat(4)}{right}20\r{left}{left}{up}" + "+".repeat(19))
+  expect sitting.press("{right} " + down.repeat(19))
+    .lines()
+    .any(line => line.starts_with("Guest 22"))
+  _ = sitting.press("\r")
+  home = sitting.state.current.home
+  expect home.room_name_of(2) == "Room 1" and home.room_name_of(21) == "Room 3"
+}
+
 table Keypress | keys: Str {
   go_up        | "\x1b[A"
   go_down      | "\x1b[B"
