@@ -27,7 +27,11 @@ pub type App {
   pub readonly notice: Text? = none,  // what the last key did, or why it was refused
 }
   // The cursor is on the table.
-  claim @at.is_on_places or @at.row <= @current.home.guest_count()
+  claim if @at.is_on_places {
+    @at.row == @current.home.guest_count() + 1
+  } else {
+    @at.row <= @current.home.guest_count()
+  }
   claim @at.column <= @current.home.room_count()
 
 // Whether the board and what can be undone are just as they were in `before`.
