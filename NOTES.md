@@ -33,8 +33,7 @@
   notice says who moved.
 - A change that would leave someone without a place is refused, with the reason.
 - The board starts with three rooms and three guests, and always has at least one of each.
-- There's no largest house. A change to an unfair board takes about 0.1 s with 60 guests, and 10 to
-  20 s with 300.
+- There's no largest house. With 300 guests and random values, a change takes about a second.
 
 **Prices**
 - An amount is from 0 to 9,999,999,999.99, in any currency. It's never rounded: a third decimal is
@@ -67,13 +66,15 @@
 - A key that changes nothing isn't a step to undo.
 - After a removal the cursor goes to the rent, where `u` undoes it.
 - After an entry, the name of a room or guest that has no values yet is asked for at once.
-- Enter never leads into the row of places. Within that row, it goes on to the next room.
+- Enter never leads into the row of places. Within that row, it goes on to the next room. The
+  cursor can stand on the row's label, which takes no entry.
 
 **The screen and the printout**
 - The screen cuts names short, and never amounts. It shows as many rooms as it can, even if two
   names then look alike. The deals are left out unless their figures fit beside the whole verdict.
   A window that's too small for one guest and one room asks to be larger.
-- Roommates get a line each below their room, and share lines if the verdict needs the space.
+- Roommates get a line each below their room, and share lines if the verdict needs the space. Those
+  lines are cut like any name, so in a crowded room only the brackets may show some guests.
 - A room's name or places show the deals of its first guest.
 - A guest's deals have their own room at their own share, and any other at the lowest share that's
   paid in it.

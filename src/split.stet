@@ -9,7 +9,8 @@ import ./prices { are_prices_within, is_envy_within, is_priced_by_room }
 // Shares are whole cents, so a fair split can leave a guest this much envy.
 pub const rounding_cents = 1
 
-// `circle` is a way to do better, which there is just when the split isn't fair.
+// `circle`, which may be a chain, is a way to do better, and there is one just when the split isn't
+// fair.
 pub type Split {
   pub readonly offers: Bids,
   pub readonly shares: List<Int>,  // by guest
@@ -24,7 +25,7 @@ pub type Split {
   claim every room, price in @room_prices {
     is_price_of(room, price, @offers.placement.room_of, @shares)
   }
-  // Every suggested circle raises the total stated value.
+  // Every suggestion raises the total stated value.
   claim if @circle is some(suggested) { suggested.improves(@offers) }
   // Otherwise, nobody prefers another room at its price by more than a cent.
   claim if @circle is none { is_envy_within(@offers, @shares, 1) }
