@@ -1,15 +1,12 @@
 # Notes
 
 ## Open questions about the spec
-- **May a suggestion take two guests out of one room?** We assume not. A circle or a chain passes
-  through each room once, as circles always have, so two swaps between two twins come one at a time.
-- **Must a very large house get the suggestion that gains most?** We assume not. Shared rooms let
-  moves be strung together in more ways than could ever be tried. All are tried if at most 12 guests
-  have to move, or if no two of them leave the same room. Otherwise we suggest the best that a
-  search of fixed length finds, which still gains and still leads to a best placement.
-- **May an odd cent lift a partly filled room above the lowest share?** We assume so, since odd
-  cents go as they did. If all of its guests pay one, the others see the room at what's paid in it,
-  which is a cent more than the lowest share.
+- **What should we see when the split isn't fair, and only moving a pinned guest would gain?** The
+  ticket's search finds no suggestion there, but rule 5 promises one, and by rules 2 and 10 the
+  split can't be called fair. We keep the rules. The verdict is "Not fair", says that the pins block
+  every swap that gains, and gives the suggestion that there would be with no pins, with its pinned
+  guests marked. `s` is refused until they're unpinned. To see it, load the example, pin Theo and
+  press `s` twice. If you'd rather see no suggestion there, rule 5 needs an exception.
 
 ## Rules that must always hold
 1. Roommates pay the same, to a cent, and the shares add up to the rent exactly.
@@ -24,6 +21,8 @@
    too unless it takes their place away. One undo takes back just that change.
 8. The screen and the printout put each share with its own room and guest, and all that they tell a
    guest is true.
+9. A pinned guest stays in their room until they're unpinned or removed.
+10. Pinning or unpinning changes nobody's room, values or share.
 
 ## Other rules
 **Places**
@@ -49,6 +48,8 @@
   1.00, they get 1.01 and -0.01.
 - Odd cents go to the guests who are first in the table, even where that leaves a cent of envy that
   another choice wouldn't.
+- If all the guests in a partly filled room pay an odd cent, the others see the room at what's paid
+  in it, which is a cent more than the lowest share.
 - Rooms that have no fair prices get those with the least envy, plainly marked as not fair.
 
 **Suggestions**
@@ -56,12 +57,28 @@
   names nobody who stays in their room.
 - One is made even if it gains a single cent. Of those that lead to a best placement, the one that
   gains most comes first.
+- A circle or a chain passes through each room once, so two swaps between two twins come one at a
+  time.
+- Every way to string the moves together is tried if at most 12 guests have to move, or if no two of
+  them leave the same room. Otherwise we suggest the best that a search of fixed length finds, which
+  still gains and still leads to a best placement.
+- With pins, the suggestion is the one for a house of just the other guests and the places that
+  pinned guests don't hold. If that house has none, see the open question.
 - A chain is listed from the guest who takes the free place, so it can be followed line by line.
+
+**Pins**
+- Whatever would move a pinned guest is refused, and the notice names the first such guest in the
+  table. If there are also too few places, the notice says that instead.
+- A pin gives no right to stay when a room shrinks. If the guest would lose their place, the entry
+  is refused, and stays there to be corrected.
+- Space doesn't ask a pinned guest with whom to trade, but is refused at once. Anyone else is asked,
+  even if all in that room are pinned. Choosing a pinned guest goes back to the board.
+- A name may still start with `*`, and then looks pinned in the table.
 
 **Names and keys**
 - A name can't be blank, be all invisible characters or hold control characters. No two guests, or
   two rooms, have names that differ only in case, spacing or invisible characters.
-- On a name, `s`, `u`, `x` and `q` are letters and not commands.
+- On a name, `p`, `s`, `u`, `x` and `q` are letters and not commands.
 - A name that starts with `+` or `-` needs Enter first, and so does anything that's pasted.
 - A key that changes nothing isn't a step to undo.
 - After a removal the cursor goes to the rent, where `u` undoes it.
