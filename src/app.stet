@@ -226,6 +226,21 @@ pub fn App.take_suggestion(edit self) {
   if @current.house_after_swaps() is some(home) { @change_to(home) }
 }
 
+// Pins or unpins the guest whose value the cursor is on.
+pub fn App.toggle_pin(edit self) {
+  claim @is_one_step_from(old self)
+  claim if old @at.cell() is :value(guest, _) {
+    @current.home.is_with_pin_toggled(old @current.home, guest)
+  } else {
+    @has_board_of(old self)
+  }
+
+  :value(guest, _) = @at.cell() else return
+  var home = copy @current.home
+  home.toggle_pin(guest)
+  @change_to(home)
+}
+
 // Adds a room on a room's name, a guest on a guest's name, and both elsewhere.
 pub fn App.add(edit self) {
   spec before = old @current.home

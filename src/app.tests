@@ -1,4 +1,4 @@
-// The owner's cases of shared rooms and spare beds, typed in as the group would type them.
+// The owner's cases of shared rooms, spare beds and pins, typed in as the group would type them.
 import ./helpers { every_placement, shared_house }
 import ./money { Cents }
 import ./sitting { Sitting, down, escape, left, right, shows, up }
@@ -141,4 +141,11 @@ test "six friends in four bedrooms end in the same split from any placement" {
     expect current.home.placement.room_of == [0, 1, 2, 2, 3, 3]
     expect current.answer?.shares == [1030_00, 780_00, 530_00, 530_00, 390_00, 390_00]
   }
+}
+
+test "a pin on an unfinished board" {
+  var group = Sitting.after("p")
+  expect group.state.is_untouched() and group.state.mode == :browsing
+  expect shows(group.press("{to(2, 1)}p"), "*Guest 2 ? [?] ?")
+  expect shows(group.press("{left}pat\r"), "*pat ? [?] ?")
 }

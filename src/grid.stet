@@ -4,7 +4,7 @@ import unicode
 import extra/tui { Frame, Style }
 import ./board { Board }
 import ./cursor { Cursor }
-import ./house { House }
+import ./house { Guest, House }
 import ./money
 
 // The rows that are always drawn, apart from the guests': the title, the room names, a rule, the
@@ -53,7 +53,7 @@ pub fn draw(edit frame: Frame, current: Board, at: Cursor, guest_rows: Int) {
 
   var y = 3
   for guest in layout.guests.first..layout.guests.end {
-    name = Entry { text: home.guests[guest].name, style: plain }
+    name = Entry { text: guest_label(home.guests[guest]), style: plain }
     draw_row(edit frame, layout, y, name, selected_column(at, guest + 1), room => {
       value_entry(current, guest, room)
     })
@@ -85,6 +85,10 @@ pub fn draw(edit frame: Frame, current: Board, at: Cursor, guest_rows: Int) {
 }
 
 fn rent_label(home: House) -> Text { "Rent {money.format_or_blank(home.rent)}" }
+
+fn guest_label(guest: Guest) -> Text {
+  if guest.is_pinned { "*{guest.name}" } else { guest.name }
+}
 
 fn name_entry(name: Str, layout: Layout, style: Style) -> Entry {
   Entry { text: "{unicode.truncate(name, layout.room_width - 1)} ", style }
@@ -178,7 +182,11 @@ fn lay_out(current: Board, at: Cursor, columns: Size, guest_rows: Int, name_rows
   guest_width = widest(home.guests.map(guest => tui.display_width(guest.name)))
   name_width = widest(home.rooms.map(name => tui.display_width(name)))
   least = least_room_width(current)
-  label_width = max(least_label_width(home), min(min(guest_width, widest_name), columns - least))
+  marked_width = widest(home.guests.map(guest => {
+    min(tui.display_width(guest.name), widest_name) + Size(guest.is_pinned)
+  }))
+
+  label_width = max(least_label_width(home), min(marked_width, columns - least))
   names_per_line = sleeper_rows(home).ceil_div(name_rows)
   wanted =
     max(min(name_width, widest_name) + 2, (min(guest_width, widest_name) + 2) * names_per_line)

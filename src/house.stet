@@ -1,11 +1,11 @@
-// All that the group has entered: the rent, the rooms, the guests, their values and who sleeps
-// where.
+// All that the group has entered: the rent, the rooms, the guests, their values, who sleeps where
+// and who's pinned there.
 import unicode
 import ./money { Cents }
 import ./placement { Placement, Places, headcount }
 
 // A person or a couple. `values` says what a place in each room is worth to them. None is a blank.
-pub data Guest { name: Text, values: List<Cents?> }
+pub data Guest { name: Text, values: List<Cents?>, is_pinned: Bool = false }
 
 pub type House {
   pub readonly rent: Cents? = none,
@@ -60,7 +60,7 @@ pub fn House.set_rent(edit self, rent: Cents) {
   @rent = rent
 }
 
-// Whether this is `before`, apart from the name and the values of one guest.
+// Whether this is `before`, apart from the name, the values and the pin of one guest.
 pub spec fn House.differs_only_in(self, before: House, guest: Size) -> Bool {
   @rent == before.rent
     and @rooms == before.rooms
@@ -83,6 +83,7 @@ pub spec fn House.is_with_value(
     and room < @room_count()
     and @guests[guest].name == before.guests[guest].name
     and @guests[guest].values == before.guests[guest].values.with_item_at(room, some(value))
+    and @guests[guest].is_pinned == before.guests[guest].is_pinned
 }
 
 pub fn House.set_value(edit self, guest: Size, room: Size, value: Cents) {
@@ -97,6 +98,7 @@ pub spec fn House.is_with_guest_name(self, before: House, guest: Size, name: Str
     and guest < @guest_count()
     and @guests[guest].name == name
     and @guests[guest].values == before.guests[guest].values
+    and @guests[guest].is_pinned == before.guests[guest].is_pinned
 }
 
 pub fn House.rename_guest(edit self, guest: Size, typed: Str) {
@@ -106,6 +108,21 @@ pub fn House.rename_guest(edit self, guest: Size, typed: Str) {
 
   name = checked_name(typed, @guest_names(), guest)
   @guests[guest].edit_value(entered => entered.name = name)
+}
+
+pub spec fn House.is_with_pin_toggled(self, before: House, guest: Size) -> Bool {
+  @differs_only_in(before, guest)
+    and guest < @guest_count()
+    and @guests[guest].name == before.guests[guest].name
+    and @guests[guest].values == before.guests[guest].values
+    and @guests[guest].is_pinned != before.guests[guest].is_pinned
+}
+
+pub fn House.toggle_pin(edit self, guest: Size) {
+  require guest < @guest_count()
+  claim @is_with_pin_toggled(old self, guest)
+
+  @guests[guest].edit_value(entered => entered.is_pinned = not entered.is_pinned)
 }
 
 pub spec fn House.is_with_room_name(self, before: House, room: Size, name: Str) -> Bool {
@@ -141,7 +158,8 @@ pub fn House.set_places(edit self, room: Size, places: Places) {
   @placement.set_places(room, places)
 }
 
-// Whether the rent, names, values and places are those of `before`, wherever the guests sleep.
+// Whether the rent, names, values, pins and places are those of `before`, wherever the guests
+// sleep.
 pub spec fn House.has_entries_of(self, before: House) -> Bool {
   @rent == before.rent
     and @rooms == before.rooms
@@ -209,14 +227,17 @@ pub spec fn House.has_new_column(self, before: House) -> Bool {
     and @rooms[..before.room_count()] == before.rooms
     and @guest_count() >= before.guest_count()
     and every guest, was in before.guests {
-      @guests[guest].name == was.name and @guests[guest].values == was.values + [none]
+      @guests[guest].name == was.name
+        and @guests[guest].values == was.values + [none]
+        and @guests[guest].is_pinned == was.is_pinned
     }
 }
 
-// Whether there's one more guest than in `before`, whose values are all blank.
+// Whether there's one more guest than in `before`, who's unpinned and whose values are all blank.
 pub spec fn House.has_new_row(self, before: House) -> Bool {
   @guest_count() == before.guest_count() + 1
     and every value in @guests[before.guest_count()].values { value is none }
+    and not @guests[before.guest_count()].is_pinned
 }
 
 pub spec fn House.is_with_new_room(self, before: House) -> Bool {
@@ -302,7 +323,9 @@ pub spec fn House.is_without_room(self, before: House, gone: Size) -> Bool {
     and @rent == before.rent
     and @rooms == before.rooms.without(gone)
     and every guest, was in before.guests {
-      @guests[guest].name == was.name and @guests[guest].values == was.values.without(gone)
+      @guests[guest].name == was.name
+        and @guests[guest].values == was.values.without(gone)
+        and @guests[guest].is_pinned == was.is_pinned
     }
 }
 

@@ -230,7 +230,10 @@ pub fn Printed.expect_table(self, now: Sheet, screen: Str) {
   // A cell that fills its column touches the one before it.
   lines = tidy_lines(screen.replace("]→", "] →")).filter(line => not line.starts_with("─"))
   (guests, rooms) = (page_of(now.guests, "guests", lines[0]), page_of(now.rooms, "rooms", lines[0]))
-  var expected = [heading(now, rooms)] + guests.map(guest => @value_row(now, guest, rooms))
+  var expected = [heading(now, rooms)] + guests.map(guest => {
+    (if now.is_pinned(guest) { "*" } else { "" }) + @value_row(now, guest, rooms)
+  })
+
   expected.push("Places {rooms.map(room => "{now.places_in(room)}").join(" ")}")
   for line in 0..now.most_roommates() {
     var words: List<Text> = if line == 0 { ["Sleeps here"] } else { [] }

@@ -15,6 +15,7 @@ pub data Sheet {
   values: Map<(Int, Int), Cents> = Map(),  // by the ids of a guest and a room
   room_ids: Map<Int, Int> = Map(),         // by the id of the guest who's in it
   places: Map<Int, Int> = Map(),           // by the id of a room
+  pinned: Set<Int> = Set(),                // the ids of guests
   next_id: Int = 0,
 }
 
@@ -39,6 +40,12 @@ pub fn Sheet.places_in(self, room: Named) -> Int {
 }
 
 pub fn Sheet.has_free_place(self, room: Named) -> Bool { @guests_in(room).size < @places_in(room) }
+
+pub fn Sheet.is_pinned(self, guest: Named) -> Bool { @pinned.has(guest.id) }
+
+pub fn Sheet.toggle_pin(edit self, guest: Named) {
+  if @is_pinned(guest) { _ = @pinned.swap_remove(guest.id) } else { _ = @pinned.add(guest.id) }
+}
 
 pub fn Sheet.most_roommates(self) -> Int {
   @rooms.map(room => @guests_in(room).size).max() else panic("there's no room")
@@ -125,6 +132,7 @@ pub fn Sheet.expect_same_as(self, home: House) {
   for at, guest in @guests {
     expect home.guests[at].name == guest.name and home.room_name_of(at) == @room_of(guest).name
     expect home.guests[at].values == @rooms.map(room => @value(guest, room))
+    expect home.guests[at].is_pinned == @is_pinned(guest)
   }
 }
 

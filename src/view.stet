@@ -78,6 +78,7 @@ fn browse(edit state: App) {
   if ui.is_pressed(:right) { state.move_cursor(0, 1) }
   if ui.is_pressed(:enter) { state.start_typing("") }
   if is_command(state, ' ', "move in") { state.move_guest() }
+  if is_command(state, 'p', pin_help(state)) { state.toggle_pin() }
   swap_help = if state.current.suggestion() is none { "" } else { "swap" }
   if is_command(state, 's', swap_help) { state.take_suggestion() }
   if is_command(state, '+', add_help(state.at.cell())) { state.add() }
@@ -109,6 +110,11 @@ fn footer(state: App) {
       ui.key_help()
     }
   })
+}
+
+fn pin_help(state: App) -> Str {
+  :value(guest, _) = state.at.cell() else return ""
+  if state.current.home.guests[guest].is_pinned { "unpin" } else { "pin" }
 }
 
 table add_help(cell: Cell) -> Str {

@@ -159,6 +159,7 @@ table Keypress | keys: Str {
   amount       | "250\r"
   letter       | "é"
   move_in      | " "
+  pin          | "p"
   add          | "+"
   swap         | "s"
   remove       | "-"
@@ -264,6 +265,23 @@ fn screen_of_size(size: (Int, Int), keys: Str) -> Text {
 
 test "a narrow screen cuts a name, and not an amount" {
   expect shows(screen_of_size((34, 24), two_in_millions), "[25,000,000.00]")
+}
+
+test "a pinned guest's name has its star, which cuts it only if space is short" {
+  keys = two_in_millions + up + "p"
+  expect shows(screen_of_size((35, 24), keys), "*Alexandra & Christ…[25,000,000.00]")
+  expect shows(screen_after(down + "Bartholomew-Alexande\rp"), "*Bartholomew-Alexande [?]")
+}
+
+fn help_after(keys: Str) -> Text { screen_after(keys).lines()[23].trim() }
+
+test "the help offers p just on a value, and has all its keys at 80 columns" {
+  expect help_after("x{down}{right}p")
+    == "space move in  p unpin  s swap  + add room and guest  u undo  q finish"
+  expect help_after(down + right)
+    == "space move in  p pin  + add room and guest  x example  q finish"
+  expect not help_after(each("", down, right, down.repeat(4), down.repeat(4) + right))
+    .contains("pin")
 }
 
 test "a long question leaves room for the amount that's being typed" {
@@ -427,6 +445,7 @@ type Action =
   | cancel
   | fill_in
   | move_in(choice: u8, is_canceled: Bool)
+  | pin(guest: u8?)  // on a value of theirs, or else where the cursor is
   | swap
   | add(name: u8?)  // on that name, or else where the cursor is
   | remove(name: u8?)
@@ -552,12 +571,21 @@ fn Pair.move_in(edit self, choice: Size, is_canceled: Bool) {
   expect shows(screen, "{room.name} is full. With whom does {guest.name} trade?") == is_asked
   at = if is_asked { choice % others.size } else { 0 }
   if is_asked {
-    _ = @sitting.press(down.repeat(at) + "su+-q" + if is_canceled { escape } else { "\r" })
+    _ = @sitting.press(down.repeat(at) + "psu+-q" + if is_canceled { escape } else { "\r" })
     if is_canceled { return }
   }
 
   var next = copy @now
   next.move_in(guest, room, at)
+  @change_to(next)
+}
+
+fn Pair.pin(edit self) {
+  @command("p")
+  if @row == 0 or @is_on_places() { return }
+
+  var next = copy @now
+  next.toggle_pin(@now.guests[@row - 1])
   @change_to(next)
 }
 
@@ -617,6 +645,10 @@ fn Pair.act(edit self, action: Action, edit rng: random.Rng) {
     :cancel => _ = @sitting.press("\r77" + escape)
     :fill_in => @fill_in(edit rng)
     :move_in(choice, is_canceled) => @move_in(choice, is_canceled)
+    :pin(guest) => {
+      if guest is some(choice) { @go_to(1 + choice % @now.guests.size, max(@column, 1)) }
+      @pin()
+    }
     :swap => @swap()
     :add(name) => {
       if name is some(choice) { @go_to_name(choice) }
@@ -630,7 +662,7 @@ fn Pair.act(edit self, action: Action, edit rng: random.Rng) {
       @command("u")
       if @earlier.pop() is some(previous) { @show(previous) }
     }
-    :preview => if not @earlier.is_empty() { @command("q+su-" + escape) }
+    :preview => if not @earlier.is_empty() { @command("q+psu-" + escape) }
   }
 }
 
