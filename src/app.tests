@@ -148,4 +148,15 @@ test "a pin on an unfinished board" {
   expect group.state.is_untouched() and group.state.mode == :browsing
   expect shows(group.press("{to(2, 1)}p"), "*Guest 2 ? [?] ?")
   expect shows(group.press("{left}pat\r"), "*pat ? [?] ?")
+  expect shows(printout(group), "Pinned: pat in Room 2.") and not printout(group).contains("Share")
+}
+
+test "the printout lists the pins in the order of the table, and each is a step to undo" {
+  var group = Sitting.after("xss{to(5, 1)}p{to(2, 1)}")
+  expect_lines(group.press("p"), ["Fair", "Share 1,118.00 668.00 548.00 388.00 278.00"])
+  expect shows(printout(group), "Pinned: Ana & Ben in Sea view, June in Bunks.")
+  _ = group.press("u")
+  expect shows(printout(group), "Pinned: June in Bunks.")
+  _ = group.press("u")
+  expect not printout(group).contains("Pinned")
 }

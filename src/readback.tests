@@ -78,6 +78,13 @@ pub fn read_printout(now: Sheet, text: Str) -> Printed {
     expect sections.remove(1) == ["Rooms for several: {several.join(", ")}."]
   }
 
+  pinned = now.guests
+    .filter(guest => now.is_pinned(guest))
+    .map(guest => "{guest.name} in {now.room_of(guest).name}")
+  if not pinned.is_empty() {
+    expect sections.remove(1) == ["Pinned: {pinned.join(", ")}."]
+  }
+
   if not now.is_filled_in() {
     unfinished = Printed { title: "Not ready" }
     rows = now.guests.map(guest => unfinished.value_row(now, guest, now.rooms))

@@ -45,11 +45,15 @@ fn heading(home: House) -> Text {
     if places > 1 { several.push("{home.rooms[room]} has {places} places") }
   }
 
-  if several.is_empty() {
-    "{title}\n"
-  } else {
-    "{title}\n\nRooms for several: {several.join(", ")}.\n"
+  var pinned = List<Text>()
+  for guest, entered in home.guests {
+    if entered.is_pinned { pinned.push("{entered.name} in {home.room_name_of(guest)}") }
   }
+
+  var text = "{title}\n"
+  if not several.is_empty() { text.add("\nRooms for several: {several.join(", ")}.\n") }
+  if not pinned.is_empty() { text.add("\nPinned: {pinned.join(", ")}.\n") }
+  text
 }
 
 fn verdict_section(current: Board) -> Text {
