@@ -39,6 +39,10 @@ pub spec fn App.has_board_of(self, before: App) -> Bool {
   identical(@current, before.current) and identical(@earlier, before.earlier)
 }
 
+pub spec fn App.has_refused(self, before: App) -> Bool {
+  @has_board_of(before) and @notice is not none
+}
+
 // Whether one undo leads back to the board of `before`. If the house is the same, there's nothing
 // new to undo.
 pub spec fn App.is_one_step_from(self, before: App) -> Bool {
@@ -100,6 +104,7 @@ pub fn App.finish_typing(edit self) {
       @notice = match e {
         money.AmountError(reason) => reason.message()
         house.NameError(reason) => reason.message
+        house.PinError(reason) => reason.message()
         placement.PlaceError(reason) => reason.message
       }
 
@@ -161,7 +166,8 @@ fn App.house_with_typed(self) -> House {
   claim if @at.cell() is :places(room) {
     succeeds
       == (placement.parse_places(@typed) returns count
-        and places.sum() - places[room] + count >= @current.home.guest_count())
+        and places.sum() - places[room] + count >= @current.home.guest_count()
+        and not @current.home.displaces_pinned(room, count))
   }
 
   claim if succeeds and @at.cell() is :places(room) {
@@ -190,6 +196,8 @@ pub fn App.move_guest(edit self) {
   claim if old @at.cell() is :value(guest, room) {
     if (old @current.home).needs_partner(guest, room) {
       @mode == :trading(guest, room) and @has_board_of(old self)
+    } else if (old @current.home).is_kept_out(guest, room) {
+      @has_refused(old self)
     } else {
       @current.home.is_with_guest_in(old @current.home, guest, room)
     }
@@ -202,28 +210,40 @@ pub fn App.move_guest(edit self) {
   }
 
   var home = copy @current.home
-  home.move_guest(guest, room)
+  home.move_guest(guest, room) catch e { @notice = e.message() }
   @change_to(home)
 }
 
 pub fn App.trade(edit self, guest: Size, partner: Size) {
   require guest < @current.home.guest_count(), partner < @current.home.guest_count()
   claim @is_one_step_from(old self), @current.home.has_entries_of(old @current.home)
-  claim @current.home.placement.room_of
-    == (old @current.home.placement.room_of).swapped(guest, partner)
+  spec traded = (old @current.home.placement.room_of).swapped(guest, partner)
+  claim if (old @current.home).moves_pinned(traded) {
+    @has_refused(old self)
+  } else {
+    @current.home.placement.room_of == traded
+  }
 
   var home = copy @current.home
-  home.trade(guest, partner)
+  home.trade(guest, partner) catch e { @notice = e.message() }
   @change_to(home)
   @back_to_board()
 }
 
 pub fn App.take_suggestion(edit self) {
   claim @is_one_step_from(old self), @current.home.has_entries_of(old @current.home)
-  claim @current.home.placement
-    == ((old @current).suggestion()?.after else old @current.home.placement)
+  claim match (old @current).suggestion() {
+    none => @has_board_of(old self)
+    some(circle) if (old @current.home).moves_pinned(circle.after.room_of) => @has_refused(old self)
+    some(circle) => @current.home.placement == circle.after
+  }
 
-  if @current.house_after_swaps() is some(home) { @change_to(home) }
+  after = @current.house_after_swaps() catch e {
+    @notice = e.message()
+    return
+  }
+
+  if after is some(home) { @change_to(home) }
 }
 
 // Pins or unpins the guest whose value the cursor is on.
@@ -247,8 +267,7 @@ pub fn App.add(edit self) {
   claim @is_one_step_from(old self)
   claim match old @at.cell() {
     :room_name(_) => @current.home.is_with_new_room(before)
-    :guest_name(_) if before.placement.is_full_before(before.room_count()) =>
-      @has_board_of(old self) and @notice is not none
+    :guest_name(_) if before.placement.is_full_before(before.room_count()) => @has_refused(old self)
     :guest_name(_) => @current.home.is_with_new_guest(before)
     else => @current.home.is_with_new_room_and_guest(before)
   }
@@ -282,8 +301,9 @@ pub fn App.remove(edit self) {
   claim @is_one_step_from(old self)
   claim match old @at.cell() {
     :guest_name(guest) if before.guest_count() > 1 => @current.home.is_without_guest(before, guest)
-    :room_name(room) if places.sum() - places[room] >= before.guest_count() =>
-      @current.home.is_without_room(before, room)
+    :room_name(room)
+      if places.sum() - places[room] >= before.guest_count()
+        and not before.displaces_pinned(room, 0) => @current.home.is_without_room(before, room)
     else => @has_board_of(old self)
   }
 
@@ -299,7 +319,11 @@ pub fn App.remove(edit self) {
     }
     :room_name(room) => {
       home.remove_room(room) catch e {
-        @notice = e.message
+        @notice = match e {
+          house.PinError(reason) => reason.message()
+          placement.PlaceError(reason) => reason.message
+        }
+
         return
       }
 

@@ -160,3 +160,79 @@ test "the printout lists the pins in the order of the table, and each is a step 
   _ = group.press("u")
   expect not printout(group).contains("Pinned")
 }
+
+fn expect_refused(edit group: Sitting, keys: Str, notice: Str) {
+  (home, steps) = (group.state.current.home, group.state.earlier.size)
+  expect_lines(group.press(keys), [notice])
+  expect group.state.current.home == home and group.state.earlier.size == steps
+}
+
+test "Space moves neither a pinned guest, nor anyone into their place" {
+  var group = Sitting.after("xss{to(5, 3)}p")
+  expect_refused(edit group, " ", "June is pinned in Bunks.")
+  expect_refused(edit group, "{to(1, 4)} ", "June is pinned in Bunks.")
+  expect not group.press("u").contains("*June")
+}
+
+test "a refusal names the first in the table of the pinned guests who'd move" {
+  var group = Sitting.after("x{to(1, 1)}p{down}p{down}p")
+  expect_refused(edit group, each(to(2, 3), to(3, 2)) + " ", "Ana & Ben is pinned in Garden.")
+}
+
+test "a pinned guest can be removed, and their room can't" {
+  var group = Sitting.after("xss{to(5, 1)}p{to(4, 0)}-")
+  expect_lines(printout(group), ["Pinned: June in Bunks.", "Bunks June 457.50"])
+  expect_refused(edit group, "{to(0, 4)}-", "June is pinned in Bunks.")
+  _ = group.press("{to(4, 0)}-")
+  expect not printout(group).contains("June")
+  expect shows(group.press("u"), "*June") and shows(printout(group), "Pinned: June in Bunks.")
+
+  // Her room's position changes when an earlier one goes, but she doesn't move.
+  expect shows(group.press("{to(0, 1)}-"), "Removed Sea view.")
+  expect shows(printout(group), "Pinned: June in Bunks.")
+}
+
+// Ann is in Master, Bob and Cy are in Twin, and Loft is empty.
+fn twin_and_loft() -> Sitting {
+  var group = twin_house()
+  _ = group.press("{to(0, 2)}+{right}Loft\r{to(1, 3)}100\r{to(2, 3)}100\r{to(3, 3)}200\r")
+  group
+}
+
+test "a pinned roommate can't be chosen to trade with" {
+  var group = twin_and_loft()
+  expect shows(group.press("{to(3, 1)}p{to(1, 2)} "), "With whom does Ann trade?")
+  expect_refused(edit group, "{down}\r", "Cy is pinned in Twin.")
+  expect group.state.mode == :browsing
+  expect_lines(group.press(" \r"), ["Ann → Master (+400.00)", "Bob → Twin (-150.00)"])
+}
+
+test "a pinned guest isn't asked with whom to trade, and can't take a free place" {
+  var group = twin_and_loft()
+  _ = group.press("{to(1, 1)}p")
+  expect_refused(edit group, "{to(1, each(2, 3))} ", "Ann is pinned in Master.")
+  expect group.state.mode == :browsing
+}
+
+test "Space on a guest's own room isn't refused, whoever is pinned there" {
+  var group = twin_and_loft()
+  _ = group.press("{to(each(2, 3), 1)}p{to(each(2, 3), 2)} ")
+  expect group.state.notice is none and group.state.mode == :browsing
+}
+
+test "a room shrinks only if its pinned guests are among those who stay" {
+  var group = twin_and_loft()
+  _ = group.press("{to(3, 1)}p")
+  expect_refused(edit group, "{to(4, 2)}1\r", "Cy is pinned in Twin.")
+  expect_lines(group.press("{escape}{to(3, 1)}p{up}p{to(4, 2)}1\r"), [
+    "Moved Cy to Loft.",
+    "Fair",
+    "Share 716.67 366.67 166.66",
+  ])
+}
+
+test "too few places is said before a pin is" {
+  var group = twin_house()
+  _ = group.press("{to(3, 1)}p")
+  expect_refused(edit group, each("{to(4, 2)}1\r", "{to(0, 2)}-"), "without a place")
+}

@@ -26,9 +26,10 @@ pub spec fn entered_total(home: House) -> Int {
 
 // Returns the house as it would be after the suggested swaps, if there are any.
 pub fn Board.house_after_swaps(self) -> House? {
-  claim (result is none) == (@suggestion() is none)
-  claim if result is some(after) { after.has_entries_of(@home) }
-  claim if result is some(after) { entered_total(after) > entered_total(@home) }
+  claim fails == (@suggestion() is some(circle) and @home.moves_pinned(circle.after.room_of))
+  claim if succeeds { (result is none) == (@suggestion() is none) }
+  claim if succeeds and result is some(after) { after.has_entries_of(@home) }
+  claim if succeeds and result is some(after) { entered_total(after) > entered_total(@home) }
 
   circle = try @suggestion()
   var after = copy @home

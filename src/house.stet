@@ -24,6 +24,13 @@ pub table NameError | message: Str {
   taken             | "That name is already on the board."
 }
 
+// Why a change was refused: it would have moved this guest out of the room that they're pinned in.
+pub data PinError { guest: Text, room: Text }
+
+pub fn PinError.message(self) -> Text {
+  "{@guest} is pinned in {@room}. On one of their values, p unpins them."
+}
+
 // The smallest house, with one room and one guest.
 pub fn House.new() -> House {
   var placement = Placement.new()
@@ -142,6 +149,34 @@ pub fn House.rename_room(edit self, room: Size, typed: Str) {
   @rooms[room] = checked_name(typed, @rooms, room)
 }
 
+// Whether a pinned guest would have another room in `room_of`.
+pub spec fn House.moves_pinned(self, room_of: [Size]) -> Bool {
+  any guest, own in @placement.room_of { @guests[guest].is_pinned and room_of.get(guest) != own }
+}
+
+// Fails for the first pinned guest who'd have another room in `room_of`.
+fn House.check_pins(self, room_of: [Size]) {
+  require room_of.size == @guest_count()
+  claim fails == @moves_pinned(room_of)
+
+  for guest, entered in @guests {
+    if entered.is_pinned and room_of[guest] != @placement.room_of[guest] { fail @pin_error(guest) }
+  }
+}
+
+fn House.pin_error(self, guest: Size) -> PinError {
+  proved require guest < @guest_count(), @guests[guest].is_pinned
+
+  PinError { guest: @guests[guest].name, room: @room_name_of(guest) }
+}
+
+// Whether a pinned guest is in `room`, and isn't among the first `kept` who are.
+pub spec fn House.displaces_pinned(self, room: Int, kept: Int) -> Bool {
+  any guest, entered in @guests {
+    entered.is_pinned and @placement.displaces(guest, room, kept)
+  }
+}
+
 pub spec fn House.is_with_places(self, before: House, room: Size, places: Places) -> Bool {
   @rent == before.rent
     and @rooms == before.rooms
@@ -152,10 +187,15 @@ pub spec fn House.is_with_places(self, before: House, room: Size, places: Places
 pub fn House.set_places(edit self, room: Size, places: Places) {
   require room < @room_count()
   spec had = old @placement.places
-  claim fails == (had.sum() - had[room] + places < @guest_count())
+  claim fails
+    == (had.sum() - had[room] + places < @guest_count()
+      or (old self).displaces_pinned(room, places))
   claim if fails { identical(self, old self) } else { @is_with_places(old self, room, places) }
 
-  @placement.set_places(room, places)
+  var after = copy @placement
+  after.set_places(room, places)
+  @check_pins(after.room_of)
+  @placement = after
 }
 
 // Whether the rent, names, values, pins and places are those of `before`, wherever the guests
@@ -172,9 +212,11 @@ pub fn House.needs_partner(self, guest: Size, room: Size) -> Bool {
   require guest < @guest_count(), room < @room_count()
   claim result
     == (@placement.room_of[guest] != room
+      and not @guests[guest].is_pinned
       and 1 < headcount(@placement.room_of, room) == @placement.places[room])
 
   @placement.room_of[guest] != room
+    and not @guests[guest].is_pinned
     and @placement.places[room] > 1
     and not @placement.has_free_place(room)
 }
@@ -192,14 +234,27 @@ pub spec fn House.is_with_guest_in(self, before: House, guest: Size, room: Size)
     }
 }
 
+// Whether a guest can't get into a room unless they, or the guest who fills it, are unpinned.
+pub spec fn House.is_kept_out(self, guest: Size, room: Size) -> Bool {
+  own = @placement.room_of.get(guest) else return false
+  own != room
+    and (@guests[guest].is_pinned
+      or @placement.places.get(room) == 1 and @displaces_pinned(room, 0))
+}
+
 // Moves a guest into a free place in a room. If there's none, they trade with its only guest.
 pub fn House.move_guest(edit self, guest: Size, room: Size) {
   require guest < @guest_count(), room < @room_count()
   require not @needs_partner(guest, room)
-  claim @has_entries_of(old self), @is_with_guest_in(old self, guest, room)
+  claim @has_entries_of(old self), fails == (old self).is_kept_out(guest, room)
+  claim if fails { identical(self, old self) } else { @is_with_guest_in(old self, guest, room) }
 
   if @placement.has_free_place(room) {
-    @placement.take_free_place(guest, room)
+    var after = copy @placement
+    after.take_free_place(guest, room)
+    @set_placement(after)
+  } else if @placement.places[room] > 1 and @placement.room_of[guest] != room {
+    fail @pin_error(guest)  // Anyone who isn't pinned needs a partner.
   } else {
     @trade(guest, @placement.room_of.find(room) else panic("a full room has a guest"))
   }
@@ -207,16 +262,21 @@ pub fn House.move_guest(edit self, guest: Size, room: Size) {
 
 pub fn House.trade(edit self, guest: Size, partner: Size) {
   require guest < @guest_count(), partner < @guest_count()
-  claim @has_entries_of(old self)
-  claim @placement.room_of == (old @placement.room_of).swapped(guest, partner)
+  spec traded = (old @placement.room_of).swapped(guest, partner)
+  claim @has_entries_of(old self), fails == (old self).moves_pinned(traded)
+  claim if fails { identical(self, old self) } else { @placement.room_of == traded }
 
-  @placement.swap(guest, partner)
+  var after = copy @placement
+  after.swap(guest, partner)
+  @set_placement(after)
 }
 
 pub fn House.set_placement(edit self, take after: Placement) {
   require after.guest_count() == @guest_count(), after.places == @placement.places
-  claim identical(self, House { ..old self, placement: after })
+  claim fails == (old self).moves_pinned(after.room_of)
+  claim identical(self, if fails { old self } else { House { ..old self, placement: after } })
 
+  @check_pins(after.room_of)
   @placement = after
 }
 
@@ -332,7 +392,9 @@ pub spec fn House.is_without_room(self, before: House, gone: Size) -> Bool {
 pub fn House.remove_room(edit self, gone: Size) {
   require gone < @room_count()
   spec before = old self
-  claim fails == (before.placement.places.sum() - before.placement.places[gone] < @guest_count())
+  claim fails
+    == (before.placement.places.sum() - before.placement.places[gone] < @guest_count()
+      or before.displaces_pinned(gone, 0))
   claim if fails { identical(self, before) } else { @is_without_room(before, gone) }
 
   // Nobody else finds themselves in a room with another name.
@@ -340,6 +402,7 @@ pub fn House.remove_room(edit self, gone: Size) {
     had == gone or @room_name_of(guest) == before.room_name_of(guest)
   }
 
+  @check_pins(@placement.rehoused(gone, 0))
   @placement.remove_room(gone)
   _ = @rooms.remove(gone)
   for edit guest in @guests { _ = guest.edit_value(entered => entered.values.remove(gone)) }

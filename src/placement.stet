@@ -120,7 +120,7 @@ pub spec fn Placement.displaces(self, guest: Int, room: Int, kept: Int) -> Bool 
 
 // Returns each guest's room once all but the first `kept` have left `room`. They go in the order of
 // the table, each to the first other room with a free place.
-fn Placement.rehoused(self, room: Size, kept: Size) -> List<Size> {
+pub fn Placement.rehoused(self, room: Size, kept: Size) -> List<Size> {
   require room < @room_count()
   claim fails == (@places.sum() - @places[room] + kept < @guest_count())
   claim if succeeds {

@@ -47,6 +47,13 @@ pub fn Sheet.toggle_pin(edit self, guest: Named) {
   if @is_pinned(guest) { _ = @pinned.swap_remove(guest.id) } else { _ = @pinned.add(guest.id) }
 }
 
+// The first pinned guest who has another room in `next`.
+pub fn Sheet.first_uprooted(self, next: Sheet) -> Named? {
+  copy next.guests.first_where(guest => {
+    @is_pinned(guest) and next.room_of(guest).id != @room_of(guest).id
+  })
+}
+
 pub fn Sheet.most_roommates(self) -> Int {
   @rooms.map(room => @guests_in(room).size).max() else panic("there's no room")
 }

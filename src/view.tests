@@ -486,6 +486,17 @@ fn Pair.change_to(edit self, take next: Sheet) {
   @show(next)
 }
 
+// Whether a pin rules out `next`, which the screen then has to say.
+fn Pair.is_refused(self, next: Sheet, screen: Str) -> Bool {
+  guest = @now.first_uprooted(next) else {
+    expect not screen.contains("is pinned in")
+    return false
+  }
+
+  expect shows(screen, "{guest.name} is pinned in {@now.room_of(guest).name}.")
+  true
+}
+
 fn Pair.show(edit self, take next: Sheet) {
   @row = if @is_on_places() { next.guests.size + 1 } else { min(@row, next.guests.size) }
   @column = min(@column, next.rooms.size)
@@ -520,7 +531,7 @@ fn Pair.enter(edit self, amount: Cents, name: Str) {
     written(amount)
   }
 
-  is_accepted = match (@row, @column) {
+  is_valid = match (@row, @column) {
     (_, column) if @is_on_places() => column > 0 and next.set_places(@now.rooms[column - 1], places)
     (0, 0) => {
       next.rent = amount
@@ -534,7 +545,9 @@ fn Pair.enter(edit self, amount: Cents, name: Str) {
     }
   }
 
-  _ = @sitting.press("\r{typed}\r{escape}")
+  screen = @sitting.press("\r{typed}\r")
+  _ = @sitting.press(escape)
+  is_accepted = is_valid and not @is_refused(next, screen)
   if is_accepted { @change_to(next) }
   if is_accepted and @column < @now.rooms.size {
     @column += 1
@@ -562,22 +575,30 @@ fn Pair.fill_in(edit self, edit rng: random.Rng) {
 }
 
 fn Pair.move_in(edit self, choice: Size, is_canceled: Bool) {
-  screen = @sitting.press(" ")
+  var screen = @sitting.press(" ")
   if @row == 0 or @column == 0 or @is_on_places() { return }
 
   (guest, room) = (@now.guests[@row - 1], @now.rooms[@column - 1])
   others = @now.guests_in(room)
-  is_asked = others.size > 1 and not others.has(guest) and not @now.has_free_place(room)
+  is_asked = others.size > 1
+    and not others.has(guest)
+    and not @now.has_free_place(room)
+    and not @now.is_pinned(guest)
   expect shows(screen, "{room.name} is full. With whom does {guest.name} trade?") == is_asked
   at = if is_asked { choice % others.size } else { 0 }
   if is_asked {
-    _ = @sitting.press(down.repeat(at) + "psu+-q" + if is_canceled { escape } else { "\r" })
+    screen = @sitting.press(down.repeat(at) + "psu+-q" + if is_canceled { escape } else { "\r" })
     if is_canceled { return }
   }
 
   var next = copy @now
-  next.move_in(guest, room, at)
-  @change_to(next)
+  if others.size > 1 and not is_asked {
+    next.room_ids[guest.id] = room.id  // Nobody has been chosen to trade with.
+  } else {
+    next.move_in(guest, room, at)
+  }
+
+  if not @is_refused(next, screen) { @change_to(next) }
 }
 
 fn Pair.pin(edit self) {
@@ -600,7 +621,7 @@ fn Pair.swap(edit self) {
   for guest_id, room in shown.moves { next.room_ids[guest_id] = room.id }
 
   expect circle.gain > 0 and next.total() == @now.total() + circle.gain
-  @change_to(next)
+  if not @is_refused(next, @sitting.press("")) { @change_to(next) }
 }
 
 fn Pair.add(edit self) {
@@ -618,11 +639,13 @@ fn Pair.add(edit self) {
 }
 
 fn Pair.remove(edit self) {
-  _ = @sitting.press("-" + escape)
+  screen = @sitting.press("-")
+  _ = @sitting.press(escape)
   if not @is_on_name() { return }
 
   var next = copy @now
-  if next.remove(if @row == 0 { @now.rooms[@column - 1] } else { @now.guests[@row - 1] }) {
+  gone = if @row == 0 { @now.rooms[@column - 1] } else { @now.guests[@row - 1] }
+  if next.remove(gone) and not @is_refused(next, screen) {
     @change_to(next)
     (@row, @column) = (0, 0)
   }
@@ -684,6 +707,7 @@ test "every board agrees with a plain model, and undo goes back through each of 
   actions: Actions,
   starts_with_twin: Bool,
   starts_filled_in: Bool,
+  first_pin: u8?,
   seed: u64,
 ) {
   var pair = Pair.new(), rng = random.new(seed)
@@ -692,6 +716,7 @@ test "every board agrees with a plain model, and undo goes back through each of 
   }
 
   if starts_filled_in { pair.fill_in(edit rng) }
+  if first_pin is not none { pair.act(:pin(first_pin), edit rng) }
   if starts_with_twin { pair.go_to(1, 3) }  // where Space has to ask
   for action in actions {
     pair.act(action, edit rng)
