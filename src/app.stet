@@ -232,7 +232,7 @@ pub fn App.trade(edit self, guest: Size, partner: Size) {
 
 pub fn App.take_suggestion(edit self) {
   claim @is_one_step_from(old self), @current.home.has_entries_of(old @current.home)
-  claim match (old @current).suggestion() {
+  claim match (old @current).suggestion {
     none => @has_board_of(old self)
     some(circle) if (old @current.home).moves_pinned(circle.after.room_of) => @has_refused(old self)
     some(circle) => @current.home.placement == circle.after

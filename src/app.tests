@@ -236,3 +236,41 @@ test "too few places is said before a pin is" {
   _ = group.press("{to(3, 1)}p")
   expect_refused(edit group, each("{to(4, 2)}1\r", "{to(0, 2)}-"), "without a place")
 }
+
+test "the others can swap around a pin" {
+  var group = Sitting.after("x{to(1, 5)}")
+  expect shows(group.press(""), "Share 888.00")
+  expect_lines(group.press("p"), [
+    "*Theo [850.00] 700.00 760.00 480.00 300.00",
+    "Share 888.00",
+    "Swaps that add 290.00",
+    "Marek → Closet (-30.00)",
+    "June → Bunks (+320.00)",
+  ])
+  expect_lines(group.press("s"), [
+    "Swaps that add 30.00",
+    "Ana & Ben → Attic (-300.00)",
+    "Priya → Garden (+330.00)",
+  ])
+  expect_lines(group.press("p"), ["Swaps that add 690.00", "Theo → ", "Priya → ", "Ana & Ben → "])
+  expect shows(group.press("s"), "Fair")
+}
+
+test "a pin turns a trade into a move to a free place" {
+  var group = spare_loft("600\r300\r580", "700\r450\r200")
+  expect_lines(group.press("{to(2, 3)} "), [
+    "Swaps that add 480.00",
+    "Ann → Loft",
+    "Bob → Master",
+    "Share 635.00 - 365.00",
+  ])
+  expect shows(group.press("{up}p"), "Share 635.00 - 365.00")
+  expect printout(group).contains("add 250.00 of value:\n  Bob → Garden (+250.00)\nWithout")
+}
+
+test "if only moving a pinned guest would gain, that's suggested, and s is refused" {
+  var group = Sitting.after("x{to(1, 5)}pss")
+  expect_lines(group.press(""), ["Not fair", "add 660.00"])
+  expect_refused(edit group, "s", "Theo is pinned in Sea view.")
+  expect shows(group.press("ps"), "Fair")
+}

@@ -37,6 +37,14 @@ pub fn Bids.of(home: House) -> Bids? {
   Bids { rent, values, placement: home.placement }
 }
 
+// The bids of just these guests for just these rooms, where they're placed as in `smaller`.
+pub fn Bids.among(self, guests: [Size], rooms: [Size], take smaller: Placement) -> Bids {
+  require 1 <= guests.size == smaller.guest_count(), rooms.size == smaller.room_count()
+
+  values = guests.map(guest => rooms.map(room => @values[guest][room]))
+  Bids { rent: @rent, values, placement: smaller }
+}
+
 pub fn Bids.guest_count(self) -> Size { @values.size }
 pub fn Bids.room_count(self) -> Size { @placement.room_count() }
 

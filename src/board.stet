@@ -1,10 +1,16 @@
-// A house together with its split, which is worked out once and not for every frame.
+// A house together with its split and its suggestion, which are worked out once and not for every
+// frame.
 import ./bids { Bids, is_filled_in }
 import ./circles { Circle }
 import ./house { House }
+import ./pins
 import ./split { Split }
 
-pub type Board { pub readonly home: House, pub readonly answer: Split? }
+pub type Board {
+  pub readonly home: House,
+  pub readonly answer: Split?,
+  pub readonly suggestion: Circle?,
+}
   // There's a split just when nothing is blank, and it's never out of date.
   claim (@answer is not none) == is_filled_in(@home)
   claim if @answer is some(current) { current.offers.are_from(@home) }
@@ -13,10 +19,18 @@ pub fn Board.of(take home: House) -> Board {
   claim identical(result.home, home)
 
   answer = Bids.of(home).map(offers => Split.of(offers))
-  Board { home, answer }
+  suggestion = if answer is some(current) { suggest(home, current) } else { none }
+  Board { home, answer, suggestion }
 }
 
-pub fn Board.suggestion(self) -> Circle? { @answer?.circle }
+// A split that isn't fair always gets a suggestion. So if there's none around the pins, it gets the
+// one that ignores them, which can't be taken until its guests are unpinned.
+fn suggest(home: House, answer: Split) -> Circle? {
+  ignoring_pins = try answer.circle
+  is_pinned = home.guests.map(guest => guest.is_pinned)
+  if not is_pinned.has(true) { return ignoring_pins }
+  pins.best_around(answer.offers, is_pinned) else ignoring_pins
+}
 
 // The sum of what each guest has entered for the room that they're in.
 pub spec fn entered_total(home: House) -> Int {
@@ -26,12 +40,12 @@ pub spec fn entered_total(home: House) -> Int {
 
 // Returns the house as it would be after the suggested swaps, if there are any.
 pub fn Board.house_after_swaps(self) -> House? {
-  claim fails == (@suggestion() is some(circle) and @home.moves_pinned(circle.after.room_of))
-  claim if succeeds { (result is none) == (@suggestion() is none) }
+  claim fails == (@suggestion is some(circle) and @home.moves_pinned(circle.after.room_of))
+  claim if succeeds { (result is none) == (@suggestion is none) }
   claim if succeeds and result is some(after) { after.has_entries_of(@home) }
   claim if succeeds and result is some(after) { entered_total(after) > entered_total(@home) }
 
-  circle = try @suggestion()
+  circle = try @suggestion
   var after = copy @home
   after.set_placement(circle.after)
   after

@@ -126,14 +126,12 @@ fn value_entry(current: Board, guest: Size, room: Size) -> Entry {
   claim result.text == "[{shown}]" or result.text == "→{shown} " or result.text == " {shown} "
   claim result.text.starts_with("[") == is_own
   claim result.text.starts_with("→")
-    == (not is_own and current.suggestion() is some(circle) and circle.after.room_of[guest] == room)
+    == (not is_own and current.suggestion is some(circle) and circle.after.room_of[guest] == room)
 
   amount = money.format_or_blank(current.home.guests[guest].values[room])
   if current.home.placement.room_of[guest] == room {
     Entry { text: "[{amount}]", style: occupied }
-  } else if current.answer is some(answer)
-      and answer.circle is some(circle)
-      and circle.after.room_of[guest] == room {
+  } else if current.suggestion is some(circle) and circle.after.room_of[guest] == room {
     Entry { text: "→{amount} ", style: suggested }
   } else {
     Entry { text: " {amount} ", style: plain }

@@ -29,6 +29,13 @@ pub fn Placement.new() -> Placement {
   Placement { places: [], room_of: [] }
 }
 
+pub fn Placement.of(take places: List<Places>, take room_of: List<Size>) -> Placement {
+  proved require every room in room_of { room < places.size }
+  proved require every room, most in places { headcount(room_of, room) <= most }
+
+  Placement { places, room_of }
+}
+
 pub fn Placement.guest_count(self) -> Size { @room_of.size }
 pub fn Placement.room_count(self) -> Size { @places.size }
 

@@ -10,7 +10,7 @@ import ./prices { are_prices_within, is_envy_within, is_priced_by_room }
 pub const rounding_cents = 1
 
 // `circle`, which may be a chain, is a way to do better, and there is one just when the split isn't
-// fair.
+// fair. A split knows nothing of pins, so the board may suggest another.
 pub type Split {
   pub readonly offers: Bids,
   pub readonly shares: List<Int>,  // by guest

@@ -22,7 +22,7 @@ pub fn standing(current: Board) -> Standing {
 // Says why the board stands as it does, in lines that have yet to be wrapped.
 pub fn reasons(current: Board) -> List<Text> {
   answer = current.answer else return [missing(current.home)]
-  if answer.circle is some(circle) { return suggestion(current.home, answer, circle) }
+  if current.suggestion is some(circle) { return suggestion(current.home, answer, circle) }
   [fairness(answer)] + warnings(current.home, answer)
 }
 

@@ -390,7 +390,7 @@ test "for up to six guests, an ordinary terminal has all of the printout's verdi
   // They crowd into a few of the rooms, and then take each suggestion.
   sitting.share_rooms(edit rng)
   sitting.expect_whole_verdict()
-  while sitting.state.current.suggestion() is not none {
+  while sitting.state.current.suggestion is not none {
     sitting.state.take_suggestion()
     sitting.expect_whole_verdict()
   }
@@ -612,7 +612,7 @@ fn Pair.pin(edit self) {
 
 // The model doesn't choose a circle. It takes the one that was suggested, which has to be a gain.
 fn Pair.swap(edit self) {
-  suggestion = @sitting.state.current.suggestion()
+  suggestion = @sitting.state.current.suggestion
   shown = readback.read_printout(@now, report.write(@sitting.state.current))
   @command("s")
   circle = suggestion else return
