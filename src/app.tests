@@ -270,7 +270,14 @@ test "a pin turns a trade into a move to a free place" {
 
 test "if only moving a pinned guest would gain, that's suggested, and s is refused" {
   var group = Sitting.after("x{to(1, 5)}pss")
-  expect_lines(group.press(""), ["Not fair", "add 660.00"])
+  screen = group.press("")
+  expect_lines(each(screen, printout(group)), [
+    "Not fair",
+    "Pins block every useful swap.",
+    "Theo (pinned) → Attic (-90.00)",
+    "Ana & Ben → Sea view (+750.00)",
+  ])
+  expect not screen.contains("Press s") and not screen.contains("s swap")
   expect_refused(edit group, "s", "Theo is pinned in Sea view.")
   expect shows(group.press("ps"), "Fair")
 }

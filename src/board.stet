@@ -32,6 +32,13 @@ fn suggest(home: House, answer: Split) -> Circle? {
   pins.best_around(answer.offers, is_pinned) else ignoring_pins
 }
 
+// Whether the suggestion can't be taken until someone is unpinned.
+pub fn Board.is_blocked(self) -> Bool {
+  claim result == (@suggestion is some(circle) and @home.moves_pinned(circle.after.room_of))
+
+  @suggestion is some(circle) and circle.guests.any(guest => @home.guests[guest].is_pinned)
+}
+
 // The sum of what each guest has entered for the room that they're in.
 pub spec fn entered_total(home: House) -> Int {
   range_list(0, home.guest_count())

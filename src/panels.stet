@@ -30,6 +30,8 @@ table next_step(standing: Standing, is_on_name: Bool) -> Str {
   :fair       | true  => "On an amount, q prints the shares."
 }
 
+const unpin_step = "To allow these swaps, press p on a value of each pinned guest in them."
+
 // Shows the verdict, and beside it the selected guest's deals if there's room for both.
 pub fn show(state: App, columns: Size, rows: Size) {
   ui.row(height: :fill, () => {
@@ -62,7 +64,13 @@ pub fn verdict_rows(current: Board, columns: Size) -> Int {
 fn verdict_panel(state: App, columns: Size, rows: Size) {
   standing = verdict.standing(state.current)
   reasons = wrapped(verdict.reasons(state.current), columns)
-  step = wrapped([next_step(standing, state.at.is_on_name())], columns)
+  advice = if state.current.is_blocked() {
+    unpin_step
+  } else {
+    next_step(standing, state.at.is_on_name())
+  }
+
+  step = wrapped([advice], columns)
   ui.panel(
     standing.title,
     width: :fixed(columns),

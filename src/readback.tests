@@ -149,21 +149,27 @@ fn Printed.expect_fair(self, now: Sheet) {
   expect @reasons == expected
 }
 
+fn as_mover(now: Sheet, guest: Named) -> Text {
+  if now.is_pinned(guest) { "{guest.name} (pinned)" } else { guest.name }
+}
+
 fn Printed.read_circle(edit self, now: Sheet) {
   var gain = 0, movers = List<Named>()
   for line in @reasons[1..@reasons.size - 1] {
-    guest =
-      now.guests.first_where(each => line.starts_with("{each.name} → ")) else panic("who moves?")
+    guest = now.guests.first_where(each => line.starts_with("{as_mover(now, each)} → "))
+      else panic("who moves?")
     room = now.rooms.first_where(each => line.contains(" → {each.name} (")) else panic("where to?")
     change = worth(now, guest, room) - worth(now, guest, now.room_of(guest))
-    expect line == "{guest.name} → {room.name} ({signed(change)})"
+    expect line == "{as_mover(now, guest)} → {room.name} ({signed(change)})"
     gain += change
     movers.push(guest)
     @moves[guest.id] = room
   }
 
   expect @title == "Not fair" and gain > 0 and @moves.size == movers.size
-  expect @reasons[0] == "Swaps that add {written(gain)} of value:"
+  is_blocked = movers.any(guest => now.is_pinned(guest))
+  opening = if is_blocked { "Pins block every useful swap. These would" } else { "Swaps that" }
+  expect @reasons[0] == "{opening} add {written(gain)} of value:"
 
   // A circle is listed forward. A chain starts at its free place, and is listed backward.
   (from, to) = (movers.map(guest => now.room_of(guest)), @moves.values())

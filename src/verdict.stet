@@ -1,7 +1,7 @@
 // Puts a board's verdict into words, for both the screen and the printout.
 import ./board { Board }
 import ./circles { Circle }
-import ./house { House }
+import ./house { Guest, House }
 import ./money
 import ./split { Split }
 
@@ -22,7 +22,10 @@ pub fn standing(current: Board) -> Standing {
 // Says why the board stands as it does, in lines that have yet to be wrapped.
 pub fn reasons(current: Board) -> List<Text> {
   answer = current.answer else return [missing(current.home)]
-  if current.suggestion is some(circle) { return suggestion(current.home, answer, circle) }
+  if current.suggestion is some(circle) {
+    return suggestion(current.home, answer, circle, current.is_blocked())
+  }
+
   [fairness(answer)] + warnings(current.home, answer)
 }
 
@@ -38,27 +41,36 @@ fn fairness(answer: Split) -> Text {
   "Nobody would rather have another room at its price{caveat}."
 }
 
-fn suggestion(home: House, answer: Split, circle: Circle) -> List<Text> {
+fn suggestion(home: House, answer: Split, circle: Circle, is_blocked: Bool) -> List<Text> {
   proved require answer.offers.are_from(home), circle.improves(answer.offers)
   claim result.size == circle.guests.size + 2
-  claim result[0] == "Swaps that add {money.format(circle.gain)} of value:"
+  claim result[0] == "{opening(is_blocked)} {money.format(circle.gain)} of value:"
   claim every at, guest in in_reading_order(home, circle) {
     (from, to) = (home.placement.room_of[guest], circle.after.room_of[guest])
     home.guests[guest].values[from] is some(before)
       and home.guests[guest].values[to] is some(after)
       and result[at + 1]
-        == "  {home.guests[guest].name} → {home.rooms[to]} ({money.format_signed(after - before)})"
+        == "  {mover(home.guests[guest])} → {home.rooms[to]} ({money.format_signed(after - before)})"
   }
 
-  var lines: List<Text> = ["Swaps that add {money.format(circle.gain)} of value:"]
+  var lines: List<Text> = ["{opening(is_blocked)} {money.format(circle.gain)} of value:"]
   for guest in in_reading_order(home, circle) {
     room = circle.after.room_of[guest]
     change = answer.offers.values[guest][room] - answer.offers.worth(guest, guest)
-    lines.push("  {home.guests[guest].name} → {home.rooms[room]} ({money.format_signed(change)})")
+    lines.push("  {mover(home.guests[guest])} → {home.rooms[room]} ({money.format_signed(change)})")
   }
 
   lines.push("Without swaps, someone is envious at any prices.")
   lines
+}
+
+table opening(is_blocked: Bool) -> Str {
+  false => "Swaps that add"
+  true  => "Pins block every useful swap. These would add"
+}
+
+fn mover(guest: Guest) -> Text {
+  if guest.is_pinned { "{guest.name} (pinned)" } else { guest.name }
 }
 
 // A chain is read from its free place, so that each line leaves a place for the next.

@@ -79,7 +79,12 @@ fn browse(edit state: App) {
   if ui.is_pressed(:enter) { state.start_typing("") }
   if is_command(state, ' ', "move in") { state.move_guest() }
   if is_command(state, 'p', pin_help(state)) { state.toggle_pin() }
-  swap_help = if state.current.suggestion is none { "" } else { "swap" }
+  swap_help = if state.current.suggestion is none or state.current.is_blocked() {
+    ""
+  } else {
+    "swap"
+  }
+
   if is_command(state, 's', swap_help) { state.take_suggestion() }
   if is_command(state, '+', add_help(state.at.cell())) { state.add() }
   if state.at.is_on_name() and is_command(state, '-', "remove") { state.remove() }

@@ -396,6 +396,20 @@ test "for up to six guests, an ordinary terminal has all of the printout's verdi
   }
 }
 
+test "pins cut neither the verdict on an ordinary terminal, nor an amount on any" (seed: u64) {
+  var rng = random.new(seed)
+  var sitting = Sitting.at_random(edit rng)
+  odds = 1 + rng.below(3)
+  for row in 1..=sitting.state.current.home.guest_count() {
+    sitting.state.move_cursor(row - sitting.state.at.row, 0)
+    if rng.below(odds) == 0 { sitting.state.toggle_pin() }
+  }
+
+  sitting.expect_whole_verdict()
+  sitting.session.resize((1 + rng.below(120), rng.below(30)))
+  expect_whole_amounts(sitting.press("s"))
+}
+
 test "shared rooms keep every amount whole, as does the question of whom to trade with" (
   seed: u64,
 ) {
