@@ -33,6 +33,11 @@ pub type App {
     @at.row <= @current.home.guest_count()
   }
   claim @at.column <= @current.home.room_count()
+  // No command moves a pinned guest. A removal changes positions, so it has claims of its own. Undo
+  // and the example replace the whole board, and `change_to` only stores what a command gives it.
+  claim every method except [remove, undo, load_example, change_to] {
+    not (old @current.home).moves_pinned(@current.home.placement.room_of)
+  }
 
 // Whether the board and what can be undone are just as they were in `before`.
 pub spec fn App.has_board_of(self, before: App) -> Bool {

@@ -40,6 +40,12 @@ pub fn Bids.of(home: House) -> Bids? {
 // The bids of just these guests for just these rooms, where they're placed as in `smaller`.
 pub fn Bids.among(self, guests: [Size], rooms: [Size], take smaller: Placement) -> Bids {
   require 1 <= guests.size == smaller.guest_count(), rooms.size == smaller.room_count()
+  proved require every guest in guests { guest < @guest_count() }
+  proved require every room in rooms { room < @room_count() }
+  claim result.placement == smaller
+  claim every row, guest in guests {
+    every column, room in rooms { result.values[row][column] == @values[guest][room] }
+  }
 
   values = guests.map(guest => rooms.map(room => @values[guest][room]))
   Bids { rent: @rent, values, placement: smaller }

@@ -14,9 +14,16 @@ pub type Board {
   // There's a split just when nothing is blank, and it's never out of date.
   claim (@answer is not none) == is_filled_in(@home)
   claim if @answer is some(current) { current.offers.are_from(@home) }
+  // There's a suggestion just when the split isn't fair, and it raises the total stated value.
+  claim (@suggestion is not none) == (@answer is some(current) and current.circle is not none)
+  claim if @answer is some(current) and @suggestion is some(circle) {
+    circle.improves(current.offers)
+  }
 
 pub fn Board.of(take home: House) -> Board {
   claim identical(result.home, home)
+  claim if result.answer is some(current) { identical(current, Split.of(current.offers)) }
+  claim if result.answer is some(current) { result.suggestion == suggest(home, current) }
 
   answer = Bids.of(home).map(offers => Split.of(offers))
   suggestion = if answer is some(current) { suggest(home, current) } else { none }
@@ -26,6 +33,16 @@ pub fn Board.of(take home: House) -> Board {
 // A split that isn't fair always gets a suggestion. So if there's none around the pins, it gets the
 // one that ignores them, which can't be taken until its guests are unpinned.
 fn suggest(home: House, answer: Split) -> Circle? {
+  proved require answer.offers.are_from(home)
+  claim (result is none) == (answer.circle is none)
+  claim if result is some(circle) { circle.improves(answer.offers) }
+  claim if every guest in home.guests { not guest.is_pinned } { result == answer.circle }
+
+  // A pinned guest is asked to move only if no placement that keeps the pins has a higher total.
+  claim if result is some(circle) and home.moves_pinned(circle.after.room_of) {
+    pins.is_best_allowed(answer.offers, home.guests.map(guest => guest.is_pinned))
+  }
+
   ignoring_pins = try answer.circle
   is_pinned = home.guests.map(guest => guest.is_pinned)
   if not is_pinned.has(true) { return ignoring_pins }
@@ -56,4 +73,16 @@ pub fn Board.house_after_swaps(self) -> House? {
   var after = copy @home
   after.set_placement(circle.after)
   after
+}
+
+// Pinning or unpinning changes neither the shares, nor whether they're fair.
+pub proof fn pins_leave_the_split_alone(before: House, after: House, guest: Size) {
+  require after.is_with_pin_toggled(before, guest)
+  claim Board.of(after).answer == Board.of(before).answer
+
+  prove every one: Bids {
+    every other: Bids {
+      if one.are_from(before) and other.are_from(after) { identical(one, other) }
+    }
+  }
 }

@@ -34,12 +34,26 @@ pub spec fn Circle.improves(self, offers: Bids) -> Bool {
     and @gain > 0
 }
 
+// Whether nobody is listed twice, and the last guest takes the first one's place or a free one.
+pub spec fn Circle.can_be_followed(self, now: Placement) -> Bool {
+  last = @guests.last() else return false
+  end = @after.room_of.get(last) else return false
+  (every at, guest in @guests {
+    every earlier in 0..at { @guests[earlier] != guest }
+  })
+    and (now.room_of.get(@guests[0]) == end
+      or headcount(now.room_of, end) < (now.places.get(end) else 0))
+}
+
 // Returns none if no placement has a higher total.
 //
 // The moves that lead to a best placement make up circles and chains, and this is the one that
 // gains most. So a group that takes each suggestion gets there without needless moves.
 pub fn best(offers: Bids) -> Circle? {
-  claim if result is some(circle) { circle.improves(offers) }
+  claim if result is some(circle) {
+    circle.improves(offers) and circle.can_be_followed(offers.placement)
+  }
+
   claim if result is none { has_prices_within(offers, 0) }
   claim terminates
 
@@ -47,7 +61,7 @@ pub fn best(offers: Bids) -> Circle? {
   var found: Circle? = none
   for first, room in offers.placement.room_of {
     invariant if found is some(circle) {
-      circle.improves(offers)
+      circle.improves(offers) and circle.can_be_followed(offers.placement)
     } else {
       every earlier in 0..first { not is_sure_start(offers, goal, earlier) }
     }
@@ -69,7 +83,10 @@ pub fn best(offers: Bids) -> Circle? {
 fn best_from(offers: Bids, goal: Target, first: Size) -> Circle? {
   proved require goal.is_best_for(offers), first < offers.guest_count()
   proved require goal.room_of[first] != offers.placement.room_of[first]
-  claim if result is some(circle) { circle.improves(offers) }
+  claim if result is some(circle) {
+    circle.improves(offers) and circle.can_be_followed(offers.placement)
+  }
+
   claim if is_sure_start(offers, goal, first) { result is not none }
 
   now = offers.placement
@@ -125,7 +142,10 @@ fn circle_of(offers: Bids, goal: Target, guests: [Size]) -> Circle {
   spec start = offers.placement.room_of[guests[0]]
   spec end = goal.room_of[guests[guests.size - 1]]
   proved require end == start or offers.placement.has_free_place(end)
-  claim if result.gain > 0 { result.improves(offers) }
+  claim if result.gain > 0 {
+    result.improves(offers) and result.can_be_followed(offers.placement)
+  }
+
   claim if end == start or goal.offset(start) == 0 { result.gain > 0 }
 
   after = offers.placement.moved_along(guests, goal.room_of[guests[guests.size - 1]])

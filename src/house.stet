@@ -402,6 +402,10 @@ pub fn House.remove_room(edit self, gone: Size) {
     had == gone or @room_name_of(guest) == before.room_name_of(guest)
   }
 
+  claim every guest, was in before.guests {
+    if was.is_pinned { @room_name_of(guest) == before.room_name_of(guest) }
+  }
+
   @check_pins(@placement.rehoused(gone, 0))
   @placement.remove_room(gone)
   _ = @rooms.remove(gone)

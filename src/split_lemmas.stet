@@ -3,7 +3,7 @@ part of split
 
 // Another placement can only put more guests in rooms that cost the lowest share, so it pays no
 // more in all. Nobody's deal is better there, so it has no more value either.
-proof fn fair_prices_rule_out_a_gain(offers: Bids, shares: [Int], other: Placement) {
+pub proof fn fair_prices_rule_out_a_gain(offers: Bids, shares: [Int], other: Placement) {
   require are_prices_within(offers, shares, 0)
   require other.guest_count() == offers.guest_count(), other.places == offers.placement.places
   claim total_value(offers, other) <= total_value(offers, offers.placement)
