@@ -86,8 +86,6 @@ proof fn own_place_is_unheld(now: Placement, other: Placement, is_pinned: [Bool]
 
   spec room = other.room_of[guest]
   claim held(now.room_of, is_pinned, room, now.guest_count()) < now.places[room]
-
-  first_guests_split(now, other, is_pinned, room, now.guest_count())
 }
 
 // A room's guests are those who are pinned there, and those who have it in the rest of the house.
