@@ -281,3 +281,13 @@ test "if only moving a pinned guest would gain, that's suggested, and s is refus
   expect_refused(edit group, "s", "Theo is pinned in Sea view.")
   expect shows(group.press("ps"), "Fair")
 }
+
+test "a refusal below the prompt isn't cut short by names of 20 columns" {
+  var group = twin_and_loft()
+  _ = group.press("{to(0, 2)}Downstairs twin room\r{to(3, 0)}Bartholomew-Alexande\rp")
+  expect_refused(
+    edit group,
+    "{to(4, 2)}1\r",
+    "is pinned in Downstairs twin room. Unpin them first.",
+  )
+}

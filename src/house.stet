@@ -27,9 +27,7 @@ pub table NameError | message: Str {
 // Why a change was refused: it would have moved this guest out of the room that they're pinned in.
 pub data PinError { guest: Text, room: Text }
 
-pub fn PinError.message(self) -> Text {
-  "{@guest} is pinned in {@room}. On one of their values, p unpins them."
-}
+pub fn PinError.message(self) -> Text { "{@guest} is pinned in {@room}. Unpin them first." }
 
 // The smallest house, with one room and one guest.
 pub fn House.new() -> House {

@@ -52,13 +52,19 @@ def printout_after(keys):
     return printout
 
 
-def check_house(places):
-    """Has SIZE guests settle in rooms with these places."""
+def random_house(places):
+    """Returns values for SIZE guests, and keys that enter them and end on the last."""
     values = [[rng.randint(0, MAX_CENTS) for _ in places] for _ in range(SIZE)]
     keys = RIGHT + "+" * (len(places) - 3) + DOWN * 4 + "".join(f"{count}\r" for count in places)
     keys += UP * 3 + LEFT * len(places) + "+" * (SIZE - 3) + UP
     keys += typed(MAX_CENTS) + "\r" * len(places)
     keys += "".join("\r" + "".join(map(typed, row)) for row in values)
+    return values, keys
+
+
+def check_house(places):
+    """Has SIZE guests settle in rooms with these places."""
+    values, keys = random_house(places)
     keys += "s" * SIZE + "q\r"  # Nobody moves twice, so there are no more suggestions than that.
     printout = printout_after(keys)
     assert "\x1b" not in printout and "\nFair. " in printout
@@ -78,6 +84,24 @@ def check_house(places):
         assert f"\nFor Guest {guest + 1}\n  You have Room {own + 1} " in printout
 
 
+def check_pins():
+    """Pins every third guest in a single room, and has the others settle around them."""
+    values, keys = random_house([1] * SIZE)
+    pinned = sorted(range(SIZE - 1, -1, -3))
+    printout = printout_after(keys + (UP * 3).join("p" * len(pinned)) + "s" * SIZE + "q\r")
+    listed = ", ".join(f"Guest {guest + 1} in Room {guest + 1}" for guest in pinned)
+    assert f"\nPinned: {listed}.\n" in printout and "\nNot fair. Pins block " in printout
+
+    rows = re.findall(r"^Room (\d+) +Guest (\d+) ", printout, re.MULTILINE)
+    room_of = {int(guest) - 1: int(room) - 1 for room, guest in rows}
+    assert len(room_of) == SIZE and all(room_of[guest] == guest for guest in pinned)
+    others = [(values[guest], room) for guest, room in room_of.items() if guest not in pinned]
+    for mine, here in others:
+        for theirs, there in others:
+            assert mine[there] + theirs[here] <= mine[here] + theirs[there]
+
+
+check_pins()
 check_house([1] * SIZE)
 check_house([2] * (SIZE // 2 + 1))
 check_house([20] * SIZE)
