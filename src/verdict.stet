@@ -70,6 +70,8 @@ table opening(is_blocked: Bool) -> Str {
 }
 
 fn mover(guest: Guest) -> Text {
+  claim result.starts_with(guest.name)
+
   if guest.is_pinned { "{guest.name} (pinned)" } else { guest.name }
 }
 
