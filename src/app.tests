@@ -1,4 +1,4 @@
-// The owner's cases of shared rooms, spare beds and pins, typed in as the group would type them.
+// The owner's cases, typed in as the group would type them.
 import ./helpers { every_placement, shared_house }
 import ./money { Cents }
 import ./sitting { Sitting, down, escape, left, right, shows, up }
@@ -290,4 +290,39 @@ test "a refusal below the prompt isn't cut short by names of 20 columns" {
     "{to(4, 2)}1\r",
     "is pinned in Downstairs twin room. Unpin them first.",
   )
+}
+
+const settled = "xss"
+const not_an_amount = "Type an amount of zero or more, such as 950 or 1,200.50."
+
+test "a name that's typed past the last value is refused" {
+  var group =
+    Sitting.after("900\rA\rB\rC\rAnn\r400\r300\r200\rBob\r350\r350\r200\rCy\r300\r300\r300\r")
+  before = group.press("")
+  expect_lines(before, ["Fair", "Share 350.00 300.00 250.00"])
+  for name in ["Dee", "Paul", "Monique"] {
+    expect_refused(edit group, "{name}\r", not_an_amount)
+    expect group.state.mode == :typing
+    expect group.press(escape) == before
+  }
+
+  expect shows(group.press("u"), "Cy 300.00 300.00 [?]")
+}
+
+test "an amount's first character counts" {
+  var group = Sitting.after(settled + each(to(1, 1), to(0, 0)))
+  expect_refused(edit group, "{each(",", "$", "\u{2212}")}50\r", not_an_amount)
+  expect shows(group.press("{escape}.50\r"), " 0.50 ")
+}
+
+test "so does that of a room's places" {
+  var group = Sitting.after(settled + to(6, 4))
+  expect_refused(edit group, ",2\r", "from 1 to 20")
+}
+
+test "p does nothing on the rent, and the label of the places takes no entry" {
+  (cell, keys) = each((to(0, 0), "p"), (to(6, 0), "D,2\r"))
+  var group = Sitting.after(settled + cell)
+  before = group.press("")
+  expect group.press(keys) == before and group.state.mode == :browsing
 }
