@@ -58,6 +58,31 @@ test "on any cell, whatever an entry could begin with begins one, and does nothi
   }
 }
 
+// The keys that lead from the rent to each kind of cell that takes a number.
+const to_numbers: List<Text> = ["", down + right, down.repeat(6) + right]
+
+fn expect_same_as_after_enter(start: Sitting, first: Char, rest: Str) {
+  is_control_key = first < ' ' or first == '\x7f'
+  if is_control_key or " +psuxq".chars.has(first) { return }
+
+  var straight = copy start, after_enter = copy start
+  _ = after_enter.press("\r")
+  for keys in ["{first}{rest}", "\r"] { expect straight.press(keys) == after_enter.press(keys) }
+  expect straight.state.current.home == after_enter.state.current.home
+  expect not straight.session.has_quit()
+}
+
+test "on a number, every key but the board's own starts an entry as Enter would" {
+  start = Sitting.after(each("", "x") + each(to_numbers))
+  for byte in 0..256 { expect_same_as_after_enter(start, Char(u8(byte)), "2") }
+}
+
+test "so does any other character, whatever follows it" (first: Char, cell: u8, rest: u8) {
+  rests = ["", "2", "1,200.50", "aul", "onique", " +psuxq"]
+  start = Sitting.after("x" + to_numbers[cell % to_numbers.size])
+  expect_same_as_after_enter(start, first, rests[rest % rests.size])
+}
+
 test "new names are asked for in turn, so they can start with any letter" {
   screen = screen_after("900\rsuite\rupstairs\r\rquinn\r1\r")
   expect shows(screen, "Rent 900.00 suite upstairs Room 3") and shows(screen, "quinn [1.00]")
