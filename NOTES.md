@@ -23,6 +23,8 @@
    guest is true.
 9. A pinned guest stays in their room until they're unpinned or removed.
 10. Pinning or unpinning changes nobody's room, values or share.
+11. An amount that's typed straight onto a cell is accepted or refused just as it is after Enter,
+    unless it starts with one of the board's keys.
 
 ## Other rules
 **Places**

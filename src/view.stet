@@ -133,9 +133,13 @@ fn is_command(state: App, char: Char, help: Str) -> Bool {
   not can_start(state.at, char) and ui.is_pressed(:char(char), help: help)
 }
 
-// A minus sign starts an amount, so that -100 is refused and isn't read as 100.
+// Even a character that no number has starts an entry, so that ,50 is refused and isn't read as 50.
 fn can_start(at: Cursor, char: Char) -> Bool {
-  if at.is_on_name() { char is not ' ' | '+' | '-' } else { char is '0'..='9' | '.' | '-' }
+  if at.is_on_name() {
+    char is not ' ' | '+' | '-'
+  } else {
+    char is not ' ' | '+' | 'p' | 's' | 'u' | 'x' | 'q'
+  }
 }
 
 fn hint(state: App) -> Text {

@@ -92,7 +92,7 @@ test "correcting one entry doesn't ask for the name after it" {
   expect Sitting.after(three_friends + up + "5\r").state.mode == :browsing
 }
 
-test "a stray letter doesn't start an amount" { expect Sitting.after("z").state.mode == :browsing }
+test "even a stray letter starts an amount" { expect Sitting.after("z").state.mode == :typing }
 
 test "Space moves a guest into the room under the cursor, and u takes that back" {
   var sitting = Sitting.after(three_friends)
