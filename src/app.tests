@@ -326,3 +326,36 @@ test "p does nothing on the rent, and the label of the places takes no entry" {
   before = group.press("")
   expect group.press(keys) == before and group.state.mode == :browsing
 }
+
+test "Tab, or Right at the end of the text, accepts an entry and moves right" {
+  var group = Sitting.after(settled + to(1, 1))
+  expect shows(group.press("700{each("\t", right)}300\r"), "Theo 700.00 300.00 [760.00]")
+  expect shows(group.press("u"), "Theo 700.00 700.00 [760.00]")
+  expect shows(group.press("u"), "Theo 850.00 700.00 [760.00]")
+}
+
+test "Down accepts an entry and moves down" {
+  var group = Sitting.after(settled + to(1, 1))
+  screen = group.press("700{down}300\r").replace("→", " ")
+  expect_lines(screen, ["Theo 700.00 700.00", "Ana & Ben [300.00] 900.00"])
+}
+
+test "an entry that's refused at an arrow stays open on its cell" {
+  var group = Sitting.after(settled + to(1, 1))
+  expect_refused(edit group, "1,50{down}", not_an_amount)
+  expect shows(group.press(""), "Worth of Sea view to Theo: 1,50")
+}
+
+test "Left and Right move within the text" {
+  var group = Sitting.after(settled + to(1, 1))
+  expect shows(group.press("70{each(left, left + left + right)}5\r"), "Theo 750.00 700.00")
+}
+
+test "Tab moves right on the board, and goes on from a name" {
+  (keys, row) = each(
+    (to(1, 1) + "700\t\t300\r", "Theo 700.00 700.00 [300.00]"),
+    (to(1, 0) + "Sam\t700\r", "Sam 700.00 700.00 [760.00]"),
+  )
+  var group = Sitting.after(settled)
+  expect shows(group.press(keys).replace("→", " "), row)
+}
