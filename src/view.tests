@@ -179,6 +179,7 @@ table Keypress | keys: Str {
   go_right     | "\x1b[C"
   go_left      | "\x1b[D"
   enter        | "\r"
+  tab          | "\t"
   cancel       | "\x1b"
   digit        | "7"
   amount       | "250\r"
@@ -476,10 +477,19 @@ fn Sitting.expect_whole_verdict(edit self) {
 const names = ["Ann", "ANN", "Bo", "room 4", "guest 4", " "]
 const place_counts = [2, 1, 3, 1, 0, 20, 21]
 
+table Ending | keys: Str {
+  enter      | "\r"
+  tab        | "\t"
+  go_up      | "\x1b[A"
+  go_down    | "\x1b[B"
+  go_right   | "\x1b[C"
+}
+
 type Action =
   | go_to(row: u8, column: u8)
-  | enter(amount: Cents, name: u8)  // whichever the cell takes
-  | set_places(column: u8, amount: Cents)
+  | tab
+  | enter(amount: Cents, name: u8, ending: Ending)  // whichever the cell takes
+  | set_places(column: u8, amount: Cents, ending: Ending)
   | enter_badly
   | cancel
   | fill_in
@@ -507,6 +517,7 @@ fn Pair.new() -> Pair {
 }
 
 fn Pair.is_on_places(self) -> Bool { @row > @now.guests.size }
+fn Pair.is_on_label(self) -> Bool { @is_on_places() and @column == 0 }
 fn Pair.is_on_name(self) -> Bool { (@row == 0) != (@column == 0) and not @is_on_places() }
 
 fn Pair.selected(self) -> Named? {
@@ -559,7 +570,17 @@ fn Pair.command(edit self, keys: Str) {
   _ = @sitting.press(keys)
 }
 
-fn Pair.enter(edit self, amount: Cents, name: Str) {
+// Moves the model's cursor as this key does on the board.
+fn Pair.step(edit self, key: Ending) {
+  match key {
+    :enter => {}
+    :go_up => @row = max(@row - 1, 0)
+    :go_down => @row = min(@row + 1, @now.guests.size + 1)
+    :go_right | :tab => @column = min(@column + 1, @now.rooms.size)
+  }
+}
+
+fn Pair.enter(edit self, amount: Cents, name: Str, ending: Ending = :enter) {
   var next = copy @now
   places = place_counts[amount % place_counts.size]
   typed = if @is_on_name() {
@@ -584,15 +605,30 @@ fn Pair.enter(edit self, amount: Cents, name: Str) {
     }
   }
 
-  screen = @sitting.press("\r{typed}\r")
-  _ = @sitting.press(escape)
+  screen = @sitting.press("\r{typed}{ending.keys}")
   is_accepted = is_valid and not @is_refused(next, screen)
-  if is_accepted { @change_to(next) }
-  if is_accepted and @column < @now.rooms.size {
+  if not is_accepted and not @is_on_label() {
+    @expect_typing_after(typed)
+    return
+  }
+
+  @change_to(next)
+  if @is_on_label() or ending is not :enter | :tab {
+    @step(ending)
+  } else if @column < @now.rooms.size {
     @column += 1
-  } else if is_accepted and @row < @now.guests.size {
+  } else if @row < @now.guests.size {
     (@row, @column) = (@row + 1, 0)
   }
+
+  @expect_typing_after("")
+}
+
+// Expects the next character to follow just this text, and then cancels the entry.
+fn Pair.expect_typing_after(edit self, text: Str) {
+  screen = @sitting.press("9")
+  expect screen.contains(": {text}9\n") == not @is_on_label()
+  _ = @sitting.press(escape)
 }
 
 // Most of the program's work begins only once nothing is blank.
@@ -698,10 +734,14 @@ fn Pair.go_to_name(edit self, choice: Size) {
 fn Pair.act(edit self, action: Action, edit rng: random.Rng) {
   match action {
     :go_to(row, column) => @go_to(row % (@now.guests.size + 2), column % (@now.rooms.size + 1))
-    :enter(amount, name) => @enter(amount, names[name % names.size])
-    :set_places(column, amount) => {
+    :tab => {
+      _ = @sitting.press("\t")
+      @step(:tab)
+    }
+    :enter(amount, name, ending) => @enter(amount, names[name % names.size], ending)
+    :set_places(column, amount, ending) => {
       @go_to(@now.guests.size + 1, 1 + column % @now.rooms.size)
-      @enter(amount, "")
+      @enter(amount, "", ending)
     }
     :enter_badly => _ = @sitting.press("\r \r" + escape)
     :cancel => _ = @sitting.press("\r77" + escape)
@@ -751,7 +791,7 @@ test "every board agrees with a plain model, and undo goes back through each of 
 ) {
   var pair = Pair.new(), rng = random.new(seed)
   if starts_with_twin {
-    for action in [Action.set_places(2, 0), :add(0)] { pair.act(action, edit rng) }
+    for action in [Action.set_places(2, 0, :enter), :add(0)] { pair.act(action, edit rng) }
   }
 
   if starts_filled_in { pair.fill_in(edit rng) }
