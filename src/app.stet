@@ -1,5 +1,6 @@
 // The state of the interface, and what the group can do to it. It knows nothing about the screen.
 import unicode
+import extra/tui { Editor }
 import ./board { Board }
 import ./cursor { Cursor }
 import ./example
@@ -22,9 +23,9 @@ pub type App {
   earlier: List<Frozen<Board>> = [],  // for undo, with the latest last
   pub readonly at: Cursor = Cursor {},
   pub readonly mode: Mode = :browsing,
-  pub typed: Text = "",               // for the cell under the cursor
-  pub choice: Size = 0,               // while trading, a position among the room's guests
-  pub readonly notice: Text? = none,  // what the last key did, or why it was refused
+  pub entry: Editor = Editor.new([]),  // for the cell under the cursor
+  pub choice: Size = 0,                // while trading, a position among the room's guests
+  pub readonly notice: Text? = none,   // what the last key did, or why it was refused
 }
   // The cursor is on the table.
   claim if @at.is_on_places {
@@ -73,8 +74,10 @@ pub fn App.move_cursor(edit self, down: Int, right: Int) {
 pub fn App.start_typing(edit self, first: Str) {
   claim @has_board_of(old self)
 
-  if @at.cell() is not :places_label { (@mode, @typed) = (:typing, first) }
+  if @at.cell() is not :places_label { (@mode, @entry) = (:typing, Editor.with_text(first, [])) }
 }
+
+pub fn App.typed(self) -> Text { @entry.text() }
 
 pub fn App.preview(edit self) {
   claim @has_board_of(old self)
@@ -98,13 +101,13 @@ pub fn App.clear_notice(edit self) {
 // Stores what was typed and goes on to the next cell. If nothing was, the cell keeps what it had.
 pub fn App.finish_typing(edit self) {
   claim @is_one_step_from(old self)
-  claim if not (old @typed).is_empty() and (old self).house_with_typed() returns home {
+  claim if not (old self).typed().is_empty() and (old self).house_with_typed() returns home {
     @current.home == home
   } else {
     @has_board_of(old self)
   }
 
-  if not @typed.is_empty() {
+  if not @typed().is_empty() {
     home = @house_with_typed() catch e {
       @notice = match e {
         money.AmountError(reason) => reason.message()
@@ -150,44 +153,44 @@ fn App.is_on_new_name(self) -> Bool {
 
 fn App.house_with_typed(self) -> House {
   // An entry goes into the cell under the cursor, and nowhere else.
-  claim if @at.cell() is :rent | :value(_, _) { succeeds == (money.parse(@typed) returns _) }
+  claim if @at.cell() is :rent | :value(_, _) { succeeds == (money.parse(@typed()) returns _) }
   claim if succeeds and @at.cell() is :rent {
-    result.is_with_rent(@current.home, money.parse(@typed))
+    result.is_with_rent(@current.home, money.parse(@typed()))
   }
 
   claim if succeeds and @at.cell() is :value(guest, room) {
-    result.is_with_value(@current.home, guest, room, money.parse(@typed))
+    result.is_with_value(@current.home, guest, room, money.parse(@typed()))
   }
 
   claim if succeeds and @at.cell() is :room_name(room) {
-    result.is_with_room_name(@current.home, room, unicode.trim(@typed))
+    result.is_with_room_name(@current.home, room, unicode.trim(@typed()))
   }
 
   claim if succeeds and @at.cell() is :guest_name(guest) {
-    result.is_with_guest_name(@current.home, guest, unicode.trim(@typed))
+    result.is_with_guest_name(@current.home, guest, unicode.trim(@typed()))
   }
 
   spec places = @current.home.placement.places
   claim if @at.cell() is :places(room) {
     succeeds
-      == (placement.parse_places(@typed) returns count
+      == (placement.parse_places(@typed()) returns count
         and places.sum() - places[room] + count >= @current.home.guest_count()
         and not @current.home.displaces_pinned(room, count))
   }
 
   claim if succeeds and @at.cell() is :places(room) {
-    result.is_with_places(@current.home, room, placement.parse_places(@typed))
+    result.is_with_places(@current.home, room, placement.parse_places(@typed()))
   }
 
   claim if @at.cell() is :places_label { succeeds and result == @current.home }
 
   var home = copy @current.home
   match @at.cell() {
-    :rent => home.set_rent(money.parse(@typed))
-    :room_name(room) => home.rename_room(room, @typed)
-    :guest_name(guest) => home.rename_guest(guest, @typed)
-    :value(guest, room) => home.set_value(guest, room, money.parse(@typed))
-    :places(room) => home.set_places(room, placement.parse_places(@typed))
+    :rent => home.set_rent(money.parse(@typed()))
+    :room_name(room) => home.rename_room(room, @typed())
+    :guest_name(guest) => home.rename_guest(guest, @typed())
+    :value(guest, room) => home.set_value(guest, room, money.parse(@typed()))
+    :places(room) => home.set_places(room, placement.parse_places(@typed()))
     :places_label => {}
   }
 

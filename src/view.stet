@@ -3,6 +3,7 @@ import extra/term_ui as ui
 import extra/tui { Style }
 import ./app { App }
 import ./cursor { Cell, Cursor }
+import ./field
 import ./grid
 import ./money
 import ./panels
@@ -168,9 +169,10 @@ fn prompt(edit state: App) {
       style: Style { bold: true },
       width: :at_most(max(columns - answer_columns, 0)),
     )
-    if ui.text_input("entry", edit state.typed, placeholder: old_answer) { state.finish_typing() }
+    field.show(edit state.entry, old_answer)
   }))
 
+  if ui.is_pressed(:enter) { state.finish_typing() }
   if ui.is_pressed(:escape) { state.back_to_board() }
   if state.notice is some(problem) {
     ui.label(problem, style: ui.theme().error)

@@ -52,7 +52,7 @@ test "on any cell, whatever an entry could begin with begins one, and does nothi
   for first in firsts.chars {
     entry = "{first}squx +-"
     _ = sitting.press(entry)
-    expect sitting.state.mode == :typing and sitting.state.typed == entry
+    expect sitting.state.mode == :typing and sitting.state.typed() == entry
     expect sitting.state.current.home == before and not sitting.session.has_quit()
     _ = sitting.press(escape)
   }
