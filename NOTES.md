@@ -25,6 +25,7 @@
 10. Pinning or unpinning changes nobody's room, values or share.
 11. An amount that's typed straight onto a cell is accepted or refused just as it is after Enter,
     unless it starts with one of the board's keys.
+12. What we type after Tab, Up or Down has ended an entry never joins that entry.
 
 ## Other rules
 **Places**
@@ -84,7 +85,10 @@
 - A name that starts with `+` or `-` needs Enter first, and so does anything that's pasted.
 - A key that changes nothing isn't a step to undo.
 - After a removal the cursor goes to the rent, where `u` undoes it.
-- After an entry, the name of a room or guest that has no values yet is asked for at once.
+- If Enter or Tab goes on from an entry to the name of a room or guest that has no values yet, it's
+  asked for at once. An arrow just moves there.
+- An empty entry leaves its cell as it was, whichever key ends it.
+- The arrows, and Tab on the board, stop at the table's edges. An entry there is still accepted.
 - Enter never leads into the row of places. Within that row, it goes on to the next room. The
   cursor can stand on the row's label, which takes no entry.
 

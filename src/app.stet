@@ -17,6 +17,9 @@ pub type Mode =
   | trading(guest: Size, room: Size)  // which is full, and has several guests to choose from
   | previewing(printout: Frozen<List<Text>>)
 
+// Where the cursor goes after an entry. `onward` is in reading order.
+pub type Direction = onward | up | down | right
+
 // Boards are frozen because the whole state is copied for every key.
 pub type App {
   pub readonly current: Frozen<Board>,
@@ -98,13 +101,20 @@ pub fn App.clear_notice(edit self) {
   @notice = none
 }
 
-// Stores what was typed and goes on to the next cell. If nothing was, the cell keeps what it had.
-pub fn App.finish_typing(edit self) {
+// Stores what was typed and moves one cell. If nothing was, the cell keeps what it had.
+pub fn App.finish_typing(edit self, direction: Direction = :onward) {
   claim @is_one_step_from(old self)
   claim if not (old self).typed().is_empty() and (old self).house_with_typed() returns home {
     @current.home == home
   } else {
     @has_board_of(old self)
+  }
+
+  // What's typed next joins this entry only if it's refused.
+  claim if (old self).typed().is_empty() or (old self).house_with_typed() returns _ {
+    @mode == :browsing or @typed().is_empty()
+  } else {
+    @mode == old @mode and @at == old @at and @typed() == (old self).typed()
   }
 
   if not @typed().is_empty() {
@@ -124,10 +134,17 @@ pub fn App.finish_typing(edit self) {
   }
 
   @back_to_board()
-  @at = @at.next(@current.home)
+  match direction {
+    :up => @move_cursor(-1, 0)
+    :down => @move_cursor(1, 0)
+    :right => @move_cursor(0, 1)
+    :onward => {
+      @at = @at.next(@current.home)
 
-  // A new name is asked for at once, so that Enter alone keeps it and goes on.
-  if @is_on_new_name() { @start_typing("") }
+      // A new name is asked for at once, so that Enter alone keeps it and goes on.
+      if @is_on_new_name() { @start_typing("") }
+    }
+  }
 }
 
 // For a change that keeps every guest, and renames no room.

@@ -76,7 +76,7 @@ fn browse(edit state: App) {
   if ui.is_pressed(:up) { state.move_cursor(-1, 0) }
   if ui.is_pressed(:down) { state.move_cursor(1, 0) }
   if ui.is_pressed(:left) { state.move_cursor(0, -1) }
-  if ui.is_pressed(:right) { state.move_cursor(0, 1) }
+  if ui.is_pressed(:right) or ui.is_pressed(:tab) { state.move_cursor(0, 1) }
   if ui.is_pressed(:enter) { state.start_typing("") }
   if is_command(state, ' ', "move in") { state.move_guest() }
   if is_command(state, 'p', pin_help(state)) { state.toggle_pin() }
@@ -163,6 +163,13 @@ fn hint(state: App) -> Text {
 
 fn prompt(edit state: App) {
   (question, old_answer) = question_and_answer(state)
+
+  // These come before the field, which would take every Right.
+  if ui.is_pressed(:enter) or ui.is_pressed(:tab) { state.finish_typing() }
+  if ui.is_pressed(:up) { state.finish_typing(:up) }
+  if ui.is_pressed(:down) { state.finish_typing(:down) }
+  if state.entry.after_cursor.is_empty() and ui.is_pressed(:right) { state.finish_typing(:right) }
+
   ui.with_size(height: :fixed(1), (columns, _) => ui.row(gap: 1, () => {
     ui.label(
       question,
@@ -172,7 +179,6 @@ fn prompt(edit state: App) {
     field.show(edit state.entry, old_answer)
   }))
 
-  if ui.is_pressed(:enter) { state.finish_typing() }
   if ui.is_pressed(:escape) { state.back_to_board() }
   if state.notice is some(problem) {
     ui.label(problem, style: ui.theme().error)
