@@ -359,3 +359,27 @@ test "Tab moves right on the board, and goes on from a name" {
   var group = Sitting.after(settled)
   expect shows(group.press(keys).replace("→", " "), row)
 }
+
+test "a name that's typed after + is the new room's, or the new guest's" {
+  var group = Sitting.after(settled + to(0, 1))
+  before = group.state.current.home
+  _ = group.press("+Loft\r")
+  expect group.state.current.home.rooms == before.rooms + ["Loft"]
+
+  _ = group.press("{to(1, 0)}+Sam\r")
+  expect_lines(printout(group), [
+    "Theo 850.00 700.00 [760.00] 480.00 300.00 ?",
+    "Sam ? ? ? ? ? [?]",
+  ])
+}
+
+test "if + is refused, so is the name after it" {
+  var group = Sitting.after(settled + to(1, 0))
+  expect_refused(
+    edit group,
+    "+",
+    "That would leave someone without a place. Add a room or more places first.",
+  )
+  expect group.state.at.cell() == :rent
+  expect_refused(edit group, "Sam\r", not_an_amount)
+}
