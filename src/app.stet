@@ -297,6 +297,10 @@ pub fn App.add(edit self) {
     else => @current.home.is_with_new_room_and_guest(before)
   }
 
+  // A name that's typed next can't replace an old one.
+  claim if @at.cell() is :room_name(room) { room >= before.room_count() }
+  claim if @at.cell() is :guest_name(guest) { guest >= before.guest_count() }
+
   var home = copy @current.home
   match @at.cell() {
     :room_name(_) => home.add_room()

@@ -708,9 +708,13 @@ fn Pair.add(edit self) {
     next.add_room()
   } else if @now.rooms.first_where(room => @now.has_free_place(room)) is some(room) {
     next.add_guest_in(room)
+  } else {
+    @row = 0
   }
 
   @change_to(next)
+  if not @is_on_name() { return }
+  if @row == 0 { @column = @now.rooms.size } else { @row = @now.guests.size }
 }
 
 fn Pair.remove(edit self) {
