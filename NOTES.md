@@ -25,7 +25,8 @@
 10. Pinning or unpinning changes nobody's room, values or share.
 11. An amount that's typed straight onto a cell is accepted or refused just as it is after Enter,
     unless it starts with one of the board's keys.
-12. What we type after Tab, Up or Down has ended an entry never joins that entry.
+12. What we type after Tab, Up or Down has ended an entry never joins that entry, and a name that
+    we type right after `+` on a name never replaces an old one.
 
 ## Other rules
 **Places**

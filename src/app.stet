@@ -286,7 +286,8 @@ pub fn App.toggle_pin(edit self) {
   @change_to(home)
 }
 
-// Adds a room on a room's name, a guest on a guest's name, and both elsewhere.
+// Adds a room on a room's name, a guest on a guest's name, and both elsewhere. From a name, the
+// cursor goes to the new name, or to the rent if that's refused.
 pub fn App.add(edit self) {
   spec before = old @current.home
   claim @is_one_step_from(old self)
@@ -304,11 +305,16 @@ pub fn App.add(edit self) {
   var home = copy @current.home
   match @at.cell() {
     :room_name(_) => home.add_room()
-    :guest_name(_) => home.add_guest() catch e { @notice = e.message }
+    :guest_name(_) => home.add_guest() catch e {
+      (@notice, @at) = (e.message, Cursor {})
+      return
+    }
     else => home.add_room_and_guest()
   }
 
   @change_to(home)
+  if @at.cell() is :room_name(_) { @at = Cursor { column: @current.home.room_count() } }
+  if @at.cell() is :guest_name(_) { @at = Cursor { row: @current.home.guest_count() } }
 }
 
 // The guest whose row the cursor is on, or else the first in the room whose column it's on.

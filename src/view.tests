@@ -165,7 +165,7 @@ test "Space on a full room of several asks with whom to trade, unless it's the g
 
 test "any of a full room's 20 guests can be chosen" {
   var sitting = Sitting.after("{down.repeat(4)}{right}20\r{left}{left}{up}" + "+".repeat(19))
-  expect sitting.press("{right} " + down.repeat(19))
+  expect sitting.press("{up.repeat(19)}{right} " + down.repeat(19))
     .lines()
     .any(line => line.starts_with("Guest 22"))
   _ = sitting.press("\r")

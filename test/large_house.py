@@ -55,8 +55,9 @@ def printout_after(keys):
 def random_house(places):
     """Returns values for SIZE guests, and keys that enter them and end on the last."""
     values = [[rng.randint(0, MAX_CENTS) for _ in places] for _ in range(SIZE)]
-    keys = RIGHT + "+" * (len(places) - 3) + DOWN * 4 + "".join(f"{count}\r" for count in places)
-    keys += UP * 3 + LEFT * len(places) + "+" * (SIZE - 3) + UP
+    keys = RIGHT + "+" * (len(places) - 3) + LEFT * (len(places) - 1)
+    keys += DOWN * 4 + "".join(f"{count}\r" for count in places)
+    keys += UP * 3 + LEFT * len(places) + "+" * (SIZE - 3) + UP * SIZE
     keys += typed(MAX_CENTS) + "\r" * len(places)
     keys += "".join("\r" + "".join(map(typed, row)) for row in values)
     return values, keys
