@@ -11,6 +11,9 @@ import ./report
 import ./view
 
 // Places friends in a rental's bedrooms, and splits the rent so that nobody is envious.
+//
+// Don't pipe it into a pager such as less or more, which can leave the terminal broken.
+// Instead, save the printout and page the file: roomsplit > split.txt && less split.txt
 data Options is cli.Cli {}
 
 // How long the program has to finish after a signal such as SIGTERM.
