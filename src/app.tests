@@ -383,3 +383,32 @@ test "if + is refused, so is the name after it" {
   expect group.state.at.cell() == :rent
   expect_refused(edit group, "Sam\r", not_an_amount)
 }
+
+const always_envious = "Without swaps, someone is envious at any prices."
+const lowest_share = "A room with a free place costs the lowest share, to a cent."
+
+// Ann has the first room, with a place to spare, and Bob has the second.
+fn spare_bed(entries: Str) -> Sitting {
+  Sitting.after("{to(4, 1)}2\r{to(3, 0)}-{to(0, 3)}-{entries}{to(0, 0)}")
+}
+
+test "with a spare bed and an odd cent, the verdict doesn't say that someone is envious" {
+  var group = spare_bed("1,000.01\rTwin\rLoft\rAnn\r600\r400\rBob\r500.01\r500\r")
+  expect shows(group.press(""), "Share 500.01 500.00")
+  text = each(group.press(""), printout(group))
+  expect_lines(text, ["Not fair", "Bob → Twin (+0.01)", lowest_share])
+  expect not text.contains("envious")
+}
+
+test "nor does it when a spare bed makes a pinned guest pay as much for the worse room" {
+  var group = spare_bed("1,000\rMaster\rCloset\rAnn\r800\r200\rBob\r600\r300\rp")
+  expect_lines(group.press(""), ["*Bob", "Share 500.00 500.00"])
+  text = each(group.press(""), printout(group))
+  expect shows(text, lowest_share) and not text.contains("envious")
+}
+
+test "with no spare bed, it does" {
+  var group = Sitting.after("x")
+  text = each(group.press(""), printout(group))
+  expect shows(text, always_envious) and not shows(text, lowest_share)
+}
