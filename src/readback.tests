@@ -171,6 +171,14 @@ fn Printed.read_circle(edit self, now: Sheet) {
   opening = if is_blocked { "Pins block every useful swap. These would" } else { "Swaps that" }
   expect @reasons[0] == "{opening} add {written(gain)} of value:"
 
+  closing = @reasons[@reasons.size - 1]
+  if now.guests.any(guest => now.has_free_place(now.room_of(guest))) {
+    expect closing == "A room with a free place costs the lowest share, to a cent."
+  } else {
+    expect closing == "Without swaps, someone is envious at any prices."
+    expect now.guests.any(guest => @ranked(now, guest)[0] != now.room_of(guest))
+  }
+
   // A circle is listed forward. A chain starts at its free place, and is listed backward.
   (from, to) = (movers.map(guest => now.room_of(guest)), @moves.values())
   expect every at in 0..movers.size { from[at] != to[at] }

@@ -113,6 +113,15 @@ pub fn Split.envy(self, guest: Size, room: Size) -> Int {
   @deal(guest, room) - @deal(guest, @offers.placement.room_of[guest])
 }
 
+// Whether someone would rather have another room, at the prices that they're shown.
+pub spec fn Split.has_envy(self) -> Bool {
+  any guest, own in @offers.placement.room_of {
+    any room, price in @room_prices {
+      room != own and @offers.values[guest][room] - price > @offers.values[guest][own] - @shares[guest]
+    }
+  }
+}
+
 pub fn Split.greatest_envy(self) -> Int {
   claim (result > 0) == not is_envy_within(@offers, @shares, 0)
 

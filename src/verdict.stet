@@ -53,6 +53,9 @@ fn suggestion(home: House, answer: Split, circle: Circle, is_blocked: Bool) -> L
         == "  {mover(home.guests[guest])} → {home.rooms[to]} ({money.format_signed(after - before)})"
   }
 
+  // It says that someone is envious only if someone is, at the prices shown.
+  claim if result[result.size - 1].contains("envious") { answer.has_envy() }
+
   var lines: List<Text> = ["{opening(is_blocked)} {money.format(circle.gain)} of value:"]
   for guest in in_reading_order(home, circle) {
     room = circle.after.room_of[guest]
