@@ -27,6 +27,7 @@
     unless it starts with one of the board's keys.
 12. What we type after Tab, Up or Down has ended an entry never joins that entry, and a name that
     we type right after `+` on a name never replaces an old one.
+13. The verdict says that someone is envious only if someone is, at the prices shown.
 
 ## Other rules
 **Places**
@@ -55,6 +56,8 @@
 - If all the guests in a partly filled room pay an odd cent, the others see the room at what's paid
   in it, which is a cent more than the lowest share.
 - Rooms that have no fair prices get those with the least envy, plainly marked as not fair.
+- A "Not fair" verdict ends by saying that someone is envious at any prices. If some room has both a
+  guest and a free place, it says instead that such a room costs the lowest share, to a cent.
 
 **Suggestions**
 - A suggestion is a circle of swaps, or a move or a chain of moves that ends in a free place. It

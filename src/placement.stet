@@ -48,6 +48,11 @@ pub fn Placement.has_free_place(self, room: Size) -> Bool {
   @room_of.count(own => own == room) < @places[room]
 }
 
+// Whether some room has both a guest and a free place.
+pub fn Placement.has_partly_filled_room(self) -> Bool {
+  @room_of.any(room => @has_free_place(room))
+}
+
 // Lists a room's guests in the order of the table.
 pub fn Placement.guests_in(self, room: Size) -> List<Size> {
   claim result.size == headcount(@room_of, room)

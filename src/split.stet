@@ -117,7 +117,8 @@ pub fn Split.envy(self, guest: Size, room: Size) -> Int {
 pub spec fn Split.has_envy(self) -> Bool {
   any guest, own in @offers.placement.room_of {
     any room, price in @room_prices {
-      room != own and @offers.values[guest][room] - price > @offers.values[guest][own] - @shares[guest]
+      room != own
+        and @offers.values[guest][room] - price > @offers.values[guest][own] - @shares[guest]
     }
   }
 }

@@ -39,3 +39,14 @@ proof fn gain_of_first_guests(offers: Bids, shares: [Int], other: Placement, cou
 
   if count > 0 { gain_of_first_guests(offers, shares, other, count - 1) }
 }
+
+// If every room is full or empty and nobody were envious, the rooms' prices would be exactly fair.
+pub proof fn a_gain_means_envy(answer: Split, circle: Circle) {
+  require circle.improves(answer.offers)
+  claim answer.offers.placement.has_partly_filled_room() or answer.has_envy()
+
+  if not answer.offers.placement.has_partly_filled_room() and not answer.has_envy() {
+    spec exact = answer.offers.placement.room_of.map(own => answer.room_prices[own])
+    fair_prices_rule_out_a_gain(answer.offers, exact, circle.after)
+  }
+}

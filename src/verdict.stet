@@ -63,13 +63,20 @@ fn suggestion(home: House, answer: Split, circle: Circle, is_blocked: Bool) -> L
     lines.push("  {mover(home.guests[guest])} → {home.rooms[room]} ({money.format_signed(change)})")
   }
 
-  lines.push("Without swaps, someone is envious at any prices.")
+  proof split.a_gain_means_envy(answer, circle)
+  lines.push(closing(home.placement.has_partly_filled_room()))
   lines
 }
 
 table opening(is_blocked: Bool) -> Str {
   false => "Swaps that add"
   true  => "Pins block every useful swap. These would add"
+}
+
+// The pricing of a partly filled room can keep a split from being fair even if nobody is envious.
+table closing(has_partly_filled_room: Bool) -> Str {
+  false => "Without swaps, someone is envious at any prices."
+  true  => "A room with a free place costs the lowest share, to a cent."
 }
 
 fn mover(guest: Guest) -> Text {
