@@ -412,3 +412,18 @@ test "with no spare bed, it does" {
   text = each(group.press(""), printout(group))
   expect shows(text, always_envious) and not shows(text, lowest_share)
 }
+
+test "a guest's name can't start with a star" {
+  var group = Sitting.after("x" + to(1, 0))
+  expect_refused(
+    edit group,
+    each("*Theo\r", "\r *Theo\r"),
+    "A guest's name can't start with *, which marks a pinned guest.",
+  )
+  expect group.state.mode == :typing
+}
+
+test "a star is fine later in a guest's name, or at the start of a room's" {
+  home = Sitting.after("x{to(1, 0)}Theo*\r{to(0, 1)}*Loft\r").state.current.home
+  expect home.guests[0].name == "Theo*" and home.rooms[0] == "*Loft"
+}
