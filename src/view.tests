@@ -299,6 +299,27 @@ test "a pinned guest's name has its star, which cuts it only if space is short" 
   expect shows(screen_after(down + "Bartholomew-Alexande\rp"), "*Bartholomew-Alexande [?]")
 }
 
+// Spaces, and characters that take no column.
+const unseen = [
+  "",
+  " ",
+  "\u{a0}",
+  "\u{3000}",
+  "\u{ad}",
+  "\u{200b}",
+  "\u{feff}",
+  "\u{301}",
+  "\u{fff9}",
+]
+
+test "no name makes a guest look pinned, and one that wouldn't is accepted" {
+  var sitting = Sitting.after("x" + down)
+  seen = each("*", "* Al", "Al*", "(*)", "東*")
+  row = sitting.press("\r{each(unseen)}{each(unseen)}{seen}\r").lines()[3]
+  expect row.contains("[850.00]") and not row.starts_with("*")
+  expect row.contains(if seen.starts_with("*") { "Theo" } else { seen })
+}
+
 fn help_after(keys: Str) -> Text { screen_after(keys).lines()[23].trim() }
 
 test "the help offers p just on a value, and has all its keys at 80 columns" {
