@@ -80,7 +80,8 @@
   is refused, and stays there to be corrected.
 - Space doesn't ask a pinned guest with whom to trade, but is refused at once. Anyone else is asked,
   even if all in that room are pinned. Choosing a pinned guest goes back to the board.
-- A name may still start with `*`, and then looks pinned in the table.
+- A guest's name is refused if its first visible character is `*`. Spaces and characters with no
+  width aren't visible. A room's name may start with one.
 
 **Names and keys**
 - A name can't be blank, be all invisible characters or hold control characters. No two guests, or

@@ -22,6 +22,7 @@ pub table NameError | message: Str {
   blank             | "A name can't be blank."
   unprintable       | "A name can't have control characters in it."
   taken             | "That name is already on the board."
+  starred           | "A guest's name can't start with *, which marks a pinned guest."
 }
 
 // Why a change was refused: it would have moved this guest out of the room that they're pinned in.
@@ -112,6 +113,7 @@ pub fn House.rename_guest(edit self, guest: Size, typed: Str) {
   claim if fails { identical(self, old self) }
 
   name = checked_name(typed, @guest_names(), guest)
+  if looks_pinned(name) { fail NameError.starred }
   @guests[guest].edit_value(entered => entered.name = name)
 }
 
@@ -423,6 +425,11 @@ fn checked_name(typed: Str, names: [Text], at: Size) -> Text {
 
 // Trimming leaves characters such as a zero-width space, which can come with pasted text.
 fn is_invisible(char: Char) -> Bool { char.is_space() or unicode.is_default_ignorable(char) }
+
+// Whether the first visible character is a star. The screen drops any before it that has no width.
+fn looks_pinned(name: Str) -> Bool {
+  name.chars.first_where(char => not is_invisible(char) and unicode.char_width(char) > 0) == '*'
+}
 
 fn unused_name(kind: Str, names: [Text]) -> Text {
   var number = names.size + 1
