@@ -427,3 +427,11 @@ test "a star is fine later in a guest's name, or at the start of a room's" {
   home = Sitting.after("x{to(1, 0)}Theo*\r{to(0, 1)}*Loft\r").state.current.home
   expect home.guests[0].name == "Theo*" and home.rooms[0] == "*Loft"
 }
+
+test "the help offers Space just on a guest's values" {
+  var group = Sitting.after(settled)
+  for column in 1..=5 { expect shows(group.press(to(1, column)), "space move in") }
+  for cell in [to(0, 0), to(1, 0), to(0, 1), to(6, 1), to(6, 0)] {
+    expect not shows(group.press(cell), "space move in")
+  }
+}
