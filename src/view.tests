@@ -331,6 +331,23 @@ test "the help offers p just on a value, and has all its keys at 80 columns" {
     .contains("pin")
 }
 
+test "on any cell, each key that the help offers does something" {
+  start = Sitting.after(each("", "x", "xss") + down.repeat(each(0..=6)) + right.repeat(each(0..=5)))
+  var idle = copy start
+  before = idle.press("")
+  for offer in before.lines()[23].trim().split_text("  ") {
+    (key, _) = offer.cut(' ')
+    var sitting = copy start
+    after = sitting.press(if key == "space" { " " } else { key })
+
+    // Space is offered on all of a guest's values, even for the room that they're in.
+    is_done_already = key == "space"
+      and start.state.at.cell() is :value(guest, room)
+      and start.state.current.home.placement.room_of[guest] == room
+    expect (offer, after != before or sitting.session.has_quit()) == (offer, not is_done_already)
+  }
+}
+
 test "a long question leaves room for the amount that's being typed" {
   expect shows(screen_of_size((40, 24), two_in_millions + up + "777"), "777")
 }
