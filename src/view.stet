@@ -78,7 +78,8 @@ fn browse(edit state: App) {
   if ui.is_pressed(:left) { state.move_cursor(0, -1) }
   if ui.is_pressed(:right) or ui.is_pressed(:tab) { state.move_cursor(0, 1) }
   if ui.is_pressed(:enter) { state.start_typing("") }
-  if is_command(state, ' ', "move in") { state.move_guest() }
+  move_help = if state.at.cell() is :value(_, _) { "move in" } else { "" }
+  if is_command(state, ' ', move_help) { state.move_guest() }
   if is_command(state, 'p', pin_help(state)) { state.toggle_pin() }
   swap_help = if state.current.suggestion is none or state.current.is_blocked() {
     ""
