@@ -1,12 +1,7 @@
 # Notes
 
 ## Open questions about the spec
-- **What should we see when the split isn't fair, and only moving a pinned guest would gain?** The
-  ticket's search finds no suggestion there, but rule 5 promises one, and by rules 2 and 10 the
-  split can't be called fair. We keep the rules. The verdict is "Not fair", says that the pins block
-  every swap that gains, and gives the suggestion that there would be with no pins, with its pinned
-  guests marked. `s` is refused until they're unpinned. To see it, load the example, pin Theo and
-  press `s` twice. If you'd rather see no suggestion there, rule 5 needs an exception.
+None.
 
 ## Rules that must always hold
 1. Roommates pay the same, to a cent, and the shares add up to the rent exactly.
@@ -52,7 +47,8 @@
   payment or a swap. So if two guests both value a room at 1.01 more than the other and the rent is
   1.00, they get 1.01 and -0.01.
 - Odd cents go to the guests who are first in the table, even where that leaves a cent of envy that
-  another choice wouldn't.
+  another choice wouldn't. But one can skip a guest whose share is held at the least that they may
+  pay, such as 0.00.
 - If all the guests in a partly filled room pay an odd cent, the others see the room at what's paid
   in it, which is a cent more than the lowest share.
 - Rooms that have no fair prices get those with the least envy, plainly marked as not fair.
@@ -62,15 +58,19 @@
 **Suggestions**
 - A suggestion is a circle of swaps, or a move or a chain of moves that ends in a free place. It
   names nobody who stays in their room.
-- One is made even if it gains a single cent. Of those that lead to a best placement, the one that
-  gains most comes first.
+- One is made even if it gains a single cent. Suggestions lead to a best placement that moves the
+  fewest guests, and of those that lead there, the one that gains most comes first. When placements
+  tie for best, just one is aimed for, so a suggestion that gains less may come first.
 - A circle or a chain passes through each room once, so two swaps between two twins come one at a
   time.
 - Every way to string the moves together is tried if at most 12 guests have to move, or if no two of
   them leave the same room. Otherwise we suggest the best that a search of fixed length finds, which
   still gains and still leads to a best placement.
 - With pins, the suggestion is the one for a house of just the other guests and the places that
-  pinned guests don't hold. If that house has none, see the open question.
+  pinned guests don't hold.
+- If only moving a pinned guest would gain, the verdict is "Not fair", says that the pins block every
+  useful swap, and gives the suggestion that there would be with no pins, with its pinned guests
+  marked. `s` is refused until they're unpinned.
 - A chain is listed from the guest who takes the free place, so it can be followed line by line.
 
 **Pins**
@@ -85,9 +85,11 @@
 
 **Names and keys**
 - A name can't be blank, be all invisible characters or hold control characters. No two guests, or
-  two rooms, have names that differ only in case, spacing or invisible characters.
+  two rooms, have names that differ only in case, in invisible characters, or in the kind or number
+  of spaces between their words. "Ann B" and "AnnB" are different names.
 - On a name, `p`, `s`, `u`, `x` and `q` are letters and not commands.
-- A name that starts with `+` or `-` needs Enter first, and so does anything that's pasted.
+- A name that starts with `+` or `-` needs Enter first, and so does anything that's pasted. While a
+  name is being asked for, `+` and `-` are part of it.
 - A key that changes nothing isn't a step to undo.
 - After a removal the cursor goes to the rent, where `u` undoes it.
 - If Enter or Tab goes on from an entry to the name of a room or guest that has no values yet, it's

@@ -120,6 +120,12 @@ test "an invisible character doesn't make a name a new one" {
   expect home.rename_guest(2, "Ann\u{200b}") fails :taken
 }
 
+test "leaving out a space does" {
+  var home = three_rooms()
+  home.rename_guest(0, "Ann B")
+  expect home.rename_guest(1, "AnnB") succeeds
+}
+
 table Unseen       | text: Str {
   nothing          | ""
   zero_width_space | "\u{200b}"

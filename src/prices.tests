@@ -29,6 +29,10 @@ test "the odd cents go to the first guests" {
   expect fair_shares(100_01, [[5, 5, 5], [5, 5, 5], [5, 5, 5]]) == [33_34, 33_34, 33_33]
 }
 
+test "an odd cent skips a guest whose share is held at zero" {
+  expect fair_shares(101, [[0, 0, 0], [0, 1000, 0], [0, 0, 1000]]) == [0, 51, 50]
+}
+
 test "nobody is paid to stay if there's a fair way round it" {
   // Equal deals would be 550 and -450.
   expect fair_shares(100, [[1000, 0], [0, 0]]) == [100, 0]
