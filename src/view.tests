@@ -80,7 +80,16 @@ test "on a number, every key but the board's own starts an entry as Enter would"
 test "so does any other character, whatever follows it" (first: Char, cell: u8, rest: u8) {
   rests = ["", "2", "1,200.50", "aul", "onique", " +psuxq"]
   start = Sitting.after("x" + to_numbers[cell % to_numbers.size])
-  expect_same_as_after_enter(start, first, rests[rest % rests.size])
+
+  // A control code isn't a key, so it's what comes next that starts the entry.
+  digit = if first is '\u{80}'..='\u{9f}' { "7" } else { "" }
+  expect_same_as_after_enter(start, first, digit + rests[rest % rests.size])
+}
+
+test "a control code that isn't a key is ignored, on the board and in an entry" {
+  var sitting = Sitting.after(each("x", "x\r"))
+  before = sitting.press("")
+  expect sitting.press("\u{80}") == before
 }
 
 test "new names are asked for in turn, so they can start with any letter" {
