@@ -1,7 +1,8 @@
 // The owner's cases, typed in as the group would type them.
 import ./helpers { every_placement, shared_house }
+import ./keys { down, escape, left, right, up }
 import ./money { Cents }
-import ./sitting { Sitting, down, escape, left, right, shows, up }
+import ./sitting { Sitting, shows }
 
 // The keys that lead to a cell from any other.
 fn to(row: Size, column: Size) -> Text {

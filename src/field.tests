@@ -1,5 +1,7 @@
+import ./keys { down, left, pasted, right, up }
+
 const texts = ["7", "1,200.50", "Ana & Ben", "東京", "e\u{301}", " "]
-const moves = ["\x1b[A", "\x1b[B", "\x1b[C", "\x1b[D", "\x1b[H", "\x1b[F", "\x1b[1;5C", "\x1b[1;5D"]
+const moves = [up, down, right, left, keys.home, keys.end, keys.ctrl_right, keys.ctrl_left]
 const edits = ["\x7f", "\x1b[3~", "\x1f", "\x1b\r"]  // Backspace, Delete, Ctrl-_ and Alt-Enter
 const control_letters = "abdefhijkmnprtuwy"
 const pastes = ["700\r\n\r\n", "700\r300\r\n5\n6\t7 ", "\n7"]
@@ -12,7 +14,7 @@ fn Press.keys(self) -> Text {
     :move(at) => moves[at % moves.size]
     :change(at) => edits[at % edits.size]
     :control(at) => "{Char(control_letters[at % control_letters.size] & 0x1f)}"
-    :paste(at) => "\x1b[200~{pastes[at % pastes.size]}\x1b[201~"
+    :paste(at) => pasted(pastes[at % pastes.size])
   }
 }
 

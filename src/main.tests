@@ -2,6 +2,7 @@
 import sockets { FakeSignals }
 import system { FakeEnv, FakeLog, FakeStdin, FakeStdout }
 import unix { FakeStderr, FakeTerminal }
+import ./keys { escape, left }
 
 with Env = FakeEnv.new(),
   Log = FakeLog.new(),
@@ -44,7 +45,7 @@ test "the terminal is put back after SIGTERM" {
 test "an unfinished board prints what was entered, and no shares" {
   run_as_written()
   Stdin.after(1s, "900\r")
-  Stdin.after(2s, "\x1b\x1b[Dq\r")
+  Stdin.after(2s, "{escape}{left}q\r")
   expect main() == 0
 
   (_, after_screen) = Stdout.out.cut_bytes("\x1b[?1049l")

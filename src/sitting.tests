@@ -3,12 +3,6 @@ import extra/term_ui as ui
 import ./app { App }
 import ./view
 
-pub const up = "\x1b[A"
-pub const left = "\x1b[D"
-pub const down = "\x1b[B"
-pub const right = "\x1b[C"
-pub const escape = "\x1b"
-
 // The program, as the group sees it.
 pub data Sitting { state: App, session: ui.Session }
 

@@ -1,10 +1,11 @@
 import random
 import unicode
+import ./keys { down, escape, left, right, up }
 import ./money { Cents }
 import ./readback
 import ./report
 import ./sheet { Named, Sheet, written }
-import ./sitting { Sitting, down, escape, left, right, screen_after, shows, up }
+import ./sitting { Sitting, screen_after, shows }
 
 // Fills in the first board. Ann starts in the Suite, but Bo wants it more.
 const three_friends =
@@ -183,13 +184,13 @@ test "any of a full room's 20 guests can be chosen" {
 }
 
 table Keypress | keys: Str {
-  go_up        | "\x1b[A"
-  go_down      | "\x1b[B"
-  go_right     | "\x1b[C"
-  go_left      | "\x1b[D"
+  go_up        | up
+  go_down      | down
+  go_right     | right
+  go_left      | left
   enter        | "\r"
   tab          | "\t"
-  cancel       | "\x1b"
+  cancel       | escape
   digit        | "7"
   amount       | "250\r"
   letter       | "é"
@@ -199,7 +200,7 @@ table Keypress | keys: Str {
   swap         | "s"
   remove       | "-"
   undo         | "u"
-  preview      | "q\x1b[B\x1b"
+  preview      | "q{down}{escape}"
 }
 
 test "any keys work on a screen of any size, and all can be undone" (
@@ -277,7 +278,7 @@ test "the example's names fit on an ordinary terminal" {
 test "q shows the printout, from which Esc goes back and Enter leaves" {
   var sitting = Sitting.after(three_friends + "s")
   expect shows(sitting.press("q"), "Suite Bo 500.00")
-  expect shows(sitting.press("\x1b[F"), "For Cy")
+  expect shows(sitting.press(keys.end), "For Cy")
   expect shows(sitting.press(escape), "Sleeps here") and not sitting.session.has_quit()
   _ = sitting.press("q\r")
   expect sitting.session.has_quit()
@@ -527,9 +528,9 @@ const place_counts = [2, 1, 3, 1, 0, 20, 21]
 table Ending | keys: Str {
   enter      | "\r"
   tab        | "\t"
-  go_up      | "\x1b[A"
-  go_down    | "\x1b[B"
-  go_right   | "\x1b[C"
+  go_up      | up
+  go_down    | down
+  go_right   | right
 }
 
 type Action =
