@@ -1,13 +1,8 @@
 // The owner's cases, typed in as the group would type them.
 import ./helpers { every_placement, shared_house }
-import ./keys { down, escape, left, right, up }
+import ./keys { down, escape, left, right, to, up }
 import ./money { Cents }
 import ./sitting { Sitting, shows }
-
-// The keys that lead to a cell from any other.
-fn to(row: Size, column: Size) -> Text {
-  up.repeat(7) + left.repeat(5) + down.repeat(row) + right.repeat(column)
-}
 
 fn printout(group: Sitting) -> Text { report.write(group.state.current) }
 

@@ -1,6 +1,6 @@
 import random
 import unicode
-import ./keys { down, escape, left, right, up }
+import ./keys { down, escape, left, right, to, up }
 import ./money { Cents }
 import ./readback
 import ./report
@@ -30,14 +30,14 @@ test "Esc, or Enter alone, leaves a cell as it was" {
 }
 
 test "a key that's a command is just a letter once a name is begun" {
-  sitting = Sitting.after(down + "\rquinn + sue\r" + right)
+  sitting = Sitting.after(to(1, 0) + "\rquinn + sue\r" + right)
   expect sitting.state.current.home.guests[0].name == "quinn + sue"
   expect not sitting.session.has_quit()
 }
 
 test "typing over a name doesn't swap, undo or leave" {
   name = each("sam", "uma", "quinn")
-  sitting = Sitting.after(three_friends + left.repeat(3) + "{name}\r")
+  sitting = Sitting.after(three_friends + to(3, 0) + "{name}\r")
   var expected = copy Sitting.after(three_friends).state.current.home
   expected.rename_guest(2, name)
   expect not sitting.session.has_quit() and sitting.state.current.home == expected
@@ -45,7 +45,7 @@ test "typing over a name doesn't swap, undo or leave" {
 
 test "on any cell, whatever an entry could begin with begins one, and does nothing else" {
   (row, column) = (each(0..=3), each(0..=3))
-  var sitting = Sitting.after(each("", "x") + down.repeat(row) + right.repeat(column))
+  var sitting = Sitting.after(each("", "x") + to(row, column))
   before = sitting.state.current.home
   letters = "abcdefghijklmnopqrstuvwxyzé"
   is_name = (row == 0) != (column == 0)
@@ -59,8 +59,8 @@ test "on any cell, whatever an entry could begin with begins one, and does nothi
   }
 }
 
-// The keys that lead from the rent to each kind of cell that takes a number.
-const to_numbers: List<Text> = ["", down + right, down.repeat(6) + right]
+// The keys that lead to each kind of cell that takes a number.
+const to_numbers: List<Text> = [to(0, 0), to(1, 1), to(6, 1)]
 
 fn expect_same_as_after_enter(start: Sitting, first: Char, rest: Str) {
   is_control_key = first < ' ' or first == '\x7f'
@@ -99,14 +99,14 @@ test "new names are asked for in turn, so they can start with any letter" {
 }
 
 test "correcting one entry doesn't ask for the name after it" {
-  expect Sitting.after(three_friends + up + "5\r").state.mode == :browsing
+  expect Sitting.after(three_friends + to(2, 3) + "5\r").state.mode == :browsing
 }
 
 test "even a stray letter starts an amount" { expect Sitting.after("z").state.mode == :typing }
 
 test "Space moves a guest into the room under the cursor, and u takes that back" {
   var sitting = Sitting.after(three_friends)
-  expect shows(sitting.press(left + left + " "), "Sleeps here Cy Bo Ann")
+  expect shows(sitting.press("{to(3, 1)} "), "Sleeps here Cy Bo Ann")
 
   // The second Space changes nothing, so there's nothing of it to undo.
   expect shows(sitting.press(" u"), "Sleeps here Ann Bo Cy")
@@ -120,7 +120,7 @@ test "+ adds a room, and there are no shares until its values are in" {
 
 test "- removes just the selected guest, and says so until the next key" {
   var sitting = Sitting.after(three_friends)
-  screen = sitting.press(up + left.repeat(3) + "-")
+  screen = sitting.press("{to(2, 0)}-")
   expect shows(screen, "Removed Bo.") and shows(screen, "Sleeps here Ann (empty) Cy")
   expect not shows(sitting.press(up), "Removed")
   expect shows(sitting.press("u"), "Sleeps here Ann Bo Cy")
@@ -132,24 +132,24 @@ test "a value below zero is refused, and its minus sign removes nobody" {
 }
 
 test "a rent below zero is refused, and its minus sign removes nobody" {
-  screen = screen_after(three_friends + up.repeat(3) + left.repeat(3) + "-100\r")
+  screen = screen_after(three_friends + to(0, 0) + "-100\r")
   expect shows(screen, "zero or more") and shows(screen, "Rent 900.00 Suite Loft Nook")
 }
 
 test "the last guest and the last room can't be removed" {
-  var sitting = Sitting.after(three_friends + left.repeat(3) + "-{down}{down}-")
-  expect shows(sitting.press("{down}--"), "The last guest can't be removed.")
-  expect shows(sitting.press(up + "{right}{right}-".repeat(5)), "without a place")
+  var sitting = Sitting.after(three_friends + "{to(3, 0)}-{to(2, 0)}-")
+  expect shows(sitting.press("{to(1, 0)}--"), "The last guest can't be removed.")
+  expect shows(sitting.press("{to(0, 2)}-{to(0, 2)}-{to(0, 1)}---"), "without a place")
   expect sitting.state.current.home.rooms == ["Suite"]
 }
 
 test "- on a room's name says who had to move" {
-  screen = screen_after(three_friends + "{down}2\r" + up.repeat(4) + "{left}-")
+  screen = screen_after(three_friends + "{to(4, 3)}2\r{to(0, 2)}-")
   expect shows(screen, "Removed Loft. Moved Bo to Nook. Press u to undo.")
 }
 
 test "the arrows reach a room's places, which take only a whole number from 1 to 20" {
-  var sitting = Sitting.after(three_friends + down)
+  var sitting = Sitting.after(three_friends + to(4, 3))
   screen = sitting.press(
     "\r{each("0", "21", "1.5", "2.0", "-1", "+2", "two", " ", "99999999999999999999")}\r"
   )
@@ -159,23 +159,23 @@ test "the arrows reach a room's places, which take only a whole number from 1 to
 }
 
 test "a notice names all who had to move, even on a narrow screen" {
-  var sitting = Sitting.after(three_friends + "{down}3\r{up}{up} {up} " + down.repeat(3))
+  var sitting = Sitting.after(three_friends + "{to(4, 3)}3\r{to(2, 3)} {to(1, 3)} {to(4, 3)}")
   sitting.session.resize((24, 24))
   expect sitting.press("1\r").words().list().join(" ").contains("Moved Bo to Suite, Cy to Loft.")
 }
 
 test "Space on a full room of several asks with whom to trade, unless it's the guest's own" {
-  var sitting = Sitting.after(three_friends + "{down}2\r{up}{up}  ")
+  var sitting = Sitting.after(three_friends + "{to(4, 3)}2\r{to(2, 3)}  ")
   expect sitting.state.mode == :browsing
-  expect shows(sitting.press(up + " "), "Nook is full. With whom does Ann trade?")
+  expect shows(sitting.press("{to(1, 3)} "), "Nook is full. With whom does Ann trade?")
   expect shows(sitting.press(down + escape), "Sleeps here Ann (empty) Bo")
   expect shows(sitting.press(" \r"), "Sleeps here Bo (empty) Ann")
   expect shows(sitting.press("u {down}\r"), "Sleeps here Cy (empty) Ann")
 }
 
 test "any of a full room's 20 guests can be chosen" {
-  var sitting = Sitting.after("{down.repeat(4)}{right}20\r{left}{left}{up}" + "+".repeat(19))
-  expect sitting.press("{up.repeat(19)}{right} " + down.repeat(19))
+  var sitting = Sitting.after("{to(4, 1)}20\r{to(3, 0)}" + "+".repeat(19))
+  expect sitting.press("{to(3, 1)} " + down.repeat(19))
     .lines()
     .any(line => line.starts_with("Guest 22"))
   _ = sitting.press("\r")
@@ -243,7 +243,7 @@ test "a circle is shown on the table, and s makes the swaps" {
 }
 
 test "the verdict follows each new value" {
-  expect shows(screen_after(three_friends + "s" + left + "900\r"), "Cy → Loft")
+  expect shows(screen_after(three_friends + "s{to(3, 2)}900\r"), "Cy → Loft")
 }
 
 test "the selected guest's deals are listed, with the best first" {
@@ -256,7 +256,7 @@ test "the selected guest's deals are listed, with the best first" {
 }
 
 test "a room's name selects whoever is in it" {
-  expect shows(screen_after(three_friends + "s" + up.repeat(3) + left), "Deals for Ann")
+  expect shows(screen_after(three_friends + "s" + to(0, 2)), "Deals for Ann")
 }
 
 test "the example takes a circle of three and then a swap to become fair" {
@@ -272,7 +272,7 @@ test "the example never replaces the group's own entries" {
 }
 
 test "the example's names fit on an ordinary terminal" {
-  expect not screen_after(each("x", "xss", "xss++") + down + down).contains("…")
+  expect not screen_after(each("x", "xss", "xss++") + to(2, 0)).contains("…")
 }
 
 test "q shows the printout, from which Esc goes back and Enter leaves" {
@@ -285,13 +285,14 @@ test "q shows the printout, from which Esc goes back and Enter leaves" {
 }
 
 test "a narrow screen keeps the verdict whole, and leaves out the deals" {
-  var sitting = Sitting.after("x" + down)
+  var sitting = Sitting.after("x" + to(1, 0))
   sitting.session.resize((50, 24))
   screen = sitting.press("")
   expect shows(screen, "Ana & Ben → Sea view (+450.00)") and not shows(screen, "Deals for")
 }
 
-const two_in_millions = "{down}-{right}-30000000\rSuite\rLoft\rAlexandra & Christopher\r25000000\r0\rBo\r12345678\r5\r{left}"
+const two_in_millions = "{to(1, 0)}-{to(0, 1)}-30000000\rSuite\rLoft\r"
+  + "Alexandra & Christopher\r25000000\r0\rBo\r12345678\r5\r{to(2, 1)}"
 
 fn screen_of_size(size: (Int, Int), keys: Str) -> Text {
   var sitting = Sitting.after(keys)
@@ -304,9 +305,9 @@ test "a narrow screen cuts a name, and not an amount" {
 }
 
 test "a pinned guest's name has its star, which cuts it only if space is short" {
-  keys = two_in_millions + up + "p"
+  keys = two_in_millions + to(1, 1) + "p"
   expect shows(screen_of_size((35, 24), keys), "*Alexandra & Christ…[25,000,000.00]")
-  expect shows(screen_after(down + "Bartholomew-Alexande\rp"), "*Bartholomew-Alexande [?]")
+  expect shows(screen_after(to(1, 0) + "Bartholomew-Alexande\rp"), "*Bartholomew-Alexande [?]")
 }
 
 // Spaces, and characters that take no column.
@@ -323,7 +324,7 @@ const unseen = [
 ]
 
 test "no name makes a guest look pinned, and one that wouldn't is accepted" {
-  var sitting = Sitting.after("x" + down)
+  var sitting = Sitting.after("x" + to(1, 0))
   seen = each("*", "* Al", "Al*", "(*)", "東*")
   row = sitting.press("\r{each(unseen)}{each(unseen)}{seen}\r").lines()[3]
   expect row.contains("[850.00]") and not row.starts_with("*")
@@ -333,16 +334,14 @@ test "no name makes a guest look pinned, and one that wouldn't is accepted" {
 fn help_after(keys: Str) -> Text { screen_after(keys).lines()[23].trim() }
 
 test "the help offers p just on a value, and has all its keys at 80 columns" {
-  expect help_after("x{down}{right}p")
+  expect help_after("x{to(1, 1)}p")
     == "space move in  p unpin  s swap  + add room and guest  u undo  q finish"
-  expect help_after(down + right)
-    == "space move in  p pin  + add room and guest  x example  q finish"
-  expect not help_after(each("", down, right, down.repeat(4), down.repeat(4) + right))
-    .contains("pin")
+  expect help_after(to(1, 1)) == "space move in  p pin  + add room and guest  x example  q finish"
+  expect not help_after(each(to(0, 0), to(1, 0), to(0, 1), to(4, 0), to(4, 1))).contains("pin")
 }
 
 test "on any cell, each key that the help offers does something" {
-  start = Sitting.after(each("", "x", "xss") + down.repeat(each(0..=6)) + right.repeat(each(0..=5)))
+  start = Sitting.after(each("", "x", "xss") + to(each(0..=6), each(0..=5)))
   var idle = copy start
   before = idle.press("")
   for offer in before.lines()[23].trim().split_text("  ") {
@@ -359,7 +358,7 @@ test "on any cell, each key that the help offers does something" {
 }
 
 test "a long question leaves room for the amount that's being typed" {
-  expect shows(screen_of_size((40, 24), two_in_millions + up + "777"), "777")
+  expect shows(screen_of_size((40, 24), two_in_millions + to(1, 1) + "777"), "777")
 }
 
 test "the deals aren't cut in the middle of an amount" {
@@ -396,7 +395,7 @@ fn Sitting.at_random(edit rng: random.Rng) -> Sitting {
   }
 
   // The entries skip the keyboard, which would draw a frame for each character.
-  var sitting = Sitting.after("{down}-{right}-".repeat(2) + "+".repeat(size - 1))
+  var sitting = Sitting.after("{to(1, 0)}-{to(0, 1)}-".repeat(2) + "+".repeat(size - 1))
   sitting.state.clear_notice()
   for entry in entries {
     sitting.state.start_typing(entry)
