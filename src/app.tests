@@ -26,7 +26,7 @@ fn spare_loft(ann: Str, bob: Str) -> Sitting {
   Sitting.after("{to(3, 0)}-1,000\rMaster\rGarden\rLoft\rAnn\r{ann}\rBob\r{bob}\r")
 }
 
-test "a twin" {
+test "roommates in a twin each pay its price, to a cent, and are told who they share with" {
   var group = twin_house()
   expect_lines(printout(group), ["Fair.", "Master Ann 650.00", "Twin Bob 300.00", "Twin Cy 300.00"])
   expect shows(explanation(group, "Bob"), "You share the room with Cy.")
@@ -37,7 +37,7 @@ test "a twin" {
   expect shows(explanation(group, "Bob"), "Twin (yours) 350.00 300.01")
 }
 
-test "trading into a full room" {
+test "a trade into a full room can be canceled, and moves only the guest who's chosen" {
   var group = twin_house()
   before = printout(group)
   screen = group.press("{to(1, 2)} ")
@@ -57,7 +57,7 @@ test "trading into a full room" {
   expect not printout(group).contains("Bob →")
 }
 
-test "too few places" {
+test "a change that would leave too few places is refused until a room is added" {
   var group = twin_house()
   before = printout(group)
   for typed in ["0", "21", "1.5"] {
@@ -80,7 +80,7 @@ test "too few places" {
   expect shows(group.press("u"), "Places 1 2 1") and printout(group) == with_room
 }
 
-test "a spare room" {
+test "a spare room is priced at the lowest share, and nobody pays for it" {
   var group = spare_loft("900\r400\r700", "500\r450\r300")
   expect_lines(printout(group), ["Fair.", "Master Ann 600.00", "Garden Bob 400.00"])
   expect printout(group).contains("\nLoft    (empty)\n")
@@ -94,7 +94,7 @@ test "a spare room" {
   expect printout(group).contains("add 150.00 of value:\n  Bob → Garden (+150.00)\nWithout")
 }
 
-test "a chain" {
+test "a chain of moves into a spare room is suggested, and s makes the split fair" {
   var group = spare_loft("600\r300\r580", "700\r450\r200")
   expect_lines(printout(group), ["Not fair.", "Master Ann 567.50", "Garden Bob 432.50"])
   expect printout(group)
@@ -103,7 +103,7 @@ test "a chain" {
   expect_lines(printout(group), ["Fair.", "Master Bob 560.00", "Garden (empty)", "Loft Ann 440.00"])
 }
 
-test "a room partly filled" {
+test "a partly filled room costs the lowest share, until its spare place goes" {
   var group = Sitting.after(
     "{to(4, 2)}2\r{to(3, 0)}-{to(0, 3)}-900\rMaster\rBunks\rAnn\r500\r300\rBob\r200\r700\r"
   )
@@ -111,7 +111,7 @@ test "a room partly filled" {
   expect shows(group.press("{to(3, 2)}1\r"), "Share 350.00 550.00")
 }
 
-test "someone drops out" {
+test "when someone drops out, their room stays empty and the others pay the rent" {
   var group = Sitting.after("")
   expect shows(group.press("xss"), "Share 1,118.00 668.00 548.00 388.00 278.00")
   expect_lines(group.press("{to(4, 0)}-"), [
@@ -139,7 +139,7 @@ test "six friends in four bedrooms end in the same split from any placement" {
   }
 }
 
-test "a pin on an unfinished board" {
+test "a guest can be pinned and renamed on an unfinished board, whose printout lists the pin" {
   var group = Sitting.after("p")
   expect group.state.is_untouched() and group.state.mode == :browsing
   expect shows(group.press("{to(2, 1)}p"), "*Guest 2 ? [?] ?")
@@ -311,7 +311,7 @@ test "an amount's first character counts" {
   expect shows(group.press("{escape}.50\r"), " 0.50 ")
 }
 
-test "so does that of a room's places" {
+test "the first character of a room's places counts" {
   var group = Sitting.after(settled + to(6, 4))
   expect_refused(edit group, ",2\r", "from 1 to 20")
 }
@@ -396,14 +396,14 @@ test "with a spare bed and an odd cent, the verdict doesn't say that someone is 
   expect not text.contains("envious")
 }
 
-test "nor does it when a spare bed makes a pinned guest pay as much for the worse room" {
+test "if a spare bed makes a pinned guest overpay, the verdict doesn't say that anyone is envious" {
   var group = spare_bed("1,000\rMaster\rCloset\rAnn\r800\r200\rBob\r600\r300\rp")
   expect_lines(group.press(""), ["*Bob", "Share 500.00 500.00"])
   text = each(group.press(""), printout(group))
   expect shows(text, lowest_share) and not text.contains("envious")
 }
 
-test "with no spare bed, it does" {
+test "with no spare bed, an unfair verdict says that someone is envious at any prices" {
   var group = Sitting.after("x")
   text = each(group.press(""), printout(group))
   expect shows(text, always_envious) and not shows(text, lowest_share)

@@ -99,7 +99,7 @@ fn gain_along(offers: Bids, goal: [Size], guests: [Size]) -> Int? {
   guests.sum(guest => offers.values[guest][goal[guest]] - offers.values[guest][now[guest]])
 }
 
-test "with shared rooms and spare places, no circle or chain on that way gains more" (seed: u64) {
+test "in shared rooms, no circle or chain on the way to a best placement gains more" (seed: u64) {
   var rng = random.new(seed)
   (size, limit) = (1 + rng.below(6), rng.choice([2, 5, 1000]) else panic("there are three"))
   (places, room_of) = helpers.random_rooms(size, edit rng)

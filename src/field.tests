@@ -35,7 +35,7 @@ fn expect_same_as_text_input(presses: [Text], columns: Size) {
   }
 }
 
-test "it edits and draws just as the library's field does" (presses: List<Press>, width: u8) {
+test "the field edits and draws just as the library's does" (presses: List<Press>, width: u8) {
   expect_same_as_text_input(presses.map(press => press.keys()), 1 + width % 40)
 }
 

@@ -120,7 +120,7 @@ test "an invisible character doesn't make a name a new one" {
   expect home.rename_guest(2, "Ann\u{200b}") fails :taken
 }
 
-test "leaving out a space does" {
+test "leaving out a space makes a name a new one" {
   var home = three_rooms()
   home.rename_guest(0, "Ann B")
   expect home.rename_guest(1, "AnnB") succeeds

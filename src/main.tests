@@ -59,7 +59,7 @@ test "a wrong argument exits with 2, before the terminal is touched" {
   expect main() == 2 and Stdout.out.is_empty()
 }
 
-test "it says so if there's no terminal" {
+test "with no terminal, the program says so and exits with 1" {
   Terminal.attached = false
   expect main() == 1 and Log.lines.any(line => line.contains("can't use the terminal"))
 }

@@ -172,7 +172,7 @@ fn placed(rent: Cents, values: [List<Cents>], rooms: [Size]) -> Bids {
   Bids.of(home) else panic("nothing is blank")
 }
 
-test "the same holds for other numbers of guests, who have moved and may have to be paid" {
+test "shares are the kindest or least envied for 2 to 5 guests who have moved, and may be paid" {
   (size, most) = each((2, 30), (3, 12), (4, 6), (5, 3))
   orders = every_order(size)
   var rng = random.new(3), paid_count = 0
@@ -193,7 +193,7 @@ test "the same holds for other numbers of guests, who have moved and may have to
   expect paid_count > 0
 }
 
-test "the same holds with shared rooms and spare places" (seed: u64) {
+test "shares are the kindest or least envied with shared rooms and spare places" (seed: u64) {
   var rng = random.new(seed)
   size = 1 + rng.below(4)
   most = [30, 30, 12, 6][size - 1]

@@ -78,7 +78,11 @@ test "on a number, every key but the board's own starts an entry as Enter would"
   for byte in 0..256 { expect_same_as_after_enter(start, Char(u8(byte)), "2") }
 }
 
-test "so does any other character, whatever follows it" (first: Char, cell: u8, rest: u8) {
+test "on a number, any character starts an entry as Enter would, whatever follows it" (
+  first: Char,
+  cell: u8,
+  rest: u8,
+) {
   rests = ["", "2", "1,200.50", "aul", "onique", " +psuxq"]
   start = Sitting.after("x" + to_numbers[cell % to_numbers.size])
 
