@@ -2,7 +2,7 @@
 import ./helpers { every_placement, shared_house }
 import ./keys { down, escape, left, right, to, up }
 import ./money { Cents }
-import ./sitting { Sitting, shows }
+import ./screen/sitting { Sitting, shows }
 
 fn printout(group: Sitting) -> Text { report.write(group.state.current) }
 

@@ -1,7 +1,7 @@
 // Runs the view with no terminal.
 import extra/term_ui as ui
-import ./app { App }
-import ./view
+import ../app { App }
+import ../view
 
 // The program, as the group sees it.
 pub data Sitting { state: App, session: ui.Session }
