@@ -2,51 +2,34 @@
 import ./helpers { every_placement, shared_house }
 import ./keys { down, escape, left, right, to, up }
 import ./money { Cents }
-import ./screen/sitting { Sitting, shows }
-
-fn printout(group: Sitting) -> Text { report.write(group.state.current) }
-
-fn expect_lines(text: Str, lines: [Str]) {
-  for line in lines { expect (line, shows(text, line)) == (line, true) }
-}
-
-fn explanation(group: Sitting, name: Str) -> Text {
-  text = printout(group)
-  text.split_text("\n\n").first_where(section => section.starts_with("For {name}\n"))
-    else panic("it's missing")
-}
-
-fn twin_house() -> Sitting {
-  Sitting.after(
-    "{to(4, 2)}2\r{to(0, 3)}-1,250\rMaster\rTwin\rAnn\r700\r300\rBob\r500\r350\rCy\r460\r400\r"
-  )
-}
-
-fn spare_loft(ann: Str, bob: Str) -> Sitting {
-  Sitting.after("{to(3, 0)}-1,000\rMaster\rGarden\rLoft\rAnn\r{ann}\rBob\r{bob}\r")
-}
+import ./screen/houses { settled, spare_loft, twin_house }
+import ./screen/sitting { Sitting, expect_lines, shows }
 
 test "roommates in a twin each pay its price, to a cent, and are told who they share with" {
-  var group = twin_house()
-  expect_lines(printout(group), ["Fair.", "Master Ann 650.00", "Twin Bob 300.00", "Twin Cy 300.00"])
-  expect shows(explanation(group, "Bob"), "You share the room with Cy.")
+  var sitting = twin_house()
+  expect_lines(sitting.printout(), [
+    "Fair.", "Master Ann 650.00", "Twin Bob 300.00", "Twin Cy 300.00",
+  ])
+  expect shows(sitting.explanation("Bob"), "You share the room with Cy.")
 
-  _ = group.press("{to(0, 0)}1,250.02\r")
-  expect_lines(printout(group), ["Fair.", "Master Ann 650.01", "Twin Bob 300.01", "Twin Cy 300.00"])
-  expect shows(explanation(group, "Ann"), "Twin 300.00 300.00")
-  expect shows(explanation(group, "Bob"), "Twin (yours) 350.00 300.01")
+  _ = sitting.press("{to(0, 0)}1,250.02\r")
+  expect_lines(sitting.printout(), [
+    "Fair.", "Master Ann 650.01", "Twin Bob 300.01", "Twin Cy 300.00",
+  ])
+  expect shows(sitting.explanation("Ann"), "Twin 300.00 300.00")
+  expect shows(sitting.explanation("Bob"), "Twin (yours) 350.00 300.01")
 }
 
 test "a trade into a full room can be canceled, and moves only the guest who's chosen" {
-  var group = twin_house()
-  before = printout(group)
-  screen = group.press("{to(1, 2)} ")
+  var sitting = twin_house()
+  before = sitting.printout()
+  screen = sitting.press("{to(1, 2)} ")
   expect screen.words().list().join(" ").contains("With whom does Ann trade? Bob Cy")
-  _ = group.press(escape)
-  expect printout(group) == before
+  _ = sitting.press(escape)
+  expect sitting.printout() == before
 
-  _ = group.press(" {down}\r")
-  expect_lines(printout(group), [
+  _ = sitting.press(" {down}\r")
+  expect_lines(sitting.printout(), [
     "Master Cy 570.00",
     "Twin Ann 340.00",
     "Twin Bob 340.00",
@@ -54,67 +37,69 @@ test "a trade into a full room can be canceled, and moves only the guest who's c
     "Ann → Master (+400.00)",
     "Cy → Twin (-60.00)",
   ])
-  expect not printout(group).contains("Bob →")
+  expect not sitting.printout().contains("Bob →")
 }
 
 test "a change that would leave too few places is refused until a room is added" {
-  var group = twin_house()
-  before = printout(group)
+  var sitting = twin_house()
+  before = sitting.printout()
   for typed in ["0", "21", "1.5"] {
-    expect shows(group.press("{escape}{to(4, 2)}{typed}\r"), "from 1 to 20")
+    expect shows(sitting.press("{escape}{to(4, 2)}{typed}\r"), "from 1 to 20")
   }
 
   for keys in ["{to(4, 2)}1\r", "{to(0, 1)}-", "{to(1, 0)}+"] {
-    expect shows(group.press(escape + keys), "without a place")
+    expect shows(sitting.press(escape + keys), "without a place")
   }
 
-  expect printout(group) == before and group.state.earlier.size == twin_house().state.earlier.size
-  expect_lines(group.press("{to(0, 1)}+"), [
+  expect sitting.printout() == before and sitting.steps_to_undo() == twin_house().steps_to_undo()
+  expect_lines(sitting.press("{to(0, 1)}+"), [
     "Sleeps here Ann Bob (empty)",
     "Share ? ? ?",
     "3 values",
   ])
-  with_room = printout(group)
+  with_room = sitting.printout()
   expect shows(with_room, "Twin has 2 places")
-  expect_lines(group.press("{to(4, 2)}1\r"), ["Sleeps here Ann Bob Cy", "Moved Cy to Room 3."])
-  expect shows(group.press("u"), "Places 1 2 1") and printout(group) == with_room
+  expect_lines(sitting.press("{to(4, 2)}1\r"), ["Sleeps here Ann Bob Cy", "Moved Cy to Room 3."])
+  expect shows(sitting.press("u"), "Places 1 2 1") and sitting.printout() == with_room
 }
 
 test "a spare room is priced at the lowest share, and nobody pays for it" {
-  var group = spare_loft("900\r400\r700", "500\r450\r300")
-  expect_lines(printout(group), ["Fair.", "Master Ann 600.00", "Garden Bob 400.00"])
-  expect printout(group).contains("\nLoft    (empty)\n")
-  expect_lines(explanation(group, "Ann"), [
+  var sitting = spare_loft("900\r400\r700", "500\r450\r300")
+  expect_lines(sitting.printout(), ["Fair.", "Master Ann 600.00", "Garden Bob 400.00"])
+  expect sitting.printout().contains("\nLoft    (empty)\n")
+  expect_lines(sitting.explanation("Ann"), [
     "Loft (empty) 700.00 400.00",
     "Loft would suit you just as well",
     "the lowest share",
   ])
-  expect shows(group.press("{to(0, 3)}-"), "Share 725.00 275.00")
-  expect shows(group.press("u{to(2, 3)} "), "Sleeps here Ann (empty) Bob")
-  expect printout(group).contains("add 150.00 of value:\n  Bob → Garden (+150.00)\nWithout")
+  expect shows(sitting.press("{to(0, 3)}-"), "Share 725.00 275.00")
+  expect shows(sitting.press("u{to(2, 3)} "), "Sleeps here Ann (empty) Bob")
+  expect sitting.printout().contains("add 150.00 of value:\n  Bob → Garden (+150.00)\nWithout")
 }
 
 test "a chain of moves into a spare room is suggested, and s makes the split fair" {
-  var group = spare_loft("600\r300\r580", "700\r450\r200")
-  expect_lines(printout(group), ["Not fair.", "Master Ann 567.50", "Garden Bob 432.50"])
-  expect printout(group)
+  var sitting = spare_loft("600\r300\r580", "700\r450\r200")
+  expect_lines(sitting.printout(), ["Not fair.", "Master Ann 567.50", "Garden Bob 432.50"])
+  expect sitting.printout()
     .contains("add 230.00 of value:\n  Ann → Loft (-20.00)\n  Bob → Master (+250.00)\n")
-  _ = group.press("s")
-  expect_lines(printout(group), ["Fair.", "Master Bob 560.00", "Garden (empty)", "Loft Ann 440.00"])
+  _ = sitting.press("s")
+  expect_lines(sitting.printout(), [
+    "Fair.", "Master Bob 560.00", "Garden (empty)", "Loft Ann 440.00",
+  ])
 }
 
 test "a partly filled room costs the lowest share, until its spare place goes" {
-  var group = Sitting.after(
+  var sitting = Sitting.after(
     "{to(4, 2)}2\r{to(3, 0)}-{to(0, 3)}-900\rMaster\rBunks\rAnn\r500\r300\rBob\r200\r700\r"
   )
-  expect_lines(printout(group), ["Fair.", "Master Ann 450.00", "Bunks Bob 450.00"])
-  expect shows(group.press("{to(3, 2)}1\r"), "Share 350.00 550.00")
+  expect_lines(sitting.printout(), ["Fair.", "Master Ann 450.00", "Bunks Bob 450.00"])
+  expect shows(sitting.press("{to(3, 2)}1\r"), "Share 350.00 550.00")
 }
 
 test "when someone drops out, their room stays empty and the others pay the rent" {
-  var group = Sitting.after("")
-  expect shows(group.press("xss"), "Share 1,118.00 668.00 548.00 388.00 278.00")
-  expect_lines(group.press("{to(4, 0)}-"), [
+  var sitting = Sitting.after("")
+  expect shows(sitting.press("xss"), "Share 1,118.00 668.00 548.00 388.00 278.00")
+  expect_lines(sitting.press("{to(4, 0)}-"), [
     "Fair",
     "Sleeps here Ana & Ben Priya Theo June (empty)",
     "Share 1,187.50 737.50 617.50 457.50 -",
@@ -140,87 +125,82 @@ test "six friends in four bedrooms end in the same split from any placement" {
 }
 
 test "a guest can be pinned and renamed on an unfinished board, whose printout lists the pin" {
-  var group = Sitting.after("p")
-  expect group.state.is_untouched() and group.state.mode == :browsing
-  expect shows(group.press("{to(2, 1)}p"), "*Guest 2 ? [?] ?")
-  expect shows(group.press("{left}pat\r"), "*pat ? [?] ?")
-  expect shows(printout(group), "Pinned: pat in Room 2.") and not printout(group).contains("Share")
+  var sitting = Sitting.after("p")
+  expect sitting.state.is_untouched() and sitting.state.mode == :browsing
+  expect shows(sitting.press("{to(2, 1)}p"), "*Guest 2 ? [?] ?")
+  expect shows(sitting.press("{left}pat\r"), "*pat ? [?] ?")
+  expect shows(sitting.printout(), "Pinned: pat in Room 2.")
+    and not sitting.printout().contains("Share")
 }
 
 test "the printout lists the pins in the order of the table, and each is a step to undo" {
-  var group = Sitting.after("xss{to(5, 1)}p{to(2, 1)}")
-  expect_lines(group.press("p"), ["Fair", "Share 1,118.00 668.00 548.00 388.00 278.00"])
-  expect shows(printout(group), "Pinned: Ana & Ben in Sea view, June in Bunks.")
-  _ = group.press("u")
-  expect shows(printout(group), "Pinned: June in Bunks.")
-  _ = group.press("u")
-  expect not printout(group).contains("Pinned")
-}
-
-fn expect_refused(edit group: Sitting, keys: Str, notice: Str) {
-  (home, steps) = (group.state.current.home, group.state.earlier.size)
-  expect_lines(group.press(keys), [notice])
-  expect group.state.current.home == home and group.state.earlier.size == steps
+  var sitting = Sitting.after("xss{to(5, 1)}p{to(2, 1)}")
+  expect_lines(sitting.press("p"), ["Fair", "Share 1,118.00 668.00 548.00 388.00 278.00"])
+  expect shows(sitting.printout(), "Pinned: Ana & Ben in Sea view, June in Bunks.")
+  _ = sitting.press("u")
+  expect shows(sitting.printout(), "Pinned: June in Bunks.")
+  _ = sitting.press("u")
+  expect not sitting.printout().contains("Pinned")
 }
 
 test "Space moves neither a pinned guest, nor anyone into their place" {
-  var group = Sitting.after("xss{to(5, 3)}p")
-  expect_refused(edit group, " ", "June is pinned in Bunks.")
-  expect_refused(edit group, "{to(1, 4)} ", "June is pinned in Bunks.")
-  expect not group.press("u").contains("*June")
+  var sitting = Sitting.after("xss{to(5, 3)}p")
+  sitting.expect_refused(" ", "June is pinned in Bunks.")
+  sitting.expect_refused("{to(1, 4)} ", "June is pinned in Bunks.")
+  expect not sitting.press("u").contains("*June")
 }
 
 test "a refusal names the first in the table of the pinned guests who'd move" {
-  var group = Sitting.after("x{to(1, 1)}p{down}p{down}p")
-  expect_refused(edit group, each(to(2, 3), to(3, 2)) + " ", "Ana & Ben is pinned in Garden.")
+  var sitting = Sitting.after("x{to(1, 1)}p{down}p{down}p")
+  sitting.expect_refused(each(to(2, 3), to(3, 2)) + " ", "Ana & Ben is pinned in Garden.")
 }
 
 test "a pinned guest can be removed, and their room can't" {
-  var group = Sitting.after("xss{to(5, 1)}p{to(4, 0)}-")
-  expect_lines(printout(group), ["Pinned: June in Bunks.", "Bunks June 457.50"])
-  expect_refused(edit group, "{to(0, 4)}-", "June is pinned in Bunks.")
-  _ = group.press("{to(4, 0)}-")
-  expect not printout(group).contains("June")
-  expect shows(group.press("u"), "*June") and shows(printout(group), "Pinned: June in Bunks.")
+  var sitting = Sitting.after("xss{to(5, 1)}p{to(4, 0)}-")
+  expect_lines(sitting.printout(), ["Pinned: June in Bunks.", "Bunks June 457.50"])
+  sitting.expect_refused("{to(0, 4)}-", "June is pinned in Bunks.")
+  _ = sitting.press("{to(4, 0)}-")
+  expect not sitting.printout().contains("June")
+  expect shows(sitting.press("u"), "*June") and shows(sitting.printout(), "Pinned: June in Bunks.")
 
   // Her room's position changes when an earlier one goes, but she doesn't move.
-  expect shows(group.press("{to(0, 1)}-"), "Removed Sea view.")
-  expect shows(printout(group), "Pinned: June in Bunks.")
+  expect shows(sitting.press("{to(0, 1)}-"), "Removed Sea view.")
+  expect shows(sitting.printout(), "Pinned: June in Bunks.")
 }
 
 // Ann is in Master, Bob and Cy are in Twin, and Loft is empty.
 fn twin_and_loft() -> Sitting {
-  var group = twin_house()
-  _ = group.press("{to(0, 2)}+{right}Loft\r{to(1, 3)}100\r{to(2, 3)}100\r{to(3, 3)}200\r")
-  group
+  var sitting = twin_house()
+  _ = sitting.press("{to(0, 2)}+{right}Loft\r{to(1, 3)}100\r{to(2, 3)}100\r{to(3, 3)}200\r")
+  sitting
 }
 
 test "a pinned roommate can't be chosen to trade with" {
-  var group = twin_and_loft()
-  expect shows(group.press("{to(3, 1)}p{to(1, 2)} "), "With whom does Ann trade?")
-  expect_refused(edit group, "{down}\r", "Cy is pinned in Twin.")
-  expect group.state.mode == :browsing
-  expect_lines(group.press(" \r"), ["Ann → Master (+400.00)", "Bob → Twin (-150.00)"])
+  var sitting = twin_and_loft()
+  expect shows(sitting.press("{to(3, 1)}p{to(1, 2)} "), "With whom does Ann trade?")
+  sitting.expect_refused("{down}\r", "Cy is pinned in Twin.")
+  expect sitting.state.mode == :browsing
+  expect_lines(sitting.press(" \r"), ["Ann → Master (+400.00)", "Bob → Twin (-150.00)"])
 }
 
 test "a pinned guest isn't asked with whom to trade, and can't take a free place" {
-  var group = twin_and_loft()
-  _ = group.press("{to(1, 1)}p")
-  expect_refused(edit group, "{to(1, each(2, 3))} ", "Ann is pinned in Master.")
-  expect group.state.mode == :browsing
+  var sitting = twin_and_loft()
+  _ = sitting.press("{to(1, 1)}p")
+  sitting.expect_refused("{to(1, each(2, 3))} ", "Ann is pinned in Master.")
+  expect sitting.state.mode == :browsing
 }
 
 test "Space on a guest's own room isn't refused, whoever is pinned there" {
-  var group = twin_and_loft()
-  _ = group.press("{to(each(2, 3), 1)}p{to(each(2, 3), 2)} ")
-  expect group.state.notice is none and group.state.mode == :browsing
+  var sitting = twin_and_loft()
+  _ = sitting.press("{to(each(2, 3), 1)}p{to(each(2, 3), 2)} ")
+  expect sitting.state.notice is none and sitting.state.mode == :browsing
 }
 
 test "a room shrinks only if its pinned guests are among those who stay" {
-  var group = twin_and_loft()
-  _ = group.press("{to(3, 1)}p")
-  expect_refused(edit group, "{to(4, 2)}1\r", "Cy is pinned in Twin.")
-  expect_lines(group.press("{escape}{to(3, 1)}p{up}p{to(4, 2)}1\r"), [
+  var sitting = twin_and_loft()
+  _ = sitting.press("{to(3, 1)}p")
+  sitting.expect_refused("{to(4, 2)}1\r", "Cy is pinned in Twin.")
+  expect_lines(sitting.press("{escape}{to(3, 1)}p{up}p{to(4, 2)}1\r"), [
     "Moved Cy to Loft.",
     "Fair",
     "Share 716.67 366.67 166.66",
@@ -228,123 +208,118 @@ test "a room shrinks only if its pinned guests are among those who stay" {
 }
 
 test "too few places is said before a pin is" {
-  var group = twin_house()
-  _ = group.press("{to(3, 1)}p")
-  expect_refused(edit group, each("{to(4, 2)}1\r", "{to(0, 2)}-"), "without a place")
+  var sitting = twin_house()
+  _ = sitting.press("{to(3, 1)}p")
+  sitting.expect_refused(each("{to(4, 2)}1\r", "{to(0, 2)}-"), "without a place")
 }
 
 test "the others can swap around a pin" {
-  var group = Sitting.after("x{to(1, 5)}")
-  expect shows(group.press(""), "Share 888.00")
-  expect_lines(group.press("p"), [
+  var sitting = Sitting.after("x{to(1, 5)}")
+  expect shows(sitting.press(""), "Share 888.00")
+  expect_lines(sitting.press("p"), [
     "*Theo [850.00] 700.00 760.00 480.00 300.00",
     "Share 888.00",
     "Swaps that add 290.00",
     "Marek → Closet (-30.00)",
     "June → Bunks (+320.00)",
   ])
-  expect_lines(group.press("s"), [
+  expect_lines(sitting.press("s"), [
     "Swaps that add 30.00",
     "Ana & Ben → Attic (-300.00)",
     "Priya → Garden (+330.00)",
   ])
-  expect_lines(group.press("p"), ["Swaps that add 690.00", "Theo → ", "Priya → ", "Ana & Ben → "])
-  expect shows(group.press("s"), "Fair")
+  expect_lines(sitting.press("p"), ["Swaps that add 690.00", "Theo → ", "Priya → ", "Ana & Ben → "])
+  expect shows(sitting.press("s"), "Fair")
 }
 
 test "a pin turns a trade into a move to a free place" {
-  var group = spare_loft("600\r300\r580", "700\r450\r200")
-  expect_lines(group.press("{to(2, 3)} "), [
+  var sitting = spare_loft("600\r300\r580", "700\r450\r200")
+  expect_lines(sitting.press("{to(2, 3)} "), [
     "Swaps that add 480.00",
     "Ann → Loft",
     "Bob → Master",
     "Share 635.00 - 365.00",
   ])
-  expect shows(group.press("{up}p"), "Share 635.00 - 365.00")
-  expect printout(group).contains("add 250.00 of value:\n  Bob → Garden (+250.00)\nWithout")
+  expect shows(sitting.press("{up}p"), "Share 635.00 - 365.00")
+  expect sitting.printout().contains("add 250.00 of value:\n  Bob → Garden (+250.00)\nWithout")
 }
 
 test "if only moving a pinned guest would gain, that's suggested, and s is refused" {
-  var group = Sitting.after("x{to(1, 5)}pss")
-  screen = group.press("")
-  expect_lines(each(screen, printout(group)), [
+  var sitting = Sitting.after("x{to(1, 5)}pss")
+  screen = sitting.press("")
+  expect_lines(each(screen, sitting.printout()), [
     "Not fair",
     "Pins block every useful swap.",
     "Theo (pinned) → Attic (-90.00)",
     "Ana & Ben → Sea view (+750.00)",
   ])
   expect not screen.contains("Press s") and not screen.contains("s swap")
-  expect_refused(edit group, "s", "Theo is pinned in Sea view.")
-  expect shows(group.press("ps"), "Fair")
+  sitting.expect_refused("s", "Theo is pinned in Sea view.")
+  expect shows(sitting.press("ps"), "Fair")
 }
 
 test "a refusal below the prompt isn't cut short by names of 20 columns" {
-  var group = twin_and_loft()
-  _ = group.press("{to(0, 2)}Downstairs twin room\r{to(3, 0)}Bartholomew-Alexande\rp")
-  expect_refused(
-    edit group,
-    "{to(4, 2)}1\r",
-    "is pinned in Downstairs twin room. Unpin them first.",
-  )
+  var sitting = twin_and_loft()
+  _ = sitting.press("{to(0, 2)}Downstairs twin room\r{to(3, 0)}Bartholomew-Alexande\rp")
+  sitting.expect_refused("{to(4, 2)}1\r", "is pinned in Downstairs twin room. Unpin them first.")
 }
 
-const settled = "xss"
 const not_an_amount = "Type an amount of zero or more, such as 950 or 1,200.50."
 
 test "a name that's typed past the last value is refused" {
-  var group =
+  var sitting =
     Sitting.after("900\rA\rB\rC\rAnn\r400\r300\r200\rBob\r350\r350\r200\rCy\r300\r300\r300\r")
-  before = group.press("")
+  before = sitting.press("")
   expect_lines(before, ["Fair", "Share 350.00 300.00 250.00"])
   for name in ["Dee", "Paul", "Monique"] {
-    expect_refused(edit group, "{name}\r", not_an_amount)
-    expect group.state.mode == :typing
-    expect group.press(escape) == before
+    sitting.expect_refused("{name}\r", not_an_amount)
+    expect sitting.state.mode == :typing
+    expect sitting.press(escape) == before
   }
 
-  expect shows(group.press("u"), "Cy 300.00 300.00 [?]")
+  expect shows(sitting.press("u"), "Cy 300.00 300.00 [?]")
 }
 
 test "an amount's first character counts" {
-  var group = Sitting.after(settled + each(to(1, 1), to(0, 0)))
-  expect_refused(edit group, "{each(",", "$", "\u{2212}")}50\r", not_an_amount)
-  expect shows(group.press("{escape}.50\r"), " 0.50 ")
+  var sitting = Sitting.after(settled + each(to(1, 1), to(0, 0)))
+  sitting.expect_refused("{each(",", "$", "\u{2212}")}50\r", not_an_amount)
+  expect shows(sitting.press("{escape}.50\r"), " 0.50 ")
 }
 
 test "the first character of a room's places counts" {
-  var group = Sitting.after(settled + to(6, 4))
-  expect_refused(edit group, ",2\r", "from 1 to 20")
+  var sitting = Sitting.after(settled + to(6, 4))
+  sitting.expect_refused(",2\r", "from 1 to 20")
 }
 
 test "p does nothing on the rent, and the label of the places takes no entry" {
   (cell, keys) = each((to(0, 0), "p"), (to(6, 0), "D,2\r"))
-  var group = Sitting.after(settled + cell)
-  before = group.press("")
-  expect group.press(keys) == before and group.state.mode == :browsing
+  var sitting = Sitting.after(settled + cell)
+  before = sitting.press("")
+  expect sitting.press(keys) == before and sitting.state.mode == :browsing
 }
 
 test "Tab, or Right at the end of the text, accepts an entry and moves right" {
-  var group = Sitting.after(settled + to(1, 1))
-  expect shows(group.press("700{each("\t", right)}300\r"), "Theo 700.00 300.00 [760.00]")
-  expect shows(group.press("u"), "Theo 700.00 700.00 [760.00]")
-  expect shows(group.press("u"), "Theo 850.00 700.00 [760.00]")
+  var sitting = Sitting.after(settled + to(1, 1))
+  expect shows(sitting.press("700{each("\t", right)}300\r"), "Theo 700.00 300.00 [760.00]")
+  expect shows(sitting.press("u"), "Theo 700.00 700.00 [760.00]")
+  expect shows(sitting.press("u"), "Theo 850.00 700.00 [760.00]")
 }
 
 test "Down accepts an entry and moves down" {
-  var group = Sitting.after(settled + to(1, 1))
-  screen = group.press("700{down}300\r").replace("→", " ")
+  var sitting = Sitting.after(settled + to(1, 1))
+  screen = sitting.press("700{down}300\r").replace("→", " ")
   expect_lines(screen, ["Theo 700.00 700.00", "Ana & Ben [300.00] 900.00"])
 }
 
 test "an entry that's refused at an arrow stays open on its cell" {
-  var group = Sitting.after(settled + to(1, 1))
-  expect_refused(edit group, "1,50{down}", not_an_amount)
-  expect shows(group.press(""), "Worth of Sea view to Theo: 1,50")
+  var sitting = Sitting.after(settled + to(1, 1))
+  sitting.expect_refused("1,50{down}", not_an_amount)
+  expect shows(sitting.press(""), "Worth of Sea view to Theo: 1,50")
 }
 
 test "Left and Right move within the text" {
-  var group = Sitting.after(settled + to(1, 1))
-  expect shows(group.press("70{each(left, left + left + right)}5\r"), "Theo 750.00 700.00")
+  var sitting = Sitting.after(settled + to(1, 1))
+  expect shows(sitting.press("70{each(left, left + left + right)}5\r"), "Theo 750.00 700.00")
 }
 
 test "Tab moves right on the board, and goes on from a name" {
@@ -352,32 +327,31 @@ test "Tab moves right on the board, and goes on from a name" {
     (to(1, 1) + "700\t\t300\r", "Theo 700.00 700.00 [300.00]"),
     (to(1, 0) + "Sam\t700\r", "Sam 700.00 700.00 [760.00]"),
   )
-  var group = Sitting.after(settled)
-  expect shows(group.press(keys).replace("→", " "), row)
+  var sitting = Sitting.after(settled)
+  expect shows(sitting.press(keys).replace("→", " "), row)
 }
 
 test "a name that's typed after + is the new room's, or the new guest's" {
-  var group = Sitting.after(settled + to(0, 1))
-  before = group.state.current.home
-  _ = group.press("+Loft\r")
-  expect group.state.current.home.rooms == before.rooms + ["Loft"]
+  var sitting = Sitting.after(settled + to(0, 1))
+  before = sitting.state.current.home
+  _ = sitting.press("+Loft\r")
+  expect sitting.state.current.home.rooms == before.rooms + ["Loft"]
 
-  _ = group.press("{to(1, 0)}+Sam\r")
-  expect_lines(printout(group), [
+  _ = sitting.press("{to(1, 0)}+Sam\r")
+  expect_lines(sitting.printout(), [
     "Theo 850.00 700.00 [760.00] 480.00 300.00 ?",
     "Sam ? ? ? ? ? [?]",
   ])
 }
 
 test "if + is refused, so is the name after it" {
-  var group = Sitting.after(settled + to(1, 0))
-  expect_refused(
-    edit group,
+  var sitting = Sitting.after(settled + to(1, 0))
+  sitting.expect_refused(
     "+",
     "That would leave someone without a place. Add a room or more places first.",
   )
-  expect group.state.at.cell() == :rent
-  expect_refused(edit group, "Sam\r", not_an_amount)
+  expect sitting.state.at.cell() == :rent
+  sitting.expect_refused("Sam\r", not_an_amount)
 }
 
 const always_envious = "Without swaps, someone is envious at any prices."
@@ -389,34 +363,33 @@ fn spare_bed(entries: Str) -> Sitting {
 }
 
 test "with a spare bed and an odd cent, the verdict doesn't say that someone is envious" {
-  var group = spare_bed("1,000.01\rTwin\rLoft\rAnn\r600\r400\rBob\r500.01\r500\r")
-  expect shows(group.press(""), "Share 500.01 500.00")
-  text = each(group.press(""), printout(group))
+  var sitting = spare_bed("1,000.01\rTwin\rLoft\rAnn\r600\r400\rBob\r500.01\r500\r")
+  expect shows(sitting.press(""), "Share 500.01 500.00")
+  text = each(sitting.press(""), sitting.printout())
   expect_lines(text, ["Not fair", "Bob → Twin (+0.01)", lowest_share])
   expect not text.contains("envious")
 }
 
 test "if a spare bed makes a pinned guest overpay, the verdict doesn't say that anyone is envious" {
-  var group = spare_bed("1,000\rMaster\rCloset\rAnn\r800\r200\rBob\r600\r300\rp")
-  expect_lines(group.press(""), ["*Bob", "Share 500.00 500.00"])
-  text = each(group.press(""), printout(group))
+  var sitting = spare_bed("1,000\rMaster\rCloset\rAnn\r800\r200\rBob\r600\r300\rp")
+  expect_lines(sitting.press(""), ["*Bob", "Share 500.00 500.00"])
+  text = each(sitting.press(""), sitting.printout())
   expect shows(text, lowest_share) and not text.contains("envious")
 }
 
 test "with no spare bed, an unfair verdict says that someone is envious at any prices" {
-  var group = Sitting.after("x")
-  text = each(group.press(""), printout(group))
+  var sitting = Sitting.after("x")
+  text = each(sitting.press(""), sitting.printout())
   expect shows(text, always_envious) and not shows(text, lowest_share)
 }
 
 test "a guest's name can't start with a star" {
-  var group = Sitting.after("x" + to(1, 0))
-  expect_refused(
-    edit group,
+  var sitting = Sitting.after("x" + to(1, 0))
+  sitting.expect_refused(
     each("*Theo\r", "\r *Theo\r"),
     "A guest's name can't start with *, which marks a pinned guest.",
   )
-  expect group.state.mode == :typing
+  expect sitting.state.mode == :typing
 }
 
 test "a star is fine later in a guest's name, or at the start of a room's" {
@@ -425,9 +398,9 @@ test "a star is fine later in a guest's name, or at the start of a room's" {
 }
 
 test "the help offers Space just on a guest's values" {
-  var group = Sitting.after(settled)
-  for column in 1..=5 { expect shows(group.press(to(1, column)), "space move in") }
+  var sitting = Sitting.after(settled)
+  for column in 1..=5 { expect shows(sitting.press(to(1, column)), "space move in") }
   for cell in [to(0, 0), to(1, 0), to(0, 1), to(6, 1), to(6, 0)] {
-    expect not shows(group.press(cell), "space move in")
+    expect not shows(sitting.press(cell), "space move in")
   }
 }

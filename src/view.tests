@@ -1,14 +1,10 @@
 import random
 import unicode
 import ./keys { down, escape, left, right, to, up }
-import ./money { Cents }
-import ./report
+import ./money
 import ./sheet { written }
-import ./screen/sitting { Sitting, screen_after, shows }
-
-// Fills in the first board. Ann starts in the Suite, but Bo wants it more.
-const three_friends =
-  "900\rSuite\rLoft\rNook\r" + "Ann\r400\r400\r100\rBo\r600\r200\r100\rCy\r400\r300\r200\r"
+import ./screen/houses { three_friends }
+import ./screen/sitting { Sitting, screen_after, screen_of_size, shows }
 
 test "the whole board can be typed in reading order" {
   screen = screen_after(three_friends)
@@ -297,12 +293,6 @@ test "a narrow screen keeps the verdict whole, and leaves out the deals" {
 const two_in_millions = "{to(1, 0)}-{to(0, 1)}-30000000\rSuite\rLoft\r"
   + "Alexandra & Christopher\r25000000\r0\rBo\r12345678\r5\r{to(2, 1)}"
 
-fn screen_of_size(size: (Int, Int), keys: Str) -> Text {
-  var sitting = Sitting.after(keys)
-  sitting.session.resize(size)
-  sitting.press("")
-}
-
 test "a narrow screen cuts a name, and not an amount" {
   expect shows(screen_of_size((34, 24), two_in_millions), "[25,000,000.00]")
 }
@@ -516,7 +506,7 @@ fn Sitting.expect_whole_verdict(edit self) {
   screen = @press("")
   shown = screen.lines().filter_map(line => line.split_text("│").get(1)).join("")
 
-  sections = report.write(@state.current).split_text("\n\n").map(text => copy text)
+  sections = @printout().split_text("\n\n").map(text => copy text)
   section = sections[sections.size - @state.current.home.guest_count() - 1]
   (title, some(reasons)) = section.cut_text(". ") else panic("the verdict has no title")
   expect screen.contains(" {title} ")

@@ -3,7 +3,6 @@ import random
 import ../keys { down, escape, left, right, up }
 import ../money { Cents }
 import ../readback
-import ../report
 import ../sheet { Named, Sheet, written }
 import ./sitting { Sitting, shows }
 
@@ -222,7 +221,7 @@ fn Pair.pin(edit self) {
 // The model doesn't choose a circle. It takes the one that was suggested, which has to be a gain.
 fn Pair.swap(edit self) {
   suggestion = @sitting.state.current.suggestion
-  shown = readback.read_printout(@now, report.write(@sitting.state.current))
+  shown = readback.read_printout(@now, @sitting.printout())
   @command("s")
   circle = suggestion else return
 
@@ -312,7 +311,7 @@ fn Pair.expect_agreement(edit self) {
   expect (state.at.row, state.at.column) == (@row, @column) and state.mode == :browsing
   expect state.is_untouched() == @earlier.is_empty() and not @sitting.session.has_quit()
 
-  printed = readback.read_printout(@now, report.write(state.current))
+  printed = readback.read_printout(@now, @sitting.printout())
   screen = @sitting.press("")
   printed.expect_table(@now, screen)
   printed.expect_panels(@now, @selected(), screen)
