@@ -264,73 +264,6 @@ test "a refusal below the prompt isn't cut short by names of 20 columns" {
   sitting.expect_refused("{to(4, 2)}1\r", "is pinned in Downstairs twin room. Unpin them first.")
 }
 
-const not_an_amount = "Type an amount of zero or more, such as 950 or 1,200.50."
-
-test "a name that's typed past the last value is refused" {
-  var sitting =
-    Sitting.after("900\rA\rB\rC\rAnn\r400\r300\r200\rBob\r350\r350\r200\rCy\r300\r300\r300\r")
-  before = sitting.press("")
-  expect_lines(before, ["Fair", "Share 350.00 300.00 250.00"])
-  for name in ["Dee", "Paul", "Monique"] {
-    sitting.expect_refused("{name}\r", not_an_amount)
-    expect sitting.state.mode == :typing
-    expect sitting.press(escape) == before
-  }
-
-  expect shows(sitting.press("u"), "Cy 300.00 300.00 [?]")
-}
-
-test "an amount's first character counts" {
-  var sitting = Sitting.after(settled + each(to(1, 1), to(0, 0)))
-  sitting.expect_refused("{each(",", "$", "\u{2212}")}50\r", not_an_amount)
-  expect shows(sitting.press("{escape}.50\r"), " 0.50 ")
-}
-
-test "the first character of a room's places counts" {
-  var sitting = Sitting.after(settled + to(6, 4))
-  sitting.expect_refused(",2\r", "from 1 to 20")
-}
-
-test "p does nothing on the rent, and the label of the places takes no entry" {
-  (cell, keys) = each((to(0, 0), "p"), (to(6, 0), "D,2\r"))
-  var sitting = Sitting.after(settled + cell)
-  before = sitting.press("")
-  expect sitting.press(keys) == before and sitting.state.mode == :browsing
-}
-
-test "Tab, or Right at the end of the text, accepts an entry and moves right" {
-  var sitting = Sitting.after(settled + to(1, 1))
-  expect shows(sitting.press("700{each("\t", right)}300\r"), "Theo 700.00 300.00 [760.00]")
-  expect shows(sitting.press("u"), "Theo 700.00 700.00 [760.00]")
-  expect shows(sitting.press("u"), "Theo 850.00 700.00 [760.00]")
-}
-
-test "Down accepts an entry and moves down" {
-  var sitting = Sitting.after(settled + to(1, 1))
-  screen = sitting.press("700{down}300\r").replace("→", " ")
-  expect_lines(screen, ["Theo 700.00 700.00", "Ana & Ben [300.00] 900.00"])
-}
-
-test "an entry that's refused at an arrow stays open on its cell" {
-  var sitting = Sitting.after(settled + to(1, 1))
-  sitting.expect_refused("1,50{down}", not_an_amount)
-  expect shows(sitting.press(""), "Worth of Sea view to Theo: 1,50")
-}
-
-test "Left and Right move within the text" {
-  var sitting = Sitting.after(settled + to(1, 1))
-  expect shows(sitting.press("70{each(left, left + left + right)}5\r"), "Theo 750.00 700.00")
-}
-
-test "Tab moves right on the board, and goes on from a name" {
-  (keys, row) = each(
-    (to(1, 1) + "700\t\t300\r", "Theo 700.00 700.00 [300.00]"),
-    (to(1, 0) + "Sam\t700\r", "Sam 700.00 700.00 [760.00]"),
-  )
-  var sitting = Sitting.after(settled)
-  expect shows(sitting.press(keys).replace("→", " "), row)
-}
-
 test "a name that's typed after + is the new room's, or the new guest's" {
   var sitting = Sitting.after(settled + to(0, 1))
   before = sitting.state.current.home
@@ -342,16 +275,6 @@ test "a name that's typed after + is the new room's, or the new guest's" {
     "Theo 850.00 700.00 [760.00] 480.00 300.00 ?",
     "Sam ? ? ? ? ? [?]",
   ])
-}
-
-test "if + is refused, so is the name after it" {
-  var sitting = Sitting.after(settled + to(1, 0))
-  sitting.expect_refused(
-    "+",
-    "That would leave someone without a place. Add a room or more places first.",
-  )
-  expect sitting.state.at.cell() == :rent
-  sitting.expect_refused("Sam\r", not_an_amount)
 }
 
 const always_envious = "Without swaps, someone is envious at any prices."

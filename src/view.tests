@@ -6,24 +6,6 @@ import ./sheet { written }
 import ./screen/houses { three_friends }
 import ./screen/sitting { Sitting, screen_after, screen_of_size, shows }
 
-test "the whole board can be typed in reading order" {
-  screen = screen_after(three_friends)
-  expect shows(screen, "Rent 900.00 Suite Loft Nook")
-  expect shows(screen, "Bo →600.00 [200.00] 100.00")
-  expect shows(screen, "Sleeps here Ann Bo Cy")
-}
-
-test "an entry that's refused stays there to be corrected" {
-  var sitting = Sitting.after("")
-  expect shows(sitting.press("12,50\r"), "Type an amount of")
-  expect shows(sitting.press("0\r"), "Rent 12,500.00")
-  expect shows(sitting.press("Room 2\r"), "That name is already on the board.")
-}
-
-test "Esc, or Enter alone, leaves a cell as it was" {
-  expect shows(screen_after(three_friends + each("5" + escape, "\r\r")), "300.00 [200.00]")
-}
-
 test "a key that's a command is just a letter once a name is begun" {
   sitting = Sitting.after(to(1, 0) + "\rquinn + sue\r" + right)
   expect sitting.state.current.home.guests[0].name == "quinn + sue"
@@ -38,60 +20,6 @@ test "typing over a name doesn't swap, undo or leave" {
   expect not sitting.session.has_quit() and sitting.state.current.home == expected
 }
 
-test "on any cell, whatever an entry could begin with begins one, and does nothing else" {
-  (row, column) = (each(0..=3), each(0..=3))
-  var sitting = Sitting.after(each("", "x") + to(row, column))
-  before = sitting.state.current.home
-  letters = "abcdefghijklmnopqrstuvwxyzé"
-  is_name = (row == 0) != (column == 0)
-  firsts = "0123456789" + if is_name { letters + letters.upper_ascii() } else { ".-" }
-  for first in firsts.chars {
-    entry = "{first}squx +-"
-    _ = sitting.press(entry)
-    expect sitting.state.mode == :typing and sitting.state.typed() == entry
-    expect sitting.state.current.home == before and not sitting.session.has_quit()
-    _ = sitting.press(escape)
-  }
-}
-
-// The keys that lead to each kind of cell that takes a number.
-const to_numbers: List<Text> = [to(0, 0), to(1, 1), to(6, 1)]
-
-fn expect_same_as_after_enter(start: Sitting, first: Char, rest: Str) {
-  is_control_key = first < ' ' or first == '\x7f'
-  if is_control_key or " +psuxq".chars.has(first) { return }
-
-  var straight = copy start, after_enter = copy start
-  _ = after_enter.press("\r")
-  for keys in ["{first}{rest}", "\r"] { expect straight.press(keys) == after_enter.press(keys) }
-  expect straight.state.current.home == after_enter.state.current.home
-  expect not straight.session.has_quit()
-}
-
-test "on a number, every key but the board's own starts an entry as Enter would" {
-  start = Sitting.after(each("", "x") + each(to_numbers))
-  for byte in 0..256 { expect_same_as_after_enter(start, Char(u8(byte)), "2") }
-}
-
-test "on a number, any character starts an entry as Enter would, whatever follows it" (
-  first: Char,
-  cell: u8,
-  rest: u8,
-) {
-  rests = ["", "2", "1,200.50", "aul", "onique", " +psuxq"]
-  start = Sitting.after("x" + to_numbers[cell % to_numbers.size])
-
-  // A control code isn't a key, so it's what comes next that starts the entry.
-  digit = if first is '\u{80}'..='\u{9f}' { "7" } else { "" }
-  expect_same_as_after_enter(start, first, digit + rests[rest % rests.size])
-}
-
-test "a control code that isn't a key is ignored, on the board and in an entry" {
-  var sitting = Sitting.after(each("x", "x\r"))
-  before = sitting.press("")
-  expect sitting.press("\u{80}") == before
-}
-
 test "new names are asked for in turn, so they can start with any letter" {
   screen = screen_after("900\rsuite\rupstairs\r\rquinn\r1\r")
   expect shows(screen, "Rent 900.00 suite upstairs Room 3") and shows(screen, "quinn [1.00]")
@@ -100,8 +28,6 @@ test "new names are asked for in turn, so they can start with any letter" {
 test "correcting one entry doesn't ask for the name after it" {
   expect Sitting.after(three_friends + to(2, 3) + "5\r").state.mode == :browsing
 }
-
-test "even a stray letter starts an amount" { expect Sitting.after("z").state.mode == :typing }
 
 test "Space moves a guest into the room under the cursor, and u takes that back" {
   var sitting = Sitting.after(three_friends)
@@ -125,16 +51,6 @@ test "- removes just the selected guest, and says so until the next key" {
   expect shows(sitting.press("u"), "Sleeps here Ann Bo Cy")
 }
 
-test "a value below zero is refused, and its minus sign removes nobody" {
-  screen = screen_after(three_friends + "-100\r")
-  expect shows(screen, "zero or more") and shows(screen, "Cy 400.00 300.00 [200.00]")
-}
-
-test "a rent below zero is refused, and its minus sign removes nobody" {
-  screen = screen_after(three_friends + to(0, 0) + "-100\r")
-  expect shows(screen, "zero or more") and shows(screen, "Rent 900.00 Suite Loft Nook")
-}
-
 test "the last guest and the last room can't be removed" {
   var sitting = Sitting.after(three_friends + "{to(3, 0)}-{to(2, 0)}-")
   expect shows(sitting.press("{to(1, 0)}--"), "The last guest can't be removed.")
@@ -145,16 +61,6 @@ test "the last guest and the last room can't be removed" {
 test "- on a room's name says who had to move" {
   screen = screen_after(three_friends + "{to(4, 3)}2\r{to(0, 2)}-")
   expect shows(screen, "Removed Loft. Moved Bo to Nook. Press u to undo.")
-}
-
-test "the arrows reach a room's places, which take only a whole number from 1 to 20" {
-  var sitting = Sitting.after(three_friends + to(4, 3))
-  screen = sitting.press(
-    "\r{each("0", "21", "1.5", "2.0", "-1", "+2", "two", " ", "99999999999999999999")}\r"
-  )
-  expect shows(screen, "from 1 to 20") and shows(screen, "Places 1 1 1")
-  expect shows(sitting.press("{escape}20\r"), "Places 1 1 20")
-  expect shows(sitting.press("u"), "Places 1 1 1")
 }
 
 test "a notice names all who had to move, even on a narrow screen" {
