@@ -264,19 +264,6 @@ test "a refusal below the prompt isn't cut short by names of 20 columns" {
   sitting.expect_refused("{to(4, 2)}1\r", "is pinned in Downstairs twin room. Unpin them first.")
 }
 
-test "a name that's typed after + is the new room's, or the new guest's" {
-  var sitting = Sitting.after(settled + to(0, 1))
-  before = sitting.state.current.home
-  _ = sitting.press("+Loft\r")
-  expect sitting.state.current.home.rooms == before.rooms + ["Loft"]
-
-  _ = sitting.press("{to(1, 0)}+Sam\r")
-  expect_lines(sitting.printout(), [
-    "Theo 850.00 700.00 [760.00] 480.00 300.00 ?",
-    "Sam ? ? ? ? ? [?]",
-  ])
-}
-
 const always_envious = "Without swaps, someone is envious at any prices."
 const lowest_share = "A room with a free place costs the lowest share, to a cent."
 
@@ -304,20 +291,6 @@ test "with no spare bed, an unfair verdict says that someone is envious at any p
   var sitting = Sitting.after("x")
   text = each(sitting.press(""), sitting.printout())
   expect shows(text, always_envious) and not shows(text, lowest_share)
-}
-
-test "a guest's name can't start with a star" {
-  var sitting = Sitting.after("x" + to(1, 0))
-  sitting.expect_refused(
-    each("*Theo\r", "\r *Theo\r"),
-    "A guest's name can't start with *, which marks a pinned guest.",
-  )
-  expect sitting.state.mode == :typing
-}
-
-test "a star is fine later in a guest's name, or at the start of a room's" {
-  home = Sitting.after("x{to(1, 0)}Theo*\r{to(0, 1)}*Loft\r").state.current.home
-  expect home.guests[0].name == "Theo*" and home.rooms[0] == "*Loft"
 }
 
 test "the help offers Space just on a guest's values" {

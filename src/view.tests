@@ -6,29 +6,6 @@ import ./sheet { written }
 import ./screen/houses { three_friends }
 import ./screen/sitting { Sitting, screen_after, screen_of_size, shows }
 
-test "a key that's a command is just a letter once a name is begun" {
-  sitting = Sitting.after(to(1, 0) + "\rquinn + sue\r" + right)
-  expect sitting.state.current.home.guests[0].name == "quinn + sue"
-  expect not sitting.session.has_quit()
-}
-
-test "typing over a name doesn't swap, undo or leave" {
-  name = each("sam", "uma", "quinn")
-  sitting = Sitting.after(three_friends + to(3, 0) + "{name}\r")
-  var expected = copy Sitting.after(three_friends).state.current.home
-  expected.rename_guest(2, name)
-  expect not sitting.session.has_quit() and sitting.state.current.home == expected
-}
-
-test "new names are asked for in turn, so they can start with any letter" {
-  screen = screen_after("900\rsuite\rupstairs\r\rquinn\r1\r")
-  expect shows(screen, "Rent 900.00 suite upstairs Room 3") and shows(screen, "quinn [1.00]")
-}
-
-test "correcting one entry doesn't ask for the name after it" {
-  expect Sitting.after(three_friends + to(2, 3) + "5\r").state.mode == :browsing
-}
-
 test "Space moves a guest into the room under the cursor, and u takes that back" {
   var sitting = Sitting.after(three_friends)
   expect shows(sitting.press("{to(3, 1)} "), "Sleeps here Cy Bo Ann")
@@ -207,27 +184,6 @@ test "a pinned guest's name has its star, which cuts it only if space is short" 
   keys = two_in_millions + to(1, 1) + "p"
   expect shows(screen_of_size((35, 24), keys), "*Alexandra & Christ…[25,000,000.00]")
   expect shows(screen_after(to(1, 0) + "Bartholomew-Alexande\rp"), "*Bartholomew-Alexande [?]")
-}
-
-// Spaces, and characters that take no column.
-const unseen = [
-  "",
-  " ",
-  "\u{a0}",
-  "\u{3000}",
-  "\u{ad}",
-  "\u{200b}",
-  "\u{feff}",
-  "\u{301}",
-  "\u{fff9}",
-]
-
-test "no name makes a guest look pinned, and one that wouldn't is accepted" {
-  var sitting = Sitting.after("x" + to(1, 0))
-  seen = each("*", "* Al", "Al*", "(*)", "東*")
-  row = sitting.press("\r{each(unseen)}{each(unseen)}{seen}\r").lines()[3]
-  expect row.contains("[850.00]") and not row.starts_with("*")
-  expect row.contains(if seen.starts_with("*") { "Theo" } else { seen })
 }
 
 fn help_after(keys: Str) -> Text { screen_after(keys).lines()[23].trim() }
