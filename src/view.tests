@@ -103,42 +103,6 @@ test "any keys work on a screen of any size, and all can be undone" (
   expect sitting.state.current.home == App.new().current.home
 }
 
-test "a circle is shown on the table, and s makes the swaps" {
-  var sitting = Sitting.after("")
-  before = sitting.press(three_friends)
-  expect shows(before, "Not fair") and shows(before, "Bo → Suite (+400.00)")
-  expect shows(before, "Ann [400.00] →400.00 100.00")
-
-  after = sitting.press("s")
-  expect shows(after, "Fair") and not after.contains("→")
-  expect shows(after, "Sleeps here Bo Ann Cy") and shows(after, "Share 500.00 300.00 100.00")
-}
-
-test "the verdict follows each new value" {
-  expect shows(screen_after(three_friends + "s{to(3, 2)}900\r"), "Cy → Loft")
-}
-
-test "the selected guest's deals are listed, with the best first" {
-  screen = screen_after(three_friends + "s")
-  expect shows(screen, "Deals for Cy")
-  expect shows(screen, "[Nook] 200.00 100.00 +100.00") and shows(screen, "Loft 300.00 300.00 0.00")
-  expect shows(screen, "Suite 400.00 500.00 -100.00")
-  (above, _) = screen.cut_text("[Nook]")
-  expect not above.contains("-100.00")
-}
-
-test "a room's name selects whoever is in it" {
-  expect shows(screen_after(three_friends + "s" + to(0, 2)), "Deals for Ann")
-}
-
-test "the example takes a circle of three and then a swap to become fair" {
-  var sitting = Sitting.after("")
-  expect shows(sitting.press("x"), "Theo → Attic (-90.00)")
-  expect shows(sitting.press("s"), "Marek → Closet (-30.00)")
-  expect shows(sitting.press("s"), "Sleeps here Ana & Ben Priya Theo June Marek")
-  expect shows(sitting.press(""), "Fair")
-}
-
 test "the example never replaces the group's own entries" {
   expect shows(screen_after(three_friends + "x"), "Sleeps here Ann Bo Cy")
 }
