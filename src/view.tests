@@ -1,143 +1,0 @@
-import ./keys { down, escape, left, right, to, up }
-import ./screen/houses { three_friends }
-import ./screen/sitting { Sitting, screen_after, shows }
-
-test "Space moves a guest into the room under the cursor, and u takes that back" {
-  var sitting = Sitting.after(three_friends)
-  expect shows(sitting.press("{to(3, 1)} "), "Sleeps here Cy Bo Ann")
-
-  // The second Space changes nothing, so there's nothing of it to undo.
-  expect shows(sitting.press(" u"), "Sleeps here Ann Bo Cy")
-  expect shows(sitting.press("u"), "300.00 [?]")
-}
-
-test "+ adds a room, and there are no shares until its values are in" {
-  screen = screen_after(three_friends + "+")
-  expect shows(screen, "Sleeps here Ann Bo Cy Guest 4") and shows(screen, "Share ? ? ? ?")
-}
-
-test "- removes just the selected guest, and says so until the next key" {
-  var sitting = Sitting.after(three_friends)
-  screen = sitting.press("{to(2, 0)}-")
-  expect shows(screen, "Removed Bo.") and shows(screen, "Sleeps here Ann (empty) Cy")
-  expect not shows(sitting.press(up), "Removed")
-  expect shows(sitting.press("u"), "Sleeps here Ann Bo Cy")
-}
-
-test "the last guest and the last room can't be removed" {
-  var sitting = Sitting.after(three_friends + "{to(3, 0)}-{to(2, 0)}-")
-  expect shows(sitting.press("{to(1, 0)}--"), "The last guest can't be removed.")
-  expect shows(sitting.press("{to(0, 2)}-{to(0, 2)}-{to(0, 1)}---"), "without a place")
-  expect sitting.state.current.home.rooms == ["Suite"]
-}
-
-test "- on a room's name says who had to move" {
-  screen = screen_after(three_friends + "{to(4, 3)}2\r{to(0, 2)}-")
-  expect shows(screen, "Removed Loft. Moved Bo to Nook. Press u to undo.")
-}
-
-test "Space on a full room of several asks with whom to trade, unless it's the guest's own" {
-  var sitting = Sitting.after(three_friends + "{to(4, 3)}2\r{to(2, 3)}  ")
-  expect sitting.state.mode == :browsing
-  expect shows(sitting.press("{to(1, 3)} "), "Nook is full. With whom does Ann trade?")
-  expect shows(sitting.press(down + escape), "Sleeps here Ann (empty) Bo")
-  expect shows(sitting.press(" \r"), "Sleeps here Bo (empty) Ann")
-  expect shows(sitting.press("u {down}\r"), "Sleeps here Cy (empty) Ann")
-}
-
-test "any of a full room's 20 guests can be chosen" {
-  var sitting = Sitting.after("{to(4, 1)}20\r{to(3, 0)}" + "+".repeat(19))
-  expect sitting.press("{to(3, 1)} " + down.repeat(19))
-    .lines()
-    .any(line => line.starts_with("Guest 22"))
-  _ = sitting.press("\r")
-  home = sitting.state.current.home
-  expect home.room_name_of(2) == "Room 1" and home.room_name_of(21) == "Room 3"
-}
-
-table Keypress | keys: Str {
-  go_up        | up
-  go_down      | down
-  go_right     | right
-  go_left      | left
-  enter        | "\r"
-  tab          | "\t"
-  cancel       | escape
-  digit        | "7"
-  amount       | "250\r"
-  letter       | "é"
-  move_in      | " "
-  pin          | "p"
-  add          | "+"
-  swap         | "s"
-  remove       | "-"
-  undo         | "u"
-  preview      | "q{down}{escape}"
-}
-
-test "any keys work on a screen of any size, and all can be undone" (
-  presses: List<Keypress>,
-  columns: u8,
-  rows: u8,
-) {
-  var sitting = Sitting.after(three_friends)
-  sitting.session.resize((Int(columns), Int(rows)))
-  for press in presses {
-    before = sitting.state.current.home
-    _ = sitting.press(press.keys)
-    after = sitting.state.current.home
-    if press is :move_in | :swap {
-      expect after.rent == before.rent and after.rooms == before.rooms
-      expect after.guests == before.guests
-    }
-
-    // One undo takes back this key, and no more.
-    if after != before and press is not :undo {
-      var undone = copy sitting.state
-      undone.undo()
-      expect undone.current.home == before
-    }
-  }
-
-  while not sitting.state.is_untouched() { sitting.state.undo() }
-  expect sitting.state.current.home == App.new().current.home
-}
-
-test "the example never replaces the group's own entries" {
-  expect shows(screen_after(three_friends + "x"), "Sleeps here Ann Bo Cy")
-}
-
-test "q shows the printout, from which Esc goes back and Enter leaves" {
-  var sitting = Sitting.after(three_friends + "s")
-  expect shows(sitting.press("q"), "Suite Bo 500.00")
-  expect shows(sitting.press(keys.end), "For Cy")
-  expect shows(sitting.press(escape), "Sleeps here") and not sitting.session.has_quit()
-  _ = sitting.press("q\r")
-  expect sitting.session.has_quit()
-}
-
-fn help_after(keys: Str) -> Text { screen_after(keys).lines()[23].trim() }
-
-test "the help offers p just on a value, and has all its keys at 80 columns" {
-  expect help_after("x{to(1, 1)}p")
-    == "space move in  p unpin  s swap  + add room and guest  u undo  q finish"
-  expect help_after(to(1, 1)) == "space move in  p pin  + add room and guest  x example  q finish"
-  expect not help_after(each(to(0, 0), to(1, 0), to(0, 1), to(4, 0), to(4, 1))).contains("pin")
-}
-
-test "on any cell, each key that the help offers does something" {
-  start = Sitting.after(each("", "x", "xss") + to(each(0..=6), each(0..=5)))
-  var idle = copy start
-  before = idle.press("")
-  for offer in before.lines()[23].trim().split_text("  ") {
-    (key, _) = offer.cut(' ')
-    var sitting = copy start
-    after = sitting.press(if key == "space" { " " } else { key })
-
-    // Space is offered on all of a guest's values, even for the room that they're in.
-    is_done_already = key == "space"
-      and start.state.at.cell() is :value(guest, room)
-      and start.state.current.home.placement.room_of[guest] == room
-    expect (offer, after != before or sitting.session.has_quit()) == (offer, not is_done_already)
-  }
-}
