@@ -23,9 +23,9 @@ test "the shares are printed once the terminal is put back" {
   expect printed.contains("Sea view  Ana & Ben  1,118.00\n") and printed.contains("For June\n")
 }
 
-test "an untouched board closes at once, and prints nothing" {
+test "a board that's untouched, or all undone, closes at once, and prints nothing" {
   run_as_written()
-  Stdin.after(1s, "q")
+  Stdin.after(1s, each("q", "xssuuuq"))
   expect main() == 0 and not Stdout.out.contains("Vacation House Room Split\n")
 }
 

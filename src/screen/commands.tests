@@ -104,6 +104,14 @@ test "the example never replaces the group's own entries" {
   expect shows(screen_after(three_friends + "x"), "Sleeps here Ann Bo Cy")
 }
 
+test "once everything is undone, the example is offered again, and q leaves at once" {
+  var sitting = Sitting.after(settled)
+  screen = sitting.press("uuu")
+  expect screen == screen_after("") and shows(screen, "x example")
+  _ = sitting.press("q")
+  expect sitting.session.has_quit()
+}
+
 test "q shows the printout, from which Esc goes back and Enter leaves" {
   var sitting = Sitting.after(three_friends + "s")
   expect shows(sitting.press("q"), "Suite Bo 500.00")

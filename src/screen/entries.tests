@@ -1,5 +1,5 @@
 // How an entry starts, how it ends, and what becomes of one that's refused.
-import ../keys { down, escape, left, right, to }
+import ../keys { down, escape, left, pasted, right, to, up }
 import ./houses { settled, three_friends }
 import ./sitting { Sitting, expect_lines, screen_after, shows }
 
@@ -115,6 +115,41 @@ test "Tab moves right on the board, and goes on from a name" {
   )
   var sitting = Sitting.after(settled)
   expect shows(sitting.press(keys).replace("→", " "), row)
+}
+
+test "Up on the rent accepts the entry, and the cursor stays there" {
+  var sitting = Sitting.after(settled)
+  expect_lines(sitting.press("2,500{up}"), ["Fair", "Share 1,018.00 568.00 448.00 288.00 178.00"])
+  expect sitting.state.at.cell() == :rent and sitting.state.mode == :browsing
+}
+
+test "Tab on the board, and Right in an entry, stop at the last room" {
+  var sitting = Sitting.after("{settled}{to(1, 5)}\t")
+  expect sitting.state.at.cell() == :value(0, 4)
+  expect shows(sitting.press("310{right}"), "Theo 850.00 700.00 [760.00] 480.00 310.00")
+  expect sitting.state.at.cell() == :value(0, 4) and sitting.state.mode == :browsing
+}
+
+test "an empty entry, or one that repeats its cell, isn't a step to undo" {
+  var sitting = Sitting.after(settled + to(1, 1))
+  before = sitting.state.current.home
+  _ = sitting.press("\r{down}1350\r")
+  expect sitting.state.current.home == before
+  expect shows(sitting.press("u"), "Swaps that add 290.00")
+}
+
+test "a paste needs an open entry, and its line break doesn't end that" {
+  var sitting = Sitting.after(settled + to(1, 1))
+  before = sitting.press("")
+  paste = pasted("700" + each("\n", "\r", "\r\n"))
+  expect sitting.press(paste) == before
+  expect_lines(sitting.press("\r{paste}"), ["Worth of Sea view to Theo: 700", "Theo 850.00"])
+  expect shows(sitting.press("\r"), "Theo 700.00 700.00")
+}
+
+test "two amounts that are pasted into one entry are refused" {
+  var sitting = Sitting.after("{settled}{to(1, 1)}\r")
+  sitting.expect_refused(pasted("700{each("\n", "\r", "\r\n", "\t")}300") + "\r", not_an_amount)
 }
 
 test "an entry that's refused stays there to be corrected" {

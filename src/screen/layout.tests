@@ -4,8 +4,8 @@ import unicode
 import ../keys { escape, to, up }
 import ../money
 import ../sheet { written }
-import ./houses { three_friends }
-import ./sitting { Sitting, screen_after, screen_of_size, shows }
+import ./houses { settled, three_friends }
+import ./sitting { Sitting, expect_lines, screen_after, screen_of_size, shows }
 
 test "the example's names fit on an ordinary terminal" {
   expect not screen_after(each("x", "xss", "xss++") + to(2, 0)).contains("…")
@@ -27,6 +27,18 @@ test "a circle of six can be read on an ordinary terminal" {
   screen = screen_after(keys)
   expect shows(screen, "Christopher → Master bedroom (+500.00)")
   expect shows(screen, "Without swaps, someone is envious at any prices.")
+}
+
+test "the shortest window has one guest and every share, and a shorter one asks to be larger" {
+  screen = screen_of_size((80, 9), settled)
+  expect_lines(screen, [
+    "guests 1-1 of 5",
+    "Theo 850.00 700.00 [760.00] 480.00 300.00",
+    "Sleeps here Ana & Ben Priya Theo June Marek",
+    "Share 1,118.00 668.00 548.00 388.00 278.00",
+  ])
+  expect not shows(screen, "Fair")
+  expect shows(screen_of_size((80, 8), settled), "Enlarge the window to see the board.")
 }
 
 test "a narrow screen keeps the verdict whole, and leaves out the deals" {

@@ -22,6 +22,15 @@ test "new names are asked for in turn, so they can start with any letter" {
   expect shows(screen, "Rent 900.00 suite upstairs Room 3") and shows(screen, "quinn [1.00]")
 }
 
+test "Tab goes on to ask for a new name, so + is part of it" {
+  expect Sitting.after("900\t+1\r").state.current.home.rooms == ["+1", "Room 2", "Room 3"]
+}
+
+test "an arrow doesn't ask for a new name, so + adds a room" {
+  home = Sitting.after("900{right}+1\r").state.current.home
+  expect home.rooms == ["Room 1", "Room 2", "Room 3", "1"]
+}
+
 test "correcting one entry doesn't ask for the name after it" {
   expect Sitting.after(three_friends + to(2, 3) + "5\r").state.mode == :browsing
 }

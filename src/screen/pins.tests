@@ -142,3 +142,17 @@ test "if only moving a pinned guest would gain, that's suggested, and s is refus
   sitting.expect_refused("s", "Theo is pinned in Sea view.")
   expect shows(sitting.press("ps"), "Fair")
 }
+
+test "the verdict warns of a payment to stay only once the pin is gone and the split is fair" {
+  var sitting =
+    Sitting.after("{to(3, 0)}-{to(0, 3)}-300\rMaster\rCloset\rAnn\r900\r100\rBob\r1,000\r0\r")
+  screen = sitting.press("p")
+  expect_lines(screen, ["*Bob", "Not fair", "Share 600.00 -300.00"])
+  expect shows(sitting.explanation("Bob"), "are paid 300.00")
+  expect not shows(screen, "Paid by") and not shows(sitting.printout(), "Paid by")
+  expect_lines(sitting.press("ps"), [
+    "Fair",
+    "Share 550.00 -250.00",
+    "Paid by the others to stay: Ann.",
+  ])
+}

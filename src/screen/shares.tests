@@ -26,6 +26,18 @@ test "the example takes a circle of three and then a swap to become fair" {
   expect shows(sitting.press(""), "Fair")
 }
 
+test "of two placements that tie for best, just one is aimed for" {
+  rows = ["300\r500\r300\r300", "500\r300\r500\r300", "300\r300\r300\r500", "500\r300\r500\r300"]
+  var sitting = Sitting.after("+1,600\r" + "\r".repeat(4) + rows.map(row => "\r{row}\r").join(""))
+  expect_lines(sitting.press(""), ["Swaps that add 400.00", "Guest 1 → Room 2", "Guest 2 → Room 1"])
+  expect_lines(sitting.press("s"), [
+    "Swaps that add 400.00",
+    "Guest 3 → Room 4",
+    "Guest 4 → Room 3",
+  ])
+  expect_lines(sitting.press("s"), ["Fair", "Share 400.00 400.00 400.00 400.00"])
+}
+
 test "a chain of moves into a spare room is suggested, and s makes the split fair" {
   var sitting = spare_loft("600\r300\r580", "700\r450\r200")
   expect_lines(sitting.printout(), ["Not fair.", "Master Ann 567.50", "Garden Bob 432.50"])
