@@ -1,11 +1,11 @@
 #!/usr/bin/env python3
 """Types large houses with the largest amounts into the built program, takes every suggestion, and
 checks each printout, which goes to a pipe, against the values that were typed."""
-import fcntl, os, pty, random, re, struct, subprocess, sys, termios, threading
+import random, re, subprocess, sys, threading
+from terminal import DOWN, LEFT, PROGRAM, RIGHT, UP, Terminal
 
 SIZE = int(sys.argv[1]) if len(sys.argv) > 1 else 30
 MAX_CENTS = 9_999_999_999_99
-UP, DOWN, RIGHT, LEFT = "\x1b[A", "\x1b[B", "\x1b[C", "\x1b[D"
 
 rng = random.Random(1)
 
@@ -14,39 +14,18 @@ def typed(cents):
     return f"{cents // 100}.{cents % 100:02}\r"
 
 
-def take_terminal():
-    os.setsid()
-    fcntl.ioctl(0, termios.TIOCSCTTY, 0)
-
-
 def printout_after(keys):
-    keyboard, terminal = pty.openpty()
-    fcntl.ioctl(terminal, termios.TIOCSWINSZ, struct.pack("HHHH", 24, 80, 0, 0))
-    program = subprocess.Popen(
-        [os.environ["PROGRAM"]], stdin=terminal, stdout=subprocess.PIPE, preexec_fn=take_terminal
-    )
-    is_drawn = threading.Event()
+    terminal = Terminal()
 
     def watch_screen():
-        screen = b""
-        while b"Sleeps here" not in screen:
-            screen += os.read(keyboard, 65536)
-        is_drawn.set()
-        while os.read(keyboard, 65536):  # The program would wait if nobody read its screen.
+        while terminal.read():  # The program would wait if nobody read its screen.
             pass
 
-    def type_keys():
-        is_drawn.wait()
-        unsent = keys.encode()
-        while unsent:
-            unsent = unsent[os.write(keyboard, unsent):]
-
-    for job in (watch_screen, type_keys):
-        threading.Thread(target=job, daemon=True).start()
-    try:
+    with terminal.running([PROGRAM], stdout=subprocess.PIPE) as program:
+        terminal.wait_for_board()
+        for job in (watch_screen, lambda: terminal.press(keys)):
+            threading.Thread(target=job, daemon=True).start()
         printout = program.communicate(timeout=120)[0].decode()
-    finally:
-        program.kill()
 
     assert program.returncode == 0
     return printout

@@ -1,41 +1,20 @@
 #!/usr/bin/env python3
 """Prints the settled example in each way that's meant to work, and checks the printout and the
 terminal's settings afterward."""
-import fcntl, os, pathlib, pty, select, struct, subprocess, tempfile, termios
-
-PROGRAM = os.path.abspath(os.environ["PROGRAM"])
-
-
-def take_terminal():
-    os.setsid()
-    fcntl.ioctl(0, termios.TIOCSCTTY, 0)
-
-
-def read_until(keyboard, text):
-    screen = b""
-    while text not in screen:
-        assert select.select([keyboard], [], [], 30)[0], f"it didn't show {text}"
-        screen += os.read(keyboard, 65536)
-    return screen
+import pathlib, subprocess, tempfile
+from terminal import PROGRAM, Terminal
 
 
 def printed_by(redirection, folder):
     """Returns what's left on the terminal once the board has closed."""
-    keyboard, terminal = pty.openpty()
-    fcntl.ioctl(terminal, termios.TIOCSWINSZ, struct.pack("HHHH", 24, 80, 0, 0))
-    settings = termios.tcgetattr(terminal)
-    shell = subprocess.Popen(
-        ["sh", "-c", f'"$0" {redirection}; echo "exit $?."; read line', PROGRAM],
-        stdin=terminal, stdout=terminal, cwd=folder, preexec_fn=take_terminal,
-    )
-    try:
-        read_until(keyboard, b"Sleeps here")
-        os.write(keyboard, b"xssq\r")
-        screen = read_until(keyboard, b"exit 0.")
-        assert termios.tcgetattr(terminal) == settings, redirection
-    finally:
-        shell.kill()
-        shell.wait()
+    terminal = Terminal()
+    settings = terminal.settings()
+    shell = ["sh", "-c", f'"$0" {redirection}; echo "exit $?."; read line', PROGRAM]
+    with terminal.running(shell, stdout=terminal.device, cwd=folder):
+        terminal.wait_for_board()
+        terminal.press("xssq\r")
+        screen = terminal.read_until(b"exit 0.")
+        assert terminal.settings() == settings, redirection
 
     text = screen.decode().replace("\r\n", "\n").rpartition("\x1b[?1049l")[2]
     return text[text.index("Vacation House"):text.index("exit 0.")]
