@@ -46,9 +46,8 @@ test "the circle is the one that gains most on the shortest way to a best placem
   (size, limit) = (2 + rng.below(5), rng.choice([2, 5, 1000]) else panic("there are three"))
   values = List.filled_by(size, _ => List.filled_by(size, _ => Cents(rng.below(limit))))
   scored = every_order(size).map(rooms => {
-    total = List.filled_by(size, guest => Int(values[guest][rooms[guest]])).sum()
     staying = List.filled_by(size, guest => Int(rooms[guest] == guest)).sum()
-    ((total, staying), rooms)
+    ((total_in(values, rooms), staying), rooms)
   })
 
   top = scored.map(((score, _)) => score).max() else panic("there's an order")

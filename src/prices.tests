@@ -1,8 +1,7 @@
 import random
-import ./helpers {
-  bids_in, bids_of, every_order, every_placement, house_of, shared_house, total_in,
-}
+import ./helpers { bids_in, bids_of, every_order, every_placement, shared_house, total_in }
 import ./money { Cents }
+import ./placement { Places }
 
 fn fair_shares(rent: Cents, values: [List<Cents>]) -> List<Int>? {
   shares_within(bids_of(rent, values), 0)
@@ -166,28 +165,21 @@ test "no split has less envy than the least envied, but for rounding" (
   expect_least_envied(bids_of(rent, rows.map(row => row.map(value => Cents(value)))), 12)
 }
 
-fn placed(rent: Cents, values: [List<Cents>], rooms: [Size]) -> Bids {
-  var home = house_of(rent, values)
-  for guest, room in rooms { home.move_guest(guest, room) }
-  Bids.of(home) else panic("nothing is blank")
-}
-
 test "shares are the kindest or least envied for 2 to 5 guests who have moved, and may be paid" {
   (size, most) = each((2, 30), (3, 12), (4, 6), (5, 3))
-  orders = every_order(size)
+  (places, orders) = (List.filled(size, Places(1)), every_order(size))
   var rng = random.new(3), paid_count = 0
   for _ in 0..20 {
     // Guests who mostly agree about the rooms, and a low rent, are what lead to payments.
     common = List.filled_by(size, _ => rng.below(most))
     values = List.filled_by(size, _ => common.map(value => Cents(min(value + rng.below(3), most))))
     rent = Cents(rng.below(most))
-    best = orders.max_by(
-      order => List.filled_by(size, guest => Int(values[guest][order[guest]])).sum()
-    ) else panic("there's an order")
-    offers = placed(rent, values, best)
+    best = orders.max_by(order => total_in(values, order)) else panic("there's an order")
+    offers = bids_in(shared_house(rent, values, places, best))
     paid_count += Int(largest_payment(shares_within(offers, 0) else panic("it's the best")) > 0)
     expect_kindest(offers, most)
-    expect_least_envied(placed(rent, values, orders[rng.below(orders.size)]), most)
+    room_of = orders[rng.below(orders.size)]
+    expect_least_envied(bids_in(shared_house(rent, values, places, room_of)), most)
   }
 
   expect paid_count > 0

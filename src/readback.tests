@@ -14,6 +14,9 @@ pub fn tidy_lines(text: Str) -> List<Text> {
   text.lines().map(line => line.words().list().join(" "))
 }
 
+// Reads an amount as it's printed, with two decimals.
+pub fn cents_in(amount: Str) -> Int? { amount.replace(",", "").replace(".", "").to_int() }
+
 fn signed(cents: Int) -> Text {
   if cents > 0 { "+{written(cents)}" } else { written(cents) }
 }
@@ -108,7 +111,7 @@ fn Printed.read_shares(edit self, now: Sheet, lines: [Text]) {
     if now.guests_in(room).is_empty() { expected.push("{room.name} (empty)") }
     for guest in now.guests_in(room) {
       word = lines[expected.size].words().last() else panic("the line is empty")
-      share = word.replace(",", "").replace(".", "").to_int() else panic("that isn't an amount")
+      share = cents_in(word) else panic("that isn't an amount")
       expected.push("{room.name} {guest.name} {written(share)}")
       @shares[guest.id] = share
     }

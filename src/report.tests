@@ -110,7 +110,7 @@ test "the shares add up to the rent as they're printed" (rent: Cents, rows: [[Ce
   var total = 0
   for line in text.lines()[3..6] {
     share = line.words().last() else panic("the line is empty")
-    total += share.replace(",", "").replace(".", "").to_int() else panic("that isn't an amount")
+    total += readback.cents_in(share) else panic("that isn't an amount")
   }
 
   expect total == rent

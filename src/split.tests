@@ -1,18 +1,16 @@
 import random
-import ./helpers { bids_of, every_placement, house_of, shared_house, total_in }
+import ./helpers { bids_in, bids_of, every_placement, house_of, shared_house, total_in }
 import ./house { House }
 import ./money { Cents, max_cents }
-
-fn split_of(home: House) -> Split { Split.of(Bids.of(home) else panic("nothing is blank")) }
 
 // Takes each suggestion until the split is fair, and checks every split on the way against the
 // words of the spec.
 fn settle(take home: House) {
-  offers = helpers.bids_in(home)
+  offers = bids_in(home)
   (rent, values) = (offers.rent, offers.values)
   var moved = Set<Size>()
   loop {
-    answer = split_of(home)
+    answer = Split.of(bids_in(home))
     expect answer.shares.sum() == rent
     circle = answer.circle else break
 
@@ -27,7 +25,7 @@ fn settle(take home: House) {
   }
 
   rooms = home.placement.room_of
-  shares = split_of(home).shares
+  shares = Split.of(bids_in(home)).shares
   for guest, own in rooms {
     for room, value in values[guest] {
       paid = if home.placement.has_free_place(room) {
@@ -78,7 +76,7 @@ test "shared rooms and spare places can be settled" (seed: u64) {
 
 test "a room's price is the lowest share in it, and an empty room's is the lowest of all" {
   values: List<List<Cents>> = [[700, 300, 0], [500, 350, 0], [460, 400, 0]]
-  answer = split_of(shared_house(1252, values, [1, 2, 1], [0, 1, 1]))
+  answer = Split.of(bids_in(shared_house(1252, values, [1, 2, 1], [0, 1, 1])))
   expect answer.shares == [651, 301, 300] and answer.room_prices == [651, 300, 300]
   expect answer.price_for(0, 1) == 300 and answer.price_for(1, 1) == 301
 }

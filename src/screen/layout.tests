@@ -3,6 +3,7 @@ import random
 import unicode
 import ../keys { escape, to, up }
 import ../money
+import ../readback
 import ../sheet { written }
 import ./houses { settled, three_friends }
 import ./sitting { Sitting, expect_lines, screen_after, screen_of_size, shows }
@@ -134,8 +135,7 @@ fn expect_whole_amounts(screen: Str) {
     for word in unicode.split_where(line, char => char is ' ' | '[' | ']' | '(' | ')' | '→') {
       if not word.bytes.any(byte => byte.is_digit()) { continue }
       amount = if line.starts_with("Share") { word.trim_suffix("+") } else { word.trim_prefix("+") }
-      expect amount.replace(",", "").replace(".", "").to_int().map(cents => written(cents))
-        == amount
+      expect readback.cents_in(amount).map(cents => written(cents)) == amount
     }
   }
 }
