@@ -1,5 +1,5 @@
 import random
-import ./helpers { bids_in, bids_of, every_order, every_placement, shared_house, total_in }
+import ./helpers { Plan, bids_in, bids_of, every_order, every_placement, shared_house, total_in }
 import ./money { Cents }
 import ./placement { Places }
 
@@ -44,7 +44,7 @@ fn gains_toward(values: [List<Cents>], rooms: [Size]) -> List<Int> {
 test "the circle is the one that gains most on the shortest way to a best placement" (seed: u64) {
   var rng = random.new(seed)
   (size, limit) = (2 + rng.below(5), rng.choice([2, 5, 1000]) else panic("there are three"))
-  values = List.filled_by(size, _ => List.filled_by(size, _ => Cents(rng.below(limit))))
+  values = helpers.random_values(size, size, limit, edit rng)
   scored = every_order(size).map(rooms => {
     staying = List.filled_by(size, guest => Int(rooms[guest] == guest)).sum()
     ((total_in(values, rooms), staying), rooms)
@@ -101,12 +101,11 @@ fn gain_along(offers: Bids, goal: [Size], guests: [Size]) -> Int? {
 test "in shared rooms, no circle or chain on the way to a best placement gains more" (seed: u64) {
   var rng = random.new(seed)
   (size, limit) = (1 + rng.below(6), rng.choice([2, 5, 1000]) else panic("there are three"))
-  (places, room_of) = helpers.random_rooms(size, edit rng)
-  values = List.filled_by(size, _ => places.map(_ => Cents(rng.below(limit))))
-  offers = bids_in(shared_house(0, values, places, room_of))
-  scored = every_placement(size, places).map(rooms => {
-    staying = List.filled_by(size, guest => Int(rooms[guest] == room_of[guest])).sum()
-    ((total_in(values, rooms), staying), rooms)
+  plan = Plan { ..helpers.random_plan(size, limit, edit rng), rent: 0 }
+  offers = bids_in(plan.house())
+  scored = every_placement(size, plan.places).map(rooms => {
+    staying = List.filled_by(size, guest => Int(rooms[guest] == plan.room_of[guest])).sum()
+    ((total_in(plan.values, rooms), staying), rooms)
   })
 
   top = scored.map(((score, _)) => score).max() else panic("they fit")

@@ -72,6 +72,28 @@ pub fn random_rooms(guests: Size, edit rng: random.Rng) -> (List<Places>, List<S
   (places, copy beds[..guests])
 }
 
+// A row for each guest, of values that are below `limit`.
+pub fn random_values(
+  guests: Size,
+  rooms: Size,
+  limit: Int,
+  edit rng: random.Rng,
+) -> List<List<Cents>> {
+  List.filled_by(guests, _ => List.filled_by(rooms, _ => Cents(rng.below(limit))))
+}
+
+// The numbers that a house is built from, for a test to work out its own answer with.
+pub data Plan { rent: Cents, values: List<List<Cents>>, places: List<Places>, room_of: List<Size> }
+
+// The rooms are those of `random_rooms`, and every amount is below `limit`.
+pub fn random_plan(guests: Size, limit: Int, edit rng: random.Rng) -> Plan {
+  (places, room_of) = random_rooms(guests, edit rng)
+  values = random_values(guests, places.size, limit, edit rng)
+  Plan { rent: Cents(rng.below(limit)), values, places, room_of }
+}
+
+pub fn Plan.house(self) -> House { shared_house(@rent, @values, @places, @room_of) }
+
 pub fn bids_in(home: House) -> Bids { Bids.of(home) else panic("nothing is blank") }
 
 pub fn bids_of(rent: Cents, values: [List<Cents>]) -> Bids { bids_in(house_of(rent, values)) }

@@ -1,17 +1,15 @@
 import random
 import ./board { Board }
-import ./helpers { every_placement, shared_house, total_in }
+import ./helpers { every_placement, total_in }
 import ./house { House }
-import ./money { Cents }
+import ./money
 
 // A house of up to six guests, of whom about a third are pinned.
 fn pinned_house(seed: u64) -> House {
   var rng = random.new(seed)
   limit = rng.choice([2, 5, 1000_00, money.max_cents]) else panic("there are four")
-  (places, room_of) = helpers.random_rooms(1 + rng.below(6), edit rng)
-  values = room_of.map(_ => places.map(_ => Cents(rng.below(limit))))
-  var home = shared_house(Cents(rng.below(limit)), values, places, room_of)
-  for guest in 0..room_of.size {
+  var home = helpers.random_plan(1 + rng.below(6), limit, edit rng).house()
+  for guest in 0..home.guest_count() {
     if rng.below(3) == 0 { home.toggle_pin(guest) }
   }
 

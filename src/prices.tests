@@ -1,5 +1,5 @@
 import random
-import ./helpers { bids_in, bids_of, every_order, every_placement, shared_house, total_in }
+import ./helpers { Plan, bids_in, bids_of, every_order, every_placement, shared_house, total_in }
 import ./money { Cents }
 import ./placement { Places }
 
@@ -189,13 +189,11 @@ test "shares are the kindest or least envied with shared rooms and spare places"
   var rng = random.new(seed)
   size = 1 + rng.below(4)
   most = [30, 30, 12, 6][size - 1]
-  (places, room_of) = helpers.random_rooms(size, edit rng)
-  values = List.filled_by(size, _ => places.map(_ => Cents(rng.below(most))))
-  rent = Cents(rng.below(most))
-  best =
-    every_placement(size, places).max_by(rooms => total_in(values, rooms)) else panic("they fit")
-  offers = bids_in(shared_house(rent, values, places, best))
+  plan = helpers.random_plan(size, most, edit rng)
+  best = every_placement(size, plan.places).max_by(rooms => total_in(plan.values, rooms))
+    else panic("they fit")
+  offers = bids_in(Plan { ..plan, room_of: best }.house())
   expect shares_within(offers, 0) is not none
   expect_kindest(offers, most)
-  expect_least_envied(bids_in(shared_house(rent, values, places, room_of)), most)
+  expect_least_envied(bids_in(plan.house()), most)
 }

@@ -57,7 +57,7 @@ test "suggestions lead to a fair split in the best rooms, and nobody moves twice
   limit = each(1, 3, 1000_00, max_cents)
   var rng = random.new(2)
   for _ in 0..25 {
-    values = List.filled_by(size, _ => List.filled_by(size, _ => Cents(rng.below(limit + 1))))
+    values = helpers.random_values(size, size, limit + 1, edit rng)
     settle(house_of(Cents(rng.below(limit + 1)), values))
   }
 }
@@ -69,9 +69,7 @@ test "any amounts can be settled" (rent: Cents, rows: [[Cents; 4]; 4]) {
 test "shared rooms and spare places can be settled" (seed: u64) {
   var rng = random.new(seed)
   limit = rng.choice([1, 3, 1000_00, max_cents]) else panic("there are four")
-  (places, room_of) = helpers.random_rooms(1 + rng.below(6), edit rng)
-  values = room_of.map(_ => places.map(_ => Cents(rng.below(limit + 1))))
-  settle(shared_house(Cents(rng.below(limit + 1)), values, places, room_of))
+  settle(helpers.random_plan(1 + rng.below(6), limit + 1, edit rng).house())
 }
 
 test "a room's price is the lowest share in it, and an empty room's is the lowest of all" {
