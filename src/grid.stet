@@ -7,9 +7,11 @@ import ./cursor { Cursor }
 import ./house { Guest, House }
 import ./money
 
-// The rows that are always drawn, apart from the guests': the title, the room names, a rule, the
-// places, one row of names and the shares.
-pub const extra_rows = 6
+// The title, the room names, the rule below them, the places and the shares.
+pub const fixed_rows = 5
+
+// Those, with one guest and one line of names.
+pub const least_rows = fixed_rows + 2
 
 const title = "Vacation House Room Split"
 const widest_name = 20
@@ -20,6 +22,10 @@ const muted = Style { dim: true }
 const suggested = Style { color: :yellow, bold: true }
 const occupied = Style { color: :cyan, bold: true }
 
+// How the table uses its height: the rows of guests, the lines of names below each room, and
+// whether there's a rule above those.
+pub data Rows { guests: Int, sleepers: Int = 1, has_rule: Bool = false }
+
 // The guests or the rooms that fit on the screen.
 data Page { first: Size, end: Size }
 
@@ -29,6 +35,8 @@ data Layout { label_width: Int, room_width: Int, guests: Page, rooms: Page }
 // What one cell shows.
 data Entry { text: Text, style: Style }
 
+pub fn Rows.height(self) -> Int { fixed_rows + @guests + @sleepers + Int(@has_rule) }
+
 // The rows that it takes for each guest to have a line below their room.
 pub fn sleeper_rows(home: House) -> Size {
   widest(
@@ -36,12 +44,9 @@ pub fn sleeper_rows(home: House) -> Size {
   )
 }
 
-// Any rows that the frame has to spare go to roommates, and then to a rule above them.
-pub fn draw(edit frame: Frame, current: Board, at: Cursor, guest_rows: Int) {
+pub fn draw(edit frame: Frame, current: Board, at: Cursor, rows: Rows) {
   home = current.home
-  spare_rows = frame.rows - extra_rows - guest_rows
-  name_rows = min(sleeper_rows(home), 1 + spare_rows)
-  layout = lay_out(current, at, frame.columns, guest_rows, name_rows)
+  layout = lay_out(current, at, frame.columns, rows)
   draw_title(edit frame, layout, home)
 
   heading = Entry { text: rent_label(home), style: bold }
@@ -67,19 +72,20 @@ pub fn draw(edit frame: Frame, current: Board, at: Cursor, guest_rows: Int) {
   })
 
   y += 1
-  if spare_rows >= name_rows {
+  if rows.has_rule {
     draw_rule(edit frame, layout, y)
     y += 1
   }
 
-  for line in 0..name_rows {
+  for line in 0..rows.sleepers {
     label = Entry { text: if line == 0 { "Sleeps here" } else { "" }, style: muted }
     draw_row(edit frame, layout, y + line, label, none, room => {
-      sleeper_entry(home, layout, room, line, name_rows)
+      sleeper_entry(home, layout, room, line, rows.sleepers)
     })
   }
 
-  draw_row(edit frame, layout, y + name_rows, Entry { text: "Share", style: muted }, none, room => {
+  y += rows.sleepers
+  draw_row(edit frame, layout, y, Entry { text: "Share", style: muted }, none, room => {
     share_entry(current, room)
   })
 }
@@ -175,7 +181,7 @@ pub fn least_columns(current: Board) -> Int {
 fn least_label_width(home: House) -> Int { max(rent_label(home).size, "Sleeps here".size) + 1 }
 
 // Amounts are never cut short, and names get whatever room is left.
-fn lay_out(current: Board, at: Cursor, columns: Size, guest_rows: Int, name_rows: Int) -> Layout {
+fn lay_out(current: Board, at: Cursor, columns: Size, rows: Rows) -> Layout {
   home = current.home
   guest_width = widest(home.guests.map(guest => tui.display_width(guest.name)))
   name_width = widest(home.rooms.map(name => tui.display_width(name)))
@@ -185,14 +191,14 @@ fn lay_out(current: Board, at: Cursor, columns: Size, guest_rows: Int, name_rows
   }))
 
   label_width = max(least_label_width(home), min(marked_width, columns - least))
-  names_per_line = sleeper_rows(home).ceil_div(name_rows)
+  names_per_line = sleeper_rows(home).ceil_div(rows.sleepers)
   wanted =
     max(min(name_width, widest_name) + 2, (min(guest_width, widest_name) + 2) * names_per_line)
   room_width = max(least, min(wanted, (columns - label_width) / home.room_count()))
   Layout {
     label_width,
     room_width,
-    guests: page_with(at.guest() else 0, guest_rows, home.guest_count()),
+    guests: page_with(at.guest() else 0, rows.guests, home.guest_count()),
     rooms: page_with(at.room() else 0, (columns - label_width) / room_width, home.room_count()),
   }
 }

@@ -2,6 +2,7 @@
 import extra/term_ui as ui
 import extra/tui { Style }
 import ./app { App }
+import ./board { Board }
 import ./cursor { Cell, Cursor }
 import ./field
 import ./grid
@@ -48,28 +49,34 @@ pub fn show(edit state: App) {
 
 fn table_and_panels(state: App) {
   ui.with_size((columns, rows) => {
-    spare_rows = rows - grid.extra_rows
-    if spare_rows < 1 or columns < grid.least_columns(state.current) {
+    if rows < grid.least_rows or columns < grid.least_columns(state.current) {
       ui.text("Enlarge the window to see the board.")
       return
     }
 
-    // The panels give way on a short screen, so that a few guests can still be seen.
-    guest_rows =
-      min(state.current.home.guest_count(), max(spare_rows - panel_rows, min(spare_rows, 3)))
-
-    // Roommates' names give way to the verdict, and the rule above them to the deals as well.
-    lower_rows = spare_rows - guest_rows
-    verdict_rows = panels.verdict_rows(state.current, columns)
-    roommate_rows = (lower_rows - verdict_rows).clamp(0, grid.sleeper_rows(state.current.home) - 1)
-    rule_rows = Int(lower_rows - roommate_rows > max(verdict_rows, panel_rows))
-    table_rows = grid.extra_rows + guest_rows + roommate_rows + rule_rows
-    ui.canvas(height: :fixed(table_rows), (edit frame) => {
-      grid.draw(edit frame, state.current, state.at, guest_rows)
+    plan = table_rows(state.current, columns, rows)
+    height = plan.height()
+    ui.canvas(height: :fixed(height), (edit frame) => {
+      grid.draw(edit frame, state.current, state.at, plan)
     })
 
-    if rows > table_rows { panels.show(state, columns, rows - table_rows) }
+    if rows > height { panels.show(state, columns, rows - height) }
   })
+}
+
+// What the table gets of the space that it shares with the panels.
+fn table_rows(current: Board, columns: Size, rows: Size) -> grid.Rows {
+  spare_rows = rows - grid.fixed_rows - 1  // There's always one line of names.
+
+  // The panels give way on a short screen, so that a few guests can still be seen.
+  guests = min(current.home.guest_count(), max(spare_rows - panel_rows, min(spare_rows, 3)))
+
+  // Roommates' names give way to the verdict, and the rule above them to the deals as well.
+  lower_rows = spare_rows - guests
+  verdict_rows = panels.verdict_rows(current, columns)
+  roommates = (lower_rows - verdict_rows).clamp(0, grid.sleeper_rows(current.home) - 1)
+  has_rule = lower_rows - roommates > max(verdict_rows, panel_rows)
+  grid.Rows { guests, sleepers: 1 + roommates, has_rule }
 }
 
 fn browse(edit state: App) {

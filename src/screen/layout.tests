@@ -5,7 +5,7 @@ import ../keys { escape, to, up }
 import ../money
 import ../readback
 import ../sheet { written }
-import ./houses { settled, three_friends }
+import ./houses { settled, three_friends, twin_house }
 import ./sitting { Sitting, expect_lines, screen_after, screen_of_size, shows }
 
 test "the example's names fit on an ordinary terminal" {
@@ -40,6 +40,15 @@ test "the shortest window has one guest and every share, and a shorter one asks 
   ])
   expect not shows(screen, "Fair")
   expect shows(screen_of_size((80, 8), settled), "Enlarge the window to see the board.")
+}
+
+test "as a window grows, roommates get a line each before there's a rule above them" {
+  (rows, sleepers, rules) =
+    each((14, "Ann Bob, Cy", 1), (15, "Ann Bob", 1), (20, "Ann Bob", 1), (21, "Ann Bob", 2))
+  var sitting = twin_house()
+  sitting.session.resize((80, rows))
+  lines = readback.tidy_lines(sitting.press(""))
+  expect lines.has("Sleeps here {sleepers}") and lines.count(line => line.starts_with("─")) == rules
 }
 
 test "a narrow screen keeps the verdict whole, and leaves out the deals" {
