@@ -32,16 +32,18 @@ data Page { first: Size, end: Size }
 // Widths are in columns. A room's has space for the brackets around an amount.
 data Layout { label_width: Int, room_width: Int, guests: Page, rooms: Page }
 
-// What one cell shows.
-data Entry { text: Text, style: Style }
+data DrawnCell { text: Text, style: Style }
+
+// What a guest's row starts with.
+data GuestLabel { mark: Str, name: Str }
 
 pub fn Rows.height(self) -> Int { fixed_rows + @guests + @sleepers + Int(@has_rule) }
 
 // The rows that it takes for each guest to have a line below their room.
 pub fn sleeper_rows(home: House) -> Size {
-  widest(
-    List.filled_by(home.room_count(), room => home.placement.room_of.count(own => own == room))
-  )
+  room_of = home.placement.room_of
+  counts = List.filled_by(home.room_count(), room => room_of.count(own => own == room))
+  counts.max() else panic("a house has a room")
 }
 
 pub fn draw(edit frame: Frame, current: Board, at: Cursor, rows: Rows) {
@@ -49,26 +51,26 @@ pub fn draw(edit frame: Frame, current: Board, at: Cursor, rows: Rows) {
   layout = lay_out(current, at, frame.columns, rows)
   draw_title(edit frame, layout, home)
 
-  heading = Entry { text: rent_label(home), style: bold }
+  heading = DrawnCell { text: rent_label(home), style: bold }
   draw_row(edit frame, layout, 1, heading, selected_column(at, 0), room => {
-    name_entry(home.rooms[room], layout, bold)
+    name_cell(home.rooms[room], layout, bold)
   })
 
   draw_rule(edit frame, layout, 2)
 
   var y = 3
   for guest in layout.guests.first..layout.guests.end {
-    name = Entry { text: guest_label(home.guests[guest]), style: plain }
+    name = DrawnCell { text: guest_label(home.guests[guest]).text(), style: plain }
     draw_row(edit frame, layout, y, name, selected_column(at, guest + 1), room => {
-      value_entry(current, guest, room)
+      value_cell(current, guest, room)
     })
 
     y += 1
   }
 
-  places = Entry { text: "Places", style: muted }
+  places = DrawnCell { text: "Places", style: muted }
   draw_row(edit frame, layout, y, places, selected_column(at, home.guest_count() + 1), room => {
-    Entry { text: "{home.placement.places[room]} ", style: plain }
+    DrawnCell { text: "{home.placement.places[room]} ", style: plain }
   })
 
   y += 1
@@ -78,38 +80,44 @@ pub fn draw(edit frame: Frame, current: Board, at: Cursor, rows: Rows) {
   }
 
   for line in 0..rows.sleepers {
-    label = Entry { text: if line == 0 { "Sleeps here" } else { "" }, style: muted }
+    label = DrawnCell { text: if line == 0 { "Sleeps here" } else { "" }, style: muted }
     draw_row(edit frame, layout, y + line, label, none, room => {
-      sleeper_entry(home, layout, room, line, rows.sleepers)
+      sleeper_cell(home, layout, room, line, rows.sleepers)
     })
   }
 
   y += rows.sleepers
-  draw_row(edit frame, layout, y, Entry { text: "Share", style: muted }, none, room => {
-    share_entry(current, room)
+  draw_row(edit frame, layout, y, DrawnCell { text: "Share", style: muted }, none, room => {
+    share_cell(current, room)
   })
 }
 
 fn rent_label(home: House) -> Text { "Rent {money.format_or_blank(home.rent)}" }
 
-fn guest_label(guest: Guest) -> Text {
-  if guest.is_pinned { "*{guest.name}" } else { guest.name }
+fn guest_label(guest: Guest) -> GuestLabel {
+  GuestLabel { mark: if guest.is_pinned { "*" } else { "" }, name: guest.name }
 }
 
-fn name_entry(name: Str, layout: Layout, style: Style) -> Entry {
-  Entry { text: "{unicode.truncate(name, layout.room_width - 1)} ", style }
+fn GuestLabel.text(self) -> Text { "{@mark}{@name}" }
+fn GuestLabel.width(self) -> Size { @mark.size + name_width(@name) }
+
+// The columns that a name asks for.
+fn name_width(name: Str) -> Size { min(tui.display_width(name), widest_name) }
+
+fn name_cell(name: Str, layout: Layout, style: Style) -> DrawnCell {
+  DrawnCell { text: "{unicode.truncate(name, layout.room_width - 1)} ", style }
 }
 
 // One of the `lines` that list a room's guests. If those are too few, each has several names.
-fn sleeper_entry(home: House, layout: Layout, room: Size, line: Size, lines: Size) -> Entry {
+fn sleeper_cell(home: House, layout: Layout, room: Size, line: Size, lines: Size) -> DrawnCell {
   require line < lines
   spec sleepers = home.placement.guests_in(room)
   claim if sleepers.size <= lines {
     result
       == if sleepers.get(line) is some(guest) {
-        name_entry(home.guests[guest].name, layout, occupied)
+        name_cell(home.guests[guest].name, layout, occupied)
       } else {
-        name_entry(if line == 0 { "(empty)" } else { "" }, layout, muted)
+        name_cell(if line == 0 { "(empty)" } else { "" }, layout, muted)
       }
   }
 
@@ -117,15 +125,15 @@ fn sleeper_entry(home: House, layout: Layout, room: Size, line: Size, lines: Siz
   if guests.size > lines {
     some_guests =
       guests[(line * guests.size).ceil_div(lines)..((line + 1) * guests.size).ceil_div(lines)]
-    name_entry(some_guests.map(guest => home.guests[guest].name).join(", "), layout, occupied)
+    name_cell(some_guests.map(guest => home.guests[guest].name).join(", "), layout, occupied)
   } else if guests.get(line) is some(guest) {
-    name_entry(home.guests[guest].name, layout, occupied)
+    name_cell(home.guests[guest].name, layout, occupied)
   } else {
-    name_entry(if line == 0 { "(empty)" } else { "" }, layout, muted)
+    name_cell(if line == 0 { "(empty)" } else { "" }, layout, muted)
   }
 }
 
-fn value_entry(current: Board, guest: Size, room: Size) -> Entry {
+fn value_cell(current: Board, guest: Size, room: Size) -> DrawnCell {
   spec entered = current.home.guests[guest].values[room]
   spec is_own = current.home.placement.room_of[guest] == room
   spec shown = money.format_or_blank(entered)
@@ -136,16 +144,16 @@ fn value_entry(current: Board, guest: Size, room: Size) -> Entry {
 
   amount = money.format_or_blank(current.home.guests[guest].values[room])
   if current.home.placement.room_of[guest] == room {
-    Entry { text: "[{amount}]", style: occupied }
+    DrawnCell { text: "[{amount}]", style: occupied }
   } else if current.suggestion is some(circle) and circle.after.room_of[guest] == room {
-    Entry { text: "→{amount} ", style: suggested }
+    DrawnCell { text: "→{amount} ", style: suggested }
   } else {
-    Entry { text: " {amount} ", style: plain }
+    DrawnCell { text: " {amount} ", style: plain }
   }
 }
 
 // A plus after a share says that some of the room's guests pay an odd cent more.
-fn share_entry(current: Board, room: Size) -> Entry {
+fn share_cell(current: Board, room: Size) -> DrawnCell {
   spec room_of = current.home.placement.room_of
   claim if current.answer is some(answer) {
     has_odd_cent = any guest, own in room_of {
@@ -165,12 +173,12 @@ fn share_entry(current: Board, room: Size) -> Entry {
     result.text == "? "
   }
 
-  answer = current.answer else return Entry { text: "? ", style: muted }
+  answer = current.answer else return DrawnCell { text: "? ", style: muted }
   (price, guests) = (answer.room_prices[room], current.home.placement.guests_in(room))
   mark = if guests.any(guest => answer.shares[guest] > price) { "+" } else { " " }
   text = if guests.is_empty() { "- " } else { " {money.format(price)}{mark}" }
   color: tui.Color = if answer.is_fair() { :green } else { :yellow }
-  Entry { text, style: Style { color, bold: true } }
+  DrawnCell { text, style: Style { color, bold: true } }
 }
 
 // The fewest columns that show the rent and one room's amounts whole.
@@ -183,17 +191,13 @@ fn least_label_width(home: House) -> Int { max(rent_label(home).size, "Sleeps he
 // Amounts are never cut short, and names get whatever room is left.
 fn lay_out(current: Board, at: Cursor, columns: Size, rows: Rows) -> Layout {
   home = current.home
-  guest_width = widest(home.guests.map(guest => tui.display_width(guest.name)))
-  name_width = widest(home.rooms.map(name => tui.display_width(name)))
+  widest_guest = widest(home.guests.map(guest => name_width(guest.name)))
+  widest_room = widest(home.rooms.map(name => name_width(name)))
+  widest_label = widest(home.guests.map(guest => guest_label(guest).width()))
   least = least_room_width(current)
-  marked_width = widest(home.guests.map(guest => {
-    min(tui.display_width(guest.name), widest_name) + Size(guest.is_pinned)
-  }))
-
-  label_width = max(least_label_width(home), min(marked_width, columns - least))
+  label_width = max(least_label_width(home), min(widest_label, columns - least))
   names_per_line = sleeper_rows(home).ceil_div(rows.sleepers)
-  wanted =
-    max(min(name_width, widest_name) + 2, (min(guest_width, widest_name) + 2) * names_per_line)
+  wanted = max(widest_room + 2, (widest_guest + 2) * names_per_line)
   room_width = max(least, min(wanted, (columns - label_width) / home.room_count()))
   Layout {
     label_width,
@@ -264,16 +268,16 @@ fn draw_row(
   edit frame: Frame,
   layout: Layout,
   y: Int,
-  label: Entry,
+  label: DrawnCell,
   selected: Size?,
-  entry_for: fn(Size) -> Entry,
+  cell_for: fn(Size) -> DrawnCell,
 ) {
   label_style = Style { ..label.style, reverse: selected == 0 }
   frame.put(0, y, unicode.fit(label.text, layout.label_width), label_style)
   for room in layout.rooms.first..layout.rooms.end {
-    entry = entry_for(room)
+    cell = cell_for(room)
     x = layout.label_width + (room - layout.rooms.first) * layout.room_width
-    text = unicode.pad_start(entry.text, layout.room_width)
-    frame.put(x, y, text, Style { ..entry.style, reverse: selected == room + 1 })
+    text = unicode.pad_start(cell.text, layout.room_width)
+    frame.put(x, y, text, Style { ..cell.style, reverse: selected == room + 1 })
   }
 }
