@@ -119,13 +119,7 @@ pub fn App.finish_typing(edit self, direction: Direction = :onward) {
 
   if not @typed().is_empty() {
     home = @house_with_typed() catch e {
-      @notice = match e {
-        money.AmountError(reason) => reason.message()
-        house.NameError(reason) => reason.message
-        house.PinError(reason) => reason.message()
-        placement.PlaceError(reason) => reason.message
-      }
-
+      @notice = "{e}"
       return
     }
 
@@ -235,7 +229,7 @@ pub fn App.move_guest(edit self) {
   }
 
   var home = copy @current.home
-  home.move_guest(guest, room) catch e { @notice = e.message() }
+  home.move_guest(guest, room) catch e { @notice = "{e}" }
   @change_to(home)
 }
 
@@ -250,7 +244,7 @@ pub fn App.trade(edit self, guest: Size, partner: Size) {
   }
 
   var home = copy @current.home
-  home.trade(guest, partner) catch e { @notice = e.message() }
+  home.trade(guest, partner) catch e { @notice = "{e}" }
   @change_to(home)
   @back_to_board()
 }
@@ -264,7 +258,7 @@ pub fn App.take_suggestion(edit self) {
   }
 
   after = @current.house_after_swaps() catch e {
-    @notice = e.message()
+    @notice = "{e}"
     return
   }
 
@@ -306,7 +300,7 @@ pub fn App.add(edit self) {
   match @at.cell() {
     :room_name(_) => home.add_room()
     :guest_name(_) => home.add_guest() catch e {
-      (@notice, @at) = (e.message, Cursor {})
+      (@notice, @at) = ("{e}", Cursor {})
       return
     }
     else => home.add_room_and_guest()
@@ -354,11 +348,7 @@ pub fn App.remove(edit self) {
     }
     :room_name(room) => {
       home.remove_room(room) catch e {
-        @notice = match e {
-          house.PinError(reason) => reason.message()
-          placement.PlaceError(reason) => reason.message
-        }
-
+        @notice = "{e}"
         return
       }
 

@@ -18,17 +18,25 @@ pub type House {
   claim @rooms.size >= 1, @rooms.size == @placement.room_count()
   claim every guest in @guests { guest.values.size == @rooms.size }
 
-pub table NameError | message: Str {
-  blank             | "A name can't be blank."
-  unprintable       | "A name can't have control characters in it."
-  taken             | "That name is already on the board."
-  starred           | "A guest's name can't start with *, which marks a pinned guest."
+pub type NameError = blank | unprintable | taken | starred
+
+NameError is Shown {
+  fn text(self) -> Text {
+    match self {
+      :blank => "A name can't be blank."
+      :unprintable => "A name can't have control characters in it."
+      :taken => "That name is already on the board."
+      :starred => "A guest's name can't start with *, which marks a pinned guest."
+    }
+  }
 }
 
 // Why a change was refused: it would have moved this guest out of the room that they're pinned in.
 pub data PinError { guest: Text, room: Text }
 
-pub fn PinError.message(self) -> Text { "{@guest} is pinned in {@room}. Unpin them first." }
+PinError is Shown {
+  fn text(self) -> Text { "{@guest} is pinned in {@room}. Unpin them first." }
+}
 
 // The smallest house, with one room and one guest.
 pub fn House.new() -> House {

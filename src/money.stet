@@ -9,10 +9,12 @@ pub type Cents = Int where 0 <= it <= max_cents
 
 pub type AmountError = not_an_amount | too_large
 
-pub fn AmountError.message(self) -> Text {
-  match self {
-    :not_an_amount => "Type an amount of zero or more, such as 950 or 1,200.50."
-    :too_large => "An amount can be {format(max_cents)} at most."
+AmountError is Shown {
+  fn text(self) -> Text {
+    match self {
+      :not_an_amount => "Type an amount of zero or more, such as 950 or 1,200.50."
+      :too_large => "An amount can be {format(max_cents)} at most."
+    }
   }
 }
 

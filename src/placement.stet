@@ -3,9 +3,15 @@ part placement_lemmas
 
 pub type Places = Int where 1 <= it <= 20
 
-pub table PlaceError | message: Str {
-  not_a_count        | "Type a whole number of places, from 1 to 20."
-  too_few            | "That would leave someone without a place. Add a room or more places first."
+pub type PlaceError = not_a_count | too_few
+
+PlaceError is Shown {
+  fn text(self) -> Text {
+    match self {
+      :not_a_count => "Type a whole number of places, from 1 to 20."
+      :too_few => "That would leave someone without a place. Add a room or more places first."
+    }
+  }
 }
 
 pub fn parse_places(typed: Str) -> Places {
