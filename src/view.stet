@@ -3,7 +3,7 @@ import extra/term_ui as ui
 import extra/tui { Style }
 import ./app { App }
 import ./board { Board }
-import ./cursor { Cell, Cursor }
+import ./cursor { Cell }
 import ./field
 import ./grid
 import ./money
@@ -17,6 +17,19 @@ const answer_columns = money.format(money.max_cents).size + 2
 
 // A longer list of guests to trade with scrolls.
 const partner_rows = 6
+
+// The board's keys, in the order of the help, and whether each is a command on a name and on the
+// other cells. Where it isn't one, it starts an entry.
+table Command | key: Char | on_name: Bool | elsewhere: Bool {
+  move_in     | ' '       | true          | true
+  pin         | 'p'       | false         | true
+  swap        | 's'       | false         | true
+  add         | '+'       | true          | true
+  remove      | '-'       | true          | false
+  undo        | 'u'       | false         | true
+  example     | 'x'       | false         | true
+  finish      | 'q'       | false         | true
+}
 
 // This runs again after every key, so change the state only inside a handler, such as
 // `if ui.is_pressed(…)`.
@@ -85,45 +98,48 @@ fn browse(edit state: App) {
   if ui.is_pressed(:left) { state.move_cursor(0, -1) }
   if ui.is_pressed(:right) or ui.is_pressed(:tab) { state.move_cursor(0, 1) }
   if ui.is_pressed(:enter) { state.start_typing("") }
-  move_help = if state.at.cell() is :value(_, _) { "move in" } else { "" }
-  if is_command(state, ' ', move_help) { state.move_guest() }
-  if is_command(state, 'p', pin_help(state)) { state.toggle_pin() }
-  swap_help = if state.current.suggestion is none or state.current.is_blocked() {
-    ""
-  } else {
-    "swap"
+  for command in Command.all {
+    applies = if state.at.is_on_name() { command.on_name } else { command.elsewhere }
+    if applies and ui.is_pressed(:char(command.key), help: help_for(state, command)) {
+      carry_out(edit state, command)
+    }
   }
 
-  if is_command(state, 's', swap_help) { state.take_suggestion() }
-  if is_command(state, '+', add_help(state.at.cell())) { state.add() }
-  if state.at.is_on_name() and is_command(state, '-', "remove") { state.remove() }
-  if is_command(state, 'u', if state.is_untouched() { "" } else { "undo" }) { state.undo() }
-
-  // The example is offered only while it can't replace anything that the group has entered.
-  if state.is_untouched() and is_command(state, 'x', "example") { state.load_example() }
-  if is_command(state, 'q', "finish") {
-    if state.is_untouched() { ui.quit() } else { state.preview() }
-  }
-
-  // As in a spreadsheet, typing on a cell starts to replace it.
+  // As in a spreadsheet, any other character starts to replace the cell. Even one that no number
+  // has does, so that ,50 is refused and isn't read as 50.
   ui.on_event(event => {
     :key(:char(char), :plain) = event else return false
-    if not can_start(state.at, char) { return false }
     state.start_typing("{char}")
     true
   })
 }
 
-// A notice is never cut short. A long one takes the row of the keys before any of the verdict's.
-fn footer(state: App) {
-  ui.with_size(height: :fit, (columns, _) => {
-    if state.notice is some(notice) and tui.display_width(notice) > columns {
-      ui.text(notice)
-    } else {
-      ui.label(state.notice else hint(state))
-      ui.key_help()
-    }
-  })
+fn carry_out(edit state: App, command: Command) {
+  match command {
+    :move_in => state.move_guest()
+    :pin => state.toggle_pin()
+    :swap => state.take_suggestion()
+    :add => state.add()
+    :remove => state.remove()
+    :undo => state.undo()
+    :example => if state.is_untouched() { state.load_example() }  // It never replaces an entry.
+    :finish => if state.is_untouched() { ui.quit() } else { state.preview() }
+  }
+}
+
+// An empty text leaves the key out of the help.
+fn help_for(state: App, command: Command) -> Str {
+  current = state.current
+  match command {
+    :move_in => if state.at.cell() is :value(_, _) { "move in" } else { "" }
+    :pin => pin_help(state)
+    :swap => if current.suggestion is none or current.is_blocked() { "" } else { "swap" }
+    :add => add_help(state.at.cell())
+    :remove => "remove"
+    :undo => if state.is_untouched() { "" } else { "undo" }
+    :example => if state.is_untouched() { "example" } else { "" }
+    :finish => "finish"
+  }
 }
 
 fn pin_help(state: App) -> Str {
@@ -137,18 +153,16 @@ table add_help(cell: Cell) -> Str {
   else           => "add room and guest"
 }
 
-// A key is a command only where it can't be the start of an entry.
-fn is_command(state: App, char: Char, help: Str) -> Bool {
-  not can_start(state.at, char) and ui.is_pressed(:char(char), help: help)
-}
-
-// Even a character that no number has starts an entry, so that ,50 is refused and isn't read as 50.
-fn can_start(at: Cursor, char: Char) -> Bool {
-  if at.is_on_name() {
-    char is not ' ' | '+' | '-'
-  } else {
-    char is not ' ' | '+' | 'p' | 's' | 'u' | 'x' | 'q'
-  }
+// A notice is never cut short. A long one takes the row of the keys before any of the verdict's.
+fn footer(state: App) {
+  ui.with_size(height: :fit, (columns, _) => {
+    if state.notice is some(notice) and tui.display_width(notice) > columns {
+      ui.text(notice)
+    } else {
+      ui.label(state.notice else hint(state))
+      ui.key_help()
+    }
+  })
 }
 
 fn hint(state: App) -> Text {
