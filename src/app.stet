@@ -17,8 +17,12 @@ pub type Mode =
   | trading(guest: Size, room: Size)  // which is full, and has several guests to choose from
   | previewing(printout: Frozen<List<Text>>)
 
-// Where the cursor goes after an entry. `onward` is in reading order.
-pub type Direction = onward | up | down | right
+pub table Direction | rows: Int | columns: Int {
+  up                | -1        | 0
+  down              | 1         | 0
+  left              | 0         | -1
+  right             | 0         | 1
+}
 
 // Boards are frozen because the whole state is copied for every key.
 pub type App {
@@ -74,6 +78,12 @@ pub fn App.move_cursor(edit self, down: Int, right: Int) {
   @at = @at.moved(down, right, @current.home)
 }
 
+pub fn App.step(edit self, direction: Direction) {
+  claim @has_board_of(old self)
+
+  @move_cursor(direction.rows, direction.columns)
+}
+
 pub fn App.start_typing(edit self, first: Str) {
   claim @has_board_of(old self)
 
@@ -101,8 +111,9 @@ pub fn App.clear_notice(edit self) {
   @notice = none
 }
 
-// Stores what was typed and moves one cell. If nothing was, the cell keeps what it had.
-pub fn App.finish_typing(edit self, direction: Direction = :onward) {
+// Stores what was typed, and moves one cell: by the arrow, or else in reading order. If nothing was
+// typed, the cell keeps what it had.
+pub fn App.finish_typing(edit self, arrow: Direction? = none) {
   claim @is_one_step_from(old self)
   claim if not (old self).typed().is_empty() and (old self).house_with_typed() returns home {
     @current.home == home
@@ -118,27 +129,26 @@ pub fn App.finish_typing(edit self, direction: Direction = :onward) {
   }
 
   if not @typed().is_empty() {
-    home = @house_with_typed() catch e {
+    @store_entry() catch e {
       @notice = "{e}"
       return
     }
-
-    if @at.is_on_places { @notice = who_moved(@current.home, home) }
-    @change_to(home)
   }
 
   @back_to_board()
-  match direction {
-    :up => @move_cursor(-1, 0)
-    :down => @move_cursor(1, 0)
-    :right => @move_cursor(0, 1)
-    :onward => {
-      @at = @at.next(@current.home)
+  if arrow is some(direction) { @step(direction) } else { @go_on() }
+}
 
-      // A new name is asked for at once, so that Enter alone keeps it and goes on.
-      if @is_on_new_name() { @start_typing("") }
-    }
-  }
+fn App.store_entry(edit self) {
+  home = @house_with_typed()
+  if @at.is_on_places { @notice = who_moved(@current.home, home) }
+  @change_to(home)
+}
+
+// A new name is asked for at once, so that Enter alone keeps it and goes on.
+fn App.go_on(edit self) {
+  @at = @at.next(@current.home)
+  if @is_on_new_name() { @start_typing("") }
 }
 
 // For a change that keeps every guest, and renames no room.

@@ -93,10 +93,10 @@ fn table_rows(current: Board, columns: Size, rows: Size) -> grid.Rows {
 }
 
 fn browse(edit state: App) {
-  if ui.is_pressed(:up) { state.move_cursor(-1, 0) }
-  if ui.is_pressed(:down) { state.move_cursor(1, 0) }
-  if ui.is_pressed(:left) { state.move_cursor(0, -1) }
-  if ui.is_pressed(:right) or ui.is_pressed(:tab) { state.move_cursor(0, 1) }
+  if ui.is_pressed(:up) { state.step(:up) }
+  if ui.is_pressed(:down) { state.step(:down) }
+  if ui.is_pressed(:left) { state.step(:left) }
+  if ui.is_pressed(:right) or ui.is_pressed(:tab) { state.step(:right) }
   if ui.is_pressed(:enter) { state.start_typing("") }
   for command in Command.all {
     applies = if state.at.is_on_name() { command.on_name } else { command.elsewhere }
