@@ -307,18 +307,27 @@ pub fn App.add(edit self) {
   claim if @at.cell() is :guest_name(guest) { guest >= before.guest_count() }
 
   var home = copy @current.home
-  match @at.cell() {
-    :room_name(_) => home.add_room()
-    :guest_name(_) => home.add_guest() catch e {
-      (@notice, @at) = ("{e}", Cursor {})
-      return
+  next = match @at.cell() {
+    :room_name(_) => {
+      home.add_room()
+      Cursor { column: home.room_count() }
     }
-    else => home.add_room_and_guest()
+    :guest_name(_) => {
+      home.add_guest() catch e {
+        (@notice, @at) = ("{e}", Cursor {})
+        return
+      }
+
+      Cursor { row: home.guest_count() }
+    }
+    else => {
+      home.add_room_and_guest()
+      @at.moved(0, 0, home)
+    }
   }
 
   @change_to(home)
-  if @at.cell() is :room_name(_) { @at = Cursor { column: @current.home.room_count() } }
-  if @at.cell() is :guest_name(_) { @at = Cursor { row: @current.home.guest_count() } }
+  @at = next
 }
 
 // The guest whose row the cursor is on, or else the first in the room whose column it's on.
