@@ -2,7 +2,7 @@
 import unicode
 import extra/tui { Editor }
 import ./board { Board }
-import ./cursor { Cursor }
+import ./cursor { Cell, Cursor }
 import ./example
 import ./house { House }
 import ./money
@@ -13,7 +13,7 @@ const starting_rooms = 3
 
 pub type Mode =
   | browsing
-  | typing
+  | typing(cell: Cell)
   | trading(guest: Size, room: Size)  // which is full, and has several guests to choose from
   | previewing(printout: Frozen<List<Text>>)
 
@@ -34,13 +34,9 @@ pub type App {
   pub choice: Size = 0,                // while trading, a position among the room's guests
   pub readonly notice: Text? = none,   // what the last key did, or why it was refused
 }
-  // The cursor is on the table.
-  claim if @at.is_on_places {
-    @at.row == @current.home.guest_count() + 1
-  } else {
-    @at.row <= @current.home.guest_count()
-  }
-  claim @at.column <= @current.home.room_count()
+  claim @at.is_on_table_of(@current.home)
+  // An entry is for the cell under the cursor.
+  claim if @mode is :typing(cell) { @at.cell() == cell }
   // No command moves a pinned guest. A removal changes positions, so it has claims of its own. Undo
   // and the example replace the whole board, and `change_to` only stores what a command gives it.
   claim every method except [remove, undo, load_example, change_to] {
@@ -75,7 +71,14 @@ pub fn App.new() -> App {
 pub fn App.move_cursor(edit self, down: Int, right: Int) {
   claim @has_board_of(old self)
 
-  @at = @at.moved(down, right, @current.home)
+  @go_to(@at.moved(down, right, @current.home))
+}
+
+// This closes any entry, which mustn't follow the cursor to another cell.
+fn App.go_to(edit self, at: Cursor) {
+  proved require at.is_on_table_of(@current.home)
+
+  (@at, @mode) = (at, :browsing)
 }
 
 pub fn App.step(edit self, direction: Direction) {
@@ -87,7 +90,9 @@ pub fn App.step(edit self, direction: Direction) {
 pub fn App.start_typing(edit self, first: Str) {
   claim @has_board_of(old self)
 
-  if @at.cell() is not :places_label { (@mode, @entry) = (:typing, Editor.with_text(first, [])) }
+  if @at.cell() is some(cell) {
+    (@mode, @entry) = (:typing(cell), Editor.with_text(first, []))
+  }
 }
 
 pub fn App.typed(self) -> Text { @entry.text() }
@@ -115,39 +120,44 @@ pub fn App.clear_notice(edit self) {
 // typed, the cell keeps what it had.
 pub fn App.finish_typing(edit self, arrow: Direction? = none) {
   claim @is_one_step_from(old self)
-  claim if not (old self).typed().is_empty() and (old self).house_with_typed() returns home {
+  claim if old @mode is :typing(cell)
+      and not (old self).typed().is_empty()
+      and (old self).house_with_typed(cell) returns home {
     @current.home == home
   } else {
     @has_board_of(old self)
   }
 
   // What's typed next joins this entry only if it's refused.
-  claim if (old self).typed().is_empty() or (old self).house_with_typed() returns _ {
-    @mode == :browsing or @typed().is_empty()
-  } else {
+  claim if old @mode is :typing(cell)
+      and not (old self).typed().is_empty()
+      and (old self).house_with_typed(cell) fails _ {
     @mode == old @mode and @at == old @at and @typed() == (old self).typed()
+  } else {
+    @mode == :browsing or @typed().is_empty()
   }
 
-  if not @typed().is_empty() {
-    @store_entry() catch e {
+  if @mode is :typing(cell) and not @typed().is_empty() {
+    @store_entry(cell) catch e {
       @notice = "{e}"
       return
     }
   }
 
-  @back_to_board()
   if arrow is some(direction) { @step(direction) } else { @go_on() }
 }
 
-fn App.store_entry(edit self) {
-  home = @house_with_typed()
-  if @at.is_on_places { @notice = who_moved(@current.home, home) }
+fn App.store_entry(edit self, cell: Cell) {
+  proved require @at.cell() == cell
+
+  home = @house_with_typed(cell)
+  if cell is :places(_) { @notice = who_moved(@current.home, home) }
   @change_to(home)
 }
 
 // A new name is asked for at once, so that Enter alone keeps it and goes on.
 fn App.go_on(edit self) {
-  @at = @at.next(@current.home)
+  @go_to(@at.next(@current.home))
   if @is_on_new_name() { @start_typing("") }
 }
 
@@ -168,51 +178,48 @@ fn App.is_on_new_name(self) -> Bool {
   match @at.cell() {
     :room_name(room) => guests.all(guest => guest.values[room] is none)
     :guest_name(guest) => guests[guest].values.all(value => value is none)
-    :rent | :value(_, _) | :places_label | :places(_) => false
+    :rent | :value(_, _) | :places(_) | none => false
   }
 }
 
-fn App.house_with_typed(self) -> House {
-  // An entry goes into the cell under the cursor, and nowhere else.
-  claim if @at.cell() is :rent | :value(_, _) { succeeds == (money.parse(@typed()) returns _) }
-  claim if succeeds and @at.cell() is :rent {
-    result.is_with_rent(@current.home, money.parse(@typed()))
-  }
+fn App.house_with_typed(self, cell: Cell) -> House {
+  proved require @at.cell() == cell
 
-  claim if succeeds and @at.cell() is :value(guest, room) {
+  // An entry goes into the cell under the cursor, and nowhere else.
+  claim if cell is :rent | :value(_, _) { succeeds == (money.parse(@typed()) returns _) }
+  claim if succeeds and cell is :rent { result.is_with_rent(@current.home, money.parse(@typed())) }
+
+  claim if succeeds and cell is :value(guest, room) {
     result.is_with_value(@current.home, guest, room, money.parse(@typed()))
   }
 
-  claim if succeeds and @at.cell() is :room_name(room) {
+  claim if succeeds and cell is :room_name(room) {
     result.is_with_room_name(@current.home, room, unicode.trim(@typed()))
   }
 
-  claim if succeeds and @at.cell() is :guest_name(guest) {
+  claim if succeeds and cell is :guest_name(guest) {
     result.is_with_guest_name(@current.home, guest, unicode.trim(@typed()))
   }
 
   spec places = @current.home.placement.places
-  claim if @at.cell() is :places(room) {
+  claim if cell is :places(room) {
     succeeds
       == (placement.parse_places(@typed()) returns count
         and places.sum() - places[room] + count >= @current.home.guest_count()
         and not @current.home.displaces_pinned(room, count))
   }
 
-  claim if succeeds and @at.cell() is :places(room) {
+  claim if succeeds and cell is :places(room) {
     result.is_with_places(@current.home, room, placement.parse_places(@typed()))
   }
 
-  claim if @at.cell() is :places_label { succeeds and result == @current.home }
-
   var home = copy @current.home
-  match @at.cell() {
+  match cell {
     :rent => home.set_rent(money.parse(@typed()))
     :room_name(room) => home.rename_room(room, @typed())
     :guest_name(guest) => home.rename_guest(guest, @typed())
     :value(guest, room) => home.set_value(guest, room, money.parse(@typed()))
     :places(room) => home.set_places(room, placement.parse_places(@typed()))
-    :places_label => {}
   }
 
   home
@@ -314,7 +321,8 @@ pub fn App.add(edit self) {
     }
     :guest_name(_) => {
       home.add_guest() catch e {
-        (@notice, @at) = ("{e}", Cursor {})
+        @notice = "{e}"
+        @go_to(Cursor {})
         return
       }
 
@@ -327,14 +335,14 @@ pub fn App.add(edit self) {
   }
 
   @change_to(home)
-  @at = next
+  @go_to(next)
 }
 
 // The guest whose row the cursor is on, or else the first in the room whose column it's on.
 pub fn App.selected_guest(self) -> Size? {
   claim never panics
   claim match @at.cell() {
-    :rent | :places_label => result is none
+    :rent | none => result is none
     :room_name(room) | :places(room) => result == @current.home.placement.room_of.find(room)
     :guest_name(guest) | :value(guest, _) => result == guest
   }
@@ -378,7 +386,7 @@ pub fn App.remove(edit self) {
   }
 
   @change_to(home)
-  @at = Cursor {}  // On the next name, u would be a letter.
+  @go_to(Cursor {})  // On the next name, u would be a letter.
 }
 
 pub fn App.load_example(edit self) {
@@ -398,7 +406,7 @@ pub fn App.undo(edit self) {
   }
 
   previous = @earlier.pop() else return
-  @at = @at.moved(0, 0, previous.home)  // The house may have been smaller.
+  (@at, @mode) = (@at.moved(0, 0, previous.home), :browsing)  // The house may have been smaller.
   @current = previous
 }
 
@@ -406,6 +414,6 @@ fn App.change_to(edit self, take home: House) {
   claim @current.home == old home, @is_one_step_from(old self)
 
   if home == @current.home { return }
-  @at = @at.moved(0, 0, home)  // The house may have shrunk.
+  (@at, @mode) = (@at.moved(0, 0, home), :browsing)  // The house may have shrunk.
   @earlier.push(replace(edit @current, Frozen.of(Board.of(home))))
 }

@@ -5,13 +5,18 @@ import ./house { House }
 // `is_on_places` keeps the cursor on that row, or off it, as guests come and go above.
 pub data Cursor { row: Size = 0, column: Size = 0, is_on_places: Bool = false }
 
+// Every cell takes an entry.
 pub type Cell =
   | rent
   | room_name(room: Size)
   | guest_name(guest: Size)
   | value(guest: Size, room: Size)
-  | places_label  // which takes no entry
   | places(room: Size)
+
+pub spec fn Cursor.is_on_table_of(self, home: House) -> Bool {
+  @column <= home.room_count()
+    and if @is_on_places { @row == home.guest_count() + 1 } else { @row <= home.guest_count() }
+}
 
 pub fn Cursor.guest(self) -> Size? {
   if @is_on_places { none } else { Size.of(@row - 1) }
@@ -19,9 +24,10 @@ pub fn Cursor.guest(self) -> Size? {
 
 pub fn Cursor.room(self) -> Size? { Size.of(@column - 1) }
 
-pub fn Cursor.cell(self) -> Cell {
+// Returns none on the label of the places.
+pub fn Cursor.cell(self) -> Cell? {
   match (@guest(), @room()) {
-    (none, none) => if @is_on_places { :places_label } else { :rent }
+    (none, none) => if @is_on_places { none } else { :rent }
     (none, some(room)) => if @is_on_places { :places(room) } else { :room_name(room) }
     (some(guest), none) => :guest_name(guest)
     (some(guest), some(room)) => :value(guest, room)

@@ -6,6 +6,7 @@ import ./board { Board }
 import ./cursor { Cell }
 import ./field
 import ./grid
+import ./house { House }
 import ./money
 import ./panels
 
@@ -45,9 +46,9 @@ pub fn show(edit state: App) {
       browse(edit state)
       footer(state)
     }
-    :typing => {
+    :typing(cell) => {
       table_and_panels(state)
-      prompt(edit state)
+      prompt(edit state, cell)
     }
     :trading(guest, room) => {
       table_and_panels(state)
@@ -147,7 +148,7 @@ fn pin_help(state: App) -> Str {
   if state.current.home.guests[guest].is_pinned { "unpin" } else { "pin" }
 }
 
-table add_help(cell: Cell) -> Str {
+table add_help(cell: Cell?) -> Str {
   :room_name(_)  => "add room"
   :guest_name(_) => "add guest"
   else           => "add room and guest"
@@ -178,13 +179,13 @@ fn hint(state: App) -> Text {
         "{ask}, or press Space to move in."
       }
     }
-    :places_label => "Move right to say how many guests each room can hold."
+    none => "Move right to say how many guests each room can hold."
     :places(room) => "Type how many places {home.rooms[room]} has. A couple takes one."
   }
 }
 
-fn prompt(edit state: App) {
-  (question, old_answer) = question_and_answer(state)
+fn prompt(edit state: App, cell: Cell) {
+  (question, old_answer) = question_and_answer(state.current.home, cell)
 
   // These come before the field, which would take every Right.
   if ui.is_pressed(:enter) or ui.is_pressed(:tab) { state.finish_typing() }
@@ -209,9 +210,8 @@ fn prompt(edit state: App) {
   }
 }
 
-fn question_and_answer(state: App) -> (Text, Text) {
-  home = state.current.home
-  match state.at.cell() {
+fn question_and_answer(home: House, cell: Cell) -> (Text, Text) {
+  match cell {
     :rent => ("Rent for the whole stay:", as_typed(home.rent))
     :room_name(room) => ("Name of the room:", home.rooms[room])
     :guest_name(guest) => ("Name of the person or couple:", home.guests[guest].name)
@@ -220,7 +220,6 @@ fn question_and_answer(state: App) -> (Text, Text) {
       as_typed(home.guests[guest].values[room]),
     )
     :places(room) => ("Places in {home.rooms[room]}:", "{home.placement.places[room]}")
-    :places_label => panic("the label takes no entry")
   }
 }
 

@@ -22,7 +22,7 @@ test "on any cell, whatever an entry could begin with begins one, and does nothi
   for first in firsts.chars {
     entry = "{first}squx +-"
     _ = sitting.press(entry)
-    expect sitting.state.mode == :typing and sitting.state.typed() == entry
+    expect sitting.state.mode is :typing(_) and sitting.state.typed() == entry
     expect sitting.state.current.home == before and not sitting.session.has_quit()
     _ = sitting.press(escape)
   }
@@ -66,7 +66,7 @@ test "a control code that isn't a key is ignored, on the board and in an entry" 
   expect sitting.press("\u{80}") == before
 }
 
-test "even a stray letter starts an amount" { expect Sitting.after("z").state.mode == :typing }
+test "even a stray letter starts an amount" { expect Sitting.after("z").state.mode is :typing(_) }
 
 test "an amount's first character counts" {
   var sitting = Sitting.after(settled + each(to(1, 1), to(0, 0)))
@@ -192,7 +192,7 @@ test "a name that's typed past the last value is refused" {
   expect_lines(before, ["Fair", "Share 350.00 300.00 250.00"])
   for name in ["Dee", "Paul", "Monique"] {
     sitting.expect_refused("{name}\r", not_an_amount)
-    expect sitting.state.mode == :typing
+    expect sitting.state.mode is :typing(_)
     expect sitting.press(escape) == before
   }
 

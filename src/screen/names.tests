@@ -54,7 +54,7 @@ test "a guest's name can't start with a star" {
     each("*Theo\r", "\r *Theo\r"),
     "A guest's name can't start with *, which marks a pinned guest.",
   )
-  expect sitting.state.mode == :typing
+  expect sitting.state.mode is :typing(_)
 }
 
 test "a star is fine later in a guest's name, or at the start of a room's" {
