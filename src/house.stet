@@ -250,21 +250,20 @@ pub spec fn House.is_kept_out(self, guest: Size, room: Size) -> Bool {
       or @placement.places.get(room) == 1 and @displaces_pinned(room, 0))
 }
 
-// Moves a guest into a free place in a room. If there's none, they trade with its only guest.
+// Moves a guest into a free place, or trades them with whoever has a single room.
 pub fn House.move_guest(edit self, guest: Size, room: Size) {
   require guest < @guest_count(), room < @room_count()
   require not @needs_partner(guest, room)
   claim @has_entries_of(old self), fails == (old self).is_kept_out(guest, room)
   claim if fails { identical(self, old self) } else { @is_with_guest_in(old self, guest, room) }
 
-  if @placement.has_free_place(room) {
-    var after = copy @placement
-    after.take_free_place(guest, room)
-    @set_placement(after)
-  } else if @placement.places[room] > 1 and @placement.room_of[guest] != room {
-    fail @pin_error(guest)  // Anyone who isn't pinned needs a partner.
+  if @placement.room_of[guest] == room { return }
+  if @placement.places[room] == 1 and @placement.room_of.find(room) is some(partner) {
+    @trade(guest, partner)  // This checks both pins, and names the first in the table.
+  } else if @guests[guest].is_pinned {
+    fail @pin_error(guest)
   } else {
-    @trade(guest, @placement.room_of.find(room) else panic("a full room has a guest"))
+    @placement.take_free_place(guest, room)
   }
 }
 
