@@ -221,7 +221,8 @@ pub fn Placement.remove_room(edit self, gone: Size) {
 }
 
 pub fn Placement.take_free_place(edit self, guest: Size, room: Size) {
-  require guest < @guest_count(), room < @room_count(), @has_free_place(room)
+  require guest < @guest_count(), room < @room_count()
+  proved require @has_free_place(room)
   claim @places == old @places, @room_of == (old @room_of).with_item_at(guest, room)
 
   @room_of[guest] = room
