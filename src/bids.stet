@@ -54,9 +54,8 @@ pub fn Bids.among(self, guests: [Size], rooms: [Size], take smaller: Placement) 
 pub fn Bids.guest_count(self) -> Size { @values.size }
 pub fn Bids.room_count(self) -> Size { @placement.room_count() }
 
-// What the room that `holder` is in would be worth to `guest`.
-pub fn Bids.worth(self, guest: Size, holder: Size) -> Cents {
-  require guest < @guest_count(), holder < @guest_count()
+pub fn Bids.worth_of_own_room(self, guest: Size) -> Cents {
+  require guest < @guest_count()
 
-  @values[guest][@placement.room_of[holder]]
+  @values[guest][@placement.room_of[guest]]
 }

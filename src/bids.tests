@@ -14,5 +14,6 @@ test "a room's worth follows whoever holds it" {
   var home = house_of(900, [[1, 2], [3, 4]])
   home.move_guest(0, 1)
   bids = Bids.of(home) else panic("it's filled in")
-  expect bids.worth(0, 0) == 2 and bids.worth(0, 1) == 1 and bids.worth(1, 0) == 4
+  expect bids.worth_of_own_room(0) == 2 and bids.worth_of_own_room(1) == 3
+  expect bids.values == [[1, 2], [3, 4]] and bids.placement.room_of == [1, 0]
 }

@@ -95,7 +95,7 @@ proof fn moves_gain(offers: Bids, goal: Target, after: Placement, mover: Size) {
       after.room_of,
       room => -goal.offset(room),
     )
-    gain_of_first_guests(offers, goal, after, mover, offers.guest_count())
+    moves_gain_net_of_offsets(offers, goal, after, mover, offers.guest_count())
   }
 }
 
@@ -106,7 +106,7 @@ spec fn keeps_offsets(offers: Bids, goal: Target, after: Placement) -> Bool {
   }
 }
 
-proof fn gain_of_first_guests(
+proof fn moves_gain_net_of_offsets(
   offers: Bids,
   goal: Target,
   after: Placement,
@@ -128,7 +128,7 @@ proof fn gain_of_first_guests(
       + Int(mover < count)
 
   if count > 0 {
-    gain_of_first_guests(offers, goal, after, mover, count - 1)
+    moves_gain_net_of_offsets(offers, goal, after, mover, count - 1)
     spec guest = count - 1
     prove goal.cost(offers, guest, after.room_of[guest])
       <= goal.cost(offers, guest, offers.placement.room_of[guest])

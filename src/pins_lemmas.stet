@@ -105,14 +105,14 @@ proof fn headcount_splits(
   first_guests_split(now, other, is_pinned, rooms[at], now.guest_count())
 }
 
-proof fn gain_of_first_guests(offers: Bids, is_pinned: [Bool], other: Placement, end: Size) {
+proof fn only_the_unpinned_gain(offers: Bids, is_pinned: [Bool], other: Placement, end: Size) {
   require is_allowed(other, offers.placement, is_pinned), end <= offers.guest_count()
   claim range_list(0, end).sum(guest => stated_value(offers, other, guest))
       - range_list(0, end).sum(guest => stated_value(offers, offers.placement, guest))
     == unpinned(is_pinned, end).sum(guest => stated_value(offers, other, guest))
       - unpinned(is_pinned, end).sum(guest => stated_value(offers, offers.placement, guest))
 
-  if end > 0 { gain_of_first_guests(offers, is_pinned, other, end - 1) }
+  if end > 0 { only_the_unpinned_gain(offers, is_pinned, other, end - 1) }
 }
 
 proof fn values_agree(
@@ -143,7 +143,7 @@ proof fn gains_agree(
   claim total_value(offers, outer) - total_value(offers, offers.placement)
     == total_value(rest.offers, inner) - total_value(rest.offers, rest.offers.placement)
 
-  gain_of_first_guests(offers, is_pinned, outer, offers.guest_count())
+  only_the_unpinned_gain(offers, is_pinned, outer, offers.guest_count())
   values_agree(offers, is_pinned, rest, outer, inner, rest.guests.size)
   values_agree(offers, is_pinned, rest, offers.placement, rest.offers.placement, rest.guests.size)
 }

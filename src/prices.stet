@@ -160,8 +160,9 @@ fn leeway_row(offers: Bids, tolerance: Size, guest: Size, is_empty: [Bool]) -> L
   own = offers.placement.room_of[guest]
   has_free_place = offers.placement.has_free_place(own)
   List.filled_by(offers.guest_count(), holder => {
-    most = offers.worth(guest, guest) - max(offers.worth(guest, holder), best_empty) + tolerance
-    if has_free_place or offers.placement.room_of[holder] == own { min(most, 0) } else { most }
+    room = offers.placement.room_of[holder]
+    most = offers.worth_of_own_room(guest) - max(offers.values[guest][room], best_empty) + tolerance
+    if has_free_place or room == own { min(most, 0) } else { most }
   })
 }
 
@@ -215,7 +216,7 @@ fn highest_shares(offers: Bids, tolerance: Size) -> List<Int>? {
   claim if result is some(shares) { is_not_needlessly_low(offers, shares, tolerance) }
 
   leeways = leeway_table(offers, tolerance)
-  var shares = List.filled_by(offers.guest_count(), guest => Int(offers.worth(guest, guest)))
+  var shares = List.filled_by(offers.guest_count(), guest => Int(offers.worth_of_own_room(guest)))
   spec gaps = Gaps { offers, tolerance, is_negated: true }
   proof one_starts_settled(negated(shares), gaps)
   for round in 0..offers.guest_count() {

@@ -11,7 +11,7 @@ pub proof fn fair_prices_rule_out_a_gain(offers: Bids, shares: [Int], other: Pla
   spec own = offers.placement.room_of
 
   placement.more_guests_pay_more(other.room_of, own, room => surcharge(room, own, shares))
-  gain_of_first_guests(offers, shares, other, own.size)
+  no_gain_net_of_surcharges(offers, shares, other, own.size)
 }
 
 spec fn lowest_share(shares: [Int]) -> Int {
@@ -27,7 +27,7 @@ spec fn surcharge(room: Size, room_of: [Size], shares: [Int]) -> Int {
   (shares.get(holder) else 0) - lowest_share(shares)
 }
 
-proof fn gain_of_first_guests(offers: Bids, shares: [Int], other: Placement, count: Int) {
+proof fn no_gain_net_of_surcharges(offers: Bids, shares: [Int], other: Placement, count: Int) {
   require are_prices_within(offers, shares, 0), other.places == offers.placement.places
   require 0 <= count <= other.guest_count() == offers.guest_count()
 
@@ -37,7 +37,7 @@ proof fn gain_of_first_guests(offers: Bids, shares: [Int], other: Placement, cou
     <= range_list(0, count).sum(guest => stated_value(offers, offers.placement, guest))
       - own[..count].sum(room => surcharge(room, own, shares))
 
-  if count > 0 { gain_of_first_guests(offers, shares, other, count - 1) }
+  if count > 0 { no_gain_net_of_surcharges(offers, shares, other, count - 1) }
 }
 
 // If every room is full or empty and nobody were envious, the rooms' prices would be exactly fair.

@@ -59,7 +59,7 @@ fn suggestion(home: House, answer: Split, circle: Circle, is_blocked: Bool) -> L
   var lines: List<Text> = ["{opening(is_blocked)} {money.format(circle.gain)} of value:"]
   for guest in in_reading_order(home, circle) {
     room = circle.after.room_of[guest]
-    change = answer.offers.values[guest][room] - answer.offers.worth(guest, guest)
+    change = answer.offers.values[guest][room] - answer.offers.worth_of_own_room(guest)
     lines.push("  {mover(home.guests[guest])} → {home.rooms[room]} ({money.format_signed(change)})")
   }
 
@@ -99,7 +99,7 @@ fn warnings(home: House, answer: Split) -> List<Text> {
   var paid = List<Text>(), overcharged = List<Text>()
   for guest, share in answer.shares {
     if share < 0 { paid.push(home.guests[guest].name) }
-    if share > answer.offers.worth(guest, guest) { overcharged.push(home.guests[guest].name) }
+    if share > answer.offers.worth_of_own_room(guest) { overcharged.push(home.guests[guest].name) }
   }
 
   var lines = List<Text>()
