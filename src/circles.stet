@@ -10,9 +10,12 @@ import ./target { Target }
 // all that start with one guest, if at most 11 others have to move.
 const chains_per_guest = 2048
 
-// Each of `guests` takes the next one's place, and the last takes the first one's or, in a *chain*,
-// a free one. That leads to the placement `after`, and adds `gain` cents to the total stated value.
-pub data Circle { guests: List<Size>, after: Placement, gain: Int }
+// Each of `guests` takes the next one's place, and the last goes to the room `end`. In a *circle*
+// that's the first one's room, and in a *chain* it has a free place. That leads to the placement
+// `after`, and adds `gain` cents to the total stated value.
+pub data Circle { guests: List<Size>, end: Size, after: Placement, gain: Int }
+
+pub fn Circle.is_chain(self, now: Placement) -> Bool { @end != now.room_of[@guests[0]] }
 
 // The sum of what each guest says their own room is worth.
 pub spec fn total_value(offers: Bids, rooms: Placement) -> Int {
@@ -26,9 +29,8 @@ pub spec fn stated_value(offers: Bids, rooms: Placement, guest: Int) -> Int {
 }
 
 pub spec fn Circle.improves(self, offers: Bids) -> Bool {
-  last = @guests.last() else return false
-  end = @after.room_of.get(last) else return false
-  @after.is_moved_along(offers.placement, @guests, end)
+  @guests.size >= 1
+    and @after.is_moved_along(offers.placement, @guests, @end)
     and (every guest in @guests { @after.room_of[guest] != offers.placement.room_of[guest] })
     and @gain == total_value(offers, @after) - total_value(offers, offers.placement)
     and @gain > 0
@@ -37,12 +39,12 @@ pub spec fn Circle.improves(self, offers: Bids) -> Bool {
 // Whether nobody is listed twice, and the last guest takes the first one's place or a free one.
 pub spec fn Circle.can_be_followed(self, now: Placement) -> Bool {
   last = @guests.last() else return false
-  end = @after.room_of.get(last) else return false
-  (every at, guest in @guests {
-    every earlier in 0..at { @guests[earlier] != guest }
-  })
-    and (now.room_of.get(@guests[0]) == end
-      or headcount(now.room_of, end) < (now.places.get(end) else 0))
+  @after.room_of.get(last) == @end
+    and (every at, guest in @guests {
+      every earlier in 0..at { @guests[earlier] != guest }
+    })
+    and (now.room_of.get(@guests[0]) == @end
+      or headcount(now.room_of, @end) < (now.places.get(@end) else 0))
 }
 
 // Returns none if no placement has a higher total.
@@ -148,9 +150,11 @@ fn circle_of(offers: Bids, goal: Target, guests: [Size]) -> Circle {
 
   claim if end == start or goal.offset(start) == 0 { result.gain > 0 }
 
-  after = offers.placement.moved_along(guests, goal.room_of[guests[guests.size - 1]])
+  last_room = goal.room_of[guests[guests.size - 1]]
+  after = offers.placement.moved_along(guests, last_room)
   proof moves_gain(offers, goal, after, guests[0])
-  Circle { guests, after, gain: total(offers, after) - total(offers, offers.placement) }
+  gain = total(offers, after) - total(offers, offers.placement)
+  Circle { guests, end: last_room, after, gain }
 }
 
 fn total(offers: Bids, rooms: Placement) -> Int {

@@ -17,6 +17,7 @@ test "a swap is suggested even if it gains a single cent, or costs one guest som
 test "a circle of three is found where no pair would gain" {
   circle = best(bids_of(0, [[5, 0, 7], [7, 5, 0], [0, 7, 5]])) else panic("there's a circle")
   expect circle.guests == [0, 2, 1] and circle.after.room_of == [2, 0, 1] and circle.gain == 6
+  expect circle.end == 0
 }
 
 test "the circle that gains most comes first" {
@@ -71,6 +72,7 @@ test "a chain ends in a free place, and is found where a trade would lose" {
   circle =
     best_in([[600, 300, 580], [700, 450, 200]], [1, 1, 1], [0, 1]) else panic("there's a chain")
   expect circle.guests == [1, 0] and circle.after.room_of == [2, 0] and circle.gain == 230
+  expect circle.end == 2
 }
 
 test "two moves that have nothing to do with each other come one at a time" {

@@ -50,18 +50,14 @@ pub fn best_around(offers: Bids, is_pinned: [Bool]) -> Circle? {
   proof fair_prices_for_the_rest(offers, is_pinned, rest)
   circle = try circles.best(rest.offers)
   guests = circle.guests.map(guest => rest.guests[guest])
-  end = rest.rooms[circle.after.room_of[circle.guests[guests.size - 1]]]
+  end = rest.rooms[circle.end]
   proof headcount_splits(
-    offers.placement,
-    offers.placement,
-    is_pinned,
-    rest.rooms,
-    rest.offers.placement.room_of,
-    circle.after.room_of[circle.guests[guests.size - 1]],
+    offers.placement, offers.placement, is_pinned, rest.rooms, rest.offers.placement.room_of,
+    circle.end,
   )
   after = offers.placement.moved_along(guests, end)
   proof gains_agree(offers, is_pinned, rest, after, circle.after)
-  Circle { guests, after, gain: circle.gain }
+  Circle { guests, end, after, gain: circle.gain }
 }
 
 // Returns none if everyone is pinned.

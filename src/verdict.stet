@@ -89,9 +89,7 @@ fn mover(guest: Guest) -> Text {
 fn in_reading_order(home: House, circle: Circle) -> List<Size> {
   claim result == circle.guests or result == circle.guests.reversed()
 
-  (first, last) = (circle.guests[0], circle.guests[circle.guests.size - 1])
-  is_chain = circle.after.room_of[last] != home.placement.room_of[first]
-  if is_chain { circle.guests.reversed() } else { circle.guests }
+  if circle.is_chain(home.placement) { circle.guests.reversed() } else { circle.guests }
 }
 
 // A split can be free of envy and still come as a surprise.
