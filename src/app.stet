@@ -270,8 +270,9 @@ pub fn App.take_suggestion(edit self) {
   claim @is_one_step_from(old self), @current.home.has_entries_of(old @current.home)
   claim match (old @current).suggestion {
     none => @has_board_of(old self)
-    some(circle) if (old @current.home).moves_pinned(circle.after.room_of) => @has_refused(old self)
-    some(circle) => @current.home.placement == circle.after
+    some(suggestion) if (old @current.home).moves_pinned(suggestion.after.room_of) =>
+      @has_refused(old self)
+    some(suggestion) => @current.home.placement == suggestion.after
   }
 
   after = @current.house_after_swaps() catch e {

@@ -1,7 +1,7 @@
 // A house together with its split and its suggestion, which are worked out once and not for every
 // frame.
 import ./bids { Bids, is_filled_in }
-import ./circles { Circle }
+import ./suggestions { Suggestion }
 import ./house { House }
 import ./pins
 import ./split { Split }
@@ -9,15 +9,15 @@ import ./split { Split }
 pub type Board {
   pub readonly home: House,
   pub readonly answer: Split?,
-  pub readonly suggestion: Circle?,
+  pub readonly suggestion: Suggestion?,
 }
   // There's a split just when nothing is blank, and it's never out of date.
   claim (@answer is not none) == is_filled_in(@home)
   claim if @answer is some(current) { current.offers.are_from(@home) }
   // There's a suggestion just when the split isn't fair, and it raises the total stated value.
-  claim (@suggestion is not none) == (@answer is some(current) and current.circle is not none)
-  claim if @answer is some(current) and @suggestion is some(circle) {
-    circle.improves(current.offers)
+  claim (@suggestion is not none) == (@answer is some(current) and current.improvement is not none)
+  claim if @answer is some(current) and @suggestion is some(suggestion) {
+    suggestion.improves(current.offers)
   }
 
 pub fn Board.of(take home: House) -> Board {
@@ -32,18 +32,18 @@ pub fn Board.of(take home: House) -> Board {
 
 // A split that isn't fair always gets a suggestion. So if there's none around the pins, it gets the
 // one that ignores them, which can't be taken until its guests are unpinned.
-fn suggest(home: House, answer: Split) -> Circle? {
+fn suggest(home: House, answer: Split) -> Suggestion? {
   proved require answer.offers.are_from(home)
-  claim (result is none) == (answer.circle is none)
-  claim if result is some(circle) { circle.improves(answer.offers) }
-  claim if every guest in home.guests { not guest.is_pinned } { result == answer.circle }
+  claim (result is none) == (answer.improvement is none)
+  claim if result is some(suggestion) { suggestion.improves(answer.offers) }
+  claim if every guest in home.guests { not guest.is_pinned } { result == answer.improvement }
 
   // A pinned guest is asked to move only if no placement that keeps the pins has a higher total.
-  claim if result is some(circle) and home.moves_pinned(circle.after.room_of) {
+  claim if result is some(suggestion) and home.moves_pinned(suggestion.after.room_of) {
     pins.is_best_allowed(answer.offers, home.guests.map(guest => guest.is_pinned))
   }
 
-  ignoring_pins = try answer.circle
+  ignoring_pins = try answer.improvement
   is_pinned = home.guests.map(guest => guest.is_pinned)
   if not is_pinned.has(true) { return ignoring_pins }
   pins.best_around(answer.offers, is_pinned) else ignoring_pins
@@ -51,9 +51,9 @@ fn suggest(home: House, answer: Split) -> Circle? {
 
 // Whether the suggestion can't be taken until someone is unpinned.
 pub fn Board.is_blocked(self) -> Bool {
-  claim result == (@suggestion is some(circle) and @home.moves_pinned(circle.after.room_of))
+  claim result == (@suggestion is some(suggestion) and @home.moves_pinned(suggestion.after.room_of))
 
-  @suggestion is some(circle) and circle.guests.any(guest => @home.guests[guest].is_pinned)
+  @suggestion is some(suggestion) and suggestion.guests.any(guest => @home.guests[guest].is_pinned)
 }
 
 // The sum of what each guest has entered for the room that they're in.
@@ -64,14 +64,14 @@ pub spec fn entered_total(home: House) -> Int {
 
 // Returns the house as it would be after the suggested swaps, if there are any.
 pub fn Board.house_after_swaps(self) -> House? {
-  claim fails == (@suggestion is some(circle) and @home.moves_pinned(circle.after.room_of))
+  claim fails == (@suggestion is some(suggestion) and @home.moves_pinned(suggestion.after.room_of))
   claim if succeeds { (result is none) == (@suggestion is none) }
   claim if succeeds and result is some(after) { after.has_entries_of(@home) }
   claim if succeeds and result is some(after) { entered_total(after) > entered_total(@home) }
 
-  circle = try @suggestion
+  suggestion = try @suggestion
   var after = copy @home
-  after.set_placement(circle.after)
+  after.set_placement(suggestion.after)
   after
 }
 

@@ -50,9 +50,9 @@ pub spec fn Outlook.is_true_for(self, answer: Split, guest: Size) -> Bool {
     :alone => answer.offers.room_count() == 1
     :next_best(room, loss) => loss > 0 and is_best_other(answer, guest, room, -loss)
     :tied(room) => is_best_other(answer, guest, room, 0)
-    :a_cent_better(room) => answer.circle is none and is_best_other(answer, guest, room, 1)
+    :a_cent_better(room) => answer.improvement is none and is_best_other(answer, guest, room, 1)
     :envied(room, gain) =>
-      answer.circle is not none and gain > 0 and is_best_other(answer, guest, room, gain)
+      answer.improvement is not none and gain > 0 and is_best_other(answer, guest, room, gain)
   }
 }
 

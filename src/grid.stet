@@ -140,12 +140,14 @@ fn value_cell(current: Board, guest: Size, room: Size) -> DrawnCell {
   claim result.text == "[{shown}]" or result.text == "→{shown} " or result.text == " {shown} "
   claim result.text.starts_with("[") == is_own
   claim result.text.starts_with("→")
-    == (not is_own and current.suggestion is some(circle) and circle.after.room_of[guest] == room)
+    == (not is_own
+      and current.suggestion is some(suggestion)
+      and suggestion.after.room_of[guest] == room)
 
   amount = money.format_or_blank(current.home.guests[guest].values[room])
   if current.home.placement.room_of[guest] == room {
     DrawnCell { text: "[{amount}]", style: occupied }
-  } else if current.suggestion is some(circle) and circle.after.room_of[guest] == room {
+  } else if current.suggestion is some(suggestion) and suggestion.after.room_of[guest] == room {
     DrawnCell { text: "→{amount} ", style: suggested }
   } else {
     DrawnCell { text: " {amount} ", style: plain }
@@ -161,7 +163,7 @@ fn share_cell(current: Board, room: Size) -> DrawnCell {
     }
 
     shown = money.format(answer.room_prices[room])
-    (result.style.color == :green) == (answer.circle is none)
+    (result.style.color == :green) == (answer.improvement is none)
       and if not room_of.has(room) {
         result.text == "- "
       } else if has_odd_cent {

@@ -2,7 +2,7 @@
 part pins_lemmas
 
 import ./bids { Bids }
-import ./circles { Circle, stated_value, total_value }
+import ./suggestions { Suggestion, stated_value, total_value }
 import ./placement { Placement, Places, headcount }
 
 // The house without its pinned guests and their places. `guests` and `rooms` give the position in
@@ -27,10 +27,10 @@ pub spec fn is_best_allowed(offers: Bids, is_pinned: [Bool]) -> Bool {
 }
 
 // Returns the suggestion for the rest of the house, if it has one.
-pub fn best_around(offers: Bids, is_pinned: [Bool]) -> Circle? {
+pub fn best_around(offers: Bids, is_pinned: [Bool]) -> Suggestion? {
   require is_pinned.size == offers.guest_count()
-  claim if result is some(circle) {
-    circle.improves(offers) and is_allowed(circle.after, offers.placement, is_pinned)
+  claim if result is some(suggestion) {
+    suggestion.improves(offers) and is_allowed(suggestion.after, offers.placement, is_pinned)
   } else {
     is_best_allowed(offers, is_pinned)
   }
@@ -40,7 +40,7 @@ pub fn best_around(offers: Bids, is_pinned: [Bool]) -> Circle? {
   // As in `Split.of`, the functions that are let off add up amounts.
   claim never panics except [
     target.cost_table,
-    circles.total,
+    suggestions.total,
     matching.Search.net_cost,
     matching.Search.routes_to_free_column,
     matching.Search.shift_offsets,
@@ -48,16 +48,16 @@ pub fn best_around(offers: Bids, is_pinned: [Bool]) -> Circle? {
 
   rest = try Rest.of(offers, is_pinned)
   proof fair_prices_for_the_rest(offers, is_pinned, rest)
-  circle = try circles.best(rest.offers)
-  guests = circle.guests.map(guest => rest.guests[guest])
-  end = rest.rooms[circle.end]
+  suggestion = try suggestions.best(rest.offers)
+  guests = suggestion.guests.map(guest => rest.guests[guest])
+  end = rest.rooms[suggestion.end]
   proof headcount_splits(
     offers.placement, offers.placement, is_pinned, rest.rooms, rest.offers.placement.room_of,
-    circle.end,
+    suggestion.end,
   )
   after = offers.placement.moved_along(guests, end)
-  proof gains_agree(offers, is_pinned, rest, after, circle.after)
-  Circle { guests, end, after, gain: circle.gain }
+  proof gains_agree(offers, is_pinned, rest, after, suggestion.after)
+  Suggestion { guests, end, after, gain: suggestion.gain }
 }
 
 // Returns none if everyone is pinned.

@@ -34,12 +34,12 @@ fn without_pinned(take home: House) -> House? {
 
 // The suggestion's gain, and its moves by name.
 fn advice(home: House) -> (Int, List<Text>)? {
-  circle = try Board.of(home).suggestion
-  moves = circle.guests.map(guest => {
-    "{home.guests[guest].name} to {home.rooms[circle.after.room_of[guest]]}"
+  suggestion = try Board.of(home).suggestion
+  moves = suggestion.guests.map(guest => {
+    "{home.guests[guest].name} to {home.rooms[suggestion.after.room_of[guest]]}"
   })
 
-  (circle.gain, moves)
+  (suggestion.gain, moves)
 }
 
 fn unpinned(take home: House) -> House {
@@ -61,11 +61,11 @@ test "suggestions lead to the best placement that the pins allow, and nobody mov
   var home = pinned_house(seed), moved = Set<Size>()
   (values, start) = (helpers.bids_in(home).values, home.placement)
   pinned = List.filled_by(values.size, guest => guest).filter(guest => home.guests[guest].is_pinned)
-  while Board.of(home).suggestion is some(circle) {
-    if circle.guests.any(guest => pinned.has(guest)) { break }
-    expect not circle.guests.any(guest => moved.has(guest))
-    moved.extend(circle.guests)
-    home.set_placement(circle.after)
+  while Board.of(home).suggestion is some(suggestion) {
+    if suggestion.guests.any(guest => pinned.has(guest)) { break }
+    expect not suggestion.guests.any(guest => moved.has(guest))
+    moved.extend(suggestion.guests)
+    home.set_placement(suggestion.after)
   }
 
   allowed = every_placement(values.size, start.places)

@@ -1,5 +1,5 @@
 // Reads the printout and the screen as a guest would, and checks all that they say against a Sheet.
-// The only things taken from the program's word are its shares and its choice of circle.
+// The only things taken from the program's word are its shares and its choice of suggestion.
 import ./sheet { Named, Sheet, written }
 
 pub data Printed {
@@ -100,7 +100,7 @@ pub fn read_printout(now: Sheet, text: Str) -> Printed {
   (title, first_reason) = sections[2][0].cut_text(". ")
   var printed = Printed { title, reasons: [copy (first_reason else "")] + sections[2][1..] }
   printed.read_shares(now, sections[1])
-  if title == "Fair" { printed.expect_fair(now) } else { printed.read_circle(now) }
+  if title == "Fair" { printed.expect_fair(now) } else { printed.read_suggestion(now) }
   for at, guest in now.guests { printed.expect_explanation(now, guest, sections[3 + at]) }
   printed
 }
@@ -156,7 +156,7 @@ fn as_mover(now: Sheet, guest: Named) -> Text {
   if now.is_pinned(guest) { "{guest.name} (pinned)" } else { guest.name }
 }
 
-fn Printed.read_circle(edit self, now: Sheet) {
+fn Printed.read_suggestion(edit self, now: Sheet) {
   var gain = 0, movers = List<Named>()
   for line in @reasons[1..@reasons.size - 1] {
     guest = now.guests.first_where(each => line.starts_with("{as_mover(now, each)} → "))

@@ -57,7 +57,8 @@ fn heading(home: House) -> Text {
 }
 
 fn verdict_section(current: Board) -> Text {
-  claim result.starts_with("Fair") == (current.answer is some(answer) and answer.circle is none)
+  claim result.starts_with("Fair")
+    == (current.answer is some(answer) and answer.improvement is none)
 
   "{verdict.standing(current).title}. {verdict.reasons(current).join("\n")}\n"
 }

@@ -2,20 +2,20 @@
 part split_lemmas
 
 import ./bids { Bids }
-import ./circles { Circle, stated_value, total_value }
+import ./suggestions { Suggestion, stated_value, total_value }
 import ./placement { Placement, headcount }
 import ./prices { are_prices_within, is_envy_within, is_priced_by_room }
 
 // Shares are whole cents, so a fair split can leave a guest this much envy.
 pub const rounding_cents = 1
 
-// `circle`, which may be a chain, is a way to do better, and there is one just when the split isn't
-// fair. A split knows nothing of pins, so the board may suggest another.
+// There's an `improvement` just when the split isn't fair. A split knows nothing of pins, so the
+// board may suggest another.
 pub type Split {
   pub readonly offers: Bids,
   pub readonly shares: List<Int>,  // by guest
   pub readonly room_prices: List<Int>,
-  pub readonly circle: Circle?,
+  pub readonly improvement: Suggestion?,
 }
   // The shares add up to the rent exactly.
   claim @shares.size == @offers.guest_count(), @shares.sum() == @offers.rent
@@ -26,9 +26,9 @@ pub type Split {
     is_price_of(room, price, @offers.placement.room_of, @shares)
   }
   // Every suggestion raises the total stated value.
-  claim if @circle is some(suggested) { suggested.improves(@offers) }
+  claim if @improvement is some(suggested) { suggested.improves(@offers) }
   // Otherwise, nobody prefers another room at its price by more than a cent.
-  claim if @circle is none { is_envy_within(@offers, @shares, 1) }
+  claim if @improvement is none { is_envy_within(@offers, @shares, 1) }
 
 // Whether this is the lowest share that's paid in a room or, if it's empty, by anyone.
 pub spec fn is_price_of(room: Int, price: Int, room_of: [Size], shares: [Int]) -> Bool {
@@ -42,8 +42,8 @@ pub spec fn is_price_of(room: Int, price: Int, room_of: [Size], shares: [Int]) -
 
 pub fn Split.of(offers: Bids) -> Split {
   claim identical(result.offers, offers)
-  claim (result.circle is none) == prices.has_prices_within(offers, 0)
-  claim if result.circle is none {
+  claim (result.improvement is none) == prices.has_prices_within(offers, 0)
+  claim if result.improvement is none {
     prices.is_kindest(offers, result.shares, 0)
   } else {
     prices.is_least_envied(offers, result.shares)
@@ -62,19 +62,20 @@ pub fn Split.of(offers: Bids) -> Split {
     prices.discounted,
     prices.add_odd_cents,
     target.cost_table,
-    circles.total,
+    suggestions.total,
     matching.Search.net_cost,
     matching.Search.routes_to_free_column,
     matching.Search.shift_offsets,
   ]
 
   if prices.shares_within(offers, 0) is some(shares) {
-    return Split { offers, shares, room_prices: prices_by_room(offers, shares), circle: none }
+    return Split { offers, shares, room_prices: prices_by_room(offers, shares), improvement: none }
   }
 
-  circle = circles.best(offers) else panic("a placement with the highest total has fair prices")
+  improvement =
+    suggestions.best(offers) else panic("a placement with the highest total has fair prices")
   shares = prices.least_envied_shares(offers)
-  Split { offers, shares, room_prices: prices_by_room(offers, shares), circle }
+  Split { offers, shares, room_prices: prices_by_room(offers, shares), improvement }
 }
 
 fn prices_by_room(offers: Bids, shares: [Int]) -> List<Int> {
@@ -91,7 +92,7 @@ fn prices_by_room(offers: Bids, shares: [Int]) -> List<Int> {
 pub fn Split.is_fair(self) -> Bool {
   claim if result { is_envy_within(@offers, @shares, 1) }
 
-  @circle is none
+  @improvement is none
 }
 
 // A guest sees their own room at their own share, which may have an odd cent.
@@ -135,16 +136,17 @@ pub fn Split.greatest_envy(self) -> Int {
 }
 
 // The two searches never both come up empty.
-pub proof fn there_are_prices_or_a_circle(offers: Bids) {
-  claim if prices.shares_within(offers, 0) returns none and circles.best(offers) returns circle {
-    circle is not none
+pub proof fn there_are_prices_or_a_suggestion(offers: Bids) {
+  claim if prices.shares_within(offers, 0) returns none
+      and suggestions.best(offers) returns suggestion {
+    suggestion is not none
   }
 }
 
 // The group loses nothing by settling on a fair split: no other placement has a higher total.
 pub proof fn fair_rooms_are_the_best(offers: Bids, other: Placement) {
   require other.guest_count() == offers.guest_count(), other.places == offers.placement.places
-  claim if Split.of(offers) returns answer and answer.circle is none {
+  claim if Split.of(offers) returns answer and answer.improvement is none {
     total_value(offers, other) <= total_value(offers, offers.placement)
   }
 
@@ -157,12 +159,12 @@ pub proof fn fair_rooms_are_the_best(offers: Bids, other: Placement) {
   }
 }
 
-// Nobody is asked to move for nothing: when a circle is suggested, no prices at all would have left
+// Nobody is asked to move for nothing: when there's a suggestion, no prices at all would have left
 // everyone free of envy where they are.
-pub proof fn a_circle_rules_out_fair_prices(answer: Split, shares: [Int]) {
-  claim if answer.circle is not none { not are_prices_within(answer.offers, shares, 0) }
+pub proof fn a_suggestion_rules_out_fair_prices(answer: Split, shares: [Int]) {
+  claim if answer.improvement is not none { not are_prices_within(answer.offers, shares, 0) }
 
-  if answer.circle is some(circle) and are_prices_within(answer.offers, shares, 0) {
-    fair_prices_rule_out_a_gain(answer.offers, shares, circle.after)
+  if answer.improvement is some(suggestion) and are_prices_within(answer.offers, shares, 0) {
+    fair_prices_rule_out_a_gain(answer.offers, shares, suggestion.after)
   }
 }

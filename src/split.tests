@@ -12,16 +12,17 @@ fn settle(take home: House) {
   loop {
     answer = Split.of(bids_in(home))
     expect answer.shares.sum() == rent
-    circle = answer.circle else break
+    suggestion = answer.improvement else break
 
     before = total_in(values, home.placement.room_of)
-    for guest in circle.guests {
+    for guest in suggestion.guests {
       expect not moved.has(guest)
       _ = moved.add(guest)
     }
 
-    home.set_placement(circle.after)
-    expect circle.gain > 0 and total_in(values, home.placement.room_of) == before + circle.gain
+    home.set_placement(suggestion.after)
+    expect suggestion.gain > 0
+      and total_in(values, home.placement.room_of) == before + suggestion.gain
   }
 
   rooms = home.placement.room_of
@@ -48,7 +49,7 @@ test "a good placement is fair, and a poor one gets a circle and shares all the 
   expect good.is_fair() and good.shares == [600, 400] and good.envy(0, 1) == -400
 
   poor = Split.of(bids_of(1000, [[200, 800], [600, 400]]))
-  expect not poor.is_fair() and poor.circle?.gain == 800
+  expect not poor.is_fair() and poor.improvement?.gain == 800
   expect poor.shares == [400, 600] and poor.envy(0, 1) == 400 and poor.envy(1, 0) == 400
 }
 
@@ -88,5 +89,5 @@ test "the sums hold in a large house where every value is the least or the most"
 
   answer = Split.of(bids_of(max_cents, values))
   expect answer.shares.sum() == max_cents
-  expect (answer.circle?.gain else 0) == if step == 0 { 0 } else { size * max_cents }
+  expect (answer.improvement?.gain else 0) == if step == 0 { 0 } else { size * max_cents }
 }

@@ -41,12 +41,12 @@ proof fn no_gain_net_of_surcharges(offers: Bids, shares: [Int], other: Placement
 }
 
 // If every room is full or empty and nobody were envious, the rooms' prices would be exactly fair.
-pub proof fn a_gain_means_envy(answer: Split, circle: Circle) {
-  require circle.improves(answer.offers)
+pub proof fn a_gain_means_envy(answer: Split, suggestion: Suggestion) {
+  require suggestion.improves(answer.offers)
   claim answer.offers.placement.has_partly_filled_room() or answer.has_envy()
 
   if not answer.offers.placement.has_partly_filled_room() and not answer.has_envy() {
     spec exact = answer.offers.placement.room_of.map(own => answer.room_prices[own])
-    fair_prices_rule_out_a_gain(answer.offers, exact, circle.after)
+    fair_prices_rule_out_a_gain(answer.offers, exact, suggestion.after)
   }
 }

@@ -1,6 +1,6 @@
 // Puts a board's verdict into words, for both the screen and the printout.
 import ./board { Board }
-import ./circles { Circle }
+import ./suggestions { Suggestion }
 import ./house { Guest, House }
 import ./money
 import ./split { Split }
@@ -12,7 +12,7 @@ pub table Standing | title: Str {
 }
 
 pub fn standing(current: Board) -> Standing {
-  claim (result == :fair) == (current.answer is some(answer) and answer.circle is none)
+  claim (result == :fair) == (current.answer is some(answer) and answer.improvement is none)
   claim (result == :unfinished) == (current.answer is none)
 
   answer = current.answer else return :unfinished
@@ -22,8 +22,8 @@ pub fn standing(current: Board) -> Standing {
 // Says why the board stands as it does, in lines that have yet to be wrapped.
 pub fn reasons(current: Board) -> List<Text> {
   answer = current.answer else return [missing(current.home)]
-  if current.suggestion is some(circle) {
-    return suggestion(current.home, answer, circle, current.is_blocked())
+  if current.suggestion is some(suggestion) {
+    return suggestion_lines(current.home, answer, suggestion, current.is_blocked())
   }
 
   [fairness(answer)] + warnings(current.home, answer)
@@ -41,12 +41,17 @@ fn fairness(answer: Split) -> Text {
   "Nobody would rather have another room at its price{caveat}."
 }
 
-fn suggestion(home: House, answer: Split, circle: Circle, is_blocked: Bool) -> List<Text> {
-  proved require answer.offers.are_from(home), circle.improves(answer.offers)
-  claim result.size == circle.guests.size + 2
-  claim result[0] == "{opening(is_blocked)} {money.format(circle.gain)} of value:"
-  claim every at, guest in in_reading_order(home, circle) {
-    (from, to) = (home.placement.room_of[guest], circle.after.room_of[guest])
+fn suggestion_lines(
+  home: House,
+  answer: Split,
+  suggestion: Suggestion,
+  is_blocked: Bool,
+) -> List<Text> {
+  proved require answer.offers.are_from(home), suggestion.improves(answer.offers)
+  claim result.size == suggestion.guests.size + 2
+  claim result[0] == "{opening(is_blocked)} {money.format(suggestion.gain)} of value:"
+  claim every at, guest in in_reading_order(home, suggestion) {
+    (from, to) = (home.placement.room_of[guest], suggestion.after.room_of[guest])
     home.guests[guest].values[from] is some(before)
       and home.guests[guest].values[to] is some(after)
       and result[at + 1]
@@ -56,14 +61,14 @@ fn suggestion(home: House, answer: Split, circle: Circle, is_blocked: Bool) -> L
   // It says that someone is envious only if someone is, at the prices shown.
   claim if result[result.size - 1].contains("envious") { answer.has_envy() }
 
-  var lines: List<Text> = ["{opening(is_blocked)} {money.format(circle.gain)} of value:"]
-  for guest in in_reading_order(home, circle) {
-    room = circle.after.room_of[guest]
+  var lines: List<Text> = ["{opening(is_blocked)} {money.format(suggestion.gain)} of value:"]
+  for guest in in_reading_order(home, suggestion) {
+    room = suggestion.after.room_of[guest]
     change = answer.offers.values[guest][room] - answer.offers.worth_of_own_room(guest)
     lines.push("  {mover(home.guests[guest])} → {home.rooms[room]} ({money.format_signed(change)})")
   }
 
-  proof split.a_gain_means_envy(answer, circle)
+  proof split.a_gain_means_envy(answer, suggestion)
   lines.push(closing(home.placement.has_partly_filled_room()))
   lines
 }
@@ -86,10 +91,10 @@ fn mover(guest: Guest) -> Text {
 }
 
 // A chain is read from its free place, so that each line leaves a place for the next.
-fn in_reading_order(home: House, circle: Circle) -> List<Size> {
-  claim result == circle.guests or result == circle.guests.reversed()
+fn in_reading_order(home: House, suggestion: Suggestion) -> List<Size> {
+  claim result == suggestion.guests or result == suggestion.guests.reversed()
 
-  if circle.is_chain(home.placement) { circle.guests.reversed() } else { circle.guests }
+  if suggestion.is_chain(home.placement) { suggestion.guests.reversed() } else { suggestion.guests }
 }
 
 // A split can be free of envy and still come as a surprise.

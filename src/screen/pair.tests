@@ -218,17 +218,17 @@ fn Pair.pin(edit self) {
   @change_to(next)
 }
 
-// The model doesn't choose a circle. It takes the one that was suggested, which has to be a gain.
+// The model doesn't choose the moves. It takes those that were suggested, which have to be a gain.
 fn Pair.swap(edit self) {
-  suggestion = @sitting.state.current.suggestion
+  suggested = @sitting.state.current.suggestion
   shown = readback.read_printout(@now, @sitting.printout())
   @command("s")
-  circle = suggestion else return
+  suggestion = suggested else return
 
   var next = copy @now
   for guest_id, room in shown.moves { next.room_ids[guest_id] = room.id }
 
-  expect circle.gain > 0 and next.total() == @now.total() + circle.gain
+  expect suggestion.gain > 0 and next.total() == @now.total() + suggestion.gain
   if not @is_refused(next, @sitting.press("")) { @change_to(next) }
 }
 

@@ -1,5 +1,5 @@
 // Why there's a circle or a chain that gains, unless the rooms have fair prices as they are.
-part of circles
+part of suggestions
 
 // Whether these guests all have to leave different rooms, and each but the last is bound for the
 // next one's.

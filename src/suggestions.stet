@@ -1,5 +1,5 @@
 // Looks for a circle of swaps, or a chain of moves, that would suit the group better.
-part circles_lemmas
+part suggestions_lemmas
 
 import ./bids { Bids }
 import ./placement { Placement, headcount }
@@ -13,9 +13,9 @@ const chains_per_guest = 2048
 // Each of `guests` takes the next one's place, and the last goes to the room `end`. In a *circle*
 // that's the first one's room, and in a *chain* it has a free place. That leads to the placement
 // `after`, and adds `gain` cents to the total stated value.
-pub data Circle { guests: List<Size>, end: Size, after: Placement, gain: Int }
+pub data Suggestion { guests: List<Size>, end: Size, after: Placement, gain: Int }
 
-pub fn Circle.is_chain(self, now: Placement) -> Bool { @end != now.room_of[@guests[0]] }
+pub fn Suggestion.is_chain(self, now: Placement) -> Bool { @end != now.room_of[@guests[0]] }
 
 // The sum of what each guest says their own room is worth.
 pub spec fn total_value(offers: Bids, rooms: Placement) -> Int {
@@ -28,7 +28,7 @@ pub spec fn stated_value(offers: Bids, rooms: Placement, guest: Int) -> Int {
   row.get(room) else 0
 }
 
-pub spec fn Circle.improves(self, offers: Bids) -> Bool {
+pub spec fn Suggestion.improves(self, offers: Bids) -> Bool {
   @guests.size >= 1
     and @after.is_moved_along(offers.placement, @guests, @end)
     and (every guest in @guests { @after.room_of[guest] != offers.placement.room_of[guest] })
@@ -37,7 +37,7 @@ pub spec fn Circle.improves(self, offers: Bids) -> Bool {
 }
 
 // Whether nobody is listed twice, and the last guest takes the first one's place or a free one.
-pub spec fn Circle.can_be_followed(self, now: Placement) -> Bool {
+pub spec fn Suggestion.can_be_followed(self, now: Placement) -> Bool {
   last = @guests.last() else return false
   @after.room_of.get(last) == @end
     and (every at, guest in @guests {
@@ -51,25 +51,25 @@ pub spec fn Circle.can_be_followed(self, now: Placement) -> Bool {
 //
 // The moves that lead to a best placement make up circles and chains, and this is the one that
 // gains most. So a group that takes each suggestion gets there without needless moves.
-pub fn best(offers: Bids) -> Circle? {
-  claim if result is some(circle) {
-    circle.improves(offers) and circle.can_be_followed(offers.placement)
+pub fn best(offers: Bids) -> Suggestion? {
+  claim if result is some(suggestion) {
+    suggestion.improves(offers) and suggestion.can_be_followed(offers.placement)
   }
 
   claim if result is none { has_prices_within(offers, 0) }
   claim terminates
 
   goal = Target.of(offers)
-  var found: Circle? = none
+  var found: Suggestion? = none
   for first, room in offers.placement.room_of {
-    invariant if found is some(circle) {
-      circle.improves(offers) and circle.can_be_followed(offers.placement)
+    invariant if found is some(suggestion) {
+      suggestion.improves(offers) and suggestion.can_be_followed(offers.placement)
     } else {
       every earlier in 0..first { not is_sure_start(offers, goal, earlier) }
     }
 
-    if goal.room_of[first] != room and best_from(offers, goal, first) is some(circle) {
-      keep_better(edit found, circle)
+    if goal.room_of[first] != room and best_from(offers, goal, first) is some(suggestion) {
+      keep_better(edit found, suggestion)
     }
   }
 
@@ -82,17 +82,17 @@ pub fn best(offers: Bids) -> Circle? {
 }
 
 // Follows a guest to their new room, then each guest who has to leave that room, and so on.
-fn best_from(offers: Bids, goal: Target, first: Size) -> Circle? {
+fn best_from(offers: Bids, goal: Target, first: Size) -> Suggestion? {
   proved require goal.is_best_for(offers), first < offers.guest_count()
   proved require goal.room_of[first] != offers.placement.room_of[first]
-  claim if result is some(circle) {
-    circle.improves(offers) and circle.can_be_followed(offers.placement)
+  claim if result is some(suggestion) {
+    suggestion.improves(offers) and suggestion.can_be_followed(offers.placement)
   }
 
   claim if is_sure_start(offers, goal, first) { result is not none }
 
   now = offers.placement
-  var open: List<List<Size>> = [[first]], found: Circle? = none
+  var open: List<List<Size>> = [[first]], found: Suggestion? = none
   for step in 0..max(chains_per_guest, now.guest_count()) {
     invariant every chain in open { is_chain(now, goal.room_of, chain) and chain[0] == first }
 
@@ -104,11 +104,11 @@ fn best_from(offers: Bids, goal: Target, first: Size) -> Circle? {
     chain = open.pop() else break
     end = goal.room_of[chain[chain.size - 1]]
     if chain.find_where(guest => now.room_of[guest] == end) is some(at) {
-      keep_better(edit found, circle_of(offers, goal, chain[at..]))
+      keep_better(edit found, suggestion_of(offers, goal, chain[at..]))
       continue
     }
 
-    if now.has_free_place(end) { keep_better(edit found, circle_of(offers, goal, chain)) }
+    if now.has_free_place(end) { keep_better(edit found, suggestion_of(offers, goal, chain)) }
     proof someone_leaves_or_a_place_is_free(offers, goal, first, chain[chain.size - 1])
     open.append(longer_chains(now, goal.room_of, chain))
   }
@@ -135,11 +135,11 @@ fn longer_chains(now: Placement, target_rooms: [Size], chain: [Size]) -> List<Li
   now.guests_in(end).filter(guest => target_rooms[guest] != end).map(guest => chain + [guest])
 }
 
-fn keep_better(edit found: Circle?, take circle: Circle) {
-  if circle.gain > (found?.gain else 0) { found = circle }
+fn keep_better(edit found: Suggestion?, take suggestion: Suggestion) {
+  if suggestion.gain > (found?.gain else 0) { found = suggestion }
 }
 
-fn circle_of(offers: Bids, goal: Target, guests: [Size]) -> Circle {
+fn suggestion_of(offers: Bids, goal: Target, guests: [Size]) -> Suggestion {
   proved require goal.is_best_for(offers), is_chain(offers.placement, goal.room_of, guests)
   spec start = offers.placement.room_of[guests[0]]
   spec end = goal.room_of[guests[guests.size - 1]]
@@ -154,7 +154,7 @@ fn circle_of(offers: Bids, goal: Target, guests: [Size]) -> Circle {
   after = offers.placement.moved_along(guests, last_room)
   proof moves_gain(offers, goal, after, guests[0])
   gain = total(offers, after) - total(offers, offers.placement)
-  Circle { guests, end: last_room, after, gain }
+  Suggestion { guests, end: last_room, after, gain }
 }
 
 fn total(offers: Bids, rooms: Placement) -> Int {

@@ -10,14 +10,17 @@ test "there's no circle when everyone is well placed, or a swap would gain nothi
 }
 
 test "a swap is suggested even if it gains a single cent, or costs one guest something" {
-  circle = best(bids_of(0, [[700, 300], [801, 400]])) else panic("there's a circle")
-  expect circle.guests == [0, 1] and circle.after.room_of == [1, 0] and circle.gain == 1
+  suggestion = best(bids_of(0, [[700, 300], [801, 400]])) else panic("there's a suggestion")
+  expect suggestion.guests == [0, 1] and suggestion.after.room_of == [1, 0] and suggestion.gain == 1
 }
 
 test "a circle of three is found where no pair would gain" {
-  circle = best(bids_of(0, [[5, 0, 7], [7, 5, 0], [0, 7, 5]])) else panic("there's a circle")
-  expect circle.guests == [0, 2, 1] and circle.after.room_of == [2, 0, 1] and circle.gain == 6
-  expect circle.end == 0
+  suggestion =
+    best(bids_of(0, [[5, 0, 7], [7, 5, 0], [0, 7, 5]])) else panic("there's a suggestion")
+  expect suggestion.guests == [0, 2, 1]
+    and suggestion.after.room_of == [2, 0, 1]
+    and suggestion.gain == 6
+  expect suggestion.end == 0
 }
 
 test "the circle that gains most comes first" {
@@ -52,27 +55,29 @@ test "the circle is the one that gains most on the shortest way to a best placem
   })
 
   top = scored.map(((score, _)) => score).max() else panic("there's an order")
-  circle = best(bids_of(0, values)) else {
+  suggestion = best(bids_of(0, values)) else {
     expect top.1 == size
     return
   }
 
   expect scored.any(((score, rooms)) => {
     score == top
-      and circle.guests.all(guest => circle.after.room_of[guest] == rooms[guest])
-      and gains_toward(values, rooms).max() == circle.gain
+      and suggestion.guests.all(guest => suggestion.after.room_of[guest] == rooms[guest])
+      and gains_toward(values, rooms).max() == suggestion.gain
   })
 }
 
-fn best_in(values: [List<Cents>], places: [Places], room_of: [Size]) -> Circle? {
+fn best_in(values: [List<Cents>], places: [Places], room_of: [Size]) -> Suggestion? {
   best(bids_in(shared_house(0, values, places, room_of)))
 }
 
 test "a chain ends in a free place, and is found where a trade would lose" {
-  circle =
+  suggestion =
     best_in([[600, 300, 580], [700, 450, 200]], [1, 1, 1], [0, 1]) else panic("there's a chain")
-  expect circle.guests == [1, 0] and circle.after.room_of == [2, 0] and circle.gain == 230
-  expect circle.end == 2
+  expect suggestion.guests == [1, 0]
+    and suggestion.after.room_of == [2, 0]
+    and suggestion.gain == 230
+  expect suggestion.end == 2
 }
 
 test "two moves that have nothing to do with each other come one at a time" {
@@ -111,7 +116,7 @@ test "in shared rooms, no circle or chain on the way to a best placement gains m
   })
 
   top = scored.map(((score, _)) => score).max() else panic("they fit")
-  circle = best(offers) else {
+  suggestion = best(offers) else {
     expect top.1 == size
     return
   }
@@ -119,9 +124,9 @@ test "in shared rooms, no circle or chain on the way to a best placement gains m
   lists = every_order(size).flat_map(order => List.filled_by(size, at => copy order[at..]))
   expect scored.any(((score, rooms)) => {
     score == top
-      and circle.guests.all(guest => circle.after.room_of[guest] == rooms[guest])
-      and gain_along(offers, rooms, circle.guests) == circle.gain
-      and lists.filter_map(guests => gain_along(offers, rooms, guests)).max() == circle.gain
+      and suggestion.guests.all(guest => suggestion.after.room_of[guest] == rooms[guest])
+      and gain_along(offers, rooms, suggestion.guests) == suggestion.gain
+      and lists.filter_map(guests => gain_along(offers, rooms, guests)).max() == suggestion.gain
   })
 }
 
@@ -130,9 +135,9 @@ test "a house with too many chains to try still gets everyone to the room that t
   values = wanted.map(own => List.filled_by(8, room => Cents(Int(room == own))))
   places = List.filled(8, Places(each(8, 9)))
   var home = shared_house(0, values, places, List.filled_by(64, guest => guest / 8))
-  while best(bids_in(home)) is some(circle) {
-    expect circle.gain == circle.guests.size
-    home.set_placement(circle.after)
+  while best(bids_in(home)) is some(suggestion) {
+    expect suggestion.gain == suggestion.guests.size
+    home.set_placement(suggestion.after)
   }
 
   expect home.placement.room_of == wanted
