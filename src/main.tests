@@ -3,6 +3,7 @@ import sockets { FakeSignals }
 import system { FakeEnv, FakeLog, FakeStdin, FakeStdout }
 import unix { FakeStderr, FakeTerminal }
 import ./keys { escape, left }
+import ./screen/houses { three_friends }
 
 with Env = FakeEnv.new(),
   Log = FakeLog.new(),
@@ -21,6 +22,13 @@ test "the shares are printed once the terminal is put back" {
   (_, after_screen) = Stdout.out.cut_bytes("\x1b[?1049l")
   printed = after_screen else panic("the screen wasn't closed")
   expect printed.contains("Sea view  Ana & Ben  1,118.00\n") and printed.contains("For June\n")
+}
+
+test "the example in README.md runs from the first key to the printout" {
+  run_as_written()
+  Stdin.after(1s, three_friends + "sq\r")
+  expect main() == 0
+  expect Stdout.out.contains("Suite  Bo     500.00\nLoft   Ann    300.00\nNook   Cy     100.00\n")
 }
 
 test "a board that's untouched, or all undone, closes at once, and prints nothing" {

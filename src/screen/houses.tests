@@ -5,7 +5,7 @@ import ./sitting { Sitting }
 // The example, once both of its suggestions are taken.
 pub const settled = "xss"
 
-// Fills in the first board. Ann starts in the Suite, but Bo wants it more.
+// Fills in the first board, as README.md does. Ann starts in the Suite, but Bo wants it more.
 pub const three_friends =
   "900\rSuite\rLoft\rNook\r" + "Ann\r400\r400\r100\rBo\r600\r200\r100\rCy\r400\r300\r200\r"
 
