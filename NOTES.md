@@ -44,6 +44,8 @@ None.
   pay, such as 0.00.
 - A split that isn't fair keeps only the greatest envy small. Other guests may be left just as
   envious, even of each other.
+- A "Not fair" verdict ends by saying that someone is envious at any prices. If some room has both a
+  guest and a free place, it says instead that such a room costs the lowest share, to a cent.
 
 **Suggestions**
 - A suggestion is a circle of swaps, or a move or a chain of moves that ends in a free place. It
