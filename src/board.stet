@@ -1,10 +1,10 @@
 // A house together with its split and its suggestion, which are worked out once and not for every
 // frame.
 import ./bids { Bids, is_filled_in }
-import ./suggestions { Suggestion }
 import ./house { House }
 import ./pins
 import ./split { Split }
+import ./suggestions { Suggestion }
 
 pub type Board {
   pub readonly home: House,

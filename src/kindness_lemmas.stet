@@ -160,7 +160,7 @@ proof fn someone_does_no_better(
     prove is_at_most(raised.shares, highest)
     prove others[guest] < shares[guest] and better >= discount
     prove is_at_most(others, shares)
-    sum_is_less(others, shares, guest)
+    sum_is_less(others, shares, guest)  // So those prices add up to less than these shares.
   }
 }
 

@@ -2,8 +2,8 @@
 part pins_lemmas
 
 import ./bids { Bids }
-import ./suggestions { Suggestion, stated_value, total_value }
 import ./placement { Placement, Places, headcount }
+import ./suggestions { Suggestion, stated_value, total_value }
 
 // The house without its pinned guests and their places. `guests` and `rooms` give the position in
 // the whole house of each that's left.

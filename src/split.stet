@@ -2,9 +2,9 @@
 part split_lemmas
 
 import ./bids { Bids }
-import ./suggestions { Suggestion, stated_value, total_value }
 import ./placement { Placement, headcount }
 import ./prices { are_prices_within, is_envy_within, is_priced_by_room }
+import ./suggestions { Suggestion, stated_value, total_value }
 
 // Shares are whole cents, so a fair split can leave a guest this much envy.
 pub const rounding_cents = 1

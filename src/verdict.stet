@@ -1,9 +1,9 @@
 // Puts a board's verdict into words, for both the screen and the printout.
 import ./board { Board }
-import ./suggestions { Suggestion }
 import ./house { Guest, House }
 import ./money
 import ./split { Split }
+import ./suggestions { Suggestion }
 
 pub table Standing | title: Str {
   unfinished       | "Not ready"
